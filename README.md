@@ -1,0 +1,3 @@
+# sharescan
+
+A storage engine in which many queries share one scan.

@@ -1,0 +1,53 @@
+// sharescan DATABASE COMMAND
+import cli
+import io
+import system
+import ./catalog { Catalog, PageRows }
+import ./files { Damaged, Database }
+import ./refusal { Refusal }
+import ./report
+import ./schema { Schema }
+
+// Stores a table in the folder DATABASE, and answers many queries with one shared scan.
+data Arguments { database: cli.File, command: Command }
+
+type Command =
+  // make a table, with columns such as id:int fee:money due:date client:text
+  | create(columns: Words, Create)
+  | describe  // print the table's columns and size
+
+type Words = List<Text> where it.size > 0
+
+data Create {
+  page_rows: PageRows = 512,  // how many rows a page holds
+}
+
+Arguments is cli.Cli { database as "DATABASE", command as "COMMAND" }
+Create is cli.Cli
+
+fn run(database: Database, command: Command) {
+  match command {
+    :create(columns, options) => {
+      schema = Schema.parse(columns)
+      catalog.create(database, Catalog { schema, page_rows: options.page_rows })
+    }
+    :describe => io.write_stdout(report.describe(Catalog.read(database)))
+  }
+}
+
+fn complain(exit_code: u8, message: Str) -> u8 {
+  io.report(exit_code, "sharescan: {system.unquoted_line(message)}")
+}
+
+fn main() -> u8 {
+  arguments = cli.read<Arguments>("sharescan") catch e { return cli.report(e) }
+  run(Database { folder: arguments.database.path() }, arguments.command) catch failure {
+    return match failure {
+      Refusal(refusal) => complain(1, refusal.message)
+      Damaged(damage) => complain(3, "the database's file {damage.file} is damaged")
+      io.Error(error) => complain(3, error.unquoted())
+    }
+  }
+
+  0
+}
