@@ -1,7 +1,6 @@
 // What a database's table consists of.
 import bytes { Bytes }
-import io
-import ./files { Database }
+import ./files { Database, Extent }
 import ./refusal { Refusal }
 import ./schema { Schema }
 
@@ -9,20 +8,27 @@ const file_name = "catalog"
 
 pub type PageRows = Int where it >= 1, "has to be at least 1"
 
-pub data Catalog { schema: Schema, page_rows: PageRows }
+// Pages are only ever added, so a page's number means the same rows for good.
+pub data Catalog {
+  schema: Schema,
+  page_rows: PageRows,
+  row_count: Int = 0,
+  pages: List<Extent> = [],
+}
 
 pub Catalog is Bytes { is_saved = true }
 
 pub fn create(database: Database, empty: Catalog) {
-  io.make_folders(database.folder)
-  _lock = io.lock("{database.folder}/")
+  database.make_folders()
+  _lock = database.lock_table()
   if database.has(file_name) { fail Refusal { message: "there's already a database there" } }
   empty.save(database)
 }
 
-pub fn Catalog.read(database: Database) -> Catalog {
+pub fn check_exists(database: Database) {
   if not database.has(file_name) { fail Refusal { message: "there's no database there" } }
-  database.read<Catalog>(file_name)
 }
+
+pub fn Catalog.read(database: Database) -> Catalog { database.read<Catalog>(file_name) }
 
 pub fn Catalog.save(self, database: Database) { database.save(file_name, self) }

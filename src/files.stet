@@ -1,4 +1,8 @@
 // A database's folder, and the checksummed files in it.
+//
+// No file is ever changed in place. Bulk data goes in block files, which are written once. Blocks
+// only count once a small file that's replaced whole refers to them, so a crash can't leave half of
+// a change.
 import bytes { Anywhere, Bytes }
 import crc
 import io
@@ -7,6 +11,14 @@ import io
 pub data Damaged { file: Text }
 
 pub type Database { pub folder: Path }
+
+pub fn Database.make_folders(self) {
+  io.make_folders(@folder)
+  for area in Area.all { io.make_folders("{@folder}/{area.name}") }
+}
+
+// Held while the table is created or added to.
+pub fn Database.lock_table(self) -> io.Lock { io.lock("{@folder}/pages/") }
 
 // Replaces a file whole, so a reader needs no lock, and a crash leaves the old file or the new.
 pub fn Database.save<T: Bytes<Anywhere>>(self, name: Str, value: T) {
@@ -21,6 +33,38 @@ pub fn Database.read<T: Bytes<Anywhere> + Owned>(self, name: Str) -> T {
 }
 
 pub fn Database.has(self, name: Str) -> Bool { io.exists("{@folder}/{name}") }
+
+// The folders that hold block files.
+pub type Area = pages
+
+// Where a block is. The checksum is here and not in the block, so that it also catches a whole
+// block or file that's in the wrong place.
+pub data Extent { area: Area, file: Int, offset: Size, size: Size, checksum: u32 }
+
+// Lays out the blocks of a new file, and holds their bytes until they're taken to be written.
+pub type Packer { area: Area, file: Int, size: Size = 0, unwritten: List<u8> = [] }
+
+pub fn Packer.new(area: Area, file: Int) -> Packer { Packer { area, file } }
+
+pub fn Packer.pack<T: Bytes<Anywhere>>(edit self, value: T) -> Extent {
+  block = bytes.encode(value)
+  offset = @size
+  @size += block.size
+  @unwritten.extend(block)
+  Extent { area: @area, file: @file, offset, size: block.size, checksum: crc.crc32c(0, block) }
+}
+
+pub fn Packer.take_bytes(edit self) -> List<u8> { replace(edit @unwritten, []) }
+
+pub fn Database.block_file(self, area: Area, file: Int) -> Path { "{@folder}/{area.name}/{file}" }
+
+pub fn Database.read_block<T: Bytes<Anywhere> + Owned>(self, extent: Extent) -> T {
+  file = io.open(@block_file(extent.area, extent.file))
+  block = file.read_exact(extent.offset, extent.size) else fail extent.damage()
+  decode<T>(block, extent.checksum) else fail extent.damage()
+}
+
+fn Extent.damage(self) -> Damaged { Damaged { file: "{@area.name}/{@file}" } }
 
 fn decode<T: Bytes<Anywhere> + Owned>(encoded: [u8], checksum: u32) -> T? {
   if crc.crc32c(0, encoded) != checksum { return none }

@@ -4,6 +4,7 @@ import io
 import system
 import ./catalog { Catalog, PageRows }
 import ./files { Damaged, Database }
+import ./loading
 import ./refusal { Refusal }
 import ./report
 import ./schema { Schema }
@@ -14,6 +15,8 @@ data Arguments { database: cli.File, command: Command }
 type Command =
   // make a table, with columns such as id:int fee:money due:date client:text
   | create(columns: Words, Create)
+  // add the rows of a CSV file that has a header, or of - for standard input
+  | load(file: cli.FileOrDash)
   | describe  // print the table's columns and size
 
 type Words = List<Text> where it.size > 0
@@ -26,10 +29,16 @@ Arguments is cli.Cli { database as "DATABASE", command as "COMMAND" }
 Create is cli.Cli
 
 fn run(database: Database, command: Command) {
+  if command is not :create(_, _) { catalog.check_exists(database) }
+
   match command {
     :create(columns, options) => {
       schema = Schema.parse(columns)
       catalog.create(database, Catalog { schema, page_rows: options.page_rows })
+    }
+    :load(file) => {
+      added = loading.load(database, io.reader_or_stdin(file.path()))
+      io.write_stdout("loaded {added.with_noun("row", "rows")}\n")
     }
     :describe => io.write_stdout(report.describe(Catalog.read(database)))
   }

@@ -5,7 +5,30 @@ import server/scenarios {
 
 const create = "db create id:int client:text status:text fee:money due:date --page-rows 2"
 
-fn with_machine(scene: fn()) { scenarios.run(main, autostart: false, scene) }
+// This fills four pages, the last of them halfway.
+const work_queue = """
+  id,client,status,fee,due
+  1,Adams,open,120.00,2027-04-15
+  2,"Baker, Inc.",filed,900.50,2027-03-15
+  3,Chen,open,80.25,2027-04-15
+  4,Diaz,review,310.00,2027-04-15
+  5,Evans,filed,45.00,2027-01-31
+  6,Fox,open,200.00,2027-10-15
+  7,O'Neil,review,150.00,2027-04-15
+
+  """
+
+fn with_machine(scene: fn()) {
+  scenarios.run(main, autostart: false, files: [("queue.csv", work_queue)], scene)
+}
+
+fn with_table(scene: fn()) {
+  with_machine(() => {
+    _ = output(create)
+    expect output("db load queue.csv") == "loaded 7 rows\n"
+    scene()
+  })
+}
 
 // Runs a command that has to succeed, and returns what it printed.
 fn output(arguments: Str, input: [u8] = []) -> Text {
@@ -33,7 +56,7 @@ test "a table is made once, and keeps its columns" with scenarios {
     expect run_command("db describe") == refused("there's no database there")
     expect output("db create id:int due:date") == ""
     expect run_command("db create fee:money") == refused("there's already a database there")
-    expect output("db describe") == "id   int\ndue  date\n"
+    expect output("db describe") == "id   int\ndue  date\n0 rows in 0 pages\n"
     expect run_command("other create id:int --page-rows 0").exit_code == 2
   })
 }
@@ -52,4 +75,36 @@ test "damage to the catalog is noticed" (at: u16) with scenarios {
     flip_bit("db/catalog", at)
     expect run_command("db describe") == damaged("catalog")
   })
+}
+
+test "each load adds pages, whatever the order of its columns" with scenarios {
+  with_table(() => {
+    expect output("db describe").ends_with("7 rows in 4 pages\n")
+    expect output("db load -", "") == "loaded 0 rows\n"
+    more = "due,fee,status,client,id\r\n2027-04-15,5,open,\"Two\nLines\",8"
+    expect output("db load -", more) == "loaded 1 row\n"
+    expect output("db describe").ends_with("8 rows in 5 pages\n")
+  })
+}
+
+test "a file with a mistake adds no rows" with scenarios {
+  (input, message) = each(
+    (work_queue + "8,Gray,open,1.005,2027-04-15", "line 9: fee has to be an amount such as 12.50"),
+    (work_queue + "8,Gray,open,1,", "line 9: due has to be a date such as 2027-04-15"),
+    (work_queue + "8,Gray", "line 9: a row has a different number of cells than the header"),
+    (work_queue + "8,\"Gray", "line 9: a quote isn't closed"),
+    ("id,name\n8,Gray", "the header has to name these columns: id, client, status, fee, due"),
+  )
+  with_table(() => {
+    expect run_command("db load -", input) == refused(message)
+    expect output("db describe").ends_with("7 rows in 4 pages\n")
+  })
+}
+
+test "a load happens whole or not at all" with scenarios {
+  with_table(() => check_all_or_nothing("db load queue.csv", reads: ["db describe"]))
+}
+
+test "two loads at once both count" with scenarios {
+  with_table(() => check_concurrent("db load queue.csv", "db load queue.csv"))
 }

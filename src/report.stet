@@ -3,5 +3,7 @@ import unicode
 import ./catalog { Catalog }
 
 pub fn describe(catalog: Catalog) -> Text {
-  unicode.format_table(catalog.schema.columns.map(column => [column.name, column.kind.name]), [])
+  columns: List<List<Text>> = catalog.schema.columns.map(column => [column.name, column.kind.name])
+  size = "{catalog.row_count.with_noun("row", "rows")} in {catalog.pages.size.with_noun("page", "pages")}"
+  "{unicode.format_table(columns, [])}{size}\n"
 }
