@@ -5,6 +5,14 @@ import ./refusal { Refusal }
 // Money is held as a number of cents and a date as its day's number, so both compare as numbers.
 pub type Value = number(Int) | text(Text)
 
+// Text is ordered by its bytes. A column never mixes numbers and text.
+pub fn Value.is_before(self, other: Value) -> Bool {
+  match self {
+    :number(mine) => other is not :number(theirs) or mine < theirs
+    :text(mine) => other is :text(theirs) and mine < theirs
+  }
+}
+
 pub table Kind | description: Str {
   int          | "a whole number"
   money        | "an amount such as 12.50"

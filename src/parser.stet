@@ -1,0 +1,163 @@
+// Reads the text of a query, which has one of these forms:
+//
+//     list (* | COLUMN, …) [where CONDITION]
+//     total FIGURE, … [by COLUMN] [where CONDITION]
+import scan { Scanner }
+import ./query { Comparison, Condition, Figure, Operator, Query, Selection }
+import ./refusal { Refusal }
+import ./schema { Schema, name_characters }
+
+// A value that has any other character needs quotes.
+const bare_value_characters =
+  ascii_set_where(c => c is 'a'..='z' | 'A'..='Z' | '0'..='9' | '_' | '.' | '-' | '+')
+
+pub fn parse(text: Str, schema: Schema) -> Query {
+  var parser = Parser { input: scan.new(text), schema }
+  parser.query() catch failure {
+    problem = match failure {
+      scan.ParseError(error) =>
+        "{error.message}, at character {text[..error.offset].char_count() + 1}"
+      TooDeep(_) => "the condition is nested too deeply"
+    }
+
+    fail Refusal { message: "{problem} of: {text}" }
+  }
+}
+
+type Parser { input: Scanner, schema: read Schema }
+
+fn Parser.query(edit self) -> Query {
+  selection = @selection()
+  condition: Condition = if @keyword("where") { @alternatives() } else { :all([]) }
+  if @input.skip_to_token() is not none { fail @error("expected the end of the query") }
+  Query { selection, condition }
+}
+
+fn Parser.selection(edit self) -> Selection {
+  if @keyword("list") {
+    if @input.eat_token("*") {
+      return :rows(List.filled_by(@schema.columns.size, at => Size(at)))
+    }
+
+    var columns: List<Size> = [@column()]
+    while @input.eat_token(",") { columns.push(@column()) }
+    return :rows(columns)
+  }
+
+  if not @keyword("total") { fail @error("expected list or total") }
+  var figures: List<Figure> = [@figure()]
+  while @input.eat_token(",") { figures.push(@figure()) }
+  :totals(figures, if @keyword("by") { @column() } else { none })
+}
+
+fn Parser.figure(edit self) -> Figure {
+  if @keyword("count") { return :count }
+  if @keyword("min") { return :min(@argument()) }
+  if @keyword("max") { return :max(@argument()) }
+
+  start = @start()
+  if not @keyword("sum") { fail @error("expected count, sum, min or max") }
+  column = @argument()
+  if @schema.columns[column].kind is :date | :text {
+    fail @input.error_at(start, "only an int or money column has a sum")
+  }
+
+  :sum(column)
+}
+
+fn Parser.argument(edit self) -> Size {
+  @input.expect_token("(")
+  column = @column()
+  @input.expect_token(")")
+  column
+}
+
+// `not` binds most tightly, then `and`, and then `or`.
+fn Parser.alternatives(edit self) -> Condition {
+  var parts: List<Condition> = [@requirements()]
+  while @keyword("or") { parts.push(@requirements()) }
+  if parts.size == 1 { parts.remove(0) } else { :any(parts) }
+}
+
+fn Parser.requirements(edit self) -> Condition {
+  var parts: List<Condition> = [@term()]
+  while @keyword("and") { parts.push(@term()) }
+  if parts.size == 1 { parts.remove(0) } else { :all(parts) }
+}
+
+fn Parser.term(edit self) -> Condition {
+  // A saved query that overflowed the stack would stop the scan for everyone.
+  max_depth 256
+
+  if @keyword("not") { return :negated(@term()) }
+  if not @input.eat_token("(") { return :compare(@comparison()) }
+  inner = @alternatives()
+  @input.expect_token(")")
+  inner
+}
+
+fn Parser.comparison(edit self) -> Comparison {
+  column = @column()
+  kind = @schema.columns[column].kind
+  operator_start = @start()
+  operator = @operator()
+  if operator is :contains and kind is not :text {
+    fail @input.error_at(operator_start, "only a text column can contain something")
+  }
+
+  value_start = @start()
+  value =
+    kind.parse(@literal()) else fail @input.error_at(value_start, "expected {kind.description}")
+  Comparison { column, operator, value }
+}
+
+fn Parser.operator(edit self) -> Operator {
+  for operator in Operator.all {
+    is_next = if operator is :contains {
+      @keyword(operator.symbol)
+    } else {
+      @input.eat_token(operator.symbol)
+    }
+
+    if is_next { return operator }
+  }
+
+  fail @error("expected =, !=, <, <=, >, >= or contains")
+}
+
+// As in SQL, a quote inside quotes is written twice.
+fn Parser.literal(edit self) -> Text {
+  if not @input.eat_token("'") {
+    word = @input.eat_word(bare_value_characters)
+    if word.is_empty() { fail @error("expected a value") }
+    return word
+  }
+
+  var text = ""
+  loop {
+    text.add(@input.eat_until('\''))
+    if not @input.eat("'") { fail @error("expected a closing quote") }
+    if not @input.eat("'") { return text }
+    text.add("'")
+  }
+}
+
+fn Parser.column(edit self) -> Size {
+  start = @start()
+  name = @input.eat_word(name_characters)
+  if name.is_empty() { fail @error("expected a column") }
+  @schema.find(name) else fail @input.error_at(start, "there's no column named {name}")
+}
+
+fn Parser.keyword(edit self, word: Str) -> Bool { @input.eat_keyword(word, name_characters) }
+
+// Returns where the next token begins.
+fn Parser.start(edit self) -> Size {
+  _ = @input.skip_to_token()
+  @input.offset()
+}
+
+fn Parser.error(edit self, message: Str) -> scan.ParseError {
+  start = @start()
+  @input.error_at(start, message)
+}

@@ -1,0 +1,53 @@
+// What a query asks for. Columns are given by their positions in the schema.
+import ./schema { Value }
+
+pub data Query { selection: Selection, condition: Condition }
+
+pub type Selection = rows(columns: List<Size>) | totals(figures: List<Figure>, group_by: Size?)
+
+pub type Figure = count | sum(column: Size) | min(column: Size) | max(column: Size)
+
+// A query with no condition has `:all([])`, which every row meets.
+pub type Condition =
+  | compare(Comparison)
+  | all(List<Condition>)
+  | any(List<Condition>)
+  | negated(Condition)
+
+pub data Comparison { column: Size, operator: Operator, value: Value }
+
+// The parser tries the symbols in this order, so <= has to come before <.
+pub table Operator | symbol: Str {
+  equal            | "="
+  unequal          | "!="
+  at_most          | "<="
+  below            | "<"
+  at_least         | ">="
+  above            | ">"
+  contains         | "contains"
+}
+
+pub fn Comparison.accepts(self, cell: Value) -> Bool {
+  match @operator {
+    :equal => cell == @value
+    :unequal => cell != @value
+    :at_most => not @value.is_before(cell)
+    :below => cell.is_before(@value)
+    :at_least => not cell.is_before(@value)
+    :above => @value.is_before(cell)
+    :contains => cell is :text(whole) and @value is :text(part) and whole.contains(part)
+  }
+}
+
+test "each operator accepts the values that its symbol says" (cell: Int, wanted: Int) {
+  (operator, expected) = each(
+    (Operator.equal, cell == wanted),
+    (Operator.unequal, cell != wanted),
+    (Operator.at_most, cell <= wanted),
+    (Operator.below, cell < wanted),
+    (Operator.at_least, cell >= wanted),
+    (Operator.above, cell > wanted),
+  )
+  comparison = Comparison { column: 0, operator, value: :number(wanted) }
+  expect comparison.accepts(:number(cell)) == expected
+}
