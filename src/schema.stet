@@ -77,3 +77,7 @@ pub fn Schema.parse(declarations: [Text]) -> Schema {
 }
 
 pub fn Schema.find(self, name: Str) -> Size? { @columns.find_where(column => column.name == name) }
+
+pub fn Schema.format(self, column: Size, value: Value) -> Text {
+  @columns[column].kind.format(value)
+}
