@@ -1,0 +1,64 @@
+fn waiter(id: Int, pages: [Size], wait_limit: Size = 100) -> Waiter {
+  Waiter { id, pending: BitSet.of(pages), wait_limit }
+}
+
+// Returns the pages in the order that they're read.
+fn read_order(take waiters: List<Waiter>, position: Size = 0) -> List<Size> {
+  var scheduler = Scheduler(8, waiters, position), pages = List<Size>()
+  while scheduler.next_read() is some(read) { pages.push(read.page) }
+  pages
+}
+
+expect read_order([]).is_empty()
+
+test "a new query joins the scan where it is, and collects its missed pages later" {
+  expect read_order([waiter(1, [2, 3, 4]), waiter(2, [0, 1, 2, 3, 4])], 2) == [2, 3, 4, 0, 1]
+}
+
+test "the page that most queries want comes first" {
+  expect read_order([waiter(1, [0, 3, 6]), waiter(2, [3, 6]), waiter(3, [6])]) == [6, 3, 0]
+}
+
+test "a query at its limit is served before popular pages" {
+  popular: List<Size> = [0, 1, 2, 3, 4]
+  expect read_order([waiter(1, popular), waiter(2, popular), waiter(3, [6, 7], 2)])
+    == [0, 1, 6, 2, 3, 7, 4]
+}
+
+test "an overdue query gets the most popular of its own pages" {
+  crowd = [waiter(1, [0, 7]), waiter(2, [0]), waiter(3, [0])]
+  expect read_order(crowd + [waiter(4, [6, 7], 0)]) == [7, 6, 0]
+}
+
+test "of two overdue queries, the one that has waited longer goes first" {
+  expect read_order([waiter(1, [0], 1), Waiter { ..waiter(2, [5], 3), waited: 3 }]) == [5, 0]
+  expect read_order([waiter(1, [0, 1], 0), waiter(2, [5, 6], 0)]) == [0, 5, 1, 6]
+}
+
+type PageNumber = Int where 0 <= it < 8
+type Limit = Int where 0 <= it <= 4
+data Arrival { pages: List<PageNumber>, wait_limit: Limit, reads_until_next: Limit }
+
+// This keeps its own account of what each query has had and how long it has waited.
+test "however queries arrive, each gets its pages once and none starves" (arrivals: List<Arrival>) {
+  var scheduler = Scheduler(8, [], 0), had = List<List<Size>>(), waits = List<Int>()
+  needs = arrivals.map(arrival => Set.of(arrival.pages.map(page => Size(page))).keys().sorted())
+  for id, arrival in arrivals {
+    arrived = waiter(id, needs[id], arrival.wait_limit)
+    scheduler = Scheduler(8, scheduler.waiters + [arrived], scheduler.position)
+    had.push([])
+    waits.push(0)
+
+    for _ in 0..if id == arrivals.size - 1 { 9 } else { arrival.reads_until_next } {
+      unfinished = List.filled_by(had.size, at => at).filter(at => had[at].size < needs[at].size)
+      read = scheduler.next_read() else break
+      for reader in read.readers { had[reader].push(read.page) }
+      for at in unfinished {
+        waits[at] = if read.readers.has(at) { 0 } else { waits[at] + 1 }
+        expect waits[at] <= arrivals[at].wait_limit + had.size - 1
+      }
+    }
+  }
+
+  expect had.map(pages => pages.sorted()) == needs
+}
