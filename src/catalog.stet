@@ -1,6 +1,7 @@
 // What a database's table consists of.
 import bytes { Bytes }
 import ./files { Database, Extent }
+import ./progress
 import ./refusal { Refusal }
 import ./schema { Schema }
 
@@ -22,7 +23,8 @@ pub fn create(database: Database, empty: Catalog) {
   database.make_folders()
   _lock = database.lock_table()
   if database.has(file_name) { fail Refusal { message: "there's already a database there" } }
-  empty.save(database)
+  progress.create(database)
+  empty.save(database)  // This comes last, since the database exists once its catalog does.
 }
 
 pub fn check_exists(database: Database) {

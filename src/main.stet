@@ -5,6 +5,8 @@ import system
 import ./catalog { Catalog, PageRows }
 import ./files { Damaged, Database }
 import ./loading
+import ./progress { Progress }
+import ./queries
 import ./refusal { Refusal }
 import ./report
 import ./schema { Schema }
@@ -17,7 +19,9 @@ type Command =
   | create(columns: Words, Create)
   // add the rows of a CSV file that has a header, or of - for standard input
   | load(file: cli.FileOrDash)
-  | describe  // print the table's columns and size
+  | describe                        // print the table's columns and size
+  | submit(queries: Words, Submit)  // queue queries, and print their ids
+  | status                          // print how far each query has got
 
 type Words = List<Text> where it.size > 0
 
@@ -25,8 +29,13 @@ data Create {
   page_rows: PageRows = 512,  // how many rows a page holds
 }
 
+data Submit {
+  wait_limit: Size = 64,  // how many reads in a row may go to other queries
+}
+
 Arguments is cli.Cli { database as "DATABASE", command as "COMMAND" }
 Create is cli.Cli
+Submit is cli.Cli
 
 fn run(database: Database, command: Command) {
   if command is not :create(_, _) { catalog.check_exists(database) }
@@ -41,6 +50,11 @@ fn run(database: Database, command: Command) {
       io.write_stdout("loaded {added.with_noun("row", "rows")}\n")
     }
     :describe => io.write_stdout(report.describe(Catalog.read(database)))
+    :submit(texts, options) => {
+      ids = queries.submit(database, texts, options.wait_limit)
+      io.write_stdout(ids.map(id => "{id}\n").join(""))
+    }
+    :status => io.write_stdout(report.status(Progress.read(database)))
   }
 }
 

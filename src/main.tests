@@ -1,6 +1,7 @@
 // These tests run the real main on a simulated machine.
 import server/scenarios {
-  CommandResult, check_all_or_nothing, check_concurrent, read_file_bytes, run_command, write_file,
+  CommandResult, check_all_or_nothing, check_concurrent, read_file_bytes, remove_file, run_command,
+  write_file,
 }
 
 const create = "db create id:int client:text status:text fee:money due:date --page-rows 2"
@@ -107,4 +108,30 @@ test "a load happens whole or not at all" with scenarios {
 
 test "two loads at once both count" with scenarios {
   with_table(() => check_concurrent("db load queue.csv", "db load queue.csv"))
+}
+
+test "queries are queued together, or refused together" with scenarios {
+  with_table(() => {
+    expect run_command("db submit 'list id' 'list name'")
+      == refused("there's no column named name, at character 6 of: list name")
+    expect output("db submit 'list id' 'total count'") == "1\n2\n"
+    expect output("db status") == """
+      id  state    pages  query
+      1   waiting  0/4    list id
+      2   waiting  0/4    total count
+
+      """
+  })
+}
+
+test "queries are queued whole or not at all" with scenarios {
+  with_table(() => check_all_or_nothing("db submit 'list id' 'list fee'", reads: ["db status"]))
+}
+
+test "a new table doesn't replace the queries of one whose catalog was lost" with scenarios {
+  with_table(() => {
+    _ = output("db submit 'list id'")
+    remove_file("db/catalog")
+    expect run_command(create) == refused("that folder still has the queries of another database")
+  })
 }

@@ -1,9 +1,25 @@
 // What the commands print about a database.
 import unicode
 import ./catalog { Catalog }
+import ./progress { Progress }
 
 pub fn describe(catalog: Catalog) -> Text {
   columns: List<List<Text>> = catalog.schema.columns.map(column => [column.name, column.kind.name])
   size = "{catalog.row_count.with_noun("row", "rows")} in {catalog.pages.size.with_noun("page", "pages")}"
   "{unicode.format_table(columns, [])}{size}\n"
+}
+
+pub fn status(progress: Progress) -> Text {
+  var rows: List<List<Text>> = [["id", "state", "pages", "query"]]
+  for id, ticket in progress.tickets {
+    needed = ticket.pages_needed
+    (state, pages): (Text, Text) = match ticket.state {
+      :waiting(waiter) => ("waiting", "{needed - waiter.pending.count()}/{needed}")
+      :done => ("done", "{needed}/{needed}")
+    }
+
+    rows.push(["{id}", state, pages, ticket.text])
+  }
+
+  unicode.format_table(rows, [])
 }

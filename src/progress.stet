@@ -1,0 +1,55 @@
+// The durable record of the queries, and of how far each has got.
+import bitset { BitSet }
+import bytes { Bytes }
+import ./files { Database }
+import ./refusal { Refusal }
+import ./scheduler { Waiter }
+
+const file_name = "progress"
+
+pub type State = waiting(Waiter) | done
+
+// The record of one query.
+pub data Ticket { text: Text, state: State, pages_needed: Size }
+
+pub data Progress {
+  tickets: Map<Int, Ticket> = Map(),  // by id, in order of arrival
+  next_id: Int = 1,
+}
+
+pub Progress is Bytes { is_saved = true }
+
+// Saves an empty record, unless that would replace one that has had queries.
+pub fn create(database: Database) {
+  if database.has(file_name) and Progress.read(database) != Progress {} {
+    fail Refusal { message: "that folder still has the queries of another database" }
+  }
+
+  database.save(file_name, Progress {})
+}
+
+pub fn Progress.read(database: Database) -> Progress { database.read<Progress>(file_name) }
+
+// Every change to the record goes through here, one at a time. If `apply` fails, nothing is saved.
+// It saves even if nothing changed, since what it read may be from a run that was killed before it
+// could sync.
+pub fn change<R: Owned, E>(database: Database, apply: fn(edit Progress) -> R fails E) -> R {
+  _lock = database.lock_progress()
+  var progress = Progress.read(database)
+  outcome = apply(edit progress)
+  database.save(file_name, progress)
+  outcome
+}
+
+// Adds a query that needs these pages, and returns its id.
+pub fn Progress.admit(edit self, text: Str, pages: BitSet, wait_limit: Size) -> Int {
+  id = @next_id
+  @next_id += 1
+  state = State.of(Waiter { id, pending: pages, wait_limit })
+  @tickets[id] = Ticket { text, state, pages_needed: pages.count() }
+  id
+}
+
+pub fn State.of(take waiter: Waiter) -> State {
+  if waiter.is_finished() { :done } else { :waiting(waiter) }
+}
