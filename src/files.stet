@@ -23,6 +23,9 @@ pub fn Database.lock_table(self) -> io.Lock { io.lock("{@folder}/pages/") }
 // Held while the record of progress is changed.
 pub fn Database.lock_progress(self) -> io.Lock { io.lock("{@folder}/") }
 
+// Keeps the record, and so the findings that it refers to, from changing.
+pub fn Database.hold_progress(self) -> io.Lock { io.lock("{@folder}/", shared: true) }
+
 // Replaces a file whole, so a reader needs no lock, and a crash leaves the old file or the new.
 pub fn Database.save<T: Bytes<Anywhere>>(self, name: Str, value: T) {
   encoded = bytes.encode(value)
@@ -38,7 +41,7 @@ pub fn Database.read<T: Bytes<Anywhere> + Owned>(self, name: Str) -> T {
 pub fn Database.has(self, name: Str) -> Bool { io.exists("{@folder}/{name}") }
 
 // The folders that hold block files.
-pub type Area = pages
+pub type Area = pages | findings
 
 // Where a block is. The checksum is here and not in the block, so that it also catches a whole
 // block or file that's in the wrong place.

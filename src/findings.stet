@@ -20,7 +20,12 @@ pub Findings is Bytes { is_saved = true }
 
 pub type Subtotal = sum(i128) | least(Value) | greatest(Value)
 
-// Adds the rows that the query matched on one page.
+// Roughly how much memory a group takes for its key, and again for each figure.
+const bytes_per_figure = 64
+
+pub fn Findings.is_empty(self) -> Bool { @listed.is_empty() and @groups.is_empty() }
+
+// Adds the rows that the query matched on one page. Returns roughly how many bytes that added.
 pub fn Findings.add(
   edit self,
   selection: Selection,
@@ -28,8 +33,8 @@ pub fn Findings.add(
   number: Size,
   page: Page,
   rows: [Size],
-) {
-  if rows.is_empty() { return }
+) -> ignorable Int {
+  if rows.is_empty() { return 0 }
 
   match selection {
     :rows(columns) => {
@@ -38,18 +43,26 @@ pub fn Findings.add(
         add_line(edit lines, columns.map(column => schema.format(column, page.value(row, column))))
       }
 
+      size = lines.size
       @listed.push((number, lines))
+      size
     }
-    :totals(figures, none) => @add_group(none, subtotals(figures, page, rows))
-    :totals(figures, some(column)) => {
-      cells = page.columns[column]
-      var rows_by_code = List.filled(cells.values.size, List<Size>())
-      for row in rows { rows_by_code[cells.codes[row]].push(row) }
-      for code, group in rows_by_code {
-        if not group.is_empty() {
-          @add_group(cells.values[code], subtotals(figures, page, group))
-        }
-      }
+    :totals(figures, group_by) => {
+      groups_before = @groups.size
+      @add_totals(figures, group_by, page, rows)
+      (@groups.size - groups_before) * (figures.size + 1) * bytes_per_figure
+    }
+  }
+}
+
+fn Findings.add_totals(edit self, figures: [Figure], group_by: Size?, page: Page, rows: [Size]) {
+  column = group_by else return @add_group(none, subtotals(figures, page, rows))
+  cells = page.columns[column]
+  var rows_by_code = List.filled(cells.values.size, List<Size>())
+  for row in rows { rows_by_code[cells.codes[row]].push(row) }
+  for code, group in rows_by_code {
+    if not group.is_empty() {
+      @add_group(cells.values[code], subtotals(figures, page, group))
     }
   }
 }

@@ -9,6 +9,7 @@ import ./progress { Progress }
 import ./queries
 import ./refusal { Refusal }
 import ./report
+import ./scanning
 import ./schema { Schema }
 
 // Stores a table in the folder DATABASE, and answers many queries with one shared scan.
@@ -21,6 +22,8 @@ type Command =
   | load(file: cli.FileOrDash)
   | describe                        // print the table's columns and size
   | submit(queries: Words, Submit)  // queue queries, and print their ids
+  | run(Run)                        // scan until no query is waiting
+  | answer(id: Int)                 // print a finished query's answer, as CSV
   | status                          // print how far each query has got
 
 type Words = List<Text> where it.size > 0
@@ -33,9 +36,33 @@ data Submit {
   wait_limit: Size = 64,  // how many reads in a row may go to other queries
 }
 
+data Run {
+  reads: Size?,                      // stop after this many page reads
+  batch: BatchSize = default_batch,  // how many reads to make between saves
+  trace: Bool,                       // print each read once it's saved
+}
+
+type BatchSize = Int where it >= 1, "has to be at least 1"
+
+const default_batch = 256
+
 Arguments is cli.Cli { database as "DATABASE", command as "COMMAND" }
 Create is cli.Cli
 Submit is cli.Cli
+Run is cli.Cli
+
+fn scan(database: Database, options: Run) {
+  var reads_left = options.reads.map(reads => Int(reads)) else Int.max_value()
+  while reads_left > 0 {
+    outcome = scanning.run_batch(database, min(options.batch, reads_left))
+    if options.trace {
+      io.write_stdout(outcome.steps.map(report.trace_line).join(""))
+    }
+
+    if not outcome.has_more { break }
+    reads_left -= outcome.steps.size
+  }
+}
 
 fn run(database: Database, command: Command) {
   if command is not :create(_, _) { catalog.check_exists(database) }
@@ -54,6 +81,8 @@ fn run(database: Database, command: Command) {
       ids = queries.submit(database, texts, options.wait_limit)
       io.write_stdout(ids.map(id => "{id}\n").join(""))
     }
+    :run(options) => scan(database, options)
+    :answer(id) => io.write_stdout(queries.answer(database, id))
     :status => io.write_stdout(report.status(Progress.read(database)))
   }
 }

@@ -1,7 +1,7 @@
 // These tests run the real main on a simulated machine.
 import server/scenarios {
-  CommandResult, check_all_or_nothing, check_concurrent, read_file_bytes, remove_file, run_command,
-  write_file,
+  power_loss, CommandResult, check_all_or_nothing, check_concurrent, read_file_bytes, remove_file,
+  run_command, write_file,
 }
 
 const create = "db create id:int client:text status:text fee:money due:date --page-rows 2"
@@ -133,5 +133,66 @@ test "a new table doesn't replace the queries of one whose catalog was lost" wit
     _ = output("db submit 'list id'")
     remove_file("db/catalog")
     expect run_command(create) == refused("that folder still has the queries of another database")
+  })
+}
+
+const open_returns = "'list id, client where status = open'"
+const open_returns_answer = "id,client\n1,Adams\n3,Chen\n6,Fox\n"
+const fees = "'total count, sum(fee) by status'"
+const fees_answer = "status,count,sum(fee)\nfiled,2,945.50\nopen,3,400.25\nreview,2,460.00\n"
+
+test "a late query joins the scan, and collects the pages that it missed" with scenarios {
+  with_table(() => {
+    _ = output("db submit {fees}")
+    expect output("db run --reads 2 --trace") == "page 0 for 1\npage 1 for 1\n"
+    expect run_command("db answer 1") == refused("query 1 hasn't finished")
+    expect run_command("db answer 2") == refused("there's no query 2")
+
+    _ = output("db submit {open_returns}")
+    expect output("db run --trace")
+      == "page 2 for 1, 2\npage 3 for 1, 2\npage 0 for 2\npage 1 for 2\n"
+    expect output("db answer 1") == fees_answer
+    expect output("db answer 2") == open_returns_answer
+    expect output("db run --trace") == ""
+  })
+}
+
+test "a query covers the rows that were there when it was submitted" with scenarios {
+  with_machine(() => {
+    _ = output(create)
+    for _ in 0..3 {
+      _ = output("db submit 'total count'")
+      _ = output("db load queue.csv")
+    }
+
+    _ = output("db run")
+    expect [1, 2, 3].map(id => output("db answer {id}"))
+      == ["count\n0\n", "count\n7\n", "count\n14\n"]
+  })
+}
+
+test "whatever stops a scan, the next one resumes it and counts each page once" with scenarios {
+  with_table(() => {
+    _ = output("db submit {fees}")
+    _ = output("db run --reads 1")
+    _ = output("db submit {open_returns}")
+    stopped = simulate(() => run_command("db run --batch 2 --trace"))
+    resumed = output("db run --batch 3 --trace")
+    power_loss()
+
+    expect output("db answer 1") == fees_answer
+    expect output("db answer 2") == open_returns_answer
+
+    // No read that was reported is made again, and the schedule goes on as it would have.
+    schedule = "page 1 for 1, 2\npage 2 for 1, 2\npage 3 for 1, 2\npage 0 for 2\n"
+    expect schedule.starts_with(stopped.stdout)
+      and schedule[stopped.stdout.size..].ends_with(resumed)
+  })
+}
+
+test "a batch is saved whole or not at all" with scenarios {
+  with_table(() => {
+    _ = output("db submit {fees} {open_returns}")
+    check_all_or_nothing("db run", reads: ["db status", "db answer 1", "db answer 2"])
   })
 }

@@ -1,7 +1,7 @@
 // The durable record of the queries, and of how far each has got.
 import bitset { BitSet }
 import bytes { Bytes }
-import ./files { Database }
+import ./files { Database, Extent }
 import ./refusal { Refusal }
 import ./scheduler { Waiter }
 
@@ -10,11 +10,18 @@ const file_name = "progress"
 pub type State = waiting(Waiter) | done
 
 // The record of one query.
-pub data Ticket { text: Text, state: State, pages_needed: Size }
+pub data Ticket {
+  text: Text,
+  state: State,
+  pages_needed: Size,
+  findings: List<Extent> = [],  // a block from each batch that found something
+}
 
 pub data Progress {
   tickets: Map<Int, Ticket> = Map(),  // by id, in order of arrival
   next_id: Int = 1,
+  position: Size = 0,  // where the scan has got to
+  page_reads: Int = 0,
 }
 
 pub Progress is Bytes { is_saved = true }
@@ -52,4 +59,16 @@ pub fn Progress.admit(edit self, text: Str, pages: BitSet, wait_limit: Size) -> 
 
 pub fn State.of(take waiter: Waiter) -> State {
   if waiter.is_finished() { :done } else { :waiting(waiter) }
+}
+
+pub fn Progress.waiters(self) -> List<Waiter> {
+  @tickets.filter_map((_, ticket) => if ticket.state is :waiting(waiter) {
+    some(waiter)
+  } else {
+    none
+  })
+}
+
+pub fn Progress.ticket(self, id: Int) -> read Ticket {
+  @tickets.get(id) else fail Refusal { message: "there's no query {id}" }
 }

@@ -2,8 +2,10 @@
 import bitset { BitSet }
 import ./catalog { Catalog }
 import ./files { Database }
+import ./findings { Findings }
 import ./parser
-import ./progress
+import ./progress { Progress }
+import ./refusal { Refusal }
 
 // Queues all of the queries or none, and returns their ids. Each covers the pages that exist now.
 pub fn submit(database: Database, texts: [Text], wait_limit: Size) -> List<Int> {
@@ -13,4 +15,25 @@ pub fn submit(database: Database, texts: [Text], wait_limit: Size) -> List<Int> 
   progress.change(database, (edit record) => {
     texts.map(text => record.admit(text, pages, wait_limit))
   })
+}
+
+// Returns a finished query's answer, as CSV. It reads no pages.
+pub fn answer(database: Database, id: Int) -> Text {
+  (text, findings) = read_findings(database, id)
+  schema = Catalog.read(database).schema
+  findings.answer(parser.parse(text, schema).selection, schema)
+}
+
+fn read_findings(database: Database, id: Int) -> (Text, Findings) {
+  _lock = database.hold_progress()
+  record = Progress.read(database)
+  ticket = record.ticket(id)
+  match ticket.state {
+    :done => {}
+    :waiting(_) => fail Refusal { message: "query {id} hasn't finished" }
+  }
+
+  var findings = Findings {}
+  for extent in ticket.findings { findings.merge(database.read_block<Findings>(extent)) }
+  (ticket.text, findings)
 }

@@ -2,6 +2,7 @@
 import unicode
 import ./catalog { Catalog }
 import ./progress { Progress }
+import ./scanning { Step }
 
 pub fn describe(catalog: Catalog) -> Text {
   columns: List<List<Text>> = catalog.schema.columns.map(column => [column.name, column.kind.name])
@@ -22,4 +23,9 @@ pub fn status(progress: Progress) -> Text {
   }
 
   unicode.format_table(rows, [])
+}
+
+pub fn trace_line(step: Step) -> Text {
+  reason = if step.overdue is some(id) { " (query {id} was overdue)" } else { "" }
+  "page {step.page} for {step.queries.map(id => "{id}").join(", ")}{reason}\n"
 }

@@ -1,0 +1,92 @@
+// The shared scan. It works in batches, each of which starts from the saved record and ends by
+// replacing it. So resuming after a kill is no different from going on to the next batch.
+import io
+import ./catalog { Catalog }
+import ./files { Database, Packer }
+import ./filter { SharedPage }
+import ./findings { Findings }
+import ./page { Page }
+import ./parser
+import ./progress { Progress, State }
+import ./query { Query }
+import ./scheduler { Read, Scheduler }
+
+// A batch ends early once its findings take about this much memory.
+const max_batch_bytes = 32 << 20
+
+// One page read, with its queries given by id.
+pub data Step { page: Size, queries: List<Int>, overdue: Int? }
+
+pub data Outcome { steps: List<Step>, has_more: Bool }
+
+// Reads up to `max_reads` pages for the queries that are waiting, and saves what came of it.
+pub fn run_batch(database: Database, max_reads: Int) -> Outcome {
+  progress.change(database, (edit record) => {
+    // This is read after the record, so it has every page that a query in the record can need.
+    var batch = Batch(Catalog.read(database), record)
+    while batch.steps.size < max_reads and batch.bytes_found < max_batch_bytes {
+      read = batch.scheduler.next_read() else break
+      batch.process(read, database.read_block<Page>(batch.catalog.pages[read.page]))
+    }
+
+    batch.finish(database, edit record)
+    Outcome { steps: batch.steps, has_more: not record.waiters().is_empty() }
+  })
+}
+
+// A query's part in a batch. Queries share pages and comparisons, but never findings.
+data Member { query: Query, findings: Findings = Findings {} }
+
+type Batch {
+  catalog: Catalog,
+  scheduler: Scheduler,
+  members: List<Member>,  // in the same order as the scheduler's waiters
+  steps: List<Step> = [],
+  bytes_found: Int = 0,
+}
+
+fn Batch.new(take catalog: Catalog, record: Progress) -> Batch {
+  waiters = record.waiters()
+  members = waiters.map(waiter => {
+    Member { query: parser.parse(record.tickets[waiter.id].text, catalog.schema) }
+  })
+
+  scheduler = Scheduler(catalog.pages.size, waiters, record.position)
+  Batch { catalog, scheduler, members }
+}
+
+fn Batch.process(edit self, read: Read, take page: Page) {
+  var shared = SharedPage(page)
+  for reader in read.readers {
+    edit member = @members[reader]
+    rows = shared.matching(member.query.condition).list()
+    @bytes_found += member.findings.add(
+      member.query.selection, @catalog.schema, read.page, shared.page, rows,
+    )
+  }
+
+  @steps.push(Step {
+    page: read.page,
+    queries: read.readers.map(at => @scheduler.waiters[at].id),
+    overdue: read.overdue.map(at => @scheduler.waiters[at].id),
+  })
+}
+
+// Writes the batch's findings to a file, and updates the record. One save of the record then both
+// crosses the pages off and adds their findings, so neither can happen without the other.
+fn Batch.finish(self, database: Database, edit record: Progress) {
+  // The file is named after the batch's first read, so it can only replace one from a lost batch.
+  file = record.page_reads
+  var packer = Packer(:findings, file)
+  for at, waiter in @scheduler.waiters {
+    edit ticket = record.tickets[waiter.id]
+    found = @members[at].findings
+    if not found.is_empty() { ticket.findings.push(packer.pack(found)) }
+    ticket.state = State.of(waiter)
+  }
+
+  blocks = packer.take_bytes()
+  if not blocks.is_empty() { io.save(database.block_file(:findings, file), blocks) }
+  record.position = @scheduler.position
+  record.page_reads += @steps.size
+}
