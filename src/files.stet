@@ -64,6 +64,10 @@ pub fn Packer.take_bytes(edit self) -> List<u8> { replace(edit @unwritten, []) }
 
 pub fn Database.block_file(self, area: Area, file: Int) -> Path { "{@folder}/{area.name}/{file}" }
 
+pub fn Database.block_files(self, area: Area) -> List<Int> {
+  io.list_names("{@folder}/{area.name}").filter_map(name => name.to_int())
+}
+
 pub fn Database.read_block<T: Bytes<Anywhere> + Owned>(self, extent: Extent) -> T {
   file = io.open(@block_file(extent.area, extent.file))
   block = file.read_exact(extent.offset, extent.size) else fail extent.damage()

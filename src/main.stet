@@ -24,9 +24,12 @@ type Command =
   | submit(queries: Words, Submit)  // queue queries, and print their ids
   | run(Run)                        // scan until no query is waiting
   | answer(id: Int)                 // print a finished query's answer, as CSV
+  | cancel(id: Int)                 // stop a query
+  | forget(ids: Ids)                // delete the records and answers of queries that have ended
   | status                          // print how far each query has got
 
 type Words = List<Text> where it.size > 0
+type Ids = List<Int> where it.size > 0
 
 data Create {
   page_rows: PageRows = 512,  // how many rows a page holds
@@ -83,6 +86,8 @@ fn run(database: Database, command: Command) {
     }
     :run(options) => scan(database, options)
     :answer(id) => io.write_stdout(queries.answer(database, id))
+    :cancel(id) => queries.cancel(database, id)
+    :forget(ids) => queries.forget(database, ids)
     :status => io.write_stdout(report.status(Progress.read(database)))
   }
 }

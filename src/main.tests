@@ -196,3 +196,70 @@ test "a batch is saved whole or not at all" with scenarios {
     check_all_or_nothing("db run", reads: ["db status", "db answer 1", "db answer 2"])
   })
 }
+
+test "a canceled query gets no more pages, and the others keep their answers" with scenarios {
+  with_table(() => {
+    _ = output("db submit 'list *' {fees}")
+    _ = output("db run --reads 2")
+    expect run_command("db forget 1") == refused("query 1 is still waiting, so cancel it first")
+    expect output("db cancel 1") == "" and output("db cancel 1") == ""
+    expect output("db run --trace") == "page 2 for 2\npage 3 for 2\n"
+    expect run_command("db answer 1") == refused("query 1 was canceled")
+    expect run_command("db cancel 2") == refused("query 2 has already ended")
+    expect run_command("db cancel 3") == refused("there's no query 3")
+    expect output("db answer 2") == fees_answer
+  })
+}
+
+test "findings are deleted once every query that shares them is forgotten" with scenarios {
+  with_table(() => {
+    _ = output("db submit {open_returns} {fees}")
+    _ = output("db run")
+    expect run_command("db forget 1 3") == refused("there's no query 3")
+    expect output("db answer 1") == open_returns_answer
+
+    _ = output("db forget 1")
+    expect run_command("db answer 1") == refused("there's no query 1")
+    expect output("db answer 2") == fees_answer
+
+    expect read_file_bytes("db/findings/0") is not none
+    _ = output("db forget 1 2")
+    expect read_file_bytes("db/findings/0") is none
+    expect output("db submit {fees}") == "3\n"
+  })
+}
+
+// Query 1 is done, and queries 2 and 3 are halfway. Query 1 has a file of findings to itself.
+fn with_scan_under_way(scene: fn()) {
+  with_table(() => {
+    for command in ["submit {fees}", "run", "submit {open_returns} {fees}", "run --reads 2"] {
+      _ = output("db {command}")
+    }
+
+    scene()
+  })
+}
+
+const all_state: List<Text> = ["db status", "db answer 1", "db answer 2", "db answer 3"]
+
+test "canceling or forgetting happens whole or not at all" with scenarios {
+  command = each("db cancel 2", "db forget 1")
+  with_scan_under_way(() => check_all_or_nothing(command, reads: all_state))
+}
+
+table Concurrent | arguments: Str {
+  load           | "db load queue.csv"
+  submit         | "db submit 'total count'"
+  run            | "db run"
+  answer         | "db answer 1"
+  cancel         | "db cancel 2"
+  forget         | "db forget 1"
+  status         | "db status"
+}
+
+test "two commands at once act as if one ran after the other" (
+  first: Concurrent,
+  second: Concurrent,
+) with scenarios {
+  with_scan_under_way(() => check_concurrent(first.arguments, second.arguments, reads: all_state))
+}

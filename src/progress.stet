@@ -7,7 +7,7 @@ import ./scheduler { Waiter }
 
 const file_name = "progress"
 
-pub type State = waiting(Waiter) | done
+pub type State = waiting(Waiter) | done | canceled
 
 // The record of one query.
 pub data Ticket {
@@ -70,5 +70,31 @@ pub fn Progress.waiters(self) -> List<Waiter> {
 }
 
 pub fn Progress.ticket(self, id: Int) -> read Ticket {
-  @tickets.get(id) else fail Refusal { message: "there's no query {id}" }
+  @tickets.get(id) else fail unknown_query(id)
 }
+
+// Stops a query and drops what it has found.
+pub fn Progress.cancel(edit self, id: Int) {
+  edit ticket = @tickets.get(id) else fail unknown_query(id)
+  if ticket.state is not :waiting(_) | :canceled {
+    fail Refusal { message: "query {id} has already ended" }
+  }
+
+  ticket.state = :canceled
+  ticket.findings.clear()
+}
+
+// Drops the records of queries that have ended. Their ids aren't used again.
+pub fn Progress.forget(edit self, ids: [Int]) {
+  for id in ids {
+    if not 1 <= id < @next_id { fail unknown_query(id) }
+    if @tickets.get(id) is some(ticket) and ticket.state is :waiting(_) {
+      fail Refusal { message: "query {id} is still waiting, so cancel it first" }
+    }
+  }
+
+  forgotten = Set.of(ids)
+  @tickets.retain((id, _) => not forgotten.has(id))
+}
+
+fn unknown_query(id: Int) -> Refusal { Refusal { message: "there's no query {id}" } }

@@ -1,5 +1,6 @@
 // What staff can do with their queries.
 import bitset { BitSet }
+import io
 import ./catalog { Catalog }
 import ./files { Database }
 import ./findings { Findings }
@@ -31,9 +32,35 @@ fn read_findings(database: Database, id: Int) -> (Text, Findings) {
   match ticket.state {
     :done => {}
     :waiting(_) => fail Refusal { message: "query {id} hasn't finished" }
+    :canceled => fail Refusal { message: "query {id} was canceled" }
   }
 
   var findings = Findings {}
   for extent in ticket.findings { findings.merge(database.read_block<Findings>(extent)) }
   (ticket.text, findings)
+}
+
+pub fn cancel(database: Database, id: Int) {
+  progress.change(database, (edit record) => record.cancel(id))
+  remove_unused_findings(database)
+}
+
+pub fn forget(database: Database, ids: [Int]) {
+  progress.change(database, (edit record) => record.forget(ids))
+  remove_unused_findings(database)
+}
+
+// Queries that shared a batch share its file, which stays until none of them refers to it.
+fn remove_unused_findings(database: Database) {
+  _lock = database.lock_progress()
+  record = Progress.read(database)
+
+  // If a power cut could bring back an older record, that one might refer to the files.
+  io.sync(database.folder)
+
+  var used = Set<Int>()
+  for _, ticket in record.tickets { used.extend(ticket.findings.map(extent => extent.file)) }
+  for file in database.block_files(:findings) {
+    if not used.has(file) { io.remove(database.block_file(:findings, file)) }
+  }
 }

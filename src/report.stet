@@ -17,6 +17,7 @@ pub fn status(progress: Progress) -> Text {
     (state, pages): (Text, Text) = match ticket.state {
       :waiting(waiter) => ("waiting", "{needed - waiter.pending.count()}/{needed}")
       :done => ("done", "{needed}/{needed}")
+      :canceled => ("canceled", "-")
     }
 
     rows.push(["{id}", state, pages, ticket.text])
