@@ -1,6 +1,7 @@
 // What a database's table consists of.
 import bytes { Bytes }
 import ./files { Database, Extent }
+import ./locks
 import ./progress
 import ./refusal { Refusal }
 import ./schema { Schema }
@@ -21,7 +22,8 @@ pub Catalog is Bytes { is_saved = true }
 
 pub fn create(database: Database, empty: Catalog) {
   database.make_folders()
-  _lock = database.lock_table()
+  locks.create(database)
+  _lock = locks.for_table(database)
   if database.has(file_name) { fail Refusal { message: "there's already a database there" } }
   progress.create(database)
   empty.save(database)  // This comes last, since the database exists once its catalog does.

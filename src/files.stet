@@ -17,15 +17,6 @@ pub fn Database.make_folders(self) {
   for area in Area.all { io.make_folders("{@folder}/{area.name}") }
 }
 
-// Held while the table is created or added to.
-pub fn Database.lock_table(self) -> io.Lock { io.lock("{@folder}/pages/") }
-
-// Held while the record of progress is changed.
-pub fn Database.lock_progress(self) -> io.Lock { io.lock("{@folder}/") }
-
-// Keeps the record, and so the findings that it refers to, from changing.
-pub fn Database.hold_progress(self) -> io.Lock { io.lock("{@folder}/", shared: true) }
-
 // Replaces a file whole, so a reader needs no lock, and a crash leaves the old file or the new.
 pub fn Database.save<T: Bytes<Anywhere>>(self, name: Str, value: T) {
   encoded = bytes.encode(value)

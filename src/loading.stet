@@ -5,13 +5,14 @@ import streams
 import system
 import ./catalog { Catalog }
 import ./files { Database, Packer }
+import ./locks
 import ./page { Page }
 import ./refusal { Refusal }
 import ./schema { Schema, Value }
 
 // Adds all of the rows or none, and returns how many there were. A scan can go on meanwhile.
 pub fn load(database: Database, take input: io.Reader) -> Int {
-  _lock = database.lock_table()
+  _lock = locks.for_table(database)
   var catalog = Catalog.read(database), source = CsvRows.new(input)
   rows_before = catalog.row_count
 

@@ -20,13 +20,14 @@ type Command =
   | create(columns: Words, Create)
   // add the rows of a CSV file that has a header, or of - for standard input
   | load(file: cli.FileOrDash)
-  | describe                        // print the table's columns and size
+  | describe  // print the table's columns and size
+  | ask(query: Text, Submit)  // submit a query, help to scan until it ends, and print its answer
   | submit(queries: Words, Submit)  // queue queries, and print their ids
-  | run(Run)                        // scan until no query is waiting
-  | answer(id: Int)                 // print a finished query's answer, as CSV
-  | cancel(id: Int)                 // stop a query
-  | forget(ids: Ids)                // delete the records and answers of queries that have ended
-  | status                          // print how far each query has got
+  | run(Run)  // scan until no query is waiting
+  | answer(id: Int)  // print a finished query's answer, as CSV
+  | cancel(id: Int)  // stop a query
+  | forget(ids: Ids)  // delete the records and answers of queries that have ended
+  | status  // print how far each query has got
 
 type Words = List<Text> where it.size > 0
 type Ids = List<Int> where it.size > 0
@@ -40,14 +41,12 @@ data Submit {
 }
 
 data Run {
-  reads: Size?,                      // stop after this many page reads
-  batch: BatchSize = default_batch,  // how many reads to make between saves
-  trace: Bool,                       // print each read once it's saved
+  reads: Size?,                               // stop after this many page reads
+  batch: BatchSize = scanning.default_batch,  // how many reads to make between saves
+  trace: Bool,                                // print each read once it's saved
 }
 
 type BatchSize = Int where it >= 1, "has to be at least 1"
-
-const default_batch = 256
 
 Arguments is cli.Cli { database as "DATABASE", command as "COMMAND" }
 Create is cli.Cli
@@ -57,7 +56,7 @@ Run is cli.Cli
 fn scan(database: Database, options: Run) {
   var reads_left = options.reads.map(reads => Int(reads)) else Int.max_value()
   while reads_left > 0 {
-    outcome = scanning.run_batch(database, min(options.batch, reads_left))
+    outcome = scanning.run_batch(database, min(options.batch, reads_left), 1m) else continue
     if options.trace {
       io.write_stdout(outcome.steps.map(report.trace_line).join(""))
     }
@@ -80,6 +79,11 @@ fn run(database: Database, command: Command) {
       io.write_stdout("loaded {added.with_noun("row", "rows")}\n")
     }
     :describe => io.write_stdout(report.describe(Catalog.read(database)))
+    :ask(text, options) => {
+      id = queries.submit(database, [text], options.wait_limit)[0]
+      queries.wait_for(database, id)
+      io.write_stdout(queries.answer(database, id))
+    }
     :submit(texts, options) => {
       ids = queries.submit(database, texts, options.wait_limit)
       io.write_stdout(ids.map(id => "{id}\n").join(""))

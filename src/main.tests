@@ -1,7 +1,8 @@
 // These tests run the real main on a simulated machine.
+import tasks
 import server/scenarios {
-  power_loss, CommandResult, check_all_or_nothing, check_concurrent, read_file_bytes, remove_file,
-  run_command, write_file,
+  becomes_true, set_disk_fault, start_command, power_loss, CommandResult, check_all_or_nothing,
+  check_concurrent, read_file_bytes, remove_file, run_command, write_file,
 }
 
 const create = "db create id:int client:text status:text fee:money due:date --page-rows 2"
@@ -262,4 +263,30 @@ test "two commands at once act as if one ran after the other" (
   second: Concurrent,
 ) with scenarios {
   with_scan_under_way(() => check_concurrent(first.arguments, second.arguments, reads: all_state))
+}
+
+test "staff who ask at the same time each get their own answer" with scenarios {
+  asked: List<Text> = [fees, open_returns, fees]
+  with_table(() => {
+    answers = simulate(only: [], () => tasks.map_index(3, at => output("db ask {asked[at]}")))
+    expect answers == [fees_answer, open_returns_answer, fees_answer]
+  })
+}
+
+test "a query joins another process's scan, and takes over when that is killed" with scenarios {
+  with_table(() => {
+    for _ in 0..4 { _ = output("db load queue.csv") }
+    _ = output("db submit 'total count'")
+    set_disk_fault(:slow(50ms))
+    scanner = start_command("db run --batch 1 --trace")
+    expect becomes_true(5s, () => scanner.stdout().contains("page 1 for 1\n"))
+
+    asker = start_command("db ask 'total sum(id)'")
+    expect becomes_true(2s, () => scanner.stdout().contains("for 1, 2\n"))
+    expect not scanner.stdout().contains("page 9 ")
+    scanner.signal(:kill)
+
+    expect asker.wait_for_exit(1m) == 0 and asker.stdout() == "sum(id)\n140\n"
+    expect output("db answer 1") == "count\n35\n"
+  })
 }

@@ -2,6 +2,7 @@
 import bitset { BitSet }
 import bytes { Bytes }
 import ./files { Database, Extent }
+import ./locks
 import ./refusal { Refusal }
 import ./scheduler { Waiter }
 
@@ -41,7 +42,7 @@ pub fn Progress.read(database: Database) -> Progress { database.read<Progress>(f
 // It saves even if nothing changed, since what it read may be from a run that was killed before it
 // could sync.
 pub fn change<R: Owned, E>(database: Database, apply: fn(edit Progress) -> R fails E) -> R {
-  _lock = database.lock_progress()
+  _lock = locks.for_progress(database)
   var progress = Progress.read(database)
   outcome = apply(edit progress)
   database.save(file_name, progress)

@@ -4,9 +4,14 @@ import io
 import ./catalog { Catalog }
 import ./files { Database }
 import ./findings { Findings }
+import ./locks
 import ./parser
 import ./progress { Progress }
 import ./refusal { Refusal }
+import ./scanning
+
+// How often a query that someone else is scanning for checks whether it has ended.
+const check_interval = 100ms
 
 // Queues all of the queries or none, and returns their ids. Each covers the pages that exist now.
 pub fn submit(database: Database, texts: [Text], wait_limit: Size) -> List<Int> {
@@ -18,6 +23,14 @@ pub fn submit(database: Database, texts: [Text], wait_limit: Size) -> List<Int> 
   })
 }
 
+// Returns once the query has ended. Meanwhile it runs the scan for everyone, unless another process
+// is doing so. If that one stops or is killed, this one takes over.
+pub fn wait_for(database: Database, id: Int) {
+  while Progress.read(database).ticket(id).state is :waiting(_) {
+    _ = scanning.run_batch(database, scanning.default_batch, check_interval)
+  }
+}
+
 // Returns a finished query's answer, as CSV. It reads no pages.
 pub fn answer(database: Database, id: Int) -> Text {
   (text, findings) = read_findings(database, id)
@@ -26,7 +39,7 @@ pub fn answer(database: Database, id: Int) -> Text {
 }
 
 fn read_findings(database: Database, id: Int) -> (Text, Findings) {
-  _lock = database.hold_progress()
+  _lock = locks.for_progress(database, shared: true)
   record = Progress.read(database)
   ticket = record.ticket(id)
   match ticket.state {
@@ -52,7 +65,7 @@ pub fn forget(database: Database, ids: [Int]) {
 
 // Queries that shared a batch share its file, which stays until none of them refers to it.
 fn remove_unused_findings(database: Database) {
-  _lock = database.lock_progress()
+  _lock = locks.for_progress(database)
   record = Progress.read(database)
 
   // If a power cut could bring back an older record, that one might refer to the files.

@@ -5,11 +5,14 @@ import ./catalog { Catalog }
 import ./files { Database, Packer }
 import ./filter { SharedPage }
 import ./findings { Findings }
+import ./locks
 import ./page { Page }
 import ./parser
 import ./progress { Progress, State }
 import ./query { Query }
 import ./scheduler { Read, Scheduler }
+
+pub const default_batch = 256
 
 // A batch ends early once its findings take about this much memory.
 const max_batch_bytes = 32 << 20
@@ -20,7 +23,9 @@ pub data Step { page: Size, queries: List<Int>, overdue: Int? }
 pub data Outcome { steps: List<Step>, has_more: Bool }
 
 // Reads up to `max_reads` pages for the queries that are waiting, and saves what came of it.
-pub fn run_batch(database: Database, max_reads: Int) -> Outcome {
+// Returns none if another process was scanning for all of `wait`.
+pub fn run_batch(database: Database, max_reads: Int, wait: Duration) -> Outcome? {
+  _lock = try locks.for_scan(database, wait)
   progress.change(database, (edit record) => {
     // This is read after the record, so it has every page that a query in the record can need.
     var batch = Batch(Catalog.read(database), record)
