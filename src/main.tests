@@ -71,14 +71,6 @@ test "only one of two people can make a table" with scenarios {
   with_machine(() => check_concurrent(create, "db create name:text", reads: ["db describe"]))
 }
 
-test "damage to the catalog is noticed" (at: u16) with scenarios {
-  with_machine(() => {
-    _ = output(create)
-    flip_bit("db/catalog", at)
-    expect run_command("db describe") == damaged("catalog")
-  })
-}
-
 test "each load adds pages, whatever the order of its columns" with scenarios {
   with_table(() => {
     expect output("db describe").ends_with("7 rows in 4 pages\n")
@@ -288,5 +280,47 @@ test "a query joins another process's scan, and takes over when that is killed" 
 
     expect asker.wait_for_exit(1m) == 0 and asker.stdout() == "sum(id)\n140\n"
     expect output("db answer 1") == "count\n35\n"
+  })
+}
+
+test "a damaged page fails only the queries that need it" with scenarios {
+  with_table(() => {
+    _ = output("db submit {fees}")
+    _ = output("db load queue.csv")
+    _ = output("db submit {fees}")
+    flip_bit("db/pages/4", 20)
+    _ = output("db run")
+    expect output("db answer 1") == fees_answer
+    expect run_command("db answer 2") == damaged("pages/4")
+    expect output("db status").contains("2   failed")
+  })
+}
+
+test "a page that can't be read for now leaves its queries waiting" with scenarios {
+  with_table(() => {
+    pages = read_file_bytes("db/pages/0") else panic("the load wrote it")
+    remove_file("db/pages/0")
+    expect run_command("db ask {fees}").exit_code == 3
+    write_file("db/pages/0", pages)
+    _ = output("db run")
+    expect output("db answer 1") == fees_answer
+  })
+}
+
+table StoredFile | path: Str    | reader: Str {
+  catalog        | "catalog"    | "describe"
+  progress       | "progress"   | "status"
+  pages          | "pages/0"    | "ask 'total count'"
+  findings       | "findings/0" | "answer 1"
+}
+
+test "a changed or missing byte in any file is noticed" (file: StoredFile, at: u16, is_cut: Bool)
+    with scenarios {
+  with_table(() => {
+    _ = output("db ask {fees}")
+    path = "db/{file.path}"
+    contents = read_file_bytes(path) else panic("the file exists")
+    if is_cut { write_file(path, contents[..at % contents.size]) } else { flip_bit(path, at) }
+    expect run_command("db {file.reader}") == damaged(file.path)
   })
 }

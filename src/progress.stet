@@ -1,14 +1,14 @@
 // The durable record of the queries, and of how far each has got.
 import bitset { BitSet }
 import bytes { Bytes }
-import ./files { Database, Extent }
+import ./files { Damaged, Database, Extent }
 import ./locks
 import ./refusal { Refusal }
 import ./scheduler { Waiter }
 
 const file_name = "progress"
 
-pub type State = waiting(Waiter) | done | canceled
+pub type State = waiting(Waiter) | done | canceled | failed(Damaged)
 
 // The record of one query.
 pub data Ticket {

@@ -46,6 +46,7 @@ fn read_findings(database: Database, id: Int) -> (Text, Findings) {
     :done => {}
     :waiting(_) => fail Refusal { message: "query {id} hasn't finished" }
     :canceled => fail Refusal { message: "query {id} was canceled" }
+    :failed(damage) => fail damage
   }
 
   var findings = Findings {}

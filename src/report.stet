@@ -18,6 +18,7 @@ pub fn status(progress: Progress) -> Text {
       :waiting(waiter) => ("waiting", "{needed - waiter.pending.count()}/{needed}")
       :done => ("done", "{needed}/{needed}")
       :canceled => ("canceled", "-")
+      :failed(_) => ("failed", "-")
     }
 
     rows.push(["{id}", state, pages, ticket.text])

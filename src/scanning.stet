@@ -2,7 +2,7 @@
 // replacing it. So resuming after a kill is no different from going on to the next batch.
 import io
 import ./catalog { Catalog }
-import ./files { Database, Packer }
+import ./files { Damaged, Database, Packer }
 import ./filter { SharedPage }
 import ./findings { Findings }
 import ./locks
@@ -31,7 +31,15 @@ pub fn run_batch(database: Database, max_reads: Int, wait: Duration) -> Outcome?
     var batch = Batch(Catalog.read(database), record)
     while batch.steps.size < max_reads and batch.bytes_found < max_batch_bytes {
       read = batch.scheduler.next_read() else break
-      batch.process(read, database.read_block<Page>(batch.catalog.pages[read.page]))
+      batch.steps.push(batch.step(read))
+
+      // Any other failure may pass, so it loses the batch and leaves the queries waiting.
+      page = database.read_block<Page>(batch.catalog.pages[read.page]) catch Damaged(damage) {
+        for reader in read.readers { batch.members[reader].damage = damage }
+        break
+      }
+
+      batch.process(read, page)
     }
 
     batch.finish(database, edit record)
@@ -40,7 +48,11 @@ pub fn run_batch(database: Database, max_reads: Int, wait: Duration) -> Outcome?
 }
 
 // A query's part in a batch. Queries share pages and comparisons, but never findings.
-data Member { query: Query, findings: Findings = Findings {} }
+data Member {
+  query: Query,
+  findings: Findings = Findings {},
+  damage: Damaged? = none,  // set if a page that it needs is damaged
+}
 
 type Batch {
   catalog: Catalog,
@@ -69,12 +81,14 @@ fn Batch.process(edit self, read: Read, take page: Page) {
       member.query.selection, @catalog.schema, read.page, shared.page, rows,
     )
   }
+}
 
-  @steps.push(Step {
+fn Batch.step(self, read: Read) -> Step {
+  Step {
     page: read.page,
     queries: read.readers.map(at => @scheduler.waiters[at].id),
     overdue: read.overdue.map(at => @scheduler.waiters[at].id),
-  })
+  }
 }
 
 // Writes the batch's findings to a file, and updates the record. One save of the record then both
@@ -85,9 +99,9 @@ fn Batch.finish(self, database: Database, edit record: Progress) {
   var packer = Packer(:findings, file)
   for at, waiter in @scheduler.waiters {
     edit ticket = record.tickets[waiter.id]
-    found = @members[at].findings
-    if not found.is_empty() { ticket.findings.push(packer.pack(found)) }
-    ticket.state = State.of(waiter)
+    member = @members[at]
+    if not member.findings.is_empty() { ticket.findings.push(packer.pack(member.findings)) }
+    ticket.state = if member.damage is some(damage) { :failed(damage) } else { State.of(waiter) }
   }
 
   blocks = packer.take_bytes()
