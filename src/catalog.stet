@@ -1,6 +1,7 @@
 // What a database's table consists of.
 import bytes { Bytes }
 import ./files { Database, Extent }
+import ./index { Index }
 import ./locks
 import ./progress
 import ./refusal { Refusal }
@@ -16,9 +17,21 @@ pub data Catalog {
   page_rows: PageRows,
   row_count: Int = 0,
   pages: List<Extent> = [],
+  indexes: List<Index> = [],
 }
 
 pub Catalog is Bytes { is_saved = true }
+
+pub fn Catalog.new(take schema: Schema, indexed: [Text], page_rows: PageRows) -> Catalog {
+  var indexes = List<Index>()
+  for name in indexed {
+    column = schema.find(name)
+      else fail Refusal { message: "there's no column named {name} to index" }
+    indexes.push_unique(Index { column })
+  }
+
+  Catalog { schema, page_rows, indexes }
+}
 
 pub fn create(database: Database, empty: Catalog) {
   database.make_folders()

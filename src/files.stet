@@ -32,7 +32,7 @@ pub fn Database.read<T: Bytes<Anywhere> + Owned>(self, name: Str) -> T {
 pub fn Database.has(self, name: Str) -> Bool { io.exists("{@folder}/{name}") }
 
 // The folders that hold block files.
-pub type Area = pages | findings
+pub type Area = pages | indexes | findings
 
 // Where a block is. The checksum is here and not in the block, so that it also catches a whole
 // block or file that's in the wrong place.
@@ -54,6 +54,15 @@ pub fn Packer.pack<T: Bytes<Anywhere>>(edit self, value: T) -> Extent {
 pub fn Packer.take_bytes(edit self) -> List<u8> { replace(edit @unwritten, []) }
 
 pub fn Database.block_file(self, area: Area, file: Int) -> Path { "{@folder}/{area.name}/{file}" }
+
+// Writes all that was packed as one file, unless that's nothing.
+pub fn Database.save_blocks(self, packer: Packer) {
+  require packer.unwritten.size == packer.size
+
+  if packer.size > 0 {
+    io.save(@block_file(packer.area, packer.file), packer.unwritten)
+  }
+}
 
 pub fn Database.block_files(self, area: Area) -> List<Int> {
   io.list_names("{@folder}/{area.name}").filter_map(name => name.to_int())

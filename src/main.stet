@@ -33,6 +33,7 @@ type Words = List<Text> where it.size > 0
 type Ids = List<Int> where it.size > 0
 
 data Create {
+  index: List<Text>,          // keep an index of this column
   page_rows: PageRows = 512,  // how many rows a page holds
 }
 
@@ -49,7 +50,7 @@ data Run {
 type BatchSize = Int where it >= 1, "has to be at least 1"
 
 Arguments is cli.Cli { database as "DATABASE", command as "COMMAND" }
-Create is cli.Cli
+Create is cli.Cli { index as "--index COLUMN" }
 Submit is cli.Cli
 Run is cli.Cli
 
@@ -71,8 +72,7 @@ fn run(database: Database, command: Command) {
 
   match command {
     :create(columns, options) => {
-      schema = Schema.parse(columns)
-      catalog.create(database, Catalog { schema, page_rows: options.page_rows })
+      catalog.create(database, Catalog(Schema.parse(columns), options.index, options.page_rows))
     }
     :load(file) => {
       added = loading.load(database, io.reader_or_stdin(file.path()))

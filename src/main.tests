@@ -5,7 +5,8 @@ import server/scenarios {
   check_concurrent, read_file_bytes, remove_file, run_command, write_file,
 }
 
-const create = "db create id:int client:text status:text fee:money due:date --page-rows 2"
+const create =
+  "db create id:int client:text status:text fee:money due:date --index id --page-rows 2"
 
 // This fills four pages, the last of them halfway.
 const work_queue = """
@@ -56,9 +57,11 @@ fn flip_bit(path: Str, at: Size) {
 test "a table is made once, and keeps its columns" with scenarios {
   with_machine(() => {
     expect run_command("db describe") == refused("there's no database there")
-    expect output("db create id:int due:date") == ""
+    expect run_command("db create id:int --index due")
+      == refused("there's no column named due to index")
+    expect output("db create id:int due:date --index due --index due") == ""
     expect run_command("db create fee:money") == refused("there's already a database there")
-    expect output("db describe") == "id   int\ndue  date\n0 rows in 0 pages\n"
+    expect output("db describe") == "id   int\ndue  date  indexed\n0 rows in 0 pages\n"
     expect run_command("other create id:int --page-rows 0").exit_code == 2
   })
 }

@@ -1,6 +1,5 @@
 // The shared scan. It works in batches, each of which starts from the saved record and ends by
 // replacing it. So resuming after a kill is no different from going on to the next batch.
-import io
 import ./catalog { Catalog }
 import ./files { Damaged, Database, Packer }
 import ./filter { SharedPage }
@@ -95,8 +94,7 @@ fn Batch.step(self, read: Read) -> Step {
 // crosses the pages off and adds their findings, so neither can happen without the other.
 fn Batch.finish(self, database: Database, edit record: Progress) {
   // The file is named after the batch's first read, so it can only replace one from a lost batch.
-  file = record.page_reads
-  var packer = Packer(:findings, file)
+  var packer = Packer(:findings, record.page_reads)
   for at, waiter in @scheduler.waiters {
     edit ticket = record.tickets[waiter.id]
     member = @members[at]
@@ -104,8 +102,7 @@ fn Batch.finish(self, database: Database, edit record: Progress) {
     ticket.state = if member.damage is some(damage) { :failed(damage) } else { State.of(waiter) }
   }
 
-  blocks = packer.take_bytes()
-  if not blocks.is_empty() { io.save(database.block_file(:findings, file), blocks) }
+  database.save_blocks(packer)
   record.position = @scheduler.position
   record.page_reads += @steps.size
 }
