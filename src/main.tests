@@ -110,11 +110,11 @@ test "queries are queued together, or refused together" with scenarios {
   with_table(() => {
     expect run_command("db submit 'list id' 'list name'")
       == refused("there's no column named name, at character 6 of: list name")
-    expect output("db submit 'list id' 'total count'") == "1\n2\n"
+    expect output("db submit 'list id' 'total count where id = 3'") == "1\n2\n"
     expect output("db status") == """
-      id  state    pages  query
-      1   waiting  0/4    list id
-      2   waiting  0/4    total count
+      id  state    route  pages  query
+      1   waiting  scan   0/4    list id
+      2   waiting  index  0/1    total count where id = 3
 
       """
   })
@@ -325,5 +325,34 @@ test "a changed or missing byte in any file is noticed" (file: StoredFile, at: u
     contents = read_file_bytes(path) else panic("the file exists")
     if is_cut { write_file(path, contents[..at % contents.size]) } else { flip_bit(path, at) }
     expect run_command("db {file.reader}") == damaged(file.path)
+  })
+}
+
+test "a search of an index shares its pages with the scan" with scenarios {
+  with_table(() => {
+    _ = output("db submit {fees} 'list client where id = 5' 'list client where id = 99'")
+    expect output("db answer 3") == "client\n"
+    expect output("db run --reads 2 --trace") == "page 2 for 1, 2\npage 3 for 1\n"
+    expect output("db answer 2") == "client\nEvans\n"
+  })
+}
+
+test "a damaged index refuses the search" with scenarios {
+  with_table(() => {
+    flip_bit("db/indexes/0", 5)
+    expect run_command("db ask 'list * where id = 1'") == damaged("indexes/0")
+  })
+}
+
+test "a query at its waiting limit is served before popular pages, even after a restart"
+    with scenarios {
+  with_table(() => {
+    _ = output("db submit {fees} {fees}")
+    _ = output("db run --reads 1")
+    _ = output("db submit 'list client where id = 1' --wait-limit 2")
+    expect output("db run --reads 1 --trace") == "page 1 for 1, 2\n"
+    power_loss()
+    expect output("db run --trace")
+      == "page 2 for 1, 2\npage 0 for 3 (query 3 was overdue)\npage 3 for 1, 2\n"
   })
 }

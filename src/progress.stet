@@ -1,8 +1,8 @@
 // The durable record of the queries, and of how far each has got.
-import bitset { BitSet }
 import bytes { Bytes }
 import ./files { Damaged, Database, Extent }
 import ./locks
+import ./planner { Plan }
 import ./refusal { Refusal }
 import ./scheduler { Waiter }
 
@@ -15,6 +15,7 @@ pub data Ticket {
   text: Text,
   state: State,
   pages_needed: Size,
+  pages_skipped: Int,           // how many others an index ruled out
   findings: List<Extent> = [],  // a block from each batch that found something
 }
 
@@ -49,12 +50,18 @@ pub fn change<R: Owned, E>(database: Database, apply: fn(edit Progress) -> R fai
   outcome
 }
 
-// Adds a query that needs these pages, and returns its id.
-pub fn Progress.admit(edit self, text: Str, pages: BitSet, wait_limit: Size) -> Int {
+// Adds a query, and returns its id.
+pub fn Progress.admit(edit self, text: Str, plan: Plan, wait_limit: Size) -> Int {
   id = @next_id
   @next_id += 1
-  state = State.of(Waiter { id, pending: pages, wait_limit })
-  @tickets[id] = Ticket { text, state, pages_needed: pages.count() }
+  state = State.of(Waiter { id, pending: plan.pages, wait_limit })
+  @tickets[id] = Ticket {
+    text,
+    state,
+    pages_needed: plan.pages.count(),
+    pages_skipped: plan.skipped,
+  }
+
   id
 }
 

@@ -1,11 +1,11 @@
 // What staff can do with their queries.
-import bitset { BitSet }
 import io
 import ./catalog { Catalog }
 import ./files { Database }
 import ./findings { Findings }
 import ./locks
 import ./parser
+import ./planner
 import ./progress { Progress }
 import ./refusal { Refusal }
 import ./scanning
@@ -16,10 +16,10 @@ const check_interval = 100ms
 // Queues all of the queries or none, and returns their ids. Each covers the pages that exist now.
 pub fn submit(database: Database, texts: [Text], wait_limit: Size) -> List<Int> {
   catalog = Catalog.read(database)
-  for text in texts { _ = parser.parse(text, catalog.schema) }
-  pages = BitSet.new().complement(catalog.pages.size)
+  plans =
+    texts.map(text => planner.plan(database, catalog, parser.parse(text, catalog.schema).condition))
   progress.change(database, (edit record) => {
-    texts.map(text => record.admit(text, pages, wait_limit))
+    List.filled_by(texts.size, at => record.admit(texts[at], plans[at], wait_limit))
   })
 }
 

@@ -13,7 +13,7 @@ pub fn describe(catalog: Catalog) -> Text {
 }
 
 pub fn status(progress: Progress) -> Text {
-  var rows: List<List<Text>> = [["id", "state", "pages", "query"]]
+  var rows: List<List<Text>> = [["id", "state", "route", "pages", "query"]]
   for id, ticket in progress.tickets {
     needed = ticket.pages_needed
     (state, pages): (Text, Text) = match ticket.state {
@@ -23,7 +23,8 @@ pub fn status(progress: Progress) -> Text {
       :failed(_) => ("failed", "-")
     }
 
-    rows.push(["{id}", state, pages, ticket.text])
+    route: Text = if ticket.pages_skipped > 0 { "index" } else { "scan" }
+    rows.push(["{id}", state, route, pages, ticket.text])
   }
 
   unicode.format_table(rows, [])

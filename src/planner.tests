@@ -1,0 +1,57 @@
+import io
+import system { FakeDisk }
+import ./catalog as catalogs
+import ./loading
+import ./parser
+import ./schema { Schema }
+
+with Fs, Disk, FileInfo, FileControl = FakeDisk.new()
+
+// Plans a query of 20 pages, where page n has the ids 4n to 4n + 3. Only page 7 has an audit.
+fn plan_of(condition: Str) -> Plan {
+  database = Database { folder: "db" }
+  schema = Schema.parse(["id:int", "status:text", "fee:int"])
+  catalogs.create(database, Catalog(schema, ["status", "id"], 4))
+  var rows = "id,status,fee\n"
+  for id in 0..80 {
+    rows.add("{id},{if id == 30 { "audit" } else { "open" }},{id}\n")
+  }
+
+  io.save("rows.csv", rows)
+  _ = loading.load(database, io.reader("rows.csv"))
+  plan(
+    database,
+    Catalog.read(database),
+    parser.parse("list id where {condition}", schema).condition,
+  )
+}
+
+test "a narrow search needs only the pages that the index names" {
+  (condition, pages, index_reads): (Str, List<Size>, Int) = each(
+    ("id = 9", [2], 1),
+    ("id = 80", [], 0),
+    ("id < 4", [0], 1),
+    ("id <= 4", [0, 1], 2),
+    ("id > 75", [19], 1),
+    ("id >= 39 and fee > 0 and id < 44", [9, 10], 2),
+    ("id = 1 or id = 79 or status = audit", [0, 7, 19], 3),
+    ("status contains dit", [7], 1),
+    ("status != open and id > 2", [7], 1),
+    ("fee > 0 and (id = 1 or id = 5)", [0, 1], 2),
+  )
+  expect plan_of(condition) is Plan { pages: needed, skipped, index_reads: reads }
+    and (needed.list(), skipped, reads) == (pages, 20 - pages.size, index_reads)
+}
+
+test "any other search needs every page" {
+  (condition, index_reads) = each(
+    ("id > 20", 0),
+    ("fee = 9", 0),
+    ("not id = 9", 0),
+    ("fee = 9 or id = 9", 0),
+    ("status = open", 1),
+    ("id < 12 or id > 67", 3),
+  )
+  planned = plan_of(condition)
+  expect planned.pages.count() == 20 and planned.skipped == 0 and planned.index_reads == index_reads
+}
