@@ -28,6 +28,7 @@ type Command =
   | cancel(id: Int)  // stop a query
   | forget(ids: Ids)  // delete the records and answers of queries that have ended
   | status  // print how far each query has got
+  | report  // print the reads that were made and saved
 
 type Words = List<Text> where it.size > 0
 type Ids = List<Int> where it.size > 0
@@ -92,6 +93,7 @@ fn run(database: Database, command: Command) {
     :answer(id) => io.write_stdout(queries.answer(database, id))
     :cancel(id) => queries.cancel(database, id)
     :forget(ids) => queries.forget(database, ids)
+    :report => io.write_stdout(report.savings(Progress.read(database).work))
     :status => io.write_stdout(report.status(Progress.read(database)))
   }
 }

@@ -179,6 +179,8 @@ test "whatever stops a scan, the next one resumes it and counts each page once" 
     expect output("db answer 1") == fees_answer
     expect output("db answer 2") == open_returns_answer
 
+    expect output("db report").words().list().join(" ").contains("page reads 5 ")
+
     // No read that was reported is made again, and the schedule goes on as it would have.
     schedule = "page 1 for 1, 2\npage 2 for 1, 2\npage 3 for 1, 2\npage 0 for 2\n"
     expect schedule.starts_with(stopped.stdout)
@@ -236,7 +238,9 @@ fn with_scan_under_way(scene: fn()) {
   })
 }
 
-const all_state: List<Text> = ["db status", "db answer 1", "db answer 2", "db answer 3"]
+const all_state: List<Text> = [
+  "db status", "db report", "db answer 1", "db answer 2", "db answer 3",
+]
 
 test "canceling or forgetting happens whole or not at all" with scenarios {
   command = each("db cancel 2", "db forget 1")
@@ -354,5 +358,33 @@ test "a query at its waiting limit is served before popular pages, even after a 
     power_loss()
     expect output("db run --trace")
       == "page 2 for 1, 2\npage 0 for 3 (query 3 was overdue)\npage 3 for 1, 2\n"
+  })
+}
+
+test "the report counts the reads that were made and saved" with scenarios {
+  with_table(() => {
+    _ = output("db submit {open_returns}")
+    _ = output("db run --reads 1")
+    _ = output("db submit 'total count where status = open and fee > 100'")
+    _ = output("db submit 'list client where id = 7' --wait-limit 0")
+    _ = output("db submit 'list client where id = 1'")
+    _ = output("db cancel 4")
+    expect output("db run --trace")
+      == "page 3 for 1, 2, 3 (query 3 was overdue)\npage 1 for 1, 2\npage 2 for 1, 2\npage 0 for 2\n"
+
+    // The canceled query's index read is a cost, and the pages that it skipped aren't a saving.
+    expect output("db report") == """
+      queries answered                    3
+      page reads                          5
+        for overdue queries               1
+      index reads                         2
+      reads if each query scanned alone  12
+      reads saved                         5
+        by sharing                        4
+        by indexes                        1
+      comparisons evaluated on a page    10
+      comparisons reused                  3
+
+      """
   })
 }

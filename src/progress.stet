@@ -5,6 +5,7 @@ import ./locks
 import ./planner { Plan }
 import ./refusal { Refusal }
 import ./scheduler { Waiter }
+import ./work { Work }
 
 const file_name = "progress"
 
@@ -23,7 +24,7 @@ pub data Progress {
   tickets: Map<Int, Ticket> = Map(),  // by id, in order of arrival
   next_id: Int = 1,
   position: Size = 0,  // where the scan has got to
-  page_reads: Int = 0,
+  work: Work = Work {},
 }
 
 pub Progress is Bytes { is_saved = true }
@@ -54,19 +55,29 @@ pub fn change<R: Owned, E>(database: Database, apply: fn(edit Progress) -> R fai
 pub fn Progress.admit(edit self, text: Str, plan: Plan, wait_limit: Size) -> Int {
   id = @next_id
   @next_id += 1
-  state = State.of(Waiter { id, pending: plan.pages, wait_limit })
+  waiter = Waiter { id, pending: plan.pages, wait_limit }
   @tickets[id] = Ticket {
     text,
-    state,
+    state: :waiting(waiter),
     pages_needed: plan.pages.count(),
     pages_skipped: plan.skipped,
   }
 
+  @work.index_reads += plan.index_reads
+  @advance(waiter)
   id
 }
 
-pub fn State.of(take waiter: Waiter) -> State {
-  if waiter.is_finished() { :done } else { :waiting(waiter) }
+// Records how far a query has got. It's done once it needs no more pages.
+pub fn Progress.advance(edit self, take waiter: Waiter) {
+  edit ticket = @tickets[waiter.id]
+  if waiter.is_finished() {
+    ticket.state = :done
+    @work.answers += 1
+    @work.pages_skipped += ticket.pages_skipped
+  } else {
+    ticket.state = :waiting(waiter)
+  }
 }
 
 pub fn Progress.waiters(self) -> List<Waiter> {

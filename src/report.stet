@@ -3,6 +3,7 @@ import unicode
 import ./catalog { Catalog }
 import ./progress { Progress }
 import ./scanning { Step }
+import ./work { Work }
 
 pub fn describe(catalog: Catalog) -> Text {
   var columns: List<List<Text>> =
@@ -33,4 +34,22 @@ pub fn status(progress: Progress) -> Text {
 pub fn trace_line(step: Step) -> Text {
   reason = if step.overdue is some(id) { " (query {id} was overdue)" } else { "" }
   "page {step.page} for {step.queries.map(id => "{id}").join(", ")}{reason}\n"
+}
+
+pub fn savings(work: Work) -> Text {
+  lines: List<(Str, Int)> = [
+    ("queries answered", work.answers),
+    ("page reads", work.page_reads),
+    ("  for overdue queries", work.overdue_reads),
+    ("index reads", work.index_reads),
+    ("reads if each query scanned alone", work.reads_alone()),
+    ("reads saved", work.saved_by_sharing() + work.saved_by_indexes()),
+    ("  by sharing", work.saved_by_sharing()),
+    ("  by indexes", work.saved_by_indexes()),
+    ("comparisons evaluated on a page", work.comparisons_evaluated),
+    ("comparisons reused", work.comparisons_reused),
+  ]
+
+  rows: List<List<Text>> = lines.map(((label, count)) => ["{label}", "{count}"])
+  unicode.format_table(rows, [:left, :right])
 }

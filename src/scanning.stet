@@ -7,9 +7,10 @@ import ./findings { Findings }
 import ./locks
 import ./page { Page }
 import ./parser
-import ./progress { Progress, State }
+import ./progress { Progress }
 import ./query { Query }
 import ./scheduler { Read, Scheduler }
+import ./work { Work }
 
 pub const default_batch = 256
 
@@ -30,7 +31,7 @@ pub fn run_batch(database: Database, max_reads: Int, wait: Duration) -> Outcome?
     var batch = Batch(Catalog.read(database), record)
     while batch.steps.size < max_reads and batch.bytes_found < max_batch_bytes {
       read = batch.scheduler.next_read() else break
-      batch.steps.push(batch.step(read))
+      batch.count(read)
 
       // Any other failure may pass, so it loses the batch and leaves the queries waiting.
       page = database.read_block<Page>(batch.catalog.pages[read.page]) catch Damaged(damage) {
@@ -57,6 +58,7 @@ type Batch {
   catalog: Catalog,
   scheduler: Scheduler,
   members: List<Member>,  // in the same order as the scheduler's waiters
+  work: Work,
   steps: List<Step> = [],
   bytes_found: Int = 0,
 }
@@ -68,7 +70,7 @@ fn Batch.new(take catalog: Catalog, record: Progress) -> Batch {
   })
 
   scheduler = Scheduler(catalog.pages.size, waiters, record.position)
-  Batch { catalog, scheduler, members }
+  Batch { catalog, scheduler, members, work: record.work }
 }
 
 fn Batch.process(edit self, read: Read, take page: Page) {
@@ -80,29 +82,39 @@ fn Batch.process(edit self, read: Read, take page: Page) {
       member.query.selection, @catalog.schema, read.page, shared.page, rows,
     )
   }
+
+  @work.comparisons_evaluated += shared.comparisons_evaluated()
+  @work.comparisons_reused += shared.comparisons_reused
 }
 
-fn Batch.step(self, read: Read) -> Step {
-  Step {
+fn Batch.count(edit self, read: Read) {
+  @work.page_reads += 1
+  @work.pages_served += read.readers.size
+  if read.overdue is not none { @work.overdue_reads += 1 }
+  @steps.push(Step {
     page: read.page,
     queries: read.readers.map(at => @scheduler.waiters[at].id),
     overdue: read.overdue.map(at => @scheduler.waiters[at].id),
-  }
+  })
 }
 
 // Writes the batch's findings to a file, and updates the record. One save of the record then both
 // crosses the pages off and adds their findings, so neither can happen without the other.
 fn Batch.finish(self, database: Database, edit record: Progress) {
   // The file is named after the batch's first read, so it can only replace one from a lost batch.
-  var packer = Packer(:findings, record.page_reads)
+  var packer = Packer(:findings, record.work.page_reads)
+  record.work = @work
   for at, waiter in @scheduler.waiters {
     edit ticket = record.tickets[waiter.id]
     member = @members[at]
     if not member.findings.is_empty() { ticket.findings.push(packer.pack(member.findings)) }
-    ticket.state = if member.damage is some(damage) { :failed(damage) } else { State.of(waiter) }
+    if member.damage is some(damage) {
+      ticket.state = :failed(damage)
+    } else {
+      record.advance(waiter)
+    }
   }
 
   database.save_blocks(packer)
   record.position = @scheduler.position
-  record.page_reads += @steps.size
 }
