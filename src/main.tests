@@ -4,6 +4,7 @@ import server/scenarios {
   becomes_true, set_disk_fault, start_command, power_loss, CommandResult, check_all_or_nothing,
   check_concurrent, read_file_bytes, remove_file, run_command, write_file,
 }
+import ./model { Question, Row, Small }
 
 const create =
   "db create id:int client:text status:text fee:money due:date --index id --page-rows 2"
@@ -387,4 +388,69 @@ test "the report counts the reads that were made and saved" with scenarios {
 
       """
   })
+}
+
+type Event =
+  | load(List<Row>)
+  | submit(Question, wait_limit: Small)
+  | scan(reads: Small, batch: Small)
+  | cancel(Small)
+  | power_cut
+
+type Events = List<Event> where it.size <= 12
+
+test "whatever else goes on, a query's answer is the model's" (
+  first: Question,
+  events: Events,
+  page_rows: Small,
+) with scenarios {
+  with_machine(() => {
+    _ = output("db create {model.columns} --index id --index office --page-rows {page_rows + 1}")
+    var rows = List<Row>(), expected = List<Text?>(), trace = ""
+
+    // There are enough pages at the start for an index to be used.
+    start: List<Event> = [
+      :load(List.filled_by(16, id => Row { fee: id % 3, office: id / 4 })),
+      :submit(first, 3),
+    ]
+
+    for event in start + events {
+      match event {
+        :load(more) => {
+          _ = output("db load -", model.csv_of(more, rows.size))
+          rows.extend(more)
+        }
+        :submit(question, wait_limit) => {
+          expected.push(question.answer(rows))
+          expect output("db submit '{question.written()}' --wait-limit {wait_limit}")
+            == "{expected.size}\n"
+        }
+        :scan(reads, batch) =>
+          trace.add(output("db run --trace --reads {reads} --batch {batch + 1}"))
+        :cancel(at) => if at < expected.size and run_command("db answer {at + 1}").exit_code == 1 {
+          _ = output("db cancel {at + 1}")
+          expected[at] = none
+        }
+        :power_cut => power_loss()
+      }
+    }
+
+    trace.add(output("db run --trace"))
+    for at, answer in expected {
+      expect run_command("db answer {at + 1}") == match answer {
+        some(text) => CommandResult { stdout: text }
+        none => refused("query {at + 1} was canceled")
+      }
+    }
+
+    expect_no_page_twice(trace)
+  })
+}
+
+fn expect_no_page_twice(trace: Str) {
+  var served = Set<Text>()
+  for line in trace.lines() {
+    (page, some(readers)) = line.cut_text(" (").0.cut_text(" for ") else panic("it's a read")
+    for id in readers.split_text(", ") { expect served.add("{page} for {id}") }
+  }
 }
