@@ -1,6 +1,77 @@
 #!/bin/sh
-# Tries the built program, $PROGRAM, on real files. It runs in an empty folder.
+# Tries the built program, $PROGRAM, on a million rows with real processes and real kills, and
+# compares its answers with awk's. It runs in an empty folder.
 set -eu
 
-"$PROGRAM" db create id:int due:date
-"$PROGRAM" db describe | grep -q '^due  date$'
+"$(dirname "$0")/../demo/work-queue.sh" 1000000 > queue.csv
+pages=1954
+
+fail() { echo "$1"; exit 1; }
+
+new_table() {
+  rm -rf db
+  "$PROGRAM" db create id:int client:text preparer:text status:text fee:money due:date \
+    --index id --index client
+  [ "$("$PROGRAM" db load queue.csv)" = "loaded 1,000,000 rows" ]
+}
+
+# Prints the number on the line of the report that has this label.
+reported() { "$PROGRAM" db report | sed -n "s/^ *$1  *\([0-9]*\)$/\1/p"; }
+
+expect_reported() {
+  [ "$(reported "$1")" = "$2" ] || fail "expected $1 to be $2, but it's $(reported "$1")"
+}
+
+# The query for a number from 1 to 20, and what it should answer.
+query() { echo "list id, fee where status = rejected and fee >= $((950 + $1))"; }
+awk -F, 'NR == 1 { for (n = 1; n <= 20; n++) print "id,fee" > ("expected." n) }
+  $4 == "rejected" { for (n = 1; n <= 20 && $5 >= 950 + n; n++) print $1 "," $5 > ("expected." n) }
+' queue.csv
+
+echo "Every row reads back, and narrow searches find theirs in a few reads."
+new_table
+"$PROGRAM" db ask 'list *' | cmp - queue.csv
+"$PROGRAM" db ask 'list * where id >= 262140 and id <= 262149' > found  # This spans two index runs.
+awk -F, 'NR == 1 || ($1 >= 262140 && $1 <= 262149)' queue.csv | cmp - found
+"$PROGRAM" db ask "list * where client = 'Client 16807'" > found
+awk -F, 'NR == 1 || $2 == "Client 16807"' queue.csv | cmp - found
+[ $(($(reported "page reads") + $(reported "index reads"))) -le $((pages + 12)) ]
+
+echo "A scan that's killed again and again gives each query each page once."
+new_table
+for n in $(seq 20); do "$PROGRAM" db submit "$(query "$n")" > /dev/null; done
+for _ in $(seq 15); do
+  "$PROGRAM" db run --batch 2 --reads 100 > /dev/null &
+  sleep 0.01
+  kill -9 $! 2> /dev/null || true
+  wait $! 2> /dev/null || true
+done
+"$PROGRAM" db run
+for n in $(seq 20); do "$PROGRAM" db answer "$n" | cmp - "expected.$n"; done
+expect_reported "page reads" $pages
+expect_reported "reads saved" $((19 * pages))
+
+echo "Staff who ask at the same time get their own answers."
+askers=
+for n in $(seq 20); do
+  "$PROGRAM" db ask "$(query "$n")" > "answer.$n" &
+  askers="$askers $!"
+done
+for asker in $askers; do wait "$asker"; done
+for n in $(seq 20); do cmp "answer.$n" "expected.$n"; done
+expect_reported "reads if each query scanned alone" $((40 * pages))
+
+echo "A thousand queries take one pass, and forgetting them frees their space."
+seq 1000 | sed 's/.*/total count, sum(fee) by preparer where fee > &/' | tr '\n' '\0' > queries
+reads_before=$(reported "page reads")
+xargs -0 "$PROGRAM" db submit < queries > /dev/null
+"$PROGRAM" db run
+expect_reported "page reads" $((reads_before + pages))
+expect_reported "queries answered" 1040
+"$PROGRAM" db forget $(seq 1040)
+[ -z "$(ls db/findings)" ] || fail "findings were left behind"
+
+# The deepest condition that the parser accepts mustn't overflow the stack anywhere else.
+opening=$(printf '(id > 0 and (id < 0 or %.0s' $(seq 127))
+closing=$(printf '))%.0s' $(seq 127))
+[ "$("$PROGRAM" db ask "total count where $opening id = 5 $closing" | tail -n 1)" = 1 ]
