@@ -1,4 +1,6 @@
 // Chooses which page the scan reads next. Time here is counted in page reads.
+part scheduler_rules
+
 import bitset { BitSet }
 
 // A query that the scan is working on.
@@ -6,10 +8,14 @@ pub data Waiter {
   id: Int,
   pending: BitSet,  // the pages that it needs and hasn't had
   wait_limit: Size,
-  waited: Int = 0,  // the reads that have passed it over since it arrived or was last served
+  waited: Size = 0,  // the reads that have passed it over since it arrived or was last served
 }
 
-pub fn Waiter.is_finished(self) -> Bool { @pending.first_from(0) is none }
+pub fn Waiter.is_finished(self) -> Bool {
+  claim result == needs_nothing(self)
+
+  @pending.first_from(0) is none
+}
 
 fn Waiter.is_overdue(self) -> Bool { @waited >= @wait_limit and not @is_finished() }
 
@@ -25,26 +31,62 @@ pub type Scheduler {
   pub readonly position: Size,         // the page after the one that was read last
   demand: List<Int>,                   // how many queries are waiting for each page
 }
+  claim every page in 0..@demand.size { @demand[page] == popularity(@waiters, page) }
+  claim every waiter in @waiters { needs_only_pages_below(waiter, @demand.size) }
 
 pub fn Scheduler.new(page_count: Size, take waiters: List<Waiter>, position: Size) -> Scheduler {
   require position <= page_count
   require waiters.all(waiter => waiter.pending.first_from(page_count) is none)
+  claim identical(result.waiters, old waiters)
 
-  var demand = List.filled(page_count, 0)
-  for waiter in waiters {
-    for page in waiter.pending.list() { demand[page] += 1 }
-  }
-
+  demand =
+    List.filled_by(page_count, page => Int(waiters.count(waiter => waiter.pending.has(page))))
   Scheduler { waiters, position, demand }
 }
 
 // Chooses a page, and crosses it off for each query that needs it. Returns none if none needs any.
 pub fn Scheduler.next_read(edit self) -> Read? {
+  // The scan goes on until every query has had all of its pages.
+  claim (result is none) == every waiter in old @waiters { needs_nothing(waiter) }
+  claim if result is none { identical(@waiters, old @waiters) }
+
+  // A page goes once to each query that needs it, and then that query never needs it again. What
+  // else a query needs isn't touched, whatever happens to the others.
+  claim @waiters.size == (old @waiters).size
+  claim if result is some(read) {
+    not read.readers.is_empty() and are_readers_of(read.readers, old @waiters, read.page)
+  }
+
+  claim if result is some(read) {
+    every at, waiter in old @waiters { has_followed_read(waiter, @waiters[at], read.page) }
+  }
+
+  // If any query is past its limit, the page is one that the longest waiting of them needs.
+  claim if result is some(read) and read.overdue is some(first) {
+    is_first_in_line(old @waiters, first) and (old @waiters)[first].pending.has(read.page)
+  }
+
+  // Otherwise no page is wanted by more queries.
+  claim if result is some(read) and read.overdue is none {
+    (every waiter in old @waiters { not is_past_limit(waiter) }) and every page: Int {
+      popularity(old @waiters, page) <= popularity(old @waiters, read.page)
+    }
+  }
+
+  // Nobody starves. Each time that an overdue query is passed over, it moves up the line.
+  claim if result is some(read) {
+    every at, waiter in old @waiters {
+      if is_past_limit(waiter) and not waiter.pending.has(read.page) {
+        read.overdue is some(first) and has_overtaken(old @waiters, @waiters, at, first)
+      }
+    }
+  }
+
   overdue = most_overdue(@waiters)
   page = try if overdue is some(at) {
-    @most_wanted(page => @waiters[at].pending.has(page))
+    most_wanted(@demand, @position, @waiters[at].pending)
   } else {
-    @most_wanted(_ => true)
+    most_wanted(@demand, @position, BitSet.new().complement(@demand.size))
   }
 
   readers = serve(edit @waiters, page)
@@ -55,6 +97,11 @@ pub fn Scheduler.next_read(edit self) -> Read? {
 
 // Of the queries that are past their limits, finds the one that has waited longest.
 fn most_overdue(waiters: [Waiter]) -> Size? {
+  claim if result is some(first) { is_first_in_line(waiters, first) }
+  claim if result is none {
+    every waiter in waiters { not is_past_limit(waiter) }
+  }
+
   var found: Size? = none
   for at, waiter in waiters {
     if waiter.is_overdue() and (found is not some(best) or waiter.waited > waiters[best].waited) {
@@ -67,20 +114,51 @@ fn most_overdue(waiters: [Waiter]) -> Size? {
 
 // A tie goes to the page that the scan comes to first, as it circles the table. So a new query goes
 // along with the scan, and collects the pages that it missed on the next lap.
-fn Scheduler.most_wanted(self, is_allowed: fn(Int) -> Bool) -> Size? {
-  var found: Size? = none, most = 0
-  for page in @position..@demand.size {
-    if @demand[page] > most and is_allowed(page) { (found, most) = (page, @demand[page]) }
+fn most_wanted(demand: [Int], position: Size, among: BitSet) -> Size? {
+  claim if result is some(best) { best < demand.size and among.has(best) and demand[best] > 0 }
+  claim every page in 0..demand.size {
+    if among.has(page) {
+      demand[page] <= if result is some(best) { demand[best] } else { 0 }
+    }
   }
 
-  for page in 0..@position {
-    if @demand[page] > most and is_allowed(page) { (found, most) = (page, @demand[page]) }
+  var found: Size? = none, most = 0
+  for page in position..demand.size {
+    invariant if found is some(best) {
+      best < demand.size and most == demand[best]
+    } else {
+      most == 0
+    }
+
+    invariant every seen in position..page {
+      if among.has(seen) { demand[seen] <= most }
+    }
+
+    if demand[page] > most and among.has(page) { (found, most) = (page, demand[page]) }
+  }
+
+  for page in 0..position {
+    invariant if found is some(best) {
+      best < demand.size and most == demand[best]
+    } else {
+      most == 0
+    }
+
+    invariant every seen in 0..demand.size {
+      if among.has(seen) and not page <= seen < position { demand[seen] <= most }
+    }
+
+    if demand[page] > most and among.has(page) { (found, most) = (page, demand[page]) }
   }
 
   found
 }
 
 fn serve(edit waiters: List<Waiter>, page: Size) -> List<Size> {
+  claim waiters.size == (old waiters).size
+  claim every at, waiter in old waiters { has_followed_read(waiter, waiters[at], page) }
+  claim are_readers_of(result, old waiters, page)
+
   var readers = List<Size>()
   for at in 0..waiters.size {
     edit waiter = waiters[at]

@@ -1,0 +1,62 @@
+// The terms in which the scheduler's rules are claimed. None of them calls the scheduler's code.
+part of scheduler
+
+spec fn popularity(waiters: [Waiter], page: Int) -> Int {
+  waiters.count(waiter => waiter.pending.has(page))
+}
+
+spec fn needs_only_pages_below(waiter: Waiter, page_count: Int) -> Bool {
+  every page: Int {
+    if waiter.pending.has(page) { 0 <= page < page_count }
+  }
+}
+
+spec fn needs_nothing(waiter: Waiter) -> Bool {
+  every page: Int { not waiter.pending.has(page) }
+}
+
+spec fn is_past_limit(waiter: Waiter) -> Bool {
+  waiter.waited >= waiter.wait_limit and not needs_nothing(waiter)
+}
+
+// Whether this query is past its limit, and no other such query has waited longer, or as long and
+// arrived earlier.
+spec fn is_first_in_line(waiters: [Waiter], first: Int) -> Bool {
+  0 <= first < waiters.size and is_past_limit(waiters[first]) and every at, other in waiters {
+    if is_past_limit(other) {
+      other.waited < waiters[first].waited
+        or (other.waited == waiters[first].waited and at >= first)
+    }
+  }
+}
+
+// Whether `now` is what reading `page` should make of the query `earlier`.
+spec fn has_followed_read(earlier: Waiter, now: Waiter, page: Int) -> Bool {
+  now.id == earlier.id
+    and now.wait_limit == earlier.wait_limit
+    and now.waited == (if earlier.pending.has(page) { 0 } else { earlier.waited + 1 })
+    and every other: Int {
+      now.pending.has(other) == (earlier.pending.has(other) and other != page)
+    }
+}
+
+// Whether `readers` lists each query that needs the page once, and no other.
+spec fn are_readers_of(readers: [Size], waiters: [Waiter], page: Int) -> Bool {
+  (every reader in readers { reader < waiters.size and waiters[reader].pending.has(page) })
+    and (every at, waiter in waiters {
+      if waiter.pending.has(page) {
+        any reader in readers { reader == at }
+      }
+    })
+    and every at in 1..readers.size { readers[at - 1] < readers[at] }
+}
+
+// Whether the query `passed` has now waited longer than `served`, which had waited at least as
+// long, and still has waited longer than all those that were behind it.
+spec fn has_overtaken(earlier: [Waiter], now: [Waiter], passed: Int, served: Int) -> Bool {
+  earlier[served].waited >= earlier[passed].waited
+    and now[served].waited < now[passed].waited
+    and every at, other in earlier {
+      if other.waited < earlier[passed].waited { now[at].waited < now[passed].waited }
+    }
+}
