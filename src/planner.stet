@@ -70,6 +70,13 @@ fn search_of(index: Index, required: [Comparison]) -> Search? {
 }
 
 fn may_accept_between(comparison: Comparison, low: Value, high: Value) -> Bool {
+  // No leaf is skipped that has a value which the comparison accepts.
+  claim every value: Value {
+    if not value.is_before(low) and not high.is_before(value) and comparison.accepts(value) {
+      result
+    }
+  }
+
   match comparison.operator {
     :equal => not comparison.value.is_before(low) and not high.is_before(comparison.value)
     :at_most | :below => comparison.accepts(low)

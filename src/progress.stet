@@ -29,6 +29,12 @@ pub data Progress {
 
 pub Progress is Bytes { is_saved = true }
 
+spec fn are_others_untouched(earlier: Progress, now: Progress, id: Int) -> Bool {
+  every other: Int {
+    other == id or identical(now.tickets.get(other), earlier.tickets.get(other))
+  }
+}
+
 // Saves an empty record, unless that would replace one that has had queries.
 pub fn create(database: Database) {
   if database.has(file_name) and Progress.read(database) != Progress {} {
@@ -53,6 +59,9 @@ pub fn change<R: Owned, E>(database: Database, apply: fn(edit Progress) -> R fai
 
 // Adds a query, and returns its id.
 pub fn Progress.admit(edit self, text: Str, plan: Plan, wait_limit: Size) -> Int {
+  claim result == old @next_id and @next_id > result
+  claim are_others_untouched(old self, self, result)
+
   id = @next_id
   @next_id += 1
   waiter = Waiter { id, pending: plan.pages, wait_limit }
@@ -70,6 +79,8 @@ pub fn Progress.admit(edit self, text: Str, plan: Plan, wait_limit: Size) -> Int
 
 // Records how far a query has got. It's done once it needs no more pages.
 pub fn Progress.advance(edit self, take waiter: Waiter) {
+  claim are_others_untouched(old self, self, (old waiter).id) and @next_id == old @next_id
+
   edit ticket = @tickets[waiter.id]
   if waiter.is_finished() {
     ticket.state = :done
@@ -94,6 +105,11 @@ pub fn Progress.ticket(self, id: Int) -> read Ticket {
 
 // Stops a query and drops what it has found.
 pub fn Progress.cancel(edit self, id: Int) {
+  claim are_others_untouched(old self, self, id)
+  claim if succeeds {
+    @tickets.get(id) is some(ticket) and ticket.state is :canceled
+  }
+
   edit ticket = @tickets.get(id) else fail unknown_query(id)
   if ticket.state is not :waiting(_) | :canceled {
     fail Refusal { message: "query {id} has already ended" }
@@ -105,6 +121,10 @@ pub fn Progress.cancel(edit self, id: Int) {
 
 // Drops the records of queries that have ended. Their ids aren't used again.
 pub fn Progress.forget(edit self, ids: [Int]) {
+  claim every id: Int {
+    ids.has(id) or identical(@tickets.get(id), (old @tickets).get(id))
+  }
+
   for id in ids {
     if not 1 <= id < @next_id { fail unknown_query(id) }
     if @tickets.get(id) is some(ticket) and ticket.state is :waiting(_) {
