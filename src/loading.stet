@@ -77,8 +77,10 @@ fn CsvRows.new(take input: io.Reader) -> CsvRows {
 // Returns `count` rows, or fewer if the input ends.
 fn CsvRows.next_rows(edit self, schema: Schema, count: Int) -> List<List<Value>> {
   var rows = List<List<Value>>()
-  while rows.size < count and @advance() {
-    if rows.is_empty() { check_header(schema, @parser.names) }
+  while rows.size < count {
+    has_row = @advance()
+    if rows.is_empty() and not @parser.names.is_empty() { check_header(schema, @parser.names) }
+    if not has_row { break }
     rows.push(@values(schema))
   }
 

@@ -91,6 +91,10 @@ test "a file with a mistake adds no rows" with scenarios {
     (work_queue + "8,Gray,open,1,", "line 9: due has to be a date such as 2027-04-15"),
     (work_queue + "8,Gray", "line 9: a row has a different number of cells than the header"),
     (work_queue + "8,\"Gray", "line 9: a quote isn't closed"),
+    (
+      "8,Gray,open,1,2027-04-15",
+      "the header has to name these columns: id, client, status, fee, due",
+    ),
     ("id,name\n8,Gray", "the header has to name these columns: id, client, status, fee, due"),
   )
   with_table(() => {
