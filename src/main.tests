@@ -394,6 +394,19 @@ test "the report counts the reads that were made and saved" with scenarios {
   })
 }
 
+test "a query never outlasts the rows that it covers" with scenarios {
+  commands: List<Text> = ["db load queue.csv", "db submit 'total count'"]
+  with_table(() => {
+    _ = simulate(() => commands.map(command => run_command(command)))
+    power_loss()
+    _ = output("db run")
+    if output("db status").contains("total count") {
+      rows = output("db describe").lines().last() else panic("it ends with the size")
+      expect output("db answer 1") == "count\n{rows.cut(' ').0}\n"
+    }
+  })
+}
+
 type Event =
   | load(List<Row>)
   | submit(Question, wait_limit: Small)

@@ -16,6 +16,10 @@ const check_interval = 100ms
 // Queues all of the queries or none, and returns their ids. Each covers the pages that exist now.
 pub fn submit(database: Database, texts: [Text], wait_limit: Size) -> List<Int> {
   catalog = Catalog.read(database)
+
+  // A load may have been killed before it synced. A query mustn't outlast the pages that it needs.
+  io.sync(database.folder)
+
   plans =
     texts.map(text => planner.plan(database, catalog, parser.parse(text, catalog.schema).condition))
   progress.change(database, (edit record) => {
