@@ -2,9 +2,12 @@
 import bytes { Bytes }
 import ./files { Damaged, Database, Extent }
 import ./locks
+import ./parser
 import ./planner { Plan }
+import ./query { Query }
 import ./refusal { Refusal }
 import ./scheduler { Waiter }
+import ./schema { Schema }
 import ./work { Work }
 
 const file_name = "progress"
@@ -18,6 +21,10 @@ pub data Ticket {
   pages_needed: Size,
   pages_skipped: Int,           // how many others an index ruled out
   findings: List<Extent> = [],  // a block from each batch that found something
+}
+
+pub fn Ticket.query(self, schema: Schema) -> Query {
+  parser.parse(@text, schema) catch _ { panic("the query was parsed when it was submitted") }
 }
 
 pub data Progress {

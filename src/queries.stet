@@ -6,7 +6,7 @@ import ./findings { Findings }
 import ./locks
 import ./parser
 import ./planner
-import ./progress { Progress }
+import ./progress { Progress, Ticket }
 import ./refusal { Refusal }
 import ./scanning
 
@@ -37,12 +37,12 @@ pub fn wait_for(database: Database, id: Int) {
 
 // Returns a finished query's answer, as CSV. It reads no pages.
 pub fn answer(database: Database, id: Int) -> Text {
-  (text, findings) = read_findings(database, id)
+  (ticket, findings) = read_findings(database, id)
   schema = Catalog.read(database).schema
-  findings.answer(parser.parse(text, schema).selection, schema)
+  findings.answer(ticket.query(schema).selection, schema)
 }
 
-fn read_findings(database: Database, id: Int) -> (Text, Findings) {
+fn read_findings(database: Database, id: Int) -> (Ticket, Findings) {
   _lock = locks.for_progress(database, shared: true)
   record = Progress.read(database)
   ticket = record.ticket(id)
@@ -55,7 +55,7 @@ fn read_findings(database: Database, id: Int) -> (Text, Findings) {
 
   var findings = Findings {}
   for extent in ticket.findings { findings.merge(database.read_block<Findings>(extent)) }
-  (ticket.text, findings)
+  (ticket, findings)
 }
 
 pub fn cancel(database: Database, id: Int) {

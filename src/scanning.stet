@@ -6,7 +6,6 @@ import ./filter { SharedPage }
 import ./findings { Findings }
 import ./locks
 import ./page { Page }
-import ./parser
 import ./progress { Progress }
 import ./query { Query }
 import ./scheduler { Read, Scheduler }
@@ -65,10 +64,7 @@ type Batch {
 
 fn Batch.new(take catalog: Catalog, record: Progress) -> Batch {
   waiters = record.waiters()
-  members = waiters.map(waiter => {
-    Member { query: parser.parse(record.tickets[waiter.id].text, catalog.schema) }
-  })
-
+  members = waiters.map(waiter => Member { query: record.tickets[waiter.id].query(catalog.schema) })
   scheduler = Scheduler(catalog.pages.size, waiters, record.position)
   Batch { catalog, scheduler, members, work: record.work }
 }
