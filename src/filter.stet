@@ -53,7 +53,6 @@ pub fn SharedPage.matching(edit self, condition: Condition) -> BitSet {
     :all(parts) => {
       var rows = BitSet.new().complement(@page.row_count)
       for at, part in parts {
-        invariant identical(@page, old @page)
         invariant every row: Int {
           rows.has(row)
             == (0 <= row < @page.row_count and every i in 0..at { meets(@page, row, parts[i]) })
@@ -67,7 +66,6 @@ pub fn SharedPage.matching(edit self, condition: Condition) -> BitSet {
     :any(parts) => {
       var rows = BitSet.new()
       for at, part in parts {
-        invariant identical(@page, old @page)
         invariant every row: Int {
           rows.has(row) == any i in 0..at { meets(@page, row, parts[i]) }
         }

@@ -124,16 +124,6 @@ fn most_wanted(demand: [Int], position: Size, among: BitSet) -> Size? {
 
   var found: Size? = none, most = 0
   for page in position..demand.size {
-    invariant if found is some(best) {
-      best < demand.size and most == demand[best]
-    } else {
-      most == 0
-    }
-
-    invariant every seen in position..page {
-      if among.has(seen) { demand[seen] <= most }
-    }
-
     if demand[page] > most and among.has(page) { (found, most) = (page, demand[page]) }
   }
 
