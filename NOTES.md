@@ -23,3 +23,30 @@
 5. What the program has told me it stored is still there after a kill or a power cut, and a command
    that's cut short happens whole or not at all.
 6. A damaged file gives me an error, and never a wrong answer.
+
+## Other rules that a user would notice
+
+- Column names are ASCII letters, digits and `_`, and can't be `not`. Columns and indexes are fixed
+  when the table is created.
+- A file to load has to name exactly the table's columns, in any order. One bad row refuses the whole
+  file. Only a text cell can be empty, and money has at most two decimal places.
+- Loading a file twice adds its rows twice. Each load begins a new page.
+- Text is compared and sorted by its bytes, so case matters.
+- If no row matches, a count or a sum is 0 and a minimum or a maximum is empty. Sums are exact.
+- A condition can nest 256 levels deep.
+- The waiting limit is 64 reads unless a query has its own. A limit of 0 makes it always overdue. An
+  overdue query gets the most popular of its own pages.
+- A query arrives, and a cancel takes effect, between two batches of the scan. A batch is 256 reads
+  unless `run --batch` says otherwise. A process that's suspended in a batch holds up the others.
+- A search is narrow if it reads at most one index leaf for every four pages that it could rule out.
+  A condition under `not` never uses an index.
+- A query whose `ask` is interrupted stays queued. `status` shows its id.
+- A query that's done or has failed can't be canceled, and a waiting one can't be forgotten. Ids are
+  never used again.
+- A damaged page fails the queries that need it, and the others go on. A page that can't be read at
+  all stops the scan and leaves its queries waiting. A damaged index refuses the searches that use it.
+- The report compares with each query scanning the whole table alone, and counts since the database
+  was made. Index reads count as a cost, pages that an index skipped count once the query is
+  answered, and the reads of a batch that was lost don't count.
+- Answers hold cells exactly as they were loaded, so one that starts with `=` isn't escaped for a
+  spreadsheet.
