@@ -407,6 +407,53 @@ test "a query never outlasts the rows that it covers" with scenarios {
   })
 }
 
+// A database as the first version of this program left it, in the middle of a scan of work_queue.
+// A name such as pages.0 stands for pages/0.
+const first_layout = embed "first_layout/"
+
+test "a database in the first layout goes on from where it was" with scenarios {
+  with_machine(() => {
+    _ = output(create)
+    for (name, contents) in first_layout { write_file("db/{name.replace(".", "/")}", contents) }
+    expect output("db status") == """
+      id  state     route  pages  query
+      1   done      scan   4/4    total count, sum(fee) by status
+      2   waiting   scan   2/4    list id, client where status = open
+      3   waiting   scan   2/4    total count, sum(fee), min(client), max(due) by status
+      4   waiting   scan   2/4    total sum(fee), max(client)
+      5   canceled  scan   -      list *
+      6   waiting   index  0/1    list client where id = 1
+
+      """
+    expect output("db run --trace")
+      == "page 2 for 2, 3, 4\npage 0 for 6 (query 6 was overdue)\npage 3 for 2, 3, 4\n"
+    expect output("db report").words().list().join(" ").contains("page reads 9 ")
+
+    _ = output("db load queue.csv")
+    expect output("db describe").ends_with("14 rows in 8 pages\n")
+    expect output("db ask 'list * where id = 2'")
+      == "id,client,status,fee,due\n" + "2,\"Baker, Inc.\",filed,900.50,2027-03-15\n".repeat(2)
+    expect output("db status").contains("7   done      index  2/2")
+    expect output("db ask 'list *'") == work_queue + (work_queue.cut('\n').1 else "")
+
+    _ = output("db forget 5 7 8")
+    expect output("db answer 1") == fees_answer
+    expect output("db answer 2") == open_returns_answer
+    expect output("db answer 3") == """
+      status,count,sum(fee),min(client),max(due)
+      filed,2,945.50,"Baker, Inc.",2027-03-15
+      open,3,400.25,Adams,2027-10-15
+      review,2,460.00,Diaz,2027-04-15
+
+      """
+    expect output("db answer 4") == "sum(fee),max(client)\n1805.75,O'Neil\n"
+    expect output("db answer 6") == "client\nAdams\n"
+
+    _ = output("db forget 1 2 3 4 6")
+    expect read_file_bytes("db/findings/0") is none and read_file_bytes("db/findings/4") is none
+  })
+}
+
 type Event =
   | load(List<Row>)
   | submit(Question, wait_limit: Small)

@@ -1,0 +1,1 @@
+‚d#ΑfΑΨσDopenbΑζηΑζηYΑΨσEfiledbΑζηΑζηVqΑΨσFreviewbΑζηΑζη°³`
