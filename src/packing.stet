@@ -134,7 +134,7 @@ simd fn steps_of(numbers: [Int]) -> List<Int> {
 const dictionary_slots = 2048
 
 // Returns the distinct numbers and each number's position among them, unless few are repeated.
-fn dictionary_of(numbers: [Int]) -> (List<Int>, List<Int>)? {
+pub fn dictionary_of(numbers: [Int]) -> (List<Int>, List<Int>)? {
   var distinct = List<Int>(), positions = List.filled(numbers.size, 0)
   var slots = [u16(0); dictionary_slots]  // a position plus 1, or 0 if the slot is free
   most = min(numbers.size / 3, dictionary_slots / 2)
