@@ -1,0 +1,305 @@
+// Some rows of one column. Every cell is held as a number, its key, so that comparing, sorting and
+// packing are the same work for any kind of column.
+import ./packing
+import ./ranking { Ranking }
+import ./schema { Value }
+
+pub data Cells { keys: List<Int> = [], spelling: Spelling = :numbers }
+
+// What the keys stand for.
+pub type Spelling =
+  | numbers
+  // Each text is the prefix and then up to 8 bytes, which its key holds. Keys sort as the texts do.
+  // They're padded with zeros, so no text that ends in a zero is held this way.
+  | short(prefix: List<u8>)
+  // Each key is a position in the list, which is in no order and may have repeats.
+  | listed(Texts)
+
+// Texts that are laid end to end.
+pub data Texts { bytes: List<u8> = [], bounds: List<Int> = [0] }
+
+pub fn Texts.count(self) -> Int { @bounds.size - 1 }
+
+pub fn Texts.get(self, at: Int) -> [u8] { @bytes[@bounds[at]..@bounds[at + 1]] }
+
+fn Texts.push(edit self, text: [u8]) {
+  @bytes.extend(text)
+  @bounds.push(@bytes.size)
+}
+
+// Where a text is in some bytes.
+pub data Span { start: Size, end: Size }
+
+// A short text's key is its bytes from the highest down, moved into the range of an Int.
+pub fn key_of(word: u64) -> Int { Int.wrap(word) ^ Int.min_value() }
+
+pub fn word_of(key: Int) -> u64 { u64.wrap(key ^ Int.min_value()) }
+
+pub fn size_of(word: u64) -> Int { 8 - word.trailing_zeros() / 8 }
+
+// For each count, a mask of a word's first bytes.
+const first_bytes: List<u64> = List.filled_by(9, count => {
+  if count == 0 { 0 } else { u64.max_value() <<% (64 - 8 * count) }
+})
+
+// Returns the 8 bytes from `at` on, with zeros for any that are past the end.
+pub inline fn word_at(source: [u8], at: Size) -> u64 {
+  if at + 8 <= source.size { source.load_be64(at) } else { last_word(source[at..]) }
+}
+
+fn last_word(rest: [u8]) -> u64 { rest.load_le64_padded().swap_bytes() }
+
+pub fn Cells.of(values: [Value]) -> Cells {
+  var keys = List<Int>(), source = List<u8>(), spans = List<Span>()
+  for value in values {
+    match value {
+      :number(number) => keys.push(number)
+      :text(text) => {
+        spans.push(Span { start: source.size, end: source.size + text.size })
+        source.extend(text)
+      }
+    }
+  }
+
+  if spans.is_empty() { Cells { keys } } else { Cells.of_texts(source, spans) }
+}
+
+pub fn Cells.of_texts(source: [u8], spans: [Span]) -> Cells {
+  require not spans.is_empty()
+
+  as_short(source, spans) else as_listed(source, spans)
+}
+
+simd fn as_short(source: [u8], spans: [Span]) -> Cells? {
+  var shortest = Int.max_value(), longest = 0
+  for span in spans {
+    shortest = min(shortest, span.end - span.start)
+    longest = max(longest, span.end - span.start)
+  }
+
+  if longest - shortest > 8 { return none }
+  skipped = if longest > 8 { common_prefix_size(source, spans, shortest) } else { 0 }
+  prefix = source[spans[0].start..spans[0].start + skipped]
+  if longest - skipped > 8 or prefix.has(0) { return none }
+
+  var keys = List.filled(spans.size, 0), lost_zeros = 0
+  for at, span in spans {
+    size = span.end - span.start - skipped
+    word = word_at(source, span.start + skipped) & first_bytes[size]
+    lost_zeros |= size ^ size_of(word)
+    keys[at] = key_of(word)
+  }
+
+  if lost_zeros != 0 { return none }
+  Cells { keys, spelling: :short(copy prefix) }
+}
+
+inline fn common_prefix_size(source: [u8], spans: [Span], shortest: Int) -> Int {
+  for offset in 0..shortest by 8 {
+    first = word_at(source, spans[0].start + offset)
+    var differing: u64 = 0
+    for span in spans { differing |= word_at(source, span.start + offset) ^ first }
+    if differing != 0 { return min(shortest, offset + differing.leading_zeros() / 8) }
+  }
+
+  shortest
+}
+
+fn as_listed(source: [u8], spans: [Span]) -> Cells {
+  var known = Map<[u8], Int>(), texts = Texts {}, keys = List.filled(spans.size, 0)
+  for at, span in spans {
+    text = source[span.start..span.end]
+    keys[at] = known.get_or_insert(text, texts.count())
+    if keys[at] == texts.count() { texts.push(text) }
+  }
+
+  Cells { keys, spelling: :listed(texts) }
+}
+
+pub fn Cells.value(self, row: Int) -> Value {
+  key = @keys[row]
+  text = match @spelling {
+    :numbers => return :number(key)
+    :short(prefix) => concat([prefix, word_of(key).be_bytes()[..size_of(word_of(key))]])
+    :listed(texts) => copy texts.get(key)
+  }
+
+  :text(text.into_text() else panic("only text is loaded"))
+}
+
+// Spells out short texts, one for each key.
+pub fn spell_out(prefix: [u8], keys: [Int]) -> Texts {
+  var bytes = List.filled(keys.size * (prefix.size + 8), u8(0))
+  var bounds = List.filled(keys.size + 1, 0), end = 0
+  first = word_at(prefix, 0)
+  for at, key in keys {
+    if prefix.size <= 8 {
+      bytes.store_be64(end, first)
+    } else {
+      bytes[end..end + prefix.size].copy_from(prefix)
+    }
+
+    bytes.store_be64(end + prefix.size, word_of(key))
+    end += prefix.size + size_of(word_of(key))
+    bounds[at + 1] = end
+  }
+
+  bytes.truncate(end)
+  Texts { bytes, bounds }
+}
+
+// Returns these rows, in this order.
+pub fn Cells.select(self, rows: [Int]) -> Cells {
+  Cells.spelled(rows.map(row => @keys[row]), @spelling)
+}
+
+// Returns the cells that the keys stand for, with no more of a list of texts than they need.
+pub fn Cells.spelled(take keys: List<Int>, spelling: Spelling) -> Cells {
+  if keys.is_empty() { return Cells {} }
+  :listed(texts) = spelling else return Cells { keys, spelling }
+  spans = keys.map(key => Span { start: texts.bounds[key], end: texts.bounds[key + 1] })
+  Cells.of_texts(texts.bytes, spans)
+}
+
+pub fn Cells.append(edit self, other: Cells) {
+  start = @keys.size
+  @keys.extend(other.keys)
+  @respell(start, other.spelling)
+}
+
+// The keys from `start` on have their own spelling. Finds one that serves for all of the keys.
+fn Cells.respell(edit self, start: Size, added: Spelling) {
+  if start == @keys.size or added is :numbers { return }
+  if start == 0 {
+    @spelling = added
+    return
+  }
+
+  if @spelling is :short(mine) and added is :short(theirs) {
+    if mine == theirs { return }
+    common = mine.common_prefix(theirs).size
+    if has_room(@keys[..start], mine.size - common)
+        and has_room(@keys[start..], theirs.size - common) {
+      prepend(edit @keys[..start], mine[common..])
+      prepend(edit @keys[start..], theirs[common..])
+      @spelling = :short(copy theirs[..common])
+      return
+    }
+  }
+
+  var texts = list_texts(edit @keys[..start], replace(edit @spelling, :numbers))
+  more = list_texts(edit @keys[start..], added)
+  (count, size) = (texts.count(), texts.bytes.size)
+  for edit key in @keys[start..] { key += count }
+  for bound in more.bounds[1..] { texts.bounds.push(size + bound) }
+  texts.bytes.extend(more.bytes)
+  @spelling = :listed(texts)
+}
+
+// Whether every short text's key has this many bytes to spare.
+fn has_room(keys: [Int], count: Int) -> Bool {
+  if count == 0 { return true }
+
+  var used: u64 = 0
+  for key in keys { used |= word_of(key) }
+  size_of(used) + count <= 8
+}
+
+fn prepend(edit keys: [Int], start: [u8]) {
+  require start.size <= 8
+
+  if start.is_empty() { return }
+  (first, bits) = (word_at(start, 0), 8 * start.size)
+  for edit key in keys { key = key_of(first | ((word_of(key) >> 1) >> (bits - 1))) }
+}
+
+// Makes the keys into positions in the list that it returns.
+fn list_texts(edit keys: [Int], take spelling: Spelling) -> Texts {
+  match take spelling {
+    :listed(texts) => texts
+    :short(prefix) => {
+      texts = spell_out(prefix, keys)
+      for at in 0..keys.size { keys[at] = at }
+      texts
+    }
+    :numbers => panic("a column never mixes numbers and text")
+  }
+}
+
+// `ranks` has each cell's position in `distinct`, which is in order.
+pub data Ranked { distinct: Cells, ranks: List<Int> }
+
+pub fn Cells.ranked(self) -> Ranked {
+  :listed(texts) = @spelling else {
+    Ranking { distinct, ranks } = Ranking.of(@keys)
+    return Ranked { distinct: Cells { keys: distinct, spelling: @spelling }, ranks }
+  }
+
+  var is_used = List.filled(texts.count(), false)
+  for key in @keys { is_used[key] = true }
+  var order = List.filled_by(texts.count(), key => key).into_filtered(key => is_used[key])
+  order.sort_by(key => texts.get(key))
+
+  var distinct = Texts {}, rank_of = List.filled(texts.count(), 0)
+  for at, key in order {
+    if at == 0 or texts.get(key) != texts.get(order[at - 1]) { distinct.push(texts.get(key)) }
+    rank_of[key] = distinct.count() - 1
+  }
+
+  Ranked {
+    distinct: Cells {
+      keys: List.filled_by(distinct.count(), key => key),
+      spelling: :listed(distinct),
+    },
+    ranks: @keys.map(key => rank_of[key]),
+  }
+}
+
+// The first byte of packed cells.
+const numbers_mark = 0
+const short_mark = 1
+const listed_mark = 2
+
+pub fn Cells.pack(self, edit out: List<u8>) {
+  match @spelling {
+    :numbers => out.push(numbers_mark)
+    :short(prefix) => {
+      out.push(short_mark)
+      packing.put_size(edit out, prefix.size)
+      out.extend(prefix)
+    }
+    :listed(texts) => {
+      out.push(listed_mark)
+      packing.put_size(edit out, texts.bounds.size)
+      packing.put(edit out, texts.bounds)
+      out.extend(texts.bytes)
+    }
+  }
+
+  packing.put(edit out, @keys)
+}
+
+// Appends the `count` cells that were packed at `at`, and moves `at` past them.
+pub fn Cells.add_packed(edit self, packed: [u8], edit at: Int, count: Size) {
+  at += 1
+  spelling: Spelling = match packed[at - 1] {
+    cells.numbers_mark => :numbers
+    cells.short_mark => {
+      size = packing.get_size(packed, edit at)
+      at += size
+      :short(copy packed[at - size..at])
+    }
+    else => {
+      var bounds = List.filled(packing.get_size(packed, edit at), 0)
+      packing.get(packed, edit at, edit bounds)
+      size = bounds[bounds.size - 1]
+      at += size
+      :listed(Texts { bytes: copy packed[at - size..at], bounds })
+    }
+  }
+
+  start = @keys.size
+  @keys.grow_by(count, 0)
+  packing.get(packed, edit at, edit @keys[start..])
+  @respell(start, spelling)
+}
