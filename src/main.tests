@@ -366,6 +366,18 @@ test "a query at its waiting limit is served before popular pages, even after a 
   })
 }
 
+test "of overdue queries that have waited as long, the first to arrive is served, despite a cancel"
+    with scenarios {
+  with_table(() => {
+    _ = output(
+      "db submit 'list id where id = 1' 'list id where id = 7' 'list fee where id = 2' --wait-limit 0"
+    )
+    _ = output("db cancel 1")
+    expect output("db run --trace")
+      == "page 3 for 2 (query 2 was overdue)\npage 0 for 3 (query 3 was overdue)\n"
+  })
+}
+
 test "the report counts the reads that were made and saved" with scenarios {
   with_table(() => {
     _ = output("db submit {open_returns}")

@@ -1,6 +1,8 @@
 // The durable record of the queries, and of how far each has got.
+import bitset { BitSet }
 import bytes { Bytes }
 import ./files { Damaged, Database, Extent }
+import ./first_layout { ProgressV1 }
 import ./locks
 import ./parser
 import ./planner { Plan }
@@ -12,7 +14,7 @@ import ./work { Work }
 
 const file_name = "progress"
 
-pub type State = waiting(Waiter) | done | canceled | failed(Damaged)
+pub type State = waiting | done | canceled | failed(Damaged)
 
 // The record of one query.
 pub data Ticket {
@@ -29,16 +31,65 @@ pub fn Ticket.query(self, schema: Schema) -> Query {
 
 pub data Progress {
   tickets: Map<Int, Ticket> = Map(),  // by id, in order of arrival
+  waiters: List<Waiter> = [],         // each waiting query is in one, as the scheduler orders them
   next_id: Int = 1,
   position: Size = 0,  // where the scan has got to
   work: Work = Work {},
 }
 
-pub Progress is Bytes { is_saved = true }
+pub Progress is Bytes {
+  is_saved = true
+  version = 2
+
+  fn upgrade(take old: ProgressV1) -> Progress {
+    var record = Progress { next_id: old.next_id, position: old.position, work: old.work }
+    for id, ticket in old.tickets {
+      state: State = match ticket.state {
+        :waiting(waiter) => {
+          record.waiters.push(Waiter {
+            ids: [waiter.id],
+            pending: waiter.pending,
+            wait_limit: waiter.wait_limit,
+            waited: waiter.waited,
+          })
+
+          :waiting
+        }
+        :done => :done
+        :canceled => :canceled
+        :failed(damage) => :failed(damage)
+      }
+
+      record.tickets[id] = Ticket {
+        text: ticket.text,
+        state,
+        pages_needed: ticket.pages_needed,
+        pages_skipped: ticket.pages_skipped,
+        findings: ticket.findings,
+      }
+    }
+
+    record
+  }
+}
 
 spec fn are_others_untouched(earlier: Progress, now: Progress, id: Int) -> Bool {
   every other: Int {
     other == id or identical(now.tickets.get(other), earlier.tickets.get(other))
+  }
+}
+
+// What the scheduler knows of one query: the pages that it needs, its limit and how long it has
+// waited.
+spec fn needs_of(record: Progress, id: Int) -> List<(BitSet, Size, Size)> {
+  record.waiters
+    .filter(waiter => waiter.ids.has(id))
+    .map(waiter => (waiter.pending, waiter.wait_limit, waiter.waited))
+}
+
+spec fn are_others_needs_untouched(earlier: Progress, now: Progress, id: Int) -> Bool {
+  every other, _ in earlier.tickets {
+    other == id or needs_of(now, other) == needs_of(earlier, other)
   }
 }
 
@@ -68,42 +119,41 @@ pub fn change<R: Owned, E>(database: Database, apply: fn(edit Progress) -> R fai
 pub fn Progress.admit(edit self, text: Str, plan: Plan, wait_limit: Size) -> Int {
   claim result == old @next_id and @next_id > result
   claim are_others_untouched(old self, self, result)
+  tested claim are_others_needs_untouched(old self, self, result)
 
   id = @next_id
   @next_id += 1
-  waiter = Waiter { id, pending: plan.pages, wait_limit }
   @tickets[id] = Ticket {
     text,
-    state: :waiting(waiter),
+    state: :waiting,
     pages_needed: plan.pages.count(),
     pages_skipped: plan.skipped,
   }
 
   @work.index_reads += plan.index_reads
-  @advance(waiter)
+
+  if plan.pages.is_empty() {
+    @finish(id)
+  } else if edit @waiters.first_where(other => {
+    other.waited == 0 and other.wait_limit == wait_limit and other.pending == plan.pages
+  }) is some(alike) {
+    alike.ids.push(id)
+  } else {
+    @waiters.push(Waiter { ids: [id], pending: plan.pages, wait_limit })
+  }
+
   id
 }
 
-// Records how far a query has got. It's done once it needs no more pages.
-pub fn Progress.advance(edit self, take waiter: Waiter) {
-  claim are_others_untouched(old self, self, (old waiter).id) and @next_id == old @next_id
+// Records that a query has had all of its pages.
+pub fn Progress.finish(edit self, id: Int) {
+  claim are_others_untouched(old self, self, id) and @next_id == old @next_id
+  claim identical(@waiters, old @waiters)
 
-  edit ticket = @tickets[waiter.id]
-  if waiter.is_finished() {
-    ticket.state = :done
-    @work.answers += 1
-    @work.pages_skipped += ticket.pages_skipped
-  } else {
-    ticket.state = :waiting(waiter)
-  }
-}
-
-pub fn Progress.waiters(self) -> List<Waiter> {
-  @tickets.filter_map((_, ticket) => if ticket.state is :waiting(waiter) {
-    some(waiter)
-  } else {
-    none
-  })
+  edit ticket = @tickets[id]
+  ticket.state = :done
+  @work.answers += 1
+  @work.pages_skipped += ticket.pages_skipped
 }
 
 pub fn Progress.ticket(self, id: Int) -> read Ticket {
@@ -113,28 +163,34 @@ pub fn Progress.ticket(self, id: Int) -> read Ticket {
 // Stops a query and drops what it has found.
 pub fn Progress.cancel(edit self, id: Int) {
   claim are_others_untouched(old self, self, id)
+  tested claim are_others_needs_untouched(old self, self, id)
   claim if succeeds {
     @tickets.get(id) is some(ticket) and ticket.state is :canceled
   }
 
   edit ticket = @tickets.get(id) else fail unknown_query(id)
-  if ticket.state is not :waiting(_) | :canceled {
+  if ticket.state is not :waiting | :canceled {
     fail Refusal { message: "query {id} has already ended" }
   }
 
   ticket.state = :canceled
   ticket.findings.clear()
+
+  for edit waiter in @waiters { waiter.ids.retain(other => other != id) }
+  @waiters.retain(waiter => not waiter.ids.is_empty())
+  @waiters.sort_by(waiter => waiter.ids[0])
 }
 
 // Drops the records of queries that have ended. Their ids aren't used again.
 pub fn Progress.forget(edit self, ids: [Int]) {
+  claim identical(@waiters, old @waiters)
   claim every id: Int {
     ids.has(id) or identical(@tickets.get(id), (old @tickets).get(id))
   }
 
   for id in ids {
     if not 1 <= id < @next_id { fail unknown_query(id) }
-    if @tickets.get(id) is some(ticket) and ticket.state is :waiting(_) {
+    if @tickets.get(id) is some(ticket) and ticket.state is :waiting {
       fail Refusal { message: "query {id} is still waiting, so cancel it first" }
     }
   }

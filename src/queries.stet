@@ -30,7 +30,7 @@ pub fn submit(database: Database, texts: [Text], wait_limit: Size) -> List<Int> 
 // Returns once the query has ended. Meanwhile it runs the scan for everyone, unless another process
 // is doing so. If that one stops or is killed, this one takes over.
 pub fn wait_for(database: Database, id: Int) {
-  while Progress.read(database).ticket(id).state is :waiting(_) {
+  while Progress.read(database).ticket(id).state is :waiting {
     _ = scanning.run_batch(database, scanning.default_batch, check_interval)
   }
 }
@@ -48,7 +48,7 @@ fn read_findings(database: Database, id: Int) -> (Ticket, Findings) {
   ticket = record.ticket(id)
   match ticket.state {
     :done => {}
-    :waiting(_) => fail Refusal { message: "query {id} hasn't finished" }
+    :waiting => fail Refusal { message: "query {id} hasn't finished" }
     :canceled => fail Refusal { message: "query {id} was canceled" }
     :failed(damage) => fail damage
   }

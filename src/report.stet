@@ -15,10 +15,16 @@ pub fn describe(catalog: Catalog) -> Text {
 
 pub fn status(progress: Progress) -> Text {
   var rows: List<List<Text>> = [["id", "state", "route", "pages", "query"]]
+  var pages_left = Map<Int, Int>()
+  for waiter in progress.waiters {
+    count = waiter.pending.count()
+    for id in waiter.ids { pages_left[id] = count }
+  }
+
   for id, ticket in progress.tickets {
     needed = ticket.pages_needed
     (state, pages): (Text, Text) = match ticket.state {
-      :waiting(waiter) => ("waiting", "{needed - waiter.pending.count()}/{needed}")
+      :waiting => ("waiting", "{needed - pages_left[id]}/{needed}")
       :done => ("done", "{needed}/{needed}")
       :canceled => ("canceled", "-")
       :failed(_) => ("failed", "-")

@@ -2,12 +2,32 @@
 import random
 import ./schema { Kind, Value }
 
-const starts: List<Text> = ["", "", "Client ", "Client 1", "A much longer beginning ", "\u{feff}", "a\0"]
+const starts: List<Text> = [
+  "",
+  "",
+  "Client ",
+  "Client 1",
+  "A much longer beginning ",
+  "\u{feff}",
+  "a\0",
+]
+
 const alphabets: List<Text> = ["01", "0123456789", "ab\0", "aéè€", "a,\"\n\r", "\\."]
 
 const odd_numbers: List<Int> = [
-  0, -1, 9, 10, 99, 100, -100, 99_999_999, 100_000_000, 9_999_999_999_999_999,
-  10_000_000_000_000_000, Int.max_value(), Int.min_value(),
+  0,
+  -1,
+  9,
+  10,
+  99,
+  100,
+  -100,
+  99_999_999,
+  100_000_000,
+  9_999_999_999_999_999,
+  10_000_000_000_000_000,
+  Int.max_value(),
+  Int.min_value(),
 ]
 
 fn pick<T: Copy>(edit rng: random.Rng, choices: [T]) -> T { choices[rng.below(choices.size)] }
@@ -20,8 +40,11 @@ pub fn any_column(edit rng: random.Rng, kind: Kind, count: Int) -> List<Value> {
   List.filled_by(count, _ => {
     is_odd = rng.below(16) < oddness
     match kind {
-      :int | :money => Value.number(if is_odd { pick(edit rng, odd_numbers) } else { rng.below(spread) })
-      :date => Value.number(if is_odd { rng.below(3_000_000) - 700_000 } else { 20_000 + rng.below(spread) })
+      :int | :money =>
+        Value.number(if is_odd { pick(edit rng, odd_numbers) } else { rng.below(spread) })
+      :date => Value.number(
+        if is_odd { rng.below(3_000_000) - 700_000 } else { 20_000 + rng.below(spread) }
+      )
       :text => {
         var text = if is_odd { pick(edit rng, starts) } else { copy start }
         for _ in 0..rng.below(longest + 1) { text.push_char(pick(edit rng, alphabet.char_list())) }

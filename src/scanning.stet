@@ -34,7 +34,7 @@ pub fn run_batch(database: Database, max_reads: Int, wait: Duration) -> Outcome?
 
       // Any other failure may pass, so it loses the batch and leaves the queries waiting.
       page = database.read_block<Page>(batch.catalog.pages[read.page]) catch Damaged(damage) {
-        for reader in read.readers { batch.members[reader].damage = damage }
+        for reader in read.readers { batch.damage[reader] = damage }
         break
       }
 
@@ -42,41 +42,41 @@ pub fn run_batch(database: Database, max_reads: Int, wait: Duration) -> Outcome?
     }
 
     batch.finish(database, edit record)
-    Outcome { steps: batch.steps, has_more: not record.waiters().is_empty() }
+    Outcome { steps: batch.steps, has_more: not record.waiters.is_empty() }
   })
 }
 
 // A query's part in a batch. Queries share pages and comparisons, but never findings.
-data Member {
-  query: Query,
-  findings: Findings = Findings {},
-  damage: Damaged? = none,  // set if a page that it needs is damaged
-}
+data Member { query: Query, findings: Findings = Findings {} }
 
 type Batch {
   catalog: Catalog,
   scheduler: Scheduler,
-  members: List<Member>,  // in the same order as the scheduler's waiters
+  members: List<List<Member>>,         // the queries of each of the scheduler's waiters
+  damage: Map<Size, Damaged> = Map(),  // for each waiter that needs a damaged page
   work: Work,
   steps: List<Step> = [],
   bytes_found: Int = 0,
 }
 
 fn Batch.new(take catalog: Catalog, record: Progress) -> Batch {
-  waiters = record.waiters()
-  members = waiters.map(waiter => Member { query: record.tickets[waiter.id].query(catalog.schema) })
-  scheduler = Scheduler(catalog.pages.size, waiters, record.position)
+  members = record.waiters.map(waiter => {
+    waiter.ids.map(id => Member { query: record.tickets[id].query(catalog.schema) })
+  })
+
+  scheduler = Scheduler(catalog.pages.size, record.waiters, record.position)
   Batch { catalog, scheduler, members, work: record.work }
 }
 
 fn Batch.process(edit self, read: Read, take page: Page) {
   var shared = SharedPage(page)
   for reader in read.readers {
-    edit member = @members[reader]
-    rows = shared.matching(member.query.condition).list()
-    @bytes_found += member.findings.add(
-      member.query.selection, @catalog.schema, read.page, shared.page, rows,
-    )
+    for edit member in @members[reader] {
+      rows = shared.matching(member.query.condition).list()
+      @bytes_found += member.findings.add(
+        member.query.selection, @catalog.schema, read.page, shared.page, rows,
+      )
+    }
   }
 
   @work.comparisons_evaluated += shared.comparisons_evaluated()
@@ -85,12 +85,13 @@ fn Batch.process(edit self, read: Read, take page: Page) {
 
 fn Batch.count(edit self, read: Read) {
   @work.page_reads += 1
-  @work.pages_served += read.readers.size
+  queries = read.readers.flat_map(at => copy @scheduler.waiters[at].ids).sorted()
+  @work.pages_served += queries.size
   if read.overdue is not none { @work.overdue_reads += 1 }
   @steps.push(Step {
     page: read.page,
-    queries: read.readers.map(at => @scheduler.waiters[at].id),
-    overdue: read.overdue.map(at => @scheduler.waiters[at].id),
+    queries,
+    overdue: read.overdue.map(at => @scheduler.waiters[at].ids[0]),
   })
 }
 
@@ -100,14 +101,19 @@ fn Batch.finish(self, database: Database, edit record: Progress) {
   // The file is named after the batch's first read, so it can only replace one from a lost batch.
   var packer = Packer(:findings, record.work.page_reads)
   record.work = @work
+  record.waiters.clear()
   for at, waiter in @scheduler.waiters {
-    edit ticket = record.tickets[waiter.id]
-    member = @members[at]
-    if not member.findings.is_empty() { ticket.findings.push(packer.pack(member.findings)) }
-    if member.damage is some(damage) {
-      ticket.state = :failed(damage)
+    for place, id in waiter.ids {
+      findings = @members[at][place].findings
+      if not findings.is_empty() { record.tickets[id].findings.push(packer.pack(findings)) }
+    }
+
+    if @damage.get(at) is some(damage) {
+      for id in waiter.ids { record.tickets[id].state = :failed(damage) }
+    } else if waiter.is_finished() {
+      for id in waiter.ids { record.finish(id) }
     } else {
-      record.advance(waiter)
+      record.waiters.push(waiter)
     }
   }
 

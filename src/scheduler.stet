@@ -3,9 +3,10 @@ part scheduler_rules
 
 import bitset { BitSet }
 
-// A query that the scan is working on.
+// Some queries that the scan is working on. They need the same pages and have waited equally long,
+// so they'll be served alike to the end, and the scheduler treats them as one.
 pub data Waiter {
-  id: Int,
+  ids: List<Int>,   // in order of arrival
   pending: BitSet,  // the pages that it needs and hasn't had
   wait_limit: Size,
   waited: Size = 0,  // the reads that have passed it over since it arrived or was last served
@@ -19,7 +20,7 @@ pub fn Waiter.is_finished(self) -> Bool {
 
 fn Waiter.is_overdue(self) -> Bool { @waited >= @wait_limit and not @is_finished() }
 
-// One page read. Queries are given by their positions in the scheduler's `waiters`.
+// One page read. Waiters are given by their positions in the scheduler's list.
 pub data Read {
   page: Size,
   readers: List<Size>,
@@ -27,21 +28,31 @@ pub data Read {
 }
 
 pub type Scheduler {
-  pub readonly waiters: List<Waiter>,  // in order of arrival
+  pub readonly waiters: List<Waiter>,  // in the order that their first queries arrived
   pub readonly position: Size,         // the page after the one that was read last
   demand: List<Int>,                   // how many queries are waiting for each page
+  ceiling: Int,                        // a search can stop at a page that's wanted this much
+  all_pages: BitSet,
 }
+  claim every page in 0..@demand.size { @demand[page] <= @ceiling and @all_pages.has(page) }
   claim every page in 0..@demand.size { @demand[page] == popularity(@waiters, page) }
-  claim every waiter in @waiters { needs_only_pages_below(waiter, @demand.size) }
+  claim every waiter in @waiters {
+    needs_only_pages_below(waiter, @demand.size) and waiter.ids.size > 0
+  }
 
 pub fn Scheduler.new(page_count: Size, take waiters: List<Waiter>, position: Size) -> Scheduler {
   require position <= page_count
   require waiters.all(waiter => waiter.pending.first_from(page_count) is none)
+  require waiters.all(waiter => not waiter.ids.is_empty())
   claim identical(result.waiters, old waiters)
 
-  demand =
-    List.filled_by(page_count, page => Int(waiters.count(waiter => waiter.pending.has(page))))
-  Scheduler { waiters, position, demand }
+  var demand = List.filled(page_count, 0)
+  for waiter in waiters {
+    for page in waiter.pending.iter() { demand[page] += waiter.ids.size }
+  }
+
+  ceiling = demand.max() else 0
+  Scheduler { waiters, position, demand, ceiling, all_pages: BitSet.new().complement(page_count) }
 }
 
 // Chooses a page, and crosses it off for each query that needs it. Returns none if none needs any.
@@ -84,11 +95,12 @@ pub fn Scheduler.next_read(edit self) -> Read? {
 
   overdue = most_overdue(@waiters)
   page = try if overdue is some(at) {
-    most_wanted(@demand, @position, @waiters[at].pending)
+    most_wanted(@demand, @ceiling, @position, @waiters[at].pending)
   } else {
-    most_wanted(@demand, @position, BitSet.new().complement(@demand.size))
+    most_wanted(@demand, @ceiling, @position, @all_pages)
   }
 
+  if overdue is none { @ceiling = @demand[page] }
   readers = serve(edit @waiters, page)
   @demand[page] = 0
   @position = page + 1
@@ -114,7 +126,8 @@ fn most_overdue(waiters: [Waiter]) -> Size? {
 
 // A tie goes to the page that the scan comes to first, as it circles the table. So a new query goes
 // along with the scan, and collects the pages that it missed on the next lap.
-fn most_wanted(demand: [Int], position: Size, among: BitSet) -> Size? {
+fn most_wanted(demand: [Int], ceiling: Int, position: Size, among: BitSet) -> Size? {
+  proved require every page in 0..demand.size { demand[page] <= ceiling }
   claim if result is some(best) { best < demand.size and among.has(best) and demand[best] > 0 }
   claim every page in 0..demand.size {
     if among.has(page) {
@@ -124,7 +137,10 @@ fn most_wanted(demand: [Int], position: Size, among: BitSet) -> Size? {
 
   var found: Size? = none, most = 0
   for page in position..demand.size {
-    if demand[page] > most and among.has(page) { (found, most) = (page, demand[page]) }
+    if demand[page] > most and among.has(page) {
+      if demand[page] == ceiling { return page }
+      (found, most) = (page, demand[page])
+    }
   }
 
   for page in 0..position {
@@ -138,7 +154,10 @@ fn most_wanted(demand: [Int], position: Size, among: BitSet) -> Size? {
       if among.has(seen) and not page <= seen < position { demand[seen] <= most }
     }
 
-    if demand[page] > most and among.has(page) { (found, most) = (page, demand[page]) }
+    if demand[page] > most and among.has(page) {
+      if demand[page] == ceiling { return page }
+      (found, most) = (page, demand[page])
+    }
   }
 
   found

@@ -1,5 +1,5 @@
 fn waiter(id: Int, pages: [Size], wait_limit: Size = 100) -> Waiter {
-  Waiter { id, pending: BitSet.of(pages), wait_limit }
+  Waiter { ids: [id], pending: BitSet.of(pages), wait_limit }
 }
 
 // Returns the pages in the order that they're read.
@@ -17,6 +17,11 @@ test "a new query joins the scan where it is, and collects its missed pages late
 
 test "the page that most queries want comes first" {
   expect read_order([waiter(1, [0, 3, 6]), waiter(2, [3, 6]), waiter(3, [6])]) == [6, 3, 0]
+}
+
+test "a waiter counts for each of its queries" {
+  crowd = Waiter { ..waiter(1, [5]), ids: [1, 2, 3] }
+  expect read_order([crowd, waiter(4, [0, 7]), waiter(5, [0])]) == [5, 0, 7]
 }
 
 test "a query at its limit is served before popular pages" {

@@ -2,7 +2,7 @@
 part of scheduler
 
 spec fn popularity(waiters: [Waiter], page: Int) -> Int {
-  waiters.count(waiter => waiter.pending.has(page))
+  waiters.sum(waiter => if waiter.pending.has(page) { Int(waiter.ids.size) } else { 0 })
 }
 
 spec fn needs_only_pages_below(waiter: Waiter, page_count: Int) -> Bool {
@@ -32,7 +32,7 @@ spec fn is_first_in_line(waiters: [Waiter], first: Int) -> Bool {
 
 // Whether `now` is what reading `page` should make of the query `earlier`.
 spec fn has_followed_read(earlier: Waiter, now: Waiter, page: Int) -> Bool {
-  now.id == earlier.id
+  now.ids == earlier.ids
     and now.wait_limit == earlier.wait_limit
     and now.waited == (if earlier.pending.has(page) { 0 } else { earlier.waited + 1 })
     and every other: Int {
