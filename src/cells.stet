@@ -153,6 +153,11 @@ pub fn Cells.select(self, rows: [Int]) -> Cells {
   Cells.spelled(rows.map(row => @keys[row]), @spelling)
 }
 
+// Returns the rows from `start` up to `end`.
+pub fn Cells.between(self, start: Int, end: Int) -> Cells {
+  Cells.spelled(copy @keys[start..end], @spelling)
+}
+
 // Returns the cells that the keys stand for, with no more of a list of texts than they need.
 pub fn Cells.spelled(take keys: List<Int>, spelling: Spelling) -> Cells {
   if keys.is_empty() { return Cells {} }
