@@ -22,7 +22,7 @@ pub fn Texts.count(self) -> Int { @bounds.size - 1 }
 
 pub fn Texts.get(self, at: Int) -> [u8] { @bytes[@bounds[at]..@bounds[at + 1]] }
 
-fn Texts.push(edit self, text: [u8]) {
+pub fn Texts.push(edit self, text: [u8]) {
   @bytes.extend(text)
   @bounds.push(@bytes.size)
 }
@@ -125,6 +125,50 @@ pub fn Cells.value(self, row: Int) -> Value {
   }
 
   :text(text.into_text() else panic("only text is loaded"))
+}
+
+// For cells that are in order, returns the first row that isn't before the value, and the first
+// that's after it.
+pub fn Cells.place_of(self, value: Value) -> (Int, Int) {
+  if @spelling is :listed(texts) {
+    return (
+      @keys.partition_point(key => compare_text(texts.get(key), value) < 0),
+      @keys.partition_point(key => compare_text(texts.get(key), value) <= 0),
+    )
+  }
+
+  (first, after) = @spelling.keys_of(value)
+  (@keys.partition_point(key => key < first), @keys.partition_point(key => key < after))
+}
+
+// Whether a text is before a value (-1), is that value (0), or is after it (1).
+pub fn compare_text(text: [u8], value: Value) -> Int {
+  :text(other) = value else panic("text is only compared with text")
+  if text.less(other) { -1 } else { Int(text != other.bytes) }
+}
+
+// Returns the first key that isn't before the value, and the first that's after it. Either may be
+// too large for an Int. A list of texts has no such order.
+pub fn Spelling.keys_of(self, value: Value) -> (i128, i128) {
+  match (self, value) {
+    (:numbers, :number(number)) => (i128(number), i128(number) + 1)
+    (:short(prefix), :text(text)) => {
+      rest = text.bytes.strip_prefix(prefix) else {
+        end = if text.bytes.less(prefix) {
+          i128(Int.min_value())
+        } else {
+          i128(Int.max_value()) + 1
+        }
+
+        return (end, end)
+      }
+
+      word = word_at(rest, 0)
+      after = i128(key_of(word)) + 1
+      (after - Int(size_of(word) == rest.size), after)
+    }
+    else => panic("a value is of its column's kind")
+  }
 }
 
 // Spells out short texts, one for each key.
@@ -233,6 +277,15 @@ fn list_texts(edit keys: [Int], take spelling: Spelling) -> Texts {
 
 // `ranks` has each cell's position in `distinct`, which is in order.
 pub data Ranked { distinct: Cells, ranks: List<Int> }
+
+// Guesses whether the cells repeat a few values, which makes them quick to rank.
+pub fn Cells.has_few_values(self) -> Bool {
+  if @spelling is :listed(texts) { return texts.count() <= @keys.size / 4 }
+
+  sample = @keys.first_items(512)
+  packing.range_of(sample).span() < u64(@keys.size / 16)
+    or packing.dictionary_of(sample) is not none
+}
 
 pub fn Cells.ranked(self) -> Ranked {
   :listed(texts) = @spelling else {

@@ -66,7 +66,8 @@ pub fn Packed.copy_columns(self, columns: [Size], edit out: List<u8>) {
 }
 
 test "chosen columns of packed rows read back" (values: List<(Int, Int)>) {
-  (left, right) = (Cells { keys: values.map(pair => pair.0) }, Cells { keys: values.map(pair => pair.1) })
+  (left, right) =
+    (Cells { keys: values.map(pair => pair.0) }, Cells { keys: values.map(pair => pair.1) })
   var block = List<u8>(), copied = List<u8>(), read = Rows.empty(3)
   Rows { columns: [left, right] }.pack(edit block)
   Packed.of(block).copy_columns([1, 0, 1], edit copied)

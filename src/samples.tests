@@ -1,5 +1,7 @@
 // Made-up values that lean toward the cases in which cells are held or printed differently.
 import random
+import ./cells { Cells }
+import ./rows { Rows }
 import ./schema { Kind, Value }
 
 const starts: List<Text> = [
@@ -30,7 +32,7 @@ const odd_numbers: List<Int> = [
   Int.min_value(),
 ]
 
-fn pick<T: Copy>(edit rng: random.Rng, choices: [T]) -> T { choices[rng.below(choices.size)] }
+pub fn pick<T: Copy>(edit rng: random.Rng, choices: [T]) -> T { choices[rng.below(choices.size)] }
 
 // Returns a column whose values are alike, apart from a few in some columns.
 pub fn any_column(edit rng: random.Rng, kind: Kind, count: Int) -> List<Value> {
@@ -60,4 +62,15 @@ pub fn any_values(seed: u32) -> List<Value> {
   kind = pick(edit rng, [Kind.int, Kind.text, Kind.text, Kind.text])
   count = 1 + rng.below(40)
   any_column(edit rng, kind, count)
+}
+
+// Returns pages of these columns, packed as they're stored.
+pub fn pack_pages(columns: [List<Value>], page_rows: Int) -> List<List<u8>> {
+  count = columns[0].size
+  List.filled_by(count.ceil_div(page_rows), page => {
+    (start, end) = (page * page_rows, min((page + 1) * page_rows, count))
+    var block = List<u8>()
+    Rows { columns: columns.map(values => Cells.of(values[start..end])) }.pack(edit block)
+    block
+  })
 }

@@ -1,0 +1,218 @@
+// Finds the rows of a sheet that meet a condition, for all the queries that share the sheet.
+//
+// Each distinct comparison is evaluated once, and a query's condition then only combines those sets
+// of rows.
+import bitset { BitSet }
+import masks
+import ./cells { compare_text, spell_out }
+import ./query { Comparison, Condition, Operator }
+import ./searching
+import ./sheet { Sheet }
+
+// A condition whose comparisons are given by their positions in a list that queries share.
+pub type Test = compare(Size) | all(List<Test>) | any(List<Test>) | negated(Test)
+
+pub type Comparisons {
+  pub readonly list: List<Comparison> = [],
+  positions: Map<Comparison, Size> = Map(),
+}
+
+pub fn Comparisons.new() -> Comparisons { Comparisons {} }
+
+// Adds the condition's comparisons to the list, apart from those that it has.
+pub fn Comparisons.test_of(edit self, condition: Condition) -> Test {
+  match condition {
+    :compare(comparison) => {
+      position = @positions.get_or_insert(comparison, @list.size)
+      if position == @list.size { @list.push(comparison) }
+      :compare(position)
+    }
+    :negated(inner) => :negated(@test_of(inner))
+    :all(parts) => :all(parts.map(part => @test_of(part)))
+    :any(parts) => :any(parts.map(part => @test_of(part)))
+  }
+}
+
+// Returns the position of each comparison that the test makes, as often as it makes it.
+pub fn Test.comparisons(self) -> List<Size> {
+  match self {
+    :compare(position) => [position]
+    :negated(inner) => inner.comparisons()
+    :all(parts) | :any(parts) => parts.flat_map(part => part.comparisons())
+  }
+}
+
+// Whether a row passes a test, if it's tested by itself.
+spec fn passes(test: Test, accepted: [BitSet], row_count: Int, row: Int) -> Bool {
+  0 <= row < row_count and match test {
+    :compare(position) => accepted.get(position) is some(rows) and rows.has(row)
+    :negated(inner) => not passes(inner, accepted, row_count, row)
+    :all(parts) => every part in parts { passes(part, accepted, row_count, row) }
+    :any(parts) => any part in parts { passes(part, accepted, row_count, row) }
+  }
+}
+
+// `accepted` has the rows that each comparison accepts.
+pub fn Test.matching(self, accepted: [BitSet], row_count: Size) -> BitSet {
+  // A query gets exactly the rows that pass its test, whichever other queries have the sheet.
+  claim every row: Int { result.has(row) == passes(self, accepted, row_count, row) }
+
+  match self {
+    :compare(position) => {
+      var rows = BitSet.new().complement(row_count)
+      rows.retain_all(accepted[position])
+      rows
+    }
+    :negated(inner) => inner.matching(accepted, row_count).complement(row_count)
+    :all(parts) => {
+      var rows = BitSet.new().complement(row_count)
+      for at, part in parts {
+        invariant every row: Int {
+          rows.has(row)
+            == (0 <= row < row_count
+              and every i in 0..at { passes(parts[i], accepted, row_count, row) })
+        }
+
+        if part is :compare(position) {
+          rows.retain_all(accepted[position])
+        } else {
+          rows.retain_all(part.matching(accepted, row_count))
+        }
+      }
+
+      rows
+    }
+    :any(parts) => {
+      var rows = BitSet.new()
+      for at, part in parts {
+        invariant every row: Int {
+          rows.has(row) == any i in 0..at { passes(parts[i], accepted, row_count, row) }
+        }
+
+        rows.add_all(part.matching(accepted, row_count))
+      }
+
+      rows
+    }
+  }
+}
+
+// Returns the rows that each comparison accepts. Those that aren't in `needed` are left empty.
+pub fn evaluate(edit sheet: Sheet, comparisons: [Comparison], needed: [Size]) -> List<BitSet> {
+  var accepted = List.filled(comparisons.size, BitSet.new())
+  alike = needed.group_by(at => (comparisons[at].column, comparisons[at].operator is :contains))
+  for (column, is_search), positions in alike {
+    sheet.unpack(column)
+    chosen = positions.map(at => comparisons[at])
+    rows = if is_search {
+      search(sheet, column, chosen)
+    } else {
+      compare(edit sheet, column, chosen)
+    }
+
+    for at, found in take rows { accepted[positions[at]] = found }
+  }
+
+  accepted
+}
+
+fn search(sheet: Sheet, column: Size, comparisons: [Comparison]) -> List<BitSet> {
+  parts = comparisons.map(comparison => {
+    :text(part) = comparison.value else panic("only text is searched for")
+    part
+  })
+
+  cells = sheet.columns[column]
+  match cells.spelling {
+    :short(prefix) => searching.containing(spell_out(prefix, cells.keys), parts)
+    :listed(texts) => searching.containing(texts, parts).map(found => rows_with(cells.keys, found))
+    :numbers => panic("only a text column is searched")
+  }
+}
+
+fn rows_with(keys: [Int], wanted: BitSet) -> BitSet {
+  if wanted.is_empty() { BitSet.new() } else { rows_where(keys, key => wanted.has(key)) }
+}
+
+// It takes this many comparisons of numbers to repay ranking their column.
+const worth_ranking = 4
+
+fn compare(edit sheet: Sheet, column: Size, comparisons: [Comparison]) -> List<BitSet> {
+  is_listed = sheet.columns[column].spelling is :listed(_)
+  if (is_listed or comparisons.size >= worth_ranking) and sheet.columns[column].has_few_values() {
+    sheet.rank(column)
+    ranked = sheet.ranked(column)
+    if ranked.distinct.keys.size <= 1 << 16 {
+      // Ranks are narrow, so a vector holds four times as many.
+      (ranks, distinct) = (narrowed(ranked.ranks), ranked.distinct)
+      return comparisons.map(comparison => {
+        (first, after) = distinct.place_of(comparison.value)
+        stretch = stretch_of(comparison.operator, first, after, 0, distinct.keys.size - 1)
+        stretch.rows(ranks.size, (low, high) => ranks_between(ranks, u16(low), u16(high)))
+      })
+    }
+  }
+
+  cells = sheet.columns[column]
+  comparisons.map(comparison => if cells.spelling is :listed(texts) {
+    orders = List.filled_by(texts.count(), key => compare_text(texts.get(key), comparison.value))
+    stretch = stretch_of(comparison.operator, 0, 1, -1, 1)
+    stretch.rows(
+      cells.keys.size,
+      (low, high) => rows_where(cells.keys, key => low <= orders[key] <= high),
+    )
+  } else {
+    (first, after) = cells.spelling.keys_of(comparison.value)
+    stretch = stretch_of(comparison.operator, first, after, Int.min_value(), Int.max_value())
+    stretch.rows(cells.keys.size, (low, high) => keys_between(cells.keys, low, high))
+  })
+}
+
+// The keys that a comparison accepts: those from `low` to `high`, or else all of the others.
+data Stretch { low: i128, high: i128, is_outside: Bool = false }
+
+// The keys from `first` up to `after` equal the comparison's value.
+fn stretch_of(operator: Operator, first: i128, after: i128, least: Int, greatest: Int) -> Stretch {
+  match operator {
+    :equal => Stretch { low: first, high: after - 1 }
+    :unequal => Stretch { low: first, high: after - 1, is_outside: true }
+    :at_most => Stretch { low: least, high: after - 1 }
+    :below => Stretch { low: least, high: first - 1 }
+    :at_least => Stretch { low: first, high: greatest }
+    :above => Stretch { low: after, high: greatest }
+    :contains => panic("that doesn't depend on order")
+  }
+}
+
+fn Stretch.rows(self, row_count: Size, between: fn(Int, Int) -> BitSet) -> BitSet {
+  inside = if @low <= @high { between(Int(@low), Int(@high)) } else { BitSet.new() }
+  if @is_outside { inside.complement(row_count) } else { inside }
+}
+
+simd fn narrowed(ranks: [Int]) -> List<u16> { ranks.map(rank => u16.wrap(rank)) }
+
+// A number below `low` wraps around to more than any span, so one comparison tests both ends.
+simd fn ranks_between(ranks: [u16], low: u16, high: u16) -> BitSet {
+  span = high - low
+  rows_where(ranks, rank => rank -% low <= span)
+}
+
+simd fn keys_between(keys: [Int], low: Int, high: Int) -> BitSet {
+  span = u64.wrap(high -% low)
+  rows_where(keys, key => u64.wrap(key -% low) <= span)
+}
+
+inline fn rows_where<T: Plain>(keys: [T], is_accepted: fn(T) -> Bool) -> BitSet {
+  var words = List.filled(keys.size.ceil_div(64), u64(0))
+  whole = keys.size / 64
+  for at in 0..whole {
+    part = keys[64 * at..64 * at + 64]
+    words[at] = masks.bitmask_x64(k => is_accepted(part[k]))
+  }
+
+  for row in 64 * whole..keys.size {
+    words[whole] |= u64(Int(is_accepted(keys[row]))) << (row % 64)
+  }
+
+  BitSet.of_words(words)
+}

@@ -1,0 +1,52 @@
+// Some pages that the scan has read, side by side. Queries work on a whole sheet at once, and share
+// whatever is worked out about its columns. A column is only unpacked if one of them needs it.
+import ./cells { Cells, Ranked }
+import ./packing { Range }
+import ./rows { Packed, Rows }
+
+pub type Sheet {
+  pub readonly pages: List<Packed>,
+  // where each page's rows begin, and then where the last one's end
+  pub readonly starts: List<Int>,
+  pub readonly columns: List<Cells>,  // each is empty until it's unpacked
+  rankings: Map<Size, Ranked> = Map(),
+  ranges: Map<Size, Range> = Map(),
+}
+
+pub fn Sheet.new(take pages: List<Packed>) -> Sheet {
+  require not pages.is_empty()
+
+  var starts: List<Int> = [0]
+  for at, page in pages { starts.push(starts[at] + page.count) }
+  columns = Rows.empty(pages[0].columns.size).columns
+  Sheet { pages, starts, columns }
+}
+
+// Returns a sheet of rows that are already unpacked.
+pub fn Sheet.of(take rows: Rows) -> Sheet {
+  Sheet { pages: [], starts: [0, rows.count()], columns: take rows.columns }
+}
+
+pub fn Sheet.row_count(self) -> Size { @starts[@starts.size - 1] }
+
+pub fn Sheet.unpack(edit self, column: Size) {
+  count = @row_count()
+  edit cells = @columns[column]
+  if cells.keys.size == count { return }
+  cells.keys.reserve_exact(count)
+  for page in @pages { page.unpack_to(column, edit cells) }
+}
+
+// Makes the column ready for `ranked`.
+pub fn Sheet.rank(edit self, column: Size) {
+  @unpack(column)
+  if not @rankings.has(column) { @rankings[column] = @columns[column].ranked() }
+}
+
+pub fn Sheet.ranked(self, column: Size) -> read Ranked { @rankings[column] }
+
+pub fn Sheet.range(edit self, column: Size) -> Range {
+  @unpack(column)
+  if not @ranges.has(column) { @ranges[column] = packing.range_of(@columns[column].keys) }
+  @ranges[column]
+}
