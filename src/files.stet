@@ -68,10 +68,59 @@ pub fn Database.block_files(self, area: Area) -> List<Int> {
   io.list_names("{@folder}/{area.name}").filter_map(name => name.to_int())
 }
 
+pub fn Database.open(self, extent: Extent) -> io.File { io.open(@block_file(extent.area, extent.file)) }
+
 pub fn Database.read_block<T: Bytes<Anywhere> + Owned>(self, extent: Extent) -> T {
-  file = io.open(@block_file(extent.area, extent.file))
+  read_block<T>(@open(extent), extent)
+}
+
+pub fn read_block<T: Bytes<Anywhere> + Owned>(file: io.File, extent: Extent) -> T {
   block = file.read_exact(extent.offset, extent.size) else fail extent.damage()
   decode<T>(block, extent.checksum) else fail extent.damage()
+}
+
+// Blocks in memory, laid end to end.
+pub data Blocks { bytes: List<u8> = [], bounds: List<Size> = [0] }
+
+pub fn Blocks.count(self) -> Int { @bounds.size - 1 }
+
+pub fn Blocks.get(self, at: Int) -> [u8] { @bytes[@bounds[at]..@bounds[at + 1]] }
+
+// Makes a block of the bytes that have been added since the last one.
+pub fn Blocks.end_block(edit self) { @bounds.push(@bytes.size) }
+
+pub fn Blocks.checksums(self) -> List<u32> { List.filled_by(@count(), at => crc.crc32c(0, @get(at))) }
+
+// Adds these blocks of one file, with one read for each run of neighbors. If one is damaged, those
+// before it have been added.
+pub fn Blocks.read(edit self, file: io.File, extents: [Extent]) {
+  @bytes.reserve(extents.sum(extent => Int(extent.size)))
+  var first = 0
+  for last, extent in extents {
+    end = extent.offset + extent.size
+    if extents.get(last + 1) is some(next) and next.offset == end { continue }
+
+    start = @bytes.size
+    @bytes.grow_by(end - extents[first].offset, 0)
+    size = file.read_at(extents[first].offset, edit @bytes[start..])
+    @bytes.truncate(start + size)
+    for block in extents[first..last + 1] {
+      from = @bounds[@count()]
+      stored = @bytes.slice(from, from + block.size) else fail block.damage()
+      if crc.crc32c(0, stored) != block.checksum { fail block.damage() }
+      @bounds.push(from + block.size)
+    }
+
+    first = last + 1
+  }
+}
+
+// Where some blocks are that lie end to end in a file. `bounds` count from `offset`.
+pub data Shelf { area: Area, file: Int, offset: Size, bounds: List<Size>, checksums: List<u32> }
+
+pub fn Shelf.extent(self, at: Int) -> Extent {
+  (start, end) = (@bounds[at], @bounds[at + 1])
+  Extent { area: @area, file: @file, offset: @offset + start, size: end - start, checksum: @checksums[at] }
 }
 
 fn Extent.damage(self) -> Damaged { Damaged { file: "{@area.name}/{@file}" } }
