@@ -239,7 +239,7 @@ pub fn Answer.print(self) {
 }
 
 // Returns a section's CSV. The first begins with the header.
-fn Answer.section(self, at: Int) -> List<u8> {
+pub fn Answer.section(self, at: Int) -> List<u8> {
   var out = List<u8>()
   if at == 0 { add_line(edit out, header(@selection, @schema)) }
   match @selection {

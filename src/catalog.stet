@@ -46,6 +46,8 @@ pub fn check_exists(database: Database) {
   if not database.has(file_name) { fail Refusal { message: "there's no database there" } }
 }
 
+pub fn Catalog.page_count(self) -> Size { @pages.size }
+
 pub fn Catalog.read(database: Database) -> Catalog { database.read<Catalog>(file_name) }
 
 pub fn Catalog.save(self, database: Database) { database.save(file_name, self) }

@@ -1,8 +1,7 @@
 // A database's folder, and the checksummed files in it.
 //
-// No file is ever changed in place. Bulk data goes in block files, which are written once. Blocks
-// only count once a small file that's replaced whole refers to them, so a crash can't leave half of
-// a change.
+// Bulk data goes in block files, and a block is never changed. Blocks only count once a small file
+// that's replaced whole refers to them, so a crash can't leave half of a change.
 import bytes { Anywhere, Bytes }
 import crc
 import io
@@ -18,13 +17,22 @@ pub fn Database.make_folders(self) {
 }
 
 // Replaces a file whole, so a reader needs no lock, and a crash leaves the old file or the new.
-pub fn Database.save<T: Bytes<Anywhere>>(self, name: Str, value: T) {
-  encoded = bytes.encode(value)
-  io.save("{@folder}/{name}", concat([crc.crc32c(0, encoded).le_bytes(), encoded]))
+// Returns the bytes that it stored.
+pub fn Database.save<T: Bytes<Anywhere>>(self, name: Str, value: T) -> ignorable List<u8> {
+  var stored = List.filled(4, u8(0))
+  bytes.encode_to(value, edit stored)
+  stored.store_le32(0, crc.crc32c(0, stored[4..]))
+  io.save("{@folder}/{name}", stored)
+  stored
 }
 
 pub fn Database.read<T: Bytes<Anywhere> + Owned>(self, name: Str) -> T {
-  stored = io.read("{@folder}/{name}")
+  from_stored<T>(name, @read_stored(name))
+}
+
+pub fn Database.read_stored(self, name: Str) -> List<u8> { io.read("{@folder}/{name}") }
+
+pub fn from_stored<T: Bytes<Anywhere> + Owned>(name: Str, stored: [u8]) -> T {
   checksum = stored.le32(0) else fail Damaged { file: name }
   decode<T>(stored[4..], checksum) else fail Damaged { file: name }
 }
@@ -68,7 +76,9 @@ pub fn Database.block_files(self, area: Area) -> List<Int> {
   io.list_names("{@folder}/{area.name}").filter_map(name => name.to_int())
 }
 
-pub fn Database.open(self, extent: Extent) -> io.File { io.open(@block_file(extent.area, extent.file)) }
+pub fn Database.open(self, extent: Extent) -> io.File {
+  io.open(@block_file(extent.area, extent.file))
+}
 
 pub fn Database.read_block<T: Bytes<Anywhere> + Owned>(self, extent: Extent) -> T {
   read_block<T>(@open(extent), extent)
@@ -89,7 +99,9 @@ pub fn Blocks.get(self, at: Int) -> [u8] { @bytes[@bounds[at]..@bounds[at + 1]] 
 // Makes a block of the bytes that have been added since the last one.
 pub fn Blocks.end_block(edit self) { @bounds.push(@bytes.size) }
 
-pub fn Blocks.checksums(self) -> List<u32> { List.filled_by(@count(), at => crc.crc32c(0, @get(at))) }
+pub fn Blocks.checksums(self) -> List<u32> {
+  List.filled_by(@count(), at => crc.crc32c(0, @get(at)))
+}
 
 // Adds these blocks of one file, with one read for each run of neighbors. If one is damaged, those
 // before it have been added.
@@ -120,7 +132,13 @@ pub data Shelf { area: Area, file: Int, offset: Size, bounds: List<Size>, checks
 
 pub fn Shelf.extent(self, at: Int) -> Extent {
   (start, end) = (@bounds[at], @bounds[at + 1])
-  Extent { area: @area, file: @file, offset: @offset + start, size: end - start, checksum: @checksums[at] }
+  Extent {
+    area: @area,
+    file: @file,
+    offset: @offset + start,
+    size: end - start,
+    checksum: @checksums[at],
+  }
 }
 
 fn Extent.damage(self) -> Damaged { Damaged { file: "{@area.name}/{@file}" } }

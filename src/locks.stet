@@ -24,14 +24,15 @@ pub fn for_progress(database: Database, shared: Bool = false) -> io.Lock {
   io.lock(path(database, :progress), shared: shared)
 }
 
-// Held during a batch of the scan. Returns none if others held it for all of `wait`.
-//
+// Held by the process that's scanning. Returns none if others held it for all of `wait`.
+pub fn for_scan(database: Database, wait: Duration) -> io.Lock? {
+  try_lock(path(database, :scan), wait)
+}
+
 // Locks aren't given out in order, so a scan would get the record back as soon as it let go, and no
 // query could join it. So each batch begins by letting the commands that have queued go first.
-pub fn for_scan(database: Database, wait: Duration) -> io.Lock? {
-  lock = try try_lock(path(database, :scan), wait)
+pub fn let_others_go_first(database: Database) {
   _emptied = try_lock(path(database, :queue), max_yield)
-  lock
 }
 
 fn try_lock(folder: Path, wait: Duration) -> io.Lock? {

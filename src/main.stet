@@ -5,11 +5,12 @@ import system
 import ./catalog { Catalog, PageRows }
 import ./files { Damaged, Database }
 import ./loading
+import ./locks
 import ./progress { Progress }
 import ./queries
 import ./refusal { Refusal }
 import ./report
-import ./scanning
+import ./scanning { Scanner }
 import ./schema { Schema }
 
 // Stores a table in the folder DATABASE, and answers many queries with one shared scan.
@@ -57,14 +58,17 @@ Run is cli.Cli
 
 fn scan(database: Database, options: Run) {
   var reads_left = options.reads.map(reads => Int(reads)) else Int.max_value()
+  var scanner = Scanner(database), lock: io.Lock? = none
   while reads_left > 0 {
-    outcome = scanning.run_batch(database, min(options.batch, reads_left), 1m) else continue
+    while lock is none { lock = locks.for_scan(database, 1m) }
+    outcome = scanner.run_batch(min(options.batch, reads_left))
     if options.trace {
-      io.write_stdout(outcome.steps.map(report.trace_line).join(""))
+      lock = none  // Printing may wait for a reader, and someone else can scan meanwhile.
+      io.write_stdout(outcome.steps().map(report.trace_line).join(""))
     }
 
-    if not outcome.has_more { break }
-    reads_left -= outcome.steps.size
+    if outcome.waiting.is_empty() { break }
+    reads_left -= outcome.reads.size
   }
 }
 
@@ -83,14 +87,14 @@ fn run(database: Database, command: Command) {
     :ask(text, options) => {
       id = queries.submit(database, [text], options.wait_limit)[0]
       queries.wait_for(database, id)
-      io.write_stdout(queries.answer(database, id))
+      queries.print_answer(database, id)
     }
     :submit(texts, options) => {
       ids = queries.submit(database, texts, options.wait_limit)
       io.write_stdout(ids.map(id => "{id}\n").join(""))
     }
     :run(options) => scan(database, options)
-    :answer(id) => io.write_stdout(queries.answer(database, id))
+    :answer(id) => queries.print_answer(database, id)
     :cancel(id) => queries.cancel(database, id)
     :forget(ids) => queries.forget(database, ids)
     :report => io.write_stdout(report.savings(Progress.read(database).work))

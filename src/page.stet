@@ -1,5 +1,7 @@
 // A page is the unit that the scan reads: some consecutive rows, stored column by column.
 import bytes { Bytes }
+import ./cells
+import ./rows { Rows }
 import ./schema { Value }
 
 // Each distinct value is stored once, and a row has its position among them. So a comparison or an
@@ -26,9 +28,16 @@ fn cells_of(rows: [List<Value>], column: Size) -> Cells {
   Cells { values: known.keys(), codes }
 }
 
+pub fn Page.rows(self) -> Rows {
+  Rows {
+    columns: @columns.map(
+      column => cells.Cells.of(column.values).select(column.codes.map(code => Int(code)))
+    ),
+  }
+}
+
 pub fn Page.value(self, row: Int, column: Size) -> read Value {
-  cells = @columns[column]
-  cells.values[cells.codes[row]]
+  @columns[column].values[@columns[column].codes[row]]
 }
 
 test "a page holds the rows that it was given" (first: (Value, Value), rest: List<(Value, Value)>) {

@@ -1,9 +1,9 @@
 // What a query has found, in the form in which it's saved.
 //
-// A query gets its pages in whatever order suits the scan, so nothing here may depend on that order.
+// A query gets its pages in whatever order suits the scan, so nothing here may depend on that
+// order.
 import bitset { BitSet }
 import bytes { Bytes }
-import ./cells { Cells }
 import ./files { Blocks, Extent }
 import ./printing { Printer }
 import ./rows { Rows }
@@ -23,9 +23,16 @@ pub type Contents =
 const worth_packing = 32
 
 // Lists these rows of a sheet, whose pages have these numbers.
-pub fn Part.listing(edit sheet: Sheet, numbers: [Size], schema: Schema, columns: [Size], matches: BitSet) -> Part {
+pub fn Part.listing(
+  edit sheet: Sheet,
+  numbers: [Size],
+  schema: Schema,
+  columns: [Size],
+  matches: BitSet,
+) -> Part {
   var pages = List<Size>(), pieces = Blocks {}
-  counts = List.filled_by(numbers.size, at => matches.count_in(sheet.starts[at], sheet.starts[at + 1]))
+  counts =
+    List.filled_by(numbers.size, at => matches.count_in(sheet.starts[at], sheet.starts[at + 1]))
   if counts.sum() < worth_packing * counts.count(count => count > 0) {
     rows = select(edit sheet, columns, rows_in(matches))
     printer = Printer(rows, columns.map(column => schema.columns[column].kind))
@@ -106,8 +113,8 @@ pub fn Part.of_groups(groups: Rows, piece_size: Int = 128) -> Part {
   Part { contents: :groups(first_keys), pieces }
 }
 
-// A saved block of a query's parts. It refers to the block before it, so the record of progress only
-// needs to have the last.
+// A saved block of a query's parts. It refers to the block before it, so the record of progress
+// only needs to have the last.
 pub data Link { previous: Extent?, parts: List<SavedPart> }
 
 pub Link is Bytes { is_saved = true }

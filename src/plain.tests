@@ -1,4 +1,5 @@
-// The plain way to answer a query, a row and a value at a time, for the fast code to be compared with.
+// The plain way to answer a query, a row and a value at a time, for the fast code to be compared
+// with.
 import csv
 import ./query { Condition, Figure, Query }
 import ./schema { Schema, Value }
@@ -14,13 +15,15 @@ fn meets(columns: [List<Value>], row: Int, condition: Condition) -> Bool {
 
 // Returns the lines of the answer that come after its header.
 pub fn lines(query: Query, schema: Schema, columns: [List<Value>]) -> Text {
-  rows = List.filled_by(columns[0].size, row => row).filter(row => meets(columns, row, query.condition))
+  rows =
+    List.filled_by(columns[0].size, row => row).filter(row => meets(columns, row, query.condition))
   var text = ""
   match query.selection {
     :rows(listed) => for row in rows {
       add_line(edit text, listed.map(column => schema.format(column, columns[column][row])))
     }
-    :totals(figures, none) => add_line(edit text, figures.map(figure => total(figure, schema, columns, rows)))
+    :totals(figures, none) =>
+      add_line(edit text, figures.map(figure => total(figure, schema, columns, rows)))
     :totals(figures, some(column)) => {
       by_key = rows.group_by(row => copy columns[column][row])
       for key in sorted(by_key.keys()) {

@@ -21,8 +21,10 @@ pub data Ticket {
   text: Text,
   state: State,
   pages_needed: Size,
-  pages_skipped: Int,           // how many others an index ruled out
-  findings: List<Extent> = [],  // a block from each batch that found something
+  pages_skipped: Int,                 // how many others an index ruled out
+  last_link: Extent? = none,          // the end of the chain of its findings
+  files: List<Int> = [],              // the files that the chain is in
+  first_findings: List<Extent> = [],  // any blocks that it has in the first layout
 }
 
 pub fn Ticket.query(self, schema: Schema) -> Query {
@@ -35,6 +37,7 @@ pub data Progress {
   next_id: Int = 1,
   position: Size = 0,  // where the scan has got to
   work: Work = Work {},
+  last_link: Extent? = none,  // the findings that were written last, for any query
 }
 
 pub Progress is Bytes {
@@ -65,7 +68,7 @@ pub Progress is Bytes {
         state,
         pages_needed: ticket.pages_needed,
         pages_skipped: ticket.pages_skipped,
-        findings: ticket.findings,
+        first_findings: ticket.findings,
       }
     }
 
@@ -104,14 +107,25 @@ pub fn create(database: Database) {
 
 pub fn Progress.read(database: Database) -> Progress { database.read<Progress>(file_name) }
 
-// Every change to the record goes through here, one at a time. If `apply` fails, nothing is saved.
+pub fn read_stored(database: Database) -> List<u8> { database.read_stored(file_name) }
+
+pub fn Progress.from_stored(stored: [u8]) -> Progress {
+  files.from_stored<Progress>(file_name, stored)
+}
+
+// The caller has to have held the record's lock since it read it. Returns the bytes that it stored.
+pub fn Progress.save(self, database: Database) -> ignorable List<u8> {
+  database.save(file_name, self)
+}
+
+// Changes the record while nobody else can. If `apply` fails, nothing is saved.
 // It saves even if nothing changed, since what it read may be from a run that was killed before it
 // could sync.
 pub fn change<R: Owned, E>(database: Database, apply: fn(edit Progress) -> R fails E) -> R {
   _lock = locks.for_progress(database)
   var progress = Progress.read(database)
   outcome = apply(edit progress)
-  database.save(file_name, progress)
+  progress.save(database)
   outcome
 }
 
@@ -145,6 +159,15 @@ pub fn Progress.admit(edit self, text: Str, plan: Plan, wait_limit: Size) -> Int
   id
 }
 
+pub fn Progress.add_link(edit self, id: Int, link: Extent) {
+  claim are_others_untouched(old self, self, id) and identical(@waiters, old @waiters)
+
+  edit ticket = @tickets[id]
+  ticket.last_link = link
+  if ticket.files.last() != link.file { ticket.files.push(link.file) }
+  @last_link = link
+}
+
 // Records that a query has had all of its pages.
 pub fn Progress.finish(edit self, id: Int) {
   claim are_others_untouched(old self, self, id) and @next_id == old @next_id
@@ -158,6 +181,12 @@ pub fn Progress.finish(edit self, id: Int) {
 
 pub fn Progress.ticket(self, id: Int) -> read Ticket {
   @tickets.get(id) else fail unknown_query(id)
+}
+
+// Returns how many pages a waiting query has had, and how many it still needs.
+pub fn Progress.pages_of(self, id: Int) -> (Int, Int)? {
+  left = (try @waiters.first_where(waiter => waiter.ids.has(id))).pending.count()
+  (@tickets[id].pages_needed - left, left)
 }
 
 // Stops a query and drops what it has found.
@@ -174,7 +203,7 @@ pub fn Progress.cancel(edit self, id: Int) {
   }
 
   ticket.state = :canceled
-  ticket.findings.clear()
+  (ticket.last_link, ticket.files, ticket.first_findings) = (none, [], [])
 
   for edit waiter in @waiters { waiter.ids.retain(other => other != id) }
   @waiters.retain(waiter => not waiter.ids.is_empty())

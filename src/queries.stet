@@ -1,17 +1,21 @@
 // What staff can do with their queries.
 import io
+import tasks
+import ./answers { Answer, Findings }
 import ./catalog { Catalog }
 import ./files { Database }
-import ./findings { Findings }
+import ./first_layout
 import ./locks
 import ./parser
 import ./planner
-import ./progress { Progress, Ticket }
+import ./progress { Progress }
 import ./refusal { Refusal }
-import ./scanning
+import ./scanning { Scanner }
 
-// How often a query that someone else is scanning for checks whether it has ended.
-const check_interval = 100ms
+// A query that someone else is scanning for checks at least this often whether it has ended, and
+// whether the scan has stopped.
+const max_check_interval = 100ms
+const takeover_interval = 10ms
 
 // Queues all of the queries or none, and returns their ids. Each covers the pages that exist now.
 pub fn submit(database: Database, texts: [Text], wait_limit: Size) -> List<Int> {
@@ -30,20 +34,41 @@ pub fn submit(database: Database, texts: [Text], wait_limit: Size) -> List<Int> 
 // Returns once the query has ended. Meanwhile it runs the scan for everyone, unless another process
 // is doing so. If that one stops or is killed, this one takes over.
 pub fn wait_for(database: Database, id: Int) {
-  while Progress.read(database).ticket(id).state is :waiting {
-    _ = scanning.run_batch(database, scanning.default_batch, check_interval)
+  start = Clock.monotonic()
+  while Progress.read(database).pages_of(id) is some((had, left)) {
+    next_check = Clock.monotonic() + check_interval(Clock.monotonic() - start, had, left)
+    loop {
+      if locks.for_scan(database, 0s) is some(_lock) {
+        var scanner = Scanner(database)
+        while scanner.run_batch(scanning.default_batch).waiting.has(id) {}
+        return
+      }
+
+      pause = min(next_check - Clock.monotonic(), takeover_interval)
+      if pause <= 0s or tasks.sleep(pause) is not :woke { break }
+    }
   }
 }
 
-// Returns a finished query's answer, as CSV. It reads no pages.
-pub fn answer(database: Database, id: Int) -> Text {
-  (ticket, findings) = read_findings(database, id)
-  schema = Catalog.read(database).schema
-  findings.answer(ticket.query(schema).selection, schema)
+// Reading the record takes time from the scan, so a query waits for half as long as it seems to
+// need.
+fn check_interval(waited: Duration, pages_had: Int, pages_left: Int) -> Duration {
+  wait = if pages_had == 0 { waited / 2 } else { waited * pages_left / (2 * pages_had) }
+  max(1ms, min(wait, max_check_interval))
 }
 
-fn read_findings(database: Database, id: Int) -> (Ticket, Findings) {
-  _lock = locks.for_progress(database, shared: true)
+// Prints a finished query's answer, as CSV. It reads no pages.
+pub fn print_answer(database: Database, id: Int) {
+  // Saved findings never change, so this needs no lock unless a file is removed as it's read.
+  answer = open_answer(database, id) catch io.Error { reason: :missing, .. } {
+    _lock = locks.for_progress(database, shared: true)
+    open_answer(database, id)
+  }
+
+  answer.print()
+}
+
+pub fn open_answer(database: Database, id: Int) -> Answer {
   record = Progress.read(database)
   ticket = record.ticket(id)
   match ticket.state {
@@ -53,9 +78,14 @@ fn read_findings(database: Database, id: Int) -> (Ticket, Findings) {
     :failed(damage) => fail damage
   }
 
-  var findings = Findings {}
-  for extent in ticket.findings { findings.merge(database.read_block<Findings>(extent)) }
-  (ticket, findings)
+  schema = Catalog.read(database).schema
+  selection = ticket.query(schema).selection
+  var findings = Findings.read(database, ticket.last_link)
+  for extent in ticket.first_findings {
+    findings.add(database.read_block<first_layout.Findings>(extent).part(selection))
+  }
+
+  Answer(findings, selection, schema)
 }
 
 pub fn cancel(database: Database, id: Int) {
@@ -77,7 +107,11 @@ fn remove_unused_findings(database: Database) {
   io.sync(database.folder)
 
   var used = Set<Int>()
-  for _, ticket in record.tickets { used.extend(ticket.findings.map(extent => extent.file)) }
+  for _, ticket in record.tickets {
+    used.extend(ticket.files)
+    used.extend(ticket.first_findings.map(extent => extent.file))
+  }
+
   for file in database.block_files(:findings) {
     if not used.has(file) { io.remove(database.block_file(:findings, file)) }
   }

@@ -1,0 +1,74 @@
+import io
+import system { FakeDisk }
+import ./catalog as catalogs
+import ./loading
+import ./queries
+import ./schema { Schema }
+
+with Fs, Disk, FileInfo, FileControl = FakeDisk.new()
+
+// Makes a table of 100 pages, with two rows in each, and queues some queries.
+fn table_with(texts: [Text]) -> Database {
+  database = Database { folder: "db" }
+  catalogs.create(database, Catalog(Schema.parse(["id:int", "office:int"]), ["id"], 2))
+  io.save("rows.csv", "id,office\n" + List.filled_by(200, id => "{id},{id % 3}\n").join(""))
+  _ = loading.load(database, io.reader("rows.csv"))
+  _ = queries.submit(database, texts, 5)
+  database
+}
+
+fn answer_of(database: Database, id: Int) -> Text {
+  queries.open_answer(database, id).section(0).into_text() else panic("it's text")
+}
+
+test "batches that are cut short for memory make the same reads, and give the same answers" {
+  database = table_with([
+    "list id where office = 1",
+    "total count, max(id) by office",
+    "list * where id = 150",
+    "list id where office = 1",
+  ])
+  var scanner = Scanner(database, each(1, 100, 1000, max_batch_bytes)), pages = List<Size>()
+  loop {
+    outcome = scanner.run_batch(70)
+    pages.extend(outcome.reads.map(read => read.page))
+    if outcome.waiting.is_empty() { break }
+  }
+
+  expect pages == List.filled_by(100, at => Size((75 + at) % 100))
+  listed = "id\n" + List.filled_by(67, at => "{3 * at + 1}\n").join("")
+  expect answer_of(database, 1) == listed and answer_of(database, 4) == listed
+  expect answer_of(database, 2) == "office,count,max(id)\n0,67,198\n1,67,199\n2,66,197\n"
+  expect answer_of(database, 3) == "id,office\n150,0\n"
+
+  work = Progress.read(database).work
+  expect (work.page_reads, work.pages_served) == (100, 301)
+  expect (work.comparisons_evaluated, work.comparisons_reused) == (101, 100)
+}
+
+test "a damaged page ends the batch, and the next one goes on for those who don't need it" {
+  database = table_with([])
+  _ = queries.submit(database, ["list id where id >= 60 and id < 80"], 0)
+  _ = queries.submit(database, ["total count where id > 189"], 1000)
+  var pages = Pages(Catalog.read(database))
+  at = pages.catalog.pages[33].offset
+  Fs.files["db/pages/0"][at] ^= 1
+
+  var scanner = Scanner(database)
+  first = scanner.run_batch(100)
+  expect first.reads.map(read => read.page) == [30, 31, 32, 33] and first.waiting == [2]
+  expect scanner.run_batch(100).reads.map(read => read.page) == [95, 96, 97, 98, 99]
+  expect Progress.read(database).work.page_reads == 9
+  expect answer_of(database, 1) fails Damaged { file: "pages/0" }
+  expect answer_of(database, 2) == "count\n10\n"
+}
+
+test "a file of findings that's lost or cut short doesn't stop the scan" {
+  database = table_with(["list id"])
+  var scanner = Scanner(database)
+  _ = scanner.run_batch(10)
+  if each(false, true) { io.remove("db/findings/0") } else { io.save("db/findings/0", "") }
+  _ = queries.submit(database, ["total count"], 5)
+  while not scanner.run_batch(50).waiting.is_empty() {}
+  expect answer_of(database, 2) == "count\n200\n"
+}
