@@ -3,6 +3,7 @@ import bytes { Bytes }
 import ./files { Database, Extent }
 import ./index { Index }
 import ./locks
+import ./pages { Pages, ShelfPlace }
 import ./progress
 import ./refusal { Refusal }
 import ./schema { Schema }
@@ -11,16 +12,19 @@ const file_name = "catalog"
 
 pub type PageRows = Int where it >= 1, "has to be at least 1"
 
-// Pages are only ever added, so a page's number means the same rows for good.
 pub data Catalog {
   schema: Schema,
   page_rows: PageRows,
   row_count: Int = 0,
-  pages: List<Extent> = [],
+  first_pages: List<Extent> = [],  // any that it has in the first layout
   indexes: List<Index> = [],
+  shelves: List<ShelfPlace> = [],
 }
 
-pub Catalog is Bytes { is_saved = true }
+pub Catalog is Bytes {
+  is_saved = true
+  first_pages as "pages"
+}
 
 pub fn Catalog.new(take schema: Schema, indexed: [Text], page_rows: PageRows) -> Catalog {
   var indexes = List<Index>()
@@ -46,7 +50,7 @@ pub fn check_exists(database: Database) {
   if not database.has(file_name) { fail Refusal { message: "there's no database there" } }
 }
 
-pub fn Catalog.page_count(self) -> Size { @pages.size }
+pub fn Catalog.pages(self) -> Pages { Pages { in_first_layout: @first_pages, shelves: @shelves } }
 
 pub fn Catalog.read(database: Database) -> Catalog { database.read<Catalog>(file_name) }
 

@@ -4,6 +4,7 @@
 // that's replaced whole refers to them, so a crash can't leave half of a change.
 import bytes { Anywhere, Bytes }
 import crc
+import file_changes
 import io
 
 // Stored bytes aren't the ones that were written.
@@ -46,31 +47,14 @@ pub type Area = pages | indexes | findings
 // block or file that's in the wrong place.
 pub data Extent { area: Area, file: Int, offset: Size, size: Size, checksum: u32 }
 
-// Lays out the blocks of a new file, and holds their bytes until they're taken to be written.
-pub type Packer { area: Area, file: Int, size: Size = 0, unwritten: List<u8> = [] }
-
-pub fn Packer.new(area: Area, file: Int) -> Packer { Packer { area, file } }
-
-pub fn Packer.pack<T: Bytes<Anywhere>>(edit self, value: T) -> Extent {
-  block = bytes.encode(value)
-  offset = @size
-  @size += block.size
-  @unwritten.extend(block)
-  Extent { area: @area, file: @file, offset, size: block.size, checksum: crc.crc32c(0, block) }
+// Adds a block to the file that has this number.
+pub fn write_block(edit writer: file_changes.Writer, area: Area, file: Int, block: [u8]) -> Extent {
+  offset = writer.position()
+  writer.add(block)
+  Extent { area, file, offset, size: block.size, checksum: crc.crc32c(0, block) }
 }
-
-pub fn Packer.take_bytes(edit self) -> List<u8> { replace(edit @unwritten, []) }
 
 pub fn Database.block_file(self, area: Area, file: Int) -> Path { "{@folder}/{area.name}/{file}" }
-
-// Writes all that was packed as one file, unless that's nothing.
-pub fn Database.save_blocks(self, packer: Packer) {
-  require packer.unwritten.size == packer.size
-
-  if packer.size > 0 {
-    io.save(@block_file(packer.area, packer.file), packer.unwritten)
-  }
-}
 
 pub fn Database.block_files(self, area: Area) -> List<Int> {
   io.list_names("{@folder}/{area.name}").filter_map(name => name.to_int())
@@ -129,6 +113,17 @@ pub fn Blocks.read(edit self, file: io.File, extents: [Extent]) {
 
 // Where some blocks are that lie end to end in a file. `bounds` count from `offset`.
 pub data Shelf { area: Area, file: Int, offset: Size, bounds: List<Size>, checksums: List<u32> }
+
+pub Shelf is Bytes { is_saved = true }
+
+pub fn Shelf.empty(area: Area, file: Int, offset: Size) -> Shelf {
+  Shelf { area, file, offset, bounds: [0], checksums: [] }
+}
+
+pub fn Shelf.add(edit self, size: Size, checksum: u32) {
+  @bounds.push(@bounds[@checksums.size] + size)
+  @checksums.push(checksum)
+}
 
 pub fn Shelf.extent(self, at: Int) -> Extent {
   (start, end) = (@bounds[at], @bounds[at + 1])

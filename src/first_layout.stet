@@ -10,6 +10,29 @@ import ./rows { Rows }
 import ./schema { Value }
 import ./work { Work }
 
+// Each distinct value is stored once, and a row has its position among them.
+pub data CodedCells { values: List<Value>, codes: List<Size> }
+
+pub data Page { row_count: Size, columns: List<CodedCells> }
+
+pub Page is Bytes { is_saved = true }
+
+pub fn Page.rows(self) -> Rows {
+  Rows {
+    columns: @columns.map(
+      column => Cells.of(column.values).select(column.codes.map(code => Int(code)))
+    ),
+  }
+}
+
+// The catalog had every leaf of an index.
+pub data LeafRange { low: Value, high: Value, extent: Extent }
+
+pub data Entry { value: Value, pages: List<Size> }
+pub data Leaf { entries: List<Entry> }
+
+pub Leaf is Bytes { is_saved = true }
+
 pub data ProgressV1 {
   tickets: Map<Int, TicketV1> = Map(),
   next_id: Int = 1,

@@ -1,62 +1,121 @@
 // An index says which pages have each value of a column.
 //
-// It's made of sorted runs, each for a stretch of pages and cut into leaves. The catalog has every
-// leaf's range of values, so a search reads only the leaves that may have something for it.
+// It's made of sorted runs, each for a stretch of pages and cut into leaves. A leaf is packed rows
+// of a value and a page that has it. The catalog has each run's range of values, and the run's
+// directory has each leaf's, so a search reads only the leaves that may have something for it.
 import bytes { Bytes }
-import ./files { Extent, Packer }
-import ./page { Page }
+import file_changes { Writer }
+import ./cells { Cells, Spelling }
+import ./files { Blocks, Extent, Shelf }
+import ./first_layout { LeafRange }
+import ./ranking
+import ./rows { Packed, Rows }
 import ./schema { Value }
 
-pub data Index { column: Size, leaves: List<LeafRange> = [] }
-pub data LeafRange { low: Value, high: Value, extent: Extent }
-
-pub data Entry { value: Value, pages: List<Size> }
-pub data Leaf { entries: List<Entry> }
-
-pub Leaf is Bytes { is_saved = true }
-
-// The entries of a run that hasn't been written yet.
-pub type Run { column: Size, pages_by_value: Map<Value, List<Size>> = Map() }
-
-pub fn Run.new(column: Size) -> Run { Run { column } }
-
-pub fn Run.add(edit self, number: Size, page: Page) {
-  for value in page.columns[@column].values {
-    @pages_by_value.get_or_insert(value, []).push(number)
-  }
+pub data Index {
+  column: Size,
+  leaves: List<LeafRange> = [],  // any that it has in the first layout
+  runs: List<Run> = [],
 }
 
-// Cuts the run into leaves. A leaf ends once it lists `leaf_size` page numbers.
-pub fn Run.pack(self, edit packer: Packer, leaf_size: Int) -> List<LeafRange> {
-  var values = @pages_by_value.keys()
-  values.sort_with((a, b) => a.is_before(b))
+pub data Run { low: Value, high: Value, leaf_count: Size, directory: Extent }
 
-  var ranges = List<LeafRange>(), leaf = Leaf { entries: [] }, listed = 0
-  for at, value in values {
-    pages = @pages_by_value[value]
-    leaf.entries.push(Entry { value, pages })
-    listed += pages.size
-    if listed >= leaf_size or at == values.size - 1 {
-      ranges.push(LeafRange { low: leaf.entries[0].value, high: value, extent: packer.pack(leaf) })
-      leaf.entries.clear()
-      listed = 0
-    }
+// `ranges` is packed rows of each leaf's least and greatest value.
+pub data Directory { leaves: Shelf, ranges: List<u8> }
+
+pub Directory is Bytes { is_saved = true }
+
+// A run that hasn't been written yet.
+pub data SortedRun { leaves: Blocks, checksums: List<u32>, ranges: Rows }
+
+// Sorts the cells of the pages from `first_page` on. A leaf ends with the first value at which it
+// lists `page_rows` page numbers.
+pub fn SortedRun.of(take cells: Cells, first_page: Size, page_rows: Int) -> SortedRun {
+  if cells.spelling is :listed(_) {
+    ranked = cells.ranked()
+    cells = Cells { keys: take ranked.ranks, spelling: take ranked.distinct.spelling }
   }
 
-  ranges
+  positions = ranking.sorted_positions(cells.keys)
+  var leaves = Blocks {}, lows = List<Int>(), highs = List<Int>(), next = 0
+  while next < positions.size {
+    (keys, pages) = next_leaf(cells.keys, positions, edit next, first_page, page_rows)
+    lows.push(keys[0])
+    highs.push(keys[keys.size - 1])
+    Rows { columns: [Cells.spelled(keys, cells.spelling), Cells { keys: pages }] }.pack(
+      edit leaves.bytes
+    )
+    leaves.end_block()
+  }
+
+  ranges = Rows {
+    columns: [Cells.spelled(lows, cells.spelling), Cells.spelled(highs, cells.spelling)],
+  }
+
+  SortedRun { checksums: leaves.checksums(), leaves, ranges }
+}
+
+// Returns the keys and the pages of the leaf that starts at `next` in `positions`, and moves past
+// it.
+fn next_leaf(
+  keys: [Int],
+  positions: [u64],
+  edit next: Int,
+  first_page: Size,
+  page_rows: Int,
+) -> (List<Int>, List<Int>) {
+  var listed = List<Int>(), pages = List<Int>(), at = next
+  listed.reserve(min(page_rows + 8, positions.size))
+  pages.reserve(min(page_rows + 8, positions.size))
+
+  var last_key = 0, last_page = -1
+  while at < positions.size {
+    row = Int(positions[at])
+    (key, page) = (keys[row], first_page + row / page_rows)
+    if listed.size >= page_rows and key != last_key { break }
+    if (key != last_key) | (page != last_page) {
+      listed.push(key)
+      pages.push(page)
+    }
+
+    (last_key, last_page) = (key, page)
+    at += 1
+  }
+
+  next = at
+  (listed, pages)
+}
+
+// Adds the run to the file of indexes that has this number.
+pub fn SortedRun.write(self, edit writer: Writer, file: Int) -> Run {
+  leaves = Shelf {
+    area: :indexes,
+    file,
+    offset: writer.position(),
+    bounds: @leaves.bounds,
+    checksums: @checksums,
+  }
+
+  writer.add(@leaves.bytes)
+  var ranges = List<u8>()
+  @ranges.pack(edit ranges)
+  leaf_count = @checksums.size
+  Run {
+    low: @ranges.columns[0].value(0),
+    high: @ranges.columns[1].value(leaf_count - 1),
+    leaf_count,
+    directory: files.write_block(edit writer, :indexes, file, bytes.encode(Directory {
+      leaves,
+      ranges,
+    })),
+  }
 }
 
 test "a run is sorted, and cut into leaves" {
-  var run = Run(0), packer = Packer(:indexes, 0)
-  run.add(7, Page.of([[:number(30)], [:number(10)], [:number(30)]]))
-  run.add(8, Page.of([[:number(40)], [:number(20)], [:number(10)]]))
-  ranges = run.pack(edit packer, 3)
-  expect ranges.map(range => (range.low, range.high))
-    == [(Value.number(10), Value.number(20)), (Value.number(30), Value.number(40))]
-  expect bytes.try_decode<Leaf>(packer.take_bytes()[..ranges[0].extent.size]) == Leaf {
-    entries: [
-      Entry { value: :number(10), pages: [7, 8] },
-      Entry { value: :number(20), pages: [8] },
-    ],
-  }
+  run = SortedRun.of(Cells { keys: [30, 10, 30, 40, 20, 10] }, 7, 3)
+  expect run.ranges.columns.map(cells => cells.keys) == [[10, 30], [20, 40]]
+
+  var leaf = Rows.empty(2)
+  leaf.add_packed(Packed.of(run.leaves.get(0)))
+  expect leaf.columns.map(cells => cells.keys) == [[10, 10, 20], [7, 8, 8]]
 }

@@ -1,69 +1,119 @@
 // Adds the rows of a CSV file to the table.
+import cores
 import csv
+import file_changes
 import io
 import streams
 import system
 import ./catalog { Catalog }
-import ./files { Database, Packer }
-import ./index { Run }
+import ./cells { Cells }
+import ./files { Blocks, Database }
+import ./index { Run, SortedRun }
 import ./locks
-import ./page { Page }
+import ./pages { PageWriter }
 import ./refusal { Refusal }
+import ./rows { Packed, Rows }
 import ./schema { Schema, Value }
-
-// An index is sorted in memory, so a long load writes it in runs of about this many rows.
-const max_run_rows = 1 << 18
 
 // Adds all of the rows or none, and returns how many there were. A scan can go on meanwhile.
 pub fn load(database: Database, take input: io.Reader) -> Int {
   _lock = locks.for_table(database)
-  var catalog = Catalog.read(database), source = CsvRows.new(input)
-  rows_before = catalog.row_count
+  var catalog = Catalog.read(database)
+  (rows_before, first_page) = (catalog.row_count, catalog.pages().count())
 
   // Each file is named after its first page, so it can only replace one that nothing refers to.
-  file = catalog.pages.size
-  var packer = Packer(:pages, file), runs = Runs(catalog)
-  io.save_with(
-    database.block_file(:pages, file),
-    write => loop {
-      rows = source.next_rows(catalog.schema, catalog.page_rows)
-      if rows.is_empty() { break }
+  path = database.block_file(:pages, first_page)
+  file = io.open_to_write(path)
+  add_pages(file, edit catalog, input) catch failure {
+    io.remove(path, durable: false) catch _ {}  // Nothing refers to it, so it only wastes space.
+    fail failure
+  }
 
-      page = Page.of(rows)
-      runs.add(catalog.pages.size, page)
-      catalog.pages.push(packer.pack(page))
-      catalog.row_count += page.row_count
-      write(packer.take_bytes())
-      if runs.row_count >= max_run_rows { runs.save(database, edit catalog) }
-    },
-  )
-
-  runs.save(database, edit catalog)
+  add_runs(database, file, edit catalog, first_page)
   catalog.save(database)
   catalog.row_count - rows_before
 }
 
-// A run for each index, of the pages from `first_page` on.
-type Runs { first_page: Size, by_index: List<Run>, row_count: Int = 0 }
+fn add_pages(file: io.File, edit catalog: Catalog, take input: io.Reader) {
+  var source = CsvRows.new(input)
+  file_changes.write_from(file, 0, (edit writer) => {
+    var pages = PageWriter(writer.take(), catalog.pages().count())
+    loop {
+      rows = source.next_rows(catalog.schema, catalog.page_rows)
+      if rows.is_empty() { break }
 
-fn Runs.new(catalog: Catalog) -> Runs {
-  Runs { first_page: catalog.pages.size, by_index: catalog.indexes.map(index => Run(index.column)) }
+      var page = Blocks {}
+      columns = List.filled_by(rows[0].size, column => Cells.of(rows.map(row => copy row[column])))
+      Rows { columns }.pack(edit page.bytes)
+      page.end_block()
+      pages.add(page, page.checksums())
+      catalog.row_count += rows.size
+    }
+
+    (used, places) = pages.finish()
+    writer = used
+    catalog.shelves.append(places)
+  })
 }
 
-fn Runs.add(edit self, number: Size, page: Page) {
-  for edit run in @by_index { run.add(number, page) }
-  @row_count += page.row_count
+// An index is sorted in memory, so a long load writes it in runs of about this many rows.
+const max_run_rows = 1 << 18
+
+// Indexes the pages from `first_page` on by reading them back, while their file is synced.
+fn add_runs(database: Database, page_file: io.File, edit catalog: Catalog, first_page: Size) {
+  end = catalog.pages().count()
+  if catalog.indexes.is_empty() or first_page == end { return page_file.sync() }
+
+  var jobs: List<Job> = [:sync]
+  run_pages = max_run_rows.ceil_div(catalog.page_rows)
+  for start in first_page..end by run_pages { jobs.push(:sort(start, min(start + run_pages, end))) }
+
+  file = io.open_to_write(database.block_file(:indexes, first_page))
+  file_changes.write_from(file, 0, (edit writer) => {
+    (used, runs) = cores.fold(
+      jobs,
+      :any_order,
+      (writer.take(), catalog.indexes.map(_ => List<Run>())),
+      job => match job {
+        :sync => {
+          page_file.sync()
+          List<SortedRun>()
+        }
+        :sort(start, stop) => sort_runs(database, catalog, start, stop)
+      },
+      (edit written, take sorted) => for at, run in sorted {
+        written.1[at].push(run.write(edit written.0, first_page))
+      },
+    )
+
+    writer = used
+    for at, added in take runs { catalog.indexes[at].runs.append(added) }
+  })
+
+  file.sync()
 }
 
-// Writes the runs to a file, adds their leaves to the catalog, and begins new ones.
-fn Runs.save(edit self, database: Database, edit catalog: Catalog) {
-  var packer = Packer(:indexes, @first_page)
-  for at, run in @by_index {
-    catalog.indexes[at].leaves.append(run.pack(edit packer, catalog.page_rows))
+type Job = sync | sort(start: Size, end: Size)
+
+// Returns a run for each index, of the pages from `start` up to `end`.
+fn sort_runs(database: Database, catalog: Catalog, start: Size, end: Size) -> List<SortedRun> {
+  var columns = List.filled(catalog.indexes.size, Cells {})
+  for edit cells in columns {
+    cells.keys.reserve_exact(min((end - start) * catalog.page_rows, catalog.row_count))
   }
 
-  database.save_blocks(packer)
-  self = Runs(catalog)
+  for numbers in List.filled_by(end - start, at => Size(start + at)).chunks(32) {
+    var blocks = Blocks {}
+    catalog.pages().read(database, numbers, edit blocks)
+    for at in 0..blocks.count() {
+      page = Packed.of(blocks.get(at))
+      for place, index in catalog.indexes { page.unpack_to(index.column, edit columns[place]) }
+    }
+  }
+
+  var runs = List<SortedRun>()
+  for cells in take columns { runs.push(SortedRun.of(cells, start, catalog.page_rows)) }
+  runs
 }
 
 unique type CsvRows { input: io.Reader, lines: streams.LineReader, parser: csv.LineReader }

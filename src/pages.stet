@@ -1,16 +1,79 @@
-// Reads the table's pages. A page is the unit that the scan reads: some consecutive rows, packed.
-import ./catalog { Catalog }
-import ./files { Blocks, Database }
-import ./page { Page }
+// A page is the unit that the scan reads: some consecutive rows, packed.
+//
+// Each load writes its pages to one file. After every few hundred comes a shelf that says where
+// they are, and the catalog only has to say where the shelves are.
+import bytes { Bytes }
+import file_changes { Writer }
+import ./files { Blocks, Database, Extent, Shelf }
+import ./first_layout
 
-pub type Pages { pub readonly catalog: Catalog }
+// Pages are only ever added, so a page's number means the same rows for good.
+pub data ShelfPlace { first_page: Size, page_count: Size, extent: Extent }
 
-pub fn Pages.new(take catalog: Catalog) -> Pages { Pages { catalog } }
+// Where a table's pages are. Those in the first layout come before all others.
+pub data Pages { in_first_layout: [Extent], shelves: [ShelfPlace] }
+
+pub fn Pages.count(self) -> Size {
+  last = @shelves.last() else return @in_first_layout.size
+  last.first_page + last.page_count
+}
 
 // Adds a block for each of these pages. If one is damaged, those before it have been added.
 pub fn Pages.read(self, database: Database, numbers: [Size], edit blocks: Blocks) {
-  for number in numbers {
-    database.read_block<Page>(@catalog.pages[number]).rows().pack(edit blocks.bytes)
-    blocks.end_block()
+  for run in numbers.chunks_by(
+    number => @shelves.partition_point(place => place.first_page <= number)
+  ) {
+    if run[0] < @in_first_layout.size {
+      for number in run {
+        database.read_block<first_layout.Page>(@in_first_layout[number])
+          .rows()
+          .pack(edit blocks.bytes)
+        blocks.end_block()
+      }
+    } else {
+      place = @shelves[@shelves.partition_point(place => place.first_page <= run[0]) - 1]
+      file = database.open(place.extent)
+      shelf = files.read_block<Shelf>(file, place.extent)
+      blocks.read(file, run.map(number => shelf.extent(number - place.first_page)))
+    }
   }
+}
+
+const shelf_pages = 512
+
+// Writes the file of a load, which is named after its first page.
+pub unique type PageWriter {
+  writer: Writer,
+  shelf: Shelf,
+  next_page: Size,
+  places: List<ShelfPlace> = [],
+}
+
+pub fn PageWriter.new(take writer: Writer, first_page: Size) -> PageWriter {
+  PageWriter { writer, shelf: Shelf.empty(:pages, first_page, 0), next_page: first_page }
+}
+
+pub fn PageWriter.add(edit self, pages: Blocks, checksums: [u32]) {
+  var start = 0
+  while start < pages.count() {
+    end = min(pages.count(), start + shelf_pages - @shelf.checksums.size)
+    @writer.add(pages.bytes[pages.bounds[start]..pages.bounds[end]])
+    for at in start..end { @shelf.add(pages.get(at).size, checksums[at]) }
+    if @shelf.checksums.size == shelf_pages { @end_shelf() }
+    start = end
+  }
+}
+
+fn PageWriter.end_shelf(edit self) {
+  page_count = @shelf.checksums.size
+  extent = files.write_block(edit @writer, :pages, @shelf.file, bytes.encode(@shelf))
+  @places.push(ShelfPlace { first_page: @next_page, page_count, extent })
+  @next_page += page_count
+  @shelf = Shelf.empty(:pages, @shelf.file, @writer.position())
+}
+
+// Gives the writer back, with the places of the shelves that it wrote.
+pub fn PageWriter.finish(take self) -> (Writer, List<ShelfPlace>) {
+  if not @shelf.checksums.is_empty() { @end_shelf() }
+  (take @writer, take @places)
 }

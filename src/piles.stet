@@ -1,5 +1,4 @@
 // Gathers what each task finds in a batch, and adds it to the end of a file of findings.
-import crc
 import file_changes
 import io
 import ./crowd { Find, Task }
@@ -68,17 +67,10 @@ pub fn save(
     file,
     start,
     (edit writer) => for at, edit pile in piles {
-      written = pile.unwritten.take()
-      link = written.last() else continue
-      for bytes in written { writer.add(bytes) }
-      extent = Extent {
-        area: :findings,
-        file: number,
-        offset: writer.position() - link.size,
-        size: link.size,
-        checksum: crc.crc32c(0, link),
-      }
-
+      var written = pile.unwritten.take()
+      link = written.pop() else continue
+      for pieces in written { writer.add(pieces) }
+      extent = files.write_block(edit writer, :findings, number, link)
       for id in tasks[at].ids { record.add_link(id, extent) }
       if pile.running_total is none { pile.base = extent }
     },

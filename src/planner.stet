@@ -4,10 +4,14 @@
 // and shares them with other queries like any others.
 import bitset { BitSet }
 import ./catalog { Catalog }
-import ./files { Database }
-import ./index { Index, Leaf, LeafRange }
+import ./files { Blocks, Database, Extent, Shelf }
+import ./first_layout
+import ./index { Directory, Index, Run }
+import ./matching
 import ./query { Comparison, Condition }
+import ./rows { Packed, Rows }
 import ./schema { Value }
+import ./sheet { Sheet }
 
 pub data Plan {
   pages: BitSet,
@@ -15,16 +19,27 @@ pub data Plan {
   index_reads: Int,
 }
 
-pub fn plan(database: Database, catalog: Catalog, condition: Condition) -> Plan {
-  var planner = Planner { database, catalog }
-  pages = planner.narrow(BitSet.new().complement(catalog.pages.size), condition)
-  Plan { pages, skipped: catalog.pages.size - pages.count(), index_reads: planner.index_reads }
+// Plans queries, and keeps the directories that it reads for the next one.
+pub type Planner {
+  database: read Database,
+  catalog: read Catalog,
+  directories: Map<Extent, (Shelf, Rows)> = Map(),  // each run's leaves, and their ranges
+  index_reads: Int = 0,                             // for the query that's being planned
+}
+
+pub fn Planner.new(database: read Database, catalog: read Catalog) -> Planner {
+  Planner { database, catalog }
+}
+
+pub fn Planner.plan(edit self, condition: Condition) -> Plan {
+  page_count = @catalog.pages().count()
+  @index_reads = 0
+  pages = @narrow(BitSet.new().complement(page_count), condition)
+  Plan { pages, skipped: page_count - pages.count(), index_reads: @index_reads }
 }
 
 // A search is narrow if it reads at most one leaf for every four pages that it could rule out.
 fn is_narrow(leaves: Int, pages: Int) -> Bool { leaves <= pages / 4 }
-
-type Planner { database: read Database, catalog: read Catalog, index_reads: Int = 0 }
 
 // Returns `pages`, less some that have no row that meets the condition.
 fn Planner.narrow(edit self, take pages: BitSet, condition: Condition) -> BitSet {
@@ -57,16 +72,69 @@ fn comparison_in(condition: Condition) -> Comparison? {
 }
 
 // A search of one index, for the values that all of the comparisons accept.
-data Search { comparisons: List<Comparison>, leaves: List<LeafRange> }
+data Search {
+  comparisons: List<Comparison>,
+  first_leaves: List<Extent>,  // those in the first layout
+  leaves: List<Leaves>,
+}
 
-fn search_of(index: Index, required: [Comparison]) -> Search? {
+// The leaves of a run from `start` up to `end`.
+data Leaves { directory: Extent, start: Int, end: Int }
+
+fn Search.leaf_count(self) -> Int {
+  @first_leaves.size + @leaves.sum(leaves => leaves.end - leaves.start)
+}
+
+fn Planner.search_of(edit self, index: Index, required: [Comparison]) -> Search? {
   comparisons = required.filter(comparison => comparison.column == index.column)
   if comparisons.is_empty() { return none }
-  leaves = index.leaves.filter(leaf => {
-    comparisons.all(comparison => may_accept_between(comparison, leaf.low, leaf.high))
+
+  first_leaves = index.leaves.filter_map(leaf => {
+    if may_all_accept(comparisons, leaf.low, leaf.high) { some(leaf.extent) } else { none }
   })
 
-  Search { comparisons, leaves }
+  leaves = index.runs.filter_map(run => @leaves_of(run, comparisons))
+  Search { comparisons, first_leaves, leaves }
+}
+
+// A run's leaves are in order, so those that may have a match are neighbors.
+fn Planner.leaves_of(edit self, run: Run, comparisons: [Comparison]) -> Leaves? {
+  if not may_all_accept(comparisons, run.low, run.high) { return none }
+  if may_all_accept(comparisons, run.low, run.low)
+      and may_all_accept(comparisons, run.high, run.high) {
+    return Leaves { directory: run.directory, start: 0, end: run.leaf_count }
+  }
+
+  @read_directory(run.directory)
+  [lows, highs] = @directories[run.directory].1.columns else panic("a range has two ends")
+  start = first_of(run.leaf_count, at => may_all_accept(comparisons, run.low, highs.value(at)))
+  end = first_of(run.leaf_count, at => not may_all_accept(comparisons, lows.value(at), run.high))
+  if start < end { Leaves { directory: run.directory, start, end } } else { none }
+}
+
+// Returns the first number below `count` that passes, or else `count`. All that follow it must
+// pass.
+fn first_of(count: Size, passes: fn(Int) -> Bool) -> Int {
+  var low = 0, high: Int = count
+  while low < high {
+    middle = (low + high) / 2
+    if passes(middle) { high = middle } else { low = middle + 1 }
+  }
+
+  low
+}
+
+fn Planner.read_directory(edit self, extent: Extent) {
+  if @directories.has(extent) { return }
+
+  directory = @database.read_block<Directory>(extent)
+  var ranges = Rows.empty(2)
+  ranges.add_packed(Packed.of(directory.ranges))
+  @directories[extent] = (take directory.leaves, ranges)
+}
+
+fn may_all_accept(comparisons: [Comparison], low: Value, high: Value) -> Bool {
+  comparisons.all(comparison => may_accept_between(comparison, low, high))
 }
 
 fn may_accept_between(comparison: Comparison, low: Value, high: Value) -> Bool {
@@ -87,11 +155,12 @@ fn may_accept_between(comparison: Comparison, low: Value, high: Value) -> Bool {
 
 fn Planner.narrow_by_indexes(edit self, take pages: BitSet, required: [Comparison]) -> BitSet {
   // The cheapest search goes first, and may leave too few pages for the others to be worthwhile.
-  var searches = @catalog.indexes.filter_map(index => search_of(index, required))
-  searches.sort_by(search => search.leaves.size)
+  var searches = @catalog.indexes.filter_map(index => @search_of(index, required))
+  searches.sort_by(search => search.leaf_count())
   for search in searches {
-    reads = search.leaves.size
-    if is_narrow(reads, pages.count()) and is_narrow(@index_reads + reads, @catalog.pages.size) {
+    reads = search.leaf_count()
+    if is_narrow(reads, pages.count())
+        and is_narrow(@index_reads + reads, @catalog.pages().count()) {
       pages.retain_all(@pages_found(search))
     }
   }
@@ -100,15 +169,32 @@ fn Planner.narrow_by_indexes(edit self, take pages: BitSet, required: [Compariso
 }
 
 fn Planner.pages_found(edit self, search: Search) -> BitSet {
+  @index_reads += search.leaf_count()
+
   var found = BitSet.new()
-  for range in search.leaves {
-    leaf = @database.read_block<Leaf>(range.extent)
-    @index_reads += 1
-    for entry in leaf.entries {
+  for extent in search.first_leaves {
+    for entry in @database.read_block<first_layout.Leaf>(extent).entries {
       if search.comparisons.all(comparison => comparison.accepts(entry.value)) {
         for page in entry.pages { found.add(page) }
       }
     }
+  }
+
+  // A leaf's values are its first column, and its pages are the second.
+  comparisons = search.comparisons.map(comparison => Comparison { ..comparison, column: 0 })
+  needed = List.filled_by(comparisons.size, at => Size(at))
+  for leaves in search.leaves {
+    @read_directory(leaves.directory)
+    shelf = @directories[leaves.directory].0
+    var blocks = Blocks {}
+    extents = List.filled_by(leaves.end - leaves.start, at => shelf.extent(leaves.start + at))
+    blocks.read(@database.open(leaves.directory), extents)
+
+    var sheet = Sheet(List.filled_by(blocks.count(), at => Packed.of(blocks.get(at))))
+    var rows = BitSet.new().complement(sheet.row_count())
+    for accepted in matching.evaluate(edit sheet, comparisons, needed) { rows.retain_all(accepted) }
+    if not rows.is_empty() { sheet.unpack(1) }
+    for row in rows.iter() { found.add(sheet.columns[1].keys[row]) }
   }
 
   found

@@ -19,11 +19,9 @@ fn plan_of(condition: Str) -> Plan {
 
   io.save("rows.csv", rows)
   _ = loading.load(database, io.reader("rows.csv"))
-  plan(
-    database,
-    Catalog.read(database),
-    parser.parse("list id where {condition}", schema).condition,
-  )
+  stored = Catalog.read(database)
+  var planner = Planner(database, stored)
+  planner.plan(parser.parse("list id where {condition}", schema).condition)
 }
 
 test "a narrow search needs only the pages that the index names" {

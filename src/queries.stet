@@ -7,7 +7,7 @@ import ./files { Database }
 import ./first_layout
 import ./locks
 import ./parser
-import ./planner
+import ./planner { Planner }
 import ./progress { Progress }
 import ./refusal { Refusal }
 import ./scanning { Scanner }
@@ -24,8 +24,8 @@ pub fn submit(database: Database, texts: [Text], wait_limit: Size) -> List<Int> 
   // A load may have been killed before it synced. A query mustn't outlast the pages that it needs.
   io.sync(database.folder)
 
-  plans =
-    texts.map(text => planner.plan(database, catalog, parser.parse(text, catalog.schema).condition))
+  var planner = Planner(database, catalog)
+  plans = texts.map(text => planner.plan(parser.parse(text, catalog.schema).condition))
   progress.change(database, (edit record) => {
     List.filled_by(texts.size, at => record.admit(texts[at], plans[at], wait_limit))
   })

@@ -9,7 +9,7 @@ pub fn describe(catalog: Catalog) -> Text {
   var columns: List<List<Text>> =
     catalog.schema.columns.map(column => [column.name, column.kind.name])
   for index in catalog.indexes { columns[index.column].push("indexed") }
-  size = "{catalog.row_count.with_noun("row", "rows")} in {catalog.pages.size.with_noun("page", "pages")}"
+  size = "{catalog.row_count.with_noun("row", "rows")} in {catalog.pages().count().with_noun("page", "pages")}"
   "{unicode.format_table(columns, [])}{size}\n"
 }
 

@@ -74,7 +74,7 @@ pub fn Scanner.run_batch(edit self, max_reads: Int) -> Outcome {
 type Scan {
   record: Progress,
   stored: List<u8> = [],  // the record, as this scan last saved it
-  pages: Pages,
+  catalog: Catalog,
   scheduler: Scheduler,
   crowd: Crowd,
   piles: List<Pile>,  // one for each of the crowd's tasks
@@ -86,9 +86,9 @@ fn Scan.new(database: Database, take record: Progress) -> Scan {
   catalog = Catalog.read(database)
   crowd = Crowd(record, catalog.schema)
   piles = crowd.tasks.map(task => Pile(record.tickets[task.ids[0]].last_link))
-  scheduler = Scheduler(catalog.page_count(), record.waiters, record.position)
+  scheduler = Scheduler(catalog.pages().count(), record.waiters, record.position)
   sheet_pages = most_sheet_pages(catalog)
-  Scan { record, pages: Pages(catalog), scheduler, crowd, piles, sheet_pages }
+  Scan { record, catalog, scheduler, crowd, piles, sheet_pages }
 }
 
 fn most_sheet_pages(catalog: Catalog) -> Int {
@@ -120,8 +120,10 @@ fn Scan.run(edit self, database: Database, max_reads: Int, max_bytes: Int) -> Ba
 
     if reads.is_empty() { break }
     sheets = reads.chunks(max(reads.size.ceil_div(core_count), min(@sheet_pages, 16))).list()
-    turns =
-      cores.map(sheets, sheet => serve(database, @pages, @crowd, sheet, max_bytes / core_count))
+    turns = cores.map(
+      sheets,
+      sheet => serve(database, @catalog.pages(), @crowd, sheet, max_bytes / core_count),
+    )
 
     for at, turn in take turns {
       (page_count, size) = (turn.page_count, turn.served.bytes_found)
@@ -133,7 +135,7 @@ fn Scan.run(edit self, database: Database, max_reads: Int, max_bytes: Int) -> Ba
       }
 
       if at == 0 and 4 * size * core_count < max_bytes {
-        @sheet_pages = min(2 * @sheet_pages, most_sheet_pages(@pages.catalog))
+        @sheet_pages = min(2 * @sheet_pages, most_sheet_pages(@catalog))
       }
     }
   }
@@ -183,7 +185,7 @@ fn Scan.accept(edit self, take turn: Turn, reads: [Read], edit batch: Batch) {
 
 // Takes back all but the batch's first reads, by choosing those again from where it began.
 fn Scan.rewind(edit self, count: Int) {
-  @scheduler = Scheduler(@pages.catalog.page_count(), @record.waiters, @record.position)
+  @scheduler = Scheduler(@catalog.pages().count(), @record.waiters, @record.position)
   for _ in 0..count { _ = @scheduler.next_read() }
 }
 

@@ -50,8 +50,7 @@ test "a damaged page ends the batch, and the next one goes on for those who don'
   database = table_with([])
   _ = queries.submit(database, ["list id where id >= 60 and id < 80"], 0)
   _ = queries.submit(database, ["total count where id > 189"], 1000)
-  var pages = Pages(Catalog.read(database))
-  at = pages.catalog.pages[33].offset
+  at = database.read_block<files.Shelf>(Catalog.read(database).shelves[0].extent).extent(33).offset
   Fs.files["db/pages/0"][at] ^= 1
 
   var scanner = Scanner(database)
