@@ -1,22 +1,19 @@
 // Adds the rows of a CSV file to the table.
 import cores
-import csv
 import file_changes
 import io
-import streams
-import system
 import ./catalog { Catalog }
 import ./cells { Cells }
+import ./csv_chunks { Chunks, Input }
+import ./csv_pages
 import ./files { Blocks, Database }
 import ./index { Run, SortedRun }
 import ./locks
 import ./pages { PageWriter }
-import ./refusal { Refusal }
 import ./rows { Packed, Rows }
-import ./schema { Schema, Value }
 
 // Adds all of the rows or none, and returns how many there were. A scan can go on meanwhile.
-pub fn load(database: Database, take input: io.Reader) -> Int {
+pub fn load(database: Database, take input: Input) -> Int {
   _lock = locks.for_table(database)
   var catalog = Catalog.read(database)
   (rows_before, first_page) = (catalog.row_count, catalog.pages().count())
@@ -34,25 +31,27 @@ pub fn load(database: Database, take input: io.Reader) -> Int {
   catalog.row_count - rows_before
 }
 
-fn add_pages(file: io.File, edit catalog: Catalog, take input: io.Reader) {
-  var source = CsvRows.new(input)
+fn add_pages(file: io.File, edit catalog: Catalog, take input: Input) {
+  var chunks = Chunks(input, catalog.page_rows)
+  header = chunks.header(catalog.schema) else return
+  var unread = some(chunks)
   file_changes.write_from(file, 0, (edit writer) => {
-    var pages = PageWriter(writer.take(), catalog.pages().count())
-    loop {
-      rows = source.next_rows(catalog.schema, catalog.page_rows)
-      if rows.is_empty() { break }
-
-      var page = Blocks {}
-      columns = List.filled_by(rows[0].size, column => Cells.of(rows.map(row => copy row[column])))
-      Rows { columns }.pack(edit page.bytes)
-      page.end_block()
-      pages.add(page, page.checksums())
-      catalog.row_count += rows.size
-    }
+    ((pages, row_count), _) = cores.fold_stream(
+      unread.take() else panic("this runs once"),
+      Chunks.next,
+      :in_order,
+      (PageWriter(writer.take(), catalog.pages().count()), 0),
+      chunk => csv_pages.pages_of(chunk, header, catalog.schema, catalog.page_rows),
+      (edit written, take new) => {
+        written.0.add(new.blocks)
+        written.1 += new.row_count
+      },
+    )
 
     (used, places) = pages.finish()
     writer = used
     catalog.shelves.append(places)
+    catalog.row_count += row_count
   })
 }
 
@@ -114,59 +113,4 @@ fn sort_runs(database: Database, catalog: Catalog, start: Size, end: Size) -> Li
   var runs = List<SortedRun>()
   for cells in take columns { runs.push(SortedRun.of(cells, start, catalog.page_rows)) }
   runs
-}
-
-unique type CsvRows { input: io.Reader, lines: streams.LineReader, parser: csv.LineReader }
-
-fn CsvRows.new(take input: io.Reader) -> CsvRows {
-  var parser = csv.named_line_reader(',')
-  parser.max_row_bytes = system.no_limit
-  CsvRows { input, lines: streams.LineReader.new(system.no_limit), parser }
-}
-
-// Returns `count` rows, or fewer if the input ends.
-fn CsvRows.next_rows(edit self, schema: Schema, count: Int) -> List<List<Value>> {
-  var rows = List<List<Value>>()
-  while rows.size < count {
-    has_row = @advance()
-    if rows.is_empty() and not @parser.names.is_empty() { check_header(schema, @parser.names) }
-    if not has_row { break }
-    rows.push(@values(schema))
-  }
-
-  rows
-}
-
-// Moves to the next row, and returns false if there's none.
-fn CsvRows.advance(edit self) -> Bool {
-  loop {
-    has_line = @lines.next(() => @input.next()) catch streams.LineTooLong { .. } {
-      panic("lines have no limit")
-    }
-
-    outcome = if has_line { @parser.add_line(@lines.line_with_ending()) } else { @parser.end() }
-    match outcome {
-      :row => return true
-      :need_input => if not has_line { return false }
-      :invalid(reason) => fail Refusal {
-        message: "line {@parser.error_line()}: {reason.message()}",
-      }
-    }
-  }
-}
-
-fn check_header(schema: Schema, header: [Text]) {
-  names = schema.columns.map(column => column.name)
-  if header.sorted() != names.sorted() {
-    fail Refusal { message: "the header has to name these columns: {names.join(", ")}" }
-  }
-}
-
-fn CsvRows.values(self, schema: Schema) -> List<Value> {
-  schema.columns.map(column => {
-    written = @parser.get(column.name) else panic("the header was checked")
-    column.kind.parse(written) else fail Refusal {
-      message: "line {@parser.line}: {column.name} has to be {column.kind.description}",
-    }
-  })
 }

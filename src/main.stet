@@ -3,6 +3,7 @@ import cli
 import io
 import system
 import ./catalog { Catalog, PageRows }
+import ./csv_chunks { Input }
 import ./files { Damaged, Database }
 import ./loading
 import ./locks
@@ -80,7 +81,7 @@ fn run(database: Database, command: Command) {
       catalog.create(database, Catalog(Schema.parse(columns), options.index, options.page_rows))
     }
     :load(file) => {
-      added = loading.load(database, io.reader_or_stdin(file.path()))
+      added = loading.load(database, Input.open(file.path()))
       io.write_stdout("loaded {added.with_noun("row", "rows")}\n")
     }
     :describe => io.write_stdout(report.describe(Catalog.read(database)))

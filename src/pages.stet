@@ -53,7 +53,8 @@ pub fn PageWriter.new(take writer: Writer, first_page: Size) -> PageWriter {
   PageWriter { writer, shelf: Shelf.empty(:pages, first_page, 0), next_page: first_page }
 }
 
-pub fn PageWriter.add(edit self, pages: Blocks, checksums: [u32]) {
+pub fn PageWriter.add(edit self, pages: Blocks) {
+  checksums = pages.checksums()
   var start = 0
   while start < pages.count() {
     end = min(pages.count(), start + shelf_pages - @shelf.checksums.size)

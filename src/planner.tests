@@ -1,6 +1,7 @@
 import io
 import system { FakeDisk }
 import ./catalog as catalogs
+import ./csv_chunks { Input }
 import ./loading
 import ./parser
 import ./schema { Schema }
@@ -18,7 +19,7 @@ fn plan_of(condition: Str) -> Plan {
   }
 
   io.save("rows.csv", rows)
-  _ = loading.load(database, io.reader("rows.csv"))
+  _ = loading.load(database, Input.open("rows.csv"))
   stored = Catalog.read(database)
   var planner = Planner(database, stored)
   planner.plan(parser.parse("list id where {condition}", schema).condition)

@@ -1,6 +1,7 @@
 import io
 import system { FakeDisk }
 import ./catalog as catalogs
+import ./csv_chunks { Input }
 import ./loading
 import ./queries
 import ./schema { Schema }
@@ -12,7 +13,7 @@ fn table_with(texts: [Text]) -> Database {
   database = Database { folder: "db" }
   catalogs.create(database, Catalog(Schema.parse(["id:int", "office:int"]), ["id"], 2))
   io.save("rows.csv", "id,office\n" + List.filled_by(200, id => "{id},{id % 3}\n").join(""))
-  _ = loading.load(database, io.reader("rows.csv"))
+  _ = loading.load(database, Input.open("rows.csv"))
   _ = queries.submit(database, texts, 5)
   database
 }
