@@ -110,7 +110,12 @@ fn Source.bounds(self) -> [Size] {
 data Stretch { part: Int, start: Int, end: Int }
 
 // Of groups, a section has only those whose keys are from `low` up to `high`.
-data Section { stretches: List<Stretch> = [], low: Value? = none, high: Value? = none }
+data Section {
+  stretches: List<Stretch> = [],
+  low: Value? = none,
+  high: Value? = none,
+  room: Int = 0,  // about how many groups it gathers
+}
 
 pub type Answer {
   findings: Findings,
@@ -176,15 +181,15 @@ fn sections_by_page(parts: [Source], section_bytes: Int) -> List<Section> {
 }
 
 // Cuts the keys into ranges, in each of which about the same number of pieces begin.
-fn sections_by_key(parts: [Source], section_pieces: Int) -> List<Section> {
+fn sections_by_key(sources: [Source], section_pieces: Int) -> List<Section> {
   // A piece that spans two ranges is unpacked twice, and each part has one at every cut. So a range
   // has more pieces if there are many parts, for as long as that takes little memory.
-  wanted = (2 * parts.size).clamp(section_pieces, 8 * section_pieces)
-  counts = parts.map(source => source.bounds().size - 1)
+  wanted = (2 * sources.size).clamp(section_pieces, 8 * section_pieces)
+  counts = sources.map(source => source.bounds().size - 1)
   if counts.sum() <= wanted {
     return [
       Section {
-        stretches: List.filled_by(parts.size, part => Stretch {
+        stretches: List.filled_by(sources.size, part => Stretch {
           part,
           start: 0,
           end: counts[part],
@@ -194,13 +199,13 @@ fn sections_by_key(parts: [Source], section_pieces: Int) -> List<Section> {
   }
 
   var first_keys = Cells {}
-  for part, source in parts {
+  for part, source in sources {
     :groups(packed) = source.contents else panic("a total has only groups")
     var at = 0
     first_keys.add_packed(packed, edit at, counts[part])
   }
 
-  ranked = first_keys.ranked()
+  ranked = first_keys.ranked(false)
   order = ranked.ranks.sorted()
   var cuts = List.filled_by(order.size.ceil_div(wanted), at => order[at * wanted])
   cuts.dedup()
@@ -212,6 +217,7 @@ fn sections_by_key(parts: [Source], section_pieces: Int) -> List<Section> {
       high: high.map(rank => ranked.distinct.value(rank)),
     }
 
+    section.room = (wanted + 8) * parts.piece_groups
     var first = 0
     for part, count in counts {
       ranks = ranked.ranks[first..first + count]
@@ -273,13 +279,15 @@ fn Answer.add_groups(
 ) {
   width = groups.column_count(figures)
   var all = Rows.empty(width), count_when_combined = 0
+  for edit cells in all.columns { cells.keys.reserve(section.room) }
   for stretch in section.stretches {
-    var rows = Rows.empty(width)
-    @findings.each_piece(stretch, piece => rows.add_packed(Packed.of(piece)))
-    keys = rows.columns[0]
-    start = if section.low is some(low) { keys.place_of(low).0 } else { 0 }
-    end = if section.high is some(high) { keys.place_of(high).0 } else { rows.count() }
-    all.append(rows.between(start, end))
+    start = all.count()
+    @findings.each_piece(stretch, piece => all.add_packed(Packed.of(piece)))
+    if section.high is some(high) {
+      all.remove(all.columns[0].place_of(high, start).0, all.count())
+    }
+
+    if section.low is some(low) { all.remove(start, all.columns[0].place_of(low, start).0) }
 
     // A scan in very many batches leaves as many parts, which may all have the same few keys.
     if all.count() > 2 * count_when_combined + (1 << 18) {

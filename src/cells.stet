@@ -127,18 +127,22 @@ pub fn Cells.value(self, row: Int) -> Value {
   :text(text.into_text() else panic("only text is loaded"))
 }
 
-// For cells that are in order, returns the first row that isn't before the value, and the first
-// that's after it.
-pub fn Cells.place_of(self, value: Value) -> (Int, Int) {
+// For cells that are in order from `start` on, returns the first row that isn't before the value,
+// and the first that's after it.
+pub fn Cells.place_of(self, value: Value, start: Int = 0) -> (Int, Int) {
+  keys = @keys[start..]
   if @spelling is :listed(texts) {
     return (
-      @keys.partition_point(key => compare_text(texts.get(key), value) < 0),
-      @keys.partition_point(key => compare_text(texts.get(key), value) <= 0),
+      start + keys.partition_point(key => compare_text(texts.get(key), value) < 0),
+      start + keys.partition_point(key => compare_text(texts.get(key), value) <= 0),
     )
   }
 
   (first, after) = @spelling.keys_of(value)
-  (@keys.partition_point(key => key < first), @keys.partition_point(key => key < after))
+  (
+    start + keys.partition_point(key => key < first),
+    start + keys.partition_point(key => key < after),
+  )
 }
 
 // Whether a text is before a value (-1), is that value (0), or is after it (1).
@@ -276,20 +280,19 @@ fn list_texts(edit keys: [Int], take spelling: Spelling) -> Texts {
 }
 
 // `ranks` has each cell's position in `distinct`, which is in order.
-pub data Ranked { distinct: Cells, ranks: List<Int> }
+pub data Ranked { distinct: Cells, ranks: List<u32> }
 
 // Guesses whether the cells repeat a few values, which makes them quick to rank.
 pub fn Cells.has_few_values(self) -> Bool {
   if @spelling is :listed(texts) { return texts.count() <= @keys.size / 4 }
 
   sample = @keys.first_items(512)
-  packing.range_of(sample).span() < u64(@keys.size / 16)
-    or packing.dictionary_of(sample) is not none
+  packing.range_of(sample).span() < u64(@keys.size / 16) or packing.has_repeats(sample)
 }
 
-pub fn Cells.ranked(self) -> Ranked {
+pub fn Cells.ranked(self, has_repeats: Bool) -> Ranked {
   :listed(texts) = @spelling else {
-    Ranking { distinct, ranks } = Ranking.of(@keys)
+    Ranking { distinct, ranks } = Ranking.of(@keys, has_repeats)
     return Ranked { distinct: Cells { keys: distinct, spelling: @spelling }, ranks }
   }
 
@@ -298,10 +301,10 @@ pub fn Cells.ranked(self) -> Ranked {
   var order = List.filled_by(texts.count(), key => key).into_filtered(key => is_used[key])
   order.sort_by(key => texts.get(key))
 
-  var distinct = Texts {}, rank_of = List.filled(texts.count(), 0)
+  var distinct = Texts {}, rank_of = List.filled(texts.count(), u32(0))
   for at, key in order {
     if at == 0 or texts.get(key) != texts.get(order[at - 1]) { distinct.push(texts.get(key)) }
-    rank_of[key] = distinct.count() - 1
+    rank_of[key] = u32(distinct.count() - 1)
   }
 
   Ranked {

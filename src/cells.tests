@@ -34,7 +34,7 @@ test "cells are ranked as their values are ordered" (seed: u32) {
   var distinct = Set.of(values).keys()
   distinct.sort_with((a, b) => a.is_before(b))
 
-  ranked = read_back(values, 3).ranked()
+  ranked = read_back(values, 3).ranked(seed % 2 == 0)
   expect ranked.distinct.values() == distinct
   expect ranked.ranks.map(rank => distinct[rank]) == values
 }

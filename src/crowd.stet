@@ -118,7 +118,7 @@ fn Crowd.find(
   match selection {
     :rows(columns) => :part(Part.listing(edit sheet, numbers, @schema, columns, matches))
     :totals(figures, group_by) => {
-      found = groups.total(edit sheet, figures, group_by, parts.rows_in(matches))
+      found = groups.total(edit sheet, figures, group_by, matches)
       if found.count() <= parts.few_groups { :groups(found) } else { :part(Part.of_groups(found)) }
     }
   }

@@ -3,6 +3,7 @@
 // Groups are Rows, in the order of their keys. The first column is the key, which is 0 if the query
 // doesn't group its rows. Each figure then has a column, except that a sum has two. It's exact, so
 // it may not fit in an Int: it's the first column, plus 2^64 times the second.
+import bitset { BitSet }
 import ./cells { Cells }
 import ./packing
 import ./query { Figure }
@@ -17,17 +18,44 @@ fn width_of(figure: Figure) -> Size {
 }
 
 // Totals these rows of the table.
-pub fn total(edit sheet: Sheet, figures: [Figure], group_by: Size?, rows: [Int]) -> Rows {
+pub fn total(edit sheet: Sheet, figures: [Figure], group_by: Size?, rows: BitSet) -> Rows {
   require not rows.is_empty()
 
-  tally = Tally(edit sheet, group_by, rows)
+  if group_by is some(column) { sheet.rank(column) }
+  var narrow = List<Size>()
+  for figure in figures {
+    match figure {
+      :count => {}
+      :sum(column) => if has_narrow_sum(edit sheet, column) { narrow.push(column) }
+      :min(column) | :max(column) => prepare_order(edit sheet, column)
+    }
+  }
+
+  // Rows are counted along with the first sum, to save a pass over them.
+  var tally = Tally(sheet, group_by, rows), counts = tally.zeros(), first_sums = List<Int>()
+  if narrow.first() is some(column) {
+    first_sums = tally.zeros()
+    tally.count_and_add(sheet.columns[column].keys, edit counts, edit first_sums)
+  } else {
+    tally.count(edit counts)
+  }
+
+  tally.drop_empty(counts)
   var columns: List<Cells> = [tally.keys(sheet, group_by)]
   for figure in figures {
     match figure {
-      :count => columns.push(tally.kept(copy tally.counts))
-      :sum(column) => columns.append(tally.sums(edit sheet, column, none))
-      :min(column) => columns.push(tally.extremes(edit sheet, column, :least))
-      :max(column) => columns.push(tally.extremes(edit sheet, column, :greatest))
+      :count => columns.push(tally.kept(copy counts))
+      :sum(column) => columns.append(
+        if not narrow.has(column) {
+          tally.wide_sums(sheet.columns[column].keys, [])
+        } else if narrow[0] == column and not first_sums.is_empty() {
+          without_carries(tally.kept(first_sums.take()))
+        } else {
+          without_carries(tally.kept(tally.sums(sheet.columns[column].keys)))
+        }
+      )
+      :min(column) => columns.push(tally.extremes(sheet, column, :least))
+      :max(column) => columns.push(tally.extremes(sheet, column, :greatest))
     }
   }
 
@@ -38,50 +66,106 @@ pub fn total(edit sheet: Sheet, figures: [Figure], group_by: Size?, rows: [Int])
 pub fn combine(figures: [Figure], take groups: Rows) -> Rows {
   if groups.count() == 0 { return groups }
 
-  rows = List.filled_by(groups.count(), row => row)
-  var sheet = Sheet.of(groups)
-  tally = Tally(edit sheet, 0, rows)
-  var columns: List<Cells> = [tally.keys(sheet, 0)]
+  rows = BitSet.new().complement(groups.count())
+  var sheet = Sheet.of(groups), columns = List<Cells>()
+  sheet.rank(0, has_repeats: true)
+  columns.push(copy sheet.ranked(0).distinct)
   for figure in figures {
     column = columns.size
+    if figure is :min(_) | :max(_) { prepare_order(edit sheet, column) }
+    is_narrow = figure is :sum(_)
+      and has_narrow_sum(edit sheet, column)
+      and sheet.range(column + 1) == packing.Range { low: 0, high: 0 }
+
+    (tally, numbers) = (Tally(sheet, 0, rows), sheet.columns[column].keys[..])
     match figure {
-      :count => columns.push(tally.kept(tally.narrow_sums(sheet.columns[column].keys)))
-      :sum(_) => columns.append(tally.sums(edit sheet, column, column + 1))
-      :min(_) => columns.push(tally.extremes(edit sheet, column, :least))
-      :max(_) => columns.push(tally.extremes(edit sheet, column, :greatest))
+      :count => columns.push(Cells { keys: tally.sums(numbers) })
+      :sum(_) if is_narrow => columns.append(without_carries(Cells { keys: tally.sums(numbers) }))
+      :sum(_) => columns.append(tally.wide_sums(numbers, sheet.columns[column + 1].keys))
+      :min(_) => columns.push(tally.extremes(sheet, column, :least))
+      :max(_) => columns.push(tally.extremes(sheet, column, :greatest))
     }
   }
 
   Rows { columns }
 }
 
-// Some rows of a sheet, sorted into a slot for each of the sheet's keys.
-type Tally {
-  rows: [Int],
-  slots: List<Int>,    // for each of `rows`
-  counts: List<Int>,   // for each slot
-  filled: List<Int>?,  // the slots that have a row, unless all of them do
+// Whether any sum of the column's cells fits in an Int.
+fn has_narrow_sum(edit sheet: Sheet, column: Size) -> Bool {
+  (range, count) = (sheet.range(column), sheet.row_count())
+  range.low.checked_mul(count) is not none and range.high.checked_mul(count) is not none
 }
 
-fn Tally.new(edit sheet: Sheet, group_by: Size?, rows: [Int]) -> Tally {
-  column = group_by
-    else return Tally { rows, slots: List.filled(rows.size, 0), counts: [rows.size], filled: none }
+fn without_carries(take sums: Cells) -> List<Cells> {
+  carries = Cells { keys: List.filled(sums.keys.size, 0) }
+  [sums, carries]
+}
 
-  sheet.rank(column)
-  ranked = sheet.ranked(column)
-  var slots = List.filled(rows.size, 0), counts = List.filled(ranked.distinct.keys.size, 0)
-  for at, row in rows {
-    slots[at] = ranked.ranks[row]
-    counts[slots[at]] += 1
+fn prepare_order(edit sheet: Sheet, column: Size) {
+  sheet.unpack(column)
+  if sheet.columns[column].spelling is :listed(_) { sheet.rank(column) }
+}
+
+// Some rows of a sheet, and a slot for each of the sheet's keys.
+type Tally {
+  rows: read BitSet,
+  slots: [u32],  // for each of the sheet's rows, unless they aren't grouped
+  slot_count: Size,
+  filled: List<Int>? = none,  // the slots that have a row, unless all of them do
+}
+
+fn Tally.new(sheet: read Sheet, group_by: Size?, rows: read BitSet) -> Tally {
+  column = group_by else return Tally { rows, slots: [], slot_count: 1 }
+  Tally {
+    rows,
+    slots: sheet.ranked(column).ranks,
+    slot_count: sheet.ranked(column).distinct.keys.size,
   }
+}
 
-  filled: List<Int>? = if counts.has(0) {
-    List.filled_by(counts.size, slot => slot).into_filtered(slot => counts[slot] > 0)
+// Calls `visit` with each row and its slot.
+inline fn Tally.each(self, visit: fn(Int, Int)) {
+  slots = @slots
+  if slots.is_empty() {
+    each_row(@rows, row => visit(row, 0))
   } else {
-    none
+    each_row(@rows, row => visit(row, slots[row]))
   }
+}
 
-  Tally { rows, slots, counts, filled }
+pub inline fn each_row(rows: BitSet, visit: fn(Int)) {
+  for at, word in rows.key() {
+    var rest = word
+    while rest != 0 {
+      visit(64 * at + rest.trailing_zeros())
+      rest &= rest - 1
+    }
+  }
+}
+
+fn Tally.zeros(self) -> List<Int> { List.filled(@slot_count, 0) }
+
+simd fn Tally.count(self, edit counts: [Int]) {
+  @each((_, slot) => { counts[slot] += 1 })
+}
+
+simd fn Tally.count_and_add(self, numbers: [Int], edit counts: [Int], edit sums: [Int]) {
+  @each((row, slot) => {
+    counts[slot] += 1
+    sums[slot] += numbers[row]
+  })
+}
+
+simd fn Tally.sums(self, numbers: [Int]) -> List<Int> {
+  var sums = @zeros()
+  @each((row, slot) => { sums[slot] += numbers[row] })
+  sums
+}
+
+fn Tally.drop_empty(edit self, counts: [Int]) {
+  if counts.has(0) {
+    @filled = List.filled_by(counts.size, slot => slot).into_filtered(slot => counts[slot] > 0)
+  }
 }
 
 fn Tally.keys(self, sheet: Sheet, group_by: Size?) -> Cells {
@@ -92,36 +176,18 @@ fn Tally.keys(self, sheet: Sheet, group_by: Size?) -> Cells {
 
 // Takes a number for each slot, and drops those of the slots that have no row.
 fn Tally.kept(self, take by_slot: List<Int>) -> Cells {
-  Cells { keys: if @filled is some(slots) { slots.map(slot => by_slot[slot]) } else { by_slot } }
-}
-
-fn Tally.narrow_sums(self, numbers: [Int]) -> List<Int> {
-  var sums = List.filled(@counts.size, 0)
-  for at, row in @rows { sums[@slots[at]] += numbers[row] }
-  sums
+  slots = @filled else return Cells { keys: by_slot }
+  Cells { keys: slots.map(slot => by_slot[slot]) }
 }
 
 const two_to_64: i128 = 1 << 64
 
-// Returns the two columns of a sum. `carries` is the second column of what's summed, if it has one.
-fn Tally.sums(self, edit sheet: Sheet, column: Size, carries: Size?) -> List<Cells> {
-  range = sheet.range(column)
-  is_narrow = range.low.checked_mul(@rows.size) is not none
-    and range.high.checked_mul(@rows.size) is not none
-    and (carries is not some(second) or sheet.range(second) == packing.Range { low: 0, high: 0 })
-  numbers = sheet.columns[column].keys
-  if is_narrow {
-    sums = @kept(@narrow_sums(numbers))
-    return [sums, Cells { keys: List.filled(sums.keys.size, 0) }]
-  }
-
-  var sums = List.filled(@counts.size, i128(0))
-  for at, row in @rows {
-    sums[@slots[at]] += exact_sum(
-      numbers[row],
-      if carries is some(second) { sheet.columns[second].keys[row] } else { 0 },
-    )
-  }
+// Returns the two columns of a sum. `carries` is the second column of what's summed, or is empty.
+fn Tally.wide_sums(self, numbers: [Int], carries: [Int]) -> List<Cells> {
+  var sums = List.filled(@slot_count, i128(0))
+  @each((row, slot) => {
+    sums[slot] += exact_sum(numbers[row], if carries.is_empty() { 0 } else { carries[row] })
+  })
 
   parts = sums.map(split_sum)
   [@kept(parts.map(part => part.0)), @kept(parts.map(part => part.1))]
@@ -136,24 +202,22 @@ pub fn split_sum(sum: i128) -> (Int, Int) {
 
 type End = least | greatest
 
-fn Tally.extremes(self, edit sheet: Sheet, column: Size, end: End) -> Cells {
-  sheet.unpack(column)
-  if sheet.columns[column].spelling is not :listed(_) {
-    cells = sheet.columns[column]
-    return Cells { keys: @extreme_keys(cells.keys, end), spelling: cells.spelling }
+fn Tally.extremes(self, sheet: Sheet, column: Size, end: End) -> Cells {
+  cells = sheet.columns[column]
+  if cells.spelling is not :listed(_) {
+    return Cells { keys: @extreme_keys(end, row => cells.keys[row]), spelling: cells.spelling }
   }
 
-  sheet.rank(column)
   ranked = sheet.ranked(column)
-  ranked.distinct.select(@extreme_keys(ranked.ranks, end))
+  ranked.distinct.select(@extreme_keys(end, row => Int(ranked.ranks[row])))
 }
 
-fn Tally.extreme_keys(self, keys: [Int], end: End) -> List<Int> {
-  var best =
-    List.filled(@counts.size, if end is :least { Int.max_value() } else { Int.min_value() })
-  for at, row in @rows {
-    edit kept = best[@slots[at]]
-    kept = if end is :least { min(kept, keys[row]) } else { max(kept, keys[row]) }
+fn Tally.extreme_keys(self, end: End, key_of: fn(Int) -> Int) -> List<Int> {
+  var best = List.filled(@slot_count, if end is :least { Int.max_value() } else { Int.min_value() })
+  if end is :least {
+    @each((row, slot) => { best[slot] = min(best[slot], key_of(row)) })
+  } else {
+    @each((row, slot) => { best[slot] = max(best[slot], key_of(row)) })
   }
 
   @kept(best).keys

@@ -32,8 +32,11 @@ pub data SortedRun { leaves: Blocks, checksums: List<u32>, ranges: Rows }
 // lists `page_rows` page numbers.
 pub fn SortedRun.of(take cells: Cells, first_page: Size, page_rows: Int) -> SortedRun {
   if cells.spelling is :listed(_) {
-    ranked = cells.ranked()
-    cells = Cells { keys: take ranked.ranks, spelling: take ranked.distinct.spelling }
+    ranked = cells.ranked(false)
+    cells = Cells {
+      keys: ranked.ranks.map(rank => Int(rank)),
+      spelling: take ranked.distinct.spelling,
+    }
   }
 
   positions = ranking.sorted_positions(cells.keys)

@@ -124,7 +124,12 @@ fn search(sheet: Sheet, column: Size, comparisons: [Comparison]) -> List<BitSet>
 
   cells = sheet.columns[column]
   match cells.spelling {
-    :short(prefix) => searching.containing(spell_out(prefix, cells.keys), parts)
+    :short(prefix) => {
+      // Unless a part is within the prefix, it can only overlap the end of it.
+      longest = parts.map(part => part.size).max() else 0
+      needed = if parts.any(part => prefix.contains(part)) { prefix.size } else { longest - 1 }
+      searching.containing(spell_out(prefix.last_items(needed), cells.keys), parts)
+    }
     :listed(texts) => searching.containing(texts, parts).map(found => rows_with(cells.keys, found))
     :numbers => panic("only a text column is searched")
   }
@@ -140,17 +145,16 @@ const worth_ranking = 4
 fn compare(edit sheet: Sheet, column: Size, comparisons: [Comparison]) -> List<BitSet> {
   is_listed = sheet.columns[column].spelling is :listed(_)
   if (is_listed or comparisons.size >= worth_ranking) and sheet.columns[column].has_few_values() {
-    sheet.rank(column)
+    sheet.rank(column, has_repeats: true)
     ranked = sheet.ranked(column)
-    if ranked.distinct.keys.size <= 1 << 16 {
-      // Ranks are narrow, so a vector holds four times as many.
-      (ranks, distinct) = (narrowed(ranked.ranks), ranked.distinct)
-      return comparisons.map(comparison => {
-        (first, after) = distinct.place_of(comparison.value)
-        stretch = stretch_of(comparison.operator, first, after, 0, distinct.keys.size - 1)
-        stretch.rows(ranks.size, (low, high) => ranks_between(ranks, u16(low), u16(high)))
-      })
-    }
+    return comparisons.map(comparison => {
+      (first, after) = ranked.distinct.place_of(comparison.value)
+      stretch = stretch_of(comparison.operator, first, after, 0, ranked.distinct.keys.size - 1)
+      stretch.rows(
+        ranked.ranks.size,
+        (low, high) => ranks_between(ranked.ranks, u32(low), u32(high)),
+      )
+    })
   }
 
   cells = sheet.columns[column]
@@ -189,10 +193,8 @@ fn Stretch.rows(self, row_count: Size, between: fn(Int, Int) -> BitSet) -> BitSe
   if @is_outside { inside.complement(row_count) } else { inside }
 }
 
-simd fn narrowed(ranks: [Int]) -> List<u16> { ranks.map(rank => u16.wrap(rank)) }
-
 // A number below `low` wraps around to more than any span, so one comparison tests both ends.
-simd fn ranks_between(ranks: [u16], low: u16, high: u16) -> BitSet {
+simd fn ranks_between(ranks: [u32], low: u32, high: u32) -> BitSet {
   span = high - low
   rows_where(ranks, rank => rank -% low <= span)
 }

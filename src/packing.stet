@@ -134,7 +134,7 @@ simd fn steps_of(numbers: [Int]) -> List<Int> {
 const dictionary_slots = 2048
 
 // Returns the distinct numbers and each number's position among them, unless few are repeated.
-pub fn dictionary_of(numbers: [Int]) -> (List<Int>, List<Int>)? {
+fn dictionary_of(numbers: [Int]) -> (List<Int>, List<Int>)? {
   var distinct = List<Int>(), positions = List.filled(numbers.size, 0)
   var slots = [u16(0); dictionary_slots]  // a position plus 1, or 0 if the slot is free
   most = min(numbers.size / 3, dictionary_slots / 2)
@@ -156,10 +156,13 @@ pub fn dictionary_of(numbers: [Int]) -> (List<Int>, List<Int>)? {
   (distinct, positions)
 }
 
+// Whether the numbers would be packed with a dictionary, if they were far apart.
+pub fn has_repeats(numbers: [Int]) -> Bool { dictionary_of(numbers) is not none }
+
 // Every bit of the number affects every bit of the result.
 pub fn hash(number: Int) -> Size {
-  bits = u64.wrap(number)
-  Size(((bits ^ (bits >> 32)) *% 0x9e37_79b9_7f4a_7c15).swap_bytes() & 0xffff_ffff)
+  (bits, multiplier) = (u64.wrap(number), u64(0x9e37_79b9_7f4a_7c15))
+  Size(((bits *% multiplier) ^ bits.mul_high(multiplier)) >> 24)
 }
 
 // Returns a mask of the bits that aren't the same in all of the numbers.

@@ -5,6 +5,7 @@
 import bitset { BitSet }
 import bytes { Bytes }
 import ./files { Blocks, Extent }
+import ./groups
 import ./printing { Printer }
 import ./rows { Rows }
 import ./schema { Schema }
@@ -31,40 +32,48 @@ pub fn Part.listing(
   matches: BitSet,
 ) -> Part {
   var pages = List<Size>(), pieces = Blocks {}
-  counts =
-    List.filled_by(numbers.size, at => matches.count_in(sheet.starts[at], sheet.starts[at + 1]))
-  if counts.sum() < worth_packing * counts.count(count => count > 0) {
-    rows = select(edit sheet, columns, rows_in(matches))
-    printer = Printer(rows, columns.map(column => schema.columns[column].kind))
-    var start = 0
-    for at, count in counts {
-      if count == 0 { continue }
-      printer.add_lines(start, start + count, edit pieces.bytes)
+  count = matches.count()
+  if count == sheet.row_count() and count >= worth_packing * numbers.size {
+    for page in sheet.pages {
+      page.copy_columns(columns, edit pieces.bytes)
       pieces.end_block()
-      pages.push(numbers[at])
-      start += count
     }
 
-    return Part { contents: :lines(pages), pieces }
+    return Part { contents: :rows(copy numbers), pieces }
   }
 
-  is_all = counts.sum() == sheet.row_count()
-  rows = if is_all { List<Int>() } else { rows_in(matches) }
-  var start = 0
-  for at, count in counts {
-    if count == 0 { continue }
-    if count == sheet.pages[at].count {
-      sheet.pages[at].copy_columns(columns, edit pieces.bytes)
-    } else {
-      select(edit sheet, columns, rows[start..start + count]).pack(edit pieces.bytes)
+  // Each page that has matches gets a piece, which has some of `rows`.
+  var rows = List<Int>(), starts = List<Int>(), page = 0, page_end = 0
+  rows.reserve(count)
+  groups.each_row(matches, row => {
+    if row >= page_end {
+      while sheet.starts[page + 1] <= row { page += 1 }
+      page_end = sheet.starts[page + 1]
+      pages.push(numbers[page])
+      starts.push(rows.size)
     }
 
+    rows.push(row)
+  })
+
+  starts.push(count)
+  if count >= worth_packing * pages.size {
+    for at in 0..pages.size {
+      select(edit sheet, columns, rows[starts[at]..starts[at + 1]]).pack(edit pieces.bytes)
+      pieces.end_block()
+    }
+
+    return Part { contents: :rows(pages), pieces }
+  }
+
+  printer =
+    Printer(select(edit sheet, columns, rows), columns.map(column => schema.columns[column].kind))
+  for at in 0..pages.size {
+    printer.add_lines(starts[at], starts[at + 1], edit pieces.bytes)
     pieces.end_block()
-    pages.push(numbers[at])
-    start += count
   }
 
-  Part { contents: :rows(pages), pieces }
+  Part { contents: :lines(pages), pieces }
 }
 
 fn select(edit sheet: Sheet, columns: [Size], rows: [Int]) -> Rows {
@@ -72,44 +81,23 @@ fn select(edit sheet: Sheet, columns: [Size], rows: [Int]) -> Rows {
   Rows { columns: columns.map(column => sheet.columns[column].select(rows)) }
 }
 
-// Returns the set's rows, in order.
-pub simd fn rows_in(matches: BitSet) -> List<Int> {
-  // How many rows a word has is hard to predict, so they're written eight at a time, and those that
-  // weren't there are overwritten.
-  var rows = List.filled(matches.count() + 8, 0), count = 0
-  for at, word in matches.key() {
-    var rest = word, next = count
-    count += word.count_ones()
-    while next < count {
-      edit eight = rows[next..next + 8]
-      for k in 0..8 {
-        eight[k] = 64 * at + rest.trailing_zeros()
-        rest &= rest -% 1
-      }
-
-      next += 8
-    }
-  }
-
-  rows.truncate(count)
-  rows
-}
-
 // Up to this many groups are kept in one piece.
 pub const few_groups = 1024
 
 // More are cut into small pieces, so that an answer can be added up a stretch of keys at a time.
-pub fn Part.of_groups(groups: Rows, piece_size: Int = 128) -> Part {
-  count = groups.count()
+pub const piece_groups = 128
+
+pub fn Part.of_groups(totals: Rows, piece_size: Int = piece_groups) -> Part {
+  count = totals.count()
   step = if count <= 8 * piece_size { count } else { piece_size }
   var pieces = Blocks {}, starts = List<Int>(), first_keys = List<u8>()
   for start in 0..count by step {
-    groups.between(start, min(start + step, count)).pack(edit pieces.bytes)
+    totals.between(start, min(start + step, count)).pack(edit pieces.bytes)
     pieces.end_block()
     starts.push(start)
   }
 
-  groups.columns[0].select(starts).pack(edit first_keys)
+  totals.columns[0].select(starts).pack(edit first_keys)
   Part { contents: :groups(first_keys), pieces }
 }
 
@@ -143,9 +131,4 @@ pub fn link(previous: Extent?, take parts: List<Part>) -> List<List<u8>> {
 
   written.push(bytes.encode(Link { previous, parts: saved }))
   written
-}
-
-test "a set's rows are listed in order" (words: List<u64>) {
-  set = BitSet.of_words(words)
-  expect rows_in(set) == set.list().map(row => Int(row))
 }

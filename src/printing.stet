@@ -4,6 +4,7 @@
 // next cell's place. So each function here returns where its cell really ends.
 import time
 import ./cells { Cells, Texts, size_of, spell_out, word_at, word_of }
+import ./packing
 import ./rows { Rows }
 import ./schema { Kind }
 
@@ -11,7 +12,7 @@ import ./schema { Kind }
 type Style =
   | whole
   | money
-  | date
+  | date                           // each key is the digits of the year, the month and the day
   | plain(prefix: u64, size: Int)  // short texts that need no quotes, with up to 8 bytes of prefix
   | spelled(Texts)                 // each key is a position among these, which are ready to print
 
@@ -36,9 +37,10 @@ pub fn Printer.new(take rows: Rows, kinds: [Kind]) -> Printer {
 fn column_of(take cells: Cells, kind: Kind, is_alone: Bool) -> Column {
   Cells { keys, spelling } = take cells
   match spelling {
-    :numbers => Column {
-      keys,
-      style: if kind is :money { :money } else if kind is :date { :date } else { :whole },
+    :numbers => match kind {
+      :date if not keys.is_empty() => Column { keys: spell_dates(keys), style: :date }
+      :money => Column { keys, style: :money }
+      else => Column { keys, style: :whole }
     }
     :listed(texts) => Column { keys, style: :spelled(quoted(texts, is_alone)) }
     :short(prefix) => if prefix.size <= 8 and are_plain(prefix, keys, is_alone) {
@@ -169,17 +171,21 @@ simd fn put_lines(columns: [Column], start: Int, end: Int, edit out: [u8]) -> In
 const eight_digits = 100_000_000
 const zeros: u64 = every_byte * 0x30
 
+const four_digits: List<u32> = List.filled_by(10_000, number => {
+  u32(
+    (number / 1000)
+      | ((number / 100 % 10) << 8)
+      | ((number / 10 % 10) << 16)
+      | ((number % 10) << 24)
+  )
+})
+
 // Returns the value of each of a number's 8 digits in a byte, the first digit being the lowest
 // byte.
 inline fn digits_of(number: Int) -> u64 {
   require 0 <= number < eight_digits
 
-  // Each step halves the parts: into two of 4 digits, four of 2, and eight of 1.
-  fours = u64(number / 10_000) | (u64(number % 10_000) << 32)
-  hundreds = ((fours *% 10_486) >> 20) & 0x7f_0000_007f
-  twos = hundreds | ((fours -% hundreds *% 100) <<% 16)
-  tens = ((twos *% 103) >> 10) & 0xf_000f_000f_000f
-  tens | ((twos -% tens *% 10) <<% 8)
+  u64(four_digits[number / 10_000]) | (u64(four_digits[number % 10_000]) << 32)
 }
 
 // Leaves out zeros at the front, but keeps at least `fewest` digits.
@@ -232,9 +238,23 @@ fn put_large(number: Int, fewest: Int, edit out: [u8], start: Int) -> Int {
   at
 }
 
-inline fn put_date(day: Int, edit out: [u8], at: Int) -> Int {
+// Replaces each day's number with its date's digits. Where days repeat, each is worked out once.
+fn spell_dates(take days: List<Int>) -> List<Int> {
+  range = packing.range_of(days)
+  if range.span() >= u64(days.size) { return days.map(date_digits) }
+
+  known = List.filled_by(range.high - range.low + 1, offset => date_digits(range.low + offset))
+  for edit day in days { day = known[day - range.low] }
+  days
+}
+
+fn date_digits(day: Int) -> Int {
   date = time.Date.from_day_number(day)
-  digits = digits_of(date.year * 10_000 + date.month * 100 + date.day) | zeros
+  Int(digits_of(date.year * 10_000 + date.month * 100 + date.day) | zeros)
+}
+
+inline fn put_date(key: Int, edit out: [u8], at: Int) -> Int {
+  digits = u64.wrap(key)
   out.store_le64(
     at,
     (digits & 0xffff_ffff) | (((digits >> 32) & 0xffff) << 40) | 0x2d00_002d_0000_0000,

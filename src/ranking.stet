@@ -38,23 +38,23 @@ pub simd fn sorted_positions(keys: [Int]) -> List<u64> {
 }
 
 // `ranks` has each key's position in `distinct`, which is in order.
-pub data Ranking { distinct: List<Int>, ranks: List<Int> }
+pub data Ranking { distinct: List<Int>, ranks: List<u32> }
 
-pub fn Ranking.of(keys: [Int]) -> Ranking {
+// It's quicker to say whether most of the keys are likely to be repeats.
+pub fn Ranking.of(keys: [Int], has_repeats: Bool) -> Ranking {
   if keys.is_empty() { return Ranking { distinct: [], ranks: [] } }
 
   range = packing.range_of(keys)
   if range.span() < u64(keys.size) { return by_table(keys, range) }
-  if packing.dictionary_of(keys) is some((met, positions)) { return by_dictionary(met, positions) }
-  by_sorting(keys)
+  if has_repeats { by_hashing(keys) } else { by_sorting(keys) }
 }
 
 fn by_table(keys: [Int], range: packing.Range) -> Ranking {
-  var table = List.filled(Int(range.span()) + 1, 0), distinct = List<Int>()
+  var table = List.filled(Int(range.span()) + 1, u32(0)), distinct = List<Int>()
   for key in keys { table[key - range.low] = 1 }
   for offset in 0..table.size {
     if table[offset] == 1 {
-      table[offset] = distinct.size
+      table[offset] = u32(distinct.size)
       distinct.push(range.low + offset)
     }
   }
@@ -62,23 +62,61 @@ fn by_table(keys: [Int], range: packing.Range) -> Ranking {
   Ranking { distinct, ranks: keys.map(key => table[key - range.low]) }
 }
 
-fn by_dictionary(met: [Int], take positions: List<Int>) -> Ranking {
+// Only the distinct keys are sorted.
+fn by_hashing(keys: [Int]) -> Ranking {
+  var met = List<Int>(), positions = List.filled(keys.size, u32(0)), next = 0, slot_count = 2048
+  while next < keys.size {
+    next = find_positions(keys, next, slot_count, edit met, edit positions)
+    slot_count *= 8
+  }
+
   Ranking { distinct, ranks } = by_sorting(met)
   for edit position in positions { position = ranks[position] }
   Ranking { distinct, ranks: positions }
+}
+
+// Finds each key's position in `met` from `start` on, adding the new ones, until a table of this
+// size gets crowded. Returns how far it got.
+fn find_positions(
+  keys: [Int],
+  start: Int,
+  slot_count: Int,
+  edit met: List<Int>,
+  edit positions: [u32],
+) -> Int {
+  var slots = List.filled(slot_count, u32(0))  // a position plus 1, or 0 if the slot is free
+  for at, key in met { slots[slot_of(key, slots, met)] = u32(at + 1) }
+  for at in start..keys.size {
+    slot = slot_of(keys[at], slots, met)
+    if slots[slot] == 0 {
+      if met.size >= slot_count / 4 { return at }
+      met.push(keys[at])
+      slots[slot] = u32(met.size)
+    }
+
+    positions[at] = slots[slot] - 1
+  }
+
+  keys.size
+}
+
+inline fn slot_of(key: Int, slots: [u32], met: [Int]) -> Int {
+  var slot = packing.hash(key) & (slots.size - 1)
+  while slots[slot] != 0 and met[slots[slot] - 1] != key { slot = (slot + 1) & (slots.size - 1) }
+  slot
 }
 
 fn by_sorting(keys: [Int]) -> Ranking {
   require not keys.is_empty()
 
   positions = sorted_positions(keys)
-  var distinct = List.filled(keys.size, 0), ranks = List.filled(keys.size, 0)
+  var distinct = List.filled(keys.size, 0), ranks = List.filled(keys.size, u32(0))
   var rank = 0, previous = keys[Int(positions[0])]
   for position in positions {
     key = keys[Int(position)]
     rank += Int(key != previous)
     distinct[rank] = key
-    ranks[Int(position)] = rank
+    ranks[Int(position)] = u32(rank)
     previous = key
   }
 

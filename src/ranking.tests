@@ -3,9 +3,11 @@ import random
 fn expect_ranked(keys: [Int]) {
   expect sorted_positions(keys) == keys.sorted_indexes((a, b) => a < b).map(at => u64(at))
 
-  ranking = Ranking.of(keys)
-  expect ranking.distinct == Set.of(keys).keys().sorted()
-  expect ranking.ranks.map(rank => ranking.distinct[rank]) == keys
+  for has_repeats in [false, true] {
+    ranking = Ranking.of(keys, has_repeats)
+    expect ranking.distinct == Set.of(keys).keys().sorted()
+    expect ranking.ranks.map(rank => ranking.distinct[rank]) == keys
+  }
 }
 
 test "any keys are put in order" (keys: List<Int>) { expect_ranked(keys) }

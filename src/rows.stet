@@ -19,6 +19,11 @@ pub fn Rows.between(self, start: Int, end: Int) -> Rows {
   Rows { columns: @columns.map(cells => cells.between(start, end)) }
 }
 
+// Removes the rows from `start` up to `end`.
+pub fn Rows.remove(edit self, start: Int, end: Int) {
+  for edit cells in @columns { cells.keys.remove_range(start, end) }
+}
+
 // Packed rows are their count, and then each column's size in bytes and its packed cells.
 pub fn Rows.pack(self, edit out: List<u8>) {
   packing.put_size(edit out, @count())

@@ -5,7 +5,7 @@ import ./cells { Texts }
 // A part is first recognized by up to this many of its last bytes.
 const max_tail = 4
 
-const slot_bits = 13
+const slot_bits = 15
 
 // Returns the positions of the texts that contain each of the parts.
 pub fn containing(texts: Texts, parts: [Text]) -> List<BitSet> {
@@ -38,18 +38,19 @@ fn find_many(texts: Texts, parts: [Text], chosen: [Int], tail: Int, edit found: 
   require 1 <= tail <= max_tail
 
   mask = u32.max_value() <<% (32 - 8 * tail)
-  var by_slot = Map<Int, List<Int>>(), is_used = [false; 1 << slot_bits]
+  var by_tail = Map<u32, List<Int>>(), is_used = [false; 1 << slot_bits]
   for at in chosen {
-    slot = slot_of(word_before(parts[at].bytes, parts[at].size) & mask)
-    by_slot.get_or_insert(slot, []).push(at)
-    is_used[slot] = true
+    word = word_before(parts[at].bytes, parts[at].size) & mask
+    by_tail.get_or_insert(word, []).push(at)
+    is_used[slot_of(word)] = true
   }
 
   var end = 0, text = 0
   while next_candidate(texts.bytes, end + 1, mask, is_used) is some(candidate) {
     end = candidate
+    alike = by_tail.get(word_before(texts.bytes, end) & mask) else continue
     while texts.bounds[text + 1] < end { text += 1 }
-    for at in by_slot[slot_of(word_before(texts.bytes, end) & mask)] {
+    for at in alike {
       if texts.bytes[texts.bounds[text]..end].ends_with(parts[at]) { found[at].add(text) }
     }
   }

@@ -38,9 +38,11 @@ pub fn Sheet.unpack(edit self, column: Size) {
 }
 
 // Makes the column ready for `ranked`.
-pub fn Sheet.rank(edit self, column: Size) {
+pub fn Sheet.rank(edit self, column: Size, has_repeats: Bool = false) {
   @unpack(column)
-  if not @rankings.has(column) { @rankings[column] = @columns[column].ranked() }
+  if @rankings.has(column) { return }
+  cells = @columns[column]
+  @rankings[column] = cells.ranked(has_repeats or cells.has_few_values())
 }
 
 pub fn Sheet.ranked(self, column: Size) -> read Ranked { @rankings[column] }
