@@ -18,22 +18,15 @@ pub fn Database.make_folders(self) {
 }
 
 // Replaces a file whole, so a reader needs no lock, and a crash leaves the old file or the new.
-// Returns the bytes that it stored.
-pub fn Database.save<T: Bytes<Anywhere>>(self, name: Str, value: T) -> ignorable List<u8> {
+pub fn Database.save<T: Bytes<Anywhere>>(self, name: Str, value: T) {
   var stored = List.filled(4, u8(0))
   bytes.encode_to(value, edit stored)
   stored.store_le32(0, crc.crc32c(0, stored[4..]))
   io.save("{@folder}/{name}", stored)
-  stored
 }
 
 pub fn Database.read<T: Bytes<Anywhere> + Owned>(self, name: Str) -> T {
-  from_stored<T>(name, @read_stored(name))
-}
-
-pub fn Database.read_stored(self, name: Str) -> List<u8> { io.read("{@folder}/{name}") }
-
-pub fn from_stored<T: Bytes<Anywhere> + Owned>(name: Str, stored: [u8]) -> T {
+  stored = io.read("{@folder}/{name}")
   checksum = stored.le32(0) else fail Damaged { file: name }
   decode<T>(stored[4..], checksum) else fail Damaged { file: name }
 }
@@ -47,11 +40,15 @@ pub type Area = pages | indexes | findings
 // block or file that's in the wrong place.
 pub data Extent { area: Area, file: Int, offset: Size, size: Size, checksum: u32 }
 
+pub fn Extent.of(area: Area, file: Int, offset: Size, block: [u8]) -> Extent {
+  Extent { area, file, offset, size: block.size, checksum: crc.crc32c(0, block) }
+}
+
 // Adds a block to the file that has this number.
 pub fn write_block(edit writer: file_changes.Writer, area: Area, file: Int, block: [u8]) -> Extent {
   offset = writer.position()
   writer.add(block)
-  Extent { area, file, offset, size: block.size, checksum: crc.crc32c(0, block) }
+  Extent.of(area, file, offset, block)
 }
 
 pub fn Database.block_file(self, area: Area, file: Int) -> Path { "{@folder}/{area.name}/{file}" }

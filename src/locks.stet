@@ -30,10 +30,12 @@ pub fn for_scan(database: Database, wait: Duration) -> io.Lock? {
 }
 
 // Locks aren't given out in order, so a scan would get the record back as soon as it let go, and no
-// query could join it. So each batch begins by letting the commands that have queued go first.
+// query could join it. So the scan begins by letting the commands that have queued go first.
 pub fn let_others_go_first(database: Database) {
   _emptied = try_lock(path(database, :queue), max_yield)
 }
+
+pub fn is_anyone_queued(database: Database) -> Bool { try_lock(path(database, :queue), 0s) is none }
 
 fn try_lock(folder: Path, wait: Duration) -> io.Lock? {
   io.lock(folder, wait) catch io.Error { reason: :busy, .. } { return none }

@@ -11,7 +11,7 @@ import ./progress { Progress }
 import ./queries
 import ./refusal { Refusal }
 import ./report
-import ./scanning { Scanner }
+import ./scanning
 import ./schema { Schema }
 
 // Stores a table in the folder DATABASE, and answers many queries with one shared scan.
@@ -59,17 +59,18 @@ Run is cli.Cli
 
 fn scan(database: Database, options: Run) {
   var reads_left = options.reads.map(reads => Int(reads)) else Int.max_value()
-  var scanner = Scanner(database), lock: io.Lock? = none
+  var lock: io.Lock? = none
   while reads_left > 0 {
     while lock is none { lock = locks.for_scan(database, 1m) }
-    outcome = scanner.run_batch(min(options.batch, reads_left))
+    max_reads = if options.trace { min(options.batch, reads_left) } else { reads_left }
+    outcome = scanning.run(database, options.batch, max_reads)
     if options.trace {
       lock = none  // Printing may wait for a reader, and someone else can scan meanwhile.
       io.write_stdout(outcome.steps().map(report.trace_line).join(""))
     }
 
     if outcome.waiting.is_empty() { break }
-    reads_left -= outcome.reads.size
+    reads_left -= outcome.read_count
   }
 }
 

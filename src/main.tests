@@ -193,6 +193,35 @@ test "whatever stops a scan, the next one resumes it and counts each page once" 
   })
 }
 
+test "so it does if each batch is saved while the next is read" with scenarios {
+  with_table(() => {
+    _ = output("db submit {fees} {open_returns}")
+    _ = simulate(() => run_command("db run --batch 1"))
+    _ = output("db run --batch 1")
+    power_loss()
+
+    expect output("db answer 1") == fees_answer
+    expect output("db answer 2") == open_returns_answer
+    expect output("db report").words().list().join(" ").contains("page reads 4 ")
+  })
+}
+
+test "such a scan lets a query join it within a few batches" with scenarios {
+  with_table(() => {
+    for _ in 0..4 { _ = output("db load queue.csv") }
+    _ = output("db submit 'total count'")
+    set_disk_fault(:slow(50ms))
+    scanner = start_command("db run --batch 1")
+    expect becomes_true(5s, () => read_file_bytes("db/findings/0") is not none)
+
+    expect output("db ask 'total sum(id)'") == "sum(id)\n140\n"
+    expect scanner.wait_for_exit(1m) == 0 and output("db answer 1") == "count\n35\n"
+    reads =
+      output("db report").lines()[1].words().last()?.to_int() else panic("it's the page reads")
+    expect 20 < reads < 30
+  })
+}
+
 test "a batch is saved whole or not at all" with scenarios {
   with_table(() => {
     _ = output("db submit {fees} {open_returns}")

@@ -48,53 +48,50 @@ pub fn Pile.seal(edit self, task: Task) {
 // A file is only removed once all of its queries are forgotten, so it mustn't grow without end.
 const full_file_bytes = 32 << 20
 
-// Writes the sealed piles and syncs them, and adds their links to the record. They only count once
-// that's saved. A new file is called `new_file`.
-pub fn save(
+// What a batch adds to a file of findings, from `start` on.
+pub data Addition { file: Int, start: Size, bytes: List<List<u8>> = [] }
+
+// Lays the sealed piles out, and adds their links to the record. That mustn't be saved until the
+// addition has been. A new file is called `new_file`.
+pub fn lay_out(
   database: Database,
   tasks: [Task],
   edit piles: [Pile],
   edit record: Progress,
   new_file: Int,
-) {
-  if piles.all(pile => pile.unwritten.is_empty()) { return }
+) -> Addition? {
+  if piles.all(pile => pile.unwritten.is_empty()) { return none }
 
-  (number, start, file) = unfinished_file(database, tasks, record) else {
-    (new_file, 0, io.open_to_write(database.block_file(:findings, new_file)))
+  var addition = to_last_file(database, tasks, record) else Addition { file: new_file, start: 0 }
+  var end: Int = addition.start
+  for at, edit pile in piles {
+    link = pile.unwritten.last() else continue
+    end += pile.unwritten.sum(bytes => Int(bytes.size))
+    extent = Extent.of(:findings, addition.file, end - link.size, link)
+    for id in tasks[at].ids { record.add_link(id, extent) }
+    if pile.running_total is none { pile.base = extent }
+    addition.bytes.append(pile.unwritten.take())
   }
 
-  file_changes.write_from(
-    file,
-    start,
-    (edit writer) => for at, edit pile in piles {
-      var written = pile.unwritten.take()
-      link = written.pop() else continue
-      for pieces in written { writer.add(pieces) }
-      extent = files.write_block(edit writer, :findings, number, link)
-      for id in tasks[at].ids { record.add_link(id, extent) }
-      if pile.running_total is none { pile.base = extent }
-    },
-  )
-
-  file.sync()
+  addition
 }
 
-// Returns the file that the last batch wrote to and where that ended, if this batch can go on
-// there. Anything beyond is from a batch that was lost.
-fn unfinished_file(database: Database, tasks: [Task], record: Progress) -> (Int, Size, io.File)? {
+// Goes on from where the last batch ended, if it can. Anything beyond is from a batch that was
+// lost.
+fn to_last_file(database: Database, tasks: [Task], record: Progress) -> Addition? {
   last = try record.last_link
   end = last.offset + last.size
   is_ours = tasks.any(task => record.tickets[task.ids[0]].last_link?.file == last.file)
   if end >= full_file_bytes or not is_ours { return none }
 
   // If the file is damaged, that only concerns the answers that are in it already.
-  file = io.open_to_write(
-    database.block_file(:findings, last.file),
-    create: false,
-  ) catch io.Error { reason: :missing, .. } {
-    return none
-  }
+  stat = try io.stat(database.block_file(:findings, last.file))
+  if stat.size < end { return none }
+  Addition { file: last.file, start: end }
+}
 
-  if file.size() < end { return none }
-  (last.file, end, file)
+pub fn Addition.save(self, database: Database) {
+  file = io.open_to_write(database.block_file(:findings, @file), create: @start == 0)
+  file_changes.write_from(file, @start, (edit writer) => for bytes in @bytes { writer.add(bytes) })
+  file.sync()
 }

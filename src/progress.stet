@@ -107,16 +107,8 @@ pub fn create(database: Database) {
 
 pub fn Progress.read(database: Database) -> Progress { database.read<Progress>(file_name) }
 
-pub fn read_stored(database: Database) -> List<u8> { database.read_stored(file_name) }
-
-pub fn Progress.from_stored(stored: [u8]) -> Progress {
-  files.from_stored<Progress>(file_name, stored)
-}
-
-// The caller has to have held the record's lock since it read it. Returns the bytes that it stored.
-pub fn Progress.save(self, database: Database) -> ignorable List<u8> {
-  database.save(file_name, self)
-}
+// The caller has to have held the record's lock since it read it.
+pub fn Progress.save(self, database: Database) { database.save(file_name, self) }
 
 // Changes the record while nobody else can. If `apply` fails, nothing is saved.
 // It saves even if nothing changed, since what it read may be from a run that was killed before it

@@ -10,7 +10,7 @@ import ./parser
 import ./planner { Planner }
 import ./progress { Progress }
 import ./refusal { Refusal }
-import ./scanning { Scanner }
+import ./scanning
 
 // A query that someone else is scanning for checks at least this often whether it has ended, and
 // whether the scan has stopped.
@@ -39,8 +39,7 @@ pub fn wait_for(database: Database, id: Int) {
     next_check = Clock.monotonic() + check_interval(Clock.monotonic() - start, had, left)
     loop {
       if locks.for_scan(database, 0s) is some(_lock) {
-        var scanner = Scanner(database)
-        while scanner.run_batch(scanning.default_batch).waiting.has(id) {}
+        while scanning.run(database, scanning.default_batch, Int.max_value()).waiting.has(id) {}
         return
       }
 

@@ -1,12 +1,12 @@
-// The shared scan. It works in batches, each of which starts from the saved record and ends by
-// replacing it. So resuming after a kill is no different from going on to the next batch.
+// The shared scan. It works in batches, each of which ends by replacing the saved record. So
+// resuming after a kill is no different from going on after a query has arrived.
 import cores
 import ./catalog { Catalog }
 import ./crowd { Crowd, Served, max_sheet_pages }
 import ./files { Blocks, Damaged, Database }
 import ./locks
 import ./pages { Pages }
-import ./piles { Pile }
+import ./piles { Addition, Pile }
 import ./progress { Progress }
 import ./rows { Packed }
 import ./scheduler { Read, Scheduler }
@@ -18,77 +18,94 @@ pub const default_batch = 256
 const max_batch_bytes = 32 << 20
 
 // A sheet's unpacked columns should fit in a core's cache.
-const max_sheet_rows = 1 << 15
+const max_sheet_rows = 1 << 14
+
+// Reads are chosen this many sheets at a time, and those are then shared out among the cores.
+const sheets_at_once = 8
 
 // One page read, with its queries given by id.
 pub data Step { page: Size, queries: List<Int>, overdue: Int? }
 
 pub data Outcome {
-  reads: List<Read>,
+  read_count: Int,
+  last_batch: List<Read>,
   ids: List<List<Int>>,  // the queries of each waiter that the reads name
   waiting: List<Int>,    // the queries that need more pages
 }
 
+// Returns the reads of the last batch.
 pub fn Outcome.steps(self) -> List<Step> {
-  @reads.map(read => Step {
+  @last_batch.map(read => Step {
     page: read.page,
     queries: read.readers.flat_map(at => copy @ids[at]).sorted(),
     overdue: read.overdue.map(at => @ids[at][0]),
   })
 }
 
-// Keeps what it has worked out from the record, for as long as nobody else changes that.
-pub type Scanner { database: Database, max_bytes: Int, kept: Scan? = none }
+// Reads pages for the queries that are waiting, and saves what came of each batch. It stops when a
+// whole batch would pass `max_reads`, or after a batch in which a query ends or another command
+// waits for the record. The caller has to hold the scan's lock.
+pub fn run(
+  database: Database,
+  batch_reads: Int,
+  max_reads: Int,
+  max_bytes: Int = max_batch_bytes,
+) -> Outcome {
+  locks.let_others_go_first(database)
+  _lock = locks.for_progress(database)
+  var scan = Scan(database, Progress.read(database), max_bytes), read_count = 0
+  var batch = scan.read_batch(database, min(batch_reads, max_reads), none)
+  loop {
+    read_count += batch.reads.size
+    unsaved = scan.record_batch(database, edit batch)
+    is_last = batch_reads > max_reads - read_count
+      or batch.reads.is_empty()
+      or scan.record.waiters.size < scan.scheduler.waiters.size
+      or locks.is_anyone_queued(database)
+    if is_last {
+      unsaved.save(database, scan.record)
+      break
+    }
 
-pub fn Scanner.new(take database: Database, max_bytes: Int = max_batch_bytes) -> Scanner {
-  Scanner { database, max_bytes }
-}
-
-// Reads up to `max_reads` pages for the queries that are waiting, and saves what came of it. The
-// caller has to hold the scan's lock.
-pub fn Scanner.run_batch(edit self, max_reads: Int) -> Outcome {
-  locks.let_others_go_first(@database)
-  _lock = locks.for_progress(@database)
-  stored = progress.read_stored(@database)
-  var scan = match @kept.take() {
-    some(kept) if kept.stored == stored => kept
-    else => Scan(@database, Progress.from_stored(stored))
+    batch = scan.read_batch(database, batch_reads, unsaved)
   }
 
-  // A new file is named after the batch's first read, so it can only replace one from a lost batch.
-  new_file = scan.record.work.page_reads
-  batch = scan.run(@database, max_reads, @max_bytes)
-  scan.seal()
-  piles.save(@database, scan.crowd.tasks, edit scan.piles, edit scan.record, new_file)
-  scan.advance(batch)
+  Outcome {
+    read_count,
+    last_batch: take batch.reads,
+    ids: scan.scheduler.waiters.map(waiter => copy waiter.ids),
+    waiting: scan.record.waiters.flat_map(waiter => copy waiter.ids),
+  }
+}
+
+// A batch that's in the record, but not yet on the disk.
+data Unsaved { findings: Addition? }
+
+fn Unsaved.save(self, database: Database, record: Progress) {
+  if @findings is some(addition) { addition.save(database) }
 
   // This one save both crosses the pages off and adds their findings, so neither can happen alone.
-  scan.stored = scan.record.save(@database)
-
-  ids = scan.scheduler.waiters.map(waiter => copy waiter.ids)
-  waiting = scan.record.waiters.flat_map(waiter => copy waiter.ids)
-  if scan.record.waiters.size == ids.size { @kept = scan }
-  Outcome { reads: take batch.reads, ids, waiting }
+  record.save(database)
 }
 
 type Scan {
   record: Progress,
-  stored: List<u8> = [],  // the record, as this scan last saved it
   catalog: Catalog,
   scheduler: Scheduler,
   crowd: Crowd,
   piles: List<Pile>,  // one for each of the crowd's tasks
-  sheet_pages: Int,   // how many pages a sheet may have
+  max_bytes: Int,
+  sheet_pages: Int,  // how many pages a sheet may have
 }
 
-fn Scan.new(database: Database, take record: Progress) -> Scan {
+fn Scan.new(database: Database, take record: Progress, max_bytes: Int) -> Scan {
   // This is read after the record, so it has every page that a query in the record can need.
   catalog = Catalog.read(database)
   crowd = Crowd(record, catalog.schema)
   piles = crowd.tasks.map(task => Pile(record.tickets[task.ids[0]].last_link))
   scheduler = Scheduler(catalog.pages().count(), record.waiters, record.position)
   sheet_pages = most_sheet_pages(catalog)
-  Scan { record, catalog, scheduler, crowd, piles, sheet_pages }
+  Scan { record, catalog, scheduler, crowd, piles, max_bytes, sheet_pages }
 }
 
 fn most_sheet_pages(catalog: Catalog) -> Int {
@@ -97,7 +114,7 @@ fn most_sheet_pages(catalog: Catalog) -> Int {
 
 data Batch {
   reads: List<Read> = [],
-  bytes_found: Int = 0,
+  served: List<Served> = [],
   damage: Damaged? = none,  // set if the last read's page is damaged
 }
 
@@ -108,39 +125,53 @@ data Turn {
   damage: Damaged?,  // set if the page after those is damaged
 }
 
-// The reads are chosen first, and then each core serves a sheet of them.
-fn Scan.run(edit self, database: Database, max_reads: Int, max_bytes: Int) -> Batch {
-  var batch = Batch {}
-  core_count = cores.count()
-  while batch.reads.size < max_reads and batch.bytes_found < max_bytes {
-    var reads = List<Read>()
-    while reads.size < min(max_reads - batch.reads.size, core_count * @sheet_pages) {
+type Job = save(read Unsaved) | serve([Read])
+
+// Chooses and serves a batch's reads. One core saves the batch before it meanwhile, since that's
+// mostly waiting for the disk.
+fn Scan.read_batch(edit self, database: Database, max_reads: Int, take unsaved: Unsaved?) -> Batch {
+  var batch = Batch {}, bytes_found = 0
+  sheet_bytes = @max_bytes / sheets_at_once
+  loop {
+    var reads = List<Read>(), jobs = List<Job>()
+    while reads.size < min(max_reads - batch.reads.size, sheets_at_once * @sheet_pages) {
       reads.push(@scheduler.next_read() else break)
     }
 
-    if reads.is_empty() { break }
-    sheets = reads.chunks(max(reads.size.ceil_div(core_count), min(@sheet_pages, 16))).list()
-    turns = cores.map(
-      sheets,
-      sheet => serve(database, @catalog.pages(), @crowd, sheet, max_bytes / core_count),
-    )
+    earlier = unsaved.take()
+    if earlier is some(last) { jobs.push(:save(last)) }
+    sheets = reads.chunks(@sheet_pages).list()
+    for sheet in sheets { jobs.push(:serve(sheet)) }
+    var turns = cores.map(jobs, job => match job {
+      :save(last) => {
+        last.save(database, @record)
+        none
+      }
+      :serve(sheet) => some(serve(database, @catalog.pages(), @crowd, sheet, sheet_bytes))
+    })
 
+    if earlier is not none { turns.remove(0) }
+    var largest = 0
     for at, turn in take turns {
-      (page_count, size) = (turn.page_count, turn.served.bytes_found)
-      @accept(turn, sheets[at], edit batch)
+      Turn { page_count, served, damage } = turn else panic("only the save has no turn")
+      batch.reads.extend(sheets[at][..page_count + Int(damage is not none)])
+      (bytes_found, largest) = (bytes_found + served.bytes_found, max(largest, served.bytes_found))
+      batch.served.push(served)
       if page_count < sheets[at].size {
-        @sheet_pages = max(page_count, 1)
+        (batch.damage, @sheet_pages) = (damage, max(page_count, 1))
         @rewind(batch.reads.size)
         return batch
       }
+    }
 
-      if at == 0 and 4 * size * core_count < max_bytes {
-        @sheet_pages = min(2 * @sheet_pages, most_sheet_pages(@catalog))
-      }
+    if 4 * largest < sheet_bytes {
+      @sheet_pages = min(2 * @sheet_pages, most_sheet_pages(@catalog))
+    }
+
+    if reads.is_empty() or batch.reads.size == max_reads or bytes_found >= @max_bytes {
+      return batch
     }
   }
-
-  batch
 }
 
 // Serves as many of the reads as it can, stopping at a damaged page or short of `max_bytes`.
@@ -166,32 +197,40 @@ fn serve(database: Database, pages: Pages, crowd: Crowd, reads: [Read], max_byte
   Turn { page_count, served: Served {}, damage }
 }
 
-fn Scan.accept(edit self, take turn: Turn, reads: [Read], edit batch: Batch) {
-  Turn { page_count, served, damage } = take turn
-  edit work = @record.work
-  for read in reads[..page_count + Int(damage is not none)] {
-    work.page_reads += 1
-    work.pages_served += read.readers.sum(at => Int(@scheduler.waiters[at].ids.size))
-    if read.overdue is not none { work.overdue_reads += 1 }
-    batch.reads.push(read)
-  }
-
-  work.comparisons_evaluated += served.comparisons_evaluated
-  work.comparisons_reused += served.comparisons_made - served.comparisons_evaluated
-  batch.bytes_found += served.bytes_found
-  batch.damage = damage
-  for (task, find) in take served.finds { @piles[task].add(find) }
-}
-
 // Takes back all but the batch's first reads, by choosing those again from where it began.
 fn Scan.rewind(edit self, count: Int) {
   @scheduler = Scheduler(@catalog.pages().count(), @record.waiters, @record.position)
   for _ in 0..count { _ = @scheduler.next_read() }
 }
 
-fn Scan.seal(edit self) {
+// Moves the batch's findings into the record, and crosses its pages off there.
+fn Scan.record_batch(edit self, database: Database, edit batch: Batch) -> Unsaved {
+  // A new file is named after the batch's first read, so it can only replace one from a lost batch.
+  new_file = @record.work.page_reads
+  @count(batch)
+  for served in take batch.served.take() {
+    for (task, find) in take served.finds { @piles[task].add(find) }
+  }
+
   tasks = @crowd.tasks
   @piles.parallel_each((at, edit pile) => pile.seal(tasks[at]))
+  findings = piles.lay_out(database, tasks, edit @piles, edit @record, new_file)
+  @advance(batch)
+  Unsaved { findings }
+}
+
+fn Scan.count(edit self, batch: Batch) {
+  edit work = @record.work
+  for read in batch.reads {
+    work.page_reads += 1
+    work.pages_served += read.readers.sum(at => Int(@scheduler.waiters[at].ids.size))
+    if read.overdue is not none { work.overdue_reads += 1 }
+  }
+
+  for served in batch.served {
+    work.comparisons_evaluated += served.comparisons_evaluated
+    work.comparisons_reused += served.comparisons_made - served.comparisons_evaluated
+  }
 }
 
 // Records how far each waiter has got.

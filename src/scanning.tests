@@ -29,14 +29,15 @@ test "batches that are cut short for memory make the same reads, and give the sa
     "list * where id = 150",
     "list id where office = 1",
   ])
-  var scanner = Scanner(database, each(1, 100, 1000, max_batch_bytes)), pages = List<Size>()
+  (max_bytes, max_reads) = (each(1, 200, 2000, max_batch_bytes), each(70, 1000))
+  var pages = List<Size>()
   loop {
-    outcome = scanner.run_batch(70)
-    pages.extend(outcome.reads.map(read => read.page))
+    outcome = run(database, 70, max_reads, max_bytes)
+    pages.extend(outcome.last_batch.map(read => read.page))
     if outcome.waiting.is_empty() { break }
   }
 
-  expect pages == List.filled_by(100, at => Size((75 + at) % 100))
+  expect max_reads > 70 or pages == List.filled_by(100, at => Size((75 + at) % 100))
   listed = "id\n" + List.filled_by(67, at => "{3 * at + 1}\n").join("")
   expect answer_of(database, 1) == listed and answer_of(database, 4) == listed
   expect answer_of(database, 2) == "office,count,max(id)\n0,67,198\n1,67,199\n2,66,197\n"
@@ -54,10 +55,9 @@ test "a damaged page ends the batch, and the next one goes on for those who don'
   at = database.read_block<files.Shelf>(Catalog.read(database).shelves[0].extent).extent(33).offset
   Fs.files["db/pages/0"][at] ^= 1
 
-  var scanner = Scanner(database)
-  first = scanner.run_batch(100)
-  expect first.reads.map(read => read.page) == [30, 31, 32, 33] and first.waiting == [2]
-  expect scanner.run_batch(100).reads.map(read => read.page) == [95, 96, 97, 98, 99]
+  first = run(database, 100, 100)
+  expect first.last_batch.map(read => read.page) == [30, 31, 32, 33] and first.waiting == [2]
+  expect run(database, 100, 100).last_batch.map(read => read.page) == [95, 96, 97, 98, 99]
   expect Progress.read(database).work.page_reads == 9
   expect answer_of(database, 1) fails Damaged { file: "pages/0" }
   expect answer_of(database, 2) == "count\n10\n"
@@ -65,10 +65,9 @@ test "a damaged page ends the batch, and the next one goes on for those who don'
 
 test "a file of findings that's lost or cut short doesn't stop the scan" {
   database = table_with(["list id"])
-  var scanner = Scanner(database)
-  _ = scanner.run_batch(10)
+  _ = run(database, 10, 10)
   if each(false, true) { io.remove("db/findings/0") } else { io.save("db/findings/0", "") }
   _ = queries.submit(database, ["total count"], 5)
-  while not scanner.run_batch(50).waiting.is_empty() {}
+  while not run(database, 50, 50).waiting.is_empty() {}
   expect answer_of(database, 2) == "count\n200\n"
 }
