@@ -12,6 +12,7 @@ import ./groups
 import ./parts { Contents, Link, Part, SavedPart }
 import ./printing { Printer }
 import ./query { Figure, Selection }
+import ./ranking
 import ./rows { Packed, Rows }
 import ./schema { Schema, Value }
 
@@ -114,7 +115,7 @@ data Section {
   stretches: List<Stretch> = [],
   low: Value? = none,
   high: Value? = none,
-  room: Int = 0,  // about how many groups it gathers
+  room: Int = 0,  // about how many bytes of rows it prints, or how many groups it gathers
 }
 
 pub type Answer {
@@ -145,35 +146,39 @@ pub fn Answer.new(
 // Roughly how many times larger CSV is than packed rows.
 const packing_gain = 6
 
-fn sections_by_page(parts: [Source], section_bytes: Int) -> List<Section> {
-  var pieces = List<(Size, Stretch)>()
-  for part, source in parts {
-    (:lines(pages) | :rows(pages)) = source.contents else panic("a list has no groups")
-    for at, page in pages {
-      pieces.push((page, Stretch { part, start: at, end: at + 1 }))
-    }
+fn sections_by_page(sources: [Source], section_bytes: Int) -> List<Section> {
+  // The pieces are numbered through all of the parts.
+  var pages = List<Int>(), firsts: List<Int> = [0]
+  pages.reserve(sources.sum(source => source.bounds().size - 1))
+  for source in sources {
+    (:lines(numbers) | :rows(numbers)) = source.contents else panic("a list has no groups")
+    for number in numbers { pages.push(number) }
+    firsts.push(pages.size)
   }
 
-  pieces.sort_by_int(((page, _)) => page)
+  var sections = List<Section>(), section = Section {}, part = 0
+  for position in ranking.sorted_positions(pages) {
+    if section.room >= section_bytes { sections.push(replace(edit section, Section {})) }
 
-  var sections = List<Section>(), section = Section {}, size = 0
-  for (_, piece) in pieces {
-    if size >= section_bytes {
-      sections.push(replace(edit section, Section {}))
-      size = 0
+    number = Int(position)
+    if not firsts[part] <= number < firsts[part + 1] {
+      part = firsts.partition_point(first => first <= number) - 1
     }
 
-    if edit section.stretches.last() is some(last)
-        and last.part == piece.part
-        and last.end == piece.start {
-      last.end = piece.end
+    at = number - firsts[part]
+    source = sources[part]
+    if edit section.stretches.last() is some(last) and last.part == part and last.end == at {
+      last.end += 1
     } else {
-      section.stretches.push(piece)
+      section.stretches.push(Stretch { part, start: at, end: at + 1 })
     }
 
-    source = parts[piece.part]
-    stored = source.bounds()[piece.end] - source.bounds()[piece.start]
-    size += if source.contents is :rows(_) { packing_gain * max(stored, 512) } else { stored }
+    stored = source.bounds()[at + 1] - source.bounds()[at]
+    section.room += if source.contents is :rows(_) {
+      packing_gain * max(stored, 512)
+    } else {
+      stored
+    }
   }
 
   sections.push(section)
@@ -258,6 +263,7 @@ pub fn Answer.section(self, at: Int) -> List<u8> {
 
 fn Answer.add_rows(self, section: Section, columns: [Size], edit out: List<u8>) {
   kinds = columns.map(column => @schema.columns[column].kind)
+  out.reserve(section.room)
   for stretch in section.stretches {
     if @findings.parts[stretch.part].contents is :lines(_) {
       @findings.each_piece(stretch, lines => out.extend(lines))

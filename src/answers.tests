@@ -53,8 +53,10 @@ fn answer_of(
     if matches.is_empty() { continue }
     found.push(match query.selection {
       :rows(columns) => Part.listing(edit sheet, numbers, schema, columns, matches)
-      :totals(figures, group_by) =>
-        Part.of_groups(groups.total(edit sheet, figures, group_by, matches), section_size)
+      :totals(figures, group_by) => Part.of_groups(
+        groups.total(edit sheet, figures, group_by, matching.rows_in(matches)),
+        section_size,
+      )
     })
   }
 

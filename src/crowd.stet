@@ -118,7 +118,7 @@ fn Crowd.find(
   match selection {
     :rows(columns) => :part(Part.listing(edit sheet, numbers, @schema, columns, matches))
     :totals(figures, group_by) => {
-      found = groups.total(edit sheet, figures, group_by, matches)
+      found = groups.total(edit sheet, figures, group_by, matching.rows_in(matches))
       if found.count() <= parts.few_groups { :groups(found) } else { :part(Part.of_groups(found)) }
     }
   }

@@ -3,7 +3,6 @@
 // Groups are Rows, in the order of their keys. The first column is the key, which is 0 if the query
 // doesn't group its rows. Each figure then has a column, except that a sum has two. It's exact, so
 // it may not fit in an Int: it's the first column, plus 2^64 times the second.
-import bitset { BitSet }
 import ./cells { Cells }
 import ./packing
 import ./query { Figure }
@@ -18,7 +17,7 @@ fn width_of(figure: Figure) -> Size {
 }
 
 // Totals these rows of the table.
-pub fn total(edit sheet: Sheet, figures: [Figure], group_by: Size?, rows: BitSet) -> Rows {
+pub fn total(edit sheet: Sheet, figures: [Figure], group_by: Size?, rows: [Int]) -> Rows {
   require not rows.is_empty()
 
   if group_by is some(column) { sheet.rank(column) }
@@ -66,7 +65,6 @@ pub fn total(edit sheet: Sheet, figures: [Figure], group_by: Size?, rows: BitSet
 pub fn combine(figures: [Figure], take groups: Rows) -> Rows {
   if groups.count() == 0 { return groups }
 
-  rows = BitSet.new().complement(groups.count())
   var sheet = Sheet.of(groups), columns = List<Cells>()
   sheet.rank(0, has_repeats: true)
   columns.push(copy sheet.ranked(0).distinct)
@@ -77,7 +75,8 @@ pub fn combine(figures: [Figure], take groups: Rows) -> Rows {
       and has_narrow_sum(edit sheet, column)
       and sheet.range(column + 1) == packing.Range { low: 0, high: 0 }
 
-    (tally, numbers) = (Tally(sheet, 0, rows), sheet.columns[column].keys[..])
+    tally = Tally(sheet, 0, none)
+    numbers = sheet.columns[column].keys
     match figure {
       :count => columns.push(Cells { keys: tally.sums(numbers) })
       :sum(_) if is_narrow => columns.append(without_carries(Cells { keys: tally.sums(numbers) }))
@@ -108,13 +107,13 @@ fn prepare_order(edit sheet: Sheet, column: Size) {
 
 // Some rows of a sheet, and a slot for each of the sheet's keys.
 type Tally {
-  rows: read BitSet,
+  rows: [Int]?,  // none stands for all of them, if they're grouped
   slots: [u32],  // for each of the sheet's rows, unless they aren't grouped
   slot_count: Size,
   filled: List<Int>? = none,  // the slots that have a row, unless all of them do
 }
 
-fn Tally.new(sheet: read Sheet, group_by: Size?, rows: read BitSet) -> Tally {
+fn Tally.new(sheet: read Sheet, group_by: Size?, rows: [Int]?) -> Tally {
   column = group_by else return Tally { rows, slots: [], slot_count: 1 }
   Tally {
     rows,
@@ -126,37 +125,27 @@ fn Tally.new(sheet: read Sheet, group_by: Size?, rows: read BitSet) -> Tally {
 // Calls `visit` with each row and its slot.
 inline fn Tally.each(self, visit: fn(Int, Int)) {
   slots = @slots
-  if slots.is_empty() {
-    each_row(@rows, row => visit(row, 0))
-  } else {
-    each_row(@rows, row => visit(row, slots[row]))
-  }
-}
-
-pub inline fn each_row(rows: BitSet, visit: fn(Int)) {
-  for at, word in rows.key() {
-    var rest = word
-    while rest != 0 {
-      visit(64 * at + rest.trailing_zeros())
-      rest &= rest - 1
-    }
+  match @rows {
+    none => for row, slot in slots { visit(row, slot) }
+    some(rows) if slots.is_empty() => for row in rows { visit(row, 0) }
+    some(rows) => for row in rows { visit(row, slots[row]) }
   }
 }
 
 fn Tally.zeros(self) -> List<Int> { List.filled(@slot_count, 0) }
 
-simd fn Tally.count(self, edit counts: [Int]) {
+fn Tally.count(self, edit counts: [Int]) {
   @each((_, slot) => { counts[slot] += 1 })
 }
 
-simd fn Tally.count_and_add(self, numbers: [Int], edit counts: [Int], edit sums: [Int]) {
+fn Tally.count_and_add(self, numbers: [Int], edit counts: [Int], edit sums: [Int]) {
   @each((row, slot) => {
     counts[slot] += 1
     sums[slot] += numbers[row]
   })
 }
 
-simd fn Tally.sums(self, numbers: [Int]) -> List<Int> {
+fn Tally.sums(self, numbers: [Int]) -> List<Int> {
   var sums = @zeros()
   @each((row, slot) => { sums[slot] += numbers[row] })
   sums

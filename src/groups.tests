@@ -20,8 +20,8 @@ test "totals of some sheets combine into the plain way's total" (seed: u32) {
   var all = Rows.empty(column_count(figures))
   for blocks in pack_pages(columns, 5).chunks(3) {
     var sheet = Sheet(blocks.map(block => Packed.of(block)))
-    for _, rows in List.filled_by(sheet.row_count(), row => Size(row)).group_by(row => row % 2) {
-      all.append(total(edit sheet, figures, group_by, BitSet.of(rows)))
+    for _, rows in List.filled_by(sheet.row_count(), row => row).group_by(row => row % 2) {
+      all.append(total(edit sheet, figures, group_by, rows))
     }
 
     if rng.below(2) == 0 { all = combine(figures, all) }

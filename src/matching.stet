@@ -218,3 +218,39 @@ inline fn rows_where<T: Plain>(keys: [T], is_accepted: fn(T) -> Bool) -> BitSet 
 
   BitSet.of_words(words)
 }
+
+// Returns the set's rows, in order.
+pub simd fn rows_in(matches: BitSet) -> List<Int> {
+  (words, count) = (matches.key(), matches.count())
+  var rows = List.filled(count + 12, 0)
+  if count < words.size / 4 {
+    put_rows<1>(words, edit rows)
+  } else if count < 2 * words.size {
+    put_rows<3>(words, edit rows)
+  } else {
+    put_rows<12>(words, edit rows)
+  }
+
+  rows.truncate(count)
+  rows
+}
+
+// How many rows a word has is hard to predict, so they're written `n` at a time, and those that
+// weren't there are overwritten.
+inline fn put_rows<n>(words: [u64], edit rows: [Int]) {
+  var count = 0
+  for at, word in words {
+    var rest = word, next = count
+    count += word.count_ones()
+    loop {
+      edit some_rows = rows[next..next + n]
+      for k in 0..n {
+        some_rows[k] = 64 * at + rest.trailing_zeros()
+        rest &= rest -% 1
+      }
+
+      next += n
+      if next >= count { break }
+    }
+  }
+}

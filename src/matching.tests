@@ -76,3 +76,8 @@ test "each comparison accepts the rows that it would one at a time" (seed: u32) 
     expect rows.list() == all_rows.filter(row => comparisons[at].accepts(values[row]))
   }
 }
+
+test "a set's rows are listed in order" (words: List<u64>, gap: u8) {
+  set = BitSet.of_words(List.filled(gap, u64(0)) + words)
+  expect rows_in(set) == set.list().map(row => Int(row))
+}

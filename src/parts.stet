@@ -5,7 +5,7 @@
 import bitset { BitSet }
 import bytes { Bytes }
 import ./files { Blocks, Extent }
-import ./groups
+import ./matching
 import ./printing { Printer }
 import ./rows { Rows }
 import ./schema { Schema }
@@ -43,18 +43,19 @@ pub fn Part.listing(
   }
 
   // Each page that has matches gets a piece, which has some of `rows`.
-  var rows = List<Int>(), starts = List<Int>(), page = 0, page_end = 0
-  rows.reserve(count)
-  groups.each_row(matches, row => {
+  rows = matching.rows_in(matches)
+  var starts = List<Int>(), page = 0, page_end = 0
+  pages.reserve(min(count, numbers.size))
+  starts.reserve(min(count, numbers.size) + 1)
+  pieces.bounds.reserve(min(count, numbers.size))
+  for at, row in rows {
     if row >= page_end {
       while sheet.starts[page + 1] <= row { page += 1 }
       page_end = sheet.starts[page + 1]
       pages.push(numbers[page])
-      starts.push(rows.size)
+      starts.push(at)
     }
-
-    rows.push(row)
-  })
+  }
 
   starts.push(count)
   if count >= worth_packing * pages.size {
@@ -74,6 +75,17 @@ pub fn Part.listing(
   }
 
   Part { contents: :lines(pages), pieces }
+}
+
+// Adds another part's lines to this one's, if that's what both have. Returns whether it did.
+pub fn Part.add_lines(edit self, other: Part) -> Bool {
+  :lines(more) = other.contents else return false
+  if edit @contents is :lines(pages) { pages.extend(more) } else { return false }
+
+  size = @pieces.bytes.size
+  @pieces.bytes.extend(other.pieces.bytes)
+  for end in other.pieces.bounds[1..] { @pieces.bounds.push(size + end) }
+  true
 }
 
 fn select(edit sheet: Sheet, columns: [Size], rows: [Int]) -> Rows {

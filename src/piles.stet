@@ -34,6 +34,8 @@ pub fn Pile.seal(edit self, task: Task) {
 
   if task.selection is :totals(figures, _) {
     var all = @running_total.take() else Rows.empty(groups.column_count(figures))
+    count = @groups.sum(rows => Int(rows.count()))
+    for edit cells in all.columns { cells.keys.reserve(count) }
     for rows in @groups.take() { all.append(rows) }
     if all.count() > 0 {
       total = groups.combine(figures, all)
@@ -42,7 +44,12 @@ pub fn Pile.seal(edit self, task: Task) {
     }
   }
 
-  @unwritten = parts.link(@base, @parts.take())
+  var joined = List<Part>()
+  for part in take @parts.take() {
+    if not (joined.size > 0 and joined[joined.size - 1].add_lines(part)) { joined.push(part) }
+  }
+
+  @unwritten = parts.link(@base, joined)
 }
 
 // A file is only removed once all of its queries are forgotten, so it mustn't grow without end.

@@ -18,10 +18,10 @@ pub const default_batch = 256
 const max_batch_bytes = 32 << 20
 
 // A sheet's unpacked columns should fit in a core's cache.
-const max_sheet_rows = 1 << 14
+const max_sheet_rows = 20_000
 
-// Reads are chosen this many sheets at a time, and those are then shared out among the cores.
-const sheets_at_once = 8
+// A sheet of fewer pages than this isn't worth a core of its own.
+const min_sheet_pages = 16
 
 // One page read, with its queries given by id.
 pub data Step { page: Size, queries: List<Int>, overdue: Int? }
@@ -131,6 +131,9 @@ type Job = save(read Unsaved) | serve([Read])
 // mostly waiting for the disk.
 fn Scan.read_batch(edit self, database: Database, max_reads: Int, take unsaved: Unsaved?) -> Batch {
   var batch = Batch {}, bytes_found = 0
+
+  // Each core gets two jobs at a time, counting the save.
+  sheets_at_once = 2 * cores.count() - 1
   sheet_bytes = @max_bytes / sheets_at_once
   loop {
     var reads = List<Read>(), jobs = List<Job>()
@@ -140,7 +143,8 @@ fn Scan.read_batch(edit self, database: Database, max_reads: Int, take unsaved: 
 
     earlier = unsaved.take()
     if earlier is some(last) { jobs.push(:save(last)) }
-    sheets = reads.chunks(@sheet_pages).list()
+    share = max(reads.size.ceil_div(sheets_at_once), min_sheet_pages)
+    sheets = reads.chunks(min(share, @sheet_pages)).list()
     for sheet in sheets { jobs.push(:serve(sheet)) }
     var turns = cores.map(jobs, job => match job {
       :save(last) => {
