@@ -189,7 +189,7 @@ fn sections_by_page(sources: [Source], section_bytes: Int) -> List<Section> {
 fn sections_by_key(sources: [Source], section_pieces: Int) -> List<Section> {
   // A piece that spans two ranges is unpacked twice, and each part has one at every cut. So a range
   // has more pieces if there are many parts, for as long as that takes little memory.
-  wanted = (2 * sources.size).clamp(section_pieces, 8 * section_pieces)
+  wanted = sources.size.clamp(section_pieces, 8 * section_pieces)
   counts = sources.map(source => source.bounds().size - 1)
   if counts.sum() <= wanted {
     return [

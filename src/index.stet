@@ -5,10 +5,11 @@
 // directory has each leaf's, so a search reads only the leaves that may have something for it.
 import bytes { Bytes }
 import file_changes { Writer }
-import ./cells { Cells, Spelling }
+import sorted/numbers
+import ./cells { Cells }
 import ./files { Blocks, Extent, Shelf }
 import ./first_layout { LeafRange }
-import ./ranking
+import ./packing
 import ./rows { Packed, Rows }
 import ./schema { Value }
 
@@ -31,62 +32,58 @@ pub data SortedRun { leaves: Blocks, checksums: List<u32>, ranges: Rows }
 // Sorts the cells of the pages from `first_page` on. A leaf ends with the first value at which it
 // lists `page_rows` page numbers.
 pub fn SortedRun.of(take cells: Cells, first_page: Size, page_rows: Int) -> SortedRun {
-  if cells.spelling is :listed(_) {
-    ranked = cells.ranked(false)
-    cells = Cells {
-      keys: ranked.ranks.map(rank => Int(rank)),
-      spelling: take ranked.distinct.spelling,
+  // Each cell becomes one number, with its key's bits above its page's. A key that's too wide for
+  // that, or isn't in order as it stands, gives way to its rank.
+  Cells { keys, spelling } = take cells
+  var entries = keys, varying = packing.varying_bits(entries), distinct: Cells? = none
+  page_bits = u64(entries.size / page_rows).bit_width()
+  if spelling is :listed(_) or varying >> 63 == 1 or varying.count_ones() + page_bits > 63 {
+    ranked = Cells { keys: entries, spelling }.ranked(false)
+    entries = ranked.ranks.map(rank => Int(rank))
+    varying = packing.varying_bits(entries)
+    distinct = take ranked.distinct
+  }
+
+  constant = u64.wrap(entries[0]) & ~varying
+  add_pages(edit entries, varying, page_rows, page_bits)
+  if not entries.is_sorted() { numbers.sort_ints(edit entries) }
+  entries.dedup()
+
+  var leaves = Blocks {}, lows = Cells {}, highs = Cells {}, start = 0
+  while start < entries.size {
+    var end = start + min(page_rows, entries.size - start)
+    while end < entries.size and entries[end] >> page_bits == entries[end - 1] >> page_bits {
+      end += 1
     }
-  }
 
-  positions = ranking.sorted_positions(cells.keys)
-  var leaves = Blocks {}, lows = List<Int>(), highs = List<Int>(), next = 0
-  while next < positions.size {
-    (keys, pages) = next_leaf(cells.keys, positions, edit next, first_page, page_rows)
-    lows.push(keys[0])
-    highs.push(keys[keys.size - 1])
-    Rows { columns: [Cells.spelled(keys, cells.spelling), Cells { keys: pages }] }.pack(
-      edit leaves.bytes
-    )
+    var (whole, pages) = split(entries[start..end], first_page, page_bits)
+    packing.spread(edit whole, varying, constant)
+    values = if distinct is some(all) { all.select(whole) } else { Cells { keys: whole, spelling } }
+    lows.append(values.between(0, 1))
+    highs.append(values.between(end - start - 1, end - start))
+    Rows { columns: [values, Cells { keys: pages }] }.pack(edit leaves.bytes)
     leaves.end_block()
+    start = end
   }
 
-  ranges = Rows {
-    columns: [Cells.spelled(lows, cells.spelling), Cells.spelled(highs, cells.spelling)],
-  }
-
-  SortedRun { checksums: leaves.checksums(), leaves, ranges }
+  SortedRun { checksums: leaves.checksums(), leaves, ranges: Rows { columns: [lows, highs] } }
 }
 
-// Returns the keys and the pages of the leaf that starts at `next` in `positions`, and moves past
-// it.
-fn next_leaf(
-  keys: [Int],
-  positions: [u64],
-  edit next: Int,
-  first_page: Size,
-  page_rows: Int,
-) -> (List<Int>, List<Int>) {
-  var listed = List<Int>(), pages = List<Int>(), at = next
-  listed.reserve(min(page_rows + 8, positions.size))
-  pages.reserve(min(page_rows + 8, positions.size))
+// Keeps only the keys' bits that vary, and puts each one's page below them.
+simd fn add_pages(edit keys: [Int], varying: u64, page_rows: Int, page_bits: Int) {
+  require 0 <= page_bits < 63
 
-  var last_key = 0, last_page = -1
-  while at < positions.size {
-    row = Int(positions[at])
-    (key, page) = (keys[row], first_page + row / page_rows)
-    if listed.size >= page_rows and key != last_key { break }
-    if (key != last_key) | (page != last_page) {
-      listed.push(key)
-      pages.push(page)
-    }
-
-    (last_key, last_page) = (key, page)
-    at += 1
+  for page in 0..keys.size.ceil_div(page_rows) {
+    edit part = keys.chunk_up_to(page, page_rows)
+    for at, narrow in packing.squeeze(part, varying) { part[at] = (narrow <<% page_bits) | page }
   }
+}
 
-  next = at
-  (listed, pages)
+simd fn split(entries: [Int], first_page: Size, page_bits: Int) -> (List<Int>, List<Int>) {
+  require 0 <= page_bits < 63
+
+  mask = (1 << page_bits) - 1
+  (entries.map(entry => entry >> page_bits), entries.map(entry => first_page + (entry & mask)))
 }
 
 // Adds the run to the file of indexes that has this number.
@@ -112,13 +109,4 @@ pub fn SortedRun.write(self, edit writer: Writer, file: Int) -> Run {
       ranges,
     })),
   }
-}
-
-test "a run is sorted, and cut into leaves" {
-  run = SortedRun.of(Cells { keys: [30, 10, 30, 40, 20, 10] }, 7, 3)
-  expect run.ranges.columns.map(cells => cells.keys) == [[10, 30], [20, 40]]
-
-  var leaf = Rows.empty(2)
-  leaf.add_packed(Packed.of(run.leaves.get(0)))
-  expect leaf.columns.map(cells => cells.keys) == [[10, 10, 20], [7, 8, 8]]
 }

@@ -205,7 +205,7 @@ pub simd fn squeeze(numbers: [Int], mask: u64) -> List<Int> {
 }
 
 // Undoes `squeeze`, taking the other bits from `constant`.
-simd fn spread(edit numbers: [Int], mask: u64, constant: u64) {
+pub simd fn spread(edit numbers: [Int], mask: u64, constant: u64) {
   fields = fields_of(mask)
   var whole = [u64(0); 512]
   for start in 0..numbers.size by 512 {
