@@ -19,10 +19,30 @@ pub fn Database.make_folders(self) {
 
 // Replaces a file whole, so a reader needs no lock, and a crash leaves the old file or the new.
 pub fn Database.save<T: Bytes<Anywhere>>(self, name: Str, value: T) {
+  io.save("{@folder}/{name}", stored_form(value))
+}
+
+// Does the first half of a save, for a caller who keeps all others from doing so. The file itself
+// doesn't change yet.
+pub fn Database.stage<T: Bytes<Anywhere>>(self, name: Str, value: T) {
+  (path, draft): (Path, Path) = ("{@folder}/{name}", "{@folder}/{name}.next")
+  if io.exists(draft) { io.remove(draft, durable: false) }
+  io.stage(path, stored_form(value), draft)
+}
+
+// Puts what was staged in the file's place. A power cut may undo that until `sync`.
+pub fn Database.publish(self, name: Str) {
+  io.rename("{@folder}/{name}.next", "{@folder}/{name}", durable: false)
+}
+
+// Makes durable the files that have been saved or published, by anyone.
+pub fn Database.sync(self) { io.sync(@folder) }
+
+fn stored_form<T: Bytes<Anywhere>>(value: T) -> List<u8> {
   var stored = List.filled(4, u8(0))
   bytes.encode_to(value, edit stored)
   stored.store_le32(0, crc.crc32c(0, stored[4..]))
-  io.save("{@folder}/{name}", stored)
+  stored
 }
 
 pub fn Database.read<T: Bytes<Anywhere> + Owned>(self, name: Str) -> T {

@@ -107,8 +107,10 @@ pub fn create(database: Database) {
 
 pub fn Progress.read(database: Database) -> Progress { database.read<Progress>(file_name) }
 
-// The caller has to have held the record's lock since it read it.
-pub fn Progress.save(self, database: Database) { database.save(file_name, self) }
+// These are the halves of a save. The caller has to have held the record's lock since it read it.
+pub fn Progress.stage(self, database: Database) { database.stage(file_name, self) }
+
+pub fn publish(database: Database) { database.publish(file_name) }
 
 // Changes the record while nobody else can. If `apply` fails, nothing is saved.
 // It saves even if nothing changed, since what it read may be from a run that was killed before it
@@ -117,7 +119,7 @@ pub fn change<R: Owned, E>(database: Database, apply: fn(edit Progress) -> R fai
   _lock = locks.for_progress(database)
   var progress = Progress.read(database)
   outcome = apply(edit progress)
-  progress.save(database)
+  database.save(file_name, progress)
   outcome
 }
 

@@ -22,7 +22,7 @@ pub fn submit(database: Database, texts: [Text], wait_limit: Size) -> List<Int> 
   catalog = Catalog.read(database)
 
   // A load may have been killed before it synced. A query mustn't outlast the pages that it needs.
-  io.sync(database.folder)
+  database.sync()
 
   var planner = Planner(database, catalog)
   plans = texts.map(text => planner.plan(parser.parse(text, catalog.schema).condition))
@@ -103,7 +103,7 @@ fn remove_unused_findings(database: Database) {
   record = Progress.read(database)
 
   // If a power cut could bring back an older record, that one might refer to the files.
-  io.sync(database.folder)
+  database.sync()
 
   var used = Set<Int>()
   for _, ticket in record.tickets {

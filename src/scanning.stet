@@ -1,6 +1,7 @@
 // The shared scan. It works in batches, each of which ends by replacing the saved record. So
 // resuming after a kill is no different from going on after a query has arrived.
 import cores
+import tasks
 import ./catalog { Catalog }
 import ./crowd { Crowd, Served, max_sheet_pages }
 import ./files { Blocks, Damaged, Database }
@@ -56,14 +57,19 @@ pub fn run(
   var scan = Scan(database, Progress.read(database), max_bytes), read_count = 0
   var batch = scan.read_batch(database, min(batch_reads, max_reads), none)
   loop {
+    unsaved = Unsaved {
+      findings: scan.record_batch(database, edit batch),
+      is_first: read_count == 0,
+    }
+
     read_count += batch.reads.size
-    unsaved = scan.record_batch(database, edit batch)
     is_last = batch_reads > max_reads - read_count
       or batch.reads.is_empty()
       or scan.record.waiters.size < scan.scheduler.waiters.size
       or locks.is_anyone_queued(database)
     if is_last {
       unsaved.save(database, scan.record)
+      database.sync()
       break
     }
 
@@ -79,13 +85,19 @@ pub fn run(
 }
 
 // A batch that's in the record, but not yet on the disk.
-data Unsaved { findings: Addition? }
+data Unsaved { findings: Addition?, is_first: Bool }
 
+// The caller has to sync the database afterward, unless it saves another batch.
 fn Unsaved.save(self, database: Database, record: Progress) {
-  if @findings is some(addition) { addition.save(database) }
+  // None of these depends on another, so they wait for the disk together.
+  _ = tasks.all(
+    () => if @findings is some(addition) { addition.save(database) },
+    () => record.stage(database),
+    () => if not @is_first { database.sync() },
+  )
 
-  // This one save both crosses the pages off and adds their findings, so neither can happen alone.
-  record.save(database)
+  // This one step both crosses the pages off and adds their findings, so neither can happen alone.
+  progress.publish(database)
 }
 
 type Scan {
@@ -208,7 +220,7 @@ fn Scan.rewind(edit self, count: Int) {
 }
 
 // Moves the batch's findings into the record, and crosses its pages off there.
-fn Scan.record_batch(edit self, database: Database, edit batch: Batch) -> Unsaved {
+fn Scan.record_batch(edit self, database: Database, edit batch: Batch) -> Addition? {
   // A new file is named after the batch's first read, so it can only replace one from a lost batch.
   new_file = @record.work.page_reads
   @count(batch)
@@ -216,11 +228,11 @@ fn Scan.record_batch(edit self, database: Database, edit batch: Batch) -> Unsave
     for (task, find) in take served.finds { @piles[task].add(find) }
   }
 
-  tasks = @crowd.tasks
-  @piles.parallel_each((at, edit pile) => pile.seal(tasks[at]))
-  findings = piles.lay_out(database, tasks, edit @piles, edit @record, new_file)
+  all_tasks = @crowd.tasks
+  @piles.parallel_each((at, edit pile) => pile.seal(all_tasks[at]))
+  findings = piles.lay_out(database, all_tasks, edit @piles, edit @record, new_file)
   @advance(batch)
-  Unsaved { findings }
+  findings
 }
 
 fn Scan.count(edit self, batch: Batch) {
