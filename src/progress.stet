@@ -1,5 +1,4 @@
 // The durable record of the queries, and of how far each has got.
-import bitset { BitSet }
 import bytes { Bytes }
 import ./files { Damaged, Database, Extent }
 import ./first_layout { ProgressV1 }
@@ -82,17 +81,17 @@ spec fn are_others_untouched(earlier: Progress, now: Progress, id: Int) -> Bool 
   }
 }
 
-// What the scheduler knows of one query: the pages that it needs, its limit and how long it has
-// waited.
-spec fn needs_of(record: Progress, id: Int) -> List<(BitSet, Size, Size)> {
-  record.waiters
-    .filter(waiter => waiter.ids.has(id))
-    .map(waiter => (waiter.pending, waiter.wait_limit, waiter.waited))
-}
-
-spec fn are_others_needs_untouched(earlier: Progress, now: Progress, id: Int) -> Bool {
-  every other, _ in earlier.tickets {
-    other == id or needs_of(now, other) == needs_of(earlier, other)
+// Whether every waiting query but one has the same pages, limit and wait in `now` as in `earlier`.
+spec fn are_needs_kept(earlier: [Waiter], now: [Waiter], id: Int) -> Bool {
+  every waiter in earlier {
+    every other in waiter.ids {
+      other == id or any kept in now {
+        kept.ids.has(other)
+          and identical(kept.pending, waiter.pending)
+          and kept.wait_limit == waiter.wait_limit
+          and kept.waited == waiter.waited
+      }
+    }
   }
 }
 
@@ -127,7 +126,8 @@ pub fn change<R: Owned, E>(database: Database, apply: fn(edit Progress) -> R fai
 pub fn Progress.admit(edit self, text: Str, plan: Plan, wait_limit: Size) -> Int {
   claim result == old @next_id and @next_id > result
   claim are_others_untouched(old self, self, result)
-  tested claim are_others_needs_untouched(old self, self, result)
+  claim are_needs_kept(old @waiters, @waiters, result)
+    and are_needs_kept(@waiters, old @waiters, result)
 
   id = @next_id
   @next_id += 1
@@ -186,7 +186,7 @@ pub fn Progress.pages_of(self, id: Int) -> (Int, Int)? {
 // Stops a query and drops what it has found.
 pub fn Progress.cancel(edit self, id: Int) {
   claim are_others_untouched(old self, self, id)
-  tested claim are_others_needs_untouched(old self, self, id)
+  claim are_needs_kept(old @waiters, @waiters, id) and are_needs_kept(@waiters, old @waiters, id)
   claim if succeeds {
     @tickets.get(id) is some(ticket) and ticket.state is :canceled
   }

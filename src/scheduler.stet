@@ -47,12 +47,34 @@ pub fn Scheduler.new(page_count: Size, take waiters: List<Waiter>, position: Siz
   claim identical(result.waiters, old waiters)
 
   var demand = List.filled(page_count, 0)
-  for waiter in waiters {
-    for page in waiter.pending.iter() { demand[page] += waiter.ids.size }
+  for at, waiter in waiters {
+    invariant demand.size == page_count
+    invariant every page in 0..page_count { demand[page] == popularity(waiters[..at], page) }
+
+    add_demand(edit demand, waiter)
   }
 
   ceiling = demand.max() else 0
   Scheduler { waiters, position, demand, ceiling, all_pages: BitSet.new().complement(page_count) }
+}
+
+fn add_demand(edit demand: [Int], waiter: Waiter) {
+  claim every page in 0..demand.size {
+    demand[page] == (old demand)[page] + if waiter.pending.has(page) { waiter.ids.size } else { 0 }
+  }
+
+  var next = 0
+  while waiter.pending.first_from(next) is some(found) {
+    invariant next >= 0
+    invariant every page in 0..demand.size {
+      demand[page]
+        == (old demand)[page]
+          + if page < next and waiter.pending.has(page) { waiter.ids.size } else { 0 }
+    }
+
+    demand[found] += waiter.ids.size
+    next = found + 1
+  }
 }
 
 // Chooses a page, and crosses it off for each query that needs it. Returns none if none needs any.

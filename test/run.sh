@@ -37,6 +37,19 @@ awk -F, 'NR == 1 || ($1 >= 262140 && $1 <= 262149)' queue.csv | cmp - found
 awk -F, 'NR == 1 || $2 == "Client 16807"' queue.csv | cmp - found
 [ $(($(reported "page reads") + $(reported "index reads"))) -le $((pages + 12)) ]
 
+echo "A total with very many groups is added up in sections."
+"$PROGRAM" db ask 'total count, sum(id), min(status) by client' | tail -n +2 > found
+awk -F, 'NR > 1 { count[$2]++; sum[$2] += $1; if (!($2 in least) || $4 < least[$2]) least[$2] = $4 }
+  END { for (client in count) print client "," count[client] "," sum[client] "," least[client] }
+' queue.csv | LC_ALL=C sort -t, -k1,1 | cmp - found
+
+echo "A pipe loads the same rows, and a late mistake is reported on its own line."
+[ "$(cat queue.csv | "$PROGRAM" db load -)" = "loaded 1,000,000 rows" ]
+"$PROGRAM" db ask 'list *' | tail -n 1000000 > found
+tail -n +2 queue.csv | cmp - found
+sed '900000s/,2027-/,2027-x/' queue.csv | "$PROGRAM" db load - 2> found && fail "it was loaded"
+[ "$(cat found)" = "sharescan: line 900000: due has to be a date such as 2027-04-15" ]
+
 echo "A scan that's killed again and again gives each query each page once."
 new_table
 for n in $(seq 20); do "$PROGRAM" db submit "$(query "$n")" > /dev/null; done
