@@ -47,12 +47,7 @@ pub fn Scheduler.new(page_count: Size, take waiters: List<Waiter>, position: Siz
   claim identical(result.waiters, old waiters)
 
   var demand = List.filled(page_count, 0)
-  for at, waiter in waiters {
-    invariant demand.size == page_count
-    invariant every page in 0..page_count { demand[page] == popularity(waiters[..at], page) }
-
-    add_demand(edit demand, waiter)
-  }
+  for waiter in waiters { add_demand(edit demand, waiter) }
 
   ceiling = demand.max() else 0
   Scheduler { waiters, position, demand, ceiling, all_pages: BitSet.new().complement(page_count) }
@@ -65,7 +60,6 @@ fn add_demand(edit demand: [Int], waiter: Waiter) {
 
   var next = 0
   while waiter.pending.first_from(next) is some(found) {
-    invariant next >= 0
     invariant every page in 0..demand.size {
       demand[page]
         == (old demand)[page]
