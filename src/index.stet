@@ -74,7 +74,7 @@ simd fn add_pages(edit keys: [Int], varying: u64, page_rows: Int, page_bits: Int
   require 0 <= page_bits < 63
 
   for page in 0..keys.size.ceil_div(page_rows) {
-    edit part = keys.chunk_up_to(page, page_rows)
+    edit part = keys.chunk_up_to(page, min(page_rows, keys.size))
     for at, narrow in packing.squeeze(part, varying) { part[at] = (narrow <<% page_bits) | page }
   }
 }

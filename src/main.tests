@@ -85,6 +85,15 @@ test "each load adds pages, whatever the order of its columns" with scenarios {
   })
 }
 
+test "a page may be allowed any number of rows" with scenarios {
+  with_machine(() => {
+    _ = output("{create.trim_suffix("2")}{Int.max_value()}")
+    expect output("db load queue.csv") == "loaded 7 rows\n"
+    expect output("db describe").ends_with("7 rows in 1 page\n")
+    expect output("db ask 'list *'") == work_queue
+  })
+}
+
 test "a file with a mistake adds no rows" with scenarios {
   (input, message) = each(
     (work_queue + "8,Gray,open,1.005,2027-04-15", "line 9: fee has to be an amount such as 12.50"),
