@@ -41,8 +41,9 @@ fn read_plainly(chunk: Chunk, header: Header, schema: Schema, page_rows: Int) ->
     if outcome is not :row { continue }
 
     for at, column in schema.columns {
+      line_number = lines_skipped + parser.line
       columns[at].push(column.kind.parse(parser.row[header.positions[at]]) else fail Refusal {
-        message: "line {lines_skipped + parser.line}: {column.name} has to be {column.kind.description}",
+        message: "line {line_number}: {column.name} has to be {column.kind.description}",
       })
     }
 

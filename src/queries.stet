@@ -39,7 +39,10 @@ pub fn wait_for(database: Database, id: Int) {
     next_check = Clock.monotonic() + check_interval(Clock.monotonic() - start, had, left)
     loop {
       if locks.for_scan(database, 0s) is some(_lock) {
-        while scanning.run(database, scanning.default_batch, Int.max_value()).waiting.has(id) {}
+        // The process that let go of the scan may have just finished this query too.
+        if Progress.read(database).pages_of(id) is none { return }
+        while scanning.run(database, scanning.default_batch, Int.max_value(), wanted: id).waiting
+          .has(id) {}
         return
       }
 
@@ -97,7 +100,7 @@ pub fn forget(database: Database, ids: [Int]) {
   remove_unused_findings(database)
 }
 
-// Queries that shared a batch share its file, which stays until none of them refers to it.
+// Queries that were scanned together share files, each of which stays until none refers to it.
 fn remove_unused_findings(database: Database) {
   _lock = locks.for_progress(database)
   record = Progress.read(database)

@@ -45,11 +45,13 @@ pub fn Outcome.steps(self) -> List<Step> {
 
 // Reads pages for the queries that are waiting, and saves what came of each batch. It stops when a
 // whole batch would pass `max_reads`, or after a batch in which a query ends or another command
-// waits for the record. The caller has to hold the scan's lock.
+// waits for the record. If the query that the caller has `wanted` has ended already, it stops after
+// one batch. The caller has to hold the scan's lock.
 pub fn run(
   database: Database,
   batch_reads: Int,
   max_reads: Int,
+  wanted: Int? = none,
   max_bytes: Int = max_batch_bytes,
 ) -> Outcome {
   locks.let_others_go_first(database)
@@ -66,6 +68,7 @@ pub fn run(
     is_last = batch_reads > max_reads - read_count
       or batch.reads.is_empty()
       or scan.record.waiters.size < scan.scheduler.waiters.size
+      or wanted is some(id) and scan.record.pages_of(id) is none
       or locks.is_anyone_queued(database)
     if is_last {
       unsaved.save(database, scan.record)

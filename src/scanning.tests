@@ -32,7 +32,7 @@ test "batches that are cut short for memory make the same reads, and give the sa
   (max_bytes, max_reads) = (each(1, 200, 2000, max_batch_bytes), each(70, 1000))
   var pages = List<Size>()
   loop {
-    outcome = run(database, 70, max_reads, max_bytes)
+    outcome = run(database, 70, max_reads, max_bytes: max_bytes)
     pages.extend(outcome.last_batch.map(read => read.page))
     if outcome.waiting.is_empty() { break }
   }
@@ -61,6 +61,13 @@ test "a damaged page ends the batch, and the next one goes on for those who don'
   expect Progress.read(database).work.page_reads == 9
   expect answer_of(database, 1) fails Damaged { file: "pages/0" }
   expect answer_of(database, 2) == "count\n10\n"
+}
+
+test "a scan for a query that has ended doesn't go on through other queries' batches" {
+  database = table_with(["list id", "list office"])
+  queries.cancel(database, 1)
+  expect run(database, 10, 1000, wanted: 1).read_count == 10
+  expect run(database, 10, 1000, wanted: 2).read_count == 90
 }
 
 test "a file of findings that's lost or cut short doesn't stop the scan" {
