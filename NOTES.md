@@ -3,8 +3,9 @@
 ## Open questions about the spec
 
 - **What does "exactly once, even across a kill" count?** Here it counts effects. Progress is saved
-  once for each batch of reads. A kill throws away the unsaved batch whole, so its pages are read
-  again, but no page goes into an answer twice and no saved page is repeated.
+  once for each batch of reads. A kill throws away the batch that's being saved and the one that's
+  being read, so their pages are read again, but no page goes into an answer twice and no saved page
+  is repeated.
 - **What is the waiting limit measured in?** Here it's the number of page reads in a row that went
   to other queries, since the query arrived or was last served. Unlike seconds, that means the same
   after a restart and on any disk.
@@ -28,8 +29,8 @@
 
 - Column names are ASCII letters, digits and `_`, and can't be `not`. Columns and indexes are fixed
   when the table is created.
-- A file to load has to name exactly the table's columns, in any order. One bad row refuses the whole
-  file. Only a text cell can be empty, and money has at most two decimal places.
+- A file to load has to name exactly the table's columns, in any order. One bad row refuses the
+  whole file. Only a text cell can be empty, and money has at most two decimal places.
 - Loading a file twice adds its rows twice. Each load begins a new page.
 - Text is compared and sorted by its bytes, so case matters.
 - If no row matches, a count or a sum is 0 and a minimum or a maximum is empty. Sums are exact.
@@ -37,14 +38,22 @@
 - The waiting limit is 64 reads unless a query has its own. A limit of 0 makes it always overdue. An
   overdue query gets the most popular of its own pages.
 - A query arrives, and a cancel takes effect, between two batches of the scan. A batch is 256 reads
-  unless `run --batch` says otherwise. A process that's suspended in a batch holds up the others.
+  unless `run --batch` says otherwise, and a command may have to wait for two. A process that's
+  suspended while it scans holds up the others, and a second `run` waits for the first to end.
 - A search is narrow if it reads at most one index leaf for every four pages that it could rule out.
   A condition under `not` never uses an index.
 - A query whose `ask` is interrupted stays queued. `status` shows its id.
 - A query that's done or has failed can't be canceled, and a waiting one can't be forgotten. Ids are
   never used again.
+- Queries that were scanned together share files of findings, and a file's space is freed once all
+  of its queries are canceled or forgotten.
+- Damage to an answer is reported before any of it is printed. But if the disk fails while a long
+  one is printed, the error comes after a part of it.
+- A database from the first version of this program works as it is. Once this version has changed
+  one, the first can't read it.
 - A damaged page fails the queries that need it, and the others go on. A page that can't be read at
-  all stops the scan and leaves its queries waiting. A damaged index refuses the searches that use it.
+  all stops the scan and leaves its queries waiting. Damage to a list of where 512 pages are counts
+  as damage to all of them. A damaged index refuses the searches that look in it.
 - The report compares with each query scanning the whole table alone, and counts since the database
   was made. Index reads count as a cost, pages that an index skipped count once the query is
   answered, and the reads of a batch that was lost don't count.

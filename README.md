@@ -72,16 +72,24 @@ loaded and groups sorted.
 - If any query is at or past its waiting limit, the page is one that the longest waiting of them
   needs. Any other such query that's passed over moves ahead of that one, and nobody overtakes it.
   Otherwise no page is wanted by more queries than the one that's chosen.
-- On a page, a query's condition picks exactly the rows that it would if each were tested by itself,
-  whichever queries had the page first. What each operator means is only tested.
-- Queuing, finishing, canceling or forgetting a query leaves every other query's record as it was.
+- Those two rules treat queries with the same pages, limit and wait as one group, which counts for
+  each of its queries. That every waiting query is in exactly one group is only tested.
+- Given the rows that each shared comparison accepts, a query's `and`, `or` and `not` pick exactly
+  the rows that they would if each were tested by itself. Finding a comparison's rows is only
+  tested.
+- Queuing, finishing, canceling or forgetting a query leaves every other query's record as it was,
+  with the pages that it still needs and how long it has waited.
 - The test that lets a search skip an index leaf never rules out a range of values that has a match.
+  Finding a run's leaves with that test is only tested.
 
 ## What's only tested
 
 - The code that joins those parts: saving and resuming progress, adding up answers, building indexes
   and choosing pages from them, the parser and the report. Whole answers are compared with a plain
   model's through random loads, arrivals, cancels and power cuts.
+- The fast code for reading CSV, packing, comparing, totaling, sorting indexes and printing. Each
+  part is compared with a plain version on generated input.
+- That a database from the first version of this program still opens, and goes on with its scan.
 - Kills, power cuts and disk failures during commands, and commands that run at the same time, on a
   simulated machine. test/run.sh tries real kills and real concurrent askers on a million rows.
 - That a common comparison is evaluated once on a page, and that ties follow the scan's direction.
@@ -90,6 +98,21 @@ Every stored block and file is checked against its checksum each time that it's 
 
 ## Size
 
-On one core, ten million rows (477 MB of CSV, with two indexes) load in about 10 s. One total takes
-under a second, 500 mixed queries together take 8 s and 17 MB, and a search by id takes 10 ms.
-Printing an answer takes about twice its size in memory, and more if it has very many groups.
+`bench/run.sh PROGRAM FOLDER` times the load in TICKET.md, on ten million rows (510 MB of CSV, with
+two indexes). On four cores with a quiet disk it takes about 1.5 s, and twice that on a busy
+machine:
+
+| Part | Time | Peak memory of a process |
+|-|-|-|
+| Load the rows, into 117 MB of files | 0.2 s | 30 MB |
+| Submit 450 queries | 0.01 s | 8 MB |
+| Scan, while 50 more are asked | 0.4 s | 29 MB |
+| Print 450 answers, a process for each | 0.45 s | 4 MB |
+| One total by client, with a million groups | 0.2 s | 31 MB |
+| One list of every row | 0.2 to 0.4 s | 19 MB |
+
+A long answer is printed a section at a time. Texts are quickest if they're within 8 bytes of a
+prefix that a page's rows share, and CSV that has a quote inside a cell loads several times slower.
+
+Builds use src/main.counts, which `stet build --profile` wrote. Take it again if the busiest code is
+rewritten, with long and quoted texts among the input.
