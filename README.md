@@ -113,6 +113,7 @@ machine:
 
 A long answer is printed a section at a time. Texts are quickest if they're within 8 bytes of a
 prefix that a page's rows share, and CSV that has a quote inside a cell loads several times slower.
+On a tiny table, starting the threads costs a command a few milliseconds.
 
 Builds use src/main.counts, which `stet build --profile` wrote. Take it again if the busiest code is
 rewritten, with long and quoted texts among the input.
