@@ -1,10 +1,12 @@
 // These tests run the real main on a simulated machine.
+import random
+import shlex
 import tasks
 import server/scenarios {
   becomes_true, set_disk_fault, start_command, power_loss, CommandResult, check_all_or_nothing,
   check_concurrent, read_file_bytes, remove_file, run_command, write_file,
 }
-import ./model { Question, Row, Small }
+import ./model { Field, Question, Row, Shape }
 
 const create =
   "db create id:int client:text status:text fee:money due:date --index id --page-rows 2"
@@ -504,6 +506,41 @@ test "a database in the first layout goes on from where it was" with scenarios {
   })
 }
 
+const model_indexes = "--index id --index fee --index due --index office"
+
+fn submit_command(questions: [Question], wait_limit: Int) -> Text {
+  texts = questions.map(question => question.written())
+  "db submit {shlex.join(texts)} --wait-limit {wait_limit}"
+}
+
+// Pages of one row are held as short texts, and large ones have their matches packed.
+test "every comparison of every kind of column gets the model's answer" with scenarios {
+  var rng = random.new(1)
+  rows = List.filled_by(80, id => Row {
+    fee: rng.below(8),
+    due: rng.below(8),
+    office: rng.below(1 + id / 10),
+    client: rng.below(8),
+  })
+
+  shapes = [Shape.listing, Shape.total] + Field.all.map(field => Shape.total_by(field))
+  tests = model.simple_tests()
+  questions =
+    List.filled_by(tests.size, at => Question { shape: shapes[at % shapes.size], test: tests[at] })
+  (row_count, page_rows) = each((80, 1), (80, 40), (40, 7))
+  with_machine(() => {
+    _ = output("db create {model.columns()} {model_indexes} --page-rows {page_rows}")
+    _ = output("db load -", model.csv_of(rows[..row_count], 0))
+    _ = output(submit_command(questions, 3))
+    _ = output("db run")
+    for at, question in questions {
+      expect output("db answer {at + 1}") == question.answer(rows[..row_count])
+    }
+  })
+}
+
+type Small = Int where 0 <= it <= 3
+
 type Event =
   | load(List<Row>)
   | submit(Question, wait_limit: Small)
@@ -519,12 +556,17 @@ test "whatever else goes on, a query's answer is the model's" (
   page_rows: Small,
 ) with scenarios {
   with_machine(() => {
-    _ = output("db create {model.columns} --index id --index office --page-rows {page_rows + 1}")
+    _ = output("db create {model.columns()} {model_indexes} --page-rows {page_rows + 1}")
     var rows = List<Row>(), expected = List<Text?>(), trace = ""
 
     // There are enough pages at the start for an index to be used.
     start: List<Event> = [
-      :load(List.filled_by(16, id => Row { fee: id % 3, office: id / 4 })),
+      :load(List.filled_by(16, id => Row {
+        fee: id % 8,
+        due: id / 2,
+        office: id / 4,
+        client: id * 3 % 8,
+      })),
       :submit(first, 3),
     ]
 
@@ -536,8 +578,7 @@ test "whatever else goes on, a query's answer is the model's" (
         }
         :submit(question, wait_limit) => {
           expected.push(question.answer(rows))
-          expect output("db submit '{question.written()}' --wait-limit {wait_limit}")
-            == "{expected.size}\n"
+          expect output(submit_command([question], wait_limit)) == "{expected.size}\n"
         }
         :scan(reads, batch) =>
           trace.add(output("db run --trace --reads {reads} --batch {batch + 1}"))
