@@ -98,6 +98,10 @@ fn to_last_file(database: Database, tasks: [Task], record: Progress) -> Addition
 }
 
 pub fn Addition.save(self, database: Database) {
+  claim if succeeds {
+    after file_changes.write_from returned _ { io.File.sync returned _ }
+  }
+
   file = io.open_to_write(database.block_file(:findings, @file), create: @start == 0)
   file_changes.write_from(file, @start, (edit writer) => for bytes in @bytes { writer.add(bytes) })
   file.sync()

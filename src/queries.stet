@@ -19,9 +19,14 @@ const takeover_interval = 10ms
 
 // Queues all of the queries or none, and returns their ids. Each covers the pages that exist now.
 pub fn submit(database: Database, texts: [Text], wait_limit: Size) -> List<Int> {
+  // A query mustn't outlast the pages that it needs, so their catalog is synced before it's saved.
+  claim before io.save {
+    after Catalog.read returned _ { io.sync(database.folder) returned _ }
+  }
+
   catalog = Catalog.read(database)
 
-  // A load may have been killed before it synced. A query mustn't outlast the pages that it needs.
+  // A load may have been killed before it synced.
   database.sync()
 
   var planner = Planner(database, catalog)
@@ -102,6 +107,11 @@ pub fn forget(database: Database, ids: [Int]) {
 
 // Queries that were scanned together share files, each of which stays until none refers to it.
 fn remove_unused_findings(database: Database) {
+  // No file is removed until the record that has no use for it is synced.
+  claim before io.remove {
+    after Progress.read returned _ { io.sync(database.folder) returned _ }
+  }
+
   _lock = locks.for_progress(database)
   record = Progress.read(database)
 

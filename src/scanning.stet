@@ -1,6 +1,7 @@
 // The shared scan. It works in batches, each of which ends by replacing the saved record. So
 // resuming after a kill is no different from going on after a query has arrived.
 import cores
+import io
 import tasks
 import ./catalog { Catalog }
 import ./crowd { Crowd, Served, max_sheet_pages }
@@ -92,6 +93,13 @@ data Unsaved { findings: Addition?, is_first: Bool }
 
 // The caller has to sync the database afterward, unless it saves another batch.
 fn Unsaved.save(self, database: Database, record: Progress) {
+  // The record is only replaced once its findings, its own bytes and the batch before are synced.
+  claim before io.rename {
+    (@findings is none or Addition.save returned _)
+      and io.stage(durable: true) returned _
+      and (@is_first or io.sync(database.folder) returned _)
+  }
+
   // None of these depends on another, so they wait for the disk together.
   _ = tasks.all(
     () => if @findings is some(addition) { addition.save(database) },

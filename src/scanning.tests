@@ -8,11 +8,11 @@ import ./schema { Schema }
 
 with Fs, Disk, FileInfo, FileControl = FakeDisk.new()
 
-// Makes a table of 100 pages, with two rows in each, and queues some queries.
-fn table_with(texts: [Text]) -> Database {
+// Makes a table with two rows in each page, and queues some queries.
+fn table_with(texts: [Text], row_count: Size = 200) -> Database {
   database = Database { folder: "db" }
   catalogs.create(database, Catalog(Schema.parse(["id:int", "office:int"]), ["id"], 2))
-  io.save("rows.csv", "id,office\n" + List.filled_by(200, id => "{id},{id % 3}\n").join(""))
+  io.save("rows.csv", "id,office\n" + List.filled_by(row_count, id => "{id},{id % 3}\n").join(""))
   _ = loading.load(database, Input.open("rows.csv"))
   _ = queries.submit(database, texts, 5)
   database
@@ -77,4 +77,47 @@ test "a file of findings that's lost or cut short doesn't stop the scan" {
   _ = queries.submit(database, ["total count"], 5)
   while not run(database, 50, 50).waiting.is_empty() {}
   expect answer_of(database, 2) == "count\n200\n"
+}
+
+// Kills `work` just before one of its changes to the disk, and returns the disk that it leaves. The
+// test runs again for each change, of which there have to be fewer than `max_changes`.
+fn disk_after_kill<E>(max_changes: Int, work: fn() fails E) -> FakeDisk {
+  before = Fs.changes_tried
+  Fs.snapshot_at = each(0..max_changes)
+  work()
+  expect Fs.changes_tried - before < max_changes
+  Fs.at_snapshot()
+}
+
+test "a power cut can't keep a query and lose a killed load whose rows it covers" {
+  database = table_with([], row_count: 2)
+  unloaded = Catalog.read(database)
+  _ = loading.load(database, Input.open("rows.csv"))
+
+  // This is what that load leaves if it's killed just before its last sync.
+  loaded = Catalog.read(database)
+  unloaded.save(database)
+  database.stage("catalog", loaded)
+  database.publish("catalog")
+
+  var disk = disk_after_kill(10, () => { _ = queries.submit(database, ["total count"], 5) })
+  with Fs, Disk, FileInfo, FileControl = edit disk {
+    Disk.restart(each(0..12))
+    _ = run(database, 10, 10)
+    if Progress.read(database).tickets.has(1) { expect answer_of(database, 1) == "count\n4\n" }
+  }
+}
+
+test "a power cut loses at most one batch more than a kill would" {
+  database = table_with(["list id"], row_count: 8)
+  var disk = disk_after_kill(48, () => { _ = run(database, 1, 10) })
+  with Fs, Disk, FileInfo, FileControl = edit disk {
+    published = Progress.read(database).work.page_reads
+    Disk.restart(each(0..6))
+    expect Progress.read(database).work.page_reads >= published - 1
+
+    _ = run(database, 10, 10)
+    expect answer_of(database, 1) == "id\n0\n1\n2\n3\n4\n5\n6\n7\n"
+    expect Progress.read(database).work.page_reads == 4
+  }
 }
