@@ -118,6 +118,15 @@ test "a load happens whole or not at all" with scenarios {
   with_table(() => check_all_or_nothing("db load queue.csv", reads: ["db describe"]))
 }
 
+test "a load survives a power cut, whether or not the table has an index" with scenarios {
+  with_machine(() => {
+    _ = output(create.replace("--index id", each("--index id", "")))
+    _ = output("db load queue.csv")
+    power_loss()
+    expect output("db ask 'list *'") == work_queue
+  })
+}
+
 test "two loads at once both count" with scenarios {
   with_table(() => check_concurrent("db load queue.csv", "db load queue.csv"))
 }

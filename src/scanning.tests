@@ -3,6 +3,7 @@ import system { FakeDisk }
 import ./catalog as catalogs
 import ./csv_chunks { Input }
 import ./loading
+import ./parts
 import ./queries
 import ./schema { Schema }
 
@@ -20,6 +21,11 @@ fn table_with(texts: [Text], row_count: Size = 200) -> Database {
 
 fn answer_of(database: Database, id: Int) -> Text {
   queries.open_answer(database, id).section(0).into_text() else panic("it's text")
+}
+
+fn damage_page(database: Database, page: Int) {
+  shelf = database.read_block<files.Shelf>(Catalog.read(database).shelves[0].extent)
+  Fs.files["db/pages/0"][shelf.extent(page).offset] ^= 1
 }
 
 test "batches that are cut short for memory make the same reads, and give the same answers" {
@@ -52,8 +58,7 @@ test "a damaged page ends the batch, and the next one goes on for those who don'
   database = table_with([])
   _ = queries.submit(database, ["list id where id >= 60 and id < 80"], 0)
   _ = queries.submit(database, ["total count where id > 189"], 1000)
-  at = database.read_block<files.Shelf>(Catalog.read(database).shelves[0].extent).extent(33).offset
-  Fs.files["db/pages/0"][at] ^= 1
+  damage_page(database, 33)
 
   first = run(database, 100, 100)
   expect first.last_batch.map(read => read.page) == [30, 31, 32, 33] and first.waiting == [2]
@@ -61,6 +66,41 @@ test "a damaged page ends the batch, and the next one goes on for those who don'
   expect Progress.read(database).work.page_reads == 9
   expect answer_of(database, 1) fails Damaged { file: "pages/0" }
   expect answer_of(database, 2) == "count\n10\n"
+}
+
+test "damage isn't blamed on an earlier page when a sheet is cut short for memory" {
+  database = table_with(["list *", "list * where id < 20"])
+  damage_page(database, 10)
+  max_bytes = each(1, 200, 2000)
+  while not run(database, 100, 100, max_bytes: max_bytes).waiting.is_empty() {}
+  expect answer_of(database, 1) fails Damaged { file: "pages/0" }
+  expect answer_of(database, 2)
+    == "id,office\n" + List.filled_by(20, id => "{id},{id % 3}\n").join("")
+}
+
+test "a total counts each page once, though some have very many groups and others few" {
+  database = Database { folder: "db" }
+  catalogs.create(database, Catalog(Schema.parse(["office:int"]), [], max_sheet_rows))
+  sizes = List.filled_by(4, _ => each(2, parts.few_groups + 1))
+  for size in sizes {
+    io.save("rows.csv", "office\n" + List.filled_by(size, office => "{office}\n").join(""))
+    _ = loading.load(database, Input.open("rows.csv"))
+  }
+
+  _ = queries.submit(database, ["total count by office"], 5)
+  _ = run(database, each(1, 2), 10)
+  lines =
+    List.filled_by(sizes.max() else 0, office => "{office},{sizes.count(size => office < size)}\n")
+  expect answer_of(database, 1) == "office,count\n" + lines.join("")
+}
+
+test "a later scan's findings don't keep an earlier one's file from being freed" {
+  database = table_with(["list id"])
+  _ = run(database, 100, 100)
+  _ = queries.submit(database, ["total count"], 5)
+  _ = run(database, 100, 100)
+  queries.forget(database, [1])
+  expect database.block_files(:findings) == [100] and answer_of(database, 2) == "count\n200\n"
 }
 
 test "a scan for a query that has ended doesn't go on through other queries' batches" {

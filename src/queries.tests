@@ -1,0 +1,24 @@
+import system { FakeDisk }
+import ./schema { Schema }
+
+with Fs, Disk, FileInfo, FileControl = FakeDisk.new()
+
+test "findings that a scan has written, and not yet recorded, aren't removed as unused" {
+  database = Database { folder: "db" }
+  catalog.create(database, Catalog(Schema.parse(["id:int"]), [], 2))
+  _ = tasks.all(
+    () => {
+      _lock = locks.for_progress(database)
+      io.save(database.block_file(:findings, 0), "found")
+      _ = tasks.sleep(2s)
+      expect database.block_files(:findings) == [0]
+    },
+    () => {
+      _ = tasks.sleep(1s)
+      remove_unused_findings(database)
+    },
+  )
+
+  // That scan ended without recording them.
+  expect database.block_files(:findings).is_empty()
+}
