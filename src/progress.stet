@@ -1,4 +1,6 @@
 // The durable record of the queries, and of how far each has got.
+part progress_rules, progress_saved
+
 import bytes { Bytes }
 import ./files { Damaged, Database, Extent }
 import ./first_layout { ProgressV1 }
@@ -7,7 +9,7 @@ import ./parser
 import ./planner { Plan }
 import ./query { Query }
 import ./refusal { Refusal }
-import ./scheduler { Waiter }
+import ./scheduler { Waiter, needs_nothing }
 import ./schema { Schema }
 import ./work { Work }
 
@@ -30,70 +32,25 @@ pub fn Ticket.query(self, schema: Schema) -> Query {
   parser.parse(@text, schema) catch _ { panic("the query was parsed when it was submitted") }
 }
 
-pub data Progress {
-  tickets: Map<Int, Ticket> = Map(),  // by id, in order of arrival
-  waiters: List<Waiter> = [],         // each waiting query is in one, as the scheduler orders them
-  next_id: Int = 1,
-  position: Size = 0,  // where the scan has got to
-  work: Work = Work {},
-  last_link: Extent? = none,  // the findings that were written last, for any query
+pub type Progress {
+  pub readonly tickets: Map<Int, Ticket> = Map(),  // by id, in order of arrival
+  pub readonly waiters: List<Waiter> = [],
+  pub readonly next_id: Int = 1,
+  pub readonly position: Size = 0,  // where the scan has got to
+  pub work: Work = Work {},
+  pub readonly last_link: Extent? = none,  // the findings that were written last, for any query
 }
-
-pub Progress is Bytes {
-  is_saved = true
-  version = 2
-
-  fn upgrade(take old: ProgressV1) -> Progress {
-    var record = Progress { next_id: old.next_id, position: old.position, work: old.work }
-    for id, ticket in old.tickets {
-      state: State = match ticket.state {
-        :waiting(waiter) => {
-          record.waiters.push(Waiter {
-            ids: [waiter.id],
-            pending: waiter.pending,
-            wait_limit: waiter.wait_limit,
-            waited: waiter.waited,
-          })
-
-          :waiting
-        }
-        :done => :done
-        :canceled => :canceled
-        :failed(damage) => :failed(damage)
-      }
-
-      record.tickets[id] = Ticket {
-        text: ticket.text,
-        state,
-        pages_needed: ticket.pages_needed,
-        pages_skipped: ticket.pages_skipped,
-        first_findings: ticket.findings,
-      }
-    }
-
-    record
+  // No id is given out twice, even if its query has been forgotten.
+  claim every id, _ in @tickets { id < @next_id }
+  claim every method { @next_id >= old @next_id }
+  // Each waiting query is in exactly one waiter, and no other query is in any.
+  claim every id, ticket in @tickets {
+    if ticket.state is :waiting { is_in_a_waiter(@waiters, id) }
   }
-}
-
-spec fn are_others_untouched(earlier: Progress, now: Progress, id: Int) -> Bool {
-  every other: Int {
-    other == id or identical(now.tickets.get(other), earlier.tickets.get(other))
-  }
-}
-
-// Whether every waiting query but one has the same pages, limit and wait in `now` as in `earlier`.
-spec fn are_needs_kept(earlier: [Waiter], now: [Waiter], id: Int) -> Bool {
-  every waiter in earlier {
-    every other in waiter.ids {
-      other == id or any kept in now {
-        kept.ids.has(other)
-          and identical(kept.pending, waiter.pending)
-          and kept.wait_limit == waiter.wait_limit
-          and kept.waited == waiter.waited
-      }
-    }
-  }
-}
+  claim share_no_query(@waiters)
+  claim are_all_waiting(@tickets, @waiters)
+  // The scheduler settles a tie between overdue queries by this order.
+  claim are_in_order_of_arrival(@waiters)
 
 // Saves an empty record, unless that would replace one that has had queries.
 pub fn create(database: Database) {
@@ -101,13 +58,15 @@ pub fn create(database: Database) {
     fail Refusal { message: "that folder still has the queries of another database" }
   }
 
-  database.save(file_name, Progress {})
+  database.save(file_name, SavedProgress {})
 }
 
-pub fn Progress.read(database: Database) -> Progress { database.read<Progress>(file_name) }
+pub fn Progress.read(database: Database) -> Progress {
+  Progress.from_saved(database.read<SavedProgress>(file_name)) else fail Damaged { file: file_name }
+}
 
 // These are the halves of a save. The caller has to have held the record's lock since it read it.
-pub fn Progress.stage(self, database: Database) { database.stage(file_name, self) }
+pub fn Progress.stage(self, database: Database) { database.stage(file_name, @to_saved()) }
 
 pub fn publish(database: Database) { database.publish(file_name) }
 
@@ -118,16 +77,30 @@ pub fn change<R: Owned, E>(database: Database, apply: fn(edit Progress) -> R fai
   _lock = locks.for_progress(database)
   var progress = Progress.read(database)
   outcome = apply(edit progress)
-  database.save(file_name, progress)
+  database.save(file_name, progress.to_saved())
   outcome
 }
 
 // Adds a query, and returns its id.
 pub fn Progress.admit(edit self, text: Str, plan: Plan, wait_limit: Size) -> Int {
-  claim result == old @next_id and @next_id > result
+  claim result == old @next_id and @next_id > result and not (old @tickets).has(result)
   claim are_others_untouched(old self, self, result)
   claim are_needs_kept(old @waiters, @waiters, result)
     and are_needs_kept(@waiters, old @waiters, result)
+
+  // It waits for just the pages of its plan, with its own limit, or is done if there are none.
+  claim @tickets.get(result) is some(ticket)
+    and ticket.text == text
+    and ticket.last_link is none
+    and ticket.first_findings.is_empty()
+    and if plan.pages.is_empty() { ticket.state is :done } else { ticket.state is :waiting }
+  claim every waiter in @waiters {
+    if waiter.ids.has(result) {
+      waiter.wait_limit == wait_limit
+        and waiter.waited == 0
+        and every page: Int { waiter.pending.has(page) == plan.pages.has(page) }
+    }
+  }
 
   id = @next_id
   @next_id += 1
@@ -141,7 +114,7 @@ pub fn Progress.admit(edit self, text: Str, plan: Plan, wait_limit: Size) -> Int
   @work.index_reads += plan.index_reads
 
   if plan.pages.is_empty() {
-    @finish(id)
+    end_queries(edit @tickets, edit @work, [id], :done)
   } else if edit @waiters.first_where(other => {
     other.waited == 0 and other.wait_limit == wait_limit and other.pending == plan.pages
   }) is some(alike) {
@@ -162,15 +135,88 @@ pub fn Progress.add_link(edit self, id: Int, link: Extent) {
   @last_link = link
 }
 
-// Records that a query has had all of its pages.
-pub fn Progress.finish(edit self, id: Int) {
-  claim are_others_untouched(old self, self, id) and @next_id == old @next_id
-  claim identical(@waiters, old @waiters)
+// The waiters that needed a damaged page, by their positions.
+pub data Failure { damage: Damaged, readers: List<Size> }
 
-  edit ticket = @tickets[id]
-  ticket.state = :done
-  @work.answers += 1
-  @work.pages_skipped += ticket.pages_skipped
+// Records how far the scheduler has got with each waiter.
+pub fn Progress.advance(edit self, now: [Waiter], position: Size, failure: Failure?) {
+  require now.size == @waiters.size and every at in 0..now.size { now[at].ids == @waiters[at].ids }
+
+  // A query ends only if it has had its last page or a damaged one, and nothing else in its record
+  // changes. Queries that weren't waiting are left alone.
+  claim every at, waiter in now {
+    every id in waiter.ids {
+      has_moved_to(old @tickets, @tickets, id, state_after(waiter, at, failure))
+    }
+  }
+
+  claim every id: Int {
+    is_in_a_waiter(now, id) or @tickets.get(id) == (old @tickets).get(id)
+  }
+
+  // Those that go on have the pages and the wait that the scheduler left them.
+  claim every kept in @waiters {
+    any waiter in now { identical(kept, waiter) }
+  }
+
+  claim @position == position and @next_id == old @next_id
+
+  prove share_no_query(now) and are_in_order_of_arrival(now) and are_all_waiting(@tickets, now)
+  prove every id: Int {
+    if is_waiting(@tickets, id) { is_in_a_waiter(now, id) }
+  }
+
+  @waiters.clear()
+  for at, waiter in now {
+    invariant every i in 0..at {
+      every id in now[i].ids {
+        has_moved_to(old @tickets, @tickets, id, state_after(now[i], i, failure))
+      }
+    }
+
+    invariant every id: Int {
+      (any i in 0..at { now[i].ids.has(id) }) or @tickets.get(id) == (old @tickets).get(id)
+    }
+
+    invariant every kept in @waiters {
+      any i in 0..at {
+        identical(kept, now[i]) and state_after(now[i], i, failure) is :waiting
+      }
+    }
+
+    invariant every i in 0..at {
+      if state_after(now[i], i, failure) is :waiting {
+        any kept in @waiters { identical(kept, now[i]) }
+      }
+    }
+
+    invariant share_no_query(@waiters)
+    invariant are_in_order_of_arrival(@waiters)
+
+    if failure is some(failed) and failed.readers.has(at) {
+      end_queries(edit @tickets, edit @work, waiter.ids, :failed(failed.damage))
+    } else if waiter.is_finished() {
+      end_queries(edit @tickets, edit @work, waiter.ids, :done)
+    } else {
+      @waiters.push(waiter)
+    }
+  }
+
+  @position = position
+}
+
+fn end_queries(edit tickets: Map<Int, Ticket>, edit work: Work, ids: [Int], state: State) {
+  claim every id in ids { has_moved_to(old tickets, tickets, id, state) }
+  claim every id: Int { ids.has(id) or tickets.get(id) == (old tickets).get(id) }
+
+  for id in ids {
+    edit ticket = tickets[id]
+    ticket.state = state
+    if state is :done {
+      work.answers += 1
+      work.pages_skipped += ticket.pages_skipped
+    }
+  }
 }
 
 pub fn Progress.ticket(self, id: Int) -> read Ticket {
@@ -185,11 +231,16 @@ pub fn Progress.pages_of(self, id: Int) -> (Int, Int)? {
 
 // Stops a query and drops what it has found.
 pub fn Progress.cancel(edit self, id: Int) {
-  claim are_others_untouched(old self, self, id)
+  claim are_others_untouched(old self, self, id) and @next_id == old @next_id
   claim are_needs_kept(old @waiters, @waiters, id) and are_needs_kept(@waiters, old @waiters, id)
   claim if succeeds {
-    @tickets.get(id) is some(ticket) and ticket.state is :canceled
+    @tickets.get(id) is some(ticket)
+      and ticket.state is :canceled
+      and not is_in_a_waiter(@waiters, id)
   }
+
+  claim if is_waiting(old @tickets, id) { succeeds }
+  claim if fails { identical(self, old self) }
 
   edit ticket = @tickets.get(id) else fail unknown_query(id)
   if ticket.state is not :waiting | :canceled {
@@ -198,15 +249,40 @@ pub fn Progress.cancel(edit self, id: Int) {
 
   ticket.state = :canceled
   (ticket.last_link, ticket.files, ticket.first_findings) = (none, [], [])
+  withdraw(edit @waiters, id)
+}
 
-  for edit waiter in @waiters { waiter.ids.retain(other => other != id) }
-  @waiters.retain(waiter => not waiter.ids.is_empty())
-  @waiters.sort_by(waiter => waiter.ids[0])
+fn withdraw(edit waiters: List<Waiter>, id: Int) {
+  proved require share_no_query(waiters) and are_in_order_of_arrival(waiters)
+  claim share_no_query(waiters) and are_in_order_of_arrival(waiters)
+  claim not is_in_a_waiter(waiters, id)
+  claim are_needs_kept(old waiters, waiters, id) and are_needs_kept(waiters, old waiters, id)
+
+  for edit waiter in waiters { remove_id(edit waiter.ids, id) }
+  prove share_no_query(waiters)
+  waiters.retain(waiter => not waiter.ids.is_empty())
+  prove share_no_query(waiters) and every waiter in waiters { are_rising(waiter.ids) }
+  waiters.sort_by(waiter => waiter.ids[0])
+  prove share_no_query(waiters)
+}
+
+fn remove_id(edit ids: List<Int>, id: Int) {
+  claim if are_rising(old ids) { ids.is_empty() or are_rising(ids) }
+  claim every other: Int { ids.has(other) == (other != id and (old ids).has(other)) }
+
+  ids.retain(other => other != id)
 }
 
 // Drops the records of queries that have ended. Their ids aren't used again.
 pub fn Progress.forget(edit self, ids: [Int]) {
-  claim identical(@waiters, old @waiters)
+  claim identical(@waiters, old @waiters) and @next_id == old @next_id
+  claim if succeeds {
+    every id in ids { not @tickets.has(id) }
+  } else {
+    identical(self, old self)
+  }
+
+  claim succeeds == every id in ids { 1 <= id < old @next_id and not is_waiting(old @tickets, id) }
   claim every id: Int {
     ids.has(id) or identical(@tickets.get(id), (old @tickets).get(id))
   }

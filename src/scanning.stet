@@ -9,7 +9,7 @@ import ./files { Blocks, Damaged, Database }
 import ./locks
 import ./pages { Pages }
 import ./piles { Addition, Pile }
-import ./progress { Progress }
+import ./progress { Failure, Progress }
 import ./rows { Packed }
 import ./scheduler { Read, Scheduler }
 import ./sheet { Sheet }
@@ -141,6 +141,10 @@ data Batch {
   damage: Damaged? = none,  // set if the last read's page is damaged
 }
 
+fn Batch.failure(self) -> Failure? {
+  @damage.map(damage => Failure { damage, readers: @reads[@reads.size - 1].readers })
+}
+
 // What came of the first `page_count` reads of a sheet.
 data Turn {
   page_count: Int,
@@ -242,7 +246,7 @@ fn Scan.record_batch(edit self, database: Database, edit batch: Batch) -> Additi
   all_tasks = @crowd.tasks
   @piles.parallel_each((at, edit pile) => pile.seal(all_tasks[at]))
   findings = piles.lay_out(database, all_tasks, edit @piles, edit @record, new_file)
-  @advance(batch)
+  @record.advance(@scheduler.waiters, @scheduler.position, batch.failure())
   findings
 }
 
@@ -258,20 +262,4 @@ fn Scan.count(edit self, batch: Batch) {
     work.comparisons_evaluated += served.comparisons_evaluated
     work.comparisons_reused += served.comparisons_made - served.comparisons_evaluated
   }
-}
-
-// Records how far each waiter has got.
-fn Scan.advance(edit self, batch: Batch) {
-  @record.waiters.clear()
-  for at, waiter in @scheduler.waiters {
-    if batch.damage is some(damage) and batch.reads[batch.reads.size - 1].readers.has(at) {
-      for id in waiter.ids { @record.tickets[id].state = :failed(damage) }
-    } else if waiter.is_finished() {
-      for id in waiter.ids { @record.finish(id) }
-    } else {
-      @record.waiters.push(waiter)
-    }
-  }
-
-  @record.position = @scheduler.position
 }

@@ -11,7 +11,7 @@ spec fn needs_only_pages_below(waiter: Waiter, page_count: Int) -> Bool {
   }
 }
 
-spec fn needs_nothing(waiter: Waiter) -> Bool {
+pub spec fn needs_nothing(waiter: Waiter) -> Bool {
   every page: Int { not waiter.pending.has(page) }
 }
 
