@@ -67,6 +67,8 @@ pub fn lay_out(
   edit record: Progress,
   new_file: Int,
 ) -> Addition? {
+  claim identical(record.waiters, old record.waiters)
+
   if piles.all(pile => pile.unwritten.is_empty()) { return none }
 
   var addition = to_last_file(database, tasks, record) else Addition { file: new_file, start: 0 }

@@ -140,7 +140,8 @@ pub data Failure { damage: Damaged, readers: List<Size> }
 
 // Records how far the scheduler has got with each waiter.
 pub fn Progress.advance(edit self, now: [Waiter], position: Size, failure: Failure?) {
-  require now.size == @waiters.size and every at in 0..now.size { now[at].ids == @waiters[at].ids }
+  proved require now.size == @waiters.size
+    and every at in 0..now.size { now[at].ids == @waiters[at].ids }
 
   // A query ends only if it has had its last page or a damaged one, and nothing else in its record
   // changes. Queries that weren't waiting are left alone.
@@ -159,6 +160,7 @@ pub fn Progress.advance(edit self, now: [Waiter], position: Size, failure: Failu
     any waiter in now { identical(kept, waiter) }
   }
 
+  claim @waiters.size < now.size or identical(@waiters, now)
   claim @position == position and @next_id == old @next_id
 
   prove share_no_query(now) and are_in_order_of_arrival(now) and are_all_waiting(@tickets, now)
@@ -190,6 +192,7 @@ pub fn Progress.advance(edit self, now: [Waiter], position: Size, failure: Failu
       }
     }
 
+    invariant @waiters.size < at or identical(@waiters, now[..at])
     invariant share_no_query(@waiters)
     invariant are_in_order_of_arrival(@waiters)
 

@@ -11,7 +11,9 @@ import ./pages { Pages }
 import ./piles { Addition, Pile }
 import ./progress { Failure, Progress }
 import ./rows { Packed }
-import ./scheduler { Read, Scheduler }
+import ./scheduler {
+  Read, Scheduler, Waiter, has_crossed_off, have_followed_reads, is_read, reads_add_up,
+}
 import ./sheet { Sheet }
 
 pub const default_batch = 256
@@ -60,6 +62,8 @@ pub fn run(
   var scan = Scan(database, Progress.read(database), max_bytes), read_count = 0
   var batch = scan.read_batch(database, min(batch_reads, max_reads), none)
   loop {
+    invariant have_followed_reads(scan.record.waiters, scan.scheduler.waiters, batch.reads)
+
     unsaved = Unsaved {
       findings: scan.record_batch(database, edit batch),
       is_first: read_count == 0,
@@ -157,17 +161,29 @@ type Job = save(read Unsaved) | serve([Read])
 // Chooses and serves a batch's reads. One core saves the batch before it meanwhile, since that's
 // mostly waiting for the disk.
 fn Scan.read_batch(edit self, database: Database, max_reads: Int, take unsaved: Unsaved?) -> Batch {
+  proved require identical(@scheduler.waiters, @record.waiters)
+
+  // The scheduler has crossed off the batch's pages and no others, even if the batch was cut short.
+  claim if succeeds {
+    have_followed_reads(@record.waiters, @scheduler.waiters, result.reads)
+  }
+
+  claim identical(@record, old @record)
+
   var batch = Batch {}, bytes_found = 0
 
   // Each core gets two jobs at a time, counting the save.
   sheets_at_once = 2 * cores.count() - 1
   sheet_bytes = @max_bytes / sheets_at_once
   loop {
-    var reads = List<Read>(), jobs = List<Job>()
-    while reads.size < min(max_reads - batch.reads.size, sheets_at_once * @sheet_pages) {
-      reads.push(@scheduler.next_read() else break)
-    }
+    invariant have_followed_reads(@record.waiters, @scheduler.waiters, batch.reads)
 
+    spec before = @scheduler.waiters
+    spec kept = batch.reads
+    reads = @scheduler.next_reads(min(max_reads - batch.reads.size, sheets_at_once * @sheet_pages))
+    proof reads_add_up(@record.waiters, before, @scheduler.waiters, kept, reads)
+
+    var jobs = List<Job>()
     earlier = unsaved.take()
     if earlier is some(last) { jobs.push(:save(last)) }
     share = max(reads.size.ceil_div(sheets_at_once), min_sheet_pages)
@@ -184,13 +200,15 @@ fn Scan.read_batch(edit self, database: Database, max_reads: Int, take unsaved: 
     if earlier is not none { turns.remove(0) }
     var largest = 0
     for at, turn in take turns {
+      invariant batch.reads == kept + sheets[..at].flat_map(sheet => sheet)
+
       Turn { page_count, served, damage } = turn else panic("only the save has no turn")
       batch.reads.extend(sheets[at][..page_count + Int(damage is not none)])
       (bytes_found, largest) = (bytes_found + served.bytes_found, max(largest, served.bytes_found))
       batch.served.push(served)
       if page_count < sheets[at].size {
         (batch.damage, @sheet_pages) = (damage, max(page_count, 1))
-        @rewind(batch.reads.size)
+        @rewind(batch.reads)
         return batch
       }
     }
@@ -229,13 +247,47 @@ fn serve(database: Database, pages: Pages, crowd: Crowd, reads: [Read], max_byte
 }
 
 // Takes back all but the batch's first reads, by choosing those again from where it began.
-fn Scan.rewind(edit self, count: Int) {
+fn Scan.rewind(edit self, kept: [Read]) {
+  claim have_followed_reads(@record.waiters, @scheduler.waiters, kept)
+
   @scheduler = Scheduler(@catalog.pages().count(), @record.waiters, @record.position)
-  for _ in 0..count { _ = @scheduler.next_read() }
+  if @scheduler.next_reads(kept.size) != kept { panic("the same waiters get the same reads") }
+}
+
+// Whether the record is right about a query that was in `waiter` before the batch. It goes on with
+// just the pages that weren't read, is done if there are none, or failed if it needed a damaged
+// one.
+spec fn has_had_batch(record: Progress, id: Int, waiter: Waiter, batch: Batch) -> Bool {
+  ticket = record.tickets.get(id) else return false
+  if batch.damage is some(damage)
+      and batch.reads.last() is some(last)
+      and waiter.pending.has(last.page) {
+    return ticket.state == :failed(damage)
+  }
+
+  if every page: Int {
+    if waiter.pending.has(page) { is_read(batch.reads, page) }
+  } {
+    return ticket.state is :done
+  }
+
+  ticket.state is :waiting
+    and any kept in record.waiters { has_crossed_off(waiter, kept, batch.reads) }
 }
 
 // Moves the batch's findings into the record, and crosses its pages off there.
 fn Scan.record_batch(edit self, database: Database, edit batch: Batch) -> Addition? {
+  proved require have_followed_reads(@record.waiters, @scheduler.waiters, batch.reads)
+  claim if succeeds {
+    every waiter in old @record.waiters {
+      every id in waiter.ids { has_had_batch(@record, id, waiter, old batch) }
+    }
+  }
+
+  claim if succeeds {
+    @record.waiters.size < @scheduler.waiters.size or identical(@scheduler.waiters, @record.waiters)
+  }
+
   // A new file is named after the batch's first read, so it can only replace one from a lost batch.
   new_file = @record.work.page_reads
   @count(batch)

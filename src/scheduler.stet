@@ -123,6 +123,44 @@ pub fn Scheduler.next_read(edit self) -> Read? {
   Read { page, readers, overdue }
 }
 
+// Makes this many reads, or as many as are needed.
+pub fn Scheduler.next_reads(edit self, count: Int) -> List<Read> {
+  claim have_followed_reads(old @waiters, @waiters, result)
+
+  var reads = List<Read>()
+  while reads.size < count {
+    invariant have_followed_reads(old @waiters, @waiters, reads)
+
+    spec before = @waiters
+    read = @next_read() else break
+    proof reads_add_up(old @waiters, before, @waiters, reads, [read])
+    reads.push(read)
+  }
+
+  reads
+}
+
+pub proof fn reads_add_up(
+  start: [Waiter],
+  middle: [Waiter],
+  end: [Waiter],
+  first: [Read],
+  second: [Read],
+) {
+  require have_followed_reads(start, middle, first), have_followed_reads(middle, end, second)
+  claim have_followed_reads(start, end, first + second)
+
+  prove every page: Int {
+    is_read(first + second, page) == (is_read(first, page) or is_read(second, page))
+  }
+
+  prove every read in second { not is_read(first, read.page) } by {
+    prove middle[read.readers[0]].pending.has(read.page)
+  }
+
+  prove every read in second { are_readers_of(read.readers, start, read.page) }
+}
+
 // Of the queries that are past their limits, finds the one that has waited longest.
 fn most_overdue(waiters: [Waiter]) -> Size? {
   claim if result is some(first) { is_first_in_line(waiters, first) }

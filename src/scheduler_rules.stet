@@ -41,7 +41,7 @@ spec fn has_followed_read(earlier: Waiter, now: Waiter, page: Int) -> Bool {
 }
 
 // Whether `readers` lists each query that needs the page once, and no other.
-spec fn are_readers_of(readers: [Size], waiters: [Waiter], page: Int) -> Bool {
+pub spec fn are_readers_of(readers: [Size], waiters: [Waiter], page: Int) -> Bool {
   (every reader in readers { reader < waiters.size and waiters[reader].pending.has(page) })
     and (every at, waiter in waiters {
       if waiter.pending.has(page) {
@@ -49,6 +49,29 @@ spec fn are_readers_of(readers: [Size], waiters: [Waiter], page: Int) -> Bool {
       }
     })
     and every at in 1..readers.size { readers[at - 1] < readers[at] }
+}
+
+// Whether `now` is `earlier` with just the pages of these reads crossed off. No page is among them
+// twice, and each went to just the queries that needed it.
+pub spec fn have_followed_reads(earlier: [Waiter], now: [Waiter], reads: [Read]) -> Bool {
+  now.size == earlier.size
+    and (every at, waiter in earlier { has_crossed_off(waiter, now[at], reads) })
+    and (every read in reads {
+      read.readers.size > 0 and are_readers_of(read.readers, earlier, read.page)
+    })
+    and every j in 0..reads.size {
+      every i in 0..j { reads[i].page != reads[j].page }
+    }
+}
+
+pub spec fn has_crossed_off(earlier: Waiter, now: Waiter, reads: [Read]) -> Bool {
+  now.ids == earlier.ids and now.wait_limit == earlier.wait_limit and every page: Int {
+    now.pending.has(page) == (earlier.pending.has(page) and not is_read(reads, page))
+  }
+}
+
+pub spec fn is_read(reads: [Read], page: Int) -> Bool {
+  any read in reads { read.page == page }
 }
 
 // Whether the query `passed` has now waited longer than `served`, which had waited at least as
