@@ -2,10 +2,13 @@
 //
 // Each distinct comparison is evaluated once, and a query's condition then only combines those sets
 // of rows.
+part matching_rules
+
 import bitset { BitSet }
 import masks
 import ./cells { compare_text, spell_out }
-import ./query { Comparison, Condition, Operator }
+import ./query { Comparison, Condition, Operator, is_accepted, meets }
+import ./schema { Value }
 import ./searching
 import ./sheet { Sheet }
 
@@ -16,11 +19,17 @@ pub type Comparisons {
   pub readonly list: List<Comparison> = [],
   positions: Map<Comparison, Size> = Map(),
 }
+  // A comparison that queries have in common is in the list once.
+  claim has_no_repeats(@list)
+  claim every at, comparison in @list { @positions.get(comparison) == at }
+  claim every comparison, at in @positions { @list.get(at) == comparison }
 
 pub fn Comparisons.new() -> Comparisons { Comparisons {} }
 
 // Adds the condition's comparisons to the list, apart from those that it has.
 pub fn Comparisons.test_of(edit self, condition: Condition) -> Test {
+  claim stands_for(result, @list, condition) and (old @list).is_prefix_of(@list)
+
   match condition {
     :compare(comparison) => {
       position = @positions.get_or_insert(comparison, @list.size)
@@ -28,27 +37,38 @@ pub fn Comparisons.test_of(edit self, condition: Condition) -> Test {
       :compare(position)
     }
     :negated(inner) => :negated(@test_of(inner))
-    :all(parts) => :all(parts.map(part => @test_of(part)))
-    :any(parts) => :any(parts.map(part => @test_of(part)))
+    :all(parts) => :all(@tests_of(parts))
+    :any(parts) => :any(@tests_of(parts))
   }
+}
+
+fn Comparisons.tests_of(edit self, conditions: [Condition]) -> List<Test> {
+  claim result.size == conditions.size and (old @list).is_prefix_of(@list)
+  claim every at, test in result { stands_for(test, @list, conditions[at]) }
+
+  var tests = List<Test>()
+  for at, condition in conditions {
+    invariant tests.size == at and (old @list).is_prefix_of(@list)
+    invariant every i in 0..at { stands_for(tests[i], @list, conditions[i]) }
+
+    spec before = @list
+    tests.push(@test_of(condition))
+    prove every i in 0..at { stands_for(tests[i], @list, conditions[i]) } by {
+      test_outlasts_additions(tests[i], before, @list, conditions[i])
+    }
+  }
+
+  tests
 }
 
 // Returns the position of each comparison that the test makes, as often as it makes it.
 pub fn Test.comparisons(self) -> List<Size> {
+  claim every position: Size { result.has(position) == makes_comparison(self, position) }
+
   match self {
     :compare(position) => [position]
     :negated(inner) => inner.comparisons()
     :all(parts) | :any(parts) => parts.flat_map(part => part.comparisons())
-  }
-}
-
-// Whether a row passes a test, if it's tested by itself.
-spec fn passes(test: Test, accepted: [BitSet], row_count: Int, row: Int) -> Bool {
-  0 <= row < row_count and match test {
-    :compare(position) => accepted.get(position) is some(rows) and rows.has(row)
-    :negated(inner) => not passes(inner, accepted, row_count, row)
-    :all(parts) => every part in parts { passes(part, accepted, row_count, row) }
-    :any(parts) => any part in parts { passes(part, accepted, row_count, row) }
   }
 }
 
@@ -195,26 +215,38 @@ fn Stretch.rows(self, row_count: Size, between: fn(Int, Int) -> BitSet) -> BitSe
 
 // A number below `low` wraps around to more than any span, so one comparison tests both ends.
 simd fn ranks_between(ranks: [u32], low: u32, high: u32) -> BitSet {
+  claim every row: Int {
+    result.has(row) == (ranks.get(row) is some(rank) and low <= rank <= high)
+  }
+
   span = high - low
   rows_where(ranks, rank => rank -% low <= span)
 }
 
 simd fn keys_between(keys: [Int], low: Int, high: Int) -> BitSet {
+  claim if low <= high {
+    every row: Int {
+      result.has(row) == (keys.get(row) is some(key) and low <= key <= high)
+    }
+  }
+
   span = u64.wrap(high -% low)
   rows_where(keys, key => u64.wrap(key -% low) <= span)
 }
 
-inline fn rows_where<T: Plain>(keys: [T], is_accepted: fn(T) -> Bool) -> BitSet {
+inline fn rows_where<T: Plain>(keys: [T], is_wanted: fn(T) -> Bool) -> BitSet {
+  claim every row: Int {
+    result.has(row) == (0 <= row < keys.size and is_wanted(keys[row]))
+  }
+
   var words = List.filled(keys.size.ceil_div(64), u64(0))
   whole = keys.size / 64
   for at in 0..whole {
     part = keys[64 * at..64 * at + 64]
-    words[at] = masks.bitmask_x64(k => is_accepted(part[k]))
+    words[at] = masks.bitmask_x64(k => is_wanted(part[k]))
   }
 
-  for row in 64 * whole..keys.size {
-    words[whole] |= u64(Int(is_accepted(keys[row]))) << (row % 64)
-  }
+  for row in 64 * whole..keys.size { words[whole] |= u64(Int(is_wanted(keys[row]))) << (row % 64) }
 
   BitSet.of_words(words)
 }

@@ -2,7 +2,7 @@ import random
 import ./parser
 import ./rows { Packed }
 import ./samples { any_column, pack_pages, pick }
-import ./schema { Kind, Schema, Value }
+import ./schema { Kind, Schema }
 
 // Returns the rows that meet each condition, and how many comparisons were evaluated.
 fn rows_meeting(conditions: [Str]) -> (List<List<Size>>, Int) {

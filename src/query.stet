@@ -39,6 +39,20 @@ pub fn Comparison.accepts(self, cell: Value) -> Bool {
   }
 }
 
+// Whether a row, which has a value for each column, meets the condition.
+pub spec fn meets(row: [Value], condition: Condition) -> Bool {
+  match condition {
+    :compare(comparison) => is_accepted(row, comparison)
+    :negated(inner) => not meets(row, inner)
+    :all(parts) => every part in parts { meets(row, part) }
+    :any(parts) => any part in parts { meets(row, part) }
+  }
+}
+
+pub spec fn is_accepted(row: [Value], comparison: Comparison) -> Bool {
+  row.get(comparison.column) is some(cell) and comparison.accepts(cell)
+}
+
 test "each operator accepts the values that its symbol says" (cell: Int, wanted: Int) {
   (operator, expected) = each(
     (Operator.equal, cell == wanted),
