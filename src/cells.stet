@@ -1,5 +1,7 @@
 // Some rows of one column. Every cell is held as a number, its key, so that comparing, sorting and
 // packing are the same work for any kind of column.
+part cells_rules
+
 import ./packing
 import ./ranking { Ranking }
 import ./schema { Value }
@@ -23,6 +25,12 @@ pub fn Texts.count(self) -> Int { @bounds.size - 1 }
 pub fn Texts.get(self, at: Int) -> [u8] { @bytes[@bounds[at]..@bounds[at + 1]] }
 
 pub fn Texts.push(edit self, text: [u8]) {
+  claim @bounds.size == old @bounds.size + 1 and @bounds.last() == @bytes.size
+  claim if (old @bounds).last() == old @bytes.size { @holds(@count() - 1, text) }
+  claim every at in 0..@count() - 1 {
+    if (old self).holds(at, text_at(old self, at)) { @holds(at, text_at(old self, at)) }
+  }
+
   @bytes.extend(text)
   @bounds.push(@bytes.size)
 }
@@ -44,6 +52,8 @@ const first_bytes: List<u64> = List.filled_by(9, count => {
 
 // Returns the 8 bytes from `at` on, with zeros for any that are past the end.
 pub inline fn word_at(source: [u8], at: Size) -> u64 {
+  claim at <= source.size and is_word_of(result, source[at..])
+
   if at + 8 <= source.size { source.load_be64(at) } else { last_word(source[at..]) }
 }
 
@@ -117,6 +127,8 @@ fn as_listed(source: [u8], spans: [Span]) -> Cells {
 }
 
 pub fn Cells.value(self, row: Int) -> Value {
+  claim @holds(row, result)
+
   key = @keys[row]
   text = match @spelling {
     :numbers => return :number(key)
@@ -130,15 +142,42 @@ pub fn Cells.value(self, row: Int) -> Value {
 // For cells that are in order from `start` on, returns the first row that isn't before the value,
 // and the first that's after it.
 pub fn Cells.place_of(self, value: Value, start: Int = 0) -> (Int, Int) {
+  require @spelling is not :listed(_) or value is :text(_)
+  claim if start == 0 and are_in_order(self) {
+    every row in 0..@keys.size {
+      every cell: Value {
+        if @holds(row, cell) {
+          cell.is_before(value) == (row < result.0) and value.is_before(cell) == (row >= result.1)
+        }
+      }
+    }
+  }
+
   keys = @keys[start..]
   if @spelling is :listed(texts) {
-    return (
-      start + keys.partition_point(key => compare_text(texts.get(key), value) < 0),
-      start + keys.partition_point(key => compare_text(texts.get(key), value) <= 0),
-    )
+    prove if start == 0 and are_in_order(self) {
+      every j in 0..keys.size {
+        every i in 0..j { not text_at(texts, keys[j]).less(text_at(texts, keys[i])) }
+      }
+    }
+
+    first = keys.partition_point(key => compare_text(texts.get(key), value) < 0)
+    after = keys.partition_point(key => compare_text(texts.get(key), value) <= 0)
+    prove if value is :text(text) {
+      (first == 0 or text_at(texts, keys[first - 1]).less(text.bytes))
+        and (first == keys.size or not text_at(texts, keys[first]).less(text.bytes))
+        and (after == 0 or not text.bytes.less(text_at(texts, keys[after - 1])))
+        and (after == keys.size or text.bytes.less(text_at(texts, keys[after])))
+    }
+
+    return (start + first, start + after)
   }
 
   (first, after) = @spelling.keys_of(value)
+  prove if start == 0 and are_in_order(self) {
+    keys.is_partitioned(key => key < first) and keys.is_partitioned(key => key < after)
+  }
+
   (
     start + keys.partition_point(key => key < first),
     start + keys.partition_point(key => key < after),
@@ -147,6 +186,9 @@ pub fn Cells.place_of(self, value: Value, start: Int = 0) -> (Int, Int) {
 
 // Whether a text is before a value (-1), is that value (0), or is after it (1).
 pub fn compare_text(text: [u8], value: Value) -> Int {
+  claim value is :text(other)
+    and result == if text.less(other.bytes) { -1 } else if other.bytes.less(text) { 1 } else { 0 }
+
   :text(other) = value else panic("text is only compared with text")
   if text.less(other) { -1 } else { Int(text != other.bytes) }
 }
@@ -154,6 +196,14 @@ pub fn compare_text(text: [u8], value: Value) -> Int {
 // Returns the first key that isn't before the value, and the first that's after it. Either may be
 // too large for an Int. A list of texts has no such order.
 pub fn Spelling.keys_of(self, value: Value) -> (i128, i128) {
+  claim every key: Int {
+    every cell: Value {
+      if @spells(key, cell) {
+        cell.is_before(value) == (key < result.0) and value.is_before(cell) == (key >= result.1)
+      }
+    }
+  }
+
   match (self, value) {
     (:numbers, :number(number)) => (i128(number), i128(number) + 1)
     (:short(prefix), :text(text)) => {
@@ -164,10 +214,29 @@ pub fn Spelling.keys_of(self, value: Value) -> (i128, i128) {
           i128(Int.max_value()) + 1
         }
 
+        prove every key: Int {
+          text.bytes.less(prefix + short_text(key)) == text.bytes.less(prefix)
+            and text.bytes != prefix + short_text(key)
+        } by {
+          prefix_decides_order(prefix, short_text(key), text.bytes)
+        }
+
         return (end, end)
       }
 
       word = word_at(rest, 0)
+      prove every key: Int {
+        (prefix + short_text(key)).less(text.bytes)
+            == (key < key_of(word) or key == key_of(word) and size_of(word) != rest.size)
+          and text.bytes.less(prefix + short_text(key)) == (key_of(word) < key)
+      } by {
+        words_sort_as_texts(word_of(key), word, rest)
+        prove (word_of(key) < word) == (key < key_of(word))
+          and (word < word_of(key)) == (key_of(word) < key)
+        less_past(prefix + short_text(key), text.bytes, prefix.size)
+        less_past(text.bytes, prefix + short_text(key), prefix.size)
+      }
+
       after = i128(key_of(word)) + 1
       (after - Int(size_of(word) == rest.size), after)
     }
@@ -291,6 +360,8 @@ pub fn Cells.has_few_values(self) -> Bool {
 }
 
 pub fn Cells.ranked(self, has_repeats: Bool) -> Ranked {
+  claim result.is_of(self)
+
   :listed(texts) = @spelling else {
     Ranking { distinct, ranks } = Ranking.of(@keys, has_repeats)
     return Ranked { distinct: Cells { keys: distinct, spelling: @spelling }, ranks }
@@ -298,15 +369,38 @@ pub fn Cells.ranked(self, has_repeats: Bool) -> Ranked {
 
   var is_used = List.filled(texts.count(), false)
   for key in @keys { is_used[key] = true }
-  var order = List.filled_by(texts.count(), key => key).into_filtered(key => is_used[key])
+  prove every key in @keys { 0 <= key < is_used.size and is_used[key] }
+  var order = List.filled_by(texts.count(), key => key)
+  prove every key in @keys { order[key] == key }
+  order.retain(key => is_used[key])
+  prove every key in @keys { order.has(key) }
   order.sort_by(key => texts.get(key))
+  prove every key in @keys { order.has(key) }
 
   var distinct = Texts {}, rank_of = List.filled(texts.count(), u32(0))
   for at, key in order {
+    invariant distinct.bounds.last() == distinct.bytes.size and rank_of.size == texts.count()
+    invariant at > 0 or distinct.count() == 0
+    invariant at == 0
+      or text_at(distinct, distinct.count() - 1) == text_at(texts, order[at - 1])
+        and distinct.count() > 0
+    invariant every i in 0..distinct.count() {
+      0 <= distinct.bounds[i] <= distinct.bounds[i + 1] <= distinct.bytes.size
+    }
+
+    invariant every done in order[..at] {
+      0 <= done < rank_of.size and distinct.holds(rank_of[done], text_at(texts, done))
+    }
+
+    invariant every j in 0..distinct.count() {
+      every i in 0..j { not text_at(distinct, j).less(text_at(distinct, i)) }
+    }
+
     if at == 0 or texts.get(key) != texts.get(order[at - 1]) { distinct.push(texts.get(key)) }
     rank_of[key] = u32(distinct.count() - 1)
   }
 
+  prove every key in @keys { distinct.holds(rank_of[key], text_at(texts, key)) }
   Ranked {
     distinct: Cells {
       keys: List.filled_by(distinct.count(), key => key),
