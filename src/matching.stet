@@ -6,7 +6,7 @@ part matching_rules
 
 import bitset { BitSet }
 import masks
-import ./cells { compare_text, spell_out }
+import ./cells { Cells, Ranked, compare_text, spell_out }
 import ./query { Comparison, Condition, Operator, is_accepted, meets }
 import ./schema { Value }
 import ./searching
@@ -119,9 +119,21 @@ pub fn Test.matching(self, accepted: [BitSet], row_count: Size) -> BitSet {
 
 // Returns the rows that each comparison accepts. Those that aren't in `needed` are left empty.
 pub fn evaluate(edit sheet: Sheet, comparisons: [Comparison], needed: [Size]) -> List<BitSet> {
+  claim result.size == comparisons.size and sheet.extends(old sheet)
+  claim every at in needed {
+    at < comparisons.size and is_evaluated(result[at], sheet, comparisons[at])
+  }
+
   var accepted = List.filled(comparisons.size, BitSet.new())
   alike = needed.group_by(at => (comparisons[at].column, comparisons[at].operator is :contains))
   for (column, is_search), positions in alike {
+    invariant sheet.extends(old sheet)
+    invariant every kind, done in alike {
+      _rest.has(kind) or every at in done {
+        at < comparisons.size and is_evaluated(accepted[at], sheet, comparisons[at])
+      }
+    }
+
     sheet.unpack(column)
     chosen = positions.map(at => comparisons[at])
     rows = if is_search {
@@ -130,7 +142,21 @@ pub fn evaluate(edit sheet: Sheet, comparisons: [Comparison], needed: [Size]) ->
       compare(edit sheet, column, chosen)
     }
 
-    for at, found in take rows { accepted[positions[at]] = found }
+    prove every i, at in positions { is_evaluated(rows[i], sheet, comparisons[at]) }
+    spec earlier = accepted
+    for at, found in take rows {
+      invariant every i in 0..at {
+        is_evaluated(accepted[positions[i]], sheet, comparisons[positions[i]])
+      }
+
+      invariant every i in 0..accepted.size {
+        if is_evaluated(earlier[i], sheet, comparisons[i]) {
+          is_evaluated(accepted[i], sheet, comparisons[i])
+        }
+      }
+
+      accepted[positions[at]] = found
+    }
   }
 
   accepted
@@ -163,22 +189,36 @@ fn rows_with(keys: [Int], wanted: BitSet) -> BitSet {
 const worth_ranking = 4
 
 fn compare(edit sheet: Sheet, column: Size, comparisons: [Comparison]) -> List<BitSet> {
+  proved require sheet.is_unpacked(column)
+  claim sheet.extends(old sheet) and result.size == comparisons.size
+  claim every at, rows in result {
+    are_accepted_rows(rows, sheet.columns[column], comparisons[at])
+  }
+
   is_listed = sheet.columns[column].spelling is :listed(_)
   if (is_listed or comparisons.size >= worth_ranking) and sheet.columns[column].has_few_values() {
     sheet.rank(column, has_repeats: true)
     ranked = sheet.ranked(column)
-    return comparisons.map(comparison => {
-      (first, after) = ranked.distinct.place_of(comparison.value)
-      stretch = stretch_of(comparison.operator, first, after, 0, ranked.distinct.keys.size - 1)
-      stretch.rows(
-        ranked.ranks.size,
-        (low, high) => ranks_between(ranked.ranks, u32(low), u32(high)),
-      )
-    })
+    return comparisons.map(comparison => compare_ranks(ranked, comparison))
   }
 
-  cells = sheet.columns[column]
-  comparisons.map(comparison => if cells.spelling is :listed(texts) {
+  comparisons.map(comparison => compare_keys(sheet.columns[column], comparison))
+}
+
+fn compare_ranks(ranked: Ranked, comparison: Comparison) -> BitSet {
+  claim every cells: Cells {
+    if ranked.is_of(cells) { are_accepted_rows(result, cells, comparison) }
+  }
+
+  (first, after) = ranked.distinct.place_of(comparison.value)
+  stretch = stretch_of(comparison.operator, first, after, 0, ranked.distinct.keys.size - 1)
+  stretch.rows(ranked.ranks.size, (low, high) => ranks_between(ranked.ranks, u32(low), u32(high)))
+}
+
+fn compare_keys(cells: Cells, comparison: Comparison) -> BitSet {
+  claim are_accepted_rows(result, cells, comparison)
+
+  if cells.spelling is :listed(texts) {
     orders = List.filled_by(texts.count(), key => compare_text(texts.get(key), comparison.value))
     stretch = stretch_of(comparison.operator, 0, 1, -1, 1)
     stretch.rows(
@@ -189,7 +229,7 @@ fn compare(edit sheet: Sheet, column: Size, comparisons: [Comparison]) -> List<B
     (first, after) = cells.spelling.keys_of(comparison.value)
     stretch = stretch_of(comparison.operator, first, after, Int.min_value(), Int.max_value())
     stretch.rows(cells.keys.size, (low, high) => keys_between(cells.keys, low, high))
-  })
+  }
 }
 
 // The keys that a comparison accepts: those from `low` to `high`, or else all of the others.

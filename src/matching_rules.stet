@@ -7,6 +7,21 @@ pub spec fn has_no_repeats<T: Exact>(items: [T]) -> Bool {
   }
 }
 
+// Whether `rows` has just those of the cells that the comparison accepts, one value at a time.
+pub spec fn are_accepted_rows(rows: BitSet, cells: Cells, comparison: Comparison) -> Bool {
+  every row in 0..cells.keys.size {
+    every value: Value {
+      if cells.holds(row, value) { rows.has(row) == comparison.accepts(value) }
+    }
+  }
+}
+
+pub spec fn is_evaluated(rows: BitSet, sheet: Sheet, comparison: Comparison) -> Bool {
+  sheet.is_unpacked(comparison.column)
+    and (comparison.operator is :contains
+      or are_accepted_rows(rows, sheet.columns[comparison.column], comparison))
+}
+
 // Whether a row passes a test, if it's tested by itself.
 pub spec fn passes(test: Test, accepted: [BitSet], row_count: Int, row: Int) -> Bool {
   0 <= row < row_count and match test {

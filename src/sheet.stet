@@ -12,6 +12,26 @@ pub type Sheet {
   rankings: Map<Size, Ranked> = Map(),
   ranges: Map<Size, Range> = Map(),
 }
+  // A ranking is never out of date, since a column doesn't change once it's unpacked.
+  claim every column, ranked in @rankings {
+    @columns.get(column) is some(cells)
+      and @starts.last() == cells.keys.size
+      and ranked.is_of(cells)
+  }
+
+pub spec fn Sheet.is_unpacked(self, column: Int) -> Bool {
+  @columns.get(column) is some(cells) and @starts.last() == cells.keys.size
+}
+
+// Whether it has the same rows as `earlier`, and all that was unpacked there.
+pub spec fn Sheet.extends(self, earlier: Sheet) -> Bool {
+  @starts == earlier.starts
+    and @pages.size == earlier.pages.size
+    and @columns.size == earlier.columns.size
+    and every column, cells in earlier.columns {
+      if earlier.is_unpacked(column) { @columns[column] == cells }
+    }
+}
 
 pub fn Sheet.new(take pages: List<Packed>) -> Sheet {
   require not pages.is_empty()
@@ -30,22 +50,31 @@ pub fn Sheet.of(take rows: Rows) -> Sheet {
 pub fn Sheet.row_count(self) -> Size { @starts[@starts.size - 1] }
 
 pub fn Sheet.unpack(edit self, column: Size) {
+  claim @is_unpacked(column) and @extends(old self)
+
   count = @row_count()
   edit cells = @columns[column]
   if cells.keys.size == count { return }
   cells.keys.reserve_exact(count)
   for page in @pages { page.unpack_to(column, edit cells) }
+  if cells.keys.size != count { panic("a column has a cell for each row") }
 }
 
 // Makes the column ready for `ranked`.
 pub fn Sheet.rank(edit self, column: Size, has_repeats: Bool = false) {
+  claim @is_unpacked(column) and @extends(old self)
+
   @unpack(column)
   if @rankings.has(column) { return }
   cells = @columns[column]
   @rankings[column] = cells.ranked(has_repeats or cells.has_few_values())
 }
 
-pub fn Sheet.ranked(self, column: Size) -> read Ranked { @rankings[column] }
+pub fn Sheet.ranked(self, column: Size) -> read Ranked {
+  claim column < @columns.size and result.is_of(@columns[column])
+
+  @rankings[column]
+}
 
 pub fn Sheet.range(edit self, column: Size) -> Range {
   @unpack(column)
