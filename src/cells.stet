@@ -246,23 +246,50 @@ pub fn Spelling.keys_of(self, value: Value) -> (i128, i128) {
 
 // Spells out short texts, one for each key.
 pub fn spell_out(prefix: [u8], keys: [Int]) -> Texts {
+  claim result.bounds.size == keys.size + 1
+  claim every at, key in keys { result.holds(at, prefix + short_text(key)) }
+
   var bytes = List.filled(keys.size * (prefix.size + 8), u8(0))
   var bounds = List.filled(keys.size + 1, 0), end = 0
   first = word_at(prefix, 0)
   for at, key in keys {
-    if prefix.size <= 8 {
-      bytes.store_be64(end, first)
-    } else {
-      bytes[end..end + prefix.size].copy_from(prefix)
+    invariant bounds[at] == end and 0 <= end <= bytes.size
+    invariant every i in 0..at {
+      0 <= bounds[i] <= bounds[i + 1] <= end
+        and bytes[bounds[i]..bounds[i + 1]] == prefix + short_text(keys[i])
     }
 
-    bytes.store_be64(end + prefix.size, word_of(key))
-    end += prefix.size + size_of(word_of(key))
+    end = put_text(edit bytes, end, prefix, first, key)
     bounds[at + 1] = end
   }
 
   bytes.truncate(end)
   Texts { bytes, bounds }
+}
+
+// Writes a short text at `start`, and returns where it ends. It may overwrite a few bytes past
+// that.
+inline fn put_text(edit bytes: [u8], start: Int, prefix: [u8], first: u64, key: Int) -> Int {
+  proved require is_word_of(first, prefix)
+  claim 0 <= start <= result <= bytes.size and bytes[..start] == (old bytes)[..start]
+  claim bytes[start..result] == prefix + short_text(key)
+
+  if prefix.size <= 8 {
+    put_word(edit bytes, start, first)
+  } else {
+    bytes[start..start + prefix.size].copy_from(prefix)
+  }
+
+  put_word(edit bytes, start + prefix.size, word_of(key))
+  proof only_padding_is_dropped(word_of(key))
+  start + prefix.size + size_of(word_of(key))
+}
+
+inline fn put_word(edit bytes: [u8], start: Int, word: u64) {
+  claim 0 <= start and start + 8 <= bytes.size and bytes[..start] == (old bytes)[..start]
+  claim every at in start..start + 8 { bytes[at] == byte_of(word, at - start) }
+
+  bytes.store_be64(start, word)
 }
 
 // Returns these rows, in this order.

@@ -20,6 +20,17 @@ pub spec fn Texts.holds(self, at: Int, text: [u8]) -> Bool {
     and text == @bytes[@bounds[at]..@bounds[at + 1]]
 }
 
+// Whether the texts cover all of the bytes, in order.
+pub spec fn Texts.lie_end_to_end(self) -> Bool {
+  @bounds.size > 0
+    and @bounds[0] == 0
+    and @bounds[@bounds.size - 1] == @bytes.size
+    and (every bound in @bounds { 0 <= bound <= @bytes.size })
+    and every j in 0..@bounds.size {
+      every i in 0..j { @bounds[i] <= @bounds[j] }
+    }
+}
+
 // Whether each rank stands for its cell's value, and no rank's value is before a lower one's.
 pub spec fn Ranked.is_of(self, cells: Cells) -> Bool {
   @ranks.size == cells.keys.size and are_in_order(@distinct) and every row in 0..cells.keys.size {
@@ -45,7 +56,7 @@ spec fn is_key_before(spelling: Spelling, key: Int, other: Int) -> Bool {
   }
 }
 
-spec fn text_at(texts: Texts, at: Int) -> [u8] {
+pub spec fn text_at(texts: Texts, at: Int) -> [u8] {
   if 0 <= at < texts.bounds.size - 1
       and 0 <= texts.bounds[at] <= texts.bounds[at + 1] <= texts.bytes.size {
     texts.bytes[texts.bounds[at]..texts.bounds[at + 1]]

@@ -6,7 +6,7 @@ part matching_rules
 
 import bitset { BitSet }
 import masks
-import ./cells { Cells, Ranked, compare_text, spell_out }
+import ./cells { Cells, Ranked, compare_text, short_text, spell_out, text_at }
 import ./query { Comparison, Condition, Operator, is_accepted, meets }
 import ./schema { Value }
 import ./searching
@@ -137,7 +137,7 @@ pub fn evaluate(edit sheet: Sheet, comparisons: [Comparison], needed: [Size]) ->
     sheet.unpack(column)
     chosen = positions.map(at => comparisons[at])
     rows = if is_search {
-      search(sheet, column, chosen)
+      search(sheet.columns[column], chosen)
     } else {
       compare(edit sheet, column, chosen)
     }
@@ -162,23 +162,45 @@ pub fn evaluate(edit sheet: Sheet, comparisons: [Comparison], needed: [Size]) ->
   accepted
 }
 
-fn search(sheet: Sheet, column: Size, comparisons: [Comparison]) -> List<BitSet> {
+fn search(cells: Cells, comparisons: [Comparison]) -> List<BitSet> {
+  proved require every comparison in comparisons { comparison.operator is :contains }
+  claim result.size == comparisons.size
+  claim every at, rows in result { are_accepted_rows(rows, cells, comparisons[at]) }
+
   parts = comparisons.map(comparison => {
     :text(part) = comparison.value else panic("only text is searched for")
     part
   })
 
-  cells = sheet.columns[column]
   match cells.spelling {
-    :short(prefix) => {
-      // Unless a part is within the prefix, it can only overlap the end of it.
-      longest = parts.map(part => part.size).max() else 0
-      needed = if parts.any(part => prefix.contains(part)) { prefix.size } else { longest - 1 }
-      searching.containing(spell_out(prefix.last_items(needed), cells.keys), parts)
-    }
+    :short(prefix) => search_short(prefix, cells.keys, parts)
     :listed(texts) => searching.containing(texts, parts).map(found => rows_with(cells.keys, found))
     :numbers => panic("only a text column is searched")
   }
+}
+
+fn search_short(prefix: [u8], keys: [Int], parts: [Text]) -> List<BitSet> {
+  claim result.size == parts.size
+  claim every at, part in parts {
+    every row, key in keys {
+      result[at].has(row) == (prefix + short_text(key)).contains(part.bytes)
+    }
+  }
+
+  // Unless a part is within the prefix, it can only overlap the end of it.
+  longest = parts.map(part => part.size).max() else 0
+  needed = if parts.any(part => prefix.contains(part)) { prefix.size } else { longest - 1 }
+  kept = prefix.last_items(needed)
+  prove every part in parts {
+    every key in keys {
+      (prefix + short_text(key)).contains(part.bytes)
+        == (kept + short_text(key)).contains(part.bytes)
+    }
+  } by {
+    start_of_prefix_is_idle(prefix, prefix.size - kept.size, short_text(key), part.bytes)
+  }
+
+  searching.containing(spell_out(kept, keys), parts)
 }
 
 fn rows_with(keys: [Int], wanted: BitSet) -> BitSet {

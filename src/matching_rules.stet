@@ -18,8 +18,7 @@ pub spec fn are_accepted_rows(rows: BitSet, cells: Cells, comparison: Comparison
 
 pub spec fn is_evaluated(rows: BitSet, sheet: Sheet, comparison: Comparison) -> Bool {
   sheet.is_unpacked(comparison.column)
-    and (comparison.operator is :contains
-      or are_accepted_rows(rows, sheet.columns[comparison.column], comparison))
+    and are_accepted_rows(rows, sheet.columns[comparison.column], comparison)
 }
 
 // Whether a row passes a test, if it's tested by itself.
@@ -105,5 +104,24 @@ pub proof fn test_keeps_meaning(
     } by {
       test_keeps_meaning(parts[at], list, others[at], accepted, row_count, row, values)
     }
+  }
+}
+
+// A match can't begin in the bytes that are dropped, since it would end within the prefix.
+proof fn start_of_prefix_is_idle(prefix: [u8], dropped: Int, rest: [u8], part: [u8]) {
+  require 0 <= dropped <= prefix.size
+  require dropped == 0 or not prefix.contains(part) and dropped + part.size - 1 <= prefix.size
+  claim (prefix + rest).contains(part) == (prefix[dropped..] + rest).contains(part)
+
+  if (prefix + rest).find_bytes(part) is some(start) {
+    prove if start < dropped {
+      appears_at(prefix, part, start)
+    } else {
+      appears_at(prefix[dropped..] + rest, part, start - dropped)
+    }
+  }
+
+  if (prefix[dropped..] + rest).find_bytes(part) is some(start) {
+    prove appears_at(prefix + rest, part, start + dropped)
   }
 }
