@@ -32,7 +32,7 @@ pub fn Pile.add(edit self, take find: Find) {
 pub fn Pile.seal(edit self, task: Task) {
   if @parts.is_empty() and @groups.is_empty() { return }
 
-  if task.selection is :totals(figures, _) {
+  if task.query.selection is :totals(figures, _) {
     var all = @running_total.take() else Rows.empty(groups.column_count(figures))
     count = @groups.sum(rows => Int(rows.count()))
     for edit cells in all.columns { cells.keys.reserve(count) }

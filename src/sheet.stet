@@ -3,6 +3,7 @@
 import ./cells { Cells, Ranked }
 import ./packing { Range }
 import ./rows { Packed, Rows }
+import ./schema { Value }
 
 pub type Sheet {
   pub readonly pages: List<Packed>,
@@ -12,6 +13,10 @@ pub type Sheet {
   rankings: Map<Size, Ranked> = Map(),
   ranges: Map<Size, Range> = Map(),
 }
+  claim @pages.is_empty() or @starts.size == @pages.size + 1
+  claim every j in 0..@starts.size {
+    0 <= @starts[j] and every i in 0..j { @starts[i] <= @starts[j] }
+  }
   // A ranking is never out of date, since a column doesn't change once it's unpacked.
   claim every column, ranked in @rankings {
     @columns.get(column) is some(cells)
@@ -21,6 +26,13 @@ pub type Sheet {
 
 pub spec fn Sheet.is_unpacked(self, column: Int) -> Bool {
   @columns.get(column) is some(cells) and @starts.last() == cells.keys.size
+}
+
+// Whether this row has these values, in each column that's unpacked.
+pub spec fn Sheet.has_row(self, row: Int, values: [Value]) -> Bool {
+  values.size == @columns.size and every column, value in values {
+    if @is_unpacked(column) { @columns[column].holds(row, value) }
+  }
 }
 
 // Whether it has the same rows as `earlier`, and all that was unpacked there.
