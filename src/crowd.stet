@@ -159,6 +159,13 @@ pub fn Crowd.serve(self, take sheet: Sheet, reads: [Read], max_bytes: Int) -> Se
     has_no_repeats(comparisons) and has_no_repeats(needed)
   }
 
+  // What's listed or totaled is a task's own selection of its own matches.
+  claim before Crowd.find(_, _, _, selection, matches) {
+    last Crowd.matches(_, task) returned rows
+      and selection == task.query.selection
+      and identical(matches, rows)
+  }
+
   var served = Served {}
   pages_of_waiter = pages_by_waiter(reads, @waiter_count)
   pages_compared = @pages_by_comparison(pages_of_waiter)

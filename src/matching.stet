@@ -124,10 +124,26 @@ pub fn evaluate(edit sheet: Sheet, comparisons: [Comparison], needed: [Size]) ->
     at < comparisons.size and is_evaluated(result[at], sheet, comparisons[at])
   }
 
+  // It makes one set of rows for each of those, and no more.
+  claim sets_made() == needed.size
+
   var accepted = List.filled(comparisons.size, BitSet.new())
-  alike = needed.group_by(at => (comparisons[at].column, comparisons[at].operator is :contains))
+  alike = needed.group_by(at => pass_of(comparisons[at]))
+  prove every at in needed { at < comparisons.size }
+  prove alike.entry_list().sum(group => group.value.size) == needed.size by {
+    sum_by_groups(
+      needed,
+      at => if at < comparisons.size { pass_of(comparisons[at]) } else { (0, false) },
+      alike,
+      _ => 1,
+    )
+    prove needed.sum(_ => 1) == needed.size
+    prove every group in alike.entry_list() { group.value.sum(_ => 1) == group.value.size }
+  }
+
   for (column, is_search), positions in alike {
     invariant sheet.extends(old sheet)
+    invariant sets_made() + _rest.entry_list().sum(group => group.value.size) == needed.size
     invariant every kind, done in alike {
       _rest.has(kind) or every at in done {
         at < comparisons.size and is_evaluated(accepted[at], sheet, comparisons[at])
@@ -160,6 +176,11 @@ pub fn evaluate(edit sheet: Sheet, comparisons: [Comparison], needed: [Size]) ->
   }
 
   accepted
+}
+
+// A column's searches are made together, and so are its other comparisons.
+fn pass_of(comparison: Comparison) -> (Size, Bool) {
+  (comparison.column, comparison.operator is :contains)
 }
 
 fn search(cells: Cells, comparisons: [Comparison]) -> List<BitSet> {
@@ -216,6 +237,8 @@ fn compare(edit sheet: Sheet, column: Size, comparisons: [Comparison]) -> List<B
   claim every at, rows in result {
     are_accepted_rows(rows, sheet.columns[column], comparisons[at])
   }
+
+  claim compare_ranks.calls.size + compare_keys.calls.size == comparisons.size
 
   is_listed = sheet.columns[column].spelling is :listed(_)
   if (is_listed or comparisons.size >= worth_ranking) and sheet.columns[column].has_few_values() {

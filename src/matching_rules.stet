@@ -21,6 +21,11 @@ pub spec fn is_evaluated(rows: BitSet, sheet: Sheet, comparison: Comparison) -> 
     and are_accepted_rows(rows, sheet.columns[comparison.column], comparison)
 }
 
+spec fn sets_made() -> Int {
+  compare.calls.sum(call => call.result?.size else 0)
+    + search.calls.sum(call => call.result?.size else 0)
+}
+
 // Whether a row passes a test, if it's tested by itself.
 pub spec fn passes(test: Test, accepted: [BitSet], row_count: Int, row: Int) -> Bool {
   0 <= row < row_count and match test {

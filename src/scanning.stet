@@ -225,6 +225,12 @@ fn Scan.read_batch(edit self, database: Database, max_reads: Int, take unsaved: 
 
 // Serves as many of the reads as it can, stopping at a damaged page or short of `max_bytes`.
 fn serve(database: Database, pages: Pages, crowd: Crowd, reads: [Read], max_bytes: Int) -> Turn {
+  // The pages are read once, and only served again if what was found in them was too large to keep.
+  claim Pages.read.calls.size <= 1
+  claim before Crowd.serve {
+    every Crowd.serve returned served { served is none }
+  }
+
   var blocks = Blocks {}, damage: Damaged? = none
 
   // Any other failure may pass, so it loses the batch and leaves the queries waiting.
