@@ -126,12 +126,25 @@ pub fn Progress.admit(edit self, text: Str, plan: Plan, wait_limit: Size) -> Int
   id
 }
 
-pub fn Progress.add_link(edit self, id: Int, link: Extent) {
-  claim are_others_untouched(old self, self, id) and identical(@waiters, old @waiters)
+pub fn Progress.add_link(edit self, ids: [Int], link: Extent) {
+  claim identical(@waiters, old @waiters)
+  claim every id in ids { has_gained_link(old @tickets, @tickets, id, link) }
+  claim every id: Int { ids.has(id) or @tickets.get(id) == (old @tickets).get(id) }
 
-  edit ticket = @tickets[id]
-  ticket.last_link = link
-  if ticket.files.last() != link.file { ticket.files.push(link.file) }
+  for at, id in ids {
+    invariant every other: Int {
+      if ids[..at].has(other) {
+        has_gained_link(old @tickets, @tickets, other, link)
+      } else {
+        @tickets.get(other) == (old @tickets).get(other)
+      }
+    }
+
+    edit ticket = @tickets[id]
+    ticket.last_link = link
+    if ticket.files.last() != link.file { ticket.files.push(link.file) }
+  }
+
   @last_link = link
 }
 

@@ -74,3 +74,17 @@ spec fn has_moved_to(
 ) -> Bool {
   earlier.get(id) is some(ticket) and now.get(id) == Ticket { ..ticket, state }
 }
+
+// Whether a query's chain now ends at this link, and it keeps the link's file and all that it had.
+spec fn has_gained_link(
+  earlier: Map<Int, Ticket>,
+  now: Map<Int, Ticket>,
+  id: Int,
+  link: Extent,
+) -> Bool {
+  earlier.get(id) is some(was)
+    and now.get(id) is some(ticket)
+    and ticket == Ticket { ..was, last_link: link, files: ticket.files }
+    and ticket.files.has(link.file)
+    and was.files.is_prefix_of(ticket.files)
+}

@@ -294,6 +294,12 @@ fn Scan.record_batch(edit self, database: Database, edit batch: Batch) -> Additi
     @record.waiters.size < @scheduler.waiters.size or identical(@scheduler.waiters, @record.waiters)
   }
 
+  // The pages are only crossed off once their findings are in the record, and those are returned.
+  claim before Progress.advance { piles.lay_out returned _ }
+  claim if succeeds {
+    last piles.lay_out returned findings and identical(result, findings)
+  }
+
   // A new file is named after the batch's first read, so it can only replace one from a lost batch.
   new_file = @record.work.page_reads
   @count(batch)
