@@ -2,13 +2,15 @@
 //
 // An index only rules pages out. The scan still tests the whole condition on those that are left,
 // and shares them with other queries like any others.
+part planner_rules
+
 import bitset { BitSet }
 import ./catalog { Catalog }
 import ./files { Blocks, Database, Extent, Shelf }
 import ./first_layout
 import ./index { Directory, Index, Run }
 import ./matching
-import ./query { Comparison, Condition }
+import ./query { Comparison, Condition, is_accepted, meets }
 import ./rows { Packed, Rows }
 import ./schema { Value }
 import ./sheet { Sheet }
@@ -32,6 +34,23 @@ pub fn Planner.new(database: read Database, catalog: read Catalog) -> Planner {
 }
 
 pub fn Planner.plan(edit self, condition: Condition) -> Plan {
+  // The plan has every page on which a row meets the condition, and no page that the table hasn't.
+  claim if succeeds {
+    every page in 0..@catalog.pages().count() {
+      every row: List<Value> {
+        if meets(row, condition) and is_indexed(old @catalog.indexes, row, page) {
+          result.pages.has(page)
+        }
+      }
+    }
+  }
+
+  claim if succeeds {
+    every page: Int {
+      if result.pages.has(page) { page < @catalog.pages().count() }
+    }
+  }
+
   page_count = @catalog.pages().count()
   @index_reads = 0
   pages = @narrow(BitSet.new().complement(page_count), condition)
@@ -43,6 +62,12 @@ fn is_narrow(leaves: Int, pages: Int) -> Bool { leaves <= pages / 4 }
 
 // Returns `pages`, less some that have no row that meets the condition.
 fn Planner.narrow(edit self, take pages: BitSet, condition: Condition) -> BitSet {
+  claim identical(@catalog, old @catalog)
+  claim if succeeds { (old pages).has_all(result) }
+  claim if succeeds {
+    keeps_matches(old pages, result, old @catalog.indexes, condition)
+  }
+
   match condition {
     :compare(comparison) => @narrow_by_indexes(pages, [comparison])
     :negated(_) => pages
@@ -50,6 +75,9 @@ fn Planner.narrow(edit self, take pages: BitSet, condition: Condition) -> BitSet
       // These go together, since the two ends of a narrow range are each wide by themselves.
       var left = @narrow_by_indexes(pages, parts.filter_map(comparison_in))
       for part in parts {
+        invariant identical(@catalog, old @catalog) and (old pages).has_all(left)
+        invariant keeps_matches(old pages, left, old @catalog.indexes, condition)
+
         if part is not :compare(_) { left = @narrow(left, part) }
       }
 
@@ -57,7 +85,10 @@ fn Planner.narrow(edit self, take pages: BitSet, condition: Condition) -> BitSet
     }
     :any(parts) => {
       var needed = BitSet.new()
-      for part in parts {
+      for at, part in parts {
+        invariant identical(@catalog, old @catalog) and pages.has_all(needed)
+        invariant every i in 0..at { keeps_matches(pages, needed, old @catalog.indexes, parts[i]) }
+
         if needed.has_all(pages) { break }
         needed.add_all(@narrow(copy pages, part))
       }
@@ -86,6 +117,8 @@ fn Search.leaf_count(self) -> Int {
 }
 
 fn Planner.search_of(edit self, index: Index, required: [Comparison]) -> Search? {
+  claim if succeeds and result is some(search) { search.is_of(index, required) }
+
   comparisons = required.filter(comparison => comparison.column == index.column)
   if comparisons.is_empty() { return none }
 
@@ -97,8 +130,17 @@ fn Planner.search_of(edit self, index: Index, required: [Comparison]) -> Search?
   Search { comparisons, first_leaves, leaves }
 }
 
-// A run's leaves are in order, so those that may have a match are neighbors.
 fn Planner.leaves_of(edit self, run: Run, comparisons: [Comparison]) -> Leaves? {
+  claim if succeeds {
+    every leaf in 0..run.leaf_count {
+      every value: Value {
+        if all_accept(comparisons, value) and is_in_range(run, leaf, value) {
+          result is some(leaves) and leaves.has(run.directory, leaf)
+        }
+      }
+    }
+  }
+
   if not may_all_accept(comparisons, run.low, run.high) { return none }
   if may_all_accept(comparisons, run.low, run.low)
       and may_all_accept(comparisons, run.high, run.high) {
@@ -106,7 +148,22 @@ fn Planner.leaves_of(edit self, run: Run, comparisons: [Comparison]) -> Leaves? 
   }
 
   @read_directory(run.directory)
-  [lows, highs] = @directories[run.directory].1.columns else panic("a range has two ends")
+  leaves_among(run, @directories[run.directory].1, comparisons)
+}
+
+// A run's leaves are in order, so those that may have a match are neighbors.
+fn leaves_among(run: Run, ranges: Rows, comparisons: [Comparison]) -> Leaves? {
+  claim every leaf in 0..run.leaf_count {
+    every value: Value {
+      if all_accept(comparisons, value)
+          and is_between(value, run.low, run.high)
+          and allows(ranges, leaf, value) {
+        result is some(leaves) and leaves.has(run.directory, leaf)
+      }
+    }
+  }
+
+  [lows, highs] = ranges.columns else panic("a range has two ends")
   start = first_of(run.leaf_count, at => may_all_accept(comparisons, run.low, highs.value(at)))
   end = first_of(run.leaf_count, at => not may_all_accept(comparisons, lows.value(at), run.high))
   if start < end { Leaves { directory: run.directory, start, end } } else { none }
@@ -154,10 +211,26 @@ fn may_accept_between(comparison: Comparison, low: Value, high: Value) -> Bool {
 }
 
 fn Planner.narrow_by_indexes(edit self, take pages: BitSet, required: [Comparison]) -> BitSet {
+  claim identical(@catalog, old @catalog)
+  claim if succeeds { (old pages).has_all(result) }
+  claim if succeeds {
+    keeps_accepted(old pages, result, old @catalog.indexes, required)
+  }
+
+  var searches = List<Search>()
+  for index in @catalog.indexes {
+    invariant every search in searches {
+      any searched in old @catalog.indexes { search.is_of(searched, required) }
+    }
+
+    if @search_of(index, required) is some(search) { searches.push(search) }
+  }
+
   // The cheapest search goes first, and may leave too few pages for the others to be worthwhile.
-  var searches = @catalog.indexes.filter_map(index => @search_of(index, required))
   searches.sort_by(search => search.leaf_count())
   for search in searches {
+    invariant keeps_accepted(old pages, pages, old @catalog.indexes, required)
+
     reads = search.leaf_count()
     if is_narrow(reads, pages.count())
         and is_narrow(@index_reads + reads, @catalog.pages().count()) {
@@ -169,33 +242,64 @@ fn Planner.narrow_by_indexes(edit self, take pages: BitSet, required: [Compariso
 }
 
 fn Planner.pages_found(edit self, search: Search) -> BitSet {
-  @index_reads += search.leaf_count()
-
-  var found = BitSet.new()
-  for extent in search.first_leaves {
-    for entry in @database.read_block<first_layout.Leaf>(extent).entries {
-      if search.comparisons.all(comparison => comparison.accepts(entry.value)) {
-        for page in entry.pages { found.add(page) }
+  claim if succeeds { search.has_found(result, search.first_leaves, search.leaves) }
+  claim if succeeds {
+    every index: Index {
+      every value: Value {
+        every page: Int {
+          if all_accept(search.comparisons, value)
+              and search.covers(index, value)
+              and is_listed(index, value, page) {
+            result.has(page)
+          }
+        }
       }
     }
   }
 
-  // A leaf's values are its first column, and its pages are the second.
-  comparisons = search.comparisons.map(comparison => Comparison { ..comparison, column: 0 })
-  needed = List.filled_by(comparisons.size, at => Size(at))
-  for leaves in search.leaves {
-    @read_directory(leaves.directory)
-    shelf = @directories[leaves.directory].0
-    var blocks = Blocks {}
-    extents = List.filled_by(leaves.end - leaves.start, at => shelf.extent(leaves.start + at))
-    blocks.read(@database.open(leaves.directory), extents)
+  @index_reads += search.leaf_count()
 
-    var sheet = Sheet(List.filled_by(blocks.count(), at => Packed.of(blocks.get(at))))
-    var rows = BitSet.new().complement(sheet.row_count())
-    for accepted in matching.evaluate(edit sheet, comparisons, needed) { rows.retain_all(accepted) }
-    if not rows.is_empty() { sheet.unpack(1) }
-    for row in rows.iter() { found.add(sheet.columns[1].keys[row]) }
+  var found = BitSet.new()
+  for at, extent in search.first_leaves {
+    invariant search.has_found(found, search.first_leaves[..at], [])
+
+    found.add_all(@pages_in_first_leaf(extent, search.comparisons))
   }
 
+  for at, leaves in search.leaves {
+    invariant search.has_found(found, search.first_leaves, search.leaves[..at])
+
+    found.add_all(@pages_in(leaves, search.comparisons))
+  }
+
+  found
+}
+
+fn Planner.pages_in_first_leaf(self, extent: Extent, comparisons: [Comparison]) -> BitSet {
+  var found = BitSet.new()
+  for entry in @database.read_block<first_layout.Leaf>(extent).entries {
+    if comparisons.all(comparison => comparison.accepts(entry.value)) {
+      for page in entry.pages { found.add(page) }
+    }
+  }
+
+  found
+}
+
+fn Planner.pages_in(edit self, leaves: Leaves, comparisons: [Comparison]) -> BitSet {
+  @read_directory(leaves.directory)
+  shelf = @directories[leaves.directory].0
+  var blocks = Blocks {}
+  extents = List.filled_by(leaves.end - leaves.start, at => shelf.extent(leaves.start + at))
+  blocks.read(@database.open(leaves.directory), extents)
+
+  // A leaf's values are its first column, and its pages are the second.
+  of_values = comparisons.map(comparison => Comparison { ..comparison, column: 0 })
+  needed = List.filled_by(comparisons.size, at => Size(at))
+  var sheet = Sheet(List.filled_by(blocks.count(), at => Packed.of(blocks.get(at))))
+  var rows = BitSet.new().complement(sheet.row_count()), found = BitSet.new()
+  for accepted in matching.evaluate(edit sheet, of_values, needed) { rows.retain_all(accepted) }
+  if not rows.is_empty() { sheet.unpack(1) }
+  for row in rows.iter() { found.add(sheet.columns[1].keys[row]) }
   found
 }
