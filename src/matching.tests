@@ -1,7 +1,7 @@
 import random
 import ./parser
 import ./rows { Packed }
-import ./samples { any_column, pack_pages, pick }
+import ./samples { any_column, any_comparison, pack_pages, pick }
 import ./schema { Kind, Schema }
 
 // Returns the rows that meet each condition, and how many comparisons were evaluated.
@@ -37,20 +37,6 @@ test "a comparison that queries have in common is evaluated once" {
   expect rows == [[2], [1, 3], [0, 2]] and evaluated == 3
 }
 
-// Returns one of the values, a part of one, one that's just after it, or one like none of them.
-fn any_operand(edit rng: random.Rng, kind: Kind, values: [Value]) -> Value {
-  value = pick(edit rng, values)
-  :text(text) = value else return pick(edit rng, [value, any_column(edit rng, kind, 1)[0]])
-  count = rng.below(text.size + 1)
-  match rng.below(5) {
-    0 => :text(text.first_bytes(count))
-    1 => :text(text.last_bytes(count))
-    2 => :text(text + pick(edit rng, ["\0", "0", "00000000"]))
-    3 => any_column(edit rng, kind, 1)[0]
-    else => value
-  }
-}
-
 test "each comparison accepts the rows that it would one at a time" (seed: u32) {
   var rng = random.new(seed)
   kind = pick(edit rng, [Kind.int, Kind.text, Kind.text])
@@ -58,12 +44,8 @@ test "each comparison accepts the rows that it would one at a time" (seed: u32) 
   pool = any_column(edit rng, kind, variety)
   values = List.filled_by(count, _ => pick(edit rng, pool))
 
-  operators = Operator.all.filter(operator => operator is not :contains or kind is :text)
-  comparisons = List.filled_by(pick(edit rng, [1, 3, 20]), _ => Comparison {
-    column: 0,
-    operator: pick(edit rng, operators),
-    value: any_operand(edit rng, kind, values),
-  })
+  comparisons =
+    List.filled_by(pick(edit rng, [1, 3, 20]), _ => any_comparison(edit rng, 0, kind, values))
 
   blocks = pack_pages([values], pick(edit rng, [1, 7, 100]))
   var sheet = Sheet(blocks.map(block => Packed.of(block)))

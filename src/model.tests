@@ -206,7 +206,7 @@ pub fn Question.written(self) -> Text {
 }
 
 // Returns the ids of the rows that pass its test.
-pub fn Question.matches(self, rows: [Row]) -> List<Int> {
+fn Question.matches(self, rows: [Row]) -> List<Int> {
   List.filled_by(rows.size, id => id).filter(id => @test.passes(rows, id))
 }
 

@@ -4,7 +4,7 @@ import csv
 import ./query { Condition, Figure, Query }
 import ./schema { Schema, Value }
 
-fn meets(columns: [List<Value>], row: Int, condition: Condition) -> Bool {
+pub fn meets(columns: [List<Value>], row: Int, condition: Condition) -> Bool {
   match condition {
     :compare(comparison) => comparison.accepts(columns[comparison.column][row])
     :negated(inner) => not meets(columns, row, inner)

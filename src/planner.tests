@@ -1,9 +1,13 @@
 import io
+import random
 import system { FakeDisk }
 import ./catalog as catalogs
 import ./csv_chunks { Input }
 import ./loading
 import ./parser
+import ./plain
+import ./query { Query }
+import ./samples { any_column, any_comparison, pick }
 import ./schema { Schema }
 
 with Fs, Disk, FileInfo, FileControl = FakeDisk.new()
@@ -53,4 +57,57 @@ test "any other search needs every page" {
   )
   planned = plan_of(condition)
   expect planned.pages.count() == 20 and planned.skipped == 0 and planned.index_reads == index_reads
+}
+
+fn any_condition(
+  edit rng: random.Rng,
+  schema: Schema,
+  columns: [List<Value>],
+  depth: Int,
+) -> Condition {
+  if depth == 0 {
+    column = rng.below(columns.size)
+    return :compare(any_comparison(edit rng, column, schema.columns[column].kind, columns[column]))
+  }
+
+  depths = List.filled_by(1 + rng.below(3), _ => rng.below(depth))
+  parts = depths.map(inner => any_condition(edit rng, schema, columns, inner))
+  match rng.below(5) {
+    0 => :negated(parts[0])
+    1 | 2 => :any(parts)
+    else => :all(parts)
+  }
+}
+
+test "a plan keeps every page with a match, across the runs of several loads" (seed: u32) {
+  var rng = random.new(seed)
+  database = Database { folder: "db" }
+  schema = Schema.parse(["id:int", "client:text", "fee:money"])
+  page_rows = pick(edit rng, [1, 2, 5])
+  catalogs.create(database, Catalog(schema, ["client", "id"], page_rows))
+
+  var columns = List.filled(3, List<Value>()), page_of_row = List<Int>(), page_count = 0
+  for _ in 0..3 {
+    count = 20 + rng.below(30)
+    loaded = schema.columns.map(column => any_column(edit rng, column.kind, count))
+    every_row = Query { selection: :rows([0, 1, 2]), condition: :all([]) }
+    io.save("rows.csv", "id,client,fee\n" + plain.lines(every_row, schema, loaded))
+    _ = loading.load(database, Input.open("rows.csv"))
+    for at, values in loaded { columns[at].extend(values) }
+    for row in 0..count { page_of_row.push(page_count + row / page_rows) }
+    page_count += count.ceil_div(page_rows)
+  }
+
+  stored = Catalog.read(database)
+  var planner = Planner(database, stored), skipped = 0
+  for at in 0..90 {
+    condition = any_condition(edit rng, schema, columns, at % 3)
+    plan = planner.plan(condition)
+    skipped += plan.skipped
+    for row, page in page_of_row {
+      expect plan.pages.has(page) or not plain.meets(columns, row, condition)
+    }
+  }
+
+  expect skipped > 0  // Otherwise no index was tried.
 }

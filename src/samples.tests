@@ -1,6 +1,7 @@
 // Made-up values that lean toward the cases in which cells are held or printed differently.
 import random
 import ./cells { Cells }
+import ./query { Comparison, Operator }
 import ./rows { Rows }
 import ./schema { Kind, Value }
 
@@ -62,6 +63,35 @@ pub fn any_values(seed: u32) -> List<Value> {
   kind = pick(edit rng, [Kind.int, Kind.text, Kind.text, Kind.text])
   count = 1 + rng.below(40)
   any_column(edit rng, kind, count)
+}
+
+// Returns one of the values, a part of one, one that's just after it, or one like none of them.
+fn any_operand(edit rng: random.Rng, kind: Kind, values: [Value]) -> Value {
+  value = pick(edit rng, values)
+  :text(text) = value else return pick(edit rng, [value, any_column(edit rng, kind, 1)[0]])
+  count = rng.below(text.size + 1)
+  match rng.below(5) {
+    0 => :text(text.first_bytes(count))
+    1 => :text(text.last_bytes(count))
+    2 => :text(text + pick(edit rng, ["\0", "0", "00000000"]))
+    3 => any_column(edit rng, kind, 1)[0]
+    else => value
+  }
+}
+
+// Returns a comparison of the column that has these values.
+pub fn any_comparison(
+  edit rng: random.Rng,
+  column: Size,
+  kind: Kind,
+  values: [Value],
+) -> Comparison {
+  operators = Operator.all.filter(operator => operator is not :contains or kind is :text)
+  Comparison {
+    column,
+    operator: pick(edit rng, operators),
+    value: any_operand(edit rng, kind, values),
+  }
 }
 
 // Returns pages of these columns, packed as they're stored.
