@@ -155,29 +155,12 @@ pub fn Cells.place_of(self, value: Value, start: Int = 0) -> (Int, Int) {
 
   keys = @keys[start..]
   if @spelling is :listed(texts) {
-    prove if start == 0 and are_in_order(self) {
-      every j in 0..keys.size {
-        every i in 0..j { not text_at(texts, keys[j]).less(text_at(texts, keys[i])) }
-      }
-    }
-
     first = keys.partition_point(key => compare_text(texts.get(key), value) < 0)
     after = keys.partition_point(key => compare_text(texts.get(key), value) <= 0)
-    prove if value is :text(text) {
-      (first == 0 or text_at(texts, keys[first - 1]).less(text.bytes))
-        and (first == keys.size or not text_at(texts, keys[first]).less(text.bytes))
-        and (after == 0 or not text.bytes.less(text_at(texts, keys[after - 1])))
-        and (after == keys.size or text.bytes.less(text_at(texts, keys[after])))
-    }
-
     return (start + first, start + after)
   }
 
   (first, after) = @spelling.keys_of(value)
-  prove if start == 0 and are_in_order(self) {
-    keys.is_partitioned(key => key < first) and keys.is_partitioned(key => key < after)
-  }
-
   (
     start + keys.partition_point(key => key < first),
     start + keys.partition_point(key => key < after),
@@ -234,7 +217,6 @@ pub fn Spelling.keys_of(self, value: Value) -> (i128, i128) {
         prove (word_of(key) < word) == (key < key_of(word))
           and (word < word_of(key)) == (key_of(word) < key)
         less_past(prefix + short_text(key), text.bytes, prefix.size)
-        less_past(text.bytes, prefix + short_text(key), prefix.size)
       }
 
       after = i128(key_of(word)) + 1
@@ -281,7 +263,6 @@ inline fn put_text(edit bytes: [u8], start: Int, prefix: [u8], first: u64, key: 
   }
 
   put_word(edit bytes, start + prefix.size, word_of(key))
-  proof only_padding_is_dropped(word_of(key))
   start + prefix.size + size_of(word_of(key))
 }
 

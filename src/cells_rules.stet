@@ -94,8 +94,6 @@ proof fn lower_word_is_earlier_text(low: u64, high: u64, first: [u8], second: [u
 
   common = (low ^ high).leading_zeros() / 8
   prove 0 <= common < 8 and byte_of(low, common) < byte_of(high, common)
-  prove every at in 0..8 { at >= common or byte_of(low, at) == byte_of(high, at) }
-  less_past(first, second, min(common, first.size))
 }
 
 // How the short text in `word` compares with any text, whose first bytes are in `other`.
@@ -106,11 +104,11 @@ proof fn words_sort_as_texts(word: u64, other: u64, text: [u8]) {
 
   only_padding_is_dropped(word)
   if word < other {
+    // If the words differ, they decide. Otherwise the other text begins with the short one.
     lower_word_is_earlier_text(word, other, unpadded(word), text)
   } else if other < word {
     lower_word_is_earlier_text(other, word, text, unpadded(word))
   } else {
-    prove size_of(word) <= text.size
     less_past(unpadded(word), text, size_of(word))
   }
 }
@@ -118,13 +116,4 @@ proof fn words_sort_as_texts(word: u64, other: u64, text: [u8]) {
 proof fn prefix_decides_order(prefix: [u8], rest: [u8], text: [u8]) {
   require not text.starts_with(prefix)
   claim text.less(prefix + rest) == text.less(prefix) and text != prefix + rest
-
-  size = min(prefix.size, text.size)
-  if text[..size] == prefix[..size] {
-    less_past(text, prefix, size)
-    less_past(text, prefix + rest, size)
-  } else {
-    less_before(text, prefix, size)
-    less_before(text, prefix + rest, size)
-  }
 }

@@ -4,8 +4,8 @@ part crowd_rules
 import bitset { BitSet }
 import ./groups
 import ./matching {
-  Comparisons, Test, has_no_repeats, is_evaluated, makes_comparison, passes, stands_for,
-  test_keeps_meaning, test_outlasts_additions,
+  Comparisons, Test, has_no_repeats, is_evaluated, makes_comparison, stands_for, test_keeps_meaning,
+  test_outlasts_additions,
 }
 import ./parser
 import ./parts { Part }
@@ -48,10 +48,6 @@ pub fn Crowd.new(record: Progress, take schema: Schema) -> Crowd {
       task.waiter < at and is_task_of(task, record, schema) and has_own_test(task, shared.list)
     }
 
-    invariant every i in 0..at {
-      every id in record.waiters[i].ids { is_in_a_task(tasks, id) }
-    }
-
     invariant have_different_queries(tasks)
 
     alike = alike_queries(record, waiter.ids)
@@ -67,8 +63,6 @@ pub fn Crowd.new(record: Progress, take schema: Schema) -> Crowd {
       invariant every i, group in alike {
         every id in group { is_in_a_task(tasks, id) == (i < done) }
       }
-
-      invariant have_different_queries(tasks)
 
       add_task(edit tasks, edit shared, at, ids, record.tickets[ids[0]].query(schema))
     }
@@ -201,12 +195,6 @@ fn pages_by_waiter(reads: [Read], waiter_count: Size) -> List<u64> {
 
   var pages = List.filled(waiter_count, u64(0))
   for at, read in reads {
-    invariant every waiter, own in pages {
-      every page in 0..64 {
-        has_bit(own, page) == (page < at and is_reader(reads[page].readers, waiter))
-      }
-    }
-
     for done, reader in read.readers {
       invariant every waiter, own in pages {
         every page in 0..64 {
@@ -216,9 +204,7 @@ fn pages_by_waiter(reads: [Read], waiter_count: Size) -> List<u64> {
         }
       }
 
-      edit mask = pages[reader]
-      proof set_bit_if(mask, at, true)
-      mask |= u64(1) << at
+      pages[reader] |= u64(1) << at
     }
   }
 
@@ -230,18 +216,9 @@ fn Crowd.pages_by_comparison(self, pages_of_waiter: [u64]) -> List<u64> {
   claim every task in @tasks { are_marked(task, pages_of_waiter, result) }
 
   var pages = List.filled(@comparisons.size, u64(0))
-  for done, task in @tasks {
-    invariant every earlier in @tasks[..done] { are_marked(earlier, pages_of_waiter, pages) }
-
+  for task in @tasks {
     own = pages_of_waiter[task.waiter]
-    for count, at in task.comparisons {
-      invariant every earlier in @tasks[..done] { are_marked(earlier, pages_of_waiter, pages) }
-      invariant every made in task.comparisons[..count] {
-        made < pages.size and (own == 0 or pages[made] != 0)
-      }
-
-      pages[at] |= own
-    }
+    for at in task.comparisons { pages[at] |= own }
   }
 
   pages

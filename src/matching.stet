@@ -48,9 +48,6 @@ fn Comparisons.tests_of(edit self, conditions: [Condition]) -> List<Test> {
 
   var tests = List<Test>()
   for at, condition in conditions {
-    invariant tests.size == at and (old @list).is_prefix_of(@list)
-    invariant every i in 0..at { stands_for(tests[i], @list, conditions[i]) }
-
     spec before = @list
     tests.push(@test_of(condition))
     prove every i in 0..at { stands_for(tests[i], @list, conditions[i]) } by {

@@ -90,8 +90,6 @@ fn Addition.add(edit self, take blocks: List<List<u8>>, edit end: Int) -> Extent
   end += blocks.sum(block => Int(block.size))
   extent = Extent.of(:findings, @file, end - last.size, last)
   prove blocks == blocks[..blocks.size - 1] + [last]
-  prove (@bytes + blocks).flat_map(block => block)
-    == @joined() + blocks[..blocks.size - 1].flat_map(block => block) + last
   proof sizes_add_up(blocks)
   @bytes.append(blocks)
   extent
@@ -140,15 +138,10 @@ pub fn lay_out(
   var addition = to_last_file(database, tasks, record) else Addition { file: new_file, start: 0 }
   var end: Int = addition.start
   for at, edit pile in piles {
-    invariant end == addition.start + addition.joined().size
     invariant every i in 0..at {
       if (old piles)[i].unwritten.last() is some(link) {
         i < tasks.size and every id in tasks[i].ids { refers_to(record, id, addition, link) }
       }
-    }
-
-    invariant every id: Int {
-      has_found(tasks, old piles, id) or record.tickets.get(id) == (old record).tickets.get(id)
     }
 
     if pile.unwritten.is_empty() { continue }

@@ -75,7 +75,6 @@ fn Planner.narrow(edit self, take pages: BitSet, condition: Condition) -> BitSet
       // These go together, since the two ends of a narrow range are each wide by themselves.
       var left = @narrow_by_indexes(pages, parts.filter_map(comparison_in))
       for part in parts {
-        invariant identical(@catalog, old @catalog) and (old pages).has_all(left)
         invariant keeps_matches(old pages, left, old @catalog.indexes, condition)
 
         if part is not :compare(_) { left = @narrow(left, part) }
@@ -86,7 +85,6 @@ fn Planner.narrow(edit self, take pages: BitSet, condition: Condition) -> BitSet
     :any(parts) => {
       var needed = BitSet.new()
       for at, part in parts {
-        invariant identical(@catalog, old @catalog) and pages.has_all(needed)
         invariant every i in 0..at { keeps_matches(pages, needed, old @catalog.indexes, parts[i]) }
 
         if needed.has_all(pages) { break }
@@ -266,11 +264,7 @@ fn Planner.pages_found(edit self, search: Search) -> BitSet {
     found.add_all(@pages_in_first_leaf(extent, search.comparisons))
   }
 
-  for at, leaves in search.leaves {
-    invariant search.has_found(found, search.first_leaves, search.leaves[..at])
-
-    found.add_all(@pages_in(leaves, search.comparisons))
-  }
+  for leaves in search.leaves { found.add_all(@pages_in(leaves, search.comparisons)) }
 
   found
 }

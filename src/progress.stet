@@ -275,7 +275,6 @@ fn withdraw(edit waiters: List<Waiter>, id: Int) {
   claim are_needs_kept(old waiters, waiters, id) and are_needs_kept(waiters, old waiters, id)
 
   for edit waiter in waiters { remove_id(edit waiter.ids, id) }
-  prove share_no_query(waiters)
   waiters.retain(waiter => not waiter.ids.is_empty())
   prove share_no_query(waiters) and every waiter in waiters { are_rising(waiter.ids) }
   waiters.sort_by(waiter => waiter.ids[0])

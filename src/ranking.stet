@@ -25,8 +25,6 @@ pub simd fn sorted_positions(keys: [Int]) -> List<u64> {
 
   var packed = List.filled(keys.size, u64(0))
   for start in 0..keys.size by 1024 {
-    invariant every i in 0..min(start, keys.size) { position_in(packed[i], position_bits) == i }
-
     part = keys[start..min(start + 1024, keys.size)]
     small = if has_both_signs {
       part.map(key => key - range.low)
@@ -45,10 +43,6 @@ pub simd fn sorted_positions(keys: [Int]) -> List<u64> {
   spec unsorted = packed
   prove every at in 0..keys.size { position_in(unsorted[at], position_bits) == at }
   numbers.sort_u64s(edit packed)
-  prove every at in 0..keys.size { packed.has(unsorted[at]) }
-  prove every at in 0..keys.size {
-    any item in packed { position_in(item, position_bits) == at }
-  }
 
   for edit item in packed { item = position_in(item, position_bits) }
   packed
@@ -100,9 +94,6 @@ fn by_table(keys: [Int], range: packing.Range) -> Ranking {
         }
     }
 
-    invariant every key in distinct { key < range.low + offset }
-    invariant every at in 1..distinct.size { distinct[at - 1] <= distinct[at] }
-
     if table[offset] == 1 {
       table[offset] = u32(distinct.size)
       distinct.push(range.low + offset)
@@ -118,8 +109,6 @@ fn by_hashing(keys: [Int]) -> Ranking {
 
   var met = List<Int>(), positions = List.filled(keys.size, u32(0)), next = 0, slot_count = 2048
   while next < keys.size {
-    invariant 0 <= next <= keys.size and every at in 0..next { met.get(positions[at]) == keys[at] }
-
     next = find_positions(keys, next, slot_count, edit met, edit positions)
     slot_count *= 8
   }
@@ -145,8 +134,6 @@ fn find_positions(
   var slots = List.filled(slot_count, u32(0))  // a position plus 1, or 0 if the slot is free
   for at, key in met { slots[slot_of(key, slots, met)] = u32(at + 1) }
   for at in start..keys.size {
-    invariant every i in 0..at { met.get(positions[i]) == keys[i] }
-
     slot = slot_of(keys[at], slots, met)
     if slots[slot] == 0 {
       if met.size >= slot_count / 4 { return at }

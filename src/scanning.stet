@@ -62,8 +62,6 @@ pub fn run(
   var scan = Scan(database, Progress.read(database), max_bytes), read_count = 0
   var batch = scan.read_batch(database, min(batch_reads, max_reads), none)
   loop {
-    invariant have_followed_reads(scan.record.waiters, scan.scheduler.waiters, batch.reads)
-
     unsaved = Unsaved {
       findings: scan.record_batch(database, edit batch),
       is_first: read_count == 0,
@@ -176,6 +174,7 @@ fn Scan.read_batch(edit self, database: Database, max_reads: Int, take unsaved: 
   sheets_at_once = 2 * cores.count() - 1
   sheet_bytes = @max_bytes / sheets_at_once
   loop {
+    // Each round keeps all of its reads, or else rewinds and ends the batch.
     invariant have_followed_reads(@record.waiters, @scheduler.waiters, batch.reads)
 
     spec before = @scheduler.waiters

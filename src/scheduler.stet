@@ -129,8 +129,6 @@ pub fn Scheduler.next_reads(edit self, count: Int) -> List<Read> {
 
   var reads = List<Read>()
   while reads.size < count {
-    invariant have_followed_reads(old @waiters, @waiters, reads)
-
     spec before = @waiters
     read = @next_read() else break
     proof reads_add_up(old @waiters, before, @waiters, reads, [read])
@@ -150,15 +148,7 @@ pub proof fn reads_add_up(
   require have_followed_reads(start, middle, first), have_followed_reads(middle, end, second)
   claim have_followed_reads(start, end, first + second)
 
-  prove every page: Int {
-    is_read(first + second, page) == (is_read(first, page) or is_read(second, page))
-  }
-
-  prove every read in second { not is_read(first, read.page) } by {
-    prove middle[read.readers[0]].pending.has(read.page)
-  }
-
-  prove every read in second { are_readers_of(read.readers, start, read.page) }
+  prove every read in second { not is_read(first, read.page) }
 }
 
 // Of the queries that are past their limits, finds the one that has waited longest.

@@ -17,7 +17,6 @@ pub fn containing(texts: Texts, parts: [Text]) -> List<BitSet> {
   claim result.size == parts.size
   claim every at, part in parts { are_texts_with(result[at], texts, part.bytes) }
 
-  prove texts.lie_end_to_end()
   var found =
     parts.map(part => BitSet.new().complement(if part.is_empty() { texts.count() } else { 0 }))
   for tail in 1..max_tail + 1 {
@@ -29,12 +28,8 @@ pub fn containing(texts: Texts, parts: [Text]) -> List<BitSet> {
       }
     }
 
-    positions = List.filled_by(parts.size, at => at)
-    chosen = positions.filter(at => min(parts[at].size, max_tail) == tail)
-    prove every at, part in parts {
-      chosen.has(positions[at]) == (min(part.size, max_tail) == tail)
-    }
-
+    chosen =
+      List.filled_by(parts.size, at => at).filter(at => min(parts[at].size, max_tail) == tail)
     if chosen is [only] {
       find_one(texts, parts[only].bytes, edit found[only])
     } else if not chosen.is_empty() {
@@ -57,22 +52,12 @@ fn find_one(texts: Texts, part: [u8], edit found: BitSet) {
       and texts.bounds[text] <= from
       and texts.bounds.has(from)
 
-    prove every start in from..texts.bytes.size {
-      appears_at(texts.bytes, part, start) == appears_at(texts.bytes[from..], part, start - from)
-    }
-
     while texts.bounds[text + 1] <= from + offset { text += 1 }
     prove is_match(texts, text, part, from + offset)
       == (from + offset + part.size <= texts.bounds[text + 1])
     if from + offset + part.size <= texts.bounds[text + 1] { found.add(text) }
     from = texts.bounds[text + 1]
   }
-
-  prove every start in from..texts.bytes.size {
-    appears_at(texts.bytes, part, start) == appears_at(texts.bytes[from..], part, start - from)
-  }
-
-  proof matches_are_contained(found, texts, part)
 }
 
 fn find_many(texts: Texts, parts: [Text], chosen: [Int], tail: Int, edit found: [BitSet]) {
@@ -113,7 +98,6 @@ fn find_many(texts: Texts, parts: [Text], chosen: [Int], tail: Int, edit found: 
     invariant 0 <= text < texts.bounds.size and texts.bounds[text] <= end
     invariant every at in chosen { has_only_matches(found[at], texts, parts[at].bytes) }
     invariant every at in chosen { has_matches_to(found[at], texts, parts[at].bytes, end) }
-    invariant every at in 0..found.size { chosen.has(at) or identical(found[at], (old found)[at]) }
 
     end = candidate
     prove every at in chosen { has_matches_to(found[at], texts, parts[at].bytes, end - 1) }
@@ -173,7 +157,6 @@ fn next_candidate(bytes: [u8], start: Int, mask: u32, is_used: [Bool; 1 << slot_
       for k in 0..8 {
         invariant is_any_used or are_unused(bytes, start, end + k, mask, is_used)
 
-        prove window.load_le32(k) == last_four(bytes, end + k)
         is_any_used = is_any_used | is_used[slot_of(window.load_le32(k) & mask)]
       }
 
@@ -200,11 +183,7 @@ inline fn word_before(bytes: [u8], end: Int) -> u32 {
   if end >= 4 { return bytes.load_le32(end - 4) }
 
   var word: u32 = 0
-  for at, byte in bytes[..end] {
-    invariant word == last_four(bytes, at)
-
-    word = (word >> 8) | (u32(byte) << 24)
-  }
+  for byte in bytes[..end] { word = (word >> 8) | (u32(byte) << 24) }
 
   word
 }

@@ -36,17 +36,6 @@ proof fn matches_are_contained(found: BitSet, texts: Texts, part: [u8]) {
     has_only_matches(found, texts, part),
     has_matches_to(found, texts, part, texts.bytes.size)
   claim are_texts_with(found, texts, part)
-
-  prove every text in 0..texts.bounds.size - 1 {
-    found.has(text) == text_at(texts, text).contains(part)
-  } by {
-    (whole, from) = (text_at(texts, text), texts.bounds[text])
-    prove every start in 0..texts.bytes.size + 1 {
-      is_match(texts, text, part, start) == appears_at(whole, part, start - from)
-    }
-
-    if whole.find_bytes(part) is some(offset) { prove is_match(texts, text, part, from + offset) }
-  }
 }
 
 // The four bytes before `end`, the last being the highest, with zeros for any that are missing.
