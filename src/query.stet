@@ -28,6 +28,20 @@ pub table Operator | symbol: Str {
 }
 
 pub fn Comparison.accepts(self, cell: Value) -> Bool {
+  // The other claims are in terms of this function, so here it's tied to the usual order.
+  claim if cell is :number(found) and @value is :number(wanted) {
+    result == @operator.allows(found < wanted, found == wanted)
+  }
+
+  claim if cell is :text(found) and @value is :text(wanted) {
+    result
+      == if @operator is :contains {
+        found.contains(wanted)
+      } else {
+        @operator.allows(found < wanted, found == wanted)
+      }
+  }
+
   match @operator {
     :equal => cell == @value
     :unequal => cell != @value
@@ -36,6 +50,15 @@ pub fn Comparison.accepts(self, cell: Value) -> Bool {
     :at_least => not cell.is_before(@value)
     :above => @value.is_before(cell)
     :contains => cell is :text(whole) and @value is :text(part) and whole.contains(part)
+  }
+}
+
+spec fn Operator.allows(self, is_less: Bool, is_equal: Bool) -> Bool {
+  if is_less { return self is :below | :at_most | :unequal }
+  if is_equal {
+    self is :equal | :at_most | :at_least
+  } else {
+    self is :above | :at_least | :unequal
   }
 }
 
