@@ -245,6 +245,22 @@ pub fn Progress.pages_of(self, id: Int) -> (Int, Int)? {
   (@tickets[id].pages_needed - left, left)
 }
 
+pub fn Progress.files_in_use(self) -> Set<Int> {
+  claim every file: Int { result.has(file) == @refers_to(file) }
+
+  var used = Set<Int>()
+  for _, ticket in @tickets {
+    invariant every file: Int {
+      used.has(file) == any id, done in @tickets { not _rest.has(id) and done.refers_to(file) }
+    }
+
+    used.extend(ticket.files)
+    used.extend(ticket.first_findings.map(extent => extent.file))
+  }
+
+  used
+}
+
 // Stops a query and drops what it has found.
 pub fn Progress.cancel(edit self, id: Int) {
   claim are_others_untouched(old self, self, id) and @next_id == old @next_id

@@ -88,3 +88,12 @@ spec fn has_gained_link(
     and ticket.files.has(link.file)
     and was.files.is_prefix_of(ticket.files)
 }
+
+// Whether any query has findings in the file with this number.
+pub spec fn Progress.refers_to(self, file: Int) -> Bool {
+  any _, ticket in @tickets { ticket.refers_to(file) }
+}
+
+spec fn Ticket.refers_to(self, file: Int) -> Bool {
+  @files.has(file) or any extent in @first_findings { extent.file == file }
+}

@@ -112,19 +112,24 @@ fn remove_unused_findings(database: Database) {
     after Progress.read returned _ { io.sync(database.folder) returned _ }
   }
 
+  // No file is removed that any query in that record refers to.
+  claim never uses io.remove except [remove_findings]
+  claim before remove_findings(_, file) {
+    last Progress.read returned record and not record.refers_to(file)
+  }
+
   _lock = locks.for_progress(database)
   record = Progress.read(database)
 
   // If a power cut could bring back an older record, that one might refer to the files.
   database.sync()
 
-  var used = Set<Int>()
-  for _, ticket in record.tickets {
-    used.extend(ticket.files)
-    used.extend(ticket.first_findings.map(extent => extent.file))
-  }
-
+  used = record.files_in_use()
   for file in database.block_files(:findings) {
-    if not used.has(file) { io.remove(database.block_file(:findings, file)) }
+    if not used.has(file) { remove_findings(database, file) }
   }
+}
+
+fn remove_findings(database: Database, file: Int) {
+  io.remove(database.block_file(:findings, file))
 }

@@ -103,6 +103,27 @@ test "a later scan's findings don't keep an earlier one's file from being freed"
   expect database.block_files(:findings) == [100] and answer_of(database, 2) == "count\n200\n"
 }
 
+test "an answer that's in two files outlasts the forgetting of a query that shared them" {
+  database = table_with(["list id", "list office"], row_count: 4)
+  _ = run(database, 1, 1)
+
+  // The scan begins a second file if it can't find the first, as it does if that one is full.
+  io.rename("db/findings/0", "aside")
+  _ = run(database, 1, 1)
+  io.rename("aside", "db/findings/0")
+
+  queries.forget(database, [2])
+  expect database.block_files(:findings) == [0, 1] and answer_of(database, 1) == "id\n0\n1\n2\n3\n"
+}
+
+test "queries that are submitted together each get their own plan" {
+  database = table_with(List.filled_by(100, page => "list id where id = {2 * page}"))
+  waiters = Progress.read(database).waiters
+  for page in 0..100 {
+    expect waiters[page].ids == [page + 1] and waiters[page].pending.list() == [page]
+  }
+}
+
 test "a scan for a query that has ended doesn't go on through other queries' batches" {
   database = table_with(["list id", "list office"])
   queries.cancel(database, 1)
