@@ -4,8 +4,9 @@
 
 - **What does "exactly once, even across a kill" count?** Here it counts effects. Progress is saved
   once for each batch of reads. A kill throws away the batch that's being saved and the one that's
-  being read, so their pages are read again, but no page goes into an answer twice and no saved page
-  is repeated.
+  being read, and a power cut may also lose the one before those. Their pages are read again, but no
+  page goes into an answer twice and no saved page is repeated. Pages are also read or compared
+  again if a batch is cut short, by a damaged page or by findings that take too much memory.
 - **What is the waiting limit measured in?** Here it's the number of page reads in a row that went
   to other queries, since the query arrived or was last served. Unlike seconds, that means the same
   after a restart and on any disk.
@@ -56,6 +57,6 @@
   as damage to all of them. A damaged index refuses the searches that look in it.
 - The report compares with each query scanning the whole table alone, and counts since the database
   was made. Index reads count as a cost, pages that an index skipped count once the query is
-  answered, and the reads of a batch that was lost don't count.
+  answered, and work that was lost or thrown away doesn't count.
 - Answers hold cells exactly as they were loaded, so one that starts with `=` isn't escaped for a
   spreadsheet.

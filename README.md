@@ -67,38 +67,83 @@ loaded and groups sorted.
 
 ## What's proved
 
-- At each read, the scheduler gives the page once to every query that still needs it, and to no
-  other. It crosses off that page and nothing else, and stops only when no query needs a page.
+These are about calls that return, so they don't rule out a panic. The terms that the claims use are
+in src/*_rules.stet, and `stet prove --list-claims` lists the claims.
+
+**Each page once.**
+
+- Every waiting query is in exactly one group of queries with the same pages, limit and wait, and no
+  other query is in any. A new query gets just its plan's pages and its own limit.
+- At each read, the scheduler gives the page once to every group that still needs it, and to no
+  other. It stops only when no query needs a page.
+- A batch crosses off the pages of its own reads and no others, even if it's cut short. A query is
+  then done just if it has no page left, unless it needed a damaged one, and only then does it fail.
+- In the same change to the record, the findings gathered for a query are linked to that query, and
+  to no other unless it asks the same thing of the same pages. Fetching the pages, and gathering
+  each query's findings from them, are only tested.
+
+**Waiting limits.**
+
 - If any query is at or past its waiting limit, the page is one that the longest waiting of them
-  needs. Any other such query that's passed over moves ahead of that one, and nobody overtakes it.
-  Otherwise no page is wanted by more queries than the one that's chosen.
-- Those two rules treat queries with the same pages, limit and wait as one group, which counts for
-  each of its queries. That every waiting query is in exactly one group is only tested.
-- Given the rows that each shared comparison accepts, a query's `and`, `or` and `not` pick exactly
-  the rows that they would if each were tested by itself. Finding a comparison's rows is only
-  tested.
-- Queuing, finishing, canceling or forgetting a query leaves every other query's record as it was,
-  with the pages that it still needs and how long it has waited.
-- The test that lets a search skip an index leaf never rules out a range of values that has a match.
-  Finding a run's leaves with that test is only tested.
+  needs, or in a tie the first to arrive. Any other such query that's passed over moves ahead of
+  that one, and nobody overtakes it. Otherwise no page is wanted by more queries than the one that's
+  chosen. That a wait carries over a restart, and that equally popular pages are read in the scan's
+  direction, are only tested.
+
+**The right rows.**
+
+- Of the pages that were read for it, a query's matches are exactly the rows that meet its own
+  condition, whichever other queries share them. That covers every operator, `and`, `or` and `not`,
+  and every kind of column. The proof starts from the parsed query and the unpacked cells, and ends
+  at the set of rows.
+- Each time that some pages are served, a comparison that their queries have in common is evaluated
+  once. The report's counts of that are only tested.
+- A plan keeps every page with a row that meets the condition, under `and`, `or` and `not` and
+  across all of an index's runs, as long as the indexes list that row in order. Building an index,
+  reading its directories and leaves, and that it rules any page out, are only tested.
+
+**Other people's queries.**
+
+- Ids only go up, so queuing never replaces another query's record.
+- Queuing, canceling or forgetting a query leaves every other query's record as it was, with the
+  pages that it still needs and how long it has waited. A waiting query can always be canceled, and
+  then leaves its group. One that has ended can always be forgotten.
+- A file of findings is only removed if no query in the record refers to it. That no scan changes
+  the record meanwhile is only tested.
+
+**The order of syncs.** These say which calls come first. That this order survives a power cut is
+only tested.
+
+- A batch replaces the saved record only after its findings and the new record are synced, and the
+  folder too unless it's marked as the scan's first batch.
+- `submit` syncs the folder between reading the catalog and saving its queries. `cancel` and
+  `forget` sync it between reading the record and removing a file.
+
+## What's checked as it runs
+
+- Every stored block and file is checked against its checksum each time that it's read.
+- So are the record's rules about ids and groups, and a record that breaks one counts as damaged.
+  It's proved that this check accepts every record that the program can save.
+- The proofs rely on four checks that only a bug could fail: sorted keys are in order, an unpacked
+  column has a cell for each row, the texts to search lie end to end, and a batch that's cut short
+  chooses the same reads again.
 
 ## What's only tested
 
-- The code that joins those parts: saving and resuming progress, adding up answers, building indexes
-  and choosing pages from them, the parser and the report. Whole answers are compared with a plain
-  model's through random loads, arrivals, cancels and power cuts.
-- The fast code for reading CSV, packing, comparing, totaling, sorting indexes and printing. Each
-  part is compared with a plain version on generated input.
+- What's named so above, and the parser, loading, the locks, adding up answers and the report.
+- Whole answers are compared with a plain model's, which has ints, money, dates, `contains`, and
+  long, empty and quoted texts. That's done for each single comparison, and for random conditions
+  through random loads, arrivals, cancels and power cuts. Plans are compared with the rows
+  themselves.
+- The fast code for reading CSV, packing, totaling, sorting indexes and printing. Each part is
+  compared with a plain version on generated input.
 - That a database from the first version of this program still opens, and goes on with its scan.
 - Kills, power cuts and disk failures during commands, and commands that run at the same time, on a
   simulated machine. test/run.sh tries real kills and real concurrent askers on a million rows.
-- That a common comparison is evaluated once on a page, and that ties follow the scan's direction.
-
-Every stored block and file is checked against its checksum each time that it's read.
 
 ## Size
 
-`bench/run.sh PROGRAM FOLDER` times the load in TICKET.md, on ten million rows (510 MB of CSV, with
+`bench/run.sh PROGRAM FOLDER` times a load of 500 queries on ten million rows (510 MB of CSV, with
 two indexes). On four cores with a quiet disk it takes about 1.5 s, and twice that on a busy
 machine:
 

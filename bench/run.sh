@@ -1,5 +1,5 @@
 #!/usr/bin/env bash
-# Times the load in TICKET.md: bench/run.sh PROGRAM FOLDER [ROWS]
+# Times a load of 500 queries: bench/run.sh PROGRAM FOLDER [ROWS]
 #
 # The input is made once and kept in FOLDER. The answers are left in FOLDER/answers, and their
 # checksum is printed, so that two builds can be compared.
