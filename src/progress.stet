@@ -41,7 +41,7 @@ pub type Progress {
   pub readonly last_link: Extent? = none,  // the findings that were written last, for any query
 }
   // No id is given out twice, even if its query has been forgotten.
-  claim every id, _ in @tickets { id < @next_id }
+  claim @next_id >= 1 and every id, _ in @tickets { 1 <= id < @next_id }
   claim every method { @next_id >= old @next_id }
   // Each waiting query is in exactly one waiter, and no other query is in any.
   claim every id, ticket in @tickets {

@@ -61,7 +61,8 @@ fn Progress.to_saved(self) -> SavedProgress {
 // written would compare every two queries.
 fn Progress.from_saved(take saved: SavedProgress) -> Progress? {
   SavedProgress { tickets, waiters, next_id, position, work, last_link } = take saved
-  is_sound = tickets.all((id, _) => id < next_id)
+  is_sound = next_id >= 1
+    and tickets.all((id, _) => 1 <= id < next_id)
     and are_ordered(waiters)
     and holds_each_waiting_query_once(tickets, waiters)
   if not is_sound { return none }
