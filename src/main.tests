@@ -368,6 +368,17 @@ test "a page that can't be read for now leaves its queries waiting" with scenari
   })
 }
 
+test "a page that can't be read doesn't hold up those who don't need it" with scenarios {
+  with_table(() => {
+    _ = output("db load -", "id,client,status,fee,due\n8,Gray,open,1,2027-04-15\n")
+    _ = output("db submit {fees} 'list client where id = 8'")
+    remove_file("db/pages/4")
+    expect output("db ask 'list client where id = 5'") == "client\nEvans\n"
+    expect run_command("db run")
+      == CommandResult { exit_code: 3, stderr: "sharescan: db/pages/4: no such file or folder\n" }
+  })
+}
+
 table StoredFile | path: Str    | reader: Str {
   catalog        | "catalog"    | "describe"
   progress       | "progress"   | "status"
