@@ -78,6 +78,50 @@ test "damage isn't blamed on an earlier page when a sheet is cut short for memor
     == "id,office\n" + List.filled_by(20, id => "{id},{id % 3}\n").join("")
 }
 
+type Load = Int where 0 <= it < 4
+type Few = Int where 0 <= it <= 4
+
+// A search for a row from each of two loads, which may be the same one.
+data Errand { loads: (Load, Load), wait_limit: Few }
+type Errands = List<Errand> where it.size <= 5
+
+test "whichever files can't be read, just the queries that need them are left waiting" (
+  errands: Errands,
+  lost: List<Load>,
+  batch: Few,
+  is_memory_short: Bool,
+) {
+  database = table_with([], row_count: 0)
+  for load in 0..4 {
+    io.save("rows.csv", "id,office\n" + List.filled_by(8, at => "{8 * load + at},0\n").join(""))
+    _ = loading.load(database, Input.open("rows.csv"))
+  }
+
+  for Errand { loads, wait_limit } in errands {
+    text = "total count where id = {8 * loads.0} or id = {8 * loads.1 + 2}"
+    _ = queries.submit(database, [text], wait_limit)
+  }
+
+  max_bytes = if is_memory_short { 1 } else { max_batch_bytes }
+  Fs.denied = lost.map(load => "db/pages/{4 * load}")
+  is_stuck = errands.map(errand => lost.has(errand.loads.0) or lost.has(errand.loads.1))
+  if is_stuck.has(true) {
+    expect run_to_end(database, 1 + 2 * batch, max_bytes) fails io.Error { reason: :denied, .. }
+  } else {
+    run_to_end(database, 1 + 2 * batch, max_bytes)
+  }
+
+  expect Progress.read(database).tickets.map((_, ticket) => ticket.state is :waiting) == is_stuck
+
+  Fs.denied = []
+  run_to_end(database, 1 + 2 * batch, max_bytes)
+  for id in 1..=errands.size { expect answer_of(database, id) == "count\n2\n" }
+}
+
+fn run_to_end(database: Database, batch_reads: Int, max_bytes: Int) {
+  while not run(database, batch_reads, 1000, max_bytes: max_bytes).waiting.is_empty() {}
+}
+
 test "a total counts each page once, though some have very many groups and others few" {
   database = Database { folder: "db" }
   catalogs.create(database, Catalog(Schema.parse(["office:int"]), [], max_sheet_rows))
