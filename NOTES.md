@@ -6,7 +6,8 @@
   once for each batch of reads. A kill throws away the batch that's being saved and the one that's
   being read, and a power cut may also lose the one before those. Their pages are read again, but no
   page goes into an answer twice and no saved page is repeated. Pages are also read or compared
-  again if a batch is cut short, by a damaged page or by findings that take too much memory.
+  again if a batch is cut short, by a damaged or unreadable page or by findings that take too much
+  memory.
 - **What is the waiting limit measured in?** Here it's the number of page reads in a row that went
   to other queries, since the query arrived or was last served. Unlike seconds, that means the same
   after a restart and on any disk.
@@ -52,9 +53,11 @@
   one is printed, the error comes after a part of it.
 - A database from the first version of this program works as it is. Once this version has changed
   one, the first can't read it.
-- A damaged page fails the queries that need it, and the others go on. A page that can't be read at
-  all stops the scan and leaves its queries waiting. Damage to a list of where 512 pages are counts
-  as damage to all of them. A damaged index refuses the searches that look in it.
+- A damaged page fails the queries that need it, and the others go on. Damage to a list of where 512
+  pages are counts as damage to all of them. A damaged index refuses the searches that look in it.
+- A page that can't be read at all is passed over, with the others in its list of 512. Its queries
+  stay waiting for a later scan, and the others go on. `run` reports the error once nothing else is
+  left to read, and `ask` only if its own query needs those pages.
 - The report compares with each query scanning the whole table alone, and counts since the database
   was made. Index reads count as a cost, pages that an index skipped count once the query is
   answered, and work that was lost or thrown away doesn't count.

@@ -75,7 +75,8 @@ in src/*_rules.stet, and `stet prove --list-claims` lists the claims.
 - Every waiting query is in exactly one group of queries with the same pages, limit and wait, and no
   other query is in any. A new query gets just its plan's pages and its own limit.
 - At each read, the scheduler gives the page once to every group that still needs it, and to no
-  other. It stops only when no query needs a page.
+  other. It stops only when no query needs a page, apart from those that it was told can't be read.
+  Which pages those are is only tested, and the rules for waiting limits leave them out too.
 - A batch crosses off the pages of its own reads and no others, even if it's cut short. A query is
   then done just if it has no page left, unless it needed a damaged one, and only then does it fail.
 - In the same change to the record, the findings gathered for a query are linked to that query, and

@@ -31,12 +31,23 @@ pub fn Pages.read(self, database: Database, numbers: [Size], edit blocks: Blocks
         blocks.end_block()
       }
     } else {
-      place = @shelves[@shelves.partition_point(place => place.first_page <= run[0]) - 1]
+      place = @shelf_of(run[0])
       file = database.open(place.extent)
       shelf = files.read_block<Shelf>(file, place.extent)
       blocks.read(file, run.map(number => shelf.extent(number - place.first_page)))
     }
   }
+}
+
+fn Pages.shelf_of(self, page: Size) -> ShelfPlace {
+  @shelves[@shelves.partition_point(place => place.first_page <= page) - 1]
+}
+
+// Returns where the pages begin and end that may be fetched together with this one.
+pub fn Pages.around(self, page: Size) -> (Size, Size) {
+  if page < @in_first_layout.size { return (page, page + 1) }
+  place = @shelf_of(page)
+  (place.first_page, place.first_page + place.page_count)
 }
 
 const shelf_pages = 512

@@ -50,6 +50,9 @@ pub fn Outcome.steps(self) -> List<Step> {
 // whole batch would pass `max_reads`, or after a batch in which a query ends or another command
 // waits for the record. If the query that the caller has `wanted` has ended already, it stops after
 // one batch. The caller has to hold the scan's lock.
+//
+// It passes over pages that can't be read. That's a failure once no other page is needed, or if the
+// wanted query needs one of them.
 pub fn run(
   database: Database,
   batch_reads: Int,
@@ -68,14 +71,16 @@ pub fn run(
     }
 
     read_count += batch.reads.size
+    is_blocked = batch.reads.is_empty() or wanted is some(id) and scan.is_stuck(id)
     is_last = batch_reads > max_reads - read_count
-      or batch.reads.is_empty()
+      or is_blocked
       or scan.record.waiters.size < scan.scheduler.waiters.size
       or wanted is some(id) and scan.record.pages_of(id) is none
       or locks.is_anyone_queued(database)
     if is_last {
       unsaved.save(database, scan.record)
       database.sync()
+      if is_blocked and scan.read_error is some(error) { fail error }
       break
     }
 
@@ -120,7 +125,8 @@ type Scan {
   crowd: Crowd,
   piles: List<Pile>,  // one for each of the crowd's tasks
   max_bytes: Int,
-  sheet_pages: Int,  // how many pages a sheet may have
+  sheet_pages: Int,              // how many pages a sheet may have
+  read_error: io.Error? = none,  // why pages were last found to be unreadable
 }
 
 fn Scan.new(database: Database, take record: Progress, max_bytes: Int) -> Scan {
@@ -131,6 +137,13 @@ fn Scan.new(database: Database, take record: Progress, max_bytes: Int) -> Scan {
   scheduler = Scheduler(catalog.pages().count(), record.waiters, record.position)
   sheet_pages = most_sheet_pages(catalog)
   Scan { record, catalog, scheduler, crowd, piles, max_bytes, sheet_pages }
+}
+
+// Whether the query needs a page that can't be read.
+fn Scan.is_stuck(self, id: Int) -> Bool {
+  @record.waiters.any(
+    waiter => waiter.pending.has_any(@scheduler.unreadable) and waiter.ids.has(id)
+  )
 }
 
 fn most_sheet_pages(catalog: Catalog) -> Int {
@@ -151,8 +164,11 @@ fn Batch.failure(self) -> Failure? {
 data Turn {
   page_count: Int,
   served: Served,
-  damage: Damaged?,  // set if the page after those is damaged
+  damage: Damaged?,                // set if the page after those is damaged
+  unreadable: Unreadable? = none,  // if this is set, none were served
 }
+
+data Unreadable { page: Size, error: io.Error }
 
 type Job = save(read Unsaved) | serve([Read])
 
@@ -174,7 +190,7 @@ fn Scan.read_batch(edit self, database: Database, max_reads: Int, take unsaved: 
   sheets_at_once = 2 * cores.count() - 1
   sheet_bytes = @max_bytes / sheets_at_once
   loop {
-    // Each round keeps all of its reads, or else rewinds and ends the batch.
+    // Each round keeps all of its reads, rewinds and ends the batch, or starts the batch over.
     invariant have_followed_reads(@record.waiters, @scheduler.waiters, batch.reads)
 
     spec before = @scheduler.waiters
@@ -197,11 +213,19 @@ fn Scan.read_batch(edit self, database: Database, max_reads: Int, take unsaved: 
     })
 
     if earlier is not none { turns.remove(0) }
+    failures = turns.filter_map(turn => turn?.unreadable)
+    if not failures.is_empty() {
+      @start_over_without(failures)
+      (batch, bytes_found) = (Batch {}, 0)
+      continue
+    }
+
     var largest = 0
     for at, turn in take turns {
       invariant batch.reads == kept + sheets[..at].flat_map(sheet => sheet)
 
-      Turn { page_count, served, damage } = turn else panic("only the save has no turn")
+      Turn { page_count, served, damage, unreadable: _ } =
+        turn else panic("only the save has no turn")
       batch.reads.extend(sheets[at][..page_count + Int(damage is not none)])
       (bytes_found, largest) = (bytes_found + served.bytes_found, max(largest, served.bytes_found))
       batch.served.push(served)
@@ -232,9 +256,15 @@ fn serve(database: Database, pages: Pages, crowd: Crowd, reads: [Read], max_byte
 
   var blocks = Blocks {}, damage: Damaged? = none
 
-  // Any other failure may pass, so it loses the batch and leaves the queries waiting.
-  pages.read(database, reads.map(read => read.page), edit blocks) catch Damaged(found) {
-    damage = found
+  // Any other failure may pass, so it leaves the page's queries waiting.
+  pages.read(database, reads.map(read => read.page), edit blocks) catch failure {
+    match failure {
+      Damaged(found) => damage = found
+      io.Error(error) => {
+        unreadable = Unreadable { page: reads[blocks.count()].page, error }
+        return Turn { page_count: 0, served: Served {}, damage: none, unreadable }
+      }
+    }
   }
 
   var page_count = blocks.count()
@@ -255,8 +285,23 @@ fn serve(database: Database, pages: Pages, crowd: Crowd, reads: [Read], max_byte
 fn Scan.rewind(edit self, kept: [Read]) {
   claim have_followed_reads(@record.waiters, @scheduler.waiters, kept)
 
-  @scheduler = Scheduler(@catalog.pages().count(), @record.waiters, @record.position)
+  @scheduler =
+    Scheduler(@catalog.pages().count(), @record.waiters, @record.position, @scheduler.unreadable)
   if @scheduler.next_reads(kept.size) != kept { panic("the same waiters get the same reads") }
+}
+
+// Takes back all of the batch's reads, and passes over these pages and their neighbors from now on.
+fn Scan.start_over_without(edit self, failures: [Unreadable]) {
+  claim identical(@scheduler.waiters, @record.waiters)
+
+  var unreadable = @scheduler.unreadable
+  for failure in failures {
+    (start, end) = @catalog.pages().around(failure.page)
+    _ = unreadable.add_range(start, end)
+    @read_error = failure.error
+  }
+
+  @scheduler = Scheduler(@catalog.pages().count(), @record.waiters, @record.position, unreadable)
 }
 
 // Whether the record is right about a query that was in `waiter` before the batch. It goes on with

@@ -122,6 +122,15 @@ fn run_to_end(database: Database, batch_reads: Int, max_bytes: Int) {
   while not run(database, batch_reads, 1000, max_bytes: max_bytes).waiting.is_empty() {}
 }
 
+test "a scan for a query that needs an unreadable page says so, and doesn't go on for others" {
+  database = table_with(["list id"])
+  _ = loading.load(database, Input.open("rows.csv"))
+  _ = queries.submit(database, ["list id where id = 0"], 0)
+  Fs.denied = ["db/pages/100"]
+  expect run(database, 10, 1000, wanted: 2) fails io.Error { path: "db/pages/100", .. }
+  expect Progress.read(database).work.page_reads == 10
+}
+
 test "a total counts each page once, though some have very many groups and others few" {
   database = Database { folder: "db" }
   catalogs.create(database, Catalog(Schema.parse(["office:int"]), [], max_sheet_rows))

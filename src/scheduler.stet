@@ -18,7 +18,11 @@ pub fn Waiter.is_finished(self) -> Bool {
   @pending.first_from(0) is none
 }
 
-fn Waiter.is_overdue(self) -> Bool { @waited >= @wait_limit and not @is_finished() }
+fn Waiter.is_overdue(self, unreadable: BitSet) -> Bool {
+  claim result == is_past_limit(self, unreadable)
+
+  @waited >= @wait_limit and not unreadable.has_all(@pending)
+}
 
 // One page read. Waiters are given by their positions in the scheduler's list.
 pub data Read {
@@ -30,27 +34,40 @@ pub data Read {
 pub type Scheduler {
   pub readonly waiters: List<Waiter>,  // in the order that their first queries arrived
   pub readonly position: Size,         // the page after the one that was read last
-  demand: List<Int>,                   // how many queries are waiting for each page
+  pub readonly unreadable: BitSet,     // the pages that it passes over, which stay pending
+  demand: List<Int>,                   // how many queries are waiting for each of the others
   ceiling: Int,                        // a search can stop at a page that's wanted this much
   all_pages: BitSet,
 }
   claim every page in 0..@demand.size { @demand[page] <= @ceiling and @all_pages.has(page) }
-  claim every page in 0..@demand.size { @demand[page] == popularity(@waiters, page) }
+  claim every page in 0..@demand.size {
+    @demand[page] == if @unreadable.has(page) { 0 } else { popularity(@waiters, page) }
+  }
+  claim every method { identical(@unreadable, old @unreadable) }
   claim every waiter in @waiters {
     needs_only_pages_below(waiter, @demand.size) and waiter.ids.size > 0
   }
 
-pub fn Scheduler.new(page_count: Size, take waiters: List<Waiter>, position: Size) -> Scheduler {
+pub fn Scheduler.new(
+  page_count: Size,
+  take waiters: List<Waiter>,
+  position: Size,
+  take unreadable: BitSet = BitSet.new(),
+) -> Scheduler {
   require position <= page_count
   require waiters.all(waiter => waiter.pending.first_from(page_count) is none)
   require waiters.all(waiter => not waiter.ids.is_empty())
-  claim identical(result.waiters, old waiters)
+  claim identical(result.waiters, old waiters) and identical(result.unreadable, old unreadable)
 
   var demand = List.filled(page_count, 0)
   for waiter in waiters { add_demand(edit demand, waiter) }
+  for page in 0..page_count {
+    if unreadable.has(page) { demand[page] = 0 }
+  }
 
   ceiling = demand.max() else 0
-  Scheduler { waiters, position, demand, ceiling, all_pages: BitSet.new().complement(page_count) }
+  all_pages = BitSet.new().complement(page_count)
+  Scheduler { waiters, position, unreadable, demand, ceiling, all_pages }
 }
 
 fn add_demand(edit demand: [Int], waiter: Waiter) {
@@ -71,10 +88,11 @@ fn add_demand(edit demand: [Int], waiter: Waiter) {
   }
 }
 
-// Chooses a page, and crosses it off for each query that needs it. Returns none if none needs any.
+// Chooses a page, and crosses it off for each query that needs it. Returns none if none is left.
 pub fn Scheduler.next_read(edit self) -> Read? {
-  // The scan goes on until every query has had all of its pages.
-  claim (result is none) == every waiter in old @waiters { needs_nothing(waiter) }
+  // The scan goes on until every query has had all of its pages that can be read.
+  claim (result is none) == every waiter in old @waiters { not can_be_served(waiter, @unreadable) }
+  claim if result is some(read) { not @unreadable.has(read.page) }
   claim if result is none { identical(@waiters, old @waiters) }
 
   // A page goes once to each query that needs it, and then that query never needs it again. What
@@ -90,26 +108,27 @@ pub fn Scheduler.next_read(edit self) -> Read? {
 
   // If any query is past its limit, the page is one that the longest waiting of them needs.
   claim if result is some(read) and read.overdue is some(first) {
-    is_first_in_line(old @waiters, first) and (old @waiters)[first].pending.has(read.page)
+    is_first_in_line(old @waiters, first, @unreadable)
+      and (old @waiters)[first].pending.has(read.page)
   }
 
   // Otherwise no page is wanted by more queries.
   claim if result is some(read) and read.overdue is none {
-    (every waiter in old @waiters { not is_past_limit(waiter) }) and every page: Int {
-      popularity(old @waiters, page) <= popularity(old @waiters, read.page)
+    (every waiter in old @waiters { not is_past_limit(waiter, @unreadable) }) and every page: Int {
+      @unreadable.has(page) or popularity(old @waiters, page) <= popularity(old @waiters, read.page)
     }
   }
 
   // Nobody starves. Each time that an overdue query is passed over, it moves up the line.
   claim if result is some(read) {
     every at, waiter in old @waiters {
-      if is_past_limit(waiter) and not waiter.pending.has(read.page) {
+      if is_past_limit(waiter, @unreadable) and not waiter.pending.has(read.page) {
         read.overdue is some(first) and has_overtaken(old @waiters, @waiters, at, first)
       }
     }
   }
 
-  overdue = most_overdue(@waiters)
+  overdue = most_overdue(@waiters, @unreadable)
   page = try if overdue is some(at) {
     most_wanted(@demand, @ceiling, @position, @waiters[at].pending)
   } else {
@@ -152,15 +171,16 @@ pub proof fn reads_add_up(
 }
 
 // Of the queries that are past their limits, finds the one that has waited longest.
-fn most_overdue(waiters: [Waiter]) -> Size? {
-  claim if result is some(first) { is_first_in_line(waiters, first) }
+fn most_overdue(waiters: [Waiter], unreadable: BitSet) -> Size? {
+  claim if result is some(first) { is_first_in_line(waiters, first, unreadable) }
   claim if result is none {
-    every waiter in waiters { not is_past_limit(waiter) }
+    every waiter in waiters { not is_past_limit(waiter, unreadable) }
   }
 
   var found: Size? = none
   for at, waiter in waiters {
-    if waiter.is_overdue() and (found is not some(best) or waiter.waited > waiters[best].waited) {
+    if waiter.is_overdue(unreadable)
+        and (found is not some(best) or waiter.waited > waiters[best].waited) {
       found = at
     }
   }

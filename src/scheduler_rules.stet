@@ -15,19 +15,25 @@ pub spec fn needs_nothing(waiter: Waiter) -> Bool {
   every page: Int { not waiter.pending.has(page) }
 }
 
-spec fn is_past_limit(waiter: Waiter) -> Bool {
-  waiter.waited >= waiter.wait_limit and not needs_nothing(waiter)
+spec fn can_be_served(waiter: Waiter, unreadable: BitSet) -> Bool {
+  not every page: Int { unreadable.has(page) or not waiter.pending.has(page) }
+}
+
+spec fn is_past_limit(waiter: Waiter, unreadable: BitSet) -> Bool {
+  waiter.waited >= waiter.wait_limit and can_be_served(waiter, unreadable)
 }
 
 // Whether this query is past its limit, and no other such query has waited longer, or as long and
 // arrived earlier.
-spec fn is_first_in_line(waiters: [Waiter], first: Int) -> Bool {
-  0 <= first < waiters.size and is_past_limit(waiters[first]) and every at, other in waiters {
-    if is_past_limit(other) {
-      other.waited < waiters[first].waited
-        or (other.waited == waiters[first].waited and at >= first)
+spec fn is_first_in_line(waiters: [Waiter], first: Int, unreadable: BitSet) -> Bool {
+  0 <= first < waiters.size
+    and is_past_limit(waiters[first], unreadable)
+    and every at, other in waiters {
+      if is_past_limit(other, unreadable) {
+        other.waited < waiters[first].waited
+          or (other.waited == waiters[first].waited and at >= first)
+      }
     }
-  }
 }
 
 // Whether `now` is what reading `page` should make of the query `earlier`.
