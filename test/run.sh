@@ -84,6 +84,17 @@ expect_reported "queries answered" 1040
 "$PROGRAM" db forget $(seq 1040)
 [ -z "$(ls db/findings)" ] || fail "findings were left behind"
 
+echo "A thousand totals of 270 groups each keep their findings small."
+"$(dirname "$0")/../bench/queue.sh" 100000 > dated.csv
+"$PROGRAM" dated create id:int client:text preparer:text status:text fee:money due:date
+"$PROGRAM" dated load dated.csv > /dev/null
+seq 1000 | sed 's/.*/total count, sum(fee) by due where id != &/' | tr '\n' '\0' > queries
+xargs -0 "$PROGRAM" dated submit < queries > /dev/null
+"$PROGRAM" dated run
+found_bytes=$(cat dated/findings/* | wc -c)
+answer_bytes=$((1000 * $("$PROGRAM" dated answer 1 | wc -c)))
+[ "$found_bytes" -le $answer_bytes ] || fail "$found_bytes bytes hold $answer_bytes of answers"
+
 # The deepest condition that the parser accepts mustn't overflow the stack anywhere else.
 opening=$(printf '(id > 0 and (id < 0 or %.0s' $(seq 127))
 closing=$(printf '))%.0s' $(seq 127))
