@@ -147,6 +147,38 @@ test "a total counts each page once, though some have very many groups and other
   expect answer_of(database, 1) == "office,count\n" + lines.join("")
 }
 
+// Makes a table of one sheet, in which the rows take turns among this many offices.
+fn sheet_with(texts: [Text], offices: Int) -> Database {
+  database = Database { folder: "db" }
+  io.remove_tree("db")
+  catalogs.create(database, Catalog(Schema.parse(["id:int", "office:int"]), [], 200))
+  rows = List.filled_by(200 * min_sheet_pages, id => "{id},{id % offices}\n")
+  io.save("rows.csv", "id,office\n" + rows.join(""))
+  _ = loading.load(database, Input.open("rows.csv"))
+  _ = queries.submit(database, texts, 5)
+  database
+}
+
+test "a lack of memory never makes totals of repeated keys take more of the disk" (
+  query_count: Few,
+  more_offices: u8,
+  max_bytes: u16,
+) {
+  (grouping, offices): (Str, Int) = each(("", 1), ("by office", 1), ("by office", parts.few_groups))
+  texts = List.filled_by(1 + query_count, at => "total count, max(id) {grouping} where id != {at}")
+  sizes = [Int(max_bytes), max_batch_bytes].map(limit => {
+    run_to_end(sheet_with(texts, offices + more_offices), default_batch, limit)
+    Fs.files["db/findings/0"].size
+  })
+
+  expect sizes[0] == sizes[1]
+}
+
+test "findings that fewer pages would shrink are kept within the memory that's allowed" {
+  database = sheet_with([each("list *", "list id where office = 1", "total count by id")], 3)
+  expect run(database, 100, 100, max_bytes: 1).read_count == 1
+}
+
 test "a later scan's findings don't keep an earlier one's file from being freed" {
   database = table_with(["list id"])
   _ = run(database, 100, 100)
