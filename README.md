@@ -161,5 +161,8 @@ A long answer is printed a section at a time. Texts are quickest if they're with
 prefix that a page's rows share, and CSV that has a quote inside a cell loads several times slower.
 On a tiny table, starting the threads costs a command a few milliseconds.
 
+A batch ends early if its findings take too much memory. But each waiting total of keys that repeat
+holds about ten times the size of its answer, however many are waiting.
+
 Builds use src/main.counts, which `stet build --profile` wrote. Take it again if the busiest code is
 rewritten, with long and quoted texts among the input.

@@ -136,6 +136,7 @@ fn Find.size(self) -> Int {
 pub data Served {
   finds: List<(Size, Find)> = [],  // by the position of the task
   bytes_found: Int = 0,
+  row_bytes: Int = 0,              // those of them that grow with the number of rows in the sheet
   comparisons_made: Int = 0,       // each counts once for every page and query
   comparisons_evaluated: Int = 0,  // each counts once for every page
 }
@@ -143,7 +144,8 @@ pub data Served {
 // A set of a sheet's pages is the bits of a u64.
 pub const max_sheet_pages = 64
 
-// Gives each of the sheet's pages to its readers. Returns none if they find more than `max_bytes`.
+// Gives each of the sheet's pages to its readers. Returns none if `row_bytes` would pass
+// `max_bytes`.
 pub fn Crowd.serve(self, take sheet: Sheet, reads: [Read], max_bytes: Int) -> Served? {
   require sheet.pages.size == reads.size <= max_sheet_pages
 
@@ -182,11 +184,22 @@ pub fn Crowd.serve(self, take sheet: Sheet, reads: [Read], max_bytes: Int) -> Se
 
     find = @find(edit sheet, numbers, task.query.selection, matches)
     served.bytes_found += find.size()
-    if served.bytes_found > max_bytes { return none }
+    if grows_with_rows(sheet, task.query.selection) { served.row_bytes += find.size() }
+    if served.row_bytes > max_bytes { return none }
     served.finds.push((at, find))
   }
 
   served
+}
+
+// Where keys repeat, half of a sheet has about as many groups as all of it. So cutting the sheet
+// wouldn't save a total any memory, and would make more of its groups to add up and save.
+fn grows_with_rows(sheet: Sheet, selection: Selection) -> Bool {
+  match selection {
+    :rows(_) => true
+    :totals(_, none) => false
+    :totals(_, some(column)) => 2 * sheet.ranked(column).distinct.keys.size > sheet.row_count()
+  }
 }
 
 fn pages_by_waiter(reads: [Read], waiter_count: Size) -> List<u64> {

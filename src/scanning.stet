@@ -227,7 +227,7 @@ fn Scan.read_batch(edit self, database: Database, max_reads: Int, take unsaved: 
       Turn { page_count, served, damage, unreadable: _ } =
         turn else panic("only the save has no turn")
       batch.reads.extend(sheets[at][..page_count + Int(damage is not none)])
-      (bytes_found, largest) = (bytes_found + served.bytes_found, max(largest, served.bytes_found))
+      (bytes_found, largest) = (bytes_found + served.bytes_found, max(largest, served.row_bytes))
       batch.served.push(served)
       if page_count < sheets[at].size {
         (batch.damage, @sheet_pages) = (damage, max(page_count, 1))
