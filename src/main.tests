@@ -466,6 +466,14 @@ test "the report counts the reads that were made and saved" with scenarios {
   })
 }
 
+test "a look in an index that saves nothing is reported as a cost" with scenarios {
+  with_table(() => {
+    _ = output("db ask 'total count where id > 2'")
+    report = output("db report").words().list().join(" ")
+    expect report.contains("index reads 1 ") and report.contains("reads saved -1 ")
+  })
+}
+
 test "a query never outlasts the rows that it covers" with scenarios {
   commands: List<Text> = ["db load queue.csv", "db submit 'total count'"]
   with_table(() => {
