@@ -12,8 +12,8 @@ import ./schema { Schema }
 
 with Fs, Disk, FileInfo, FileControl = FakeDisk.new()
 
-// Plans a query of 20 pages, where page n has the ids 4n to 4n + 3. Only page 7 has an audit.
-fn plan_of(condition: Str) -> Plan {
+// Makes a table of 20 pages, where page n has the ids 4n to 4n + 3. Only page 7 has an audit.
+fn indexed_table() -> Database {
   database = Database { folder: "db" }
   schema = Schema.parse(["id:int", "status:text", "fee:int"])
   catalogs.create(database, Catalog(schema, ["status", "id"], 4))
@@ -24,10 +24,16 @@ fn plan_of(condition: Str) -> Plan {
 
   io.save("rows.csv", rows)
   _ = loading.load(database, Input.open("rows.csv"))
+  database
+}
+
+fn plan_in(database: Database, condition: Str) -> Plan {
   stored = Catalog.read(database)
   var planner = Planner(database, stored)
-  planner.plan(parser.parse("list id where {condition}", schema).condition)
+  planner.plan(parser.parse("list id where {condition}", stored.schema).condition)
 }
+
+fn plan_of(condition: Str) -> Plan { plan_in(indexed_table(), condition) }
 
 test "a narrow search needs only the pages that the index names" {
   (condition, pages, index_reads): (Str, List<Size>, Int) = each(
@@ -57,6 +63,25 @@ test "any other search needs every page" {
   )
   planned = plan_of(condition)
   expect planned.pages.count() == 20 and planned.skipped == 0 and planned.index_reads == index_reads
+}
+
+// A block was read if damage to it is noticed.
+test "a plan counts just the blocks of the indexes that it read" (id: u8, is_reloaded: Bool) {
+  database = indexed_table()
+  if is_reloaded { _ = loading.load(database, Input.open("rows.csv")) }
+  condition = "{each("id =", "id <", "status = audit or id >")} {id % 90}"
+
+  var blocks_read = 0
+  for run in Catalog.read(database).indexes.flat_map(index => copy index.runs) {
+    leaves = database.read_block<Directory>(run.directory).leaves
+    for block in List.filled_by(run.leaf_count, at => leaves.extent(at)) + [run.directory] {
+      Fs.files["db/indexes/{block.file}"][block.offset] ^= 1
+      _ = plan_in(database, condition) catch files.Damaged(_) { blocks_read += 1 }
+      Fs.files["db/indexes/{block.file}"][block.offset] ^= 1
+    }
+  }
+
+  expect plan_in(database, condition).index_reads == blocks_read
 }
 
 fn any_condition(
