@@ -59,7 +59,8 @@
   stay waiting for a later scan, and the others go on. `run` reports the error once nothing else is
   left to read, and `ask` only if its own query needs those pages.
 - The report compares with each query scanning the whole table alone, and counts since the database
-  was made. Index reads count as a cost, pages that an index skipped count once the query is
-  answered, and work that was lost or thrown away doesn't count.
+  was made. Each leaf or directory that's read of an index counts as a cost, even if the search
+  then isn't narrow. Pages that an index skipped count once the query is answered. Work that was
+  lost or thrown away doesn't count, such as a comparison of a page that its queries don't need.
 - Answers hold cells exactly as they were loaded, so one that starts with `=` isn't escaped for a
   spreadsheet.

@@ -449,16 +449,16 @@ test "the report counts the reads that were made and saved" with scenarios {
     expect output("db run --trace")
       == "page 3 for 1, 2, 3 (query 3 was overdue)\npage 1 for 1, 2\npage 2 for 1, 2\npage 0 for 2\n"
 
-    // The canceled query's index read is a cost, and the pages that it skipped aren't a saving.
+    // The canceled query's index reads are a cost, and the pages that it skipped aren't a saving.
     expect output("db report") == """
       queries answered                    3
       page reads                          5
         for overdue queries               1
-      index reads                         2
+      index reads                         4
       reads if each query scanned alone  12
-      reads saved                         5
+      reads saved                         3
         by sharing                        4
-        by indexes                        1
+        by indexes                       -1
       comparisons evaluated on a page    10
       comparisons reused                  3
 

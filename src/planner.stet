@@ -17,8 +17,8 @@ import ./sheet { Sheet }
 
 pub data Plan {
   pages: BitSet,
-  skipped: Int,  // how many pages the indexes ruled out
-  index_reads: Int,
+  skipped: Int,      // how many pages the indexes ruled out
+  index_reads: Int,  // of leaves, and of directories that no earlier plan read
 }
 
 // Plans queries, and keeps the directories that it reads for the next one.
@@ -26,7 +26,7 @@ pub type Planner {
   database: read Database,
   catalog: read Catalog,
   directories: Map<Extent, (Shelf, Rows)> = Map(),  // each run's leaves, and their ranges
-  index_reads: Int = 0,                             // for the query that's being planned
+  leaf_reads: Int = 0,                              // for the query that's being planned
 }
 
 pub fn Planner.new(database: read Database, catalog: read Catalog) -> Planner {
@@ -52,9 +52,11 @@ pub fn Planner.plan(edit self, condition: Condition) -> Plan {
   }
 
   page_count = @catalog.pages().count()
-  @index_reads = 0
+  @leaf_reads = 0
+  directories_before = @directories.size
   pages = @narrow(BitSet.new().complement(page_count), condition)
-  Plan { pages, skipped: page_count - pages.count(), index_reads: @index_reads }
+  index_reads = @leaf_reads + @directories.size - directories_before
+  Plan { pages, skipped: page_count - pages.count(), index_reads }
 }
 
 // A search is narrow if it reads at most one leaf for every four pages that it could rule out.
@@ -231,7 +233,7 @@ fn Planner.narrow_by_indexes(edit self, take pages: BitSet, required: [Compariso
 
     reads = search.leaf_count()
     if is_narrow(reads, pages.count())
-        and is_narrow(@index_reads + reads, @catalog.pages().count()) {
+        and is_narrow(@leaf_reads + reads, @catalog.pages().count()) {
       pages.retain_all(@pages_found(search))
     }
   }
@@ -255,7 +257,7 @@ fn Planner.pages_found(edit self, search: Search) -> BitSet {
     }
   }
 
-  @index_reads += search.leaf_count()
+  @leaf_reads += search.leaf_count()
 
   var found = BitSet.new()
   for at, extent in search.first_leaves {

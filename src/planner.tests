@@ -37,16 +37,16 @@ fn plan_of(condition: Str) -> Plan { plan_in(indexed_table(), condition) }
 
 test "a narrow search needs only the pages that the index names" {
   (condition, pages, index_reads): (Str, List<Size>, Int) = each(
-    ("id = 9", [2], 1),
+    ("id = 9", [2], 2),
     ("id = 80", [], 0),
-    ("id < 4", [0], 1),
-    ("id <= 4", [0, 1], 2),
-    ("id > 75", [19], 1),
-    ("id >= 39 and fee > 0 and id < 44", [9, 10], 2),
-    ("id = 1 or id = 79 or status = audit", [0, 7, 19], 3),
-    ("status contains dit", [7], 1),
-    ("status != open and id > 2", [7], 1),
-    ("fee > 0 and (id = 1 or id = 5)", [0, 1], 2),
+    ("id < 4", [0], 2),
+    ("id <= 4", [0, 1], 3),
+    ("id > 75", [19], 2),
+    ("id >= 39 and fee > 0 and id < 44", [9, 10], 3),
+    ("id = 1 or id = 79 or status = audit", [0, 7, 19], 5),
+    ("status contains dit", [7], 2),
+    ("status != open and id > 2", [7], 3),
+    ("fee > 0 and (id = 1 or id = 5)", [0, 1], 3),
   )
   expect plan_of(condition) is Plan { pages: needed, skipped, index_reads: reads }
     and (needed.list(), skipped, reads) == (pages, 20 - pages.size, index_reads)
@@ -54,12 +54,12 @@ test "a narrow search needs only the pages that the index names" {
 
 test "any other search needs every page" {
   (condition, index_reads) = each(
-    ("id > 20", 0),
+    ("id > 20", 1),
     ("fee = 9", 0),
     ("not id = 9", 0),
     ("fee = 9 or id = 9", 0),
-    ("status = open", 1),
-    ("id < 12 or id > 67", 3),
+    ("status = open", 2),
+    ("id < 12 or id > 67", 4),
   )
   planned = plan_of(condition)
   expect planned.pages.count() == 20 and planned.skipped == 0 and planned.index_reads == index_reads

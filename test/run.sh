@@ -35,7 +35,7 @@ new_table
 awk -F, 'NR == 1 || ($1 >= 262140 && $1 <= 262149)' queue.csv | cmp - found
 "$PROGRAM" db ask "list * where client = 'Client 16807'" > found
 awk -F, 'NR == 1 || $2 == "Client 16807"' queue.csv | cmp - found
-[ $(($(reported "page reads") + $(reported "index reads"))) -le $((pages + 12)) ]
+[ $(($(reported "page reads") + $(reported "index reads"))) -le $((pages + 18)) ]
 
 echo "A total with very many groups is added up in sections."
 "$PROGRAM" db ask 'total count, sum(id), min(status) by client' | tail -n +2 > found
