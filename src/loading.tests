@@ -1,0 +1,21 @@
+import system { FakeDisk }
+import ./catalog as catalogs
+import ./schema { Schema }
+
+with Fs, Disk, FileInfo, FileControl = FakeDisk.new()
+
+// Makes a table into which rows.csv has been loaded once, as 10 pages.
+fn loaded_table() -> Database {
+  database = Database { folder: "db" }
+  catalogs.create(database, Catalog(Schema.parse(["id:int"]), ["id"], 2))
+  io.save("rows.csv", "id\n" + List.filled_by(20, id => "{id}\n").join(""))
+  _ = load(database, Input.open("rows.csv"))
+  database
+}
+
+test "a load that can't write its index leaves no pages behind" {
+  database = loaded_table()
+  Fs.denied = ["db/indexes/10"]
+  expect load(database, Input.open("rows.csv")) fails io.Error { reason: :denied, .. }
+  expect database.block_files(:pages) == [0]
+}
