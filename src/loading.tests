@@ -19,3 +19,15 @@ test "a load that can't write its index leaves no pages behind" {
   expect load(database, Input.open("rows.csv")) fails io.Error { reason: :denied, .. }
   expect database.block_files(:pages) == [0]
 }
+
+test "whichever change to the disk fails, a load gives its space back unless it may have counted" {
+  database = loaded_table()
+  before = Fs.files.keys().sorted()
+  Fs.failing_changes = [each(0..20)]
+  _ = load(database, Input.open("rows.csv")) catch io.Error(error) {
+    expect error.path.starts_with("db/catalog") or Fs.files.keys().sorted() == before
+    return
+  }
+
+  expect Catalog.read(database).row_count == 40
+}
