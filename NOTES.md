@@ -34,6 +34,8 @@
 - A file to load has to name exactly the table's columns, in any order. One bad row refuses the
   whole file. Only a text cell can be empty, and money has at most two decimal places.
 - Loading a file twice adds its rows twice. Each load begins a new page.
+- A load that fails gives its space back. If it was killed, or failed as it saved the catalog, the
+  next load reuses the space.
 - Text is compared and sorted by its bytes, so case matters.
 - If no row matches, a count or a sum is 0 and a minimum or a maximum is empty. Sums are exact.
 - A condition can nest 256 levels deep.

@@ -14,21 +14,29 @@ import ./rows { Packed, Rows }
 
 // Adds all of the rows or none, and returns how many there were. A scan can go on meanwhile.
 pub fn load(database: Database, take input: Input) -> Int {
+  // A save that fails may still have happened, so no file is removed once one has been tried.
+  claim before io.remove { Catalog.save never called }
+
   _lock = locks.for_table(database)
   var catalog = Catalog.read(database)
   (rows_before, first_page) = (catalog.row_count, catalog.pages().count())
 
   // Each file is named after its first page, so it can only replace one that nothing refers to.
-  path = database.block_file(:pages, first_page)
-  file = io.open_to_write(path)
-  add_pages(file, edit catalog, input) catch failure {
-    io.remove(path, durable: false) catch _ {}  // Nothing refers to it, so it only wastes space.
+  add_files(database, edit catalog, input, first_page) catch failure {
+    // Nothing refers to them, so one that can't be removed only wastes space.
+    io.remove(database.block_file(:pages, first_page), durable: false) catch _ {}
+    io.remove(database.block_file(:indexes, first_page), durable: false) catch _ {}
     fail failure
   }
 
-  add_runs(database, file, edit catalog, first_page)
   catalog.save(database)
   catalog.row_count - rows_before
+}
+
+fn add_files(database: Database, edit catalog: Catalog, take input: Input, first_page: Size) {
+  file = io.open_to_write(database.block_file(:pages, first_page))
+  add_pages(file, edit catalog, input)
+  add_runs(database, file, edit catalog, first_page)
 }
 
 fn add_pages(file: io.File, edit catalog: Catalog, take input: Input) {

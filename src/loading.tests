@@ -22,12 +22,12 @@ test "a load that can't write its index leaves no pages behind" {
 
 test "whichever change to the disk fails, a load gives its space back unless it may have counted" {
   database = loaded_table()
-  before = Fs.files.keys().sorted()
+  (before, changes_before) = (Fs.files.keys().sorted(), Fs.changes_tried)
   Fs.failing_changes = [each(0..20)]
   _ = load(database, Input.open("rows.csv")) catch io.Error(error) {
     expect error.path.starts_with("db/catalog") or Fs.files.keys().sorted() == before
     return
   }
 
-  expect Catalog.read(database).row_count == 40
+  expect Catalog.read(database).row_count == 40 and Fs.changes_tried - changes_before < 20
 }
