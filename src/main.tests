@@ -157,6 +157,13 @@ test "a new table doesn't replace the queries of one whose catalog was lost" wit
   })
 }
 
+test "a table isn't made where it would take someone's file for its own" with scenarios {
+  with_machine(() => {
+    write_file("db/findings/2026", "last year's audit")
+    expect run_command(create) == refused("that folder already has a file findings/2026")
+  })
+}
+
 const open_returns = "'list id, client where status = open'"
 const open_returns_answer = "id,client\n1,Adams\n3,Chen\n6,Fox\n"
 const fees = "'total count, sum(fee) by status'"
