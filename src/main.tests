@@ -164,6 +164,23 @@ test "a table isn't made where it would take someone's file for its own" with sc
   })
 }
 
+test "no command harms a file that was in a block folder before the table was" with scenarios {
+  path = "db/{each(files.Area.all).name}/{each("0", "4", "2026", "notes")}"
+  with_machine(() => {
+    write_file(path, "mine")
+    for command in [
+      create,
+      "db load queue.csv",
+      "db load queue.csv",
+      "db ask {fees}",
+      "db forget 1",
+    ] {
+      expect run_command(command).exit_code == if path.ends_with("notes") { 0 } else { 1 }
+      expect read_file_bytes(path) == "mine".bytes
+    }
+  })
+}
+
 const open_returns = "'list id, client where status = open'"
 const open_returns_answer = "id,client\n1,Adams\n3,Chen\n6,Fox\n"
 const fees = "'total count, sum(fee) by status'"
