@@ -29,6 +29,8 @@
 
 ## Other rules that a user would notice
 
+- `create` refuses a folder that has another database's queries, or a numbered file in pages/,
+  indexes/ or findings/. From then on, those three folders are the database's own.
 - Column names are ASCII letters, digits and `_`, and can't be `not`. Columns and indexes are fixed
   when the table is created.
 - A file to load has to name exactly the table's columns, in any order. One bad row refuses the

@@ -1,6 +1,6 @@
 // What a database's table consists of.
 import bytes { Bytes }
-import ./files { Database, Extent }
+import ./files { Area, Database, Extent }
 import ./index { Index }
 import ./locks
 import ./pages { Pages, ShelfPlace }
@@ -42,8 +42,19 @@ pub fn create(database: Database, empty: Catalog) {
   locks.create(database)
   _lock = locks.for_table(database)
   if database.has(file_name) { fail Refusal { message: "there's already a database there" } }
+  progress.check_unused(database)
+  check_no_block_files(database)
   progress.create(database)
   empty.save(database)  // This comes last, since the database exists once its catalog does.
+}
+
+// A database replaces or removes any numbered file in these folders that it doesn't refer to.
+fn check_no_block_files(database: Database) {
+  for area in Area.all {
+    if database.block_files(area).first() is some(file) {
+      fail Refusal { message: "that folder already has a file {area.name}/{file}" }
+    }
+  }
 }
 
 pub fn check_exists(database: Database) {

@@ -52,14 +52,14 @@ pub type Progress {
   // The scheduler settles a tie between overdue queries by this order.
   claim are_in_order_of_arrival(@waiters)
 
-// Saves an empty record, unless that would replace one that has had queries.
-pub fn create(database: Database) {
+// Refuses a folder whose record has had queries.
+pub fn check_unused(database: Database) {
   if database.has(file_name) and Progress.read(database) != Progress {} {
     fail Refusal { message: "that folder still has the queries of another database" }
   }
-
-  database.save(file_name, SavedProgress {})
 }
+
+pub fn create(database: Database) { database.save(file_name, SavedProgress {}) }
 
 pub fn Progress.read(database: Database) -> Progress {
   Progress.from_saved(database.read<SavedProgress>(file_name)) else fail Damaged { file: file_name }
