@@ -421,6 +421,16 @@ test "a changed or missing byte in any file is noticed" (file: StoredFile, at: u
   })
 }
 
+test "a catalog that's older than the queries counts as damaged" with scenarios {
+  with_table(() => {
+    older = read_file_bytes("db/catalog") else panic("the load wrote it")
+    _ = output("db load queue.csv")
+    _ = output("db submit {fees}")
+    write_file("db/catalog", older)
+    expect run_command("db run") == damaged("catalog")
+  })
+}
+
 test "a search of an index shares its pages with the scan" with scenarios {
   with_table(() => {
     _ = output("db submit {fees} 'list client where id = 5' 'list client where id = 99'")
