@@ -225,6 +225,24 @@ test "a file of findings that's lost or cut short doesn't stop the scan" {
   expect answer_of(database, 2) == "count\n200\n"
 }
 
+test "a scan refuses a catalog just if it lacks pages that the scan needs or has got to" {
+  database = table_with([], row_count: 8)
+  older = Catalog.read(database)
+  io.save("rows.csv", "id,office\n8,0\n9,0\n10,0\n")
+  _ = loading.load(database, Input.open("rows.csv"))
+  id = each(0..=10)
+  _ = queries.submit(database, ["list id where id = {id}"], 5)
+  if each(false, true) { _ = run(database, 10, 10) }
+
+  older.save(database)
+  if id < 8 {
+    _ = run(database, 10, 10)
+    expect answer_of(database, 1) == "id\n{id}\n"
+  } else {
+    expect run(database, 10, 10) fails Damaged { file: "catalog" }
+  }
+}
+
 // Kills `work` just before one of its changes to the disk, and returns the disk that it leaves. The
 // test runs again for each change, of which there have to be fewer than `max_changes`.
 fn disk_after_kill<E>(max_changes: Int, work: fn() fails E) -> FakeDisk {
