@@ -62,6 +62,8 @@
 - A page that can't be read at all is passed over, with the others in its list of 512. Its queries
   stay waiting for a later scan, and the others go on. `run` reports the error once nothing else is
   left to read, and `ask` only if its own query needs those pages.
+- A catalog that lacks pages which the scan needs, or has got to, counts as damaged. Other mixes of
+  older and newer files may go unnoticed, so copy a database only while no command is running.
 - The report compares with each query scanning the whole table alone, and counts since the database
   was made. Each leaf or directory that's read of an index counts as a cost, even if the search
   then isn't narrow. Pages that an index skipped count once the query is answered. Work that was

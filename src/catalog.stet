@@ -1,10 +1,10 @@
 // What a database's table consists of.
 import bytes { Bytes }
-import ./files { Area, Database, Extent }
+import ./files { Area, Damaged, Database, Extent }
 import ./index { Index }
 import ./locks
 import ./pages { Pages, ShelfPlace }
-import ./progress
+import ./progress { Progress }
 import ./refusal { Refusal }
 import ./schema { Schema }
 
@@ -64,5 +64,14 @@ pub fn check_exists(database: Database) {
 pub fn Catalog.pages(self) -> Pages { Pages { in_first_layout: @first_pages, shelves: @shelves } }
 
 pub fn Catalog.read(database: Database) -> Catalog { database.read<Catalog>(file_name) }
+
+// A copy of a folder that was in use may have a catalog that's older than its record.
+pub fn Catalog.check_covers(self, record: Progress) {
+  page_count = @pages().count()
+  if record.position > page_count
+      or record.waiters.any(waiter => waiter.pending.first_from(page_count) is not none) {
+    fail Damaged { file: file_name }
+  }
+}
 
 pub fn Catalog.save(self, database: Database) { database.save(file_name, self) }

@@ -132,6 +132,7 @@ type Scan {
 fn Scan.new(database: Database, take record: Progress, max_bytes: Int) -> Scan {
   // This is read after the record, so it has every page that a query in the record can need.
   catalog = Catalog.read(database)
+  catalog.check_covers(record)
   crowd = Crowd(record, catalog.schema)
   piles = crowd.tasks.map(task => Pile(record.tickets[task.ids[0]].last_link))
   scheduler = Scheduler(catalog.pages().count(), record.waiters, record.position)
