@@ -88,8 +88,10 @@ in src/*_rules.stet, and `stet prove --list-claims` lists the claims.
 - If any query is at or past its waiting limit, the page is one that the longest waiting of them
   needs, or in a tie the first to arrive. Any other such query that's passed over moves ahead of
   that one, and nobody overtakes it. Otherwise no page is wanted by more queries than the one that's
-  chosen. That a wait carries over a restart, and that equally popular pages are read in the scan's
-  direction, are only tested.
+  chosen. That equally popular pages are read in the scan's direction is only tested.
+- After each batch, the record has each query's true wait: the reads since the last one that went to
+  it. That the wait carries over a restart, and that the limit is the command line's, are only
+  tested.
 
 **The right rows.**
 

@@ -460,6 +460,27 @@ test "a query at its waiting limit is served before popular pages, even after a 
   })
 }
 
+test "a query waits for just its limit, which is 64 unless it has its own" with scenarios {
+  (option, limit): (Str, Int) = each(("", 64), ("--wait-limit 70", 70))
+  batch = each(30, 256)
+  with_machine(() => {
+    _ = output("db create id:int --index id --page-rows 1")
+    _ = output("db load -", "id\n" + List.filled_by(80, id => "{id}\n").join(""))
+    _ = output("db submit 'total count' 'total sum(id)'")
+    _ = output("db run --reads 1")
+    _ = output("db submit 'list id where id = 0' {option}")
+    expect output("db run --trace --batch {batch}").lines()[limit]
+      == "page 0 for 3 (query 3 was overdue)"
+  })
+}
+
+test "a query that's asked has its own limit too" with scenarios {
+  with_table(() => {
+    _ = output("db ask {fees} --wait-limit 0")
+    expect output("db report").words().list().join(" ").contains("for overdue queries 4 ")
+  })
+}
+
 test "of overdue queries that have waited as long, the first to arrive is served, despite a cancel"
     with scenarios {
   with_table(() => {

@@ -24,6 +24,8 @@ pub fn submit(database: Database, texts: [Text], wait_limit: Size) -> List<Int> 
     after Catalog.read returned _ { io.sync(database.folder) returned _ }
   }
 
+  claim before Progress.admit(_, _, _, limit) { limit == wait_limit }
+
   catalog = Catalog.read(database)
 
   // A load may have been killed before it synced.

@@ -71,9 +71,24 @@ pub spec fn have_followed_reads(earlier: [Waiter], now: [Waiter], reads: [Read])
 }
 
 pub spec fn has_crossed_off(earlier: Waiter, now: Waiter, reads: [Read]) -> Bool {
-  now.ids == earlier.ids and now.wait_limit == earlier.wait_limit and every page: Int {
-    now.pending.has(page) == (earlier.pending.has(page) and not is_read(reads, page))
-  }
+  now.ids == earlier.ids
+    and now.wait_limit == earlier.wait_limit
+    and is_wait_after(now.waited, earlier, reads)
+    and every page: Int {
+      now.pending.has(page) == (earlier.pending.has(page) and not is_read(reads, page))
+    }
+}
+
+// Whether `waited` counts just the reads since the last one that went to the query.
+spec fn is_wait_after(waited: Size, earlier: Waiter, reads: [Read]) -> Bool {
+  (every at, read in reads {
+    at < reads.size - waited or not earlier.pending.has(read.page)
+  })
+    and if waited < reads.size {
+      earlier.pending.has(reads[reads.size - 1 - waited].page)
+    } else {
+      waited == earlier.waited + reads.size
+    }
 }
 
 pub spec fn is_read(reads: [Read], page: Int) -> Bool {
