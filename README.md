@@ -113,6 +113,8 @@ in src/*_rules.stet, and `stet prove --list-claims` lists the claims.
   then leaves its group. One that has ended can always be forgotten.
 - A file of findings is only removed if no query in the record refers to it. That no scan changes
   the record meanwhile is only tested.
+- A batch's findings begin a file, or go after the record's last link. That the file's name is
+  unused and that this link is the last, and so that nobody's answer is written over, is only tested.
 
 **The order of syncs.** These say which calls come first. That this order survives a power cut is
 only tested.

@@ -128,6 +128,14 @@ pub fn lay_out(
     has_found(tasks, old piles, id) or record.tickets.get(id) == (old record).tickets.get(id)
   }
 
+  // The addition begins the new file, or comes after the last link that was saved.
+  claim if succeeds and result is some(addition) {
+    addition.file == new_file and addition.start == 0
+      or old record.last_link is some(last)
+        and addition.file == last.file
+        and addition.start == last.offset + last.size
+  }
+
   // Nothing is left to be added again.
   claim if succeeds {
     every pile in piles { pile.unwritten.is_empty() }
@@ -177,8 +185,11 @@ fn to_last_file(database: Database, tasks: [Task], record: Progress) -> Addition
 
 pub fn Addition.save(self, database: Database) {
   claim if succeeds {
-    after file_changes.write_from returned _ { io.File.sync returned _ }
+    file_changes.write_from returned _
+      and after file_changes.write_from returned _ { io.File.sync returned _ }
   }
+
+  claim before file_changes.write_from(_, at, _) { at == @start }
 
   file = io.open_to_write(database.block_file(:findings, @file), create: @start == 0)
   file_changes.write_from(file, @start, (edit writer) => for bytes in @bytes { writer.add(bytes) })

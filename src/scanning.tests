@@ -188,6 +188,16 @@ test "a later scan's findings don't keep an earlier one's file from being freed"
   expect database.block_files(:findings) == [100] and answer_of(database, 2) == "count\n200\n"
 }
 
+test "no later scan writes over an earlier answer" (searches: List<(Few, Few)>) {
+  database = table_with([], row_count: 10)
+  for (page, wait_limit) in searches {
+    _ = queries.submit(database, ["list id where id = {2 * page}"], wait_limit)
+    _ = run(database, 10, 10)
+  }
+
+  for at, search in searches { expect answer_of(database, at + 1) == "id\n{2 * search.0}\n" }
+}
+
 test "an answer that's in two files outlasts the forgetting of a query that shared them" {
   database = table_with(["list id", "list office"], row_count: 4)
   _ = run(database, 1, 1)
