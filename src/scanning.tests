@@ -131,6 +131,15 @@ test "a scan for a query that needs an unreadable page says so, and doesn't go o
   expect Progress.read(database).work.page_reads == 10
 }
 
+test "a scan keeps its place when it passes over unreadable pages" {
+  database = table_with(["list id where id = 2"], row_count: 8)
+  _ = run(database, 10, 10)
+  _ = loading.load(database, Input.open("rows.csv"))
+  _ = queries.submit(database, ["list id"], 5)
+  Fs.denied = ["db/pages/4"]
+  expect run(database, 10, 10).last_batch.map(read => read.page) == [2, 3, 0, 1]
+}
+
 test "a total counts each page once, though some have very many groups and others few" {
   database = Database { folder: "db" }
   catalogs.create(database, Catalog(Schema.parse(["office:int"]), [], max_sheet_rows))
@@ -177,6 +186,12 @@ test "a lack of memory never makes totals of repeated keys take more of the disk
 test "findings that fewer pages would shrink are kept within the memory that's allowed" {
   database = sheet_with([each("list *", "list id where office = 1", "total count by id")], 3)
   expect run(database, 100, 100, max_bytes: 1).read_count == 1
+}
+
+test "totals that take too much memory still end a long batch" {
+  page_count = 2 * cores.count() * max_sheet_pages
+  database = table_with(["total count by office"], row_count: 2 * page_count)
+  expect 0 < run(database, page_count, page_count, max_bytes: 1).read_count < page_count
 }
 
 test "a later scan's findings don't keep an earlier one's file from being freed" {
