@@ -16,6 +16,17 @@
   read for each other waiting query.
 - **Does the stored work queue change?** Here rows are added, and never edited or removed. A query
   covers the rows that were there when it was submitted.
+- **Should `ask` forget its query once the answer is printed?** Here it's kept until `forget`, and
+  every command reads the whole record. With 100,000 kept, an `ask` that took 0.01 s takes 0.3 s.
+- **Should a command give up on a scan that's suspended, as by Ctrl-Z?** Here all but those that
+  only read or load wait for it, even `cancel`, and say so after 10 s.
+- **Should space be held back for a full disk?** Here `forget` has to save the record before it
+  frees anything, so some room has to be made by other means first.
+- **Should a file that's already loaded be refused?** Here its rows are added twice. A load that
+  exits with 3 may have added them, if only its last sync or its message failed, so look at
+  `describe` before trying again.
+- **Will answers be opened in a spreadsheet?** Here texts are exactly as they were loaded, so one
+  that starts with `=` isn't escaped, and may run as a formula.
 
 ## Rules that must always hold
 
@@ -34,18 +45,19 @@
 - Column names are ASCII letters, digits and `_`, and can't be `not`. Columns and indexes are fixed
   when the table is created.
 - A file to load has to name exactly the table's columns, in any order. One bad row refuses the
-  whole file. Only a text cell can be empty, and money has at most two decimal places.
-- Loading a file twice adds its rows twice. Each load begins a new page.
+  whole file. Only a text cell can be empty, and money has to be a whole number of cents.
+- Numbers are kept by value, so the amounts `1e3` and `1.500` come back as `1000.00` and `1.50`.
+- Blank lines are skipped, even in a table of one column. Each load begins a new page.
 - A load that fails gives its space back. If it was killed, or failed as it saved the catalog, the
   next load reuses the space.
 - Text is compared and sorted by its bytes, so case matters.
 - If no row matches, a count or a sum is 0 and a minimum or a maximum is empty. Sums are exact.
-- A condition can nest 256 levels deep.
+- A condition can nest 256 levels deep, counting the comparison itself.
 - The waiting limit is 64 reads unless a query has its own. A limit of 0 makes it always overdue. An
   overdue query gets the most popular of its own pages.
 - A query arrives, and a cancel takes effect, between two batches of the scan. A batch is 256 reads
-  unless `run --batch` says otherwise, and a command may have to wait for two. A process that's
-  suspended while it scans holds up the others, and a second `run` waits for the first to end.
+  unless `run --batch` says otherwise, and a command may have to wait for two. A second `run` waits
+  for the first to end.
 - A search is narrow if it reads at most one index leaf for every four pages that it could rule out.
   A condition under `not` never uses an index.
 - A query whose `ask` is interrupted stays queued. `status` shows its id.
@@ -68,5 +80,3 @@
   was made. Each leaf or directory that's read of an index counts as a cost, even if the search
   then isn't narrow. Pages that an index skipped count once the query is answered. Work that was
   lost or thrown away doesn't count, such as a comparison of a page that its queries don't need.
-- Answers hold cells exactly as they were loaded, so one that starts with `=` isn't escaped for a
-  spreadsheet.

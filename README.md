@@ -114,7 +114,7 @@ in src/*_rules.stet, and `stet prove --list-claims` lists the claims.
 - A file of findings is only removed if no query in the record refers to it. That no scan changes
   the record meanwhile is only tested.
 - A batch's findings begin a file, or go after the record's last link. That the file's name is
-  unused and that this link is the last, and so that nobody's answer is written over, is only tested.
+  unused and that this link is the last, so that no answer is written over, is only tested.
 
 **The order of syncs.** These say which calls come first. That this order survives a power cut is
 only tested.
@@ -166,7 +166,9 @@ prefix that a page's rows share, and CSV that has a quote inside a cell loads se
 On a tiny table, starting the threads costs a command a few milliseconds.
 
 A batch ends early if its findings take too much memory. But each waiting total of keys that repeat
-holds about ten times the size of its answer, however many are waiting.
+holds some ten to fifteen times the size of its answer, however many are waiting. Choosing a page for
+an overdue query can take a look at every page: with 200,000 pages and a limit of 0, one scan took
+14 s in place of 0.6 s.
 
 Builds use src/main.counts, which `stet build --profile` wrote. Take it again if the busiest code is
 rewritten, with long and quoted texts among the input.

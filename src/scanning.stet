@@ -247,7 +247,8 @@ fn Scan.read_batch(edit self, database: Database, max_reads: Int, take unsaved: 
   }
 }
 
-// Serves as many of the reads as it can, stopping at a damaged page or short of `max_bytes`.
+// Serves as many of the reads as it can, stopping at a damaged page or short of `max_bytes`. It
+// serves none if a page can't be read.
 fn serve(database: Database, pages: Pages, crowd: Crowd, reads: [Read], max_bytes: Int) -> Turn {
   // The pages are read once, and only served again if what was found in them was too large to keep.
   claim Pages.read.calls.size <= 1
