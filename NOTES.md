@@ -2,31 +2,7 @@
 
 ## Open questions about the spec
 
-- **What does "exactly once, even across a kill" count?** Here it counts effects. Progress is saved
-  once for each batch of reads. A kill throws away the batch that's being saved and the one that's
-  being read, and a power cut may also lose the one before those. Their pages are read again, but no
-  page goes into an answer twice and no saved page is repeated. Pages are also read or compared
-  again if a batch is cut short, by a damaged or unreadable page or by findings that take too much
-  memory.
-- **What is the waiting limit measured in?** Here it's the number of page reads in a row that went
-  to other queries, since the query arrived or was last served. Unlike seconds, that means the same
-  after a restart and on any disk.
-- **Who goes first when several queries are past their limits?** The one that has waited longest,
-  and in a tie the one that arrived first. So a query can wait for its limit, and then for one more
-  read for each other waiting query.
-- **Does the stored work queue change?** Here rows are added, and never edited or removed. A query
-  covers the rows that were there when it was submitted.
-- **Should `ask` forget its query once the answer is printed?** Here it's kept until `forget`, and
-  every command reads the whole record. With 100,000 kept, an `ask` that took 0.01 s takes 0.3 s.
-- **Should a command give up on a scan that's suspended, as by Ctrl-Z?** Here all but those that
-  only read or load wait for it, even `cancel`, and say so after 10 s.
-- **Should space be held back for a full disk?** Here `forget` has to save the record before it
-  frees anything, so some room has to be made by other means first.
-- **Should a file that's already loaded be refused?** Here its rows are added twice. A load that
-  exits with 3 may have added them, if only its last sync or its message failed, so look at
-  `describe` before trying again.
-- **Will answers be opened in a spreadsheet?** Here texts are exactly as they were loaded, so one
-  that starts with `=` isn't escaped, and may run as a formula.
+None.
 
 ## Rules that must always hold
 
@@ -37,9 +13,30 @@
 5. What the program has told me it stored is still there after a kill or a power cut, and a command
    that's cut short happens whole or not at all.
 6. A damaged file gives me an error, and never a wrong answer.
+7. My answer is from the table as it was when I submitted my query: it has every change reported
+   before then, none begun after, and never part of one.
+8. No change is lost or applied twice, and it touches only the rows and cells that it names.
 
 ## Other rules that a user would notice
 
+- "Exactly once" counts effects. Progress is saved once for each batch of reads. A kill throws away
+  the batch that's being saved and the one that's being read, and a power cut may also lose the one
+  before those. Their pages are read again, but no page goes into an answer twice and no saved page
+  is repeated. Pages are also read or compared again if a batch is cut short, by a damaged or
+  unreadable page or by findings that take too much memory.
+- A wait is the number of page reads in a row that went to other queries, since the query arrived or
+  was last served.
+- Of several queries that are past their limits, the one that has waited longest goes first, and in
+  a tie the one that arrived first. So a query can wait for its limit, and then for one more read
+  for each other waiting query.
+- `ask` keeps its query until `forget`, and each query that's kept makes later ones a little slower.
+- Behind a scan that's suspended, as by Ctrl-Z, all commands wait but those that only read, load,
+  update or delete. They say so after 10 s.
+- No space is held back for a full disk. `forget` has to save the record before it frees anything,
+  so some room has to be made by other means first.
+- A file that's loaded twice has its rows added twice. A load, an update or a delete that exits with
+  3 may have happened, whole, if only its last sync or its message failed.
+- Texts are printed exactly as they were stored, so one that starts with `=` isn't escaped.
 - `create` refuses a folder that has another database's queries, or a numbered file in pages/,
   indexes/ or findings/. From then on, those three folders are the database's own.
 - Column names are ASCII letters, digits and `_`, and can't be `not`. Columns and indexes are fixed
@@ -67,16 +64,29 @@
   of its queries are canceled or forgotten.
 - Damage to an answer is reported before any of it is printed. But if the disk fails while a long
   one is printed, the error comes after a part of it.
-- A database from the first version of this program works as it is. Once this version has changed
-  one, the first can't read it.
+- A database from an earlier version of this program works as it is. Once this version has written
+  to one, an earlier one may report it as damaged.
 - A damaged page fails the queries that need it, and the others go on. Damage to a list of where 512
   pages are counts as damage to all of them. A damaged index refuses the searches that look in it.
 - A page that can't be read at all is passed over, with the others in its list of 512. Its queries
   stay waiting for a later scan, and the others go on. `run` reports the error once nothing else is
   left to read, and `ask` only if its own query needs those pages.
-- A catalog that lacks pages which the scan needs, or has got to, counts as damaged. Other mixes of
-  older and newer files may go unnoticed, so copy a database only while no command is running.
+- A catalog that lacks pages or changes which the scan needs, or has got to, counts as damaged.
+  Other mixes of older and newer files may go unnoticed, so copy a database only while no command is
+  running.
 - The report compares with each query scanning the whole table alone, and counts since the database
   was made. Each leaf or directory that's read of an index counts as a cost, even if the search
   then isn't narrow. Pages that an index skipped count once the query is answered. Work that was
   lost or thrown away doesn't count, such as a comparison of a page that its queries don't need.
+- Of a page's equally popular versions, the oldest is read first. The scan then moves on to the next
+  page, and reads another version when it next comes round.
+- An update makes no new version of a page whose rows all had its values already.
+- A change's count has commas, as a load's does: `updated 1,000 rows`.
+- A change waits for a load or another change, and never for the scan. It looks only at the pages
+  that a query with its condition would, so damage elsewhere doesn't stop it.
+- All changes are added to one file, pages/-1. While that's missing or cut short, no more can be
+  made. A change that fails gives its space back as a load does.
+- Changed pages have lists of their own, one for each 512 page numbers. If a list is damaged or
+  can't be read, so are all 512, but only for queries submitted after the change that wrote it.
+- An index forgets a page's old values, except those that the first version of this program indexed.
+  A search for one of those still reads the page.
