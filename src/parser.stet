@@ -2,18 +2,33 @@
 //
 //     list (* | COLUMN, …) [where CONDITION]
 //     total FIGURE, … [by COLUMN] [where CONDITION]
+//
+// It also reads those of an update and a delete:
+//
+//     COLUMN = VALUE, … where CONDITION
+//     where CONDITION
 import scan { Scanner }
-import ./query { Comparison, Condition, Figure, Operator, Query, Selection }
+import ./query { Action, Change, Comparison, Condition, Figure, Operator, Query, Selection }
 import ./refusal { Refusal }
-import ./schema { Schema, name_characters }
+import ./schema { Kind, Schema, Value, name_characters }
 
 // A value that has any other character needs quotes.
 const bare_value_characters =
   ascii_set_where(c => c is 'a'..='z' | 'A'..='Z' | '0'..='9' | '_' | '.' | '-' | '+')
 
-pub fn parse(text: Str, schema: Schema) -> Query {
+pub fn parse(text: Str, schema: Schema) -> Query { parse_with(text, schema, Parser.query) }
+
+pub fn parse_update(text: Str, schema: Schema) -> Change { parse_with(text, schema, Parser.update) }
+
+pub fn parse_delete(text: Str, schema: Schema) -> Change { parse_with(text, schema, Parser.delete) }
+
+fn parse_with<T: Owned>(
+  text: Str,
+  schema: Schema,
+  form: fn(edit Parser) -> T fails scan.ParseError | TooDeep,
+) -> T {
   var parser = Parser { input: scan.new(text), schema }
-  parser.query() catch failure {
+  form(edit parser) catch failure {
     problem = match failure {
       scan.ParseError(error) =>
         "{error.message}, at character {text[..error.offset].char_count() + 1}"
@@ -31,6 +46,30 @@ fn Parser.query(edit self) -> Query {
   condition: Condition = if @keyword("where") { @alternatives() } else { :all([]) }
   if @input.skip_to_token() is not none { fail @error("expected the end of the query") }
   Query { selection, condition }
+}
+
+fn Parser.update(edit self) -> Change {
+  var values = Map<Size, Value>()
+  loop {
+    start = @start()
+    column = @column()
+    if values.has(column) {
+      fail @input.error_at(start, "{@schema.columns[column].name} is set twice")
+    }
+
+    @input.expect_token("=")
+    values[column] = @value(@schema.columns[column].kind)
+    if not @input.eat_token(",") { return @change(:update(values)) }
+  }
+}
+
+fn Parser.delete(edit self) -> Change { @change(:delete) }
+
+fn Parser.change(edit self, take action: Action) -> Change {
+  if not @keyword("where") { fail @error("expected where") }
+  condition = @alternatives()
+  if @input.skip_to_token() is not none { fail @error("expected the end of the condition") }
+  Change { action, condition }
 }
 
 fn Parser.selection(edit self) -> Selection {
@@ -105,10 +144,12 @@ fn Parser.comparison(edit self) -> Comparison {
     fail @input.error_at(operator_start, "only a text column can contain something")
   }
 
-  value_start = @start()
-  value =
-    kind.parse(@literal()) else fail @input.error_at(value_start, "expected {kind.description}")
-  Comparison { column, operator, value }
+  Comparison { column, operator, value: @value(kind) }
+}
+
+fn Parser.value(edit self, kind: Kind) -> Value {
+  start = @start()
+  kind.parse(@literal()) else fail @input.error_at(start, "expected {kind.description}")
 }
 
 fn Parser.operator(edit self) -> Operator {

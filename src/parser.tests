@@ -1,8 +1,8 @@
-import ./schema { Value }
-
-fn read_query(text: Str) -> Query {
-  parse(text, Schema.parse(["id:int", "client:text", "fee:money", "due:date", "notes:text"]))
+fn columns() -> Schema {
+  Schema.parse(["id:int", "client:text", "fee:money", "due:date", "notes:text"])
 }
+
+fn read_query(text: Str) -> Query { parse(text, columns()) }
 
 fn condition_of(text: Str) -> Condition { read_query("list id where {text}").condition }
 
@@ -51,4 +51,50 @@ test "any text is read or refused" (cut: u8, inserted: Text) {
   valid = "total count, sum(fee) by due where not (id >= 1 or client contains 'a''b') and fee < 2"
   at = cut % (valid.size + 1)
   _ = read_query("{valid[..at]}{inserted}{valid[at..]}") catch Refusal { .. } { return }
+}
+
+test "a change has values and a condition as a query does" {
+  values = Map.of_pairs([(Size(1), Value.text("a, 'b' where")), (Size(2), Value.number(12_000))])
+  expect parse_update("client = 'a, ''b'' where',fee=120 where id = 1 or id = 2", columns())
+    == Change { action: :update(values), condition: condition_of("id = 1 or id = 2") }
+  expect parse_delete(" where not notes = ''", columns())
+    == Change { action: :delete, condition: condition_of("not notes = ''") }
+}
+
+test "a column or a value may be called where" {
+  change = parse_update("where = where where where = here", Schema.parse(["where:text"]))
+  expect change.action == :update(Map.of_pairs([(Size(0), Value.text("where"))]))
+  expect change.condition == compare(0, :equal, :text("here"))
+}
+
+test "a mistake in an update is refused with its position" {
+  (text, problem) = each(
+    ("", "expected a column, at character 1"),
+    ("fee = 1", "expected where, at character 8"),
+    ("fee = 1 id = 2 where id = 1", "expected where, at character 9"),
+    ("fee = 1 where", "expected a column, at character 14"),
+    ("fee = 1 where id = 1, id = 2", "expected the end of the condition, at character 21"),
+    ("name = a where id = 1", "there's no column named name, at character 1"),
+    ("fee = 1, id = 2, fee = 1 where id = 1", "fee is set twice, at character 18"),
+    ("fee = 1.005 where id = 1", "expected an amount such as 12.50, at character 7"),
+    ("due = 2027-02-29 where id = 1", "expected a date such as 2027-04-15, at character 7"),
+    ("id = 9223372036854775808 where id = 1", "expected a whole number, at character 6"),
+    ("id = '' where id = 1", "expected a whole number, at character 6"),
+  )
+  expect parse_update(text, columns()) fails Refusal { message: "{problem} of: {text}" }
+}
+
+test "a delete is refused without its where" {
+  text = each("", "id = 1", "whereid = 1")
+  expect parse_delete(text, columns()) fails Refusal {
+    message: "expected where, at character 1 of: {text}",
+  }
+}
+
+test "any text of an update is read or refused" (cut: u8, inserted: Text) {
+  valid = "fee = 2, client = 'a''b', due = 2027-04-15 where id >= 1"
+  at = cut % (valid.size + 1)
+  _ = parse_update("{valid[..at]}{inserted}{valid[at..]}", columns()) catch Refusal { .. } {
+    return
+  }
 }

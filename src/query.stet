@@ -1,4 +1,4 @@
-// What a query asks for. Columns are given by their positions in the schema.
+// What a query or a change asks for. Columns are given by their positions in the schema.
 import ./schema { Value }
 
 pub data Query { selection: Selection, condition: Condition }
@@ -6,6 +6,11 @@ pub data Query { selection: Selection, condition: Condition }
 pub type Selection = rows(columns: List<Size>) | totals(figures: List<Figure>, group_by: Size?)
 
 pub type Figure = count | sum(column: Size) | min(column: Size) | max(column: Size)
+
+// What's to be done to each row that meets the condition.
+pub data Change { action: Action, condition: Condition }
+
+pub type Action = update(values: Map<Size, Value>) | delete
 
 // A query with no condition has `:all([])`, which every row meets.
 pub type Condition =
