@@ -361,6 +361,7 @@ pub data Ranked { distinct: Cells, ranks: List<u32> }
 
 // Guesses whether the cells repeat a few values, which makes them quick to rank.
 pub fn Cells.has_few_values(self) -> Bool {
+  if @keys.is_empty() { return false }
   if @spelling is :listed(texts) { return texts.count() <= @keys.size / 4 }
 
   sample = @keys.first_items(512)

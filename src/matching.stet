@@ -193,6 +193,7 @@ fn search(cells: Cells, comparisons: [Comparison]) -> List<BitSet> {
   match cells.spelling {
     :short(prefix) => search_short(prefix, cells.keys, parts)
     :listed(texts) => searching.containing(texts, parts).map(found => rows_with(cells.keys, found))
+    :numbers if cells.keys.is_empty() => parts.map(_ => BitSet.new())
     :numbers => panic("only a text column is searched")
   }
 }
@@ -259,6 +260,8 @@ fn compare_ranks(ranked: Ranked, comparison: Comparison) -> BitSet {
 
 fn compare_keys(cells: Cells, comparison: Comparison) -> BitSet {
   claim are_accepted_rows(result, cells, comparison)
+
+  if cells.keys.is_empty() { return BitSet.new() }  // An empty column has no kind.
 
   if cells.spelling is :listed(texts) {
     orders = List.filled_by(texts.count(), key => compare_text(texts.get(key), comparison.value))

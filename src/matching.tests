@@ -1,6 +1,6 @@
 import random
 import ./parser
-import ./rows { Packed }
+import ./rows { Packed, Rows }
 import ./samples { any_column, any_comparison, pack_pages, pick }
 import ./schema { Kind, Schema }
 
@@ -57,6 +57,17 @@ test "each comparison accepts the rows that it would one at a time" (seed: u32) 
   ) {
     expect rows.list() == all_rows.filter(row => comparisons[at].accepts(values[row]))
   }
+}
+
+test "pages that have no rows can be compared, however often" (seed: u32) {
+  var rng = random.new(seed), block = List<u8>()
+  (kind, count) = (each(Kind.int, Kind.text), each(1, 20))
+  values = any_column(edit rng, kind, 1)
+  comparisons = List.filled_by(count, _ => any_comparison(edit rng, 0, kind, values))
+  Rows.empty(1).pack(edit block)
+  var sheet = Sheet([Packed.of(block), Packed.of(block)])
+  accepted = evaluate(edit sheet, comparisons, List.filled_by(count, at => Size(at)))
+  expect accepted.all(rows => rows.is_empty())
 }
 
 test "a set's rows are listed in order" (words: List<u64>, gap: u8) {
