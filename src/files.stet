@@ -73,6 +73,11 @@ pub fn write_block(edit writer: file_changes.Writer, area: Area, file: Int, bloc
 
 pub fn Database.block_file(self, area: Area, file: Int) -> Path { "{@folder}/{area.name}/{file}" }
 
+// Updates and deletes add all of their blocks to one file of pages, whose number no load can have.
+pub const changes_file = -1
+
+pub fn Database.changes_path(self) -> Path { @block_file(:pages, changes_file) }
+
 pub fn Database.block_files(self, area: Area) -> List<Int> {
   io.list_names("{@folder}/{area.name}").filter_map(name => name.to_int())
 }

@@ -10,6 +10,7 @@ import ./files { Blocks, Database }
 import ./index { Run, SortedRun }
 import ./locks
 import ./pages { PageWriter }
+import ./revisions { Place }
 import ./rows { Packed, Rows }
 
 // Adds all of the rows or none, and returns how many there were. A scan can go on meanwhile.
@@ -109,9 +110,9 @@ fn sort_runs(database: Database, catalog: Catalog, start: Size, end: Size) -> Li
     cells.keys.reserve_exact(min((end - start) * catalog.page_rows, catalog.row_count))
   }
 
-  for numbers in List.filled_by(end - start, at => Size(start + at)).chunks(32) {
+  for wanted in List.filled_by(end - start, at => (Size(start + at), Place.loaded)).chunks(32) {
     var blocks = Blocks {}
-    catalog.pages().read(database, numbers, edit blocks)
+    catalog.pages().read(database, wanted, edit blocks)
     for at in 0..blocks.count() {
       page = Packed.of(blocks.get(at))
       for place, index in catalog.indexes { page.unpack_to(index.column, edit columns[place]) }

@@ -4,13 +4,15 @@
 // they are, and the catalog only has to say where the shelves are.
 import bytes { Bytes }
 import file_changes { Writer }
+import io
 import ./files { Blocks, Database, Extent, Shelf }
 import ./first_layout
+import ./revisions { Place }
 
-// Pages are only ever added, so a page's number means the same rows for good.
+// Pages are only ever added, and a row stays on its page until it's deleted.
 pub data ShelfPlace { first_page: Size, page_count: Size, extent: Extent }
 
-// Where a table's pages are. Those in the first layout come before all others.
+// Where a table's pages were loaded. Those in the first layout come before all others.
 pub data Pages { in_first_layout: [Extent], shelves: [ShelfPlace] }
 
 pub fn Pages.count(self) -> Size {
@@ -19,24 +21,56 @@ pub fn Pages.count(self) -> Size {
 }
 
 // Adds a block for each of these pages. If one is damaged, those before it have been added.
-pub fn Pages.read(self, database: Database, numbers: [Size], edit blocks: Blocks) {
-  for run in numbers.chunks_by(
-    number => @shelves.partition_point(place => place.first_page <= number)
+pub fn Pages.read(self, database: Database, wanted: [(Size, Place)], edit blocks: Blocks) {
+  for near in wanted.chunks_by(
+    ((page, _)) => @shelves.partition_point(place => place.first_page <= page)
   ) {
-    if run[0] < @in_first_layout.size {
-      for number in run {
-        database.read_block<first_layout.Page>(@in_first_layout[number])
-          .rows()
-          .pack(edit blocks.bytes)
-        blocks.end_block()
+    // Loaded and rewritten pages may take turns, so both files stay open.
+    var changes: io.File? = none, load: (io.File, Shelf)? = none
+    for run in near.chunks_by(((_, place)) => place.source()) {
+      match run[0].1 {
+        :damaged(damage) => fail damage
+        :unreadable(error) => fail error
+        :loaded => @read_loaded(database, run.map(((page, _)) => page), edit load, edit blocks)
+        :rewritten(first) => {
+          file = changes.take() else database.open(first)
+          blocks.read(file, run.filter_map(((_, place)) => place.extent()))
+          changes = file
+        }
       }
-    } else {
-      place = @shelf_of(run[0])
-      file = database.open(place.extent)
-      shelf = files.read_block<Shelf>(file, place.extent)
-      blocks.read(file, run.map(number => shelf.extent(number - place.first_page)))
     }
   }
+}
+
+// The pages have to be on one shelf, which is left in `open`, or else all in the first layout.
+fn Pages.read_loaded(
+  self,
+  database: Database,
+  numbers: [Size],
+  edit open: (io.File, Shelf)?,
+  edit blocks: Blocks,
+) {
+  if numbers[0] < @in_first_layout.size {
+    for number in numbers {
+      database.read_block<first_layout.Page>(@in_first_layout[number])
+        .rows()
+        .pack(edit blocks.bytes)
+      blocks.end_block()
+    }
+
+    return
+  }
+
+  place = @shelf_of(numbers[0])
+  (file, shelf) = open.take() else place.open(database)
+  blocks.read(file, numbers.map(number => shelf.extent(number - place.first_page)))
+  open = (file, shelf)
+}
+
+fn ShelfPlace.open(self, database: Database) -> (io.File, Shelf) {
+  file = database.open(@extent)
+  shelf = files.read_block<Shelf>(file, @extent)
+  (file, shelf)
 }
 
 fn Pages.shelf_of(self, page: Size) -> ShelfPlace {

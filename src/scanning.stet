@@ -10,6 +10,7 @@ import ./locks
 import ./pages { Pages }
 import ./piles { Addition, Pile }
 import ./progress { Failure, Progress }
+import ./revisions { Place }
 import ./rows { Packed }
 import ./scheduler {
   Read, Scheduler, Waiter, has_crossed_off, have_followed_reads, is_read, reads_add_up,
@@ -259,7 +260,7 @@ fn serve(database: Database, pages: Pages, crowd: Crowd, reads: [Read], max_byte
   var blocks = Blocks {}, damage: Damaged? = none
 
   // Any other failure may pass, so it leaves the page's queries waiting.
-  pages.read(database, reads.map(read => read.page), edit blocks) catch failure {
+  pages.read(database, reads.map(read => (read.page, Place.loaded)), edit blocks) catch failure {
     match failure {
       Damaged(found) => damage = found
       io.Error(error) => {
