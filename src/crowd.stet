@@ -171,7 +171,7 @@ pub fn Crowd.serve(self, take sheet: Sheet, reads: [Read], max_bytes: Int) -> Se
   accepted = matching.evaluate(edit sheet, @comparisons, needed)
   served.comparisons_evaluated = needed.sum(at => Int(pages_compared[at].count_ones()))
 
-  numbers = reads.map(read => read.page)
+  numbers = reads.map(read => read.version.page)
   spec evaluated = sheet
   for at, task in @tasks {
     invariant sheet.extends(evaluated)

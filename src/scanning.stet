@@ -1,5 +1,6 @@
 // The shared scan. It works in batches, each of which ends by replacing the saved record. So
 // resuming after a kill is no different from going on after a query has arrived.
+import bitset { BitSet }
 import cores
 import io
 import tasks
@@ -10,12 +11,13 @@ import ./locks
 import ./pages { Pages }
 import ./piles { Addition, Pile }
 import ./progress { Failure, Progress }
-import ./revisions { Place }
+import ./revisions { History, Need, patch_pages, patch_start }
 import ./rows { Packed }
 import ./scheduler {
-  Read, Scheduler, Waiter, has_crossed_off, have_followed_reads, is_read, reads_add_up,
+  Read, Scheduler, Waiter, has_crossed_off, have_followed_reads, is_read_for, reads_add_up, wants,
 }
 import ./sheet { Sheet }
+import ./versions { Version, Versions }
 
 pub const default_batch = 256
 
@@ -41,7 +43,7 @@ pub data Outcome {
 // Returns the reads of the last batch.
 pub fn Outcome.steps(self) -> List<Step> {
   @last_batch.map(read => Step {
-    page: read.page,
+    page: read.version.page,
     queries: read.readers.flat_map(at => copy @ids[at]).sorted(),
     overdue: read.overdue.map(at => @ids[at][0]),
   })
@@ -122,6 +124,7 @@ fn Unsaved.save(self, database: Database, record: Progress) {
 type Scan {
   record: Progress,
   catalog: Catalog,
+  history: History,
   scheduler: Scheduler,
   crowd: Crowd,
   piles: List<Pile>,  // one for each of the crowd's tasks
@@ -136,16 +139,23 @@ fn Scan.new(database: Database, take record: Progress, max_bytes: Int) -> Scan {
   catalog.check_covers(record)
   crowd = Crowd(record, catalog.schema)
   piles = crowd.tasks.map(task => Pile(record.tickets[task.ids[0]].last_link))
-  scheduler = Scheduler(catalog.pages().count(), record.waiters, record.position)
+  history = History.read(database, record.waiters.map(waiter => Need {
+    revision: waiter.revision,
+    pages: waiter.pending,
+  }))
+
+  var needed = BitSet.new()
+  for waiter in record.waiters { needed.add_all(waiter.pending) }
+  versions = Versions(catalog.pages().count(), needed, history.moves)
+  scheduler = Scheduler(versions, record.waiters, record.position)
   sheet_pages = most_sheet_pages(catalog)
-  Scan { record, catalog, scheduler, crowd, piles, max_bytes, sheet_pages }
+  Scan { record, catalog, history, scheduler, crowd, piles, max_bytes, sheet_pages }
 }
 
 // Whether the query needs a page that can't be read.
 fn Scan.is_stuck(self, id: Int) -> Bool {
-  @record.waiters.any(
-    waiter => waiter.pending.has_any(@scheduler.unreadable) and waiter.ids.has(id)
-  )
+  at = @scheduler.waiters.find_where(waiter => waiter.ids.has(id)) else return false
+  @scheduler.is_stuck(at) and @record.tickets[id].state is :waiting
 }
 
 fn most_sheet_pages(catalog: Catalog) -> Int {
@@ -170,7 +180,7 @@ data Turn {
   unreadable: Unreadable? = none,  // if this is set, none were served
 }
 
-data Unreadable { page: Size, error: io.Error }
+data Unreadable { version: Version, error: io.Error }
 
 type Job = save(read Unsaved) | serve([Read])
 
@@ -211,7 +221,7 @@ fn Scan.read_batch(edit self, database: Database, max_reads: Int, take unsaved: 
         last.save(database, @record)
         none
       }
-      :serve(sheet) => some(serve(database, @catalog.pages(), @crowd, sheet, sheet_bytes))
+      :serve(sheet) => some(serve(database, @catalog.pages(), @history, @crowd, sheet, sheet_bytes))
     })
 
     if earlier is not none { turns.remove(0) }
@@ -250,7 +260,14 @@ fn Scan.read_batch(edit self, database: Database, max_reads: Int, take unsaved: 
 
 // Serves as many of the reads as it can, stopping at a damaged page or short of `max_bytes`. It
 // serves none if a page can't be read.
-fn serve(database: Database, pages: Pages, crowd: Crowd, reads: [Read], max_bytes: Int) -> Turn {
+fn serve(
+  database: Database,
+  pages: Pages,
+  history: History,
+  crowd: Crowd,
+  reads: [Read],
+  max_bytes: Int,
+) -> Turn {
   // The pages are read once, and only served again if what was found in them was too large to keep.
   claim Pages.read.calls.size <= 1
   claim before Crowd.serve {
@@ -258,13 +275,15 @@ fn serve(database: Database, pages: Pages, crowd: Crowd, reads: [Read], max_byte
   }
 
   var blocks = Blocks {}, damage: Damaged? = none
+  wanted =
+    reads.map(read => (read.version.page, history.place(read.version.page, read.version.since)))
 
   // Any other failure may pass, so it leaves the page's queries waiting.
-  pages.read(database, reads.map(read => (read.page, Place.loaded)), edit blocks) catch failure {
+  pages.read(database, wanted, edit blocks) catch failure {
     match failure {
       Damaged(found) => damage = found
       io.Error(error) => {
-        unreadable = Unreadable { page: reads[blocks.count()].page, error }
+        unreadable = Unreadable { version: reads[blocks.count()].version, error }
         return Turn { page_count: 0, served: Served {}, damage: none, unreadable }
       }
     }
@@ -288,8 +307,7 @@ fn serve(database: Database, pages: Pages, crowd: Crowd, reads: [Read], max_byte
 fn Scan.rewind(edit self, kept: [Read]) {
   claim have_followed_reads(@record.waiters, @scheduler.waiters, kept)
 
-  @scheduler =
-    Scheduler(@catalog.pages().count(), @record.waiters, @record.position, @scheduler.unreadable)
+  @scheduler = Scheduler(@scheduler.versions, @record.waiters, @record.position)
   if @scheduler.next_reads(kept.size) != kept { panic("the same waiters get the same reads") }
 }
 
@@ -297,14 +315,35 @@ fn Scan.rewind(edit self, kept: [Read]) {
 fn Scan.start_over_without(edit self, failures: [Unreadable]) {
   claim identical(@scheduler.waiters, @record.waiters)
 
-  var unreadable = @scheduler.unreadable
+  var versions = @scheduler.versions
   for failure in failures {
-    (start, end) = @catalog.pages().around(failure.page)
-    _ = unreadable.add_range(start, end)
+    for slot in @slots_around(failure.version) { versions.unreadable.add(slot) }
     @read_error = failure.error
   }
 
-  @scheduler = Scheduler(@catalog.pages().count(), @record.waiters, @record.position, unreadable)
+  @scheduler = Scheduler(versions, @record.waiters, @record.position)
+}
+
+// Loaded and rewritten pages are in different files, so neither kind is given up with the other.
+fn Scan.slots_around(self, version: Version) -> List<Size> {
+  (all, is_loaded) = (@scheduler.versions, @is_loaded(version))
+  (start, end) = if is_loaded {
+    @catalog.pages().around(version.page)
+  } else {
+    first = patch_start(version.page)
+    (first, min(first + patch_pages, @catalog.pages().count()))
+  }
+
+  var slots = List<Size>()
+  for slot in all.first_from(start)..all.first_from(end) {
+    if @is_loaded(all.list[slot]) == is_loaded { slots.push(slot) }
+  }
+
+  slots
+}
+
+fn Scan.is_loaded(self, version: Version) -> Bool {
+  @history.place(version.page, version.since) is :loaded
 }
 
 // Whether the record is right about a query that was in `waiter` before the batch. It goes on with
@@ -314,12 +353,12 @@ spec fn has_had_batch(record: Progress, id: Int, waiter: Waiter, batch: Batch) -
   ticket = record.tickets.get(id) else return false
   if batch.damage is some(damage)
       and batch.reads.last() is some(last)
-      and waiter.pending.has(last.page) {
+      and wants(waiter, last.version) {
     return ticket.state == :failed(damage)
   }
 
   if every page: Int {
-    if waiter.pending.has(page) { is_read(batch.reads, page) }
+    if waiter.pending.has(page) { is_read_for(waiter, batch.reads, page) }
   } {
     return ticket.state is :done
   }

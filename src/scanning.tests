@@ -39,7 +39,7 @@ test "batches that are cut short for memory make the same reads, and give the sa
   var pages = List<Size>()
   loop {
     outcome = run(database, 70, max_reads, max_bytes: max_bytes)
-    pages.extend(outcome.last_batch.map(read => read.page))
+    pages.extend(outcome.last_batch.map(read => read.version.page))
     if outcome.waiting.is_empty() { break }
   }
 
@@ -61,8 +61,9 @@ test "a damaged page ends the batch, and the next one goes on for those who don'
   damage_page(database, 33)
 
   first = run(database, 100, 100)
-  expect first.last_batch.map(read => read.page) == [30, 31, 32, 33] and first.waiting == [2]
-  expect run(database, 100, 100).last_batch.map(read => read.page) == [95, 96, 97, 98, 99]
+  expect first.last_batch.map(read => read.version.page) == [30, 31, 32, 33]
+    and first.waiting == [2]
+  expect run(database, 100, 100).last_batch.map(read => read.version.page) == [95, 96, 97, 98, 99]
   expect Progress.read(database).work.page_reads == 9
   expect answer_of(database, 1) fails Damaged { file: "pages/0" }
   expect answer_of(database, 2) == "count\n10\n"
@@ -137,7 +138,7 @@ test "a scan keeps its place when it passes over unreadable pages" {
   _ = loading.load(database, Input.open("rows.csv"))
   _ = queries.submit(database, ["list id"], 5)
   Fs.denied = ["db/pages/4"]
-  expect run(database, 10, 10).last_batch.map(read => read.page) == [2, 3, 0, 1]
+  expect run(database, 10, 10).last_batch.map(read => read.version.page) == [2, 3, 0, 1]
 }
 
 test "a total counts each page once, though some have very many groups and others few" {

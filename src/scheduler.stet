@@ -2,14 +2,23 @@
 part scheduler_rules
 
 import bitset { BitSet }
+import ./revisions { Revision }
+import ./versions { Version, Versions }
 
-// Some queries that the scan is working on. They need the same pages and have waited equally long,
-// so they'll be served alike to the end, and the scheduler treats them as one.
+// Some queries that the scan is working on. They need the same pages of the same revision and have
+// waited equally long, so they'll be served alike to the end, and the scheduler treats them as one.
 pub data Waiter {
   ids: List<Int>,   // in order of arrival
   pending: BitSet,  // the pages that it needs and hasn't had
   wait_limit: Size,
   waited: Size = 0,  // the reads that have passed it over since it arrived or was last served
+  revision: Revision = Revision {},  // the table as it was when they were submitted
+}
+
+fn Waiter.needs(self, version: Version) -> Bool {
+  claim result == wants(self, version)
+
+  @pending.has(version.page) and version.is_in(@revision.number)
 }
 
 pub fn Waiter.is_finished(self) -> Bool {
@@ -26,7 +35,7 @@ fn Waiter.is_overdue(self, unreadable: BitSet) -> Bool {
 
 // One page read. Waiters are given by their positions in the scheduler's list.
 pub data Read {
-  page: Size,
+  version: Version,
   readers: List<Size>,
   overdue: Size?,  // the query whose waiting limit chose the page, if popularity didn't
 }
@@ -34,112 +43,142 @@ pub data Read {
 pub type Scheduler {
   pub readonly waiters: List<Waiter>,  // in the order that their first queries arrived
   pub readonly position: Size,         // the page after the one that was read last
-  pub readonly unreadable: BitSet,     // the pages that it passes over, which stay pending
-  demand: List<Int>,                   // how many queries are waiting for each of the others
-  ceiling: Int,                        // a search can stop at a page that's wanted this much
-  all_pages: BitSet,
+  pub readonly versions: Versions,
+  unreadable: List<BitSet>,  // for each waiter, the pages that it passes over, which stay pending
+  demand: List<Int>,         // how many queries are waiting for each version that can be read
+  ceiling: Int,              // a search can stop at a version that's wanted this much
 }
-  claim every page in 0..@demand.size { @demand[page] <= @ceiling and @all_pages.has(page) }
-  claim every page in 0..@demand.size {
-    @demand[page] == if @unreadable.has(page) { 0 } else { popularity(@waiters, page) }
+  claim @demand.size == @versions.list.size and @unreadable.size == @waiters.size
+  claim every slot in 0..@demand.size { @demand[slot] <= @ceiling }
+  claim every slot, version in @versions.list {
+    @demand[slot] == if @versions.unreadable.has(slot) { 0 } else { popularity(@waiters, version) }
   }
-  claim every method { identical(@unreadable, old @unreadable) }
-  claim every waiter in @waiters {
-    needs_only_pages_below(waiter, @demand.size) and waiter.ids.size > 0
+  claim every method {
+    identical(@versions, old @versions) and identical(@unreadable, old @unreadable)
+  }
+  claim every at, waiter in @waiters {
+    has_versions(waiter, @versions)
+      and are_unreadable_pages(@unreadable[at], waiter.revision.number, @versions)
+      and waiter.ids.size > 0
   }
 
 pub fn Scheduler.new(
-  page_count: Size,
+  take versions: Versions,
   take waiters: List<Waiter>,
   position: Size,
-  take unreadable: BitSet = BitSet.new(),
 ) -> Scheduler {
-  require position <= page_count
-  require waiters.all(waiter => waiter.pending.first_from(page_count) is none)
   require waiters.all(waiter => not waiter.ids.is_empty())
-  claim identical(result.waiters, old waiters) and identical(result.unreadable, old unreadable)
+  claim identical(result.waiters, old waiters) and identical(result.versions, old versions)
 
-  var demand = List.filled(page_count, 0)
-  for waiter in waiters { add_demand(edit demand, waiter) }
-  for page in 0..page_count {
-    if unreadable.has(page) { demand[page] = 0 }
+  var demand = List.filled(versions.list.size, 0)
+  for waiter in waiters { add_demand(edit demand, versions, waiter) }
+  for slot in 0..demand.size {
+    if versions.unreadable.has(slot) { demand[slot] = 0 }
   }
 
   ceiling = demand.max() else 0
-  all_pages = BitSet.new().complement(page_count)
-  Scheduler { waiters, position, unreadable, demand, ceiling, all_pages }
+  unreadable = waiters.map(waiter => unreadable_pages(versions, waiter.revision.number))
+  Scheduler { waiters, position, versions, unreadable, demand, ceiling }
 }
 
-fn add_demand(edit demand: [Int], waiter: Waiter) {
-  claim every page in 0..demand.size {
-    demand[page] == (old demand)[page] + if waiter.pending.has(page) { waiter.ids.size } else { 0 }
+fn add_demand(edit demand: [Int], versions: Versions, waiter: Waiter) {
+  proved require demand.size == versions.list.size
+  claim has_versions(waiter, versions)
+  claim every slot, version in versions.list {
+    demand[slot] == (old demand)[slot] + if wants(waiter, version) { waiter.ids.size } else { 0 }
   }
 
   var next = 0
   while waiter.pending.first_from(next) is some(found) {
-    invariant every page in 0..demand.size {
-      demand[page]
-        == (old demand)[page]
-          + if page < next and waiter.pending.has(page) { waiter.ids.size } else { 0 }
+    invariant every slot, version in versions.list {
+      demand[slot]
+        == (old demand)[slot]
+          + if version.page < next and wants(waiter, version) { waiter.ids.size } else { 0 }
     }
 
-    demand[found] += waiter.ids.size
+    demand[versions.slot_of(found, waiter.revision.number)] += waiter.ids.size
     next = found + 1
   }
 }
 
+fn unreadable_pages(versions: Versions, revision: Size) -> BitSet {
+  claim are_unreadable_pages(result, revision, versions)
+
+  var pages = BitSet.new()
+  for slot in versions.unreadable.list() {
+    version = versions.list[slot]
+    if version.is_in(revision) { pages.add(version.page) }
+  }
+
+  pages
+}
+
+// Whether the waiter at this position needs a page that can't be read.
+pub fn Scheduler.is_stuck(self, at: Size) -> Bool { @waiters[at].pending.has_any(@unreadable[at]) }
+
 // Chooses a page, and crosses it off for each query that needs it. Returns none if none is left.
 pub fn Scheduler.next_read(edit self) -> Read? {
   // The scan goes on until every query has had all of its pages that can be read.
-  claim (result is none) == every waiter in old @waiters { not can_be_served(waiter, @unreadable) }
-  claim if result is some(read) { not @unreadable.has(read.page) }
+  claim (result is none)
+    == every at, waiter in old @waiters { not can_be_served(waiter, @unreadable[at]) }
+  claim if result is some(read) { is_readable(@versions, read.version) }
   claim if result is none { identical(@waiters, old @waiters) }
 
-  // A page goes once to each query that needs it, and then that query never needs it again. What
-  // else a query needs isn't touched, whatever happens to the others.
+  // A version goes once to each query that needs it, and then that query never needs the page
+  // again. What else a query needs isn't touched, whatever happens to the others.
   claim @waiters.size == (old @waiters).size
   claim if result is some(read) {
-    not read.readers.is_empty() and are_readers_of(read.readers, old @waiters, read.page)
+    not read.readers.is_empty() and are_readers_of(read.readers, old @waiters, read.version)
   }
 
   claim if result is some(read) {
-    every at, waiter in old @waiters { has_followed_read(waiter, @waiters[at], read.page) }
+    every at, waiter in old @waiters { has_followed_read(waiter, @waiters[at], read.version) }
   }
 
-  // If any query is past its limit, the page is one that the longest waiting of them needs.
+  // If any query is past its limit, the version is one that the longest waiting of them needs.
   claim if result is some(read) and read.overdue is some(first) {
     is_first_in_line(old @waiters, first, @unreadable)
-      and (old @waiters)[first].pending.has(read.page)
+      and wants((old @waiters)[first], read.version)
   }
 
-  // Otherwise no page is wanted by more queries.
+  // Otherwise no version is wanted by more queries.
   claim if result is some(read) and read.overdue is none {
-    (every waiter in old @waiters { not is_past_limit(waiter, @unreadable) }) and every page: Int {
-      @unreadable.has(page) or popularity(old @waiters, page) <= popularity(old @waiters, read.page)
-    }
+    (every at, waiter in old @waiters { not is_past_limit(waiter, @unreadable[at]) })
+      and every slot, version in @versions.list {
+        @versions.unreadable.has(slot)
+          or popularity(old @waiters, version) <= popularity(old @waiters, read.version)
+      }
   }
 
   // Nobody starves. Each time that an overdue query is passed over, it moves up the line.
   claim if result is some(read) {
     every at, waiter in old @waiters {
-      if is_past_limit(waiter, @unreadable) and not waiter.pending.has(read.page) {
+      if is_past_limit(waiter, @unreadable[at]) and not wants(waiter, read.version) {
         read.overdue is some(first) and has_overtaken(old @waiters, @waiters, at, first)
       }
     }
   }
 
   overdue = most_overdue(@waiters, @unreadable)
-  page = try if overdue is some(at) {
-    most_wanted(@demand, @ceiling, @position, @waiters[at].pending)
+  start = @versions.first_from(@position)
+  slot = try if overdue is some(at) {
+    (waiter, all) = (@waiters[at], @versions.list[..])
+    most_wanted(
+      @demand,
+      @ceiling,
+      start,
+      other => all.get(other) is some(found) and waiter.needs(found),
+    )
   } else {
-    most_wanted(@demand, @ceiling, @position, @all_pages)
+    most_wanted(@demand, @ceiling, start, _ => true)
   }
 
-  if overdue is none { @ceiling = @demand[page] }
-  readers = serve(edit @waiters, page)
-  @demand[page] = 0
-  @position = page + 1
-  Read { page, readers, overdue }
+  if overdue is none { @ceiling = @demand[slot] }
+  version = @versions.list[slot]
+  readers = serve(edit @waiters, version)
+  @demand[slot] = 0
+  @position = version.page + 1
+  Read { version, readers, overdue }
 }
 
 // Makes this many reads, or as many as are needed.
@@ -167,19 +206,24 @@ pub proof fn reads_add_up(
   require have_followed_reads(start, middle, first), have_followed_reads(middle, end, second)
   claim have_followed_reads(start, end, first + second)
 
-  prove every read in second { not is_read(first, read.page) }
+  prove every read in second {
+    every waiter in start {
+      not (wants(waiter, read.version) and is_read_for(waiter, first, read.version.page))
+    }
+  }
 }
 
 // Of the queries that are past their limits, finds the one that has waited longest.
-fn most_overdue(waiters: [Waiter], unreadable: BitSet) -> Size? {
+fn most_overdue(waiters: [Waiter], unreadable: [BitSet]) -> Size? {
+  proved require unreadable.size == waiters.size
   claim if result is some(first) { is_first_in_line(waiters, first, unreadable) }
   claim if result is none {
-    every waiter in waiters { not is_past_limit(waiter, unreadable) }
+    every at, waiter in waiters { not is_past_limit(waiter, unreadable[at]) }
   }
 
   var found: Size? = none
   for at, waiter in waiters {
-    if waiter.is_overdue(unreadable)
+    if waiter.is_overdue(unreadable[at])
         and (found is not some(best) or waiter.waited > waiters[best].waited) {
       found = at
     }
@@ -189,25 +233,26 @@ fn most_overdue(waiters: [Waiter], unreadable: BitSet) -> Size? {
 }
 
 // A tie goes to the page that the scan comes to first, as it circles the table. So a new query goes
-// along with the scan, and collects the pages that it missed on the next lap.
-fn most_wanted(demand: [Int], ceiling: Int, position: Size, among: BitSet) -> Size? {
-  proved require every page in 0..demand.size { demand[page] <= ceiling }
-  claim if result is some(best) { best < demand.size and among.has(best) and demand[best] > 0 }
-  claim every page in 0..demand.size {
-    if among.has(page) {
-      demand[page] <= if result is some(best) { demand[best] } else { 0 }
+// along with the scan, and collects the pages that it missed on the next lap. Of one page's
+// versions, it comes to the oldest first.
+fn most_wanted(demand: [Int], ceiling: Int, start: Size, is_among: fn(Int) -> Bool) -> Size? {
+  proved require every slot in 0..demand.size { demand[slot] <= ceiling }
+  claim if result is some(best) { best < demand.size and is_among(best) and demand[best] > 0 }
+  claim every slot in 0..demand.size {
+    if is_among(slot) {
+      demand[slot] <= if result is some(best) { demand[best] } else { 0 }
     }
   }
 
   var found: Size? = none, most = 0
-  for page in position..demand.size {
-    if demand[page] > most and among.has(page) {
-      if demand[page] == ceiling { return page }
-      (found, most) = (page, demand[page])
+  for slot in start..demand.size {
+    if demand[slot] > most and is_among(slot) {
+      if demand[slot] == ceiling { return slot }
+      (found, most) = (slot, demand[slot])
     }
   }
 
-  for page in 0..position {
+  for slot in 0..start {
     invariant if found is some(best) {
       best < demand.size and most == demand[best]
     } else {
@@ -215,27 +260,28 @@ fn most_wanted(demand: [Int], ceiling: Int, position: Size, among: BitSet) -> Si
     }
 
     invariant every seen in 0..demand.size {
-      if among.has(seen) and not page <= seen < position { demand[seen] <= most }
+      if is_among(seen) and not slot <= seen < start { demand[seen] <= most }
     }
 
-    if demand[page] > most and among.has(page) {
-      if demand[page] == ceiling { return page }
-      (found, most) = (page, demand[page])
+    if demand[slot] > most and is_among(slot) {
+      if demand[slot] == ceiling { return slot }
+      (found, most) = (slot, demand[slot])
     }
   }
 
   found
 }
 
-fn serve(edit waiters: List<Waiter>, page: Size) -> List<Size> {
+fn serve(edit waiters: List<Waiter>, version: Version) -> List<Size> {
   claim waiters.size == (old waiters).size
-  claim every at, waiter in old waiters { has_followed_read(waiter, waiters[at], page) }
-  claim are_readers_of(result, old waiters, page)
+  claim every at, waiter in old waiters { has_followed_read(waiter, waiters[at], version) }
+  claim are_readers_of(result, old waiters, version)
 
   var readers = List<Size>()
   for at in 0..waiters.size {
     edit waiter = waiters[at]
-    if waiter.pending.remove(page) {
+    if waiter.needs(version) {
+      waiter.pending.remove(version.page)
       readers.push(at)
       waiter.waited = 0
     } else {

@@ -1,13 +1,35 @@
 // The terms in which the scheduler's rules are claimed. None of them calls the scheduler's code.
 part of scheduler
 
-spec fn popularity(waiters: [Waiter], page: Int) -> Int {
-  waiters.sum(waiter => if waiter.pending.has(page) { Int(waiter.ids.size) } else { 0 })
+// Whether the query still needs the page, and this is the page as it was in the query's revision.
+pub spec fn wants(waiter: Waiter, version: Version) -> Bool {
+  waiter.pending.has(version.page) and version.since <= waiter.revision.number < version.until
 }
 
-spec fn needs_only_pages_below(waiter: Waiter, page_count: Int) -> Bool {
+spec fn popularity(waiters: [Waiter], version: Version) -> Int {
+  waiters.sum(waiter => if wants(waiter, version) { Int(waiter.ids.size) } else { 0 })
+}
+
+spec fn has_versions(waiter: Waiter, versions: Versions) -> Bool {
   every page: Int {
-    if waiter.pending.has(page) { 0 <= page < page_count }
+    if waiter.pending.has(page) {
+      any version in versions.list { version.page == page and wants(waiter, version) }
+    }
+  }
+}
+
+spec fn is_readable(versions: Versions, version: Version) -> Bool {
+  any slot, listed in versions.list { listed == version and not versions.unreadable.has(slot) }
+}
+
+// Whether these are the pages whose version in this revision can't be read.
+spec fn are_unreadable_pages(pages: BitSet, revision: Int, versions: Versions) -> Bool {
+  every page: Int {
+    pages.has(page) == any slot, version in versions.list {
+      versions.unreadable.has(slot)
+        and version.page == page
+        and version.since <= revision < version.until
+    }
   }
 }
 
@@ -25,74 +47,82 @@ spec fn is_past_limit(waiter: Waiter, unreadable: BitSet) -> Bool {
 
 // Whether this query is past its limit, and no other such query has waited longer, or as long and
 // arrived earlier.
-spec fn is_first_in_line(waiters: [Waiter], first: Int, unreadable: BitSet) -> Bool {
+spec fn is_first_in_line(waiters: [Waiter], first: Int, unreadable: [BitSet]) -> Bool {
   0 <= first < waiters.size
-    and is_past_limit(waiters[first], unreadable)
+    and unreadable.size == waiters.size
+    and is_past_limit(waiters[first], unreadable[first])
     and every at, other in waiters {
-      if is_past_limit(other, unreadable) {
+      if is_past_limit(other, unreadable[at]) {
         other.waited < waiters[first].waited
           or (other.waited == waiters[first].waited and at >= first)
       }
     }
 }
 
-// Whether `now` is what reading `page` should make of the query `earlier`.
-spec fn has_followed_read(earlier: Waiter, now: Waiter, page: Int) -> Bool {
+// Whether `now` is what reading `version` should make of the query `earlier`.
+spec fn has_followed_read(earlier: Waiter, now: Waiter, version: Version) -> Bool {
   now.ids == earlier.ids
+    and identical(now.revision, earlier.revision)
     and now.wait_limit == earlier.wait_limit
-    and now.waited == (if earlier.pending.has(page) { 0 } else { earlier.waited + 1 })
+    and now.waited == (if wants(earlier, version) { 0 } else { earlier.waited + 1 })
     and every other: Int {
-      now.pending.has(other) == (earlier.pending.has(other) and other != page)
+      now.pending.has(other)
+        == (earlier.pending.has(other) and not (other == version.page and wants(earlier, version)))
     }
 }
 
-// Whether `readers` lists each query that needs the page once, and no other.
-pub spec fn are_readers_of(readers: [Size], waiters: [Waiter], page: Int) -> Bool {
-  (every reader in readers { reader < waiters.size and waiters[reader].pending.has(page) })
+// Whether `readers` lists each query that needs the version once, and no other.
+pub spec fn are_readers_of(readers: [Size], waiters: [Waiter], version: Version) -> Bool {
+  (every reader in readers { reader < waiters.size and wants(waiters[reader], version) })
     and (every at, waiter in waiters {
-      if waiter.pending.has(page) {
+      if wants(waiter, version) {
         any reader in readers { reader == at }
       }
     })
     and every at in 1..readers.size { readers[at - 1] < readers[at] }
 }
 
-// Whether `now` is `earlier` with just the pages of these reads crossed off. No page is among them
-// twice, and each went to just the queries that needed it.
+// Whether `now` is `earlier` with just the pages of these reads crossed off. No query has a page
+// among them twice, and each went to just the queries that needed it.
 pub spec fn have_followed_reads(earlier: [Waiter], now: [Waiter], reads: [Read]) -> Bool {
   now.size == earlier.size
     and (every at, waiter in earlier { has_crossed_off(waiter, now[at], reads) })
     and (every read in reads {
-      read.readers.size > 0 and are_readers_of(read.readers, earlier, read.page)
+      read.readers.size > 0 and are_readers_of(read.readers, earlier, read.version)
     })
     and every j in 0..reads.size {
-      every i in 0..j { reads[i].page != reads[j].page }
+      every i in 0..j { not overlap(reads[i].version, reads[j].version, earlier) }
     }
+}
+
+// Whether reading both would give a query the same page twice.
+spec fn overlap(first: Version, second: Version, waiters: [Waiter]) -> Bool {
+  first.page == second.page
+    and any waiter in waiters { wants(waiter, first) and wants(waiter, second) }
 }
 
 pub spec fn has_crossed_off(earlier: Waiter, now: Waiter, reads: [Read]) -> Bool {
   now.ids == earlier.ids
     and now.wait_limit == earlier.wait_limit
+    and identical(now.revision, earlier.revision)
     and is_wait_after(now.waited, earlier, reads)
     and every page: Int {
-      now.pending.has(page) == (earlier.pending.has(page) and not is_read(reads, page))
+      now.pending.has(page) == (earlier.pending.has(page) and not is_read_for(earlier, reads, page))
     }
 }
 
 // Whether `waited` counts just the reads since the last one that went to the query.
 spec fn is_wait_after(waited: Size, earlier: Waiter, reads: [Read]) -> Bool {
-  (every at, read in reads {
-    at < reads.size - waited or not earlier.pending.has(read.page)
-  })
+  (every at, read in reads { at < reads.size - waited or not wants(earlier, read.version) })
     and if waited < reads.size {
-      earlier.pending.has(reads[reads.size - 1 - waited].page)
+      wants(earlier, reads[reads.size - 1 - waited].version)
     } else {
       waited == earlier.waited + reads.size
     }
 }
 
-pub spec fn is_read(reads: [Read], page: Int) -> Bool {
-  any read in reads { read.page == page }
+pub spec fn is_read_for(waiter: Waiter, reads: [Read], page: Int) -> Bool {
+  any read in reads { read.version.page == page and wants(waiter, read.version) }
 }
 
 // Whether the query `passed` has now waited longer than `served`, which had waited at least as
