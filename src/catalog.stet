@@ -63,6 +63,17 @@ pub fn check_exists(database: Database) {
 
 pub fn Catalog.pages(self) -> Pages { Pages { in_first_layout: @first_pages, shelves: @shelves } }
 
+// An index is sorted in memory, so a long load writes it in runs of about this many rows. A change
+// finds a page's run by this too, so it has to stay as it is for the databases that exist.
+const max_run_rows = 1 << 18
+
+pub fn Catalog.run_pages(self) -> Int { max_run_rows.ceil_div(@page_rows) }
+
+// Returns the first page of those that are indexed in one run with this one.
+pub fn Catalog.run_start(self, page: Size) -> Size {
+  page - (page - @pages().load_start(page)) % @run_pages()
+}
+
 pub fn Catalog.read(database: Database) -> Catalog { database.read<Catalog>(file_name) }
 
 // A copy of a folder that was in use may have a catalog that's older than its record.

@@ -78,6 +78,10 @@ pub const changes_file = -1
 
 pub fn Database.changes_path(self) -> Path { @block_file(:pages, changes_file) }
 
+pub fn write_change(edit writer: file_changes.Writer, block: [u8]) -> Extent {
+  write_block(edit writer, :pages, changes_file, block)
+}
+
 pub fn Database.block_files(self, area: Area) -> List<Int> {
   io.list_names("{@folder}/{area.name}").filter_map(name => name.to_int())
 }

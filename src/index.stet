@@ -19,15 +19,35 @@ pub data Index {
   runs: List<Run> = [],
 }
 
-pub data Run { low: Value, high: Value, leaf_count: Size, directory: Extent }
+pub data Run {
+  low: Value,
+  high: Value,
+  leaf_count: Size,
+  directory: Extent,
+  first_page: Size? = none,  // earlier versions of this program didn't save it
+}
 
 // `ranges` is packed rows of each leaf's least and greatest value.
-pub data Directory { leaves: Shelf, ranges: List<u8> }
+pub data Directory {
+  leaves: Shelf,
+  ranges: List<u8>,
+  scattered: List<Extent>? = none,  // takes the shelf's place once a change has edited the run
+}
 
 pub Directory is Bytes { is_saved = true }
 
+pub fn Directory.leaf(self, at: Int) -> Extent {
+  if @scattered is some(leaves) { leaves[at] } else { @leaves.extent(at) }
+}
+
+pub fn Directory.unpacked_ranges(self) -> Rows {
+  var ranges = Rows.empty(2)
+  ranges.add_packed(Packed.of(@ranges))
+  ranges
+}
+
 // A run that hasn't been written yet.
-pub data SortedRun { leaves: Blocks, checksums: List<u32>, ranges: Rows }
+pub data SortedRun { leaves: Blocks, checksums: List<u32>, ranges: Rows, first_page: Size }
 
 // Sorts the cells of the pages from `first_page` on. A leaf ends with the first value at which it
 // lists `page_rows` page numbers.
@@ -66,7 +86,12 @@ pub fn SortedRun.of(take cells: Cells, first_page: Size, page_rows: Int) -> Sort
     start = end
   }
 
-  SortedRun { checksums: leaves.checksums(), leaves, ranges: Rows { columns: [lows, highs] } }
+  SortedRun {
+    checksums: leaves.checksums(),
+    leaves,
+    ranges: Rows { columns: [lows, highs] },
+    first_page,
+  }
 }
 
 // Keeps only the keys' bits that vary, and puts each one's page below them.
@@ -108,5 +133,6 @@ pub fn SortedRun.write(self, edit writer: Writer, file: Int) -> Run {
       leaves,
       ranges,
     })),
+    first_page: @first_page,
   }
 }

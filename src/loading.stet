@@ -64,16 +64,13 @@ fn add_pages(file: io.File, edit catalog: Catalog, take input: Input) {
   })
 }
 
-// An index is sorted in memory, so a long load writes it in runs of about this many rows.
-const max_run_rows = 1 << 18
-
 // Indexes the pages from `first_page` on by reading them back, while their file is synced.
 fn add_runs(database: Database, page_file: io.File, edit catalog: Catalog, first_page: Size) {
   end = catalog.pages().count()
   if catalog.indexes.is_empty() or first_page == end { return page_file.sync() }
 
   var jobs: List<Job> = [:sync]
-  run_pages = max_run_rows.ceil_div(catalog.page_rows)
+  run_pages = catalog.run_pages()
   for start in first_page..end by run_pages { jobs.push(:sort(start, min(start + run_pages, end))) }
 
   file = io.open_to_write(database.block_file(:indexes, first_page))

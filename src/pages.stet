@@ -77,6 +77,11 @@ fn Pages.shelf_of(self, page: Size) -> ShelfPlace {
   @shelves[@shelves.partition_point(place => place.first_page <= page) - 1]
 }
 
+// Returns the first page that was loaded with this one. The first layout counts as one load.
+pub fn Pages.load_start(self, page: Size) -> Size {
+  if page < @in_first_layout.size { 0 } else { @shelf_of(page).extent.file }
+}
+
 // Returns where the pages begin and end that may be fetched together with this one.
 pub fn Pages.around(self, page: Size) -> (Size, Size) {
   if page < @in_first_layout.size { return (page, page + 1) }

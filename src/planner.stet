@@ -6,7 +6,7 @@ part planner_rules
 
 import bitset { BitSet }
 import ./catalog { Catalog }
-import ./files { Blocks, Database, Extent, Shelf }
+import ./files { Blocks, Database, Extent }
 import ./first_layout
 import ./index { Directory, Index, Run }
 import ./matching
@@ -25,8 +25,8 @@ pub data Plan {
 pub type Planner {
   database: read Database,
   catalog: read Catalog,
-  directories: Map<Extent, (Shelf, Rows)> = Map(),  // each run's leaves, and their ranges
-  leaf_reads: Int = 0,                              // for the query that's being planned
+  directories: Map<Extent, (Directory, Rows)> = Map(),  // each run's leaves, and their ranges
+  leaf_reads: Int = 0,                                  // for the query that's being planned
 }
 
 pub fn Planner.new(database: read Database, catalog: read Catalog) -> Planner {
@@ -185,9 +185,8 @@ fn Planner.read_directory(edit self, extent: Extent) {
   if @directories.has(extent) { return }
 
   directory = @database.read_block<Directory>(extent)
-  var ranges = Rows.empty(2)
-  ranges.add_packed(Packed.of(directory.ranges))
-  @directories[extent] = (take directory.leaves, ranges)
+  ranges = directory.unpacked_ranges()
+  @directories[extent] = (directory, ranges)
 }
 
 fn may_all_accept(comparisons: [Comparison], low: Value, high: Value) -> Bool {
@@ -284,10 +283,12 @@ fn Planner.pages_in_first_leaf(self, extent: Extent, comparisons: [Comparison]) 
 
 fn Planner.pages_in(edit self, leaves: Leaves, comparisons: [Comparison]) -> BitSet {
   @read_directory(leaves.directory)
-  shelf = @directories[leaves.directory].0
+  directory = @directories[leaves.directory].0
   var blocks = Blocks {}
-  extents = List.filled_by(leaves.end - leaves.start, at => shelf.extent(leaves.start + at))
-  blocks.read(@database.open(leaves.directory), extents)
+  extents = List.filled_by(leaves.end - leaves.start, at => directory.leaf(leaves.start + at))
+  for near in extents.chunks_by(extent => extent.file) {
+    blocks.read(@database.open(near[0]), near)
+  }
 
   // A leaf's values are its first column, and its pages are the second.
   of_values = comparisons.map(comparison => Comparison { ..comparison, column: 0 })

@@ -1,0 +1,106 @@
+import io
+import random
+import system { FakeDisk }
+import ./catalog as catalogs
+import ./csv_chunks { Input }
+import ./loading
+import ./plain
+import ./query { Query }
+import ./samples { any_column, pick }
+import ./schema { Kind, Schema }
+
+with Fs, Disk, FileInfo, FileControl = FakeDisk.new()
+
+// Makes a table of one indexed column, with a load for each list of values.
+fn table_of(kind: Kind, loads: [List<Value>], page_rows: Int) -> Database {
+  (database, schema) = (Database { folder: "db" }, Schema.parse(["key:{kind.name}"]))
+  catalogs.create(database, Catalog(schema, ["key"], page_rows))
+  every_row = Query { selection: :rows([0]), condition: :all([]) }
+  for values in loads {
+    io.save("rows.csv", "key\n" + plain.lines(every_row, schema, [values]))
+    _ = loading.load(database, Input.open("rows.csv"))
+  }
+
+  database
+}
+
+fn reindex(database: Database, edit catalog: Catalog, page: Size, before: [Value], after: [Value]) {
+  edits = Edits.of_page(page, Cells.of(before), Cells.of(after))
+  file = io.open_to_write(database.changes_path())
+  file_changes.write_from(file, file.size(), (edit writer) => {
+    catalog.indexes[0].runs = edited_runs(
+      database,
+      catalog,
+      catalog.indexes[0],
+      catalog.run_start(page),
+      edits,
+      edit writer,
+    )
+  })
+}
+
+// Returns all that the index lists, and checks the order that searches rely on.
+fn listed(database: Database, index: Index) -> List<Entry> {
+  index.runs.flat_map(run => {
+    var entries = List<Entry>()
+    for leaf in leaves_of(database, run) {
+      own = read_entries(database, leaf.extent)
+      expect leaf.low == own[0].value and leaf.high == own[own.size - 1].value
+      entries.extend(own)
+    }
+
+    expect run.low == entries[0].value and run.high == entries[entries.size - 1].value
+    for at in 1..entries.size {
+      expect not entries[at].value.is_before(entries[at - 1].value)
+    }
+
+    entries
+  })
+}
+
+test "however pages change, an index lists just their values" (seed: u32, is_old: Bool) {
+  var rng = random.new(seed)
+  (kind, page_rows) = (pick(edit rng, [Kind.int, Kind.text]), pick(edit rng, [1, 2, 5]))
+  variety = pick(edit rng, [3, 40])
+  pool = any_column(edit rng, kind, variety)
+  loads = [7, 12].map(count => List.filled_by(count, _ => pick(edit rng, pool)))
+  database = table_of(kind, loads, page_rows)
+
+  var catalog = Catalog.read(database)
+  var pages = loads.flat_map(values => values.chunks(page_rows).map(page => copy page))
+  if is_old {
+    for edit run in catalog.indexes[0].runs { run.first_page = none }
+  }
+
+  for _ in 0..20 {
+    (page, count) = (rng.below(pages.size), rng.below(page_rows + 1))
+    after = List.filled_by(count, _ => pick(edit rng, pool))
+    reindex(database, edit catalog, page, pages[page], after)
+    pages[page] = after
+
+    var expected = Set<Entry>()
+    for number, values in pages {
+      expected.extend(values.map(value => Entry { value, page: number }))
+    }
+
+    found = listed(database, catalog.indexes[0])
+    expect Set.of(found) == expected and found.size == expected.size
+    expect catalog.indexes[0].runs.size <= 2
+  }
+}
+
+test "a change rewrites only the leaves that it touches, and splits one that has doubled" {
+  ids = List.filled_by(16, id => Value.number(id))
+  database = table_of(:int, [ids], 4)
+  var catalog = Catalog.read(database), shapes = List<List<(Int, Int)>>()
+  for at in 0..4 {
+    reindex(database, edit catalog, 0, [ids[at]], [Value.number(100 + at)])
+    leaves = leaves_of(database, catalog.indexes[0].runs[0])
+    shapes.push(
+      leaves.map(leaf => (leaf.extent.file, Int(read_entries(database, leaf.extent).size)))
+    )
+  }
+
+  expect shapes[2] == [(changes_file, 1), (0, 4), (0, 4), (changes_file, 7)]
+  expect shapes[3] == [(0, 4), (0, 4), (changes_file, 4), (changes_file, 4)]
+}
