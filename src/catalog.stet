@@ -6,6 +6,7 @@ import ./locks
 import ./pages { Pages, ShelfPlace }
 import ./progress { Progress }
 import ./refusal { Refusal }
+import ./revisions { Revision }
 import ./schema { Schema }
 
 const file_name = "catalog"
@@ -19,6 +20,8 @@ pub data Catalog {
   first_pages: List<Extent> = [],  // any that it has in the first layout
   indexes: List<Index> = [],
   shelves: List<ShelfPlace> = [],
+  revision: Revision = Revision {},
+  changes_size: Size = 0,  // how much of the file of changes counts
 }
 
 pub Catalog is Bytes {
@@ -80,7 +83,8 @@ pub fn Catalog.read(database: Database) -> Catalog { database.read<Catalog>(file
 pub fn Catalog.check_covers(self, record: Progress) {
   page_count = @pages().count()
   if record.position > page_count
-      or record.waiters.any(waiter => waiter.pending.first_from(page_count) is not none) {
+      or record.waiters.any(waiter => waiter.pending.first_from(page_count) is not none)
+      or record.waiters.any(waiter => waiter.revision.number > @revision.number) {
     fail Damaged { file: file_name }
   }
 }

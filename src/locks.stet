@@ -15,7 +15,7 @@ pub fn create(database: Database) {
 
 fn path(database: Database, name: Name) -> Path { "{database.folder}/locks/{name.name}/" }
 
-// Held while the table is created or added to.
+// Held while the table is created, added to or changed.
 pub fn for_table(database: Database) -> io.Lock { io.lock(path(database, :rows)) }
 
 // Held while the record of progress is changed. A shared lock keeps it from changing.

@@ -3,10 +3,12 @@ import cli
 import io
 import system
 import ./catalog { Catalog, PageRows }
+import ./changing
 import ./csv_chunks { Input }
 import ./files { Damaged, Database }
 import ./loading
 import ./locks
+import ./parser
 import ./progress { Progress }
 import ./queries
 import ./refusal { Refusal }
@@ -22,6 +24,9 @@ type Command =
   | create(columns: Words, Create)
   // add the rows of a CSV file that has a header, or of - for standard input
   | load(file: cli.FileOrDash)
+  // change some rows' cells, as in 'status = filed, fee = 120 where id = 42'
+  | update(change: Text)
+  | delete(condition: Text)  // remove some rows, as in 'where status = rejected'
   | describe  // print the table's columns and size
   | ask(query: Text, Submit)  // submit a query, help to scan until it ends, and print its answer
   | submit(queries: Words, Submit)  // queue queries, and print their ids
@@ -84,6 +89,14 @@ fn run(database: Database, command: Command) {
     :load(file) => {
       added = loading.load(database, Input.open(file.path()))
       io.write_stdout("loaded {added.with_noun("row", "rows")}\n")
+    }
+    :update(text) => {
+      count = changing.apply(database, parser.parse_update(text, Catalog.read(database).schema))
+      io.write_stdout("updated {count.with_noun("row", "rows")}\n")
+    }
+    :delete(text) => {
+      count = changing.apply(database, parser.parse_delete(text, Catalog.read(database).schema))
+      io.write_stdout("deleted {count.with_noun("row", "rows")}\n")
     }
     :describe => io.write_stdout(report.describe(Catalog.read(database)))
     :ask(text, options) => {

@@ -542,6 +542,109 @@ test "a query never outlasts the rows that it covers" with scenarios {
   })
 }
 
+const ticket_queue = """
+  id,client,status,fee,due
+  1,"Acme, Inc.",open,120.00,2027-03-15
+  2,Birch LLC,review,80.50,2027-04-15
+  3,Cedar Co,rejected,300.00,2027-04-15
+  4,Dune Ltd,rejected,45.25,2027-03-15
+  5,Elm Trust,open,99.00,2027-04-15
+  6,Fir Farm,filed,210.00,2027-03-15
+  7,Gate Shop,review,60.00,2027-04-15
+
+  """
+
+test "a query sees the changes that came before it, and no others" with scenarios {
+  with_machine(() => {
+    _ = output("{create} --index status")
+    expect output("db load -", ticket_queue) == "loaded 7 rows\n"
+    expect output("db submit 'list *'") == "1\n"
+    _ = output("db run --reads {each(0, 2, 4)}")
+    expect output("db update 'status = extended, due = 2027-10-15 where status = open'")
+      == "updated 2 rows\n"
+    expect output("db delete 'where status = rejected'") == "deleted 2 rows\n"
+    expect output("db ask 'list *'") == """
+      id,client,status,fee,due
+      1,"Acme, Inc.",extended,120.00,2027-10-15
+      2,Birch LLC,review,80.50,2027-04-15
+      5,Elm Trust,extended,99.00,2027-10-15
+      6,Fir Farm,filed,210.00,2027-03-15
+      7,Gate Shop,review,60.00,2027-04-15
+
+      """
+    expect output("db run") == ""
+    expect output("db answer 1") == ticket_queue
+  })
+}
+
+test "a change that's refused changes nothing" with scenarios {
+  (command, text, problem) = each(
+    ("update", "fee = 1", "expected where, at character 8"),
+    ("delete", "id = 1", "expected where, at character 1"),
+    ("delete", "where name = a", "there's no column named name, at character 7"),
+    ("update", "fee = 1, fee = 2 where id = 1", "fee is set twice, at character 10"),
+    ("update", "fee = 1, id = x where id = 1", "expected a whole number, at character 15"),
+  )
+  with_table(() => {
+    expect run_command("db {command} '{text}'") == refused("{problem} of: {text}")
+    expect output("db ask 'list *'") == work_queue
+  })
+}
+
+test "a change isn't a query, and may match no row" with scenarios {
+  with_machine(() => {
+    _ = output(create)
+    expect output("db delete 'where fee > 0'") == "deleted 0 rows\n"
+    _ = output("db load queue.csv")
+    before = output("db status") + output("db report")
+    expect output("db update 'fee = 1 where id = 8'") == "updated 0 rows\n"
+    expect output("db delete 'where id = 7'") == "deleted 1 row\n"
+    expect output("db status") + output("db report") == before
+    expect output("db submit 'list id'") == "1\n"
+  })
+}
+
+test "an emptied page keeps its number, and is scanned like any other" with scenarios {
+  with_table(() => {
+    expect output("db delete 'where id = 3 or status = review'") == "deleted 3 rows\n"
+    _ = output("db load -", "id,client,status,fee,due\n8,Gray,open,1,2027-04-15\n")
+    expect output("db describe").ends_with("5 rows in 5 pages\n")
+    _ = output("db submit {fees} 'list id where client contains a'")
+    expect output("db run --trace --batch {each(1, 5)}")
+      == List.filled_by(5, page => "page {page} for 1, 2\n").join("")
+    expect output("db answer 1") == "status,count,sum(fee)\nfiled,2,945.50\nopen,3,321.00\n"
+    expect output("db answer 2") == "id\n1\n2\n5\n8\n"
+  })
+}
+
+test "queries from before and after an update share every page but the one that changed"
+    with scenarios {
+  with_machine(() => {
+    _ = output("db create id:int fee:int --page-rows 1")
+    _ = output("db load -", "id,fee\n" + List.filled_by(10, id => "{id},{id % 2}\n").join(""))
+    _ = output("db submit 'total sum(fee)'")
+
+    // Row 5 has that fee already.
+    expect output("db update 'fee = 1 where id = 4 or id = 5'") == "updated 2 rows\n"
+    _ = output("db submit 'total sum(fee)'")
+    expect output("db run --trace").ends_with("page 9 for 1, 2\npage 4 for 1\npage 4 for 2\n")
+    expect output("db answer 1") == "sum(fee)\n5\n" and output("db answer 2") == "sum(fee)\n6\n"
+    report = output("db report").words().list().join(" ")
+    expect report.contains("page reads 11 ") and report.contains("scanned alone 20 ")
+  })
+}
+
+test "an index finds a row by its new value, and rules out its old one" with scenarios {
+  with_table(() => {
+    _ = output("db submit 'list client where id = 3'")
+    for id in 3..=9 { _ = output("db update 'id = {id * 10} where client = Chen'") }
+    _ = output("db submit 'list client where id = 3' 'list client where id = 90'")
+    expect output("db run --trace") == "page 1 for 1\npage 1 for 3\n"
+    expect [1, 2, 3].map(id => output("db answer {id}"))
+      == ["client\nChen\n", "client\n", "client\nChen\n"]
+  })
+}
+
 // A database as the first version of this program left it, in the middle of a scan of work_queue.
 // A name such as pages.0 stands for pages/0.
 const first_layout = embed "first_layout/"

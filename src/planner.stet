@@ -11,12 +11,14 @@ import ./first_layout
 import ./index { Directory, Index, Run }
 import ./matching
 import ./query { Comparison, Condition, is_accepted, meets }
+import ./revisions { Revision }
 import ./rows { Packed, Rows }
 import ./schema { Value }
 import ./sheet { Sheet }
 
 pub data Plan {
   pages: BitSet,
+  revision: Revision,
   skipped: Int,      // how many pages the indexes ruled out
   index_reads: Int,  // of leaves, and of directories that no earlier plan read
 }
@@ -51,12 +53,15 @@ pub fn Planner.plan(edit self, condition: Condition) -> Plan {
     }
   }
 
+  // Those are pages of the revision whose indexes it searched.
+  claim if succeeds { identical(result.revision, old @catalog.revision) }
+
   page_count = @catalog.pages().count()
   @leaf_reads = 0
   directories_before = @directories.size
   pages = @narrow(BitSet.new().complement(page_count), condition)
   index_reads = @leaf_reads + @directories.size - directories_before
-  Plan { pages, skipped: page_count - pages.count(), index_reads }
+  Plan { pages, revision: @catalog.revision, skipped: page_count - pages.count(), index_reads }
 }
 
 // A search is narrow if it reads at most one leaf for every four pages that it could rule out.

@@ -48,7 +48,7 @@ test "a narrow search needs only the pages that the index names" {
     ("status != open and id > 2", [7], 3),
     ("fee > 0 and (id = 1 or id = 5)", [0, 1], 3),
   )
-  expect plan_of(condition) is Plan { pages: needed, skipped, index_reads: reads }
+  expect plan_of(condition) is Plan { pages: needed, skipped, index_reads: reads, .. }
     and (needed.list(), skipped, reads) == (pages, 20 - pages.size, index_reads)
 }
 

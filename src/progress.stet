@@ -88,7 +88,8 @@ pub fn Progress.admit(edit self, text: Str, plan: Plan, wait_limit: Size) -> Int
   claim are_needs_kept(old @waiters, @waiters, result)
     and are_needs_kept(@waiters, old @waiters, result)
 
-  // It waits for just the pages of its plan, with its own limit, or is done if there are none.
+  // It waits for just its plan's pages and revision, with its own limit, or is done if it needs
+  // none.
   claim @tickets.get(result) is some(ticket)
     and ticket.text == text
     and ticket.last_link is none
@@ -97,6 +98,7 @@ pub fn Progress.admit(edit self, text: Str, plan: Plan, wait_limit: Size) -> Int
   claim every waiter in @waiters {
     if waiter.ids.has(result) {
       waiter.wait_limit == wait_limit
+        and waiter.revision == plan.revision
         and waiter.waited == 0
         and every page: Int { waiter.pending.has(page) == plan.pages.has(page) }
     }
@@ -116,11 +118,14 @@ pub fn Progress.admit(edit self, text: Str, plan: Plan, wait_limit: Size) -> Int
   if plan.pages.is_empty() {
     end_queries(edit @tickets, edit @work, [id], :done)
   } else if edit @waiters.first_where(other => {
-    other.waited == 0 and other.wait_limit == wait_limit and other.pending == plan.pages
+    other.waited == 0
+      and other.wait_limit == wait_limit
+      and other.pending == plan.pages
+      and other.revision == plan.revision
   }) is some(alike) {
     alike.ids.push(id)
   } else {
-    @waiters.push(Waiter { ids: [id], pending: plan.pages, wait_limit })
+    @waiters.push(Waiter { ids: [id], pending: plan.pages, wait_limit, revision: plan.revision })
   }
 
   id

@@ -42,13 +42,15 @@ spec fn are_others_untouched(earlier: Progress, now: Progress, id: Int) -> Bool 
   }
 }
 
-// Whether every waiting query but one has the same pages, limit and wait in `now` as in `earlier`.
+// Whether every waiting query but one has the same pages, revision, limit and wait in `now` as in
+// `earlier`.
 spec fn are_needs_kept(earlier: [Waiter], now: [Waiter], id: Int) -> Bool {
   every waiter in earlier {
     every other in waiter.ids {
       other == id or any kept in now {
         kept.ids.has(other)
           and identical(kept.pending, waiter.pending)
+          and identical(kept.revision, waiter.revision)
           and kept.wait_limit == waiter.wait_limit
           and kept.waited == waiter.waited
       }

@@ -17,7 +17,7 @@ import ./scanning
 const max_check_interval = 100ms
 const takeover_interval = 10ms
 
-// Queues all of the queries or none, and returns their ids. Each covers the pages that exist now.
+// Queues all of the queries or none, and returns their ids. Each sees the table as it is now.
 pub fn submit(database: Database, texts: [Text], wait_limit: Size) -> List<Int> {
   // A query mustn't outlast the pages that it needs, so their catalog is synced before it's saved.
   claim before io.save {
@@ -28,7 +28,7 @@ pub fn submit(database: Database, texts: [Text], wait_limit: Size) -> List<Int> 
 
   catalog = Catalog.read(database)
 
-  // A load may have been killed before it synced.
+  // A load or a change may have been killed before it synced.
   database.sync()
 
   var planner = Planner(database, catalog)

@@ -84,9 +84,9 @@ fn changed(rows: Rows, is_chosen: [Bool], action: Action) -> Rows? {
   sources = all.map(row => if is_chosen[row] { Int(all.size) } else { row })
   var updated = rows
   for column, value in values {
-    edit cells = updated.columns[column]
+    var cells = copy rows.columns[column]
     cells.append(Cells.of([value]))
-    cells = cells.select(sources)
+    updated.columns[column] = cells.select(sources)
   }
 
   updated

@@ -158,7 +158,7 @@ fn Scan.is_stuck(self, id: Int) -> Bool {
   @scheduler.is_stuck(at) and @record.tickets[id].state is :waiting
 }
 
-fn most_sheet_pages(catalog: Catalog) -> Int {
+pub fn most_sheet_pages(catalog: Catalog) -> Int {
   (max_sheet_rows / catalog.page_rows).clamp(1, max_sheet_pages)
 }
 
