@@ -122,10 +122,7 @@ pub fn Blocks.read(edit self, file: io.File, extents: [Extent]) {
     end = extent.offset + extent.size
     if extents.get(last + 1) is some(next) and next.offset == end { continue }
 
-    start = @bytes.size
-    @bytes.grow_by(end - extents[first].offset, 0)
-    size = file.read_at(extents[first].offset, edit @bytes[start..])
-    @bytes.truncate(start + size)
+    read_up_to(file, extents[first].offset, end - extents[first].offset, edit @bytes)
     for block in extents[first..last + 1] {
       from = @bounds[@count()]
       stored = @bytes.slice(from, from + block.size) else fail block.damage()
@@ -135,6 +132,22 @@ pub fn Blocks.read(edit self, file: io.File, extents: [Extent]) {
 
     first = last + 1
   }
+}
+
+// On some disks `read_at` passes each read to another thread, which costs more than copying this
+// much. A scan of a table with scattered changes makes thousands of such small reads.
+const max_direct_bytes = 64 << 10
+
+// Adds this many bytes to `out`, or fewer if the file ends first.
+fn read_up_to(file: io.File, offset: Size, size: Int, edit out: List<u8>) {
+  if size <= max_direct_bytes and file.read_exact(offset, size) is some(whole) {
+    return out.extend(whole)
+  }
+
+  start = out.size
+  out.grow_by(size, 0)
+  count = file.read_at(offset, edit out[start..])
+  out.truncate(start + count)
 }
 
 // Where some blocks are that lie end to end in a file. `bounds` count from `offset`.
