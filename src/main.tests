@@ -6,7 +6,7 @@ import server/scenarios {
   becomes_true, set_disk_fault, start_command, power_loss, CommandResult, check_all_or_nothing,
   check_concurrent, read_file_bytes, remove_file, run_command, write_file,
 }
-import ./model { Field, Question, Row, Shape }
+import ./model { Edit, Field, Question, Row, Shape, Stored }
 
 const create =
   "db create id:int client:text status:text fee:money due:date --index id --page-rows 2"
@@ -720,7 +720,7 @@ test "every comparison of every kind of column gets the model's answer" with sce
     _ = output(submit_command(questions, 3))
     _ = output("db run")
     for at, question in questions {
-      expect output("db answer {at + 1}") == question.answer(rows[..row_count])
+      expect output("db answer {at + 1}") == question.answer(model.numbered(rows[..row_count], 0))
     }
   })
 }
@@ -729,6 +729,7 @@ type Small = Int where 0 <= it <= 3
 
 type Event =
   | load(List<Row>)
+  | change(Edit)
   | submit(Question, wait_limit: Small)
   | scan(reads: Small, batch: Small)
   | cancel(Small)
@@ -741,9 +742,33 @@ test "whatever else goes on, a query's answer is the model's" (
   events: Events,
   page_rows: Small,
 ) with scenarios {
+  check_events(first, events, page_rows)
+}
+
+data Round { change: Edit, question: Question, wait_limit: Small, reads: Small }
+type Rounds = List<Round> where it.size <= 5
+
+test "so it is when each query has a revision of its own" (
+  first: Question,
+  rounds: Rounds,
+  page_rows: Small,
+) with scenarios {
+  events = rounds.flat_map(round => {
+    steps: List<Event> = [
+      :change(round.change),
+      :submit(round.question, round.wait_limit),
+      :scan(round.reads, 3),
+    ]
+    steps
+  })
+
+  check_events(first, events, page_rows)
+}
+
+fn check_events(first: Question, events: [Event], page_rows: Small) {
   with_machine(() => {
     _ = output("db create {model.columns()} {model_indexes} --page-rows {page_rows + 1}")
-    var rows = List<Row>(), expected = List<Text?>(), trace = ""
+    var rows = List<Stored>(), expected = List<Text?>(), trace = ""
 
     // There are enough pages at the start for an index to be used.
     start: List<Event> = [
@@ -760,8 +785,10 @@ test "whatever else goes on, a query's answer is the model's" (
       match event {
         :load(more) => {
           _ = output("db load -", model.csv_of(more, rows.size))
-          rows.extend(more)
+          rows.append(model.numbered(more, rows.size))
         }
+        :change(change) =>
+          expect output("db {shlex.join(change.written())}") == change.apply(edit rows)
         :submit(question, wait_limit) => {
           expected.push(question.answer(rows))
           expect output(submit_command([question], wait_limit)) == "{expected.size}\n"

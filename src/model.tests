@@ -1,11 +1,18 @@
-// A slow, obvious model of what a query answers. It uses nothing of the program's.
+// A slow, obvious model of what a query answers and a change does. It uses nothing of the
+// program's.
 
 // Chooses one of a column's values. They're few, so that rows tie and queries have comparisons in
 // common.
 pub type Pick = Int where 0 <= it < 8
 
-// A row's id is its position in the table.
 pub data Row { fee: Pick, due: Pick, office: Pick, client: Pick }
+
+// A row in the table. An update may give it another's id.
+pub data Stored { id: Int, row: Row }
+
+pub fn numbered(rows: [Row], first_id: Int) -> List<Stored> {
+  List.filled_by(rows.size, at => Stored { id: first_id + at, row: rows[at] })
+}
 
 pub table Field | kind: Str {
   id            | "int"
@@ -88,7 +95,9 @@ fn Field.pick_in(self, id: Int, row: Row) -> Int {
   }
 }
 
-fn Field.cell_in(self, rows: [Row], id: Int) -> Cell { @cell(@pick_in(id, rows[id])) }
+fn Field.cell_in(self, rows: [Stored], at: Int) -> Cell {
+  @cell(@pick_in(rows[at].id, rows[at].row))
+}
 
 fn amount(cents: i128) -> Text {
   digits = "{cents.abs()}".pad_start(3, '0')
@@ -169,15 +178,15 @@ fn Test.written(self) -> Text {
   }
 }
 
-fn Test.passes(self, rows: [Row], id: Int) -> Bool {
+fn Test.passes(self, rows: [Stored], at: Int) -> Bool {
   match self {
-    :both(left, right) => left.passes(rows, id) and right.passes(rows, id)
-    :either(left, right) => left.passes(rows, id) or right.passes(rows, id)
-    :opposite(inner) => not inner.passes(rows, id)
-    :office_contains(pick) => offices[rows[id].office].contains(offices[pick])
-    :client_contains(pick) => clients[rows[id].client].contains(clients[pick])
+    :both(left, right) => left.passes(rows, at) and right.passes(rows, at)
+    :either(left, right) => left.passes(rows, at) or right.passes(rows, at)
+    :opposite(inner) => not inner.passes(rows, at)
+    :office_contains(pick) => offices[rows[at].row.office].contains(offices[pick])
+    :client_contains(pick) => clients[rows[at].row.client].contains(clients[pick])
     :compare(field, sign, pick) => {
-      (cell, wanted) = (field.cell_in(rows, id), field.cell(operand(field, pick)))
+      (cell, wanted) = (field.cell_in(rows, at), field.cell(operand(field, pick)))
       match sign {
         :equal => cell == wanted
         :unequal => cell != wanted
@@ -205,26 +214,26 @@ pub fn Question.written(self) -> Text {
   "{selection} where {@test.written()}"
 }
 
-// Returns the ids of the rows that pass its test.
-fn Question.matches(self, rows: [Row]) -> List<Int> {
-  List.filled_by(rows.size, id => id).filter(id => @test.passes(rows, id))
+// Returns the places of the rows that pass its test.
+fn Question.matches(self, rows: [Stored]) -> List<Int> {
+  List.filled_by(rows.size, at => at).filter(at => @test.passes(rows, at))
 }
 
-pub fn Question.answer(self, rows: [Row]) -> Text {
-  ids = @matches(rows)
+pub fn Question.answer(self, rows: [Stored]) -> Text {
+  places = @matches(rows)
   match @shape {
     :listing => {
       var text = "id,fee,due,office,client\n"
-      for id in ids {
-        text.add(csv_line(Field.all.map(field => field.cell_in(rows, id).text)))
+      for at in places {
+        text.add(csv_line(Field.all.map(field => field.cell_in(rows, at).text)))
       }
 
       text
     }
-    :total => "{figures}\n{csv_line(totals(rows, ids))}"
+    :total => "{figures}\n{csv_line(totals(rows, places))}"
     :total_by(field) => {
       var text = "{field.name},{figures}\n"
-      groups = ids.group_by(id => field.cell_in(rows, id))
+      groups = places.group_by(at => field.cell_in(rows, at))
       for key in sorted(groups.keys()) {
         text.add(csv_line([copy key.text] + totals(rows, groups[key])))
       }
@@ -234,29 +243,67 @@ pub fn Question.answer(self, rows: [Row]) -> Text {
   }
 }
 
-fn totals(rows: [Row], ids: [Int]) -> List<Text> {
-  if ids.is_empty() { return ["0", "0.00", "", "", "", "", "", ""] }
+fn totals(rows: [Stored], places: [Int]) -> List<Text> {
+  if places.is_empty() { return ["0", "0.00", "", "", "", "", "", ""] }
   [
-    "{ids.size}",
-    amount(ids.sum(id => i128(fees[rows[id].fee].1))),
-    least(:id, rows, ids),
-    greatest(:fee, rows, ids),
-    least(:due, rows, ids),
-    greatest(:due, rows, ids),
-    least(:office, rows, ids),
-    greatest(:client, rows, ids),
+    "{places.size}",
+    amount(places.sum(at => i128(fees[rows[at].row.fee].1))),
+    least(:id, rows, places),
+    greatest(:fee, rows, places),
+    least(:due, rows, places),
+    greatest(:due, rows, places),
+    least(:office, rows, places),
+    greatest(:client, rows, places),
   ]
 }
 
-fn least(field: Field, rows: [Row], ids: [Int]) -> Text {
-  sorted(ids.map(id => field.cell_in(rows, id)))[0].text
+fn least(field: Field, rows: [Stored], places: [Int]) -> Text {
+  sorted(places.map(at => field.cell_in(rows, at)))[0].text
 }
 
-fn greatest(field: Field, rows: [Row], ids: [Int]) -> Text {
-  sorted(ids.map(id => field.cell_in(rows, id)))[ids.size - 1].text
+fn greatest(field: Field, rows: [Stored], places: [Int]) -> Text {
+  sorted(places.map(at => field.cell_in(rows, at)))[places.size - 1].text
 }
 
 fn sorted(take cells: List<Cell>) -> List<Cell> {
   cells.sort_with((a, b) => a.is_before(b))
   cells
+}
+
+// Updates the fields that have a pick, or deletes if none has.
+pub data Edit { picks: Map<Field, Pick>, test: Test }
+
+// Returns the command and its operand.
+pub fn Edit.written(self) -> List<Text> {
+  values = @picks.map((field, pick) => "{field.name} = {literal(field, pick)}").join(", ")
+  [if @picks.is_empty() { "delete" } else { "update" }, "{values} where {@test.written()}"]
+}
+
+// Returns what the command prints.
+pub fn Edit.apply(self, edit rows: List<Stored>) -> Text {
+  before = rows.take()
+  var count = 0
+  for at, stored in before {
+    if not @test.passes(before, at) {
+      rows.push(stored)
+      continue
+    }
+
+    count += 1
+    if not @picks.is_empty() { rows.push(stored.updated(@picks)) }
+  }
+
+  "{@written()[0]}d {count} {if count == 1 { "row" } else { "rows" }}\n"
+}
+
+fn Stored.updated(self, picks: Map<Field, Pick>) -> Stored {
+  Stored {
+    id: picks.get(:id).map(pick => operand(:id, pick)) else @id,
+    row: Row {
+      fee: picks.get(:fee) else @row.fee,
+      due: picks.get(:due) else @row.due,
+      office: picks.get(:office) else @row.office,
+      client: picks.get(:client) else @row.client,
+    },
+  }
 }
