@@ -328,6 +328,8 @@ test "canceling or forgetting happens whole or not at all" with scenarios {
 table Concurrent | arguments: Str {
   load           | "db load queue.csv"
   submit         | "db submit 'total count'"
+  update         | "db update 'id = 9, status = review where status = open'"
+  delete         | "db delete 'where status = review'"
   run            | "db run"
   answer         | "db answer 1"
   cancel         | "db cancel 2"
@@ -424,7 +426,7 @@ test "a changed or missing byte in any file is noticed" (file: StoredFile, at: u
 test "a catalog that's older than the queries counts as damaged" with scenarios {
   with_table(() => {
     older = read_file_bytes("db/catalog") else panic("the load wrote it")
-    _ = output("db load queue.csv")
+    _ = output(each("db load queue.csv", "db delete 'where id = 1'"))
     _ = output("db submit {fees}")
     write_file("db/catalog", older)
     expect run_command("db run") == damaged("catalog")
@@ -645,6 +647,113 @@ test "an index finds a row by its new value, and rules out its old one" with sce
   })
 }
 
+const table_state: List<Text> = [
+  "db describe",
+  "db ask 'list *'",
+  "db ask 'list client where id = 3'",
+  "db ask 'list client where id = 9'",
+]
+
+test "a change happens whole or not at all, and survives a power cut" with scenarios {
+  command = each(Concurrent.update, Concurrent.delete).arguments
+  with_table(() => {
+    if each(false, true) { _ = output("db update 'fee = 1 where id = 4'") }
+    check_all_or_nothing(command, reads: table_state)
+  })
+}
+
+test "changes and loads that run together take effect one after another" with scenarios {
+  first = each(Concurrent.update, Concurrent.delete, Concurrent.load)
+  second = each(Concurrent.update, Concurrent.delete, Concurrent.load)
+  with_table(() => check_concurrent(first.arguments, second.arguments, reads: table_state))
+}
+
+test "a query that's asked during a change sees all of it or none" with scenarios {
+  (ask, update) = ("db ask 'list * where id = 3 or id = 9'", Concurrent.update.arguments)
+  with_table(() => {
+    _ = output("db load queue.csv")
+    if each(false, true) {
+      check_concurrent(ask, update, reads: table_state)
+    } else {
+      check_concurrent(update, ask, reads: table_state)
+    }
+  })
+}
+
+test "of those who claim a return at once, just one gets it" with scenarios {
+  with_table(() => {
+    replies = simulate(only: [], () => tasks.map_index(3, at => {
+      output("db update 'status = taken{at} where id = 3 and status = open'")
+    }))
+
+    expect replies.sorted() == ["updated 0 rows\n", "updated 0 rows\n", "updated 1 row\n"]
+    winner = replies.find("updated 1 row\n") else panic("it's one of them")
+    expect output("db ask 'list status where id = 3'") == "status\ntaken{winner}\n"
+  })
+}
+
+test "a change doesn't wait for the scan to end, or alter its answer" with scenarios {
+  with_table(() => {
+    for _ in 0..4 { _ = output("db load queue.csv") }
+    _ = output("db submit 'total count'")
+    set_disk_fault(:slow(50ms))
+    scanner = start_command("db run --batch 1")
+    expect becomes_true(5s, () => read_file_bytes("db/findings/0") is not none)
+
+    expect output("db delete 'where id > 0'") == "deleted 35 rows\n"
+    expect output("db status").contains("waiting")
+    expect scanner.wait_for_exit(1m) == 0 and output("db answer 1") == "count\n35\n"
+  })
+}
+
+test "whatever stops a scan of two revisions, each query has its own versions once" with scenarios {
+  with_table(() => {
+    for command in ["submit 'list id'", "delete 'where id = 2 or id = 7'", "submit 'list id'"] {
+      _ = output("db {command}")
+    }
+
+    stopped = simulate(() => run_command("db run --batch 3 --trace"))
+
+    // If the fault kept query 2's patch from being read, query 1 rightly had a batch to itself.
+    had_none = output("db status").lines()[1..].map(line => line.contains(" 0/4 "))
+    reads = if had_none == [false, true] or stopped.stdout.starts_with("page 0 for 1\n") {
+      8
+    } else {
+      6
+    }
+
+    _ = output("db run")
+    expect output("db answer 1") == "id\n1\n2\n3\n4\n5\n6\n7\n"
+    expect output("db answer 2") == "id\n1\n3\n4\n5\n6\n"
+    report = output("db report").words().list().join(" ")
+    expect report.contains("page reads {reads} ") and report.contains("scanned alone 8 ")
+  })
+}
+
+test "a change that needs a damaged or missing file changes nothing" with scenarios {
+  (file, is_missing) = (each("pages/0", "indexes/0", "pages/-1"), each(false, true))
+  with_table(() => {
+    _ = output("db update 'fee = 1 where id = 1'")
+    before = table_state.map(command => output(command))
+    contents = read_file_bytes("db/{file}") else panic("the file exists")
+    if is_missing {
+      remove_file("db/{file}")
+    } else {
+      write_file("db/{file}", contents[..contents.size - 1])
+    }
+
+    expect run_command("db delete 'where fee > 0'")
+      == if is_missing {
+        CommandResult { exit_code: 3, stderr: "sharescan: db/{file}: no such file or folder\n" }
+      } else {
+        damaged(file)
+      }
+
+    write_file("db/{file}", contents)
+    expect table_state.map(command => output(command)) == before
+  })
+}
+
 // A database as the first version of this program left it, in the middle of a scan of work_queue.
 // A name such as pages.0 stands for pages/0.
 const first_layout = embed "first_layout/"
@@ -689,6 +798,40 @@ test "a database in the first layout goes on from where it was" with scenarios {
 
     _ = output("db forget 1 2 3 4 6")
     expect read_file_bytes("db/findings/0") is none and read_file_bytes("db/findings/4") is none
+  })
+}
+
+test "a table in the first layout can be changed under its unfinished scan" with scenarios {
+  with_machine(() => {
+    _ = output(create)
+    for (name, contents) in first_layout { write_file("db/{name.replace(".", "/")}", contents) }
+    expect output("db update 'id = 9, status = review where id = 6'") == "updated 1 row\n"
+    expect output("db delete 'where id = 1'") == "deleted 1 row\n"
+    expect output("db ask 'list client where id = 9'") == "client\nFox\n"
+    expect output("db status").contains("7   done      index  1/1")
+    expect output("db ask 'list id'") == "id\n2\n3\n4\n5\n9\n7\n"
+
+    _ = output("db run")
+    expect output("db answer 2") == open_returns_answer
+      and output("db answer 6") == "client\nAdams\n"
+  })
+}
+
+// The last version without changes left this one. It has work_queue twice, and 3 of the 8 pages of
+// a `list *`.
+const second_layout = embed "second_layout/"
+
+test "so can one from before there were changes" with scenarios {
+  with_machine(() => {
+    _ = output(create)
+    for (name, contents) in second_layout { write_file("db/{name.replace(".", "/")}", contents) }
+    expect output("db update 'id = 9 where id = 7'") == "updated 2 rows\n"
+    _ = output("db submit 'list client where id = 9' 'list client where id = 7'")
+    expect output("db run --trace --reads 5").ends_with("page 6 for 1\npage 7 for 1\n")
+    expect output("db run --trace") == "page 3 for 2\npage 7 for 2\n"
+    expect output("db answer 1") == work_queue + (work_queue.cut('\n').1 else "")
+    expect output("db answer 2") == "client\nO'Neil\nO'Neil\n"
+      and output("db answer 3") == "client\n"
   })
 }
 
