@@ -95,6 +95,49 @@ found_bytes=$(cat dated/findings/* | wc -c)
 answer_bytes=$((1000 * $("$PROGRAM" dated answer 1 | wc -c)))
 [ "$found_bytes" -le $answer_bytes ] || fail "$found_bytes bytes hold $answer_bytes of answers"
 
+echo "Queries keep their answers through changes, and indexes follow across their runs."
+new_table
+"$PROGRAM" db submit 'list *' > /dev/null
+"$PROGRAM" db run --reads 700
+[ "$("$PROGRAM" db update 'client = moved where id >= 262140 and id <= 262149')" = "updated 10 rows" ]
+[ "$("$PROGRAM" db update 'fee = 1 where id > 0')" = "updated 1,000,000 rows" ]
+"$PROGRAM" db delete 'where status = rejected or id > 700000' > /dev/null
+awk -F, -v OFS=, 'NR > 1 { $5 = "1.00"; if ($1 >= 262140 && $1 <= 262149) $2 = "moved" }
+  NR == 1 || ($4 != "rejected" && $1 <= 700000)' queue.csv > changed.csv
+"$PROGRAM" db ask 'list *' | cmp - changed.csv
+"$PROGRAM" db run
+"$PROGRAM" db answer 1 | cmp - queue.csv
+"$PROGRAM" db ask 'list * where client = moved or id = 900000' > found
+awk -F, 'NR == 1 || $2 == "moved"' changed.csv | cmp - found
+expect_reported "page reads" $((2 * pages + 2))
+
+echo "An update that's killed happens whole or not at all."
+for n in 1 2 3 4 5 6; do
+  "$PROGRAM" db update "fee = 1$n where id > 0" > /dev/null &
+  sleep 0.0$n
+  kill -9 $! 2> /dev/null || true
+  wait $! 2> /dev/null || true
+  [ "$("$PROGRAM" db ask 'total count by fee' | wc -l)" -eq 2 ] || fail "only some fees changed"
+done
+
+echo "Of staff who claim a return at once just one gets it, and their own updates all count."
+new_table
+claimers=
+for n in $(seq 20); do
+  {
+    "$PROGRAM" db update "preparer = new$n where id = 7 and not preparer contains new"
+    "$PROGRAM" db update "fee = 0 where id = $n" > /dev/null
+  } > "claim.$n" &
+  claimers="$claimers $!"
+done
+for claimer in $claimers; do wait "$claimer"; done
+[ "$(cat claim.* | grep -cx 'updated 1 row')" = 1 ] || fail "there wasn't just one winner"
+[ "$("$PROGRAM" db ask 'total count where fee = 0' | tail -n 1)" = 20 ] || fail "an update was lost"
+
+echo "An update of one cell takes under 50 KB."
+for n in $(seq 100); do "$PROGRAM" db update "fee = 2 where id = $((n * 997))" > /dev/null; done
+[ "$(wc -c < db/pages/-1)" -lt 5000000 ] || fail "the file of changes is too large"
+
 # The deepest condition that the parser accepts mustn't overflow the stack anywhere else.
 opening=$(printf '(id > 0 and (id < 0 or %.0s' $(seq 127))
 closing=$(printf '))%.0s' $(seq 127))
