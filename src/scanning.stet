@@ -191,7 +191,7 @@ fn Scan.read_batch(edit self, database: Database, max_reads: Int, take unsaved: 
 
   // The scheduler has crossed off the batch's pages and no others, even if the batch was cut short.
   claim if succeeds {
-    have_followed_reads(@record.waiters, @scheduler.waiters, result.reads)
+    have_followed_reads(@record.waiters, @scheduler.waiters, result.reads, @scheduler.versions.list)
   }
 
   claim identical(@record, old @record)
@@ -203,12 +203,16 @@ fn Scan.read_batch(edit self, database: Database, max_reads: Int, take unsaved: 
   sheet_bytes = @max_bytes / sheets_at_once
   loop {
     // Each round keeps all of its reads, rewinds and ends the batch, or starts the batch over.
-    invariant have_followed_reads(@record.waiters, @scheduler.waiters, batch.reads)
+    invariant have_followed_reads(
+      @record.waiters, @scheduler.waiters, batch.reads, @scheduler.versions.list,
+    )
 
     spec before = @scheduler.waiters
     spec kept = batch.reads
     reads = @scheduler.next_reads(min(max_reads - batch.reads.size, sheets_at_once * @sheet_pages))
-    proof reads_add_up(@record.waiters, before, @scheduler.waiters, kept, reads)
+    proof reads_add_up(
+      @record.waiters, before, @scheduler.waiters, kept, reads, @scheduler.versions,
+    )
 
     var jobs = List<Job>()
     earlier = unsaved.take()
@@ -305,7 +309,7 @@ fn serve(
 
 // Takes back all but the batch's first reads, by choosing those again from where it began.
 fn Scan.rewind(edit self, kept: [Read]) {
-  claim have_followed_reads(@record.waiters, @scheduler.waiters, kept)
+  claim have_followed_reads(@record.waiters, @scheduler.waiters, kept, @scheduler.versions.list)
 
   @scheduler = Scheduler(@scheduler.versions, @record.waiters, @record.position)
   if @scheduler.next_reads(kept.size) != kept { panic("the same waiters get the same reads") }
@@ -369,7 +373,9 @@ spec fn has_had_batch(record: Progress, id: Int, waiter: Waiter, batch: Batch) -
 
 // Moves the batch's findings into the record, and crosses its pages off there.
 fn Scan.record_batch(edit self, database: Database, edit batch: Batch) -> Addition? {
-  proved require have_followed_reads(@record.waiters, @scheduler.waiters, batch.reads)
+  proved require have_followed_reads(
+    @record.waiters, @scheduler.waiters, batch.reads, @scheduler.versions.list,
+  )
   claim if succeeds {
     every waiter in old @record.waiters {
       every id in waiter.ids { has_had_batch(@record, id, waiter, old batch) }

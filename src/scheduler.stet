@@ -96,6 +96,12 @@ fn add_demand(edit demand: [Int], versions: Versions, waiter: Waiter) {
           + if version.page < next and wants(waiter, version) { waiter.ids.size } else { 0 }
     }
 
+    invariant every page: Int {
+      if page < next and waiter.pending.has(page) {
+        any version in versions.list { version.page == page and wants(waiter, version) }
+      }
+    }
+
     demand[versions.slot_of(found, waiter.revision.number)] += waiter.ids.size
     next = found + 1
   }
@@ -104,10 +110,20 @@ fn add_demand(edit demand: [Int], versions: Versions, waiter: Waiter) {
 fn unreadable_pages(versions: Versions, revision: Size) -> BitSet {
   claim are_unreadable_pages(result, revision, versions)
 
-  var pages = BitSet.new()
-  for slot in versions.unreadable.list() {
-    version = versions.list[slot]
+  var pages = BitSet.new(), next = 0
+  while versions.unreadable.first_from(next) is some(found) {
+    invariant every page: Int {
+      pages.has(page) == any slot, listed in versions.list {
+        slot < next
+          and versions.unreadable.has(slot)
+          and listed.page == page
+          and listed.is_in(revision)
+      }
+    }
+
+    version = versions.list[found]
     if version.is_in(revision) { pages.add(version.page) }
+    next = found + 1
   }
 
   pages
@@ -175,21 +191,27 @@ pub fn Scheduler.next_read(edit self) -> Read? {
 
   if overdue is none { @ceiling = @demand[slot] }
   version = @versions.list[slot]
+  proof someone_wants(@waiters, version)
   readers = serve(edit @waiters, version)
   @demand[slot] = 0
   @position = version.page + 1
   Read { version, readers, overdue }
 }
 
+proof fn someone_wants(waiters: [Waiter], version: Version) {
+  claim (popularity(waiters, version) > 0)
+    == any waiter in waiters { waiter.ids.size > 0 and wants(waiter, version) }
+}
+
 // Makes this many reads, or as many as are needed.
 pub fn Scheduler.next_reads(edit self, count: Int) -> List<Read> {
-  claim have_followed_reads(old @waiters, @waiters, result)
+  claim have_followed_reads(old @waiters, @waiters, result, @versions.list)
 
   var reads = List<Read>()
   while reads.size < count {
     spec before = @waiters
     read = @next_read() else break
-    proof reads_add_up(old @waiters, before, @waiters, reads, [read])
+    proof reads_add_up(old @waiters, before, @waiters, reads, [read], @versions)
     reads.push(read)
   }
 
@@ -202,14 +224,18 @@ pub proof fn reads_add_up(
   end: [Waiter],
   first: [Read],
   second: [Read],
+  versions: Versions,
 ) {
-  require have_followed_reads(start, middle, first), have_followed_reads(middle, end, second)
-  claim have_followed_reads(start, end, first + second)
+  require have_followed_reads(start, middle, first, versions.list),
+    have_followed_reads(middle, end, second, versions.list)
+  claim have_followed_reads(start, end, first + second, versions.list)
 
   prove every read in second {
-    every waiter in start {
-      not (wants(waiter, read.version) and is_read_for(waiter, first, read.version.page))
-    }
+    every earlier in first { earlier.version != read.version }
+  }
+
+  prove every read in second {
+    every earlier in first { not overlap(earlier.version, read.version, start) }
   }
 }
 

@@ -84,8 +84,14 @@ pub spec fn are_readers_of(readers: [Size], waiters: [Waiter], version: Version)
 
 // Whether `now` is `earlier` with just the pages of these reads crossed off. No query has a page
 // among them twice, and each went to just the queries that needed it.
-pub spec fn have_followed_reads(earlier: [Waiter], now: [Waiter], reads: [Read]) -> Bool {
+pub spec fn have_followed_reads(
+  earlier: [Waiter],
+  now: [Waiter],
+  reads: [Read],
+  versions: [Version],
+) -> Bool {
   now.size == earlier.size
+    and (every read in reads { versions.has(read.version) })
     and (every at, waiter in earlier { has_crossed_off(waiter, now[at], reads) })
     and (every read in reads {
       read.readers.size > 0 and are_readers_of(read.readers, earlier, read.version)

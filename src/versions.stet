@@ -25,14 +25,47 @@ spec fn are_apart(versions: [Version]) -> Bool {
   }
 }
 
+spec fn are_in_order(moves: [Move]) -> Bool {
+  every j in 0..moves.size {
+    every i in 0..j {
+      moves[i].page < moves[j].page
+        or moves[i].page == moves[j].page and moves[i].since <= moves[j].since
+    }
+  }
+}
+
+spec fn stays_put(version: Version, moves: [Move]) -> Bool {
+  every move in moves {
+    move.page != version.page or not version.since < move.since < version.until
+  }
+}
+
 // Each page that's needed has one version, and another for each time that it moves.
 pub fn Versions.new(page_count: Size, needed: BitSet, moves: [Move]) -> Versions {
+  // No two revisions share a version if the page moved between them.
+  claim if are_in_order(moves) {
+    every version in result.list { stays_put(version, moves) }
+  }
+
   var list = List<Version>(), firsts = List.filled(page_count + 1, Size(0)), next = 0
   list.reserve_exact(needed.count() + moves.size)
   for page in 0..page_count {
+    invariant 0 <= next <= moves.size and every at in 0..next { moves[at].page < page }
+    invariant if are_in_order(moves) {
+      every version in list { stays_put(version, moves) }
+    }
+
     if needed.has(page) {
       var since: Size = 0
       while moves.get(next) is some(move) and move.page <= page {
+        invariant 0 <= next <= moves.size and every at in 0..next {
+          moves[at].page < page or moves[at].page == page and moves[at].since <= since
+        }
+
+        invariant if are_in_order(moves) {
+          every version in list { stays_put(version, moves) }
+        }
+
         if move.page == page and move.since > since {
           list.push(Version { page, since, until: move.since })
           since = move.since
