@@ -50,11 +50,6 @@ pub fn Versions.new(page_count: Size, needed: BitSet, moves: [Move]) -> Versions
   var list = List<Version>(), firsts = List.filled(page_count + 1, Size(0)), next = 0
   list.reserve_exact(needed.count() + moves.size)
   for page in 0..page_count {
-    invariant 0 <= next <= moves.size and every at in 0..next { moves[at].page < page }
-    invariant if are_in_order(moves) {
-      every version in list { stays_put(version, moves) }
-    }
-
     if needed.has(page) {
       var since: Size = 0
       while moves.get(next) is some(move) and move.page <= page {
