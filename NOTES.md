@@ -82,8 +82,8 @@ None.
   page, and reads another version when it next comes round.
 - An update makes no new version of a page whose rows all had its values already.
 - A change's count has commas, as a load's does: `updated 1,000 rows`.
-- A change waits for a load or another change, and never for the scan. It looks only at the pages
-  that a query with its condition would, so damage elsewhere doesn't stop it.
+- A change waits for a load or another change, and never for the scan. It needs what a query with
+  its condition would, and the parts of each index that it alters. Damage elsewhere doesn't stop it.
 - All changes are added to one file, pages/-1. While that's missing or cut short, no more can be
   made. A change that fails gives its space back as a load does.
 - Changed pages have lists of their own, one for each 512 page numbers. If a list is damaged or

@@ -5,7 +5,8 @@ rows. A new query joins the scan that's under way, and collects the pages that i
 page is read once for all the queries that are waiting for it, and a comparison that they have in
 common is evaluated once. The next page is the one that most queries want, unless a query has
 reached its waiting limit. Narrow searches go to an index. A scan that's killed resumes from its
-last saved batch.
+last saved batch. Rows can be updated and deleted meanwhile, and each query sees the table as it was
+when the query was submitted.
 
 ## Try it
 
@@ -65,18 +66,37 @@ with a value by `=`, `!=`, `<`, `<=`, `>`, `>=` or `contains`, and combines thos
 `_.+-`, and write a quote inside it twice. Answers are CSV, with rows in the order that they were
 loaded and groups sorted.
 
+## Changes
+
+    ./sharescan db update 'status = filed, fee = 120 where id = 42'
+    ./sharescan db delete 'where status = rejected and due < 2027-01-01'
+
+Values and conditions are written as in a query, and the `where` is required. Each prints how many
+rows met its condition. Changes and loads take effect one after another, each whole or not at all,
+and don't wait for the scan. So if two people claim a return with
+`update "preparer = ana where id = 7 and preparer = ''"`, just one is told `updated 1 row`.
+
+A change writes a new version of each page on which a row changed. Queries from before and after it
+share all other pages, and each version counts as a page of its own. Of equally popular versions the
+scan reads the oldest, and takes the next when it comes round again.
+
+**Old versions stay on the disk,** and so do deleted rows. Each change adds the pages and index
+leaves that it rewrote. To get the space back, or to erase deleted data, load the answer to `list *`
+into a new database.
+
 ## What's proved
 
 These are about calls that return, so they don't rule out a panic. The terms that the claims use are
-in src/*_rules.stet, and `stet prove --list-claims` lists the claims.
+in src/*_rules.stet, and `stet prove --list-claims` lists the claims. A revision is the table as
+it was after some number of changes, and each version of a page counts as a page here.
 
 **Each page once.**
 
-- Every waiting query is in exactly one group of queries with the same pages, limit and wait, and no
-  other query is in any. A new query gets just its plan's pages and its own limit.
-- At each read, the scheduler gives the page once to every group that still needs it, and to no
-  other. It stops only when no query needs a page, apart from those that it was told can't be read.
-  Which pages those are is only tested, and the rules for waiting limits leave them out too.
+- Every waiting query is in exactly one group of queries with the same pages, revision, limit and
+  wait, and no other query is in any. A new query gets just its plan's pages and its own limit.
+- At each read, the scheduler gives the page once to every group that still needs that version, and
+  to no other. It stops only when no query needs a page, apart from those that it was told can't be
+  read. Which pages those are is only tested, and the rules for waiting limits leave them out too.
 - A batch crosses off the pages of its own reads and no others, even if it's cut short. A query is
   then done just if it has no page left, unless it needed a damaged one, and only then does it fail.
 - In the same change to the record, the findings gathered for a query are linked to that query, and
@@ -105,6 +125,15 @@ in src/*_rules.stet, and `stet prove --list-claims` lists the claims.
   across all of an index's runs, as long as the indexes list that row in order. Building an index,
   reading its directories and leaves, and that it rules any page out, are only tested.
 
+**A table that changes.**
+
+- A query waits with the revision of the catalog that it was planned on. No read, and no other
+  query's arriving or being canceled, alters that. It's only given versions that span its revision.
+- No version spans a change to its page, among the changes that the scan found and put in order.
+  Finding those, and fetching the right bytes for a version, are only tested.
+- In the pages that it reads, a change chooses exactly the rows that meet its condition. It's
+  planned as a query is. Rewriting those rows, and editing the indexes, are only tested.
+
 **Other people's queries.**
 
 - Ids only go up, so queuing never replaces another query's record.
@@ -121,6 +150,9 @@ only tested.
 
 - A batch replaces the saved record only after its findings and the new record are synced, and the
   folder too unless it's marked as the scan's first batch.
+- A change takes the table's lock before it reads the catalog. It writes from where that says the
+  earlier changes end, syncs, and then saves the catalog once. That it holds the lock throughout,
+  and that the catalog has the true end, are only tested.
 - `submit` syncs the folder between reading the catalog and saving its queries. `cancel` and
   `forget` sync it between reading the record and removing a file.
 
@@ -129,22 +161,24 @@ only tested.
 - Every stored block and file is checked against its checksum each time that it's read.
 - So are the record's rules about ids and groups, and a record that breaks one counts as damaged.
   It's proved that this check accepts every record that the program can save.
-- The proofs rely on four checks that only a bug could fail: sorted keys are in order, an unpacked
-  column has a cell for each row, the texts to search lie end to end, and a batch that's cut short
-  chooses the same reads again.
+- The proofs rely on five checks that only a bug could fail: sorted keys are in order, an unpacked
+  column has a cell for each row, the texts to search lie end to end, a batch that's cut short
+  chooses the same reads again, and each page that a query needs has a version in its revision.
 
 ## What's only tested
 
 - What's named so above, and the parser, loading, the locks, adding up answers and the report.
 - Whole answers are compared with a plain model's, which has ints, money, dates, `contains`, and
   long, empty and quoted texts. That's done for each single comparison, and for random conditions
-  through random loads, arrivals, cancels and power cuts. Plans are compared with the rows
-  themselves.
+  through random loads, updates, deletes, arrivals, cancels and power cuts. Plans, rewritten pages
+  and edited indexes are compared with the rows themselves.
 - The fast code for reading CSV, packing, totaling, sorting indexes and printing. Each part is
   compared with a plain version on generated input.
-- That a database from the first version of this program still opens, and goes on with its scan.
+- That databases from earlier versions of this program still open, can be changed, and go on with
+  their scans.
 - Kills, power cuts and disk failures during commands, and commands that run at the same time, on a
-  simulated machine. test/run.sh tries real kills and real concurrent askers on a million rows.
+  simulated machine. test/run.sh tries real kills, and staff who ask or update at the same time, on
+  a million rows.
 
 ## Size
 
@@ -169,6 +203,18 @@ A batch ends early if its findings take too much memory. But each waiting total 
 holds some ten to fifteen times the size of its answer, however many are waiting. Choosing a page for
 an overdue query can take a look at every page: with 200,000 pages and a limit of 0, one scan took
 14 s in place of 0.6 s.
+
+`bench/changes.sh PROGRAM FOLDER` times changes to the same table:
+
+| Change | Time | Space that it adds |
+|-|-|-|
+| One row's fee, found by its id | 2 to 3 ms | 8 KB |
+| One row's id and client, which are both indexed | 4 ms | 55 KB |
+| Every row's fee and client | 1.5 to 3 s | 40 MB |
+
+Ten thousand updates of a fee make a scan 10% to 50% slower, and a lookup by id stays at 3 to 4 ms.
+A change of every row takes 20 to 55 MB of memory. A page is rewritten whole, so longer rows or
+larger pages take more space for each change.
 
 Builds use src/main.counts, which `stet build --profile` wrote. Take it again if the busiest code is
 rewritten, with long and quoted texts among the input.
