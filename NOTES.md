@@ -2,7 +2,12 @@
 
 ## Open questions about the spec
 
-None.
+- Which N rows does `limit N` give? The ticket says only "N of the matching rows". The first N that
+  the scan came to would depend on where other queries had taken it, against rules 3 and 4. So
+  they're the first N in the order of loading, and a list "has its rows" once it has those. The cost
+  is that a list which joins a scan midway isn't done at its Nth match. It gives up the pages after
+  that match, and still needs the earlier ones that it missed, until those have N. Would any N rows
+  do, at the price of those two rules?
 
 ## Rules that must always hold
 
@@ -16,6 +21,8 @@ None.
 7. My answer is from the table as it was when I submitted my query: it has every change reported
    before then, none begun after, and never part of one.
 8. No change is lost or applied twice, and it touches only the rows and cells that it names.
+9. My list never has more rows than its limit, and has fewer only if no more match.
+10. No page is read for my query once it's done.
 
 ## Other rules that a user would notice
 
@@ -68,6 +75,9 @@ None.
   to one, an earlier one may report it as damaged.
 - A damaged page fails the queries that need it, and the others go on. Damage to a list of where 512
   pages are counts as damage to all of them. A damaged index refuses the searches that look in it.
+- A list with a limit doesn't need the pages after its last row, so it doesn't matter if they're
+  damaged or can't be read. If it meets a damaged page, it goes on with the earlier pages that it
+  missed, and fails only if they have too few rows.
 - A page that can't be read at all is passed over, with the others in its list of 512. Its queries
   stay waiting for a later scan, and the others go on. `run` reports the error once nothing else is
   left to read, and `ask` only if its own query needs those pages.
@@ -76,8 +86,9 @@ None.
   running.
 - The report compares with each query scanning the whole table alone, and counts since the database
   was made. Each leaf or directory that's read of an index counts as a cost, even if the search
-  then isn't narrow. Pages that an index skipped count once the query is answered. Work that was
-  lost or thrown away doesn't count, such as a comparison of a page that its queries don't need.
+  then isn't narrow. Pages that an index skipped or a limit spared count once the query is answered.
+  Work that was lost or thrown away doesn't count, such as a comparison of a page that its queries
+  don't need.
 - Of a page's equally popular versions, the oldest is read first. The scan then moves on to the next
   page, and reads another version when it next comes round.
 - An update makes no new version of a page whose rows all had its values already.
@@ -90,3 +101,7 @@ None.
   can't be read, so are all 512, but only for queries submitted after the change that wrote it.
 - An index forgets a page's old values, except those that the first version of this program indexed.
   A search for one of those still reads the page.
+- A limit is written like an int value, but never in quotes.
+- A list with a limit is planned like any other, so even `limit 0` may read an index.
+- If only lists with limits want the page that the scan would read next, it goes back to the first
+  page that they could all need, and takes the first equally popular page from there on.
