@@ -7,11 +7,12 @@ import cores
 import csv
 import io
 import ./cells { Cells }
+import ./cutting { Cutter }
 import ./files { Blocks, Database, Extent, Shelf }
 import ./groups
 import ./parts { Contents, Link, Part, SavedPart }
 import ./printing { Printer }
-import ./query { Figure, Selection }
+import ./query { Figure, RowLimit, Selection }
 import ./ranking
 import ./rows { Packed, Rows }
 import ./schema { Schema, Value }
@@ -121,6 +122,7 @@ data Section {
 pub type Answer {
   findings: Findings,
   selection: Selection,
+  limit: RowLimit?,
   schema: Schema,
   sections: List<Section>,
 }
@@ -130,6 +132,7 @@ pub type Answer {
 pub fn Answer.new(
   take findings: Findings,
   take selection: Selection,
+  limit: RowLimit?,
   take schema: Schema,
   section_bytes: Int = 192 << 10,
   section_pieces: Int = 256,
@@ -140,7 +143,7 @@ pub fn Answer.new(
     sections_by_key(findings.parts, section_pieces)
   }
 
-  Answer { findings, selection, schema, sections }
+  Answer { findings, selection, limit, schema, sections }
 }
 
 // Roughly how many times larger CSV is than packed rows.
@@ -237,19 +240,20 @@ fn sections_by_key(sources: [Source], section_pieces: Int) -> List<Section> {
 }
 
 pub fn Answer.print(self) {
-  if @sections.size == 1 { return io.write_stdout(@section(0)) }
+  var cutter = Cutter(@limit)
+  if @sections.size == 1 { return io.write_stdout(cutter.cut(@section(0))) }
 
   numbers = List.filled_by(@sections.size, at => at)
   _ = cores.fold(
     numbers,
     :in_order,
-    (),
+    cutter,
     at => @section(at),
-    (edit _, take lines) => io.write_stdout(lines),
+    (edit so_far, take lines) => io.write_stdout(so_far.cut(lines)),
   )
 }
 
-// Returns a section's CSV. The first begins with the header.
+// Returns a section's CSV, which may go past the limit. The first begins with the header.
 pub fn Answer.section(self, at: Int) -> List<u8> {
   var out = List<u8>()
   if at == 0 { add_line(edit out, header(@selection, @schema)) }

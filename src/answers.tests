@@ -62,8 +62,14 @@ fn answer_of(
 
   database = Database { folder: "db" }
   last = save_chain(database, found.chunks(2).map(pair => copy pair))
-  Answer(Findings.read(database, last), query.selection, schema, 100 * section_size, section_size)
-    .text()
+  Answer(
+    Findings.read(database, last),
+    query.selection,
+    none,
+    schema,
+    100 * section_size,
+    section_size,
+  ).text()
 }
 
 // Answers a query of a small table in each order of its pages, and in sheets of each size.
@@ -138,7 +144,7 @@ test "large parts can be printed after their files are removed, however many the
     io.remove(database.block_file(:findings, file), durable: false)
   }
 
-  expect Answer(findings, :rows([0]), Schema.parse(["id:int"])).text()
+  expect Answer(findings, :rows([0]), none, Schema.parse(["id:int"])).text()
     == "id\n" + List.filled_by(count, page => "{page}\n".repeat(2100)).join("")
 }
 

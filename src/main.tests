@@ -754,6 +754,19 @@ test "a change that needs a damaged or missing file changes nothing" with scenar
   })
 }
 
+test "a list has the first of its matches, wherever other queries have taken the scan"
+    with scenarios {
+  (limit, reads, batch) = (each(0..=4), each(0..=3), each(1, 256))
+  with_table(() => {
+    _ = output("db submit {fees}")
+    _ = output("db run --reads {reads}")
+    _ = output("db submit 'list id, client where status = open limit {limit}'")
+    if each(false, true) { _ = output("db cancel 1") }
+    _ = output("db run --batch {batch}")
+    expect output("db answer 2").lines() == open_returns_answer.lines().first_items(1 + limit)
+  })
+}
+
 // A database as the first version of this program left it, in the middle of a scan of work_queue.
 // A name such as pages.0 stands for pages/0.
 const first_layout = embed "first_layout/"

@@ -199,19 +199,20 @@ fn Test.passes(self, rows: [Stored], at: Int) -> Bool {
   }
 }
 
-pub type Shape = listing | total | total_by(Field)
+pub type Shape = listing | first(rows: Pick) | total | total_by(Field)
 pub data Question { shape: Shape, test: Test }
 
 const figures = "count,sum(fee),min(id),max(fee),min(due),max(due),min(office),max(client)"
 
 pub fn Question.written(self) -> Text {
   selection: Text = match @shape {
-    :listing => "list *"
+    :listing | :first(_) => "list *"
     :total => "total {figures}"
     :total_by(field) => "total {figures} by {field.name}"
   }
 
-  "{selection} where {@test.written()}"
+  ending: Text = if @shape is :first(count) { " limit {count}" } else { "" }
+  "{selection} where {@test.written()}{ending}"
 }
 
 // Returns the places of the rows that pass its test.
@@ -222,14 +223,8 @@ fn Question.matches(self, rows: [Stored]) -> List<Int> {
 pub fn Question.answer(self, rows: [Stored]) -> Text {
   places = @matches(rows)
   match @shape {
-    :listing => {
-      var text = "id,fee,due,office,client\n"
-      for at in places {
-        text.add(csv_line(Field.all.map(field => field.cell_in(rows, at).text)))
-      }
-
-      text
-    }
+    :listing => listed(rows, places)
+    :first(count) => listed(rows, places.first_items(count))
     :total => "{figures}\n{csv_line(totals(rows, places))}"
     :total_by(field) => {
       var text = "{field.name},{figures}\n"
@@ -241,6 +236,15 @@ pub fn Question.answer(self, rows: [Stored]) -> Text {
       text
     }
   }
+}
+
+fn listed(rows: [Stored], places: [Int]) -> Text {
+  var text = "id,fee,due,office,client\n"
+  for at in places {
+    text.add(csv_line(Field.all.map(field => field.cell_in(rows, at).text)))
+  }
+
+  text
 }
 
 fn totals(rows: [Stored], places: [Int]) -> List<Text> {

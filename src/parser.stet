@@ -1,6 +1,6 @@
 // Reads the text of a query, which has one of these forms:
 //
-//     list (* | COLUMN, …) [where CONDITION]
+//     list (* | COLUMN, …) [where CONDITION] [limit N]
 //     total FIGURE, … [by COLUMN] [where CONDITION]
 //
 // It also reads those of an update and a delete:
@@ -8,7 +8,9 @@
 //     COLUMN = VALUE, … where CONDITION
 //     where CONDITION
 import scan { Scanner }
-import ./query { Action, Change, Comparison, Condition, Figure, Operator, Query, Selection }
+import ./query {
+  Action, Change, Comparison, Condition, Figure, Operator, Query, RowLimit, Selection,
+}
 import ./refusal { Refusal }
 import ./schema { Kind, Schema, Value, name_characters }
 
@@ -44,8 +46,21 @@ type Parser { input: Scanner, schema: read Schema }
 fn Parser.query(edit self) -> Query {
   selection = @selection()
   condition: Condition = if @keyword("where") { @alternatives() } else { :all([]) }
+  if selection is not :rows(_) { @refuse_limit() }
+  limit: RowLimit? = if @keyword("limit") { @row_limit() } else { none }
   if @input.skip_to_token() is not none { fail @error("expected the end of the query") }
-  Query { selection, condition }
+  Query { selection, condition, limit }
+}
+
+fn Parser.row_limit(edit self) -> RowLimit {
+  start = @start()
+  if @input.eat_word(bare_value_characters).to_int() is some(rows) and rows >= 0 { return rows }
+  fail @input.error_at(start, "expected a whole number from 0 to {Int.max_value()}")
+}
+
+fn Parser.refuse_limit(edit self) {
+  start = @start()
+  if @keyword("limit") { fail @input.error_at(start, "only a list can have a limit") }
 }
 
 fn Parser.update(edit self) -> Change {
@@ -68,6 +83,7 @@ fn Parser.delete(edit self) -> Change { @change(:delete) }
 fn Parser.change(edit self, take action: Action) -> Change {
   if not @keyword("where") { fail @error("expected where") }
   condition = @alternatives()
+  @refuse_limit()
   if @input.skip_to_token() is not none { fail @error("expected the end of the condition") }
   Change { action, condition }
 }

@@ -47,6 +47,49 @@ test "a mistake is refused with its position" {
   expect read_query(text) fails Refusal { message: "{problem} of: {text}" }
 }
 
+expect read_query("list id limit 0").limit == 0
+expect read_query("list id where id = 1 limit 9223372036854775807 ").limit == Int.max_value()
+
+test "a limit has to be a whole number that isn't negative" {
+  text = "list id limit " + each("", "-1", "1.5", "1e3", "5x", "all", "'5'", "9223372036854775808")
+  expect read_query(text) fails Refusal {
+    message: "expected a whole number from 0 to 9223372036854775807, at character 15 of: {text}",
+  }
+}
+
+test "a limit comes only at the end of a list" {
+  (text, problem) = each(
+    ("list id limit 1 where id = 1", "expected the end of the query, at character 17"),
+    ("list id limit 1 limit 1", "expected the end of the query, at character 17"),
+    ("list id limit 1,000", "expected the end of the query, at character 16"),
+    ("list id limit1", "expected the end of the query, at character 9"),
+    ("list id where client = limit 1", "expected the end of the query, at character 30"),
+    ("total count limit 1", "only a list can have a limit, at character 13"),
+    ("total count by id where id = 1 limit 1", "only a list can have a limit, at character 32"),
+  )
+  expect read_query(text) fails Refusal { message: "{problem} of: {text}" }
+}
+
+test "a change can't have a limit" {
+  expect parse_delete("where id = 1 limit 1", columns()) fails Refusal {
+    message: "only a list can have a limit, at character 14 of: where id = 1 limit 1",
+  }
+
+  expect parse_update("id = 2 where id = 1 limit 1", columns()) fails Refusal {
+    message: "only a list can have a limit, at character 21 of: id = 2 where id = 1 limit 1",
+  }
+}
+
+test "a column or a value may be called limit" {
+  schema = Schema.parse(["limit:text"])
+  whole = Query { selection: :rows([0]), condition: compare(0, :equal, :text("limit")) }
+  expect parse("list limit where limit = limit", schema) == whole
+  expect parse("list limit where limit = limit limit 2", schema) == Query { ..whole, limit: 2 }
+  expect parse("list limit limit 2", schema).limit == 2
+  expect parse("total count by limit", schema).selection == :totals([:count], 0)
+  expect parse_update("limit = limit where limit = limit", schema).condition == whole.condition
+}
+
 test "any text is read or refused" (cut: u8, inserted: Text) {
   valid = "total count, sum(fee) by due where not (id >= 1 or client contains 'a''b') and fee < 2"
   at = cut % (valid.size + 1)

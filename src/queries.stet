@@ -88,13 +88,13 @@ pub fn open_answer(database: Database, id: Int) -> Answer {
   }
 
   schema = Catalog.read(database).schema
-  selection = ticket.query(schema).selection
+  query = ticket.query(schema)
   var findings = Findings.read(database, ticket.last_link)
   for extent in ticket.first_findings {
-    findings.add(database.read_block<first_layout.Findings>(extent).part(selection))
+    findings.add(database.read_block<first_layout.Findings>(extent).part(query.selection))
   }
 
-  Answer(findings, selection, schema)
+  Answer(findings, query.selection, query.limit, schema)
 }
 
 pub fn cancel(database: Database, id: Int) {

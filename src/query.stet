@@ -1,7 +1,11 @@
 // What a query or a change asks for. Columns are given by their positions in the schema.
 import ./schema { Value }
 
-pub data Query { selection: Selection, condition: Condition }
+pub data Query { selection: Selection, condition: Condition, limit: RowLimit? = none }
+
+// A list with a limit has this many of its matches, and they're the first that were loaded. Any
+// other choice would depend on where other queries had taken the scan.
+pub type RowLimit = Int where it >= 0
 
 pub type Selection = rows(columns: List<Size>) | totals(figures: List<Figure>, group_by: Size?)
 
