@@ -10,7 +10,7 @@ import ./matching {
 import ./parser
 import ./parts { Part }
 import ./progress { Progress }
-import ./query { Comparison, Query, Selection, meets }
+import ./query { Comparison, Query, RowLimit, Selection, meets }
 import ./rows { Rows }
 import ./scheduler { Read }
 import ./schema { Schema, Value }
@@ -155,11 +155,15 @@ pub fn Crowd.serve(self, take sheet: Sheet, reads: [Read], max_bytes: Int) -> Se
     has_no_repeats(comparisons) and has_no_repeats(needed)
   }
 
-  // What's listed or totaled is a task's own selection of its own matches.
+  // What's listed or totaled is a task's own selection of its own matches, up to its own limit.
   claim before Crowd.find(_, _, _, selection, matches) {
     last Crowd.matches(_, task) returned rows
       and selection == task.query.selection
-      and identical(matches, rows)
+      and if task.query.limit is some(limit) {
+        last first_rows(rows, limit) returned first and identical(matches, first)
+      } else {
+        identical(matches, rows)
+      }
   }
 
   var served = Served {}
@@ -179,7 +183,11 @@ pub fn Crowd.serve(self, take sheet: Sheet, reads: [Read], max_bytes: Int) -> Se
     pages = pages_of_waiter[task.waiter]
     if pages == 0 { continue }
     served.comparisons_made += task.ids.size * task.comparisons.size * pages.count_ones()
-    matches = @matches(task, sheet, reads, pages, accepted)
+    var matches = @matches(task, sheet, reads, pages, accepted)
+    if task.query.limit is some(limit) {
+      matches = first_rows(matches, limit, sheet.starts, numbers)
+    }
+
     if matches.is_empty() { continue }
 
     find = @find(edit sheet, numbers, task.query.selection, matches)
@@ -190,6 +198,22 @@ pub fn Crowd.serve(self, take sheet: Sheet, reads: [Read], max_bytes: Int) -> Se
   }
 
   served
+}
+
+// Returns the matches of a sheet that could be within the limit. Its pages may be in any order.
+fn first_rows(matches: BitSet, limit: RowLimit, starts: [Int], numbers: [Size]) -> BitSet {
+  if matches.count() <= limit { return matches }
+
+  var first = BitSet.new(), count = 0
+  for at in List.filled_by(numbers.size, at => at).sorted_by(at => numbers[at]) {
+    for row in matches.iter_from(starts[at]) {
+      if count == limit or row >= starts[at + 1] { break }
+      first.add(row)
+      count += 1
+    }
+  }
+
+  first
 }
 
 // Where keys repeat, half of a sheet has about as many groups as all of it. So cutting the sheet

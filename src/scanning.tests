@@ -189,6 +189,16 @@ test "findings that fewer pages would shrink are kept within the memory that's a
   expect run(database, 100, 100, max_bytes: 1).read_count == 1
 }
 
+test "a list stores no more of a sheet than its limit" {
+  texts: List<Text> = ["list * limit 20", "list * where id < 20"]
+  stored = texts.map(text => {
+    run_to_end(sheet_with([text], 3), default_batch, max_batch_bytes)
+    copy Fs.files["db/findings/0"]
+  })
+
+  expect stored[0] == stored[1]
+}
+
 test "totals that take too much memory still end a long batch" {
   page_count = 2 * cores.count() * max_sheet_pages
   database = table_with(["total count by office"], row_count: 2 * page_count)
