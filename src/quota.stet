@@ -1,0 +1,62 @@
+// How near a list is to its limit, and which pages it can do without.
+//
+// It needs a page for as long as it has found too few rows on earlier ones. So it ends up with its
+// first matches, in whatever order it gets its pages.
+import bitset { BitSet }
+import ./query { RowLimit }
+
+// How many rows were listed from a page.
+pub data Tally { page: Size, rows: Size }
+
+pub data Quota {
+  limit: RowLimit,
+  found: List<Tally> = [],  // each may have the rows of the pages just before its own too
+  pages_spared: Size = 0,
+}
+
+// Counts the rows from a batch, and takes the pages that aren't needed any more out of `pending`.
+pub fn Quota.add(edit self, tallies: [Tally], edit pending: BitSet) {
+  all = (@found + tallies).sorted_by(tally => tally.page)
+  if first_spare_page(all, @limit) is some(first) {
+    @pages_spared += remove_from(edit pending, first)
+  }
+
+  @found = joined(all, pending)
+}
+
+fn first_spare_page(tallies: [Tally], limit: RowLimit) -> Size? {
+  if limit == 0 { return 0 }
+
+  var rows = 0
+  for tally in tallies {
+    rows += tally.rows
+    if rows >= limit { return tally.page + 1 }
+  }
+
+  none
+}
+
+// Returns how many pages it removed.
+fn remove_from(edit pages: BitSet, first: Size) -> Size {
+  before = pages.count()
+  pages.retain_all(BitSet.new().complement(first))
+  before - pages.count()
+}
+
+// A quota is saved with each batch, so tallies with no pending page between them are kept as one.
+fn joined(tallies: [Tally], pending: BitSet) -> List<Tally> {
+  var kept = List<Tally>()
+  for tally in tallies {
+    if edit kept.last() is some(last) and not has_any_in(pending, last.page, tally.page) {
+      last = Tally { page: tally.page, rows: last.rows + tally.rows }
+    } else {
+      kept.push(tally)
+    }
+  }
+
+  kept
+}
+
+fn has_any_in(pages: BitSet, first: Size, last: Size) -> Bool {
+  pages.first_from(first) is some(next) and next <= last
+}
