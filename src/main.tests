@@ -516,6 +516,7 @@ test "the report counts the reads that were made and saved" with scenarios {
       reads saved                         3
         by sharing                        4
         by indexes                       -1
+        by limits                         0
       comparisons evaluated on a page    10
       comparisons reused                  3
 
@@ -751,6 +752,107 @@ test "a change that needs a damaged or missing file changes nothing" with scenar
 
     write_file("db/{file}", contents)
     expect table_state.map(command => output(command)) == before
+  })
+}
+
+const limits_queue = """
+  id,client,status,limit
+  1,"Acme, Inc.",open,100
+  2,Birch LLC,filed,900
+  3,Cedar Co,filed,200
+  4,Dune Ltd,open,300
+  5,Elm Trust,open,400
+  6,Fir Farm,open,500
+  7,limit,review,50
+  8,Hill Shop,open,750.50
+
+  """
+
+test "a list stops once it has its rows" with scenarios {
+  with_machine(() => {
+    _ = output("db create id:int client:text status:text limit:money --page-rows 2")
+    expect output("db load -", limits_queue) == "loaded 8 rows\n"
+    texts: List<Text> = [
+      "list id, client where status = open limit 3",
+      "list id, limit where limit > 500 or client = limit limit 9",
+      "list * limit 0",
+    ]
+
+    expect output("db submit {shlex.join(texts)}") == "1\n2\n3\n"
+    expect output("db answer 3") == "id,client,status,limit\n"
+    expect output("db run --batch 1 --trace")
+      == "page 0 for 1, 2\npage 1 for 1, 2\npage 2 for 1, 2\npage 3 for 2\n"
+    expect output("db answer 1") == "id,client\n1,\"Acme, Inc.\"\n4,Dune Ltd\n5,Elm Trust\n"
+    expect output("db answer 2") == "id,limit\n2,900.00\n7,50.00\n8,750.50\n"
+    expect output("db status") == """
+      id  state  route  pages  query
+      1   done   scan   3/4    list id, client where status = open limit 3
+      2   done   scan   4/4    list id, limit where limit > 500 or client = limit limit 9
+      3   done   scan   0/4    list * limit 0
+
+      """
+    expect run_command("db cancel 1") == refused("query 1 has already ended")
+    expect run_command("db delete 'where status = open limit 1'")
+      == refused("only a list can have a limit, at character 21 of: where status = open limit 1")
+  })
+}
+
+test "the report tells the pages that limits spared from those that indexes skipped"
+    with scenarios {
+  with_table(() => {
+    _ = output("db load queue.csv")
+    _ = output("db submit 'list id limit 1' 'list id where id = 1 limit 1' 'list id limit 0'")
+    expect output("db run --batch 1 --trace") == "page 0 for 1, 2\n"
+    expect output("db status").contains("2   done   index  1/2")
+    expect output("db report") == """
+      queries answered                    3
+      page reads                          1
+        for overdue queries               0
+      index reads                         4
+      reads if each query scanned alone  24
+      reads saved                        19
+        by sharing                        1
+        by indexes                        2
+        by limits                        16
+      comparisons evaluated on a page     1
+      comparisons reused                  0
+
+      """
+  })
+}
+
+test "a list that joins a scan gives up its later pages, and waits for its first like any other"
+    with scenarios {
+  with_table(() => {
+    _ = output("db load queue.csv")
+    _ = output("db submit {fees} {fees}")
+    _ = output("db run --reads 3")
+    _ = output("db submit 'list client limit 1' --wait-limit 2")
+    expect output("db run --reads 1 --trace") == "page 3 for 1, 2, 3\n"
+    expect output("db status").contains("3   waiting  scan   1/8")
+    expect output("db run --batch 1 --trace") == """
+      page 4 for 1, 2
+      page 5 for 1, 2
+      page 0 for 3 (query 3 was overdue)
+      page 6 for 1, 2
+      page 7 for 1, 2
+
+      """
+    expect output("db status").contains("3   done   scan   2/8")
+  })
+}
+
+test "whatever stops a scan, a list's rows count once toward its limit" with scenarios {
+  with_table(() => {
+    _ = output("db submit 'list id limit 5' 'list id limit 3'")
+    _ = simulate(() => run_command("db run --batch 1"))
+    _ = output("db run --batch 1")
+    power_loss()
+
+    expect output("db answer 1") == "id\n1\n2\n3\n4\n5\n"
+    expect output("db answer 2") == "id\n1\n2\n3\n"
+    report = output("db report").words().list().join(" ")
+    expect report.contains("page reads 3 ") and report.contains("by limits 3 ")
   })
 }
 

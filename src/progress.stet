@@ -7,7 +7,8 @@ import ./first_layout { ProgressV1 }
 import ./locks
 import ./parser
 import ./planner { Plan }
-import ./query { Query }
+import ./query { Query, RowLimit }
+import ./quota { Quota }
 import ./refusal { Refusal }
 import ./scheduler { Waiter, needs_nothing }
 import ./schema { Schema }
@@ -15,7 +16,12 @@ import ./work { Work }
 
 const file_name = "progress"
 
-pub type State = waiting | done | canceled | failed(Damaged)
+pub type State =
+  | waiting
+  | done
+  | canceled
+  | failed(Damaged)
+  | done_early(pages_spared: Size)  // by its limit
 
 // The record of one query.
 pub data Ticket {
@@ -82,7 +88,7 @@ pub fn change<R: Owned, E>(database: Database, apply: fn(edit Progress) -> R fai
 }
 
 // Adds a query, and returns its id.
-pub fn Progress.admit(edit self, text: Str, plan: Plan, wait_limit: Size) -> Int {
+pub fn Progress.admit(edit self, text: Str, plan: Plan, wait_limit: Size, limit: RowLimit?) -> Int {
   claim result == old @next_id and @next_id > result and not (old @tickets).has(result)
   claim are_others_untouched(old self, self, result)
   claim are_needs_kept(old @waiters, @waiters, result)
@@ -117,15 +123,25 @@ pub fn Progress.admit(edit self, text: Str, plan: Plan, wait_limit: Size) -> Int
 
   if plan.pages.is_empty() {
     end_queries(edit @tickets, edit @work, [id], :done)
-  } else if edit @waiters.first_where(other => {
-    other.waited == 0
-      and other.wait_limit == wait_limit
-      and other.pending == plan.pages
-      and other.revision == plan.revision
-  }) is some(alike) {
+  } else if limit == 0 {
+    end_queries(edit @tickets, edit @work, [id], :done_early(plan.pages.count()))
+  } else if limit is none
+      and edit @waiters.first_where(other => {
+        other.quota is none
+          and other.waited == 0
+          and other.wait_limit == wait_limit
+          and other.pending == plan.pages
+          and other.revision == plan.revision
+      }) is some(alike) {
     alike.ids.push(id)
   } else {
-    @waiters.push(Waiter { ids: [id], pending: plan.pages, wait_limit, revision: plan.revision })
+    @waiters.push(Waiter {
+      ids: [id],
+      pending: plan.pages,
+      wait_limit,
+      revision: plan.revision,
+      quota: limit.map(rows => Quota { limit: rows }),
+    })
   }
 
   id
@@ -217,7 +233,9 @@ pub fn Progress.advance(edit self, now: [Waiter], position: Size, failure: Failu
     if failure is some(failed) and failed.readers.has(at) {
       end_queries(edit @tickets, edit @work, waiter.ids, :failed(failed.damage))
     } else if waiter.is_finished() {
-      end_queries(edit @tickets, edit @work, waiter.ids, :done)
+      spared = waiter.pages_spared()
+      state: State = if spared > 0 { :done_early(spared) } else { :done }
+      end_queries(edit @tickets, edit @work, waiter.ids, state)
     } else {
       @waiters.push(waiter)
     }
@@ -233,7 +251,8 @@ fn end_queries(edit tickets: Map<Int, Ticket>, edit work: Work, ids: [Int], stat
   for id in ids {
     edit ticket = tickets[id]
     ticket.state = state
-    if state is :done {
+    if state is :done_early(pages) { work.pages_spared += pages }
+    if state is :done | :done_early(_) {
       work.answers += 1
       work.pages_skipped += ticket.pages_skipped
     }
@@ -246,8 +265,9 @@ pub fn Progress.ticket(self, id: Int) -> read Ticket {
 
 // Returns how many pages a waiting query has had, and how many it still needs.
 pub fn Progress.pages_of(self, id: Int) -> (Int, Int)? {
-  left = (try @waiters.first_where(waiter => waiter.ids.has(id))).pending.count()
-  (@tickets[id].pages_needed - left, left)
+  own = try @waiters.first_where(waiter => waiter.ids.has(id))
+  left = own.pending.count()
+  (@tickets[id].pages_needed - own.pages_spared() - left, left)
 }
 
 pub fn Progress.files_in_use(self) -> Set<Int> {

@@ -24,7 +24,7 @@ pub fn submit(database: Database, texts: [Text], wait_limit: Size) -> List<Int> 
     after Catalog.read returned _ { io.sync(database.folder) returned _ }
   }
 
-  claim before Progress.admit(_, _, _, limit) { limit == wait_limit }
+  claim before Progress.admit(_, _, _, given, _) { given == wait_limit }
 
   catalog = Catalog.read(database)
 
@@ -32,9 +32,16 @@ pub fn submit(database: Database, texts: [Text], wait_limit: Size) -> List<Int> 
   database.sync()
 
   var planner = Planner(database, catalog)
-  plans = texts.map(text => planner.plan(parser.parse(text, catalog.schema).condition))
+  planned = texts.map(text => {
+    query = parser.parse(text, catalog.schema)
+    (planner.plan(query.condition), query.limit)
+  })
+
   progress.change(database, (edit record) => {
-    List.filled_by(texts.size, at => record.admit(texts[at], plans[at], wait_limit))
+    List.filled_by(texts.size, at => {
+      (plan, limit) = planned[at]
+      record.admit(texts[at], plan, wait_limit, limit)
+    })
   })
 }
 
@@ -81,7 +88,7 @@ pub fn open_answer(database: Database, id: Int) -> Answer {
   record = Progress.read(database)
   ticket = record.ticket(id)
   match ticket.state {
-    :done => {}
+    :done | :done_early(_) => {}
     :waiting => fail Refusal { message: "query {id} hasn't finished" }
     :canceled => fail Refusal { message: "query {id} was canceled" }
     :failed(damage) => fail damage

@@ -15,17 +15,18 @@ pub fn describe(catalog: Catalog) -> Text {
 
 pub fn status(progress: Progress) -> Text {
   var rows: List<List<Text>> = [["id", "state", "route", "pages", "query"]]
-  var pages_left = Map<Int, Int>()
+  var pages_unread = Map<Int, Int>()
   for waiter in progress.waiters {
-    count = waiter.pending.count()
-    for id in waiter.ids { pages_left[id] = count }
+    count = waiter.pending.count() + waiter.pages_spared()
+    for id in waiter.ids { pages_unread[id] = count }
   }
 
   for id, ticket in progress.tickets {
     needed = ticket.pages_needed
     (state, pages): (Text, Text) = match ticket.state {
-      :waiting => ("waiting", "{needed - pages_left[id]}/{needed}")
+      :waiting => ("waiting", "{needed - pages_unread[id]}/{needed}")
       :done => ("done", "{needed}/{needed}")
+      :done_early(spared) => ("done", "{needed - spared}/{needed}")
       :canceled => ("canceled", "-")
       :failed(_) => ("failed", "-")
     }
@@ -49,9 +50,10 @@ pub fn savings(work: Work) -> Text {
     ("  for overdue queries", work.overdue_reads),
     ("index reads", work.index_reads),
     ("reads if each query scanned alone", work.reads_alone()),
-    ("reads saved", work.saved_by_sharing() + work.saved_by_indexes()),
+    ("reads saved", work.saved_by_sharing() + work.saved_by_indexes() + work.pages_spared),
     ("  by sharing", work.saved_by_sharing()),
     ("  by indexes", work.saved_by_indexes()),
+    ("  by limits", work.pages_spared),
     ("comparisons evaluated on a page", work.comparisons_evaluated),
     ("comparisons reused", work.comparisons_reused),
   ]

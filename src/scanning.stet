@@ -11,6 +11,7 @@ import ./locks
 import ./pages { Pages }
 import ./piles { Addition, Pile }
 import ./progress { Failure, Progress }
+import ./quota { Tally }
 import ./revisions { History, Need, patch_pages, patch_start }
 import ./rows { Packed }
 import ./scheduler {
@@ -170,6 +171,16 @@ data Batch {
 
 fn Batch.failure(self) -> Failure? {
   @damage.map(damage => Failure { damage, readers: @reads[@reads.size - 1].readers })
+}
+
+// Returns each waiter's tallies.
+fn Batch.tallies(self, waiter_count: Size) -> List<List<Tally>> {
+  var tallies = List.filled(waiter_count, List<Tally>())
+  for served in @served {
+    for (waiter, tally) in served.tallies { tallies[waiter].push(tally) }
+  }
+
+  tallies
 }
 
 // What came of the first `page_count` reads of a sheet.
@@ -395,6 +406,7 @@ fn Scan.record_batch(edit self, database: Database, edit batch: Batch) -> Additi
   // A new file is named after the batch's first read, so it can only replace one from a lost batch.
   new_file = @record.work.page_reads
   @count(batch)
+  @scheduler.apply_limits(batch.tallies(@record.waiters.size))
   for served in take batch.served.take() {
     for (task, find) in take served.finds { @piles[task].add(find) }
   }

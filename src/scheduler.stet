@@ -2,6 +2,7 @@
 part scheduler_rules
 
 import bitset { BitSet }
+import ./quota { Quota, Tally }
 import ./revisions { Revision }
 import ./versions { Version, Versions }
 
@@ -13,7 +14,10 @@ pub data Waiter {
   wait_limit: Size,
   waited: Size = 0,  // the reads that have passed it over since it arrived or was last served
   revision: Revision = Revision {},  // the table as it was when they were submitted
+  quota: Quota? = none,  // set for a list with a limit, which has a waiter to itself
 }
+
+pub fn Waiter.pages_spared(self) -> Size { @quota?.pages_spared else 0 }
 
 fn Waiter.needs(self, version: Version) -> Bool {
   claim result == wants(self, version)
@@ -70,15 +74,20 @@ pub fn Scheduler.new(
   require waiters.all(waiter => not waiter.ids.is_empty())
   claim identical(result.waiters, old waiters) and identical(result.versions, old versions)
 
+  demand = demand_of(waiters, versions)
+  ceiling = demand.max() else 0
+  unreadable = waiters.map(waiter => unreadable_pages(versions, waiter.revision.number))
+  Scheduler { waiters, position, versions, unreadable, demand, ceiling }
+}
+
+fn demand_of(waiters: [Waiter], versions: Versions) -> List<Int> {
   var demand = List.filled(versions.list.size, 0)
   for waiter in waiters { add_demand(edit demand, versions, waiter) }
   for slot in 0..demand.size {
     if versions.unreadable.has(slot) { demand[slot] = 0 }
   }
 
-  ceiling = demand.max() else 0
-  unreadable = waiters.map(waiter => unreadable_pages(versions, waiter.revision.number))
-  Scheduler { waiters, position, versions, unreadable, demand, ceiling }
+  demand
 }
 
 fn add_demand(edit demand: [Int], versions: Versions, waiter: Waiter) {
@@ -201,6 +210,24 @@ pub fn Scheduler.next_read(edit self) -> Read? {
 proof fn someone_wants(waiters: [Waiter], version: Version) {
   claim (popularity(waiters, version) > 0)
     == any waiter in waiters { waiter.ids.size > 0 and wants(waiter, version) }
+}
+
+// Spares each list with a limit the pages that it no longer needs, given each waiter's tallies from
+// a batch.
+pub fn Scheduler.apply_limits(edit self, tallies: [List<Tally>]) {
+  var is_demand_stale = false
+  for at, edit waiter in @waiters {
+    if edit waiter.quota is some(own) {
+      spared = own.pages_spared
+      own.add(tallies[at], edit waiter.pending)
+      if own.pages_spared > spared { is_demand_stale = true }
+    }
+  }
+
+  if is_demand_stale {
+    @demand = demand_of(@waiters, @versions)
+    @ceiling = @demand.max() else 0
+  }
 }
 
 // Makes this many reads, or as many as are needed.

@@ -9,10 +9,11 @@ pub data Work {
   pages_skipped: Int = 0,  // the pages that indexes ruled out, for queries that were answered
   comparisons_evaluated: Int = 0,
   comparisons_reused: Int = 0,
+  pages_spared: Int = 0,  // the planned pages that limits ruled out, for lists that were answered
 }
 
 // What it would have cost for each query to scan the table by itself, as far as it has got.
-pub fn Work.reads_alone(self) -> Int { @pages_served + @pages_skipped }
+pub fn Work.reads_alone(self) -> Int { @pages_served + @pages_skipped + @pages_spared }
 
 pub fn Work.saved_by_sharing(self) -> Int { @pages_served - @page_reads }
 
