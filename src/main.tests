@@ -821,6 +821,15 @@ test "the report tells the pages that limits spared from those that indexes skip
   })
 }
 
+test "a list that's alone reads only its first pages, wherever the last scan ended" with scenarios {
+  with_table(() => {
+    for id in 1..=3 {
+      _ = output("db submit 'list id limit 3'")
+      expect output("db run --batch 1 --trace") == "page 0 for {id}\npage 1 for {id}\n"
+    }
+  })
+}
+
 test "a list that joins a scan gives up its later pages, and waits for its first like any other"
     with scenarios {
   with_table(() => {

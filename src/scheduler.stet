@@ -185,17 +185,9 @@ pub fn Scheduler.next_read(edit self) -> Read? {
   }
 
   overdue = most_overdue(@waiters, @unreadable)
-  start = @versions.first_from(@position)
-  slot = try if overdue is some(at) {
-    (waiter, all) = (@waiters[at], @versions.list[..])
-    most_wanted(
-      @demand,
-      @ceiling,
-      start,
-      other => all.get(other) is some(found) and waiter.needs(found),
-    )
-  } else {
-    most_wanted(@demand, @ceiling, start, _ => true)
+  var slot = try @choose(overdue, @position)
+  if start_for_limits(@waiters, @versions.list[slot]) is some(page) {
+    slot = try @choose(overdue, page)
   }
 
   if overdue is none { @ceiling = @demand[slot] }
@@ -205,6 +197,35 @@ pub fn Scheduler.next_read(edit self) -> Read? {
   @demand[slot] = 0
   @position = version.page + 1
   Read { version, readers, overdue }
+}
+
+// Finds the most wanted version, of the overdue waiter's if there is one, looking from this page
+// on.
+fn Scheduler.choose(self, overdue: Size?, page: Size) -> Size? {
+  start = @versions.first_from(page)
+  at = overdue else return most_wanted(@demand, @ceiling, start, _ => true)
+  (waiter, all) = (@waiters[at], @versions.list[..])
+  most_wanted(
+    @demand,
+    @ceiling,
+    start,
+    other => all.get(other) is some(found) and waiter.needs(found),
+  )
+}
+
+// A list with a limit is sure to need its first page, and may be spared any other. So if only such
+// lists want this version, this returns the first page that they could all need.
+fn start_for_limits(waiters: [Waiter], version: Version) -> Size? {
+  if waiters.any(waiter => waiter.quota is none and waiter.needs(version)) { return none }
+
+  var start: Size = 0
+  for waiter in waiters {
+    if waiter.needs(version) and waiter.pending.first_from(0) is some(first) {
+      start = max(start, first)
+    }
+  }
+
+  start
 }
 
 proof fn someone_wants(waiters: [Waiter], version: Version) {

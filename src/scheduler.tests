@@ -48,6 +48,17 @@ test "of two overdue queries, the one that has waited longer goes first" {
   expect read_order([waiter(1, [0, 1], 0), waiter(2, [5, 6], 0)]) == [0, 5, 1, 6]
 }
 
+fn Waiter.limited(take self) -> Waiter { Waiter { ..self, quota: Quota { limit: 1 } } }
+
+test "the scan goes back to the first page of lists with limits, if nobody shares its next one" {
+  list = waiter(1, [1, 2, 5, 6]).limited()
+  expect read_order([list], 5) == [1, 2, 5, 6]
+  expect read_order([Waiter { ..list, wait_limit: 0 }], 5) == [1, 2, 5, 6]
+  expect read_order([list, waiter(2, [2, 5, 6]).limited()], 5) == [2, 5, 6, 1]
+  expect read_order([list, waiter(2, [5])], 5) == [5, 1, 2, 6]
+  expect read_order([list, waiter(2, [1, 2, 5, 6])], 5) == [5, 6, 1, 2]
+}
+
 fn Waiter.as_of(take self, number: Size) -> Waiter {
   Waiter { ..self, revision: Revision { number } }
 }
