@@ -230,18 +230,22 @@ pub fn Progress.advance(edit self, now: [Waiter], position: Size, failure: Failu
     invariant share_no_query(@waiters)
     invariant are_in_order_of_arrival(@waiters)
 
-    if failure is some(failed) and failed.readers.has(at) {
+    if waiter.quota is none and failure is some(failed) and failed.readers.has(at) {
       end_queries(edit @tickets, edit @work, waiter.ids, :failed(failed.damage))
     } else if waiter.is_finished() {
-      spared = waiter.pages_spared()
-      state: State = if spared > 0 { :done_early(spared) } else { :done }
-      end_queries(edit @tickets, edit @work, waiter.ids, state)
+      end_queries(edit @tickets, edit @work, waiter.ids, final_state(waiter))
     } else {
       @waiters.push(waiter)
     }
   }
 
   @position = position
+}
+
+fn final_state(waiter: Waiter) -> State {
+  own = waiter.quota else return :done
+  if own.damage is some(damage) { return :failed(damage) }
+  if own.pages_spared > 0 { :done_early(own.pages_spared) } else { :done }
 }
 
 fn end_queries(edit tickets: Map<Int, Ticket>, edit work: Work, ids: [Int], state: State) {

@@ -3,22 +3,37 @@
 // It needs a page for as long as it has found too few rows on earlier ones. So it ends up with its
 // first matches, in whatever order it gets its pages.
 import bitset { BitSet }
+import ./files { Damaged }
 import ./query { RowLimit }
 
 // How many rows were listed from a page.
 pub data Tally { page: Size, rows: Size }
 
+// What a list got from a batch.
+pub data Haul { tallies: List<Tally> = [], damaged: DamagedPage? = none }
+
+pub data DamagedPage { page: Size, damage: Damaged }
+
 pub data Quota {
   limit: RowLimit,
   found: List<Tally> = [],  // each may have the rows of the pages just before its own too
   pages_spared: Size = 0,
+  damage: Damaged? = none,  // what it fails with, unless it finds its rows before that page
 }
 
 // Counts the rows from a batch, and takes the pages that aren't needed any more out of `pending`.
-pub fn Quota.add(edit self, tallies: [Tally], edit pending: BitSet) {
-  all = (@found + tallies).sorted_by(tally => tally.page)
+pub fn Quota.add(edit self, haul: Haul, edit pending: BitSet) {
+  var all = @found + haul.tallies
+  if haul.damaged is some(damaged) {
+    all.retain(tally => tally.page < damaged.page)
+    @pages_spared += remove_from(edit pending, damaged.page)
+    @damage = damaged.damage
+  }
+
+  all.sort_by(tally => tally.page)
   if first_spare_page(all, @limit) is some(first) {
     @pages_spared += remove_from(edit pending, first)
+    @damage = none
   }
 
   @found = joined(all, pending)

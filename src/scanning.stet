@@ -11,7 +11,7 @@ import ./locks
 import ./pages { Pages }
 import ./piles { Addition, Pile }
 import ./progress { Failure, Progress }
-import ./quota { Tally }
+import ./quota { DamagedPage, Haul }
 import ./revisions { History, Need, patch_pages, patch_start }
 import ./rows { Packed }
 import ./scheduler {
@@ -173,14 +173,21 @@ fn Batch.failure(self) -> Failure? {
   @damage.map(damage => Failure { damage, readers: @reads[@reads.size - 1].readers })
 }
 
-// Returns each waiter's tallies.
-fn Batch.tallies(self, waiter_count: Size) -> List<List<Tally>> {
-  var tallies = List.filled(waiter_count, List<Tally>())
+// Returns what each waiter got.
+fn Batch.hauls(self, waiter_count: Size) -> List<Haul> {
+  var hauls = List.filled(waiter_count, Haul {})
   for served in @served {
-    for (waiter, tally) in served.tallies { tallies[waiter].push(tally) }
+    for (waiter, tally) in served.tallies { hauls[waiter].tallies.push(tally) }
   }
 
-  tallies
+  if @damage is some(damage) {
+    last = @reads[@reads.size - 1]
+    for waiter in last.readers {
+      hauls[waiter].damaged = DamagedPage { page: last.version.page, damage }
+    }
+  }
+
+  hauls
 }
 
 // What came of the first `page_count` reads of a sheet.
@@ -406,7 +413,7 @@ fn Scan.record_batch(edit self, database: Database, edit batch: Batch) -> Additi
   // A new file is named after the batch's first read, so it can only replace one from a lost batch.
   new_file = @record.work.page_reads
   @count(batch)
-  @scheduler.apply_limits(batch.tallies(@record.waiters.size))
+  @scheduler.apply_limits(batch.hauls(@record.waiters.size))
   for served in take batch.served.take() {
     for (task, find) in take served.finds { @piles[task].add(find) }
   }

@@ -2,6 +2,7 @@ import io
 import system { FakeDisk }
 import ./catalog as catalogs
 import ./csv_chunks { Input }
+import ./cutting { Cutter }
 import ./loading
 import ./parts
 import ./queries
@@ -130,6 +131,46 @@ test "a scan for a query that needs an unreadable page says so, and doesn't go o
   Fs.denied = ["db/pages/100"]
   expect run(database, 10, 1000, wanted: 2) fails io.Error { path: "db/pages/100", .. }
   expect Progress.read(database).work.page_reads == 10
+}
+
+test "a scan for a list goes on past an unreadable page, until the list is sure to need it" {
+  limit = each(8, 9)
+  database = table_with([], row_count: 8)
+  _ = loading.load(database, Input.open("rows.csv"))
+  _ = queries.submit(database, ["list id limit {limit}", "total count where id = 0"], 5)
+  Fs.denied = ["db/pages/4"]
+  if limit == 8 {
+    expect run(database, 2, 1000, wanted: 1).waiting == [2]
+  } else {
+    expect run(database, 2, 1000, wanted: 1) fails io.Error { path: "db/pages/4", .. }
+  }
+
+  expect Progress.read(database).work.page_reads == 4
+}
+
+type Digit = Int where 0 <= it <= 9
+
+test "wherever a list joins the scan, it fails just if a page is damaged before it has its rows" (
+  limit: Few,
+  damaged: Digit,
+  start: Digit,
+  batch: Digit,
+  is_memory_short: Bool,
+) {
+  database = table_with(["total count"], row_count: 20)
+  _ = run(database, start, start)
+  _ = queries.submit(database, ["list id where office = 1 limit {limit}"], 2)
+  damage_page(database, damaged)
+  run_to_end(database, 1 + batch, if is_memory_short { 1 } else { max_batch_bytes })
+
+  ids = List.filled_by(limit, at => 3 * at + 1)
+  if ids.any(id => id / 2 >= damaged) {
+    expect answer_of(database, 2) fails Damaged { file: "pages/0" }
+  } else {
+    var cutter = Cutter(limit)
+    expect cutter.cut(answer_of(database, 2).into_bytes())
+      == ("id\n" + ids.map(id => "{id}\n").join("")).bytes
+  }
 }
 
 test "a scan keeps its place when it passes over unreadable pages" {

@@ -2,7 +2,7 @@
 part scheduler_rules
 
 import bitset { BitSet }
-import ./quota { Quota, Tally }
+import ./quota { Haul, Quota }
 import ./revisions { Revision }
 import ./versions { Version, Versions }
 
@@ -138,8 +138,13 @@ fn unreadable_pages(versions: Versions, revision: Size) -> BitSet {
   pages
 }
 
-// Whether the waiter at this position needs a page that can't be read.
-pub fn Scheduler.is_stuck(self, at: Size) -> Bool { @waiters[at].pending.has_any(@unreadable[at]) }
+// Whether the waiter at this position needs a page that can't be read. A list with a limit is only
+// sure to need its first.
+pub fn Scheduler.is_stuck(self, at: Size) -> Bool {
+  waiter = @waiters[at]
+  if waiter.quota is none { return waiter.pending.has_any(@unreadable[at]) }
+  waiter.pending.first_from(0) is some(first) and @unreadable[at].has(first)
+}
 
 // Chooses a page, and crosses it off for each query that needs it. Returns none if none is left.
 pub fn Scheduler.next_read(edit self) -> Read? {
@@ -233,14 +238,14 @@ proof fn someone_wants(waiters: [Waiter], version: Version) {
     == any waiter in waiters { waiter.ids.size > 0 and wants(waiter, version) }
 }
 
-// Spares each list with a limit the pages that it no longer needs, given each waiter's tallies from
+// Spares each list with a limit the pages that it no longer needs, given each waiter's haul from
 // a batch.
-pub fn Scheduler.apply_limits(edit self, tallies: [List<Tally>]) {
+pub fn Scheduler.apply_limits(edit self, hauls: [Haul]) {
   var is_demand_stale = false
   for at, edit waiter in @waiters {
     if edit waiter.quota is some(own) {
       spared = own.pages_spared
-      own.add(tallies[at], edit waiter.pending)
+      own.add(hauls[at], edit waiter.pending)
       if own.pages_spared > spared { is_demand_stale = true }
     }
   }
