@@ -74,20 +74,15 @@ pub fn Scheduler.new(
   require waiters.all(waiter => not waiter.ids.is_empty())
   claim identical(result.waiters, old waiters) and identical(result.versions, old versions)
 
-  demand = demand_of(waiters, versions)
-  ceiling = demand.max() else 0
-  unreadable = waiters.map(waiter => unreadable_pages(versions, waiter.revision.number))
-  Scheduler { waiters, position, versions, unreadable, demand, ceiling }
-}
-
-fn demand_of(waiters: [Waiter], versions: Versions) -> List<Int> {
   var demand = List.filled(versions.list.size, 0)
   for waiter in waiters { add_demand(edit demand, versions, waiter) }
   for slot in 0..demand.size {
     if versions.unreadable.has(slot) { demand[slot] = 0 }
   }
 
-  demand
+  ceiling = demand.max() else 0
+  unreadable = waiters.map(waiter => unreadable_pages(versions, waiter.revision.number))
+  Scheduler { waiters, position, versions, unreadable, demand, ceiling }
 }
 
 fn add_demand(edit demand: [Int], versions: Versions, waiter: Waiter) {
@@ -225,9 +220,7 @@ fn start_for_limits(waiters: [Waiter], version: Version) -> Size? {
 
   var start: Size = 0
   for waiter in waiters {
-    if waiter.needs(version) and waiter.pending.first_from(0) is some(first) {
-      start = max(start, first)
-    }
+    if waiter.needs(version) and waiter.pending.first_from(start) is some(first) { start = first }
   }
 
   start
@@ -241,18 +234,25 @@ proof fn someone_wants(waiters: [Waiter], version: Version) {
 // Spares each list with a limit the pages that it no longer needs, given each waiter's haul from
 // a batch.
 pub fn Scheduler.apply_limits(edit self, hauls: [Haul]) {
-  var is_demand_stale = false
-  for at, edit waiter in @waiters {
-    if edit waiter.quota is some(own) {
-      spared = own.pages_spared
-      own.add(hauls[at], edit waiter.pending)
-      if own.pages_spared > spared { is_demand_stale = true }
-    }
+  for at in 0..@waiters.size {
+    if @waiters[at].quota is none { continue }
+    earlier = copy @waiters[at]
+    @waiters[at].apply_limit(hauls[at])
+    lower_demand(edit @demand, @versions, earlier, @waiters[at].pending)
   }
+}
 
-  if is_demand_stale {
-    @demand = demand_of(@waiters, @versions)
-    @ceiling = @demand.max() else 0
+fn Waiter.apply_limit(edit self, haul: Haul) {
+  if edit @quota is some(own) { own.add(haul, edit @pending) }
+}
+
+// Takes away the waiter's demand for each of its pages that isn't `kept`.
+fn lower_demand(edit demand: [Int], versions: Versions, waiter: Waiter, kept: BitSet) {
+  var spared = copy waiter.pending
+  spared.remove_all(kept)
+  for page in spared.list() {
+    slot = versions.slot_of(page, waiter.revision.number)
+    if not versions.unreadable.has(slot) { demand[slot] -= waiter.ids.size }
   }
 }
 
