@@ -6,7 +6,7 @@ import server/scenarios {
   becomes_true, set_disk_fault, start_command, power_loss, CommandResult, check_all_or_nothing,
   check_concurrent, read_file_bytes, remove_file, run_command, write_file,
 }
-import ./model { Edit, Field, Question, Row, Shape, Stored }
+import ./model { Edit, Field, Pick, Question, Row, Shape, Stored, Test }
 
 const create =
   "db create id:int client:text status:text fee:money due:date --index id --page-rows 2"
@@ -959,6 +959,22 @@ test "so can one from before there were changes" with scenarios {
   })
 }
 
+// The last version without limits left this one. It has work_queue but for row 2, and 2 of the 4
+// pages of a `list id`.
+const third_layout = embed "third_layout/"
+
+test "a list with a limit joins a scan from before there were limits" with scenarios {
+  with_machine(() => {
+    _ = output(create)
+    for (name, contents) in third_layout { write_file("db/{name.replace(".", "/")}", contents) }
+    _ = output("db submit 'list id limit 2'")
+    expect output("db run --trace --batch 1")
+      == "page 2 for 1, 2\npage 3 for 1\npage 0 for 2\npage 1 for 2\n"
+    expect output("db answer 1") == "id\n1\n3\n4\n5\n6\n7\n"
+      and output("db answer 2") == "id\n1\n3\n"
+  })
+}
+
 const model_indexes = "--index id --index fee --index due --index office"
 
 fn submit_command(questions: [Question], wait_limit: Int) -> Text {
@@ -1025,6 +1041,26 @@ test "so it is when each query has a revision of its own" (
       :change(round.change),
       :submit(round.question, round.wait_limit),
       :scan(round.reads, 3),
+    ]
+    steps
+  })
+
+  check_events(first, events, page_rows)
+}
+
+data Glance { limit: Pick, test: Test, wait_limit: Small, reads: Small, batch: Small }
+type Glances = List<Glance> where it.size <= 5
+
+test "so it is when lists with limits keep arriving" (
+  first: Question,
+  glances: Glances,
+  page_rows: Small,
+) with scenarios {
+  events = glances.flat_map(glance => {
+    steps: List<Event> = [
+      :scan(glance.reads, glance.batch),
+      :submit(Question { shape: :first(glance.limit), test: glance.test }, glance.wait_limit),
+      :scan(3, glance.batch),
     ]
     steps
   })

@@ -95,6 +95,26 @@ found_bytes=$(cat dated/findings/* | wc -c)
 answer_bytes=$((1000 * $("$PROGRAM" dated answer 1 | wc -c)))
 [ "$found_bytes" -le $answer_bytes ] || fail "$found_bytes bytes hold $answer_bytes of answers"
 
+echo "Lists with limits get their first rows, wherever they join the scan."
+new_table
+askers=
+for n in $(seq 20); do
+  "$PROGRAM" db ask "$(query "$n") limit $((n * n * 20))" > "answer.$n" &
+  askers="$askers $!"
+done
+for asker in $askers; do wait "$asker"; done
+for n in $(seq 20); do head -n $((n * n * 20 + 1)) "expected.$n" | cmp - "answer.$n"; done
+
+echo "A short list takes one batch and stores little, and a long one ends at its limit."
+new_table
+"$PROGRAM" db ask 'list * limit 20' > /dev/null
+expect_reported "by limits" $((pages - 256))
+[ "$(cat db/findings/* | wc -c)" -lt 20000 ] || fail "the findings are too large"
+for limit in 20 500000 999999 1000001; do
+  "$PROGRAM" db ask "list * limit $limit" > found
+  head -n $((limit + 1)) queue.csv | cmp - found
+done
+
 echo "Queries keep their answers through changes, and indexes follow across their runs."
 new_table
 "$PROGRAM" db submit 'list *' > /dev/null
