@@ -212,6 +212,8 @@ pub fn Crowd.serve(self, take sheet: Sheet, reads: [Read], max_bytes: Int) -> Se
 
 // Returns the matches of a sheet that could be within the limit. Its pages may be in any order.
 fn first_rows(matches: BitSet, limit: RowLimit, starts: [Int], numbers: [Size]) -> BitSet {
+  claim matches.has_all(result)
+
   if matches.count() <= limit { return matches }
 
   var first = BitSet.new(), count = 0

@@ -94,18 +94,30 @@ pub fn Progress.admit(edit self, text: Str, plan: Plan, wait_limit: Size, limit:
   claim are_needs_kept(old @waiters, @waiters, result)
     and are_needs_kept(@waiters, old @waiters, result)
 
-  // It waits for just its plan's pages and revision, with its own limit, or is done if it needs
+  // It waits for just its plan's pages and revision, with its own limits, or is done if it needs
   // none.
   claim @tickets.get(result) is some(ticket)
     and ticket.text == text
     and ticket.last_link is none
     and ticket.first_findings.is_empty()
-    and if plan.pages.is_empty() { ticket.state is :done } else { ticket.state is :waiting }
+    and if plan.pages.is_empty() {
+      ticket.state is :done
+    } else if limit == 0 {
+      ticket.state is :done_early(_)
+    } else {
+      ticket.state is :waiting
+    }
+
   claim every waiter in @waiters {
     if waiter.ids.has(result) {
       waiter.wait_limit == wait_limit
         and waiter.revision == plan.revision
         and waiter.waited == 0
+        and (if limit is some(rows) {
+          waiter.quota == Quota { limit: rows } and waiter.ids == [result]
+        } else {
+          waiter.quota is none
+        })
         and every page: Int { waiter.pending.has(page) == plan.pages.has(page) }
     }
   }
@@ -177,8 +189,8 @@ pub fn Progress.advance(edit self, now: [Waiter], position: Size, failure: Failu
   proved require now.size == @waiters.size
     and every at in 0..now.size { now[at].ids == @waiters[at].ids }
 
-  // A query ends only if it has had its last page or a damaged one, and nothing else in its record
-  // changes. Queries that weren't waiting are left alone.
+  // A query ends only if it has no page left or has had a damaged one, and nothing else in its
+  // record changes. Queries that weren't waiting are left alone.
   claim every at, waiter in now {
     every id in waiter.ids {
       has_moved_to(old @tickets, @tickets, id, state_after(waiter, at, failure))

@@ -42,7 +42,7 @@ spec fn are_others_untouched(earlier: Progress, now: Progress, id: Int) -> Bool 
   }
 }
 
-// Whether every waiting query but one has the same pages, revision, limit and wait in `now` as in
+// Whether every waiting query but one has the same pages, revision, limits and wait in `now` as in
 // `earlier`.
 spec fn are_needs_kept(earlier: [Waiter], now: [Waiter], id: Int) -> Bool {
   every waiter in earlier {
@@ -52,6 +52,7 @@ spec fn are_needs_kept(earlier: [Waiter], now: [Waiter], id: Int) -> Bool {
           and identical(kept.pending, waiter.pending)
           and identical(kept.revision, waiter.revision)
           and kept.wait_limit == waiter.wait_limit
+          and kept.quota == waiter.quota
           and kept.waited == waiter.waited
       }
     }
@@ -60,6 +61,12 @@ spec fn are_needs_kept(earlier: [Waiter], now: [Waiter], id: Int) -> Bool {
 
 // What a batch makes of the queries of the waiter at this position.
 pub spec fn state_after(waiter: Waiter, at: Int, failure: Failure?) -> State {
+  if waiter.quota is some(own) {
+    if not needs_nothing(waiter) { return :waiting }
+    if own.damage is some(damage) { return :failed(damage) }
+    return if own.pages_spared == 0 { :done } else { :done_early(own.pages_spared) }
+  }
+
   if failure is some(failed) and any reader in failed.readers { reader == at } {
     return :failed(failed.damage)
   }

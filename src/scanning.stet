@@ -10,12 +10,13 @@ import ./files { Blocks, Damaged, Database }
 import ./locks
 import ./pages { Pages }
 import ./piles { Addition, Pile }
-import ./progress { Failure, Progress }
+import ./progress { Failure, Progress, state_after }
 import ./quota { DamagedPage, Haul }
 import ./revisions { History, Need, patch_pages, patch_start }
 import ./rows { Packed }
 import ./scheduler {
-  Read, Scheduler, Waiter, has_crossed_off, have_followed_reads, is_read_for, reads_add_up, wants,
+  Read, Scheduler, Waiter, has_crossed_off, has_had_haul, have_followed_reads, is_read_for,
+  needs_nothing, reads_add_up, wants,
 }
 import ./sheet { Sheet }
 import ./versions { Version, Versions }
@@ -175,6 +176,8 @@ fn Batch.failure(self) -> Failure? {
 
 // Returns what each waiter got.
 fn Batch.hauls(self, waiter_count: Size) -> List<Haul> {
+  claim result.size == waiter_count
+
   var hauls = List.filled(waiter_count, Haul {})
   for served in @served {
     for (waiter, tally) in served.tallies { hauls[waiter].tallies.push(tally) }
@@ -389,6 +392,35 @@ spec fn has_had_batch(record: Progress, id: Int, waiter: Waiter, batch: Batch) -
     and any kept in record.waiters { has_crossed_off(waiter, kept, batch.reads) }
 }
 
+// The record is right about a waiter without a limit, once it has been advanced to `now`.
+proof fn advance_records_batch(
+  record: Progress,
+  waiter: Waiter,
+  now: Waiter,
+  at: Int,
+  batch: Batch,
+) {
+  require waiter.quota is none and has_crossed_off(waiter, now, batch.reads)
+  require batch.damage is none
+    or batch.reads.last() is some(last)
+      and wants(waiter, last.version) == any reader in last.readers { reader == at }
+  require state_after(now, at, batch.failure()) is not :waiting
+    or any kept in record.waiters { identical(kept, now) }
+  require every id in now.ids {
+    record.tickets.get(id)?.state == state_after(now, at, batch.failure())
+  }
+
+  claim every id in waiter.ids { has_had_batch(record, id, waiter, batch) }
+}
+
+// Whether the record has this list's waiter if it needs a page, and otherwise says how it ended.
+spec fn is_recorded(record: Progress, waiter: Waiter) -> Bool {
+  (needs_nothing(waiter) or any kept in record.waiters { identical(kept, waiter) })
+    and every id in waiter.ids {
+      record.tickets.get(id)?.state == state_after(waiter, 0, none)
+    }
+}
+
 // Moves the batch's findings into the record, and crosses its pages off there.
 fn Scan.record_batch(edit self, database: Database, edit batch: Batch) -> Addition? {
   proved require have_followed_reads(
@@ -396,8 +428,22 @@ fn Scan.record_batch(edit self, database: Database, edit batch: Batch) -> Additi
   )
   claim if succeeds {
     every waiter in old @record.waiters {
-      every id in waiter.ids { has_had_batch(@record, id, waiter, old batch) }
+      if waiter.quota is none {
+        every id in waiter.ids { has_had_batch(@record, id, waiter, old batch) }
+      }
     }
+  }
+
+  // A list with a limit has the batch's pages crossed off too, and then those that it's spared.
+  claim if succeeds {
+    last Batch.hauls returned hauls
+      and hauls.size == (old @scheduler.waiters).size == @scheduler.waiters.size
+      and every at, waiter in old @scheduler.waiters {
+        if waiter.quota is not none {
+          has_had_haul(waiter, @scheduler.waiters[at], hauls[at])
+            and is_recorded(@record, @scheduler.waiters[at])
+        }
+      }
   }
 
   claim if succeeds {
@@ -422,6 +468,14 @@ fn Scan.record_batch(edit self, database: Database, edit batch: Batch) -> Additi
   @piles.parallel_each((at, edit pile) => pile.seal(all_tasks[at]))
   findings = piles.lay_out(database, all_tasks, edit @piles, edit @record, new_file)
   @record.advance(@scheduler.waiters, @scheduler.position, batch.failure())
+  prove every at, waiter in old @record.waiters {
+    if waiter.quota is none {
+      every id in waiter.ids { has_had_batch(@record, id, waiter, old batch) }
+    }
+  } by {
+    advance_records_batch(@record, waiter, @scheduler.waiters[at], at, old batch)
+  }
+
   findings
 }
 

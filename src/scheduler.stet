@@ -2,7 +2,7 @@
 part scheduler_rules
 
 import bitset { BitSet }
-import ./quota { Haul, Quota }
+import ./quota { Haul, Quota, is_spared }
 import ./revisions { Revision }
 import ./versions { Version, Versions }
 
@@ -234,6 +234,10 @@ proof fn someone_wants(waiters: [Waiter], version: Version) {
 // Spares each list with a limit the pages that it no longer needs, given each waiter's haul from
 // a batch.
 pub fn Scheduler.apply_limits(edit self, hauls: [Haul]) {
+  require hauls.size == @waiters.size
+  claim @waiters.size == (old @waiters).size
+  claim every at, waiter in old @waiters { has_had_haul(waiter, @waiters[at], hauls[at]) }
+
   for at in 0..@waiters.size {
     if @waiters[at].quota is none { continue }
     earlier = copy @waiters[at]
@@ -243,16 +247,34 @@ pub fn Scheduler.apply_limits(edit self, hauls: [Haul]) {
 }
 
 fn Waiter.apply_limit(edit self, haul: Haul) {
+  claim has_had_haul(old self, self, haul)
+
   if edit @quota is some(own) { own.add(haul, edit @pending) }
 }
 
 // Takes away the waiter's demand for each of its pages that isn't `kept`.
 fn lower_demand(edit demand: [Int], versions: Versions, waiter: Waiter, kept: BitSet) {
+  proved require demand.size == versions.list.size
+  claim every slot, version in versions.list {
+    is_lost =
+      wants(waiter, version) and not kept.has(version.page) and not versions.unreadable.has(slot)
+    demand[slot] == (old demand)[slot] - if is_lost { waiter.ids.size } else { 0 }
+  }
+
   var spared = copy waiter.pending
   spared.remove_all(kept)
-  for page in spared.list() {
+  var next = 0
+  while spared.first_from(next) is some(page) {
+    invariant every slot, version in versions.list {
+      is_lost =
+        wants(waiter, version) and not kept.has(version.page) and not versions.unreadable.has(slot)
+      demand[slot]
+        == (old demand)[slot] - if is_lost and version.page < next { waiter.ids.size } else { 0 }
+    }
+
     slot = versions.slot_of(page, waiter.revision.number)
     if not versions.unreadable.has(slot) { demand[slot] -= waiter.ids.size }
+    next = page + 1
   }
 }
 

@@ -64,6 +64,7 @@ spec fn has_followed_read(earlier: Waiter, now: Waiter, version: Version) -> Boo
   now.ids == earlier.ids
     and identical(now.revision, earlier.revision)
     and now.wait_limit == earlier.wait_limit
+    and now.quota == earlier.quota
     and now.waited == (if wants(earlier, version) { 0 } else { earlier.waited + 1 })
     and every other: Int {
       now.pending.has(other)
@@ -111,9 +112,20 @@ pub spec fn has_crossed_off(earlier: Waiter, now: Waiter, reads: [Read]) -> Bool
   now.ids == earlier.ids
     and now.wait_limit == earlier.wait_limit
     and identical(now.revision, earlier.revision)
+    and now.quota == earlier.quota
     and is_wait_after(now.waited, earlier, reads)
     and every page: Int {
       now.pending.has(page) == (earlier.pending.has(page) and not is_read_for(earlier, reads, page))
+    }
+}
+
+// Whether `now` is `earlier`, less the pages that its limit spares it after this haul.
+pub spec fn has_had_haul(earlier: Waiter, now: Waiter, haul: Haul) -> Bool {
+  own = earlier.quota else return identical(now, earlier)
+  identical(now, Waiter { ..earlier, pending: now.pending, quota: now.quota })
+    and now.quota?.limit == own.limit
+    and every page: Int {
+      now.pending.has(page) == (earlier.pending.has(page) and not is_spared(own, haul, page))
     }
 }
 
