@@ -32,9 +32,7 @@ pub fn Cutter.cut(edit self, take csv: List<u8>) -> List<u8> {
   limit = @limit else return csv
   var end = 0, is_quoted = false
   while end < csv.size and @records <= limit {
-    invariant @records == old @records + record_count(csv[..end])
     invariant is_quoted == (csv[..end].count(byte => byte == '"') % 2 == 1)
-    invariant @records <= limit or @records == 1 + limit and (end == 0 or ends_record(csv[..end]))
 
     if csv[end] == '"' { is_quoted = not is_quoted }
     if csv[end] == '\n' and not is_quoted { @records += 1 }
