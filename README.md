@@ -55,8 +55,8 @@ that's damaged or can't be read or written.
 ## Queries
 
 ```text
-list * [where CONDITION]
-list COLUMN, ... [where CONDITION]
+list * [where CONDITION] [limit N]
+list COLUMN, ... [where CONDITION] [limit N]
 total FIGURE, ... [by COLUMN] [where CONDITION]
 ```
 
@@ -65,6 +65,20 @@ with a value by `=`, `!=`, `<`, `<=`, `>`, `>=` or `contains`, and combines thos
 `or` and parentheses. Put a value in single quotes unless it has only ASCII letters, digits and
 `_.+-`, and write a quote inside it twice. Answers are CSV, with rows in the order that they were
 loaded and groups sorted.
+
+## Limits
+
+    ./sharescan db ask 'list id, client where status = open limit 20'
+
+A list with a limit has the first N matching rows in the order that they were loaded, or all of them
+if fewer match. So it's the same whoever else is scanning. N is from 0 to 9223372036854775807, and
+`limit 0` gives the header without reading a page.
+
+The list is done at the end of the batch in which it gets those rows. By itself, it begins at its
+first page. If it joins a scan midway, it shares pages until it has N matches, gives up the pages
+after those, and then waits like any other query for the earlier ones that it missed. `status` shows
+the pages that it went through out of those planned, such as `3/4`, and `report` counts the rest as
+saved `by limits`.
 
 ## Changes
 
@@ -99,6 +113,7 @@ it was after some number of changes, and each version of a page counts as a page
   read. Which pages those are is only tested, and the rules for waiting limits leave them out too.
 - A batch crosses off the pages of its own reads and no others, even if it's cut short. A query is
   then done just if it has no page left, unless it needed a damaged one, and only then does it fail.
+  A list with a limit may be spared more, as below.
 - In the same change to the record, the findings gathered for a query are linked to that query, and
   to no other unless it asks the same thing of the same pages. Fetching the pages, and gathering
   each query's findings from them, are only tested.
@@ -124,6 +139,18 @@ it was after some number of changes, and each version of a page counts as a page
 - A plan keeps every page with a row that meets the condition, under `and`, `or` and `not` and
   across all of an index's runs, as long as the indexes list that row in order. Building an index,
   reading its directories and leaves, and that it rules any page out, are only tested.
+
+**Lists with limits.**
+
+- After a batch, a list gives up a page just if it has counted N rows on earlier pages, or an
+  earlier one was damaged. Its counts carry over to the next batch exactly. It ends just if it has
+  no page left, and damage is held against it only while it has counted too few rows.
+- A query that's done is in no group, so the scheduler gives it no page. `limit 0` is done at once.
+- The code that cuts an answer passes on at most a header and N rows, leaves nothing out before
+  that, and never cuts a row in two.
+- Picking the first matches among some pages, counting them for the right list, and sending the
+  answer through the cut are only tested. So that a whole answer is the first N matches is only
+  tested too.
 
 **A table that changes.**
 
@@ -170,8 +197,8 @@ only tested.
 - What's named so above, and the parser, loading, the locks, adding up answers and the report.
 - Whole answers are compared with a plain model's, which has ints, money, dates, `contains`, and
   long, empty and quoted texts. That's done for each single comparison, and for random conditions
-  through random loads, updates, deletes, arrivals, cancels and power cuts. Plans, rewritten pages
-  and edited indexes are compared with the rows themselves.
+  and limits through random loads, updates, deletes, arrivals, cancels and power cuts. Plans,
+  rewritten pages and edited indexes are compared with the rows themselves.
 - The fast code for reading CSV, packing, totaling, sorting indexes and printing. Each part is
   compared with a plain version on generated input.
 - That databases from earlier versions of this program still open, can be changed, and go on with
@@ -203,6 +230,10 @@ A batch ends early if its findings take too much memory. But each waiting total 
 holds some ten to fifteen times the size of its answer, however many are waiting. Choosing a page for
 an overdue query can take a look at every page: with 200,000 pages and a limit of 0, one scan took
 14 s in place of 0.6 s.
+
+On that table, `list * limit 20` takes under 0.01 s and stores 7 KB. A limit that lets all ten
+million rows through doubles the time to list them. Each list with a limit is scheduled by itself,
+so 500 of them that went far into the table took 1 to 3 s, against 0.6 s without limits.
 
 `bench/changes.sh PROGRAM FOLDER` times changes to the same table:
 
