@@ -100,80 +100,81 @@ into a new database.
 
 ## What's proved
 
-These are about calls that return, so they don't rule out a panic. The terms that the claims use are
-in src/*_rules.stet, and `stet prove --list-claims` lists the claims. A revision is the table as
-it was after some number of changes, and each version of a page counts as a page here.
+The proofs don't rule out a panic, and each is about one step of the work. That the steps add up to
+a whole answer, and that a scan goes on to its end and resumes after a kill, are only tested.
+`stet prove --list-claims` lists the claims, and their terms are in src/*_rules.stet.
+
+Below, a query's *plan* is the pages that it needs, and its *findings* are what it has got from them
+so far. The *record* is the saved state of all queries. Each version of a page counts as a page.
+
+Two gaps apply throughout. It's only tested that `submit` and `ask` queue each query with its own
+plan, its own `limit N` and the waiting limit that was typed. It's also only tested that the scan is
+right about which pages are damaged or can't be read.
 
 **Each page once.**
 
-- Every waiting query is in exactly one group of queries with the same pages, revision, limit and
-  wait, and no other query is in any. A new query gets just its plan's pages and its own limit.
-- At each read, the scheduler gives the page once to every group that still needs that version, and
-  to no other. It stops only when no query needs a page, apart from those that it was told can't be
-  read. Which pages those are is only tested, and the rules for waiting limits leave them out too.
-- A batch crosses off the pages of its own reads and no others, even if it's cut short. A query is
-  then done just if it has no page left, unless it needed a damaged one, and only then does it fail.
-  A list with a limit may be spared more, as below.
-- In the same change to the record, the findings gathered for a query are linked to that query, and
-  to no other unless it asks the same thing of the same pages. Fetching the pages, and gathering
-  each query's findings from them, are only tested.
+- A new query waits for just the pages of the plan that it's queued with. Each waiting query is on
+  the scheduler's list exactly once, and no other query is on it.
+- Each read goes once to every query that still needs that page, and to no other. The scheduler can
+  always choose another read while a query needs a page that can be read.
+- A batch crosses off just the pages that it read, even if it's cut short. A query then fails if one
+  of its pages was damaged, is done if it has no page left, and otherwise goes on waiting. Lists with
+  limits have their own rules, below.
+- A query's new findings enter the record in the same change that crosses off their pages. They go
+  to no other query, unless it asks the same thing of the same pages. Fetching the pages, gathering
+  the findings and keeping those of earlier batches are only tested.
 
-**Waiting limits.**
+**Waiting limits.** These rules leave out pages that can't be read.
 
-- If any query is at or past its waiting limit, the page is one that the longest waiting of them
-  needs, or in a tie the first to arrive. Any other such query that's passed over moves ahead of
-  that one, and nobody overtakes it. Otherwise no page is wanted by more queries than the one that's
-  chosen. That equally popular pages are read in the scan's direction is only tested.
-- After each batch, the record has each query's true wait: the reads since the last one that went to
-  it. That the wait carries over a restart, and that the limit is the command line's, are only
-  tested.
+- A query is overdue once it's at its waiting limit. The next page is then one that the longest
+  waiting overdue query needs, or in a tie the first to arrive. An overdue query that's passed over
+  moves ahead of that one, and nobody overtakes it.
+- If no query is overdue, no page is wanted by more queries than the one that's chosen. The order of
+  equally popular pages is only tested.
+- After each batch, the record has each query's true wait: the reads since the last that went to it.
 
 **The right rows.**
 
-- Of the pages that were read for it, a query's matches are exactly the rows that meet its own
-  condition, whichever other queries share them. That covers every operator, `and`, `or` and `not`,
-  and every kind of column. The proof starts from the parsed query and the unpacked cells, and ends
-  at the set of rows.
-- Each time that some pages are served, a comparison that their queries have in common is evaluated
-  once. The report's counts of that are only tested.
-- A plan keeps every page with a row that meets the condition, under `and`, `or` and `not` and
-  across all of an index's runs, as long as the indexes list that row in order. Building an index,
-  reading its directories and leaves, and that it rules any page out, are only tested.
+- In the pages that were read for it, a query matches exactly the rows that meet its own condition,
+  whoever shares those pages. That covers every operator, `and`, `or` and `not`, and every kind of
+  column. Parsing the query, unpacking the cells, and listing or totaling the rows are only tested.
+- A comparison that queries have in common is evaluated once each time that they're served pages
+  together. The report's counts of that are only tested.
+- A plan keeps every page that has a matching row, as long as the indexes are right. Building and
+  reading an index, and that it rules any page out, are only tested.
 
 **Lists with limits.**
 
-- After a batch, a list gives up a page just if it has counted N rows on earlier pages, or an
-  earlier one was damaged. Its counts carry over to the next batch exactly. It ends just if it has
-  no page left, and damage is held against it only while it has counted too few rows.
-- A query that's done is in no group, so the scheduler gives it no page. `limit 0` is done at once.
+- After a batch, a list gives up just the pages that come after the Nth row in its count, or after a
+  damaged page. It ends when it has no page left, and not before.
+- A query that's done is given no page. `limit 0` is done at once.
 - The code that cuts an answer passes on at most a header and N rows, leaves nothing out before
   that, and never cuts a row in two.
-- Picking the first matches among some pages, counting them for the right list, and sending the
-  answer through the cut are only tested. So that a whole answer is the first N matches is only
-  tested too.
+- That a list's answer is its first N matches is only tested. That takes picking and counting the
+  matches, keeping the count from batch to batch, and sending the answer through the cut. It's also
+  only tested that a list fails for damage before its last row, and for no other.
 
 **A table that changes.**
 
-- A query waits with the revision of the catalog that it was planned on. No read, and no other
-  query's arriving or being canceled, alters that. It's only given versions that span its revision.
-- No version spans a change to its page, among the changes that the scan found and put in order.
-  Finding those, and fetching the right bytes for a version, are only tested.
-- In the pages that it reads, a change chooses exactly the rows that meet its condition. It's
-  planned as a query is. Rewriting those rows, and editing the indexes, are only tested.
+- A query is only given pages as they were when it was planned, whatever is read and whichever
+  queries arrive or are canceled. That assumes that the scan knows when each page changed. Finding
+  that out, and fetching the right bytes for a version, are only tested.
+- In the pages that it reads, a change chooses exactly the rows that meet its condition. That it
+  reads all of the pages that it needs, rewrites those rows and edits the indexes is only tested.
 
 **Other people's queries.**
 
-- Ids only go up, so queuing never replaces another query's record.
-- Queuing, canceling or forgetting a query leaves every other query's record as it was, with the
-  pages that it still needs and how long it has waited. A waiting query can always be canceled, and
-  then leaves its group. One that has ended can always be forgotten.
-- A file of findings is only removed if no query in the record refers to it. That no scan changes
-  the record meanwhile is only tested.
-- A batch's findings begin a file, or go after the record's last link. That the file's name is
-  unused and that this link is the last, so that no answer is written over, is only tested.
+- Ids only go up, so a new query never takes another's place.
+- Queuing, canceling or forgetting a query leaves every other query as it was in the record, with
+  the pages that it still needs and how long it has waited. A waiting query can always be canceled,
+  and then gets no more pages. One that has ended can always be forgotten.
+- A file of findings is only removed if no query in the record refers to it.
+- A batch's findings begin a file, or go after those that the record says were written last. That
+  this never writes over an answer is only tested.
+- The locks that keep two commands from changing the record at once are only tested.
 
 **The order of syncs.** These say which calls come first. That this order survives a power cut is
-only tested.
+only tested. The catalog is the file that says what the table consists of.
 
 - A batch replaces the saved record only after its findings and the new record are synced, and the
   folder too unless it's marked as the scan's first batch.
