@@ -1,10 +1,11 @@
 // These tests run the real main on a simulated machine.
+import io
 import random
 import shlex
 import tasks
 import server/scenarios {
   becomes_true, set_disk_fault, start_command, power_loss, CommandResult, check_all_or_nothing,
-  check_concurrent, read_file_bytes, remove_file, run_command, write_file,
+  check_concurrent, main_host, read_file_bytes, remove_file, run_command, write_file,
 }
 import ./model { Edit, Field, Pick, Question, Row, Shape, Stored, Test }
 
@@ -752,6 +753,30 @@ test "a change that needs a damaged or missing file changes nothing" with scenar
 
     write_file("db/{file}", contents)
     expect table_state.map(command => output(command)) == before
+  })
+}
+
+fn move(from: Path, to: Path) {
+  main_host().run_function(() => io.rename(from, to) catch _ { panic("it can be moved") })
+}
+
+test "a load finishes on its own database, though another is moved into its place" with scenarios {
+  with_machine(() => {
+    for name in ["db", "new"] { _ = output("{name} create id:int") }
+    _ = output("db load -", "id\n1\n2\n3\n")
+    _ = output("db delete 'where id = 3'")
+    _ = output("new load -", output("db ask 'list *'"))
+
+    loader = start_command("db load -")
+    loader.type_text("id\n4\n")
+    expect loader.wait_for_exit(1s) is none
+    move("db", "old")
+    move("new", "db")
+    loader.close_input()
+
+    expect loader.wait_for_exit(1m) == 0 and loader.stdout() == "loaded 1 row\n"
+    expect output("db ask 'list *'") == "id\n1\n2\n"
+    expect output("old ask 'list *'") == "id\n1\n2\n4\n"
   })
 }
 
