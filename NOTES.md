@@ -23,6 +23,7 @@
 8. No change is lost or applied twice, and it touches only the rows and cells that it names.
 9. My list never has more rows than its limit, and has fewer only if no more match.
 10. No page is read for my query once it's done.
+11. My command reads and changes only the database that it began on.
 
 ## Other rules that a user would notice
 
@@ -46,6 +47,10 @@
 - Texts are printed exactly as they were stored, so one that starts with `=` isn't escaped.
 - `create` refuses a folder that has another database's queries, or a numbered file in pages/,
   indexes/ or findings/. From then on, those three folders are the database's own.
+- A command whose database's folder is moved finishes there. If the folder is removed or emptied,
+  it exits with 3, unless it had no more need of it. Files that are copied over a database's own
+  don't count as another database, but as a mix of the two.
+- DATABASE may be a symbolic link, but no link inside the folder is followed.
 - Column names are ASCII letters, digits and `_`, and can't be `not`. Columns and indexes are fixed
   when the table is created.
 - A file to load has to name exactly the table's columns, in any order. One bad row refuses the

@@ -96,7 +96,8 @@ scan reads the oldest, and takes the next when it comes round again.
 
 **Old versions stay on the disk,** and so do deleted rows. Each change adds the pages and index
 leaves that it rewrote. To get the space back, or to erase deleted data, load the answer to `list *`
-into a new database.
+into a new database, and move that into place. A command that's running at that moment finishes on
+the old one, so the new one lacks any change that was made after the `list *`.
 
 ## What's proved
 
@@ -204,6 +205,8 @@ only tested. The catalog is the file that says what the table consists of.
   compared with a plain version on generated input.
 - That databases from earlier versions of this program still open, can be changed, and go on with
   their scans.
+- That a command keeps to its own database. Its folder is moved, removed, or emptied and filled
+  again, before each file operation of ten commands.
 - Kills, power cuts and disk failures during commands, and commands that run at the same time, on a
   simulated machine. test/run.sh tries real kills, and staff who ask or update at the same time, on
   a million rows.

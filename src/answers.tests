@@ -17,7 +17,7 @@ fn save_chain(database: Database, take chain: List<List<Part>>) -> Extent? {
   for file, found in take chain {
     written = parts.link(last, found)
     (all, link) = (written.flatten(), written[written.size - 1])
-    io.save(database.block_file(:findings, file), all, durable: false)
+    io.save("db/findings/{file}", all, durable: false)
     last = Extent {
       area: :findings,
       file,
@@ -60,7 +60,7 @@ fn answer_of(
     })
   }
 
-  database = Database { folder: "db" }
+  database = Database.make("db")
   last = save_chain(database, found.chunks(2).map(pair => copy pair))
   Answer(
     Findings.read(database, last),
@@ -134,22 +134,20 @@ fn large_part(page: Size) -> Part {
 }
 
 test "large parts can be printed after their files are removed, however many there are" {
-  database = Database { folder: "db" }
+  database = Database.make("db")
   count = max_open_files + 3
   findings =
     Findings.read(database, save_chain(database, List.filled_by(count, page => [large_part(page)])))
   expect findings.files.size == max_open_files
 
-  for file in 0..count {
-    io.remove(database.block_file(:findings, file), durable: false)
-  }
+  for file in 0..count { io.remove("db/findings/{file}", durable: false) }
 
   expect Answer(findings, :rows([0]), none, Schema.parse(["id:int"])).text()
     == "id\n" + List.filled_by(count, page => "{page}\n".repeat(2100)).join("")
 }
 
 test "damage to a large part is found before anything is printed" {
-  database = Database { folder: "db" }
+  database = Database.make("db")
   last = save_chain(database, [[large_part(0), large_part(1)]])
   at = each(0, 4199, 4200, 8399)
   Fs.files["db/findings/0"][at] ^= 1

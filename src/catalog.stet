@@ -41,7 +41,6 @@ pub fn Catalog.new(take schema: Schema, indexed: [Text], page_rows: PageRows) ->
 }
 
 pub fn create(database: Database, empty: Catalog) {
-  database.make_folders()
   locks.create(database)
   _lock = locks.for_table(database)
   if database.has(file_name) { fail Refusal { message: "there's already a database there" } }
@@ -60,8 +59,9 @@ fn check_no_block_files(database: Database) {
   }
 }
 
-pub fn check_exists(database: Database) {
-  if not database.has(file_name) { fail Refusal { message: "there's no database there" } }
+pub fn open_database(path: Path) -> Database {
+  if Database.at(path) is some(database) and database.has(file_name) { return database }
+  fail Refusal { message: "there's no database there" }
 }
 
 pub fn Catalog.pages(self) -> Pages { Pages { in_first_layout: @first_pages, shelves: @shelves } }

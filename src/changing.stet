@@ -7,7 +7,7 @@ import cores
 import file_changes { Writer }
 import io
 import ./catalog { Catalog }
-import ./files { Blocks, Damaged, Database, Extent }
+import ./files { Blocks, Damaged, Database, Extent, changes_file }
 import ./locks
 import ./planner { Plan, Planner }
 import ./query { Change }
@@ -43,9 +43,9 @@ pub fn apply(database: Database, change: Change) -> Int {
 }
 
 fn drop_blocks(database: Database, from: Size) {
-  if from == 0 { return io.remove(database.changes_path(), durable: false) }
+  if from == 0 { return database.remove(:pages, changes_file, durable: false) }
 
-  file = io.open_to_write(database.changes_path(), create: false)
+  file = database.open_to_write(:pages, changes_file, create: false)
   if file.size() > from { file.resize(from) }
 }
 
@@ -58,8 +58,8 @@ fn add_blocks(database: Database, edit catalog: Catalog, change: Change, plan: P
   }
 
   start = catalog.changes_size
-  file = io.open_to_write(database.changes_path(), create: start == 0)
-  if file.size() < start { fail Damaged { file: "pages/{files.changes_file}" } }
+  file = database.open_to_write(:pages, changes_file, create: start == 0)
+  if file.size() < start { fail Damaged { file: "pages/{changes_file}" } }
 
   history = History.read(database, [Need { revision: plan.revision, pages: plan.pages }])
   var count = 0, moved = List<(Size, Extent)>()

@@ -11,7 +11,7 @@ with Fs, Disk, FileInfo, FileControl = FakeDisk.new()
 
 // Makes a table of two loads, each of four pages with one row. Every fee is 0.
 fn loaded_table() -> Database {
-  database = Database { folder: "db" }
+  database = Database.make("db")
   catalogs.create(database, Catalog(Schema.parse(["id:int", "fee:int"]), ["id"], 1))
   for start in [0, 4] {
     io.save("rows.csv", "id,fee\n" + List.filled_by(4, at => "{start + at},0\n").join(""))
@@ -41,7 +41,8 @@ test "whichever change to the disk fails, an update gives its space back unless 
   (before, changes_before) = (Fs.files, Fs.changes_tried)
   Fs.failing_changes = [each(0..20)]
   _ = update(database, "id = 9 where id > 2") catch io.Error(error) {
-    expect error.path.starts_with("db/catalog") or Fs.files == before
+    was_saving = error.path is "db/locks/catalog.next" | "db/catalog" | "db"
+    expect was_saving or Fs.files == before
     return
   }
 
@@ -110,7 +111,8 @@ test "a killed update that a later command has seen survives a power cut" {
   }
 
   Disk.restart(each(0..12))
-  submit_sum(database)
-  run_to_end(database)
-  expect sum_of(database, 1) == 1
+  reopened = catalogs.open_database("db")
+  submit_sum(reopened)
+  run_to_end(reopened)
+  expect sum_of(reopened, 1) == 1
 }

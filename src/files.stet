@@ -10,33 +10,82 @@ import io
 // Stored bytes aren't the ones that were written.
 pub data Damaged { file: Text }
 
-pub type Database { pub folder: Path }
+// The database that a command began on is no longer in its folder.
+pub data Replaced {}
 
-pub fn Database.make_folders(self) {
-  io.make_folders(@folder)
-  for area in Area.all { io.make_folders("{@folder}/{area.name}") }
+// It holds its folder open and has no path, so it stays the same database if that's moved.
+pub type Database {
+  pub readonly folder: io.Folder,
+  // A folder can also be emptied and filled again. No command replaces locks/, so that tells one
+  // database from the next, and holding it open keeps another from getting its inode.
+  own_locks: io.Folder?,
 }
 
-// Replaces a file whole, so a reader needs no lock, and a crash leaves the old file or the new.
+pub const locks_folder = "locks"
+
+// Returns none if there's no folder there.
+pub fn Database.at(path: Path) -> Database? {
+  folder = io.Folder.open_to_edit(path) catch io.Error { reason: :missing | :not_folder, .. } {
+    return none
+  }
+
+  Database.of(folder)
+}
+
+// Makes any of its folders that are missing.
+pub fn Database.make(path: Path) -> Database {
+  folder = io.Folder.open_or_create(path)
+  for area in Area.all { folder.make_folders(area.name) }
+  folder.make_folders(locks_folder)
+  Database.of(folder)
+}
+
+fn Database.of(take folder: io.Folder) -> Database {
+  // A copy that lacks it can still be read.
+  own_locks = some(folder.subfolder(locks_folder)) catch io.Error { reason: :missing, .. } { none }
+  Database { folder, own_locks }
+}
+
+// If this succeeds, all that has been found in the folder so far was this database's.
+fn Database.check_not_replaced(self) {
+  is_same = match (@own_locks?.stat(), @folder.stat(locks_folder)) {
+    (some(own), some(found)) => own.is_same_file(found)
+    (none, none) => true
+    else => false
+  }
+
+  if not is_same { fail Replaced {} }
+}
+
+// Every change and every lock goes through one of these, so none can reach another database.
+pub fn Database.subfolder(self, name: Str) -> io.Folder {
+  found = @folder.subfolder(name)
+  @check_not_replaced()
+  found
+}
+
+// Replaces a file whole, so a reader needs no lock, and a crash leaves the old file or the new. The
+// caller has to keep all others from saving it.
 pub fn Database.save<T: Bytes<Anywhere>>(self, name: Str, value: T) {
-  io.save("{@folder}/{name}", stored_form(value))
+  @stage(name, value)
+  @publish(name)
+  @sync()
 }
 
-// Does the first half of a save, for a caller who keeps all others from doing so. The file itself
-// doesn't change yet.
+// Does the first part of a save. The file itself doesn't change yet.
 pub fn Database.stage<T: Bytes<Anywhere>>(self, name: Str, value: T) {
-  (path, draft): (Path, Path) = ("{@folder}/{name}", "{@folder}/{name}.next")
-  if io.exists(draft) { io.remove(draft, durable: false) }
-  io.stage(path, stored_form(value), draft)
+  (drafts, draft) = (@subfolder(locks_folder), "{name}.next")
+  if drafts.exists(draft) { drafts.remove(draft, durable: false) }
+  @folder.stage(name, stored_form(value), draft, drafts: drafts)
 }
 
 // Puts what was staged in the file's place. A power cut may undo that until `sync`.
 pub fn Database.publish(self, name: Str) {
-  io.rename("{@folder}/{name}.next", "{@folder}/{name}", durable: false)
+  @subfolder(locks_folder).rename("{name}.next", name, durable: false, into: @folder)
 }
 
 // Makes durable the files that have been saved or published, by anyone.
-pub fn Database.sync(self) { io.sync(@folder) }
+pub fn Database.sync(self) { @folder.sync() }
 
 fn stored_form<T: Bytes<Anywhere>>(value: T) -> List<u8> {
   var stored = List.filled(4, u8(0))
@@ -46,12 +95,17 @@ fn stored_form<T: Bytes<Anywhere>>(value: T) -> List<u8> {
 }
 
 pub fn Database.read<T: Bytes<Anywhere> + Owned>(self, name: Str) -> T {
-  stored = io.read("{@folder}/{name}")
+  stored = @folder.read(name)
+  @check_not_replaced()
   checksum = stored.le32(0) else fail Damaged { file: name }
   decode<T>(stored[4..], checksum) else fail Damaged { file: name }
 }
 
-pub fn Database.has(self, name: Str) -> Bool { io.exists("{@folder}/{name}") }
+pub fn Database.has(self, name: Str) -> Bool {
+  exists = @folder.exists(name)
+  @check_not_replaced()
+  exists
+}
 
 // The folders that hold block files.
 pub type Area = pages | indexes | findings
@@ -71,24 +125,27 @@ pub fn write_block(edit writer: file_changes.Writer, area: Area, file: Int, bloc
   Extent.of(area, file, offset, block)
 }
 
-pub fn Database.block_file(self, area: Area, file: Int) -> Path { "{@folder}/{area.name}/{file}" }
+pub fn Database.open_to_write(self, area: Area, file: Int, create: Bool = true) -> io.File {
+  @subfolder(area.name).open_to_write("{file}", create)
+}
+
+pub fn Database.remove(self, area: Area, file: Int, durable: Bool = true) {
+  @subfolder(area.name).remove("{file}", durable)
+}
 
 // Updates and deletes add all of their blocks to one file of pages, whose number no load can have.
 pub const changes_file = -1
-
-pub fn Database.changes_path(self) -> Path { @block_file(:pages, changes_file) }
 
 pub fn write_change(edit writer: file_changes.Writer, block: [u8]) -> Extent {
   write_block(edit writer, :pages, changes_file, block)
 }
 
 pub fn Database.block_files(self, area: Area) -> List<Int> {
-  io.list_names("{@folder}/{area.name}").filter_map(name => name.to_int())
+  @subfolder(area.name).list_names().filter_map(name => name.to_int())
 }
 
-pub fn Database.open(self, extent: Extent) -> io.File {
-  io.open(@block_file(extent.area, extent.file))
-}
+// If this finds another database's file, the extent's checksum tells.
+pub fn Database.open(self, extent: Extent) -> io.File { @folder.open(extent.file_name()) }
 
 pub fn Database.read_block<T: Bytes<Anywhere> + Owned>(self, extent: Extent) -> T {
   read_block<T>(@open(extent), extent)
@@ -175,7 +232,9 @@ pub fn Shelf.extent(self, at: Int) -> Extent {
   }
 }
 
-fn Extent.damage(self) -> Damaged { Damaged { file: "{@area.name}/{@file}" } }
+fn Extent.file_name(self) -> Text { "{@area.name}/{@file}" }
+
+fn Extent.damage(self) -> Damaged { Damaged { file: @file_name() } }
 
 fn decode<T: Bytes<Anywhere> + Owned>(encoded: [u8], checksum: u32) -> T? {
   if crc.crc32c(0, encoded) != checksum { return none }

@@ -16,7 +16,7 @@ import ./rows { Packed, Rows }
 // Adds all of the rows or none, and returns how many there were. A scan can go on meanwhile.
 pub fn load(database: Database, take input: Input) -> Int {
   // A save that fails may still have happened, so no file is removed once one has been tried.
-  claim before io.remove { Catalog.save never called }
+  claim before io.Folder.remove { Catalog.save never called }
 
   _lock = locks.for_table(database)
   var catalog = Catalog.read(database)
@@ -25,8 +25,8 @@ pub fn load(database: Database, take input: Input) -> Int {
   // Each file is named after its first page, so it can only replace one that nothing refers to.
   add_files(database, edit catalog, input, first_page) catch failure {
     // Nothing refers to them, so one that can't be removed only wastes space.
-    io.remove(database.block_file(:pages, first_page), durable: false) catch _ {}
-    io.remove(database.block_file(:indexes, first_page), durable: false) catch _ {}
+    database.remove(:pages, first_page, durable: false) catch _ {}
+    database.remove(:indexes, first_page, durable: false) catch _ {}
     fail failure
   }
 
@@ -35,7 +35,7 @@ pub fn load(database: Database, take input: Input) -> Int {
 }
 
 fn add_files(database: Database, edit catalog: Catalog, take input: Input, first_page: Size) {
-  file = io.open_to_write(database.block_file(:pages, first_page))
+  file = database.open_to_write(:pages, first_page)
   add_pages(file, edit catalog, input)
   add_runs(database, file, edit catalog, first_page)
 }
@@ -73,7 +73,7 @@ fn add_runs(database: Database, page_file: io.File, edit catalog: Catalog, first
   run_pages = catalog.run_pages()
   for start in first_page..end by run_pages { jobs.push(:sort(start, min(start + run_pages, end))) }
 
-  file = io.open_to_write(database.block_file(:indexes, first_page))
+  file = database.open_to_write(:indexes, first_page)
   file_changes.write_from(file, 0, (edit writer) => {
     (used, runs) = cores.fold(
       jobs,

@@ -6,7 +6,7 @@ with Fs, Disk, FileInfo, FileControl = FakeDisk.new()
 
 // Makes a table into which rows.csv has been loaded once, as 10 pages.
 fn loaded_table() -> Database {
-  database = Database { folder: "db" }
+  database = Database.make("db")
   catalogs.create(database, Catalog(Schema.parse(["id:int"]), ["id"], 2))
   io.save("rows.csv", "id\n" + List.filled_by(20, id => "{id}\n").join(""))
   _ = load(database, Input.open("rows.csv"))
@@ -25,7 +25,8 @@ test "whichever change to the disk fails, a load gives its space back unless it 
   (before, changes_before) = (Fs.files.keys().sorted(), Fs.changes_tried)
   Fs.failing_changes = [each(0..20)]
   _ = load(database, Input.open("rows.csv")) catch io.Error(error) {
-    expect error.path.starts_with("db/catalog") or Fs.files.keys().sorted() == before
+    was_saving = error.path is "db/locks/catalog.next" | "db/catalog" | "db"
+    expect was_saving or Fs.files.keys().sorted() == before
     return
   }
 

@@ -5,7 +5,7 @@ import system
 import ./catalog { Catalog, PageRows }
 import ./changing
 import ./csv_chunks { Input }
-import ./files { Damaged, Database }
+import ./files { Damaged, Database, Replaced }
 import ./loading
 import ./locks
 import ./parser
@@ -79,13 +79,15 @@ fn scan(database: Database, options: Run) {
   }
 }
 
-fn run(database: Database, command: Command) {
-  if command is not :create(_, _) { catalog.check_exists(database) }
+fn run(path: Path, command: Command) {
+  if command is :create(columns, options) {
+    empty = Catalog(Schema.parse(columns), options.index, options.page_rows)
+    return catalog.create(Database.make(path), empty)
+  }
 
+  database = catalog.open_database(path)
   match command {
-    :create(columns, options) => {
-      catalog.create(database, Catalog(Schema.parse(columns), options.index, options.page_rows))
-    }
+    :create(_, _) => {}
     :load(file) => {
       added = loading.load(database, Input.open(file.path()))
       io.write_stdout("loaded {added.with_noun("row", "rows")}\n")
@@ -123,10 +125,11 @@ fn complain(exit_code: u8, message: Str) -> u8 {
 
 fn main() -> u8 {
   arguments = cli.read<Arguments>("sharescan") catch e { return cli.report(e) }
-  run(Database { folder: arguments.database.path() }, arguments.command) catch failure {
+  run(arguments.database.path(), arguments.command) catch failure {
     return match failure {
       Refusal(refusal) => complain(1, refusal.message)
       Damaged(damage) => complain(3, "the database's file {damage.file} is damaged")
+      Replaced(_) => complain(3, "the database was removed or replaced during the command")
       io.Error(error) => complain(3, error.unquoted())
     }
   }

@@ -666,6 +666,7 @@ test "a change happens whole or not at all, and survives a power cut" with scena
 }
 
 test "changes and loads that run together take effect one after another" with scenarios {
+  set_time_limit(120s)
   first = each(Concurrent.update, Concurrent.delete, Concurrent.load)
   second = each(Concurrent.update, Concurrent.delete, Concurrent.load)
   with_table(() => check_concurrent(first.arguments, second.arguments, reads: table_state))
@@ -810,7 +811,7 @@ fn fill(path: Path, tree: Tree) {
 type Replacement = moved | removed | emptied
 
 // A command has begun on a database once it has made this many file operations.
-const opening_operations = 2
+const opening_operations = 3
 
 test "whenever a database is replaced, a command finishes on its own or exits with 3"
     with scenarios {

@@ -2,7 +2,7 @@
 import file_changes
 import io
 import ./crowd { Find, Task, have_different_queries }
-import ./files { Database, Extent }
+import ./files { Area, Database, Extent }
 import ./groups
 import ./parts { Part }
 import ./progress { Progress }
@@ -178,7 +178,7 @@ fn to_last_file(database: Database, tasks: [Task], record: Progress) -> Addition
   if end >= full_file_bytes or not is_ours { return none }
 
   // If the file is damaged, that only concerns the answers that are in it already.
-  stat = try io.stat(database.block_file(:findings, last.file))
+  stat = try database.subfolder(Area.findings.name).stat("{last.file}")
   if stat.size < end { return none }
   Addition { file: last.file, start: end }
 }
@@ -191,7 +191,7 @@ pub fn Addition.save(self, database: Database) {
 
   claim before file_changes.write_from(_, at, _) { at == @start }
 
-  file = io.open_to_write(database.block_file(:findings, @file), create: @start == 0)
+  file = database.open_to_write(:findings, @file, create: @start == 0)
   file_changes.write_from(file, @start, (edit writer) => for bytes in @bytes { writer.add(bytes) })
   file.sync()
 }

@@ -14,7 +14,7 @@ with Fs, Disk, FileInfo, FileControl = FakeDisk.new()
 
 // Makes a table of 20 pages, where page n has the ids 4n to 4n + 3. Only page 7 has an audit.
 fn indexed_table() -> Database {
-  database = Database { folder: "db" }
+  database = Database.make("db")
   schema = Schema.parse(["id:int", "status:text", "fee:int"])
   catalogs.create(database, Catalog(schema, ["status", "id"], 4))
   var rows = "id,status,fee\n"
@@ -106,7 +106,7 @@ fn any_condition(
 
 test "a plan keeps every page with a match, across the runs of several loads" (seed: u32) {
   var rng = random.new(seed)
-  database = Database { folder: "db" }
+  database = Database.make("db")
   schema = Schema.parse(["id:int", "client:text", "fee:money"])
   page_rows = pick(edit rng, [1, 2, 5])
   catalogs.create(database, Catalog(schema, ["client", "id"], page_rows))

@@ -15,8 +15,7 @@ fn read_back(groups: [List<Int>], next_id: Int) -> Progress {
     saved.waiters.push(Waiter { ids, pending: BitSet.of([0]), wait_limit: 1 })
   }
 
-  database = Database { folder: "db" }
-  database.make_folders()
+  database = Database.make("db")
   database.save(file_name, saved)
   Progress.read(database)
 }

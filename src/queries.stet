@@ -20,8 +20,8 @@ const takeover_interval = 10ms
 // Queues all of the queries or none, and returns their ids. Each sees the table as it is now.
 pub fn submit(database: Database, texts: [Text], wait_limit: Size) -> List<Int> {
   // A query mustn't outlast the pages that it needs, so their catalog is synced before it's saved.
-  claim before io.save {
-    after Catalog.read returned _ { io.sync(database.folder) returned _ }
+  claim before io.Folder.rename {
+    after Catalog.read returned _ { io.Folder.sync(database.folder, "") returned _ }
   }
 
   claim before Progress.admit(_, _, _, given, _) { given == wait_limit }
@@ -117,12 +117,12 @@ pub fn forget(database: Database, ids: [Int]) {
 // Queries that were scanned together share files, each of which stays until none refers to it.
 fn remove_unused_findings(database: Database) {
   // No file is removed until the record that has no use for it is synced.
-  claim before io.remove {
-    after Progress.read returned _ { io.sync(database.folder) returned _ }
+  claim before io.Folder.remove {
+    after Progress.read returned _ { io.Folder.sync(database.folder, "") returned _ }
   }
 
   // No file is removed that any query in that record refers to.
-  claim never uses io.remove except [remove_findings]
+  claim never uses io.Folder.remove except [remove_findings]
   claim before remove_findings(_, file) {
     last Progress.read returned record and not record.refers_to(file)
   }
@@ -139,6 +139,4 @@ fn remove_unused_findings(database: Database) {
   }
 }
 
-fn remove_findings(database: Database, file: Int) {
-  io.remove(database.block_file(:findings, file))
-}
+fn remove_findings(database: Database, file: Int) { database.remove(:findings, file) }

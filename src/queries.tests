@@ -4,12 +4,12 @@ import ./schema { Schema }
 with Fs, Disk, FileInfo, FileControl = FakeDisk.new()
 
 test "findings that a scan has written, and not yet recorded, aren't removed as unused" {
-  database = Database { folder: "db" }
+  database = Database.make("db")
   catalog.create(database, Catalog(Schema.parse(["id:int"]), [], 2))
   _ = tasks.all(
     () => {
       _lock = locks.for_progress(database)
-      io.save(database.block_file(:findings, 0), "found")
+      io.save("db/findings/0", "found")
       _ = tasks.sleep(2s)
       expect database.block_files(:findings) == [0]
     },

@@ -13,7 +13,7 @@ with Fs, Disk, FileInfo, FileControl = FakeDisk.new()
 
 // Makes a table of one indexed column, with a load for each list of values.
 fn table_of(kind: Kind, loads: [List<Value>], page_rows: Int) -> Database {
-  (database, schema) = (Database { folder: "db" }, Schema.parse(["key:{kind.name}"]))
+  (database, schema) = (Database.make("db"), Schema.parse(["key:{kind.name}"]))
   catalogs.create(database, Catalog(schema, ["key"], page_rows))
   every_row = Query { selection: :rows([0]), condition: :all([]) }
   for values in loads {
@@ -26,7 +26,7 @@ fn table_of(kind: Kind, loads: [List<Value>], page_rows: Int) -> Database {
 
 fn reindex(database: Database, edit catalog: Catalog, page: Size, before: [Value], after: [Value]) {
   edits = Edits.of_page(page, Cells.of(before), Cells.of(after))
-  file = io.open_to_write(database.changes_path())
+  file = io.open_to_write("db/pages/-1")
   file_changes.write_from(file, file.size(), (edit writer) => {
     catalog.indexes[0].runs = edited_runs(
       database,

@@ -17,14 +17,14 @@ type Watched = Int where 0 <= it < 6
 
 // Makes a table in which each page has one row, with the page's number.
 fn numbered_table() -> Database {
-  database = Database { folder: "db" }
+  database = Database.make("db")
   catalogs.create(database, Catalog(Schema.parse(["id:int"]), [], 1))
   for (start, count) in [(0, 511), (511, 3)] {
     io.save("rows.csv", "id\n" + List.filled_by(count, at => "{start + at}\n").join(""))
     _ = loading.load(database, Input.open("rows.csv"))
   }
 
-  io.save(database.changes_path(), "")
+  io.save("db/pages/-1", "")
   database
 }
 

@@ -106,10 +106,10 @@ data Unsaved { findings: Addition?, is_first: Bool }
 // The caller has to sync the database afterward, unless it saves another batch.
 fn Unsaved.save(self, database: Database, record: Progress) {
   // The record is only replaced once its findings, its own bytes and the batch before are synced.
-  claim before io.rename {
+  claim before io.Folder.rename {
     (@findings is none or Addition.save returned _)
-      and io.stage(durable: true) returned _
-      and (@is_first or io.sync(database.folder) returned _)
+      and io.Folder.stage(durable: true) returned _
+      and (@is_first or io.Folder.sync(database.folder, "") returned _)
   }
 
   // None of these depends on another, so they wait for the disk together.

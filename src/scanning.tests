@@ -12,7 +12,7 @@ with Fs, Disk, FileInfo, FileControl = FakeDisk.new()
 
 // Makes a table with two rows in each page, and queues some queries.
 fn table_with(texts: [Text], row_count: Size = 200) -> Database {
-  database = Database { folder: "db" }
+  database = Database.make("db")
   catalogs.create(database, Catalog(Schema.parse(["id:int", "office:int"]), ["id"], 2))
   io.save("rows.csv", "id,office\n" + List.filled_by(row_count, id => "{id},{id % 3}\n").join(""))
   _ = loading.load(database, Input.open("rows.csv"))
@@ -183,7 +183,7 @@ test "a scan keeps its place when it passes over unreadable pages" {
 }
 
 test "a total counts each page once, though some have very many groups and others few" {
-  database = Database { folder: "db" }
+  database = Database.make("db")
   catalogs.create(database, Catalog(Schema.parse(["office:int"]), [], max_sheet_rows))
   sizes = List.filled_by(4, _ => each(2, parts.few_groups + 1))
   for size in sizes {
@@ -200,8 +200,8 @@ test "a total counts each page once, though some have very many groups and other
 
 // Makes a table of one sheet, in which the rows take turns among this many offices.
 fn sheet_with(texts: [Text], offices: Int) -> Database {
-  database = Database { folder: "db" }
   io.remove_tree("db")
+  database = Database.make("db")
   catalogs.create(database, Catalog(Schema.parse(["id:int", "office:int"]), [], 200))
   rows = List.filled_by(200 * min_sheet_pages, id => "{id},{id % offices}\n")
   io.save("rows.csv", "id,office\n" + rows.join(""))
@@ -344,8 +344,9 @@ test "a power cut can't keep a query and lose a killed load whose rows it covers
   var disk = disk_after_kill(10, () => { _ = queries.submit(database, ["total count"], 5) })
   with Fs, Disk, FileInfo, FileControl = edit disk {
     Disk.restart(each(0..12))
-    _ = run(database, 10, 10)
-    if Progress.read(database).tickets.has(1) { expect answer_of(database, 1) == "count\n4\n" }
+    reopened = catalogs.open_database("db")
+    _ = run(reopened, 10, 10)
+    if Progress.read(reopened).tickets.has(1) { expect answer_of(reopened, 1) == "count\n4\n" }
   }
 }
 
@@ -353,12 +354,13 @@ test "a power cut loses at most one batch more than a kill would" {
   database = table_with(["list id"], row_count: 8)
   var disk = disk_after_kill(48, () => { _ = run(database, 1, 10) })
   with Fs, Disk, FileInfo, FileControl = edit disk {
-    published = Progress.read(database).work.page_reads
+    published = Progress.read(catalogs.open_database("db")).work.page_reads
     Disk.restart(each(0..6))
-    expect Progress.read(database).work.page_reads >= published - 1
+    reopened = catalogs.open_database("db")
+    expect Progress.read(reopened).work.page_reads >= published - 1
 
-    _ = run(database, 10, 10)
-    expect answer_of(database, 1) == "id\n0\n1\n2\n3\n4\n5\n6\n7\n"
-    expect Progress.read(database).work.page_reads == 4
+    _ = run(reopened, 10, 10)
+    expect answer_of(reopened, 1) == "id\n0\n1\n2\n3\n4\n5\n6\n7\n"
+    expect Progress.read(reopened).work.page_reads == 4
   }
 }
