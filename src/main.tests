@@ -852,6 +852,41 @@ test "whenever a database is replaced, a command finishes on its own or exits wi
   })
 }
 
+const namesakes = """
+  id,client,preparer,status,due
+  1,ana,ana,open,2027-03-15
+  2,Birch LLC,ben,due,2027-04-15
+  3,preparer,cho,open,2027-04-15
+  4,Preparer,ana,filed,2027-03-15
+
+  """
+
+test "a text column's name is refused as a value, unless it's in quotes" with scenarios {
+  with_machine(() => {
+    _ = output("db create id:int client:text preparer:text status:text due:date --page-rows 2")
+    expect output("db load -", namesakes) == "loaded 4 rows\n"
+    for (command, word) in [
+      ("delete 'where client != preparer'", "preparer"),
+      ("update 'status = filed, client = preparer where id = 1'", "preparer"),
+      (
+        "submit 'total count' 'list id where id > 0 and not (client contains status) limit 2'",
+        "status",
+      ),
+      ("ask 'total count where status < client'", "client"),
+    ] {
+      outcome = run_command("db {command}")
+      expect outcome.exit_code == 1 and outcome.stdout == ""
+      expect outcome.stderr.starts_with("sharescan: {word} is a column")
+        and outcome.stderr.contains("quotes")
+    }
+
+    expect output(`db submit "total count where client != 'preparer'"`) == "1\n"
+    expect output(`db ask "list id where client = 'preparer' or client = Preparer or status = due"`)
+      == "id\n2\n3\n4\n"
+    expect output("db ask 'list *'") == namesakes
+  })
+}
+
 const limits_queue = """
   id,client,status,limit
   1,"Acme, Inc.",open,100
