@@ -1107,6 +1107,20 @@ test "a list with a limit joins a scan from before there were limits" with scena
   })
 }
 
+// The last version that took a column's name for a text left this one, which has namesakes. Query 1
+// is done, and has `client = preparer`. Query 2 is halfway, and has `client != preparer`.
+const unquoted_names = embed "unquoted_names/"
+
+test "a query that was once accepted keeps its meaning" with scenarios {
+  with_machine(() => {
+    _ = output(create)
+    for (name, contents) in unquoted_names { write_file("db/{name.replace(".", "/")}", contents) }
+    expect output("db answer 1") == "id\n3\n"
+    expect output("db ask 'total count'") == "count\n4\n"
+    expect output("db answer 2") == "id\n1\n2\n4\n"
+  })
+}
+
 const model_indexes = "--index id --index fee --index due --index office"
 
 fn submit_command(questions: [Question], wait_limit: Int) -> Text {

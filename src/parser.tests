@@ -141,3 +141,40 @@ test "any text of an update is read or refused" (cut: u8, inserted: Text) {
     return
   }
 }
+
+// Puts a value for the column `own` in each place that can have one, and returns how it's read.
+fn value_read(written: Str, schema: Schema) -> Value {
+  term = "own {each(Operator.all).symbol} {written}"
+  text = each(term, "not {term}", "id = 1 or (id = 2 and {term})")
+  last_value(match each(0..5) {
+    0 => parse("list * where {text} limit 1", schema).condition
+    1 => parse("total count by own where {text}", schema).condition
+    2 => parse_delete("where {text}", schema).condition
+    3 => parse_update("id = 1 where {text}", schema).condition
+    else => {
+      change = parse_update("id = 1, own = {written} where id = 1", schema)
+      :update(values) = change.action else panic("it's an update")
+      return values[1]
+    }
+  })
+}
+
+fn last_value(condition: Condition) -> Value {
+  match condition {
+    :compare(comparison) => comparison.value
+    :negated(inner) => last_value(inner)
+    :all(parts) | :any(parts) => last_value(parts[parts.size - 1])
+  }
+}
+
+test "a word is the text that it spells, unless it could be meant as a column's texts" {
+  kind = each(Kind.all)
+  schema = Schema.parse(["id:int", "own:text", "other:{kind.name}"])
+  word = each("own", "other", "Other", "others", "othe", "other.", "id")
+  is_quoted = each(false, true)
+  if not is_quoted and (word == "own" or word == "other" and kind is :text) {
+    expect value_read(word, schema) fails Refusal { .. }
+  } else {
+    expect value_read(if is_quoted { "'{word}'" } else { "{word}" }, schema) == :text(word)
+  }
+}
