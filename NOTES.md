@@ -24,6 +24,7 @@
 9. My list never has more rows than its limit, and has fewer only if no more match.
 10. No page is read for my query once it's done.
 11. My command reads and changes only the database that it began on.
+12. A query that was once accepted keeps its meaning.
 
 ## Other rules that a user would notice
 

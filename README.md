@@ -66,6 +66,10 @@ with a value by `=`, `!=`, `<`, `<=`, `>`, `>=` or `contains`, and combines thos
 `_.+-`, and write a quote inside it twice. Answers are CSV, with rows in the order that they were
 loaded and groups sorted.
 
+Columns can't be compared with each other, and an update can't copy one to another. So a text value
+that's exactly the name of a text column is refused, as in `client != preparer`. Write `'preparer'`
+if you mean the word. In a query that an earlier version accepted, it still means the word.
+
 ## Limits
 
     ./sharescan db ask 'list id, client where status = open limit 20'
@@ -204,7 +208,7 @@ only tested. The catalog is the file that says what the table consists of.
 - The fast code for reading CSV, packing, totaling, sorting indexes and printing. Each part is
   compared with a plain version on generated input.
 - That databases from earlier versions of this program still open, can be changed, and go on with
-  their scans.
+  their scans, and that their queries keep their meaning.
 - That a command keeps to its own database. Its folder is moved, removed, or emptied and filled
   again, before each file operation of ten commands.
 - Kills, power cuts and disk failures during commands, and commands that run at the same time, on a

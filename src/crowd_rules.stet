@@ -12,7 +12,7 @@ pub spec fn is_task_of(task: Task, record: Progress, schema: Schema) -> Bool {
 }
 
 spec fn asks(text: Str, schema: Schema, query: Query) -> Bool {
-  parser.parse(text, schema) returns parsed and parsed == query
+  parser.parse_saved(text, schema) returns parsed and parsed == query
 }
 
 spec fn are_alike(record: Progress, id: Int, other: Int) -> Bool {

@@ -20,6 +20,11 @@ const bare_value_characters =
 
 pub fn parse(text: Str, schema: Schema) -> Query { parse_with(text, schema, Parser.query) }
 
+// Reads a query that this or an earlier version of the program accepted, as it was read then.
+pub fn parse_saved(text: Str, schema: Schema) -> Query {
+  parse_with(text, schema, Parser.query, is_saved: true)
+}
+
 pub fn parse_update(text: Str, schema: Schema) -> Change { parse_with(text, schema, Parser.update) }
 
 pub fn parse_delete(text: Str, schema: Schema) -> Change { parse_with(text, schema, Parser.delete) }
@@ -28,8 +33,9 @@ fn parse_with<T: Owned>(
   text: Str,
   schema: Schema,
   form: fn(edit Parser) -> T fails scan.ParseError | TooDeep,
+  is_saved: Bool = false,
 ) -> T {
-  var parser = Parser { input: scan.new(text), schema }
+  var parser = Parser { input: scan.new(text), schema, is_saved }
   form(edit parser) catch failure {
     problem = match failure {
       scan.ParseError(error) =>
@@ -41,7 +47,7 @@ fn parse_with<T: Owned>(
   }
 }
 
-type Parser { input: Scanner, schema: read Schema }
+type Parser { input: Scanner, schema: read Schema, is_saved: Bool }
 
 fn Parser.query(edit self) -> Query {
   selection = @selection()
@@ -165,7 +171,8 @@ fn Parser.comparison(edit self) -> Comparison {
 
 fn Parser.value(edit self, kind: Kind) -> Value {
   start = @start()
-  kind.parse(@literal()) else fail @input.error_at(start, "expected {kind.description}")
+  text = if @input.eat_token("'") { @rest_of_quoted() } else { @bare_value(kind) }
+  kind.parse(text) else fail @input.error_at(start, "expected {kind.description}")
 }
 
 fn Parser.operator(edit self) -> Operator {
@@ -182,14 +189,24 @@ fn Parser.operator(edit self) -> Operator {
   fail @error("expected =, !=, <, <=, >, >= or contains")
 }
 
-// As in SQL, a quote inside quotes is written twice.
-fn Parser.literal(edit self) -> Text {
-  if not @input.eat_token("'") {
-    word = @input.eat_word(bare_value_characters)
-    if word.is_empty() { fail @error("expected a value") }
-    return word
+fn Parser.bare_value(edit self, kind: Kind) -> Text {
+  start = @start()
+  word = @input.eat_word(bare_value_characters)
+  if word.is_empty() { fail @error("expected a value") }
+
+  names_texts = @schema.find(word) is some(column) and @schema.columns[column].kind is :text
+  if kind is :text and names_texts and not @is_saved {
+    fail @input.error_at(
+      start,
+      "{word} is a column, which can't be a value (put it in quotes if you mean the text)",
+    )
   }
 
+  word
+}
+
+// As in SQL, a quote inside quotes is written twice.
+fn Parser.rest_of_quoted(edit self) -> Text {
   var text = ""
   loop {
     text.add(@input.eat_until('\''))

@@ -83,11 +83,15 @@ test "a change can't have a limit" {
 test "a column or a value may be called limit" {
   schema = Schema.parse(["limit:text"])
   whole = Query { selection: :rows([0]), condition: compare(0, :equal, :text("limit")) }
-  expect parse("list limit where limit = limit", schema) == whole
-  expect parse("list limit where limit = limit limit 2", schema) == Query { ..whole, limit: 2 }
+  expect parse("list limit where limit = 'limit'", schema) == whole
+  limited = Query { ..whole, limit: 2 }
+  expect parse("list limit where limit = 'limit' limit 2", schema) == limited
+  expect parse("list note where note = limit limit 2", Schema.parse(["note:text"])) == limited
+  expect parse_saved("list limit where limit = limit", schema) == whole
+  expect parse_saved("list limit where limit = limit limit 2", schema) == limited
   expect parse("list limit limit 2", schema).limit == 2
   expect parse("total count by limit", schema).selection == :totals([:count], 0)
-  expect parse_update("limit = limit where limit = limit", schema).condition == whole.condition
+  expect parse_update("limit = 'limit' where limit = 'limit'", schema).condition == whole.condition
 }
 
 test "any text is read or refused" (cut: u8, inserted: Text) {
@@ -105,7 +109,10 @@ test "a change has values and a condition as a query does" {
 }
 
 test "a column or a value may be called where" {
-  change = parse_update("where = where where where = here", Schema.parse(["where:text"]))
+  change = each(
+    parse_update("where = 'where' where where = here", Schema.parse(["where:text"])),
+    parse_update("note = where where note = here", Schema.parse(["note:text"])),
+  )
   expect change.action == :update(Map.of_pairs([(Size(0), Value.text("where"))]))
   expect change.condition == compare(0, :equal, :text("here"))
 }

@@ -35,7 +35,7 @@ pub data Ticket {
 }
 
 pub fn Ticket.query(self, schema: Schema) -> Query {
-  parser.parse(@text, schema) catch _ { panic("the query was parsed when it was submitted") }
+  parser.parse_saved(@text, schema) catch _ { panic("the query was parsed when it was submitted") }
 }
 
 pub type Progress {
