@@ -1,12 +1,13 @@
 #!/usr/bin/env bash
-# Changes a table whose rows were loaded one at a time. It runs in an empty folder.
+# Changes a table whose rows were loaded one at a time. It runs in an empty folder. An argument says
+# how many rows: 20,000 take about half an hour to load.
 #
 # It counts the processor's time, which a busy machine or a slow disk hardly alters.
 set -eu
 
 fail() { echo "$1"; exit 1; }
 
-"$(dirname "$0")/../bench/queue.sh" 1500 > queue.csv
+"$(dirname "$0")/../bench/queue.sh" "${1:-2000}" > queue.csv
 "$PROGRAM" db create id:int client:text preparer:text status:text fee:money due:date \
   --index id --index client --index status --index due
 header=$(head -n 1 queue.csv)
@@ -38,3 +39,8 @@ expect_quick() {
 
 expect_quick 4 update 'preparer = ana' 'fee > 998'
 expect_quick 4 delete '' 'fee > 5000'
+expect_quick 4 update 'fee = 1' 'fee > 0'
+
+# These also edit or drop the runs that every load added to the indexes.
+expect_quick 10 update 'status = late, client = new' 'fee > 0'
+expect_quick 10 delete '' 'fee > 0'
