@@ -11,7 +11,7 @@ import ./files { Blocks, Damaged, Database, Extent, changes_file }
 import ./locks
 import ./planner { Plan, Planner }
 import ./query { Change }
-import ./reindexing { Edits }
+import ./reindexing { Edits, Runs }
 import ./revisions { History, Need, patch_pages, patch_start }
 import ./rewriting
 import ./scanning
@@ -63,9 +63,19 @@ fn add_blocks(database: Database, edit catalog: Catalog, change: Change, plan: P
 
   history = History.read(database, [Need { revision: plan.revision, pages: plan.pages }])
   var count = 0, moved = List<(Size, Extent)>()
+  var runs = catalog.indexes.map(index => Runs.of(catalog, index))
   file_changes.write_from(file, start, (edit writer) => {
     for pages in plan.pages.list().chunks_by(page => catalog.run_start(page)) {
-      count += change_run(database, edit catalog, history, change, pages, edit moved, edit writer)
+      count += change_run(
+        database,
+        catalog,
+        history,
+        change,
+        pages,
+        edit runs,
+        edit moved,
+        edit writer,
+      )
     }
 
     add_patches(database, edit catalog, moved, edit writer)
@@ -73,6 +83,7 @@ fn add_blocks(database: Database, edit catalog: Catalog, change: Change, plan: P
   })
 
   file.sync()
+  for at, edited in take runs { catalog.indexes[at].runs = edited.into_list() }
   if change.action is :delete { catalog.row_count -= count }
   count
 }
@@ -81,10 +92,11 @@ fn add_blocks(database: Database, edit catalog: Catalog, change: Change, plan: P
 // versions are to `moved`, and returns how many rows met the condition.
 fn change_run(
   database: Database,
-  edit catalog: Catalog,
+  catalog: Catalog,
   history: History,
   change: Change,
   pages: [Size],
+  edit runs: [Runs],
   edit moved: List<(Size, Extent)>,
   edit writer: Writer,
 ) -> Int {
@@ -109,9 +121,7 @@ fn change_run(
 
   first_page = catalog.run_start(pages[0])
   for at, own in edits {
-    runs =
-      reindexing.edited_runs(database, catalog, catalog.indexes[at], first_page, own, edit writer)
-    catalog.indexes[at].runs = runs
+    runs[at].apply(database, catalog, first_page, own, edit writer)
   }
 
   count

@@ -44,18 +44,42 @@ pub fn Edits.append(edit self, other: Edits) {
   @gained.append(other.gained)
 }
 
-// Returns the index's runs, with the edits made to the one that begins at `first_page`. Whatever is
-// new goes in the file of changes.
-pub fn edited_runs(
+// An index's runs, while a change edits them. There's one for each load at least, and a change may
+// edit them all, so no edit may copy or search the runs of other loads.
+pub unique type Runs { by_load: Map<Int, List<Run>> }
+
+pub fn Runs.of(catalog: Catalog, index: Index) -> Runs {
+  // A run that doesn't say where it begins is in its load's file.
+  by_load = index.runs.group_by(run => {
+    if run.first_page is some(first) {
+      Int(catalog.pages().load_start(first))
+    } else {
+      run.directory.file
+    }
+  })
+
+  Runs { by_load }
+}
+
+pub fn Runs.into_list(take self) -> List<Run> {
+  var all = List<Run>()
+  for _, edit runs in @by_load { all.append(runs.take()) }
+  all
+}
+
+// Edits the run that begins at `first_page`. Whatever is new goes in the file of changes.
+pub fn Runs.apply(
+  edit self,
   database: Database,
   catalog: Catalog,
-  index: Index,
   first_page: Size,
   edits: Edits,
   edit writer: Writer,
-) -> List<Run> {
-  var runs = copy index.runs, leaves = List<Leaf>()
-  if edits.lost.count() + edits.gained.count() == 0 { return runs }
+) {
+  if edits.lost.count() + edits.gained.count() == 0 { return }
+
+  edit runs = @by_load.get_or_insert(catalog.pages().load_start(first_page), [])
+  var leaves = List<Leaf>()
 
   // Pages in the first layout have no run at first. Their old leaves stay, and may list too much.
   if runs.find_where(run => begins_at(database, catalog, run, first_page)) is some(at) {
@@ -64,16 +88,13 @@ pub fn edited_runs(
 
   leaves = edited_leaves(database, leaves, edits, catalog.page_rows, edit writer)
   if not leaves.is_empty() { runs.push(write_run(leaves, first_page, edit writer)) }
-  runs
 }
 
 fn begins_at(database: Database, catalog: Catalog, run: Run, page: Size) -> Bool {
   if run.first_page is some(first) { return first == page }
 
-  // A run that doesn't say is in its load's file, and any page that it lists gives it away.
-  run.directory.file == catalog.pages().load_start(page)
-    and catalog.run_start(read_entries(database, leaves_of(database, run)[0].extent)[0].page)
-      == page
+  // If a run doesn't say, any page that it lists gives it away.
+  catalog.run_start(read_entries(database, leaves_of(database, run)[0].extent)[0].page) == page
 }
 
 data Leaf { low: Value, high: Value, extent: Extent }

@@ -27,16 +27,12 @@ fn table_of(kind: Kind, loads: [List<Value>], page_rows: Int) -> Database {
 fn reindex(database: Database, edit catalog: Catalog, page: Size, before: [Value], after: [Value]) {
   edits = Edits.of_page(page, Cells.of(before), Cells.of(after))
   file = io.open_to_write("db/pages/-1")
+  var runs = Runs.of(catalog, catalog.indexes[0])
   file_changes.write_from(file, file.size(), (edit writer) => {
-    catalog.indexes[0].runs = edited_runs(
-      database,
-      catalog,
-      catalog.indexes[0],
-      catalog.run_start(page),
-      edits,
-      edit writer,
-    )
+    runs.apply(database, catalog, catalog.run_start(page), edits, edit writer)
   })
+
+  catalog.indexes[0].runs = runs.into_list()
 }
 
 // Returns all that the index lists, and checks the order that searches rely on.
