@@ -74,9 +74,18 @@ pub fn Database.save<T: Bytes<Anywhere>>(self, name: Str, value: T) {
 
 // Does the first part of a save. The file itself doesn't change yet.
 pub fn Database.stage<T: Bytes<Anywhere>>(self, name: Str, value: T) {
+  claim if succeeds {
+    io.Folder.stage returned _ and after io.Folder.stage(_, _, _, written) returned _ {
+      io.Folder.sync(_, written) returned _
+    }
+  }
+
   (drafts, draft) = (@subfolder(locks_folder), "{name}.next")
   if drafts.exists(draft) { drafts.remove(draft, durable: false) }
-  @folder.stage(name, stored_form(value), draft, drafts: drafts)
+
+  // Only the draft's bytes have to be durable, and not its name.
+  @folder.stage(name, stored_form(value), draft, durable: false, drafts: drafts)
+  drafts.sync(draft)
 }
 
 // Puts what was staged in the file's place. A power cut may undo that until `sync`.

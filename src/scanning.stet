@@ -108,7 +108,7 @@ fn Unsaved.save(self, database: Database, record: Progress) {
   // The record is only replaced once its findings, its own bytes and the batch before are synced.
   claim before io.Folder.rename {
     (@findings is none or Addition.save returned _)
-      and io.Folder.stage(durable: true) returned _
+      and Database.stage returned _
       and (@is_first or io.Folder.sync(database.folder, "") returned _)
   }
 
