@@ -372,6 +372,41 @@ test "a query joins another process's scan, and takes over when that is killed" 
   })
 }
 
+// A scan of this table takes ten batches.
+fn with_long_table(scene: fn()) {
+  with_machine(() => {
+    _ = output("db create id:int --index id --page-rows 1")
+    _ = output("db load -", "id\n" + List.filled_by(2560, id => "{id}\n").join(""))
+    scene()
+  })
+}
+
+// Runs a command again and again until `end`, and returns the longest that one took.
+fn repeat_until(end: MonotonicTime, command: Str) -> Duration {
+  var longest = 0s
+  while Clock.monotonic() < end {
+    start = Clock.monotonic()
+    _ = output(command)
+    longest = max(longest, Clock.monotonic() - start)
+  }
+
+  longest
+}
+
+test "four streams of submits don't hold up an ask" with scenarios {
+  with_long_table(() => {
+    end = Clock.monotonic() + 4s
+    _ = tasks.all(
+      () => tasks.map_index(4, _ => repeat_until(end, "db submit 'list * where id = 7'")),
+      () => {
+        _ = tasks.sleep(1s)
+        expect output("db ask 'total count'") == "count\n2560\n"
+        expect Clock.monotonic() < end
+      },
+    )
+  })
+}
+
 test "a damaged page fails only the queries that need it" with scenarios {
   with_table(() => {
     _ = output("db submit {fees}")
