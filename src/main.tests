@@ -407,6 +407,41 @@ test "four streams of submits don't hold up an ask" with scenarios {
   })
 }
 
+fn reported(label: Str) -> Int {
+  line = output("db report").lines().first_where(line => line.trim().starts_with(label))
+  line?.words().last()?.to_int() else panic("the report has that line")
+}
+
+test "however many others submit or ask, the scan keeps moving and they all get in" with scenarios {
+  scanner_command = "db run --batch 2 " + each("", "--trace")
+  (streams, command): (Int, Str) = each(
+    (1, "db submit 'total sum(id)'"),
+    (4, "db submit 'list id where id = 2559' --wait-limit 0"),
+    (8, "db ask 'list id where id = 7' --wait-limit 0"),
+    (24, "db submit 'list id limit 0'"),
+  )
+  with_long_table(() => {
+    _ = output("db submit 'total count'")
+    scanner = start_command(scanner_command)
+    _ = tasks.sleep(500ms)
+    reads_alone = reported("page reads")
+
+    end = Clock.monotonic() + 4s
+    (waits, _) = tasks.all(
+      () => tasks.map_index(streams, _ => repeat_until(end, command)),
+      () => {
+        _ = tasks.sleep(4s)
+        expect reported("page reads") - reads_alone >= reads_alone
+      },
+    )
+
+    expect waits.all(wait => wait < 3s)
+    expect scanner.exit_code() is none
+    if streams == 1 { expect reported("by sharing") > 0 }
+    scanner.signal(:kill)
+  })
+}
+
 test "a damaged page fails only the queries that need it" with scenarios {
   with_table(() => {
     _ = output("db submit {fees}")
