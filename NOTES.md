@@ -25,6 +25,7 @@
 10. No page is read for my query once it's done.
 11. My command reads and changes only the database that it began on.
 12. A query that was once accepted keeps its meaning.
+13. However many others ask or submit, my query keeps moving, and theirs get in.
 
 ## Other rules that a user would notice
 
@@ -68,6 +69,9 @@
 - A query arrives, and a cancel takes effect, between two batches of the scan. A batch is 256 reads
   unless `run --batch` says otherwise, and a command may have to wait for two. A second `run` waits
   for the first to end.
+- While other commands keep coming, the scan stands aside for them for a quarter of a second, and
+  then waits in line. It goes on for as long as it was kept out, up to 2 s, and ends that batch.
+- Commands that wait for each other go roughly in order of arrival.
 - A search is narrow if it reads at most one index leaf for every four pages that it could rule out.
   A condition under `not` never uses an index.
 - A query whose `ask` is interrupted stays queued. `status` shows its id.

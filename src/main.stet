@@ -67,11 +67,10 @@ fn scan(database: Database, options: Run) {
   var lock: io.Lock? = none
   while reads_left > 0 {
     while lock is none { lock = locks.for_scan(database, 1m) }
-    max_reads = if options.trace { min(options.batch, reads_left) } else { reads_left }
-    outcome = scanning.run(database, options.batch, max_reads)
+    outcome = scanning.run(database, options.batch, reads_left, is_traced: options.trace)
     if options.trace {
       lock = none  // Printing may wait for a reader, and someone else can scan meanwhile.
-      io.write_stdout(outcome.steps().map(report.trace_line).join(""))
+      io.write_stdout(outcome.steps.map(report.trace_line).join(""))
     }
 
     if outcome.waiting.is_empty() { break }

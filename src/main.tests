@@ -442,6 +442,19 @@ test "however many others submit or ask, the scan keeps moving and they all get 
   })
 }
 
+test "a command that has waited for 10 s says so, once" with scenarios {
+  with_table(() => {
+    loader = start_command("db load -")
+    expect loader.wait_for_exit(1s) is none
+    deleter = start_command("db delete 'where id = 1'")
+    expect deleter.wait_for_exit(9s) is none and deleter.stderr() == ""
+    expect deleter.wait_for_exit(3s) is none
+    loader.close_input()
+    expect deleter.wait_for_exit(1s) == 0
+    expect deleter.stderr() == "waiting for the lock on db/locks/rows/, which another command has\n"
+  })
+}
+
 test "a damaged page fails only the queries that need it" with scenarios {
   with_table(() => {
     _ = output("db submit {fees}")

@@ -116,15 +116,18 @@ pub fn forget(database: Database, ids: [Int]) {
 
 // Queries that were scanned together share files, each of which stays until none refers to it.
 fn remove_unused_findings(database: Database) {
-  // No file is removed until the record that has no use for it is synced.
-  claim before io.Folder.remove {
-    after Progress.read returned _ { io.Folder.sync(database.folder, "") returned _ }
+  // But for places in the line for its lock, no file is removed until the record that has no use
+  // for it is synced.
+  claim before io.Folder.remove(_, name) {
+    name.ends_with(".waiting")
+      or after Progress.read returned _ { io.Folder.sync(database.folder, "") returned _ }
   }
 
   // No file is removed that any query in that record refers to.
-  claim never uses io.Folder.remove except [remove_findings]
-  claim before remove_findings(_, file) {
-    last Progress.read returned record and not record.refers_to(file)
+  claim before io.Folder.remove(_, name) {
+    name.ends_with(".waiting")
+      or last Progress.read returned record
+        and any file: Int { name == "{file}" and not record.refers_to(file) }
   }
 
   _lock = locks.for_progress(database)
@@ -135,8 +138,6 @@ fn remove_unused_findings(database: Database) {
 
   used = record.files_in_use()
   for file in database.block_files(:findings) {
-    if not used.has(file) { remove_findings(database, file) }
+    if not used.has(file) { database.remove(:findings, file) }
   }
 }
-
-fn remove_findings(database: Database, file: Int) { database.remove(:findings, file) }

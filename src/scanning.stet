@@ -37,24 +37,15 @@ pub data Step { page: Size, queries: List<Int>, overdue: Int? }
 
 pub data Outcome {
   read_count: Int,
-  last_batch: List<Read>,
-  ids: List<List<Int>>,  // the queries of each waiter that the reads name
-  waiting: List<Int>,    // the queries that need more pages
-}
-
-// Returns the reads of the last batch.
-pub fn Outcome.steps(self) -> List<Step> {
-  @last_batch.map(read => Step {
-    page: read.version.page,
-    queries: read.readers.flat_map(at => copy @ids[at]).sorted(),
-    overdue: read.overdue.map(at => @ids[at][0]),
-  })
+  steps: List<Step>,   // the reads, if they were traced
+  waiting: List<Int>,  // the queries that need more pages
 }
 
 // Reads pages for the queries that are waiting, and saves what came of each batch. It stops when a
-// whole batch would pass `max_reads`, or after a batch in which a query ends or another command
-// waits for the record. If the query that the caller has `wanted` has ended already, it stops after
-// one batch. The caller has to hold the scan's lock.
+// whole batch would pass `max_reads`, or when the query that the caller has `wanted` or every query
+// has ended, but not before one batch. Once its lease is over, it also stops after a batch that's
+// traced, or in which a query ends or another command waits for the record. The caller has to hold
+// the scan's lock.
 //
 // It passes over pages that can't be read. That's a failure once no other page is needed, or if the
 // wanted query needs one of them.
@@ -64,10 +55,12 @@ pub fn run(
   max_reads: Int,
   wanted: Int? = none,
   max_bytes: Int = max_batch_bytes,
+  is_traced: Bool = false,
 ) -> Outcome {
-  locks.let_others_go_first(database)
-  _lock = locks.for_progress(database)
-  var scan = Scan(database, Progress.read(database), max_bytes), read_count = 0
+  lease = locks.for_batches(database)
+  var scan = Scan(database, Progress.read(database), max_bytes)
+  var read_count = 0
+  var steps = List<Step>()
   var batch = scan.read_batch(database, min(batch_reads, max_reads), none)
   loop {
     unsaved = Unsaved {
@@ -76,28 +69,29 @@ pub fn run(
     }
 
     read_count += batch.reads.size
+    if is_traced { steps.append(batch.reads.map(read => scan.step_of(read))) }
+
     is_blocked = batch.reads.is_empty() or wanted is some(id) and scan.is_stuck(id)
+    has_any_ended = scan.record.waiters.size < scan.scheduler.waiters.size
     is_last = batch_reads > max_reads - read_count
       or is_blocked
-      or scan.record.waiters.size < scan.scheduler.waiters.size
+      or scan.record.waiters.is_empty()
       or wanted is some(id) and scan.record.pages_of(id) is none
-      or locks.is_anyone_queued(database)
+      or lease.is_over() and (is_traced or has_any_ended or locks.is_anyone_queued(database))
     if is_last {
       unsaved.save(database, scan.record)
       database.sync()
-      if is_blocked and scan.read_error is some(error) { fail error }
+
+      // Any steps have to be printed first, and the next call meets the error again.
+      if is_blocked and steps.is_empty() and scan.read_error is some(error) { fail error }
       break
     }
 
+    if has_any_ended { scan = Scan(database, take scan.record, max_bytes) }
     batch = scan.read_batch(database, batch_reads, unsaved)
   }
 
-  Outcome {
-    read_count,
-    last_batch: take batch.reads,
-    ids: scan.scheduler.waiters.map(waiter => copy waiter.ids),
-    waiting: scan.record.waiters.flat_map(waiter => copy waiter.ids),
-  }
+  Outcome { read_count, steps, waiting: scan.record.waiters.flat_map(waiter => copy waiter.ids) }
 }
 
 // A batch that's in the record, but not yet on the disk.
@@ -152,6 +146,15 @@ fn Scan.new(database: Database, take record: Progress, max_bytes: Int) -> Scan {
   scheduler = Scheduler(versions, record.waiters, record.position)
   sheet_pages = most_sheet_pages(catalog)
   Scan { record, catalog, history, scheduler, crowd, piles, max_bytes, sheet_pages }
+}
+
+fn Scan.step_of(self, read: Read) -> Step {
+  waiters = @scheduler.waiters
+  Step {
+    page: read.version.page,
+    queries: read.readers.flat_map(at => copy waiters[at].ids).sorted(),
+    overdue: read.overdue.map(at => waiters[at].ids[0]),
+  }
 }
 
 // Whether the query needs a page that can't be read.

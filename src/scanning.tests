@@ -39,8 +39,8 @@ test "batches that are cut short for memory make the same reads, and give the sa
   (max_bytes, max_reads) = (each(1, 200, 2000, max_batch_bytes), each(70, 1000))
   var pages = List<Size>()
   loop {
-    outcome = run(database, 70, max_reads, max_bytes: max_bytes)
-    pages.extend(outcome.last_batch.map(read => read.version.page))
+    outcome = run(database, 70, max_reads, max_bytes: max_bytes, is_traced: max_reads == 70)
+    pages.extend(outcome.steps.map(step => step.page))
     if outcome.waiting.is_empty() { break }
   }
 
@@ -61,10 +61,10 @@ test "a damaged page ends the batch, and the next one goes on for those who don'
   _ = queries.submit(database, ["total count where id > 189"], 1000)
   damage_page(database, 33)
 
-  first = run(database, 100, 100)
-  expect first.last_batch.map(read => read.version.page) == [30, 31, 32, 33]
-    and first.waiting == [2]
-  expect run(database, 100, 100).last_batch.map(read => read.version.page) == [95, 96, 97, 98, 99]
+  first = run(database, 100, 100, is_traced: true)
+  expect first.steps.map(step => step.page) == [30, 31, 32, 33] and first.waiting == [2]
+  expect run(database, 100, 100, is_traced: true).steps.map(step => step.page)
+    == [95, 96, 97, 98, 99]
   expect Progress.read(database).work.page_reads == 9
   expect answer_of(database, 1) fails Damaged { file: "pages/0" }
   expect answer_of(database, 2) == "count\n10\n"
@@ -179,7 +179,7 @@ test "a scan keeps its place when it passes over unreadable pages" {
   _ = loading.load(database, Input.open("rows.csv"))
   _ = queries.submit(database, ["list id"], 5)
   Fs.denied = ["db/pages/4"]
-  expect run(database, 10, 10).last_batch.map(read => read.version.page) == [2, 3, 0, 1]
+  expect run(database, 10, 10, is_traced: true).steps.map(step => step.page) == [2, 3, 0, 1]
 }
 
 test "a total counts each page once, though some have very many groups and others few" {
