@@ -442,6 +442,34 @@ test "however many others submit or ask, the scan keeps moving and they all get 
   })
 }
 
+// Whether all commands together make fewer than this many file operations in the next second.
+fn is_quieter_than(count: Int) -> Bool {
+  sim.pause_at_file_operation(count, 1s, () => tasks.sleep(1s), _ => true).1 is none
+}
+
+test "however many askers wait, and for whatever, they leave the machine to the one who works"
+    with scenarios {
+  set_time_limit(120s)
+  (count, held) = (each(3, 200), each("scan", "progress"))
+  with_table(() => {
+    _ = tasks.all(
+      () => by_hand(() => {
+        _lock = io.lock("db/locks/{held}/")
+        _ = tasks.sleep(5s)
+      }),
+      () => {
+        askers =
+          List.filled_by(count, at => start_command("db ask 'total count where not id <= {at}'"))
+        _ = tasks.sleep(3500ms)
+        expect is_quieter_than(30_000)
+        for at, asker in askers {
+          expect asker.wait_for_exit(5s) == 0 and asker.stdout() == "count\n{max(0, 7 - at)}\n"
+        }
+      },
+    )
+  })
+}
+
 test "a command that has waited for 10 s says so, once" with scenarios {
   with_table(() => {
     loader = start_command("db load -")
