@@ -74,6 +74,8 @@
 - Commands that wait for each other go roughly in order of arrival.
 - A search is narrow if it reads at most one index leaf for every four pages that it could rule out.
   A condition under `not` never uses an index.
+- While hundreds of queries are waiting, an `ask` looks less often whether its own has ended. That
+  can add half as long again to its wait, and about 2 s at most among 1,000.
 - A query whose `ask` is interrupted stays queued. `status` shows its id.
 - A query that's done or has failed can't be canceled, and a waiting one can't be forgotten. Ids are
   never used again.

@@ -100,11 +100,7 @@ fn run(path: Path, command: Command) {
       io.write_stdout("deleted {count.with_noun("row", "rows")}\n")
     }
     :describe => io.write_stdout(report.describe(Catalog.read(database)))
-    :ask(text, options) => {
-      id = queries.submit(database, [text], options.wait_limit)[0]
-      queries.wait_for(database, id)
-      queries.print_answer(database, id)
-    }
+    :ask(text, options) => queries.ask(database, text, options.wait_limit)
     :submit(texts, options) => {
       ids = queries.submit(database, texts, options.wait_limit)
       io.write_stdout(ids.map(id => "{id}\n").join(""))

@@ -12,8 +12,8 @@ import ./progress { Progress }
 import ./refusal { Refusal }
 import ./scanning
 
-// A query that someone else is scanning for checks at least this often whether it has ended, and
-// whether the scan has stopped.
+// Except in a crowd, a query that someone else is scanning for checks at least this often whether
+// it has ended, and whether the scan has stopped.
 const max_check_interval = 100ms
 const takeover_interval = 10ms
 
@@ -45,12 +45,18 @@ pub fn submit(database: Database, texts: [Text], wait_limit: Size) -> List<Int> 
   })
 }
 
+pub fn ask(database: Database, text: Text, wait_limit: Size) {
+  start = Clock.monotonic()
+  id = submit(database, [text], wait_limit)[0]
+  wait_for(database, id, start)
+  print_answer(database, id)
+}
+
 // Returns once the query has ended. Meanwhile it runs the scan for everyone, unless another process
 // is doing so. If that one stops or is killed, this one takes over.
-pub fn wait_for(database: Database, id: Int) {
-  start = Clock.monotonic()
-  while Progress.read(database).pages_of(id) is some((had, left)) {
-    next_check = Clock.monotonic() + check_interval(Clock.monotonic() - start, had, left)
+fn wait_for(database: Database, id: Int, start: MonotonicTime) {
+  while intervals_for(Progress.read(database), id, Clock.monotonic() - start) is some(intervals) {
+    next_check = Clock.monotonic() + intervals.check
     loop {
       if locks.for_scan(database, 0s) is some(_lock) {
         // The process that let go of the scan may have just finished this query too.
@@ -60,9 +66,28 @@ pub fn wait_for(database: Database, id: Int) {
         return
       }
 
-      pause = min(next_check - Clock.monotonic(), takeover_interval)
+      pause = min(next_check - Clock.monotonic(), intervals.takeover)
       if pause <= 0s or tasks.sleep(pause) is not :woke { break }
     }
+  }
+}
+
+// How long an asker waits before it reads the record again, and between its tries for the scan.
+data Intervals { check: Duration, takeover: Duration }
+
+// Returns none if the query has ended.
+fn intervals_for(record: Progress, id: Int, waited: Duration) -> Intervals? {
+  (had, left) = try record.pages_of(id)
+
+  // Each waiting query may have an asker, and between them they should take no more than half of
+  // one core. There may be far fewer, so this is never most of the wait so far.
+  read_time = 200us + 1us * record.tickets.size
+  waiting_count = record.waiters.sum(waiter => Int(waiter.ids.size))
+  least = min(read_time * (2 * waiting_count), waited / 2)
+
+  Intervals {
+    check: max(least, check_interval(waited, had, left)),
+    takeover: max(least, takeover_interval),
   }
 }
 
