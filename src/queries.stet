@@ -85,9 +85,10 @@ fn intervals_for(record: Progress, id: Int, waited: Duration) -> Intervals? {
   waiting_count = record.waiters.sum(waiter => Int(waiter.ids.size))
   least = min(read_time * (2 * waiting_count), waited / 2)
 
+  // A try costs less than a reading, and is also how most askers learn that the scan has ended.
   Intervals {
     check: max(least, check_interval(waited, had, left)),
-    takeover: max(least, takeover_interval),
+    takeover: max(min(least, waited / 8), takeover_interval),
   }
 }
 

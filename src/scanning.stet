@@ -42,10 +42,10 @@ pub data Outcome {
 }
 
 // Reads pages for the queries that are waiting, and saves what came of each batch. It stops when a
-// whole batch would pass `max_reads`, or when the query that the caller has `wanted` or every query
-// has ended, but not before one batch. Once its lease is over, it also stops after a batch that's
-// traced, or in which a query ends or another command waits for the record. The caller has to hold
-// the scan's lock.
+// whole batch would pass `max_reads`, or when every query has ended. Once its lease is over, it
+// also stops after a batch that's traced, or in which a query ends or another command waits for the
+// record, or if the query that the caller has `wanted` has ended. The caller has to hold the scan's
+// lock.
 //
 // It passes over pages that can't be read. That's a failure once no other page is needed, or if the
 // wanted query needs one of them.
@@ -73,17 +73,19 @@ pub fn run(
 
     is_blocked = batch.reads.is_empty() or wanted is some(id) and scan.is_stuck(id)
     has_any_ended = scan.record.waiters.size < scan.scheduler.waiters.size
+    has_wanted_ended = wanted is some(id) and scan.record.pages_of(id) is none
     is_last = batch_reads > max_reads - read_count
       or is_blocked
       or scan.record.waiters.is_empty()
-      or wanted is some(id) and scan.record.pages_of(id) is none
-      or lease.is_over() and (is_traced or has_any_ended or locks.is_anyone_queued(database))
+      or lease.is_over()
+        and (is_traced or has_any_ended or has_wanted_ended or locks.is_anyone_queued(database))
     if is_last {
       unsaved.save(database, scan.record)
       database.sync()
 
       // Any steps have to be printed first, and the next call meets the error again.
-      if is_blocked and steps.is_empty() and scan.read_error is some(error) { fail error }
+      has_failed = is_blocked and not has_wanted_ended and steps.is_empty()
+      if has_failed and scan.read_error is some(error) { fail error }
       break
     }
 

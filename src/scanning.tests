@@ -293,6 +293,43 @@ test "a scan for a query that has ended doesn't go on through other queries' bat
   expect run(database, 10, 1000, wanted: 2).read_count == 90
 }
 
+// Scans with a long lease, since another command keeps it out first.
+fn run_after_wait(database: Database, wanted: Int? = none) -> Outcome {
+  (_, outcome) = tasks.all(
+    () => {
+      _lock = locks.for_progress(database)
+      _ = tasks.sleep(5s)
+    },
+    () => {
+      _ = tasks.sleep(1s)
+      run(database, 10, 1000, wanted, is_traced: wanted is none)
+    },
+  )
+
+  outcome
+}
+
+test "but if it was kept out, it first makes that up to them" {
+  database = table_with(["list id", "list id where id = 0"])
+  expect run_after_wait(database, wanted: 2).read_count == 100
+  expect answer_of(database, 1) == "id\n" + List.filled_by(200, id => "{id}\n").join("")
+  expect answer_of(database, 2) == "id\n0\n"
+}
+
+test "an unreadable page in a lease loses no trace, and doesn't fail an ask that's been answered" {
+  database = table_with(["list id where id = 0"])
+  _ = loading.load(database, Input.open("rows.csv"))
+  _ = queries.submit(database, ["list id"], 5)
+  Fs.denied = ["db/pages/100"]
+  if each(false, true) {
+    expect run_after_wait(database, wanted: 1).waiting == [2]
+  } else {
+    expect run_after_wait(database).steps.size == 100
+  }
+
+  expect run(database, 10, 1000) fails io.Error { reason: :denied, .. }
+}
+
 test "a file of findings that's lost or cut short doesn't stop the scan" {
   database = table_with(["list id"])
   _ = run(database, 10, 10)
