@@ -1,14 +1,5 @@
 # Notes
 
-## Open questions about the spec
-
-- Which N rows does `limit N` give? The ticket says only "N of the matching rows". The first N that
-  the scan came to would depend on where other queries had taken it, against rules 3 and 4. So
-  they're the first N in the order of loading, and a list "has its rows" once it has those. The cost
-  is that a list which joins a scan midway isn't done at its Nth match. It gives up the pages after
-  that match, and still needs the earlier ones that it missed, until those have N. Would any N rows
-  do, at the price of those two rules?
-
 ## Rules that must always hold
 
 1. My query goes through every page that it needs exactly once, even if the scan is killed.
@@ -21,7 +12,7 @@
 7. My answer is from the table as it was when I submitted my query: it has every change reported
    before then, none begun after, and never part of one.
 8. No change is lost or applied twice, and it touches only the rows and cells that it names.
-9. My list never has more rows than its limit, and has fewer only if no more match.
+9. My list with `limit N` has its first N matches in the order of loading, or all if fewer match.
 10. No page is read for my query once it's done.
 11. My command reads and changes only the database that it began on.
 12. A query that was once accepted keeps its meaning.
