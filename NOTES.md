@@ -61,8 +61,10 @@
   unless `run --batch` says otherwise, and a command may have to wait for two. A second `run` waits
   for the first to end.
 - While other commands keep coming, the scan stands aside for them for a quarter of a second, and
-  then waits in line. It goes on for as long as it was kept out, up to 2 s, and ends that batch.
-- Commands that wait for each other go roughly in order of arrival.
+  then waits in line. It goes on for as long as it was kept out, up to 2 s, and ends that batch. An
+  `ask` that's scanning does so even if its own query has ended.
+- Commands that wait to change the table or the queries go in order of arrival. One that's suspended
+  as it waits loses its place.
 - A search is narrow if it reads at most one index leaf for every four pages that it could rule out.
   A condition under `not` never uses an index.
 - While hundreds of queries are waiting, an `ask` looks less often whether its own has ended. That

@@ -214,6 +214,10 @@ only tested. The catalog is the file that says what the table consists of.
 - Kills, power cuts and disk failures during commands, and commands that run at the same time, on a
   simulated machine. test/run.sh tries real kills, and staff who ask or update at the same time, on
   a million rows.
+- That the scan keeps moving and others get in, beside up to 24 streams of commands, and that 200
+  waiting askers leave the machine to the scan. slow/crowds.sh times real crowds. The gate doesn't
+  run that, so run it in an empty folder, with the built program's path in `PROGRAM`.
+- That a change after 2,000 one-row loads costs at most ten scans, in test/small_loads.sh.
 
 ## Size
 
@@ -239,6 +243,11 @@ holds some ten to fifteen times the size of its answer, however many are waiting
 an overdue query can take a look at every page: with 200,000 pages and a limit of 0, one scan took
 14 s in place of 0.6 s.
 
+On ten million rows, 500 totals that are asked at once take 6 s, and 1,000 take 12 s. That's up to a
+third more than a `submit` each, one `run` and an `answer` each. With only one core to spare, it's
+about three times as much. Beside four endless streams of `submit`, a total takes 0.5 s in place of
+0.1 s, or 2 s if thousands of their queries are waiting to share its scan.
+
 On that table, `list * limit 20` takes under 0.01 s and stores 7 KB. A limit that lets all ten
 million rows through doubles the time to list them. Each list with a limit is scheduled by itself,
 so 500 of them that went far into the table took 1 to 3 s, against 0.6 s without limits.
@@ -253,7 +262,8 @@ so 500 of them that went far into the table took 1 to 3 s, against 0.6 s without
 
 Ten thousand updates of a fee make a scan 10% to 50% slower, and a lookup by id stays at 3 to 4 ms.
 A change of every row takes 20 to 55 MB of memory. A page is rewritten whole, so longer rows or
-larger pages take more space for each change.
+larger pages take more space for each change. After 20,000 one-row loads with three indexes, a change
+that has to scan takes 0.4 s, or about 2 s if it alters the indexes for every row.
 
 Builds use src/main.counts, which `stet build --profile` wrote. Take it again if the busiest code is
 rewritten, with long and quoted texts among the input.
