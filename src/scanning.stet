@@ -1,5 +1,7 @@
 // The shared scan. It works in batches, each of which ends by replacing the saved record. So
 // resuming after a kill is no different from going on after a query has arrived.
+part scanning_batch, scanning_rules
+
 import bitset { BitSet }
 import cores
 import io
@@ -167,263 +169,6 @@ fn Scan.is_stuck(self, id: Int) -> Bool {
 
 pub fn most_sheet_pages(catalog: Catalog) -> Int {
   (max_sheet_rows / catalog.page_rows).clamp(1, max_sheet_pages)
-}
-
-data Batch {
-  reads: List<Read> = [],
-  served: List<Served> = [],
-  damage: Damaged? = none,  // set if the last read's page is damaged
-}
-
-fn Batch.failure(self) -> Failure? {
-  @damage.map(damage => Failure { damage, readers: @reads[@reads.size - 1].readers })
-}
-
-// Returns what each waiter got.
-fn Batch.hauls(self, waiter_count: Size) -> List<Haul> {
-  claim result.size == waiter_count
-
-  var hauls = List.filled(waiter_count, Haul {})
-  for served in @served {
-    for (waiter, tally) in served.tallies { hauls[waiter].tallies.push(tally) }
-  }
-
-  if @damage is some(damage) {
-    last = @reads[@reads.size - 1]
-    for waiter in last.readers {
-      hauls[waiter].damaged = DamagedPage { page: last.version.page, damage }
-    }
-  }
-
-  hauls
-}
-
-// What came of the first `page_count` reads of a sheet.
-data Turn {
-  page_count: Int,
-  served: Served,
-  damage: Damaged?,                // set if the page after those is damaged
-  unreadable: Unreadable? = none,  // if this is set, none were served
-}
-
-data Unreadable { version: Version, error: io.Error }
-
-type Job = save(read Unsaved) | serve([Read])
-
-// Chooses and serves a batch's reads. One core saves the batch before it meanwhile, since that's
-// mostly waiting for the disk.
-fn Scan.read_batch(edit self, database: Database, max_reads: Int, take unsaved: Unsaved?) -> Batch {
-  proved require identical(@scheduler.waiters, @record.waiters)
-
-  // The scheduler has crossed off the batch's pages and no others, even if the batch was cut short.
-  claim if succeeds {
-    have_followed_reads(@record.waiters, @scheduler.waiters, result.reads, @scheduler.versions.list)
-  }
-
-  claim identical(@record, old @record)
-
-  var batch = Batch {}, bytes_found = 0
-
-  // Each core gets two jobs at a time, counting the save.
-  sheets_at_once = 2 * cores.count() - 1
-  sheet_bytes = @max_bytes / sheets_at_once
-  loop {
-    // Each round keeps all of its reads, rewinds and ends the batch, or starts the batch over.
-    invariant have_followed_reads(
-      @record.waiters, @scheduler.waiters, batch.reads, @scheduler.versions.list,
-    )
-
-    spec before = @scheduler.waiters
-    spec kept = batch.reads
-    reads = @scheduler.next_reads(min(max_reads - batch.reads.size, sheets_at_once * @sheet_pages))
-    proof reads_add_up(
-      @record.waiters, before, @scheduler.waiters, kept, reads, @scheduler.versions,
-    )
-
-    var jobs = List<Job>()
-    earlier = unsaved.take()
-    if earlier is some(last) { jobs.push(:save(last)) }
-    share = max(reads.size.ceil_div(sheets_at_once), min_sheet_pages)
-    sheets = reads.chunks(min(share, @sheet_pages)).list()
-    for sheet in sheets { jobs.push(:serve(sheet)) }
-    var turns = cores.map(jobs, job => match job {
-      :save(last) => {
-        last.save(database, @record)
-        none
-      }
-      :serve(sheet) => some(serve(database, @catalog.pages(), @history, @crowd, sheet, sheet_bytes))
-    })
-
-    if earlier is not none { turns.remove(0) }
-    failures = turns.filter_map(turn => turn?.unreadable)
-    if not failures.is_empty() {
-      @start_over_without(failures)
-      (batch, bytes_found) = (Batch {}, 0)
-      continue
-    }
-
-    var largest = 0
-    for at, turn in take turns {
-      invariant batch.reads == kept + sheets[..at].flat_map(sheet => sheet)
-
-      Turn { page_count, served, damage, unreadable: _ } =
-        turn else panic("only the save has no turn")
-      batch.reads.extend(sheets[at][..page_count + Int(damage is not none)])
-      (bytes_found, largest) = (bytes_found + served.bytes_found, max(largest, served.row_bytes))
-      batch.served.push(served)
-      if page_count < sheets[at].size {
-        (batch.damage, @sheet_pages) = (damage, max(page_count, 1))
-        @rewind(batch.reads)
-        return batch
-      }
-    }
-
-    if 4 * largest < sheet_bytes {
-      @sheet_pages = min(2 * @sheet_pages, most_sheet_pages(@catalog))
-    }
-
-    if reads.is_empty() or batch.reads.size == max_reads or bytes_found >= @max_bytes {
-      return batch
-    }
-  }
-}
-
-// Serves as many of the reads as it can, stopping at a damaged page or short of `max_bytes`. It
-// serves none if a page can't be read.
-fn serve(
-  database: Database,
-  pages: Pages,
-  history: History,
-  crowd: Crowd,
-  reads: [Read],
-  max_bytes: Int,
-) -> Turn {
-  // The pages are read once, and only served again if what was found in them was too large to keep.
-  claim Pages.read.calls.size <= 1
-  claim before Crowd.serve {
-    every Crowd.serve returned served { served is none }
-  }
-
-  var blocks = Blocks {}, damage: Damaged? = none
-  wanted =
-    reads.map(read => (read.version.page, history.place(read.version.page, read.version.since)))
-
-  // Any other failure may pass, so it leaves the page's queries waiting.
-  pages.read(database, wanted, edit blocks) catch failure {
-    match failure {
-      Damaged(found) => damage = found
-      io.Error(error) => {
-        unreadable = Unreadable { version: reads[blocks.count()].version, error }
-        return Turn { page_count: 0, served: Served {}, damage: none, unreadable }
-      }
-    }
-  }
-
-  var page_count = blocks.count()
-  while page_count > 0 {
-    sheet = Sheet(List.filled_by(page_count, at => Packed.of(blocks.get(at))))
-    limit = if page_count == 1 { Int.max_value() } else { max_bytes }
-    if crowd.serve(sheet, reads[..page_count], limit) is some(served) {
-      return Turn { page_count, served, damage }
-    }
-
-    (page_count, damage) = (page_count / 2, none)
-  }
-
-  Turn { page_count, served: Served {}, damage }
-}
-
-// Takes back all but the batch's first reads, by choosing those again from where it began.
-fn Scan.rewind(edit self, kept: [Read]) {
-  claim have_followed_reads(@record.waiters, @scheduler.waiters, kept, @scheduler.versions.list)
-
-  @scheduler = Scheduler(@scheduler.versions, @record.waiters, @record.position)
-  if @scheduler.next_reads(kept.size) != kept { panic("the same waiters get the same reads") }
-}
-
-// Takes back all of the batch's reads, and passes over these pages and their neighbors from now on.
-fn Scan.start_over_without(edit self, failures: [Unreadable]) {
-  claim identical(@scheduler.waiters, @record.waiters)
-
-  var versions = @scheduler.versions
-  for failure in failures {
-    for slot in @slots_around(failure.version) { versions.unreadable.add(slot) }
-    @read_error = failure.error
-  }
-
-  @scheduler = Scheduler(versions, @record.waiters, @record.position)
-}
-
-// Loaded and rewritten pages are in different files, so neither kind is given up with the other.
-fn Scan.slots_around(self, version: Version) -> List<Size> {
-  (all, is_loaded) = (@scheduler.versions, @is_loaded(version))
-  (start, end) = if is_loaded {
-    @catalog.pages().around(version.page)
-  } else {
-    first = patch_start(version.page)
-    (first, min(first + patch_pages, @catalog.pages().count()))
-  }
-
-  var slots = List<Size>()
-  for slot in all.first_from(start)..all.first_from(end) {
-    if @is_loaded(all.list[slot]) == is_loaded { slots.push(slot) }
-  }
-
-  slots
-}
-
-fn Scan.is_loaded(self, version: Version) -> Bool {
-  @history.place(version.page, version.since) is :loaded
-}
-
-// Whether the record is right about a query that was in `waiter` before the batch. It goes on with
-// just the pages that weren't read, is done if there are none, or failed if it needed a damaged
-// one.
-spec fn has_had_batch(record: Progress, id: Int, waiter: Waiter, batch: Batch) -> Bool {
-  ticket = record.tickets.get(id) else return false
-  if batch.damage is some(damage)
-      and batch.reads.last() is some(last)
-      and wants(waiter, last.version) {
-    return ticket.state == :failed(damage)
-  }
-
-  if every page: Int {
-    if waiter.pending.has(page) { is_read_for(waiter, batch.reads, page) }
-  } {
-    return ticket.state is :done
-  }
-
-  ticket.state is :waiting
-    and any kept in record.waiters { has_crossed_off(waiter, kept, batch.reads) }
-}
-
-// The record is right about a waiter without a limit, once it has been advanced to `now`.
-proof fn advance_records_batch(
-  record: Progress,
-  waiter: Waiter,
-  now: Waiter,
-  at: Int,
-  batch: Batch,
-) {
-  require waiter.quota is none and has_crossed_off(waiter, now, batch.reads)
-  require batch.damage is none
-    or batch.reads.last() is some(last)
-      and wants(waiter, last.version) == any reader in last.readers { reader == at }
-  require state_after(now, at, batch.failure()) is not :waiting
-    or any kept in record.waiters { identical(kept, now) }
-  require every id in now.ids {
-    record.tickets.get(id)?.state == state_after(now, at, batch.failure())
-  }
-
-  claim every id in waiter.ids { has_had_batch(record, id, waiter, batch) }
-}
-
-// Whether the record has this list's waiter if it needs a page, and otherwise says how it ended.
-spec fn is_recorded(record: Progress, waiter: Waiter) -> Bool {
-  (needs_nothing(waiter) or any kept in record.waiters { identical(kept, waiter) })
-    and every id in waiter.ids {
-      record.tickets.get(id)?.state == state_after(waiter, 0, none)
-    }
 }
 
 // Moves the batch's findings into the record, and crosses its pages off there.
