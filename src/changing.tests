@@ -28,7 +28,7 @@ fn update(database: Database, text: Str) -> Int {
 fn submit_sum(database: Database) { _ = queries.submit(database, ["total sum(fee)"], 0) }
 
 fn run_to_end(database: Database) {
-  while not scanning.run(database, 3, 1000).waiting.is_empty() {}
+  while not scanning.take_turn(database, 3, 1000).waiting.is_empty() {}
 }
 
 fn sum_of(database: Database, id: Int) -> Int? {

@@ -6,12 +6,6 @@ import ./line
 
 type Name = rows | progress | queue | scan
 
-// The longest that a stream of other commands can hold up the scan's next try for the record.
-const max_yield = 250ms
-
-// However long the scan was kept out, it makes up for no more than this.
-const max_lease = 2s
-
 pub fn create(database: Database) {
   all = database.subfolder(locks_folder)
   for name in Name.all { all.make_folders(name.name) }
@@ -38,23 +32,12 @@ pub fn for_scan(database: Database, wait: Duration) -> io.Lock? {
   line.try_lock(folder(database, :scan), wait)
 }
 
-// The scan's hold on the record. It needn't give way to other commands until `end`.
-pub type Lease { _lock: io.Lock, end: MonotonicTime }
+// The scan's way to the record's lock. Unlike `for_progress`, it asks nobody to give way.
+pub fn for_batches(database: Database) -> io.Lock { line.lock(folder(database, :progress)) }
 
-// Lets the commands that have queued go first, so that queries can join the scan. It may then keep
-// the record for as long as they did, so that no stream of them can stop it.
-pub fn for_batches(database: Database) -> Lease {
-  start = Clock.monotonic()
-  let_others_go_first(database)
-  lock = line.lock(folder(database, :progress))
-  now = Clock.monotonic()
-  Lease { _lock: lock, end: now + min(now - start, max_lease) }
-}
-
-pub fn Lease.is_over(self) -> Bool { Clock.monotonic() >= @end }
-
-fn let_others_go_first(database: Database) {
-  _emptied = line.try_lock(folder(database, :queue), max_yield)
+// Returns once no command is waiting for the record, or after `wait`.
+pub fn let_others_go_first(database: Database, wait: Duration) {
+  _emptied = line.try_lock(folder(database, :queue), wait)
 }
 
 pub fn is_anyone_queued(database: Database) -> Bool {

@@ -13,7 +13,7 @@ import ./progress { Progress }
 import ./queries
 import ./refusal { Refusal }
 import ./report
-import ./scanning
+import ./scanning { Goal }
 import ./schema { Schema }
 
 // Stores a table in the folder DATABASE, and answers many queries with one shared scan.
@@ -65,9 +65,10 @@ Run is cli.Cli
 fn scan(database: Database, options: Run) {
   var reads_left = options.reads.map(reads => Int(reads)) else Int.max_value()
   var lock: io.Lock? = none
+  goal: Goal = if options.trace { :trace } else { :all_answers }
   while reads_left > 0 {
     while lock is none { lock = locks.for_scan(database, 1m) }
-    outcome = scanning.run(database, options.batch, reads_left, is_traced: options.trace)
+    outcome = scanning.take_turn(database, options.batch, reads_left, goal)
     if options.trace {
       lock = none  // Printing may wait for a reader, and someone else can scan meanwhile.
       io.write_stdout(outcome.steps.map(report.trace_line).join(""))

@@ -61,8 +61,12 @@ fn wait_for(database: Database, id: Int, start: MonotonicTime) {
       if locks.for_scan(database, 0s) is some(_lock) {
         // The process that let go of the scan may have just finished this query too.
         if Progress.read(database).pages_of(id) is none { return }
-        while scanning.run(database, scanning.default_batch, Int.max_value(), wanted: id).waiting
-          .has(id) {}
+        while scanning.take_turn(
+          database,
+          scanning.default_batch,
+          Int.max_value(),
+          goal: :answer(id),
+        ).waiting.has(id) {}
         return
       }
 

@@ -1,5 +1,8 @@
 // The shared scan. It works in batches, each of which ends by replacing the saved record. So
 // resuming after a kill is no different from going on after a query has arrived.
+//
+// No other command can change the record while the scan has it, so the scan takes it in turns.
+// `Lease.begin` says when a turn begins, and `Scan.reason_to_stop` says when it ends.
 part scanning_batch, scanning_rules
 
 import bitset { BitSet }
@@ -25,6 +28,12 @@ import ./versions { Version, Versions }
 
 pub const default_batch = 256
 
+// The longest that a stream of other commands can hold up the scan's next try for the record.
+const max_yield = 250ms
+
+// However long the scan was kept out, it makes up for no more than this.
+const max_lease = 2s
+
 // A batch ends early once its findings take about this much memory.
 const max_batch_bytes = 32 << 20
 
@@ -33,6 +42,12 @@ const max_sheet_rows = 20_000
 
 // A sheet of fewer pages than this isn't worth a core of its own.
 const min_sheet_pages = 16
+
+// What the scan is being run for. It serves every waiting query, whichever this is.
+pub type Goal =
+  | all_answers      // for `run`
+  | trace            // for `run --trace`, which also prints each read once it's saved
+  | answer(id: Int)  // for `ask`
 
 // One page read, with its queries given by id.
 pub data Step { page: Size, queries: List<Int>, overdue: Int? }
@@ -43,26 +58,19 @@ pub data Outcome {
   waiting: List<Int>,  // the queries that need more pages
 }
 
-// Reads pages for the queries that are waiting, and saves what came of each batch. It stops when a
-// whole batch would pass `max_reads`, or when every query has ended. Once its lease is over, it
-// also stops after a batch that's traced, or in which a query ends or another command waits for the
-// record, or if the query that the caller has `wanted` has ended. The caller has to hold the scan's
-// lock.
-//
-// It passes over pages that can't be read. That's a failure once no other page is needed, or if the
-// wanted query needs one of them.
-pub fn run(
+// Reads batches of pages for the waiting queries, and saves each, until it has a reason to stop. It
+// passes over pages that can't be read, and only fails for them if they block its goal. The caller
+// has to hold the scan's lock.
+pub fn take_turn(
   database: Database,
   batch_reads: Int,
   max_reads: Int,
-  wanted: Int? = none,
+  goal: Goal = :all_answers,
   max_bytes: Int = max_batch_bytes,
-  is_traced: Bool = false,
 ) -> Outcome {
-  lease = locks.for_batches(database)
+  lease = Lease.begin(database)
   var scan = Scan(database, Progress.read(database), max_bytes)
-  var read_count = 0
-  var steps = List<Step>()
+  var read_count = 0, steps = List<Step>()
   var batch = scan.read_batch(database, min(batch_reads, max_reads), none)
   loop {
     unsaved = Unsaved {
@@ -71,31 +79,83 @@ pub fn run(
     }
 
     read_count += batch.reads.size
-    if is_traced { steps.append(batch.reads.map(read => scan.step_of(read))) }
+    if goal is :trace { steps.append(batch.reads.map(read => scan.step_of(read))) }
 
-    is_blocked = batch.reads.is_empty() or wanted is some(id) and scan.is_stuck(id)
-    has_any_ended = scan.record.waiters.size < scan.scheduler.waiters.size
-    has_wanted_ended = wanted is some(id) and scan.record.pages_of(id) is none
-    is_last = batch_reads > max_reads - read_count
-      or is_blocked
-      or scan.record.waiters.is_empty()
-      or lease.is_over()
-        and (is_traced or has_any_ended or has_wanted_ended or locks.is_anyone_queued(database))
-    if is_last {
+    has_reads_left = max_reads - read_count >= batch_reads
+    if scan.reason_to_stop(database, goal, lease, batch, has_reads_left) is some(reason) {
       unsaved.save(database, scan.record)
       database.sync()
 
-      // Any steps have to be printed first, and the next call meets the error again.
-      has_failed = is_blocked and not has_wanted_ended and steps.is_empty()
-      if has_failed and scan.read_error is some(error) { fail error }
+      // Any steps have to be printed first, and the next turn meets the error again.
+      if reason is :blocked and steps.is_empty() and scan.read_error is some(error) { fail error }
       break
     }
 
-    if has_any_ended { scan = Scan(database, take scan.record, max_bytes) }
+    if scan.has_any_ended() { scan = Scan(database, take scan.record, max_bytes) }
     batch = scan.read_batch(database, batch_reads, unsaved)
   }
 
   Outcome { read_count, steps, waiting: scan.record.waiters.flat_map(waiter => copy waiter.ids) }
+}
+
+// The scan's hold on the record. It needn't give way to anyone until `end`.
+type Lease { _lock: io.Lock, end: MonotonicTime }
+
+// Lets the commands that want the record go first, so that queries can join the scan. It may then
+// keep the record for as long as they did, so that no stream of them can stop it.
+fn Lease.begin(database: Database) -> Lease {
+  start = Clock.monotonic()
+  locks.let_others_go_first(database, max_yield)
+  lock = locks.for_batches(database)
+  now = Clock.monotonic()
+  Lease { _lock: lock, end: now + min(now - start, max_lease) }
+}
+
+// Why a turn ends.
+type Stop =
+  | finished      // there's nothing more to read, and the goal needs nothing
+  | blocked       // the goal needs a page that can't be read
+  | out_of_reads  // another whole batch would be more than was asked for
+  // For the rest, the scan could go on, but gives way.
+  | for_trace     // so that the caller can print the reads
+  | for_answer    // so that whoever asked a query that has ended can have its answer
+  | for_command   // so that a command that's waiting can change the record
+
+// Decides whether the turn ends with this batch, which is in the record already.
+fn Scan.reason_to_stop(
+  self,
+  database: Database,
+  goal: Goal,
+  lease: Lease,
+  batch: Batch,
+  has_reads_left: Bool,
+) -> Stop? {
+  if @record.waiters.is_empty() { return :finished }
+  if batch.reads.is_empty() {
+    return if @is_answered(goal) { :finished } else { :blocked }
+  }
+
+  if goal is :answer(id) and @is_stuck(id) { return :blocked }
+  if not has_reads_left { return :out_of_reads }
+
+  if Clock.monotonic() < lease.end { return none }
+  if goal is :trace { return :for_trace }
+  if @has_any_ended() or @is_answered(goal) { return :for_answer }
+  if locks.is_anyone_queued(database) { return :for_command }
+  none
+}
+
+fn Scan.is_answered(self, goal: Goal) -> Bool {
+  goal is :answer(id) and @record.pages_of(id) is none
+}
+
+// Whether a query ended with the last batch. The scheduler still has it, and the record doesn't.
+fn Scan.has_any_ended(self) -> Bool { @record.waiters.size < @scheduler.waiters.size }
+
+// Whether the query needs a page that can't be read.
+fn Scan.is_stuck(self, id: Int) -> Bool {
+  at = @scheduler.waiters.find_where(waiter => waiter.ids.has(id)) else return false
+  @scheduler.is_stuck(at) and @record.tickets[id].state is :waiting
 }
 
 // A batch that's in the record, but not yet on the disk.
@@ -159,12 +219,6 @@ fn Scan.step_of(self, read: Read) -> Step {
     queries: read.readers.flat_map(at => copy waiters[at].ids).sorted(),
     overdue: read.overdue.map(at => waiters[at].ids[0]),
   }
-}
-
-// Whether the query needs a page that can't be read.
-fn Scan.is_stuck(self, id: Int) -> Bool {
-  at = @scheduler.waiters.find_where(waiter => waiter.ids.has(id)) else return false
-  @scheduler.is_stuck(at) and @record.tickets[id].state is :waiting
 }
 
 pub fn most_sheet_pages(catalog: Catalog) -> Int {

@@ -37,9 +37,10 @@ test "batches that are cut short for memory make the same reads, and give the sa
     "list id where office = 1",
   ])
   (max_bytes, max_reads) = (each(1, 200, 2000, max_batch_bytes), each(70, 1000))
+  goal: Goal = if max_reads == 70 { :trace } else { :all_answers }
   var pages = List<Size>()
   loop {
-    outcome = run(database, 70, max_reads, max_bytes: max_bytes, is_traced: max_reads == 70)
+    outcome = take_turn(database, 70, max_reads, goal, max_bytes)
     pages.extend(outcome.steps.map(step => step.page))
     if outcome.waiting.is_empty() { break }
   }
@@ -61,10 +62,9 @@ test "a damaged page ends the batch, and the next one goes on for those who don'
   _ = queries.submit(database, ["total count where id > 189"], 1000)
   damage_page(database, 33)
 
-  first = run(database, 100, 100, is_traced: true)
+  first = take_turn(database, 100, 100, :trace)
   expect first.steps.map(step => step.page) == [30, 31, 32, 33] and first.waiting == [2]
-  expect run(database, 100, 100, is_traced: true).steps.map(step => step.page)
-    == [95, 96, 97, 98, 99]
+  expect take_turn(database, 100, 100, :trace).steps.map(step => step.page) == [95, 96, 97, 98, 99]
   expect Progress.read(database).work.page_reads == 9
   expect answer_of(database, 1) fails Damaged { file: "pages/0" }
   expect answer_of(database, 2) == "count\n10\n"
@@ -74,7 +74,7 @@ test "damage isn't blamed on an earlier page when a sheet is cut short for memor
   database = table_with(["list *", "list * where id < 20"])
   damage_page(database, 10)
   max_bytes = each(1, 200, 2000)
-  while not run(database, 100, 100, max_bytes: max_bytes).waiting.is_empty() {}
+  while not take_turn(database, 100, 100, max_bytes: max_bytes).waiting.is_empty() {}
   expect answer_of(database, 1) fails Damaged { file: "pages/0" }
   expect answer_of(database, 2)
     == "id,office\n" + List.filled_by(20, id => "{id},{id % 3}\n").join("")
@@ -121,7 +121,7 @@ test "whichever files can't be read, just the queries that need them are left wa
 }
 
 fn run_to_end(database: Database, batch_reads: Int, max_bytes: Int) {
-  while not run(database, batch_reads, 1000, max_bytes: max_bytes).waiting.is_empty() {}
+  while not take_turn(database, batch_reads, 1000, max_bytes: max_bytes).waiting.is_empty() {}
 }
 
 test "a scan for a query that needs an unreadable page says so, and doesn't go on for others" {
@@ -129,7 +129,7 @@ test "a scan for a query that needs an unreadable page says so, and doesn't go o
   _ = loading.load(database, Input.open("rows.csv"))
   _ = queries.submit(database, ["list id where id = 0"], 0)
   Fs.denied = ["db/pages/100"]
-  expect run(database, 10, 1000, wanted: 2) fails io.Error { path: "db/pages/100", .. }
+  expect take_turn(database, 10, 1000, :answer(2)) fails io.Error { path: "db/pages/100", .. }
   expect Progress.read(database).work.page_reads == 10
 }
 
@@ -140,9 +140,9 @@ test "a scan for a list goes on past an unreadable page, until the list is sure 
   _ = queries.submit(database, ["list id limit {limit}", "total count where id = 0"], 5)
   Fs.denied = ["db/pages/4"]
   if limit == 8 {
-    expect run(database, 2, 1000, wanted: 1).waiting == [2]
+    expect take_turn(database, 2, 1000, :answer(1)).waiting == [2]
   } else {
-    expect run(database, 2, 1000, wanted: 1) fails io.Error { path: "db/pages/4", .. }
+    expect take_turn(database, 2, 1000, :answer(1)) fails io.Error { path: "db/pages/4", .. }
   }
 
   expect Progress.read(database).work.page_reads == 4
@@ -158,7 +158,7 @@ test "wherever a list joins the scan, it fails just if a page is damaged before 
   is_memory_short: Bool,
 ) {
   database = table_with(["total count"], row_count: 20)
-  _ = run(database, start, start)
+  _ = take_turn(database, start, start)
   _ = queries.submit(database, ["list id where office = 1 limit {limit}"], 2)
   damage_page(database, damaged)
   run_to_end(database, 1 + batch, if is_memory_short { 1 } else { max_batch_bytes })
@@ -175,11 +175,11 @@ test "wherever a list joins the scan, it fails just if a page is damaged before 
 
 test "a scan keeps its place when it passes over unreadable pages" {
   database = table_with(["list id where id = 2"], row_count: 8)
-  _ = run(database, 10, 10)
+  _ = take_turn(database, 10, 10)
   _ = loading.load(database, Input.open("rows.csv"))
   _ = queries.submit(database, ["list id"], 5)
   Fs.denied = ["db/pages/4"]
-  expect run(database, 10, 10, is_traced: true).steps.map(step => step.page) == [2, 3, 0, 1]
+  expect take_turn(database, 10, 10, :trace).steps.map(step => step.page) == [2, 3, 0, 1]
 }
 
 test "a total counts each page once, though some have very many groups and others few" {
@@ -192,7 +192,7 @@ test "a total counts each page once, though some have very many groups and other
   }
 
   _ = queries.submit(database, ["total count by office"], 5)
-  _ = run(database, each(1, 2), 10)
+  _ = take_turn(database, each(1, 2), 10)
   lines =
     List.filled_by(sizes.max() else 0, office => "{office},{sizes.count(size => office < size)}\n")
   expect answer_of(database, 1) == "office,count\n" + lines.join("")
@@ -227,7 +227,7 @@ test "a lack of memory never makes totals of repeated keys take more of the disk
 
 test "findings that fewer pages would shrink are kept within the memory that's allowed" {
   database = sheet_with([each("list *", "list id where office = 1", "total count by id")], 3)
-  expect run(database, 100, 100, max_bytes: 1).read_count == 1
+  expect take_turn(database, 100, 100, max_bytes: 1).read_count == 1
 }
 
 test "a list stores no more of a sheet than its limit" {
@@ -243,14 +243,14 @@ test "a list stores no more of a sheet than its limit" {
 test "totals that take too much memory still end a long batch" {
   page_count = 2 * cores.count() * max_sheet_pages
   database = table_with(["total count by office"], row_count: 2 * page_count)
-  expect 0 < run(database, page_count, page_count, max_bytes: 1).read_count < page_count
+  expect 0 < take_turn(database, page_count, page_count, max_bytes: 1).read_count < page_count
 }
 
 test "a later scan's findings don't keep an earlier one's file from being freed" {
   database = table_with(["list id"])
-  _ = run(database, 100, 100)
+  _ = take_turn(database, 100, 100)
   _ = queries.submit(database, ["total count"], 5)
-  _ = run(database, 100, 100)
+  _ = take_turn(database, 100, 100)
   queries.forget(database, [1])
   expect database.block_files(:findings) == [100] and answer_of(database, 2) == "count\n200\n"
 }
@@ -259,7 +259,7 @@ test "no later scan writes over an earlier answer" (searches: List<(Few, Few)>) 
   database = table_with([], row_count: 10)
   for (page, wait_limit) in searches {
     _ = queries.submit(database, ["list id where id = {2 * page}"], wait_limit)
-    _ = run(database, 10, 10)
+    _ = take_turn(database, 10, 10)
   }
 
   for at, search in searches { expect answer_of(database, at + 1) == "id\n{2 * search.0}\n" }
@@ -267,11 +267,11 @@ test "no later scan writes over an earlier answer" (searches: List<(Few, Few)>) 
 
 test "an answer that's in two files outlasts the forgetting of a query that shared them" {
   database = table_with(["list id", "list office"], row_count: 4)
-  _ = run(database, 1, 1)
+  _ = take_turn(database, 1, 1)
 
   // The scan begins a second file if it can't find the first, as it does if that one is full.
   io.rename("db/findings/0", "aside")
-  _ = run(database, 1, 1)
+  _ = take_turn(database, 1, 1)
   io.rename("aside", "db/findings/0")
 
   queries.forget(database, [2])
@@ -289,12 +289,12 @@ test "queries that are submitted together each get their own plan" {
 test "a scan for a query that has ended doesn't go on through other queries' batches" {
   database = table_with(["list id", "list office"])
   queries.cancel(database, 1)
-  expect run(database, 10, 1000, wanted: 1).read_count == 10
-  expect run(database, 10, 1000, wanted: 2).read_count == 90
+  expect take_turn(database, 10, 1000, :answer(1)).read_count == 10
+  expect take_turn(database, 10, 1000, :answer(2)).read_count == 90
 }
 
 // Scans with a long lease, since another command keeps it out first.
-fn run_after_wait(database: Database, wanted: Int? = none) -> Outcome {
+fn turn_after_wait(database: Database, goal: Goal) -> Outcome {
   (_, outcome) = tasks.all(
     () => {
       _lock = locks.for_progress(database)
@@ -302,7 +302,7 @@ fn run_after_wait(database: Database, wanted: Int? = none) -> Outcome {
     },
     () => {
       _ = tasks.sleep(1s)
-      run(database, 10, 1000, wanted, is_traced: wanted is none)
+      take_turn(database, 10, 1000, goal)
     },
   )
 
@@ -311,7 +311,7 @@ fn run_after_wait(database: Database, wanted: Int? = none) -> Outcome {
 
 test "but if it was kept out, it first makes that up to them" {
   database = table_with(["list id", "list id where id = 0"])
-  expect run_after_wait(database, wanted: 2).read_count == 100
+  expect turn_after_wait(database, :answer(2)).read_count == 100
   expect answer_of(database, 1) == "id\n" + List.filled_by(200, id => "{id}\n").join("")
   expect answer_of(database, 2) == "id\n0\n"
 }
@@ -322,20 +322,20 @@ test "an unreadable page in a lease loses no trace, and doesn't fail an ask that
   _ = queries.submit(database, ["list id"], 5)
   Fs.denied = ["db/pages/100"]
   if each(false, true) {
-    expect run_after_wait(database, wanted: 1).waiting == [2]
+    expect turn_after_wait(database, :answer(1)).waiting == [2]
   } else {
-    expect run_after_wait(database).steps.size == 100
+    expect turn_after_wait(database, :trace).steps.size == 100
   }
 
-  expect run(database, 10, 1000) fails io.Error { reason: :denied, .. }
+  expect take_turn(database, 10, 1000) fails io.Error { reason: :denied, .. }
 }
 
 test "a file of findings that's lost or cut short doesn't stop the scan" {
   database = table_with(["list id"])
-  _ = run(database, 10, 10)
+  _ = take_turn(database, 10, 10)
   if each(false, true) { io.remove("db/findings/0") } else { io.save("db/findings/0", "") }
   _ = queries.submit(database, ["total count"], 5)
-  while not run(database, 50, 50).waiting.is_empty() {}
+  while not take_turn(database, 50, 50).waiting.is_empty() {}
   expect answer_of(database, 2) == "count\n200\n"
 }
 
@@ -346,14 +346,14 @@ test "a scan refuses a catalog just if it lacks pages that the scan needs or has
   _ = loading.load(database, Input.open("rows.csv"))
   id = each(0..=10)
   _ = queries.submit(database, ["list id where id = {id}"], 5)
-  if each(false, true) { _ = run(database, 10, 10) }
+  if each(false, true) { _ = take_turn(database, 10, 10) }
 
   older.save(database)
   if id < 8 {
-    _ = run(database, 10, 10)
+    _ = take_turn(database, 10, 10)
     expect answer_of(database, 1) == "id\n{id}\n"
   } else {
-    expect run(database, 10, 10) fails Damaged { file: "catalog" }
+    expect take_turn(database, 10, 10) fails Damaged { file: "catalog" }
   }
 }
 
@@ -382,21 +382,21 @@ test "a power cut can't keep a query and lose a killed load whose rows it covers
   with Fs, Disk, FileInfo, FileControl = edit disk {
     Disk.restart(each(0..12))
     reopened = catalogs.open_database("db")
-    _ = run(reopened, 10, 10)
+    _ = take_turn(reopened, 10, 10)
     if Progress.read(reopened).tickets.has(1) { expect answer_of(reopened, 1) == "count\n4\n" }
   }
 }
 
 test "a power cut loses at most one batch more than a kill would" {
   database = table_with(["list id"], row_count: 8)
-  var disk = disk_after_kill(48, () => { _ = run(database, 1, 10) })
+  var disk = disk_after_kill(48, () => { _ = take_turn(database, 1, 10) })
   with Fs, Disk, FileInfo, FileControl = edit disk {
     published = Progress.read(catalogs.open_database("db")).work.page_reads
     Disk.restart(each(0..6))
     reopened = catalogs.open_database("db")
     expect Progress.read(reopened).work.page_reads >= published - 1
 
-    _ = run(reopened, 10, 10)
+    _ = take_turn(reopened, 10, 10)
     expect answer_of(reopened, 1) == "id\n0\n1\n2\n3\n4\n5\n6\n7\n"
     expect Progress.read(reopened).work.page_reads == 4
   }

@@ -31,7 +31,7 @@ fn Batch.hauls(self, waiter_count: Size) -> List<Haul> {
 }
 
 // What came of the first `page_count` reads of a sheet.
-data Turn {
+data Serving {
   page_count: Int,
   served: Served,
   damage: Damaged?,                // set if the page after those is damaged
@@ -98,7 +98,7 @@ fn Scan.read_batch(edit self, database: Database, max_reads: Int, take unsaved: 
     for at, turn in take turns {
       invariant batch.reads == kept + sheets[..at].flat_map(sheet => sheet)
 
-      Turn { page_count, served, damage, unreadable: _ } =
+      Serving { page_count, served, damage, unreadable: _ } =
         turn else panic("only the save has no turn")
       batch.reads.extend(sheets[at][..page_count + Int(damage is not none)])
       (bytes_found, largest) = (bytes_found + served.bytes_found, max(largest, served.row_bytes))
@@ -129,7 +129,7 @@ fn serve(
   crowd: Crowd,
   reads: [Read],
   max_bytes: Int,
-) -> Turn {
+) -> Serving {
   // The pages are read once, and only served again if what was found in them was too large to keep.
   claim Pages.read.calls.size <= 1
   claim before Crowd.serve {
@@ -146,7 +146,7 @@ fn serve(
       Damaged(found) => damage = found
       io.Error(error) => {
         unreadable = Unreadable { version: reads[blocks.count()].version, error }
-        return Turn { page_count: 0, served: Served {}, damage: none, unreadable }
+        return Serving { page_count: 0, served: Served {}, damage: none, unreadable }
       }
     }
   }
@@ -156,13 +156,13 @@ fn serve(
     sheet = Sheet(List.filled_by(page_count, at => Packed.of(blocks.get(at))))
     limit = if page_count == 1 { Int.max_value() } else { max_bytes }
     if crowd.serve(sheet, reads[..page_count], limit) is some(served) {
-      return Turn { page_count, served, damage }
+      return Serving { page_count, served, damage }
     }
 
     (page_count, damage) = (page_count / 2, none)
   }
 
-  Turn { page_count, served: Served {}, damage }
+  Serving { page_count, served: Served {}, damage }
 }
 
 // Takes back all but the batch's first reads, by choosing those again from where it began.
