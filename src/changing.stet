@@ -14,7 +14,7 @@ import ./query { Change }
 import ./reindexing { Edits, Runs }
 import ./revisions { History, Need, patch_pages, patch_start }
 import ./rewriting
-import ./scanning
+import ./sizing
 
 // Changes all of the rows that meet the condition or none, and returns how many there were. A scan
 // can go on meanwhile.
@@ -102,7 +102,7 @@ fn change_run(
 ) -> Int {
   indexed = catalog.indexes.map(index => index.column)
   var count = 0, edits = indexed.map(_ => Edits())
-  for sheets in pages.chunks(scanning.most_sheet_pages(catalog)).list().chunks(2 * cores.count()) {
+  for sheets in pages.chunks(sizing.most_sheet_pages(catalog)).list().chunks(2 * cores.count()) {
     all_rewritten = cores.map(sheets, numbers => {
       var blocks = Blocks {}
       wanted = numbers.map(page => (page, history.place(page, catalog.revision.number)))

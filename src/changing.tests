@@ -6,6 +6,7 @@ import ./parser
 import ./progress { Progress }
 import ./queries
 import ./schema { Schema }
+import ./scanning
 
 with Fs, Disk, FileInfo, FileControl = FakeDisk.new()
 

@@ -10,7 +10,7 @@ import cores
 import io
 import tasks
 import ./catalog { Catalog }
-import ./crowd { Crowd, Served, max_sheet_pages }
+import ./crowd { Crowd, Served }
 import ./files { Blocks, Damaged, Database }
 import ./locks
 import ./pages { Pages }
@@ -24,6 +24,7 @@ import ./scheduler {
   needs_nothing, reads_add_up, wants,
 }
 import ./sheet { Sheet }
+import ./sizing { Sizing }
 import ./versions { Version, Versions }
 
 pub const default_batch = 256
@@ -36,12 +37,6 @@ const max_lease = 2s
 
 // A batch ends early once its findings take about this much memory.
 const max_batch_bytes = 32 << 20
-
-// A sheet's unpacked columns should fit in a core's cache.
-const max_sheet_rows = 20_000
-
-// A sheet of fewer pages than this isn't worth a core of its own.
-const min_sheet_pages = 16
 
 // What the scan is being run for. It serves every waiting query, whichever this is.
 pub type Goal =
@@ -189,7 +184,7 @@ type Scan {
   crowd: Crowd,
   piles: List<Pile>,  // one for each of the crowd's tasks
   max_bytes: Int,
-  sheet_pages: Int,              // how many pages a sheet may have
+  sizing: Sizing,
   read_error: io.Error? = none,  // why pages were last found to be unreadable
 }
 
@@ -208,8 +203,8 @@ fn Scan.new(database: Database, take record: Progress, max_bytes: Int) -> Scan {
   for waiter in record.waiters { needed.add_all(waiter.pending) }
   versions = Versions(catalog.pages().count(), needed, history.moves)
   scheduler = Scheduler(versions, record.waiters, record.position)
-  sheet_pages = most_sheet_pages(catalog)
-  Scan { record, catalog, history, scheduler, crowd, piles, max_bytes, sheet_pages }
+  sizing = Sizing(catalog, max_bytes)
+  Scan { record, catalog, history, scheduler, crowd, piles, max_bytes, sizing }
 }
 
 fn Scan.step_of(self, read: Read) -> Step {
@@ -219,10 +214,6 @@ fn Scan.step_of(self, read: Read) -> Step {
     queries: read.readers.flat_map(at => copy waiters[at].ids).sorted(),
     overdue: read.overdue.map(at => waiters[at].ids[0]),
   }
-}
-
-pub fn most_sheet_pages(catalog: Catalog) -> Int {
-  (max_sheet_rows / catalog.page_rows).clamp(1, max_sheet_pages)
 }
 
 // Moves the batch's findings into the record, and crosses its pages off there.

@@ -1,12 +1,14 @@
 import io
 import system { FakeDisk }
 import ./catalog as catalogs
+import ./crowd { max_sheet_pages }
 import ./csv_chunks { Input }
 import ./cutting { Cutter }
 import ./loading
 import ./parts
 import ./queries
 import ./schema { Schema }
+import ./sizing { max_sheet_rows, min_sheet_pages }
 
 with Fs, Disk, FileInfo, FileControl = FakeDisk.new()
 

@@ -55,10 +55,6 @@ fn Scan.read_batch(edit self, database: Database, max_reads: Int, take unsaved: 
   claim identical(@record, old @record)
 
   var batch = Batch {}, bytes_found = 0
-
-  // Each core gets two jobs at a time, counting the save.
-  sheets_at_once = 2 * cores.count() - 1
-  sheet_bytes = @max_bytes / sheets_at_once
   loop {
     // Each round keeps all of its reads, rewinds and ends the batch, or starts the batch over.
     invariant have_followed_reads(
@@ -67,7 +63,7 @@ fn Scan.read_batch(edit self, database: Database, max_reads: Int, take unsaved: 
 
     spec before = @scheduler.waiters
     spec kept = batch.reads
-    reads = @scheduler.next_reads(min(max_reads - batch.reads.size, sheets_at_once * @sheet_pages))
+    reads = @scheduler.next_reads(min(max_reads - batch.reads.size, @sizing.round_reads()))
     proof reads_add_up(
       @record.waiters, before, @scheduler.waiters, kept, reads, @scheduler.versions,
     )
@@ -75,15 +71,15 @@ fn Scan.read_batch(edit self, database: Database, max_reads: Int, take unsaved: 
     var jobs = List<Job>()
     earlier = unsaved.take()
     if earlier is some(last) { jobs.push(:save(last)) }
-    share = max(reads.size.ceil_div(sheets_at_once), min_sheet_pages)
-    sheets = reads.chunks(min(share, @sheet_pages)).list()
+    sheets = @sizing.cut(reads)
     for sheet in sheets { jobs.push(:serve(sheet)) }
     var turns = cores.map(jobs, job => match job {
       :save(last) => {
         last.save(database, @record)
         none
       }
-      :serve(sheet) => some(serve(database, @catalog.pages(), @history, @crowd, sheet, sheet_bytes))
+      :serve(sheet) =>
+        some(serve(database, @catalog.pages(), @history, @crowd, sheet, @sizing.sheet_bytes))
     })
 
     if earlier is not none { turns.remove(0) }
@@ -104,16 +100,14 @@ fn Scan.read_batch(edit self, database: Database, max_reads: Int, take unsaved: 
       (bytes_found, largest) = (bytes_found + served.bytes_found, max(largest, served.row_bytes))
       batch.served.push(served)
       if page_count < sheets[at].size {
-        (batch.damage, @sheet_pages) = (damage, max(page_count, 1))
+        batch.damage = damage
+        @sizing.shrink_to(page_count)
         @rewind(batch.reads)
         return batch
       }
     }
 
-    if 4 * largest < sheet_bytes {
-      @sheet_pages = min(2 * @sheet_pages, most_sheet_pages(@catalog))
-    }
-
+    @sizing.grow_if_room(largest)
     if reads.is_empty() or batch.reads.size == max_reads or bytes_found >= @max_bytes {
       return batch
     }
