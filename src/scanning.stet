@@ -18,12 +18,11 @@ import ./piles { Addition, Pile }
 import ./progress { Failure, Progress, state_after }
 import ./quota { DamagedPage, Haul }
 import ./revisions { History, Need, patch_pages, patch_start }
-import ./rows { Packed }
 import ./scheduler {
   Read, Scheduler, Waiter, has_crossed_off, has_had_haul, have_followed_reads, is_read_for,
   needs_nothing, reads_add_up, wants,
 }
-import ./sheet { Sheet }
+import ./serving { Serving, Unreadable }
 import ./sizing { Sizing }
 import ./versions { Version, Versions }
 

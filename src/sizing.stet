@@ -4,6 +4,7 @@ import cores
 import ./catalog { Catalog }
 import ./crowd { max_sheet_pages }
 import ./scheduler { Read }
+import ./serving { Serving }
 
 // A sheet's unpacked columns should fit in a core's cache.
 pub const max_sheet_rows = 20_000
@@ -45,10 +46,17 @@ pub fn Sizing.cut(self, reads: [Read]) -> List<[Read]> {
   reads.chunks(min(share, @sheet_pages)).list()
 }
 
-// Follows a sheet that was cut short after this many pages.
-pub fn Sizing.shrink_to(edit self, page_count: Int) { @sheet_pages = max(page_count, 1) }
+// Sets the size of later sheets by what came of this round's.
+pub fn Sizing.adapt(edit self, sheets: [[Read]], servings: [Serving]) {
+  var largest = 0
+  for at, serving in servings {
+    if serving.page_count < sheets[at].size {
+      @sheet_pages = max(serving.page_count, 1)
+      return
+    }
 
-// Follows a round whose sheets were all served whole, and of which the largest found this much.
-pub fn Sizing.grow_if_room(edit self, largest_bytes: Int) {
-  if 4 * largest_bytes < @sheet_bytes { @sheet_pages = min(2 * @sheet_pages, @most_pages) }
+    largest = max(largest, serving.served.row_bytes)
+  }
+
+  if 4 * largest < @sheet_bytes { @sheet_pages = min(2 * @sheet_pages, @most_pages) }
 }
