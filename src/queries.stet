@@ -2,6 +2,7 @@
 import io
 import tasks
 import ./answers { Answer, Findings }
+import ./asking
 import ./catalog { Catalog }
 import ./files { Database }
 import ./first_layout
@@ -10,12 +11,6 @@ import ./parser
 import ./planner { Planner }
 import ./progress { Progress }
 import ./refusal { Refusal }
-import ./scanning
-
-// Except in a crowd, a query that someone else is scanning for checks at least this often whether
-// it has ended, and whether the scan has stopped.
-const max_check_interval = 100ms
-const takeover_interval = 10ms
 
 // Queues all of the queries or none, and returns their ids. Each sees the table as it is now.
 pub fn submit(database: Database, texts: [Text], wait_limit: Size) -> List<Int> {
@@ -48,59 +43,8 @@ pub fn submit(database: Database, texts: [Text], wait_limit: Size) -> List<Int> 
 pub fn ask(database: Database, text: Text, wait_limit: Size) {
   start = Clock.monotonic()
   id = submit(database, [text], wait_limit)[0]
-  wait_for(database, id, start)
+  asking.wait_for(database, id, start)
   print_answer(database, id)
-}
-
-// Returns once the query has ended. Meanwhile it runs the scan for everyone, unless another process
-// is doing so. If that one stops or is killed, this one takes over.
-fn wait_for(database: Database, id: Int, start: MonotonicTime) {
-  while intervals_for(Progress.read(database), id, Clock.monotonic() - start) is some(intervals) {
-    next_check = Clock.monotonic() + intervals.check
-    loop {
-      if locks.for_scan(database, 0s) is some(_lock) {
-        // The process that let go of the scan may have just finished this query too.
-        if Progress.read(database).pages_of(id) is none { return }
-        while scanning.take_turn(
-          database,
-          scanning.default_batch,
-          Int.max_value(),
-          goal: :answer(id),
-        ).waiting.has(id) {}
-        return
-      }
-
-      pause = min(next_check - Clock.monotonic(), intervals.takeover)
-      if pause <= 0s or tasks.sleep(pause) is not :woke { break }
-    }
-  }
-}
-
-// How long an asker waits before it reads the record again, and between its tries for the scan.
-data Intervals { check: Duration, takeover: Duration }
-
-// Returns none if the query has ended.
-fn intervals_for(record: Progress, id: Int, waited: Duration) -> Intervals? {
-  (had, left) = try record.pages_of(id)
-
-  // Each waiting query may have an asker, and between them they should take no more than half of
-  // one core. There may be far fewer, so this is never most of the wait so far.
-  read_time = 200us + 1us * record.tickets.size
-  waiting_count = record.waiters.sum(waiter => Int(waiter.ids.size))
-  least = min(read_time * (2 * waiting_count), waited / 2)
-
-  // A try costs less than a reading, and is also how most askers learn that the scan has ended.
-  Intervals {
-    check: max(least, check_interval(waited, had, left)),
-    takeover: max(min(least, waited / 8), takeover_interval),
-  }
-}
-
-// Reading the record takes time from the scan, so a query waits for half as long as it seems to
-// need.
-fn check_interval(waited: Duration, pages_had: Int, pages_left: Int) -> Duration {
-  wait = if pages_had == 0 { waited / 2 } else { waited * pages_left / (2 * pages_had) }
-  max(1ms, min(wait, max_check_interval))
 }
 
 // Prints a finished query's answer, as CSV. It reads no pages.
