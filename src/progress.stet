@@ -4,6 +4,7 @@ part progress_rules, progress_saved
 import bytes { Bytes }
 import ./files { Damaged, Database, Extent }
 import ./first_layout { ProgressV1 }
+import ./haul { Haul }
 import ./locks
 import ./parser
 import ./planner { Plan }
@@ -181,19 +182,16 @@ pub fn Progress.add_link(edit self, ids: [Int], link: Extent) {
   @last_link = link
 }
 
-// The waiters that needed a damaged page, by their positions.
-pub data Failure { damage: Damaged, readers: List<Size> }
-
-// Records how far the scheduler has got with each waiter.
-pub fn Progress.advance(edit self, now: [Waiter], position: Size, failure: Failure?) {
-  proved require now.size == @waiters.size
+// Records how far the scheduler has got with each waiter, after a batch in which it had this haul.
+pub fn Progress.advance(edit self, now: [Waiter], hauls: [Haul], position: Size) {
+  proved require now.size == hauls.size == @waiters.size
     and every at in 0..now.size { now[at].ids == @waiters[at].ids }
 
   // A query ends only if it has no page left or has had a damaged one, and nothing else in its
   // record changes. Queries that weren't waiting are left alone.
   claim every at, waiter in now {
     every id in waiter.ids {
-      has_moved_to(old @tickets, @tickets, id, state_after(waiter, at, failure))
+      has_moved_to(old @tickets, @tickets, id, state_after(waiter, hauls[at]))
     }
   }
 
@@ -218,7 +216,7 @@ pub fn Progress.advance(edit self, now: [Waiter], position: Size, failure: Failu
   for at, waiter in now {
     invariant every i in 0..at {
       every id in now[i].ids {
-        has_moved_to(old @tickets, @tickets, id, state_after(now[i], i, failure))
+        has_moved_to(old @tickets, @tickets, id, state_after(now[i], hauls[i]))
       }
     }
 
@@ -228,12 +226,12 @@ pub fn Progress.advance(edit self, now: [Waiter], position: Size, failure: Failu
 
     invariant every kept in @waiters {
       any i in 0..at {
-        identical(kept, now[i]) and state_after(now[i], i, failure) is :waiting
+        identical(kept, now[i]) and state_after(now[i], hauls[i]) is :waiting
       }
     }
 
     invariant every i in 0..at {
-      if state_after(now[i], i, failure) is :waiting {
+      if state_after(now[i], hauls[i]) is :waiting {
         any kept in @waiters { identical(kept, now[i]) }
       }
     }
@@ -242,10 +240,8 @@ pub fn Progress.advance(edit self, now: [Waiter], position: Size, failure: Failu
     invariant share_no_query(@waiters)
     invariant are_in_order_of_arrival(@waiters)
 
-    if waiter.quota is none and failure is some(failed) and failed.readers.has(at) {
-      end_queries(edit @tickets, edit @work, waiter.ids, :failed(failed.damage))
-    } else if waiter.is_finished() {
-      end_queries(edit @tickets, edit @work, waiter.ids, final_state(waiter))
+    if final_state(waiter, hauls[at]) is some(state) {
+      end_queries(edit @tickets, edit @work, waiter.ids, state)
     } else {
       @waiters.push(waiter)
     }
@@ -254,10 +250,11 @@ pub fn Progress.advance(edit self, now: [Waiter], position: Size, failure: Failu
   @position = position
 }
 
-fn final_state(waiter: Waiter) -> State {
-  own = waiter.quota else return :done
-  if own.damage is some(damage) { return :failed(damage) }
-  if own.pages_spared > 0 { :done_early(own.pages_spared) } else { :done }
+// Returns none if the waiter goes on waiting.
+fn final_state(waiter: Waiter, haul: Haul) -> State? {
+  if waiter.fatal_damage(haul) is some(damage) { return :failed(damage) }
+  if not waiter.is_finished() { return none }
+  if waiter.pages_spared() > 0 { :done_early(waiter.pages_spared()) } else { :done }
 }
 
 fn end_queries(edit tickets: Map<Int, Ticket>, edit work: Work, ids: [Int], state: State) {

@@ -59,18 +59,15 @@ spec fn are_needs_kept(earlier: [Waiter], now: [Waiter], id: Int) -> Bool {
   }
 }
 
-// What a batch makes of the queries of the waiter at this position.
-pub spec fn state_after(waiter: Waiter, at: Int, failure: Failure?) -> State {
+// What a batch makes of the queries of a waiter that had this haul from it.
+pub spec fn state_after(waiter: Waiter, haul: Haul) -> State {
   if waiter.quota is some(own) {
     if not needs_nothing(waiter) { return :waiting }
     if own.damage is some(damage) { return :failed(damage) }
     return if own.pages_spared == 0 { :done } else { :done_early(own.pages_spared) }
   }
 
-  if failure is some(failed) and any reader in failed.readers { reader == at } {
-    return :failed(failed.damage)
-  }
-
+  if haul.damaged is some(damaged) { return :failed(damaged.damage) }
   if needs_nothing(waiter) { :done } else { :waiting }
 }
 

@@ -6,15 +6,11 @@ part quota_rules
 
 import bitset { BitSet }
 import ./files { Damaged }
+import ./haul { Haul }
 import ./query { RowLimit }
 
 // How many rows were listed from a page.
 pub data Tally { page: Size, rows: Size }
-
-// What a list got from a batch.
-pub data Haul { tallies: List<Tally> = [], damaged: DamagedPage? = none }
-
-pub data DamagedPage { page: Size, damage: Damaged }
 
 pub data Quota {
   limit: RowLimit,

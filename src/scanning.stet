@@ -12,11 +12,11 @@ import tasks
 import ./catalog { Catalog }
 import ./crowd { Crowd, Served }
 import ./files { Blocks, Damaged, Database }
+import ./haul { DamagedPage, Haul }
 import ./locks
 import ./pages { Pages }
 import ./piles { Addition, Pile }
-import ./progress { Failure, Progress, state_after }
-import ./quota { DamagedPage, Haul }
+import ./progress { Progress, state_after }
 import ./revisions { History, Need, patch_pages, patch_start }
 import ./scheduler {
   Read, Scheduler, Waiter, has_crossed_off, has_had_haul, have_followed_reads, is_read_for,
@@ -253,7 +253,8 @@ fn Scan.record_batch(edit self, database: Database, edit batch: Batch) -> Additi
   // A new file is named after the batch's first read, so it can only replace one from a lost batch.
   new_file = @record.work.page_reads
   @count(batch)
-  @scheduler.apply_limits(batch.hauls(@record.waiters.size))
+  hauls = batch.hauls(@record.waiters.size)
+  @scheduler.apply_limits(hauls)
   for served in take batch.served.take() {
     for (task, find) in take served.finds { @piles[task].add(find) }
   }
@@ -261,13 +262,13 @@ fn Scan.record_batch(edit self, database: Database, edit batch: Batch) -> Additi
   all_tasks = @crowd.tasks
   @piles.parallel_each((at, edit pile) => pile.seal(all_tasks[at]))
   findings = piles.lay_out(database, all_tasks, edit @piles, edit @record, new_file)
-  @record.advance(@scheduler.waiters, @scheduler.position, batch.failure())
+  @record.advance(@scheduler.waiters, hauls, @scheduler.position)
   prove every at, waiter in old @record.waiters {
     if waiter.quota is none {
       every id in waiter.ids { has_had_batch(@record, id, waiter, old batch) }
     }
   } by {
-    advance_records_batch(@record, waiter, @scheduler.waiters[at], at, old batch)
+    advance_records_batch(@record, waiter, @scheduler.waiters[at], at, hauls[at], old batch)
   }
 
   findings

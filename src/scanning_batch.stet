@@ -8,13 +8,10 @@ data Batch {
   damage: Damaged? = none,  // set if the last read's page is damaged
 }
 
-fn Batch.failure(self) -> Failure? {
-  @damage.map(damage => Failure { damage, readers: @reads[@reads.size - 1].readers })
-}
-
 // Returns what each waiter got.
 fn Batch.hauls(self, waiter_count: Size) -> List<Haul> {
   claim result.size == waiter_count
+  claim every at, haul in result { has_own_damage(haul, at, self) }
 
   var hauls = List.filled(waiter_count, Haul {})
   for served in @served {

@@ -22,23 +22,34 @@ spec fn has_had_batch(record: Progress, id: Int, waiter: Waiter, batch: Batch) -
     and any kept in record.waiters { has_crossed_off(waiter, kept, batch.reads) }
 }
 
+// Whether the waiter at this position has the batch's damage just if the last read went to it.
+spec fn has_own_damage(haul: Haul, at: Int, batch: Batch) -> Bool {
+  if batch.damage is some(damage)
+      and batch.reads.last() is some(last)
+      and any reader in last.readers { reader == at } {
+    return haul.damaged == DamagedPage { page: last.version.page, damage }
+  }
+
+  haul.damaged is none
+}
+
 // The record is right about a waiter without a limit, once it has been advanced to `now`.
 proof fn advance_records_batch(
   record: Progress,
   waiter: Waiter,
   now: Waiter,
   at: Int,
+  haul: Haul,
   batch: Batch,
 ) {
   require waiter.quota is none and has_crossed_off(waiter, now, batch.reads)
+  require has_own_damage(haul, at, batch)
   require batch.damage is none
     or batch.reads.last() is some(last)
       and wants(waiter, last.version) == any reader in last.readers { reader == at }
-  require state_after(now, at, batch.failure()) is not :waiting
+  require state_after(now, haul) is not :waiting
     or any kept in record.waiters { identical(kept, now) }
-  require every id in now.ids {
-    record.tickets.get(id)?.state == state_after(now, at, batch.failure())
-  }
+  require every id in now.ids { record.tickets.get(id)?.state == state_after(now, haul) }
 
   claim every id in waiter.ids { has_had_batch(record, id, waiter, batch) }
 }
@@ -47,6 +58,6 @@ proof fn advance_records_batch(
 spec fn is_recorded(record: Progress, waiter: Waiter) -> Bool {
   (needs_nothing(waiter) or any kept in record.waiters { identical(kept, waiter) })
     and every id in waiter.ids {
-      record.tickets.get(id)?.state == state_after(waiter, 0, none)
+      record.tickets.get(id)?.state == state_after(waiter, Haul {})
     }
 }

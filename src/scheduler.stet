@@ -2,7 +2,9 @@
 part scheduler_rules
 
 import bitset { BitSet }
-import ./quota { Haul, Quota, is_spared }
+import ./files { Damaged }
+import ./haul { Haul }
+import ./quota { Quota, is_spared }
 import ./revisions { Revision }
 import ./versions { Version, Versions }
 
@@ -29,6 +31,13 @@ pub fn Waiter.is_finished(self) -> Bool {
   claim result == needs_nothing(self)
 
   @pending.first_from(0) is none
+}
+
+// Returns the damage that the waiter fails with, now that it has had this haul. That's any that it
+// meets, unless it has a limit and may yet find its rows on earlier pages.
+pub fn Waiter.fatal_damage(self, haul: Haul) -> Damaged? {
+  own = @quota else return haul.damaged?.damage
+  if @is_finished() { own.damage } else { none }
 }
 
 fn Waiter.is_overdue(self, unreadable: BitSet) -> Bool {
