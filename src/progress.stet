@@ -11,7 +11,7 @@ import ./planner { Plan }
 import ./query { Query, RowLimit }
 import ./quota { Quota }
 import ./refusal { Refusal }
-import ./scheduler { Waiter, needs_nothing }
+import ./scheduler { Waiter, find_alike, needs_nothing }
 import ./schema { Schema }
 import ./work { Work }
 
@@ -138,23 +138,19 @@ pub fn Progress.admit(edit self, text: Str, plan: Plan, wait_limit: Size, limit:
     end_queries(edit @tickets, edit @work, [id], :done)
   } else if limit == 0 {
     end_queries(edit @tickets, edit @work, [id], :done_early(plan.pages.count()))
-  } else if limit is none
-      and edit @waiters.first_where(other => {
-        other.quota is none
-          and other.waited == 0
-          and other.wait_limit == wait_limit
-          and other.pending == plan.pages
-          and other.revision == plan.revision
-      }) is some(alike) {
-    alike.ids.push(id)
   } else {
-    @waiters.push(Waiter {
+    arrival = Waiter {
       ids: [id],
       pending: plan.pages,
       wait_limit,
       revision: plan.revision,
       quota: limit.map(rows => Quota { limit: rows }),
-    })
+    }
+
+    match find_alike(@waiters, arrival) {
+      some(at) => @waiters[at].ids.push(id)
+      none => @waiters.push(arrival)
+    }
   }
 
   id

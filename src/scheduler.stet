@@ -16,10 +16,24 @@ pub data Waiter {
   wait_limit: Size,
   waited: Size = 0,  // the reads that have passed it over since it arrived or was last served
   revision: Revision = Revision {},  // the table as it was when they were submitted
-  quota: Quota? = none,  // set for a list with a limit, which has a waiter to itself
+  quota: Quota? = none,  // set for a list with a limit
 }
 
 pub fn Waiter.pages_spared(self) -> Size { @quota?.pages_spared else 0 }
+
+// Finds a waiter that a new one can join, since both would be served alike to the end.
+pub fn find_alike(waiters: [Waiter], arrival: Waiter) -> Size? {
+  // Which pages a list with a limit gives up depends on its own rows, so it has a waiter to itself.
+  if arrival.quota is not none { return none }
+
+  waiters.find_where(other => {
+    other.quota is none
+      and other.waited == arrival.waited
+      and other.wait_limit == arrival.wait_limit
+      and other.pending == arrival.pending
+      and other.revision == arrival.revision
+  })
+}
 
 fn Waiter.needs(self, version: Version) -> Bool {
   claim result == wants(self, version)
