@@ -5,7 +5,7 @@ import io
 import tasks
 import ./files { Database }
 import ./locks
-import ./progress { Progress }
+import ./progress { Headway, Progress }
 import ./scanning
 
 // Except in a crowd, an asker checks at intervals between these whether its query has ended, and
@@ -21,8 +21,9 @@ const ticket_read_time = 1us
 // Between them, the askers should take no more than one part in this many of a core.
 const core_parts = 2
 
-// An interval that's stretched for a crowd is at most one part in this many of the wait so far. A
-// try costs less than a check, and is also how most askers learn that the scan has ended.
+// There may be far fewer askers than queries, so an interval that's stretched for a crowd is at
+// most one part in this many of the wait so far. A try costs less than a check, and is also how
+// most askers learn that the scan has ended.
 const check_wait_parts = 2
 const takeover_wait_parts = 8
 
@@ -47,7 +48,7 @@ fn try_to_take_over(database: Database, intervals: Intervals) -> io.Lock? {
 // Runs the scan for everyone until this query has ended. The caller has to hold the scan's lock.
 fn scan_for(database: Database, id: Int) {
   // The process that let go of the scan may have just finished this query too.
-  var has_ended = Progress.read(database).pages_of(id) is none
+  var has_ended = Progress.read(database).has_ended(id)
   while not has_ended {
     outcome = scanning.take_turn(database, scanning.default_batch, Int.max_value(), :answer(id))
     has_ended = not outcome.waiting.has(id)
@@ -59,12 +60,11 @@ data Intervals { check: Duration, takeover: Duration }
 
 // Returns none if the query has ended.
 fn intervals_for(record: Progress, id: Int, waited: Duration) -> Intervals? {
-  (had, left) = try record.pages_of(id)
+  if record.has_ended(id) { return none }
 
-  // There may be far fewer askers than that allows for, so it's never most of the wait so far.
-  crowded = crowded_interval(record)
+  (alone, crowded) = (check_interval(waited, record.headway(id)), crowded_interval(record))
   Intervals {
-    check: max(check_interval(waited, had, left), min(crowded, waited / check_wait_parts)),
+    check: max(alone, min(crowded, waited / check_wait_parts)),
     takeover: max(takeover_interval, min(crowded, waited / takeover_wait_parts)),
   }
 }
@@ -78,7 +78,7 @@ fn crowded_interval(record: Progress) -> Duration {
 
 // Reading the record takes time from the scan, so a query waits for half as long as it seems to
 // need.
-fn check_interval(waited: Duration, pages_had: Int, pages_left: Int) -> Duration {
-  needed = if pages_had == 0 { waited } else { waited * pages_left / pages_had }
+fn check_interval(waited: Duration, headway: Headway) -> Duration {
+  needed = if headway.had == 0 { waited } else { waited * headway.left / headway.had }
   max(min_check_interval, min(needed / 2, max_check_interval))
 }

@@ -272,11 +272,40 @@ pub fn Progress.ticket(self, id: Int) -> read Ticket {
   @tickets.get(id) else fail unknown_query(id)
 }
 
-// Returns how many pages a waiting query has had, and how many it still needs.
-pub fn Progress.pages_of(self, id: Int) -> (Int, Int)? {
-  own = try @waiters.first_where(waiter => waiter.ids.has(id))
-  left = own.pending.count()
-  (@tickets[id].pages_needed - own.pages_spared() - left, left)
+// A query that has been forgotten has ended too.
+pub fn Progress.has_ended(self, id: Int) -> Bool {
+  claim result == not is_in_a_waiter(@waiters, id)
+
+  @tickets.get(id)?.state is not some(:waiting)
+}
+
+// How many of its planned pages a query has gone through, and how many it still needs.
+pub data Headway { had: Int, left: Int }
+
+// Returns the headway of each query that's waiting or done, by id.
+pub fn Progress.headways(self) -> Map<Int, Headway> {
+  var all = Map<Int, Headway>()
+  for id, ticket in @tickets {
+    if ticket.state is :done { all[id] = ticket.headway(0, 0) }
+    if ticket.state is :done_early(spared) { all[id] = ticket.headway(0, spared) }
+  }
+
+  for waiter in @waiters {
+    left = waiter.pending.count()
+    for id in waiter.ids { all[id] = @tickets[id].headway(left, waiter.pages_spared()) }
+  }
+
+  all
+}
+
+// The query has to be waiting.
+pub fn Progress.headway(self, id: Int) -> Headway {
+  own = @waiters.first_where(waiter => waiter.ids.has(id)) else panic("the query is waiting")
+  @tickets[id].headway(own.pending.count(), own.pages_spared())
+}
+
+fn Ticket.headway(self, left: Int, spared: Int) -> Headway {
+  Headway { had: @pages_needed - spared - left, left }
 }
 
 pub fn Progress.files_in_use(self) -> Set<Int> {

@@ -15,20 +15,19 @@ pub fn describe(catalog: Catalog) -> Text {
 
 pub fn status(progress: Progress) -> Text {
   var rows: List<List<Text>> = [["id", "state", "route", "pages", "query"]]
-  var pages_unread = Map<Int, Int>()
-  for waiter in progress.waiters {
-    count = waiter.pending.count() + waiter.pages_spared()
-    for id in waiter.ids { pages_unread[id] = count }
-  }
-
+  headways = progress.headways()
   for id, ticket in progress.tickets {
-    needed = ticket.pages_needed
-    (state, pages): (Text, Text) = match ticket.state {
-      :waiting => ("waiting", "{needed - pages_unread[id]}/{needed}")
-      :done => ("done", "{needed}/{needed}")
-      :done_early(spared) => ("done", "{needed - spared}/{needed}")
-      :canceled => ("canceled", "-")
-      :failed(_) => ("failed", "-")
+    state: Text = match ticket.state {
+      :waiting => "waiting"
+      :done | :done_early(_) => "done"
+      :canceled => "canceled"
+      :failed(_) => "failed"
+    }
+
+    pages: Text = if headways.get(id) is some(own) {
+      "{own.had}/{ticket.pages_needed}"
+    } else {
+      "-"
     }
 
     route: Text = if ticket.pages_skipped > 0 { "index" } else { "scan" }

@@ -139,9 +139,7 @@ fn Scan.reason_to_stop(
   none
 }
 
-fn Scan.is_answered(self, goal: Goal) -> Bool {
-  goal is :answer(id) and @record.pages_of(id) is none
-}
+fn Scan.is_answered(self, goal: Goal) -> Bool { goal is :answer(id) and @record.has_ended(id) }
 
 // Whether a query ended with the last batch. The scheduler still has it, and the record doesn't.
 fn Scan.has_any_ended(self) -> Bool { @record.waiters.size < @scheduler.waiters.size }
@@ -149,7 +147,7 @@ fn Scan.has_any_ended(self) -> Bool { @record.waiters.size < @scheduler.waiters.
 // Whether the query needs a page that can't be read.
 fn Scan.is_stuck(self, id: Int) -> Bool {
   at = @scheduler.waiters.find_where(waiter => waiter.ids.has(id)) else return false
-  @scheduler.is_stuck(at) and @record.tickets[id].state is :waiting
+  @scheduler.is_stuck(at) and not @record.has_ended(id)
 }
 
 // A batch that's in the record, but not yet on the disk.
