@@ -200,6 +200,12 @@ pub fn Progress.advance(edit self, now: [Waiter], hauls: [Haul], position: Size)
     any waiter in now { identical(kept, waiter) }
   }
 
+  claim every at, waiter in now {
+    if state_after(waiter, hauls[at]) is :waiting {
+      any kept in @waiters { identical(kept, waiter) }
+    }
+  }
+
   claim @waiters.size < now.size or identical(@waiters, now)
   claim @position == position and @next_id == old @next_id
 

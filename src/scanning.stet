@@ -233,7 +233,7 @@ fn Scan.record_batch(edit self, database: Database, edit batch: Batch) -> Additi
       and every at, waiter in old @scheduler.waiters {
         if waiter.quota is not none {
           has_had_haul(waiter, @scheduler.waiters[at], hauls[at])
-            and is_recorded(@record, @scheduler.waiters[at])
+            and is_recorded(@record, @scheduler.waiters[at], hauls[at])
         }
       }
   }

@@ -118,8 +118,12 @@ fn Scan.serve_round(
       some(serving.serve(database, @catalog.pages(), @history, @crowd, sheet, @sizing.sheet_bytes))
   })
 
+  prove every at, job in jobs { (job is :save(_)) == (at < Int(unsaved is not none)) }
+  prove every at, job in jobs { (results[at] is none) == (job is :save(_)) }
   var servings = List<Serving>()
-  for result in take results {
+  for at, result in take results {
+    invariant servings.size == max(at - Int(unsaved is not none), 0)
+
     if take result is some(found) { servings.push(found) }
   }
 

@@ -24,13 +24,13 @@ spec fn has_had_batch(record: Progress, id: Int, waiter: Waiter, batch: Batch) -
 
 // Whether the waiter at this position has the batch's damage just if the last read went to it.
 spec fn has_own_damage(haul: Haul, at: Int, batch: Batch) -> Bool {
-  if batch.damage is some(damage)
-      and batch.reads.last() is some(last)
-      and any reader in last.readers { reader == at } {
-    return haul.damaged == DamagedPage { page: last.version.page, damage }
+  damage = batch.damage else return haul.damaged is none
+  last = batch.reads.last() else return false
+  if any reader in last.readers { reader == at } {
+    haul.damaged == DamagedPage { page: last.version.page, damage }
+  } else {
+    haul.damaged is none
   }
-
-  haul.damaged is none
 }
 
 // The record is right about a waiter without a limit, once it has been advanced to `now`.
@@ -55,9 +55,7 @@ proof fn advance_records_batch(
 }
 
 // Whether the record has this list's waiter if it needs a page, and otherwise says how it ended.
-spec fn is_recorded(record: Progress, waiter: Waiter) -> Bool {
+spec fn is_recorded(record: Progress, waiter: Waiter, haul: Haul) -> Bool {
   (needs_nothing(waiter) or any kept in record.waiters { identical(kept, waiter) })
-    and every id in waiter.ids {
-      record.tickets.get(id)?.state == state_after(waiter, Haul {})
-    }
+    and every id in waiter.ids { record.tickets.get(id)?.state == state_after(waiter, haul) }
 }

@@ -23,6 +23,8 @@ pub fn Waiter.pages_spared(self) -> Size { @quota?.pages_spared else 0 }
 
 // Finds a waiter that a new one can join, since both would be served alike to the end.
 pub fn find_alike(waiters: [Waiter], arrival: Waiter) -> Size? {
+  claim if result is some(at) { at < waiters.size and are_served_alike(waiters[at], arrival) }
+
   // Which pages a list with a limit gives up depends on its own rows, so it has a waiter to itself.
   if arrival.quota is not none { return none }
 

@@ -6,6 +6,15 @@ pub spec fn wants(waiter: Waiter, version: Version) -> Bool {
   waiter.pending.has(version.page) and version.since <= waiter.revision.number < version.until
 }
 
+pub spec fn are_served_alike(first: Waiter, second: Waiter) -> Bool {
+  first.quota is none
+    and second.quota is none
+    and first.waited == second.waited
+    and first.wait_limit == second.wait_limit
+    and first.revision == second.revision
+    and every page: Int { first.pending.has(page) == second.pending.has(page) }
+}
+
 spec fn popularity(waiters: [Waiter], version: Version) -> Int {
   waiters.sum(waiter => if wants(waiter, version) { Int(waiter.ids.size) } else { 0 })
 }
