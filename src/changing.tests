@@ -1,24 +1,16 @@
 import system { FakeDisk }
 import ./catalog as catalogs
-import ./csv_chunks { Input }
-import ./loading
 import ./parser
 import ./progress { Progress }
 import ./queries
-import ./schema { Schema }
-import ./scanning
+import ./tables { kill_before_sync, load_rows, new_table, run_to_end }
 
 with Fs, Disk, FileInfo, FileControl = FakeDisk.new()
 
 // Makes a table of two loads, each of four pages with one row. Every fee is 0.
-fn loaded_table() -> Database {
-  database = Database.make("db")
-  catalogs.create(database, Catalog(Schema.parse(["id:int", "fee:int"]), ["id"], 1))
-  for start in [0, 4] {
-    io.save("rows.csv", "id,fee\n" + List.filled_by(4, at => "{start + at},0\n").join(""))
-    _ = loading.load(database, Input.open("rows.csv"))
-  }
-
+fn table_of_fees() -> Database {
+  database = new_table(["id:int", "fee:int"], ["id"], 1)
+  for start in [0, 4] { load_rows(database, start, start + 4, id => "{id},0") }
   database
 }
 
@@ -28,16 +20,12 @@ fn update(database: Database, text: Str) -> Int {
 
 fn submit_sum(database: Database) { _ = queries.submit(database, ["total sum(fee)"], 0) }
 
-fn run_to_end(database: Database) {
-  while not scanning.take_turn(database, 3, 1000).waiting.is_empty() {}
-}
-
 fn sum_of(database: Database, id: Int) -> Int? {
   queries.open_answer(database, id).section(0).words().last()?.to_int()
 }
 
 test "whichever change to the disk fails, an update gives its space back unless it may have counted" {
-  database = loaded_table()
+  database = table_of_fees()
   if each(false, true) { _ = update(database, "fee = 1 where id = 1") }
   (before, changes_before) = (Fs.files, Fs.changes_tried)
   Fs.failing_changes = [each(0..20)]
@@ -51,7 +39,7 @@ test "whichever change to the disk fails, an update gives its space back unless 
 }
 
 test "damage stops just the changes that need it, though they may have begun to write" {
-  database = loaded_table()
+  database = table_of_fees()
   Fs.files["db/pages/4"][0] ^= 1
   expect update(database, "id = 9 where id = 5") == 1
 
@@ -61,7 +49,7 @@ test "damage stops just the changes that need it, though they may have begun to 
 }
 
 test "a damaged byte of a change fails the queries that came after it, and no other" (at: u16) {
-  database = loaded_table()
+  database = table_of_fees()
   submit_sum(database)
   _ = update(database, "fee = 1 where id = 1")
   submit_sum(database)
@@ -71,14 +59,14 @@ test "a damaged byte of a change fails the queries that came after it, and no ot
 
   size = Fs.files["db/pages/-1"].size
   Fs.files["db/pages/-1"][start + at % (size - start)] ^= 1
-  run_to_end(database)
+  run_to_end(database, 3)
   expect sum_of(database, 1) == 0 and sum_of(database, 2) == 1
   expect sum_of(database, 3) fails Damaged { file: "pages/-1" }
   expect update(database, "fee = 3 where id = 2") fails Damaged { file: "pages/-1" }
 }
 
 test "a version that can't be read doesn't hold up those who need another" {
-  database = loaded_table()
+  database = table_of_fees()
   submit_sum(database)
   _ = update(database, "fee = 1 where id < 4")
   submit_sum(database)
@@ -86,24 +74,17 @@ test "a version that can't be read doesn't hold up those who need another" {
   (path, is_waiting): (Text, List<Bool>) =
     each(("db/pages/0", [true, false]), ("db/pages/-1", [false, true]))
   Fs.denied = [path]
-  expect run_to_end(database) fails io.Error { reason: :denied, .. }
+  expect run_to_end(database, 3) fails io.Error { reason: :denied, .. }
   expect Progress.read(database).tickets.map((_, ticket) => ticket.state is :waiting) == is_waiting
 
   Fs.denied = []
-  run_to_end(database)
+  run_to_end(database, 3)
   expect sum_of(database, 1) == 0 and sum_of(database, 2) == 4
 }
 
 test "a killed update that a later command has seen survives a power cut" {
-  database = loaded_table()
-  unchanged = Catalog.read(database)
-  _ = update(database, "fee = 1 where id = 1")
-
-  // This is what that update leaves if it's killed just before its last sync.
-  changed = Catalog.read(database)
-  unchanged.save(database)
-  database.stage("catalog", changed)
-  database.publish("catalog")
+  database = table_of_fees()
+  kill_before_sync(database, () => { _ = update(database, "fee = 1 where id = 1") })
 
   if each(false, true) {
     submit_sum(database)
@@ -114,6 +95,6 @@ test "a killed update that a later command has seen survives a power cut" {
   Disk.restart(each(0..12))
   reopened = catalogs.open_database("db")
   submit_sum(reopened)
-  run_to_end(reopened)
+  run_to_end(reopened, 3)
   expect sum_of(reopened, 1) == 1
 }

@@ -1,29 +1,19 @@
-import io
 import random
 import system { FakeDisk }
 import ./catalog as catalogs
-import ./csv_chunks { Input }
-import ./loading
 import ./parser
 import ./plain
 import ./query { Query }
 import ./samples { any_column, any_comparison, pick }
 import ./schema { Schema }
+import ./tables { load_again, load_columns, load_rows, new_table }
 
 with Fs, Disk, FileInfo, FileControl = FakeDisk.new()
 
 // Makes a table of 20 pages, where page n has the ids 4n to 4n + 3. Only page 7 has an audit.
 fn indexed_table() -> Database {
-  database = Database.make("db")
-  schema = Schema.parse(["id:int", "status:text", "fee:int"])
-  catalogs.create(database, Catalog(schema, ["status", "id"], 4))
-  var rows = "id,status,fee\n"
-  for id in 0..80 {
-    rows.add("{id},{if id == 30 { "audit" } else { "open" }},{id}\n")
-  }
-
-  io.save("rows.csv", rows)
-  _ = loading.load(database, Input.open("rows.csv"))
+  database = new_table(["id:int", "status:text", "fee:int"], ["status", "id"], 4)
+  load_rows(database, 0, 80, id => "{id},{if id == 30 { "audit" } else { "open" }},{id}")
   database
 }
 
@@ -68,7 +58,7 @@ test "any other search needs every page" {
 // A block was read if damage to it is noticed.
 test "a plan counts just the blocks of the indexes that it read" (id: u8, is_reloaded: Bool) {
   database = indexed_table()
-  if is_reloaded { _ = loading.load(database, Input.open("rows.csv")) }
+  if is_reloaded { load_again(database) }
   condition = "{each("id =", "id <", "status = audit or id >")} {id % 90}"
 
   var blocks_read = 0
@@ -106,18 +96,15 @@ fn any_condition(
 
 test "a plan keeps every page with a match, across the runs of several loads" (seed: u32) {
   var rng = random.new(seed)
-  database = Database.make("db")
-  schema = Schema.parse(["id:int", "client:text", "fee:money"])
   page_rows = pick(edit rng, [1, 2, 5])
-  catalogs.create(database, Catalog(schema, ["client", "id"], page_rows))
+  database = new_table(["id:int", "client:text", "fee:money"], ["client", "id"], page_rows)
+  schema = Catalog.read(database).schema
 
   var columns = List.filled(3, List<Value>()), page_of_row = List<Int>(), page_count = 0
   for _ in 0..3 {
     count = 20 + rng.below(30)
     loaded = schema.columns.map(column => any_column(edit rng, column.kind, count))
-    every_row = Query { selection: :rows([0, 1, 2]), condition: :all([]) }
-    io.save("rows.csv", "id,client,fee\n" + plain.lines(every_row, schema, loaded))
-    _ = loading.load(database, Input.open("rows.csv"))
+    load_columns(database, loaded)
     for at, values in loaded { columns[at].extend(values) }
     for row in 0..count { page_of_row.push(page_count + row / page_rows) }
     page_count += count.ceil_div(page_rows)

@@ -1,11 +1,10 @@
 import system { FakeDisk }
-import ./schema { Schema }
+import ./tables { new_table }
 
 with Fs, Disk, FileInfo, FileControl = FakeDisk.new()
 
 test "findings that a scan has written, and not yet recorded, aren't removed as unused" {
-  database = Database.make("db")
-  catalog.create(database, Catalog(Schema.parse(["id:int"]), [], 2))
+  database = new_table(["id:int"], [], 2)
   _ = tasks.all(
     () => {
       _lock = locks.for_progress(database)

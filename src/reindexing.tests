@@ -2,27 +2,11 @@ import io
 import random
 import system { FakeDisk }
 import ./catalog as catalogs
-import ./csv_chunks { Input }
-import ./loading
-import ./plain
-import ./query { Query }
 import ./samples { any_column, pick }
 import ./schema { Kind, Schema }
+import ./tables { load_columns, new_table }
 
 with Fs, Disk, FileInfo, FileControl = FakeDisk.new()
-
-// Makes a table of one indexed column, with a load for each list of values.
-fn table_of(kind: Kind, loads: [List<Value>], page_rows: Int) -> Database {
-  (database, schema) = (Database.make("db"), Schema.parse(["key:{kind.name}"]))
-  catalogs.create(database, Catalog(schema, ["key"], page_rows))
-  every_row = Query { selection: :rows([0]), condition: :all([]) }
-  for values in loads {
-    io.save("rows.csv", "key\n" + plain.lines(every_row, schema, [values]))
-    _ = loading.load(database, Input.open("rows.csv"))
-  }
-
-  database
-}
 
 fn reindex(database: Database, edit catalog: Catalog, page: Size, before: [Value], after: [Value]) {
   edits = Edits.of_page(page, Cells.of(before), Cells.of(after))
@@ -60,7 +44,8 @@ test "however pages change, an index lists just their values" (seed: u32, is_old
   variety = pick(edit rng, [3, 40])
   pool = any_column(edit rng, kind, variety)
   loads = [7, 12].map(count => List.filled_by(count, _ => pick(edit rng, pool)))
-  database = table_of(kind, loads, page_rows)
+  database = new_table(["key:{kind.name}"], ["key"], page_rows)
+  for values in loads { load_columns(database, [values]) }
 
   var catalog = Catalog.read(database)
   var pages = loads.flat_map(values => values.chunks(page_rows).map(page => copy page))
@@ -87,7 +72,8 @@ test "however pages change, an index lists just their values" (seed: u32, is_old
 
 test "a change rewrites only the leaves that it touches, and splits one that has doubled" {
   ids = List.filled_by(16, id => Value.number(id))
-  database = table_of(:int, [ids], 4)
+  database = new_table(["key:int"], ["key"], 4)
+  load_columns(database, [ids])
   var catalog = Catalog.read(database), shapes = List<List<(Int, Int)>>()
   for at in 0..4 {
     reindex(database, edit catalog, 0, [ids[at]], [Value.number(100 + at)])

@@ -1,12 +1,11 @@
 import io
 import system { FakeDisk }
 import ./catalog as catalogs { Catalog }
-import ./csv_chunks { Input }
 import ./files { Blocks, Damaged }
-import ./loading
 import ./rows { Packed, Rows }
 import ./samples { pack_pages }
 import ./schema { Schema, Value }
+import ./tables { load_rows, new_table }
 
 with Fs, Disk, FileInfo, FileControl = FakeDisk.new()
 
@@ -17,13 +16,8 @@ type Watched = Int where 0 <= it < 6
 
 // Makes a table in which each page has one row, with the page's number.
 fn numbered_table() -> Database {
-  database = Database.make("db")
-  catalogs.create(database, Catalog(Schema.parse(["id:int"]), [], 1))
-  for (start, count) in [(0, 511), (511, 3)] {
-    io.save("rows.csv", "id\n" + List.filled_by(count, at => "{start + at}\n").join(""))
-    _ = loading.load(database, Input.open("rows.csv"))
-  }
-
+  database = new_table(["id:int"], [], 1)
+  for (start, end) in [(0, 511), (511, 514)] { load_rows(database, start, end, id => "{id}") }
   io.save("db/pages/-1", "")
   database
 }

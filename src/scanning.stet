@@ -35,7 +35,7 @@ const max_yield = 250ms
 const max_lease = 2s
 
 // A batch ends early once its findings take about this much memory.
-const max_batch_bytes = 32 << 20
+pub const max_batch_bytes = 32 << 20
 
 // What the scan is being run for. It serves every waiting query, whichever this is.
 pub type Goal =

@@ -2,22 +2,18 @@ import io
 import system { FakeDisk }
 import ./catalog as catalogs
 import ./crowd { max_sheet_pages }
-import ./csv_chunks { Input }
 import ./cutting { Cutter }
-import ./loading
 import ./parts
 import ./queries
-import ./schema { Schema }
 import ./sizing { max_sheet_rows, min_sheet_pages }
+import ./tables { kill_before_sync, load_again, load_rows, new_table, run_to_end }
 
 with Fs, Disk, FileInfo, FileControl = FakeDisk.new()
 
 // Makes a table with two rows in each page, and queues some queries.
 fn table_with(texts: [Text], row_count: Size = 200) -> Database {
-  database = Database.make("db")
-  catalogs.create(database, Catalog(Schema.parse(["id:int", "office:int"]), ["id"], 2))
-  io.save("rows.csv", "id,office\n" + List.filled_by(row_count, id => "{id},{id % 3}\n").join(""))
-  _ = loading.load(database, Input.open("rows.csv"))
+  database = new_table(["id:int", "office:int"], ["id"], 2)
+  load_rows(database, 0, row_count, id => "{id},{id % 3}")
   _ = queries.submit(database, texts, 5)
   database
 }
@@ -96,10 +92,7 @@ test "whichever files can't be read, just the queries that need them are left wa
   is_memory_short: Bool,
 ) {
   database = table_with([], row_count: 0)
-  for load in 0..4 {
-    io.save("rows.csv", "id,office\n" + List.filled_by(8, at => "{8 * load + at},0\n").join(""))
-    _ = loading.load(database, Input.open("rows.csv"))
-  }
+  for load in 0..4 { load_rows(database, 8 * load, 8 * load + 8, id => "{id},0") }
 
   for Errand { loads, wait_limit } in errands {
     text = "total count where id = {8 * loads.0} or id = {8 * loads.1 + 2}"
@@ -122,13 +115,9 @@ test "whichever files can't be read, just the queries that need them are left wa
   for id in 1..=errands.size { expect answer_of(database, id) == "count\n2\n" }
 }
 
-fn run_to_end(database: Database, batch_reads: Int, max_bytes: Int) {
-  while not take_turn(database, batch_reads, 1000, max_bytes: max_bytes).waiting.is_empty() {}
-}
-
 test "a scan for a query that needs an unreadable page says so, and doesn't go on for others" {
   database = table_with(["list id"])
-  _ = loading.load(database, Input.open("rows.csv"))
+  load_again(database)
   _ = queries.submit(database, ["list id where id = 0"], 0)
   Fs.denied = ["db/pages/100"]
   expect take_turn(database, 10, 1000, :answer(2)) fails io.Error { path: "db/pages/100", .. }
@@ -138,7 +127,7 @@ test "a scan for a query that needs an unreadable page says so, and doesn't go o
 test "a scan for a list goes on past an unreadable page, until the list is sure to need it" {
   limit = each(8, 9)
   database = table_with([], row_count: 8)
-  _ = loading.load(database, Input.open("rows.csv"))
+  load_again(database)
   _ = queries.submit(database, ["list id limit {limit}", "total count where id = 0"], 5)
   Fs.denied = ["db/pages/4"]
   if limit == 8 {
@@ -178,20 +167,16 @@ test "wherever a list joins the scan, it fails just if a page is damaged before 
 test "a scan keeps its place when it passes over unreadable pages" {
   database = table_with(["list id where id = 2"], row_count: 8)
   _ = take_turn(database, 10, 10)
-  _ = loading.load(database, Input.open("rows.csv"))
+  load_again(database)
   _ = queries.submit(database, ["list id"], 5)
   Fs.denied = ["db/pages/4"]
   expect take_turn(database, 10, 10, :trace).steps.map(step => step.page) == [2, 3, 0, 1]
 }
 
 test "a total counts each page once, though some have very many groups and others few" {
-  database = Database.make("db")
-  catalogs.create(database, Catalog(Schema.parse(["office:int"]), [], max_sheet_rows))
+  database = new_table(["office:int"], [], max_sheet_rows)
   sizes = List.filled_by(4, _ => each(2, parts.few_groups + 1))
-  for size in sizes {
-    io.save("rows.csv", "office\n" + List.filled_by(size, office => "{office}\n").join(""))
-    _ = loading.load(database, Input.open("rows.csv"))
-  }
+  for size in sizes { load_rows(database, 0, size, office => "{office}") }
 
   _ = queries.submit(database, ["total count by office"], 5)
   _ = take_turn(database, each(1, 2), 10)
@@ -203,11 +188,8 @@ test "a total counts each page once, though some have very many groups and other
 // Makes a table of one sheet, in which the rows take turns among this many offices.
 fn sheet_with(texts: [Text], offices: Int) -> Database {
   io.remove_tree("db")
-  database = Database.make("db")
-  catalogs.create(database, Catalog(Schema.parse(["id:int", "office:int"]), [], 200))
-  rows = List.filled_by(200 * min_sheet_pages, id => "{id},{id % offices}\n")
-  io.save("rows.csv", "id,office\n" + rows.join(""))
-  _ = loading.load(database, Input.open("rows.csv"))
+  database = new_table(["id:int", "office:int"], [], 200)
+  load_rows(database, 0, 200 * min_sheet_pages, id => "{id},{id % offices}")
   _ = queries.submit(database, texts, 5)
   database
 }
@@ -235,7 +217,7 @@ test "findings that fewer pages would shrink are kept within the memory that's a
 test "a list stores no more of a sheet than its limit" {
   texts: List<Text> = ["list * limit 20", "list * where id < 20"]
   stored = texts.map(text => {
-    run_to_end(sheet_with([text], 3), default_batch, max_batch_bytes)
+    run_to_end(sheet_with([text], 3), default_batch)
     copy Fs.files["db/findings/0"]
   })
 
@@ -320,7 +302,7 @@ test "but if it was kept out, it first makes that up to them" {
 
 test "an unreadable page in a lease loses no trace, and doesn't fail an ask that's been answered" {
   database = table_with(["list id where id = 0"])
-  _ = loading.load(database, Input.open("rows.csv"))
+  load_again(database)
   _ = queries.submit(database, ["list id"], 5)
   Fs.denied = ["db/pages/100"]
   if each(false, true) {
@@ -344,8 +326,7 @@ test "a file of findings that's lost or cut short doesn't stop the scan" {
 test "a scan refuses a catalog just if it lacks pages that the scan needs or has got to" {
   database = table_with([], row_count: 8)
   older = Catalog.read(database)
-  io.save("rows.csv", "id,office\n8,0\n9,0\n10,0\n")
-  _ = loading.load(database, Input.open("rows.csv"))
+  load_rows(database, 8, 11, id => "{id},0")
   id = each(0..=10)
   _ = queries.submit(database, ["list id where id = {id}"], 5)
   if each(false, true) { _ = take_turn(database, 10, 10) }
@@ -371,14 +352,7 @@ fn disk_after_kill<E>(max_changes: Int, work: fn() fails E) -> FakeDisk {
 
 test "a power cut can't keep a query and lose a killed load whose rows it covers" {
   database = table_with([], row_count: 2)
-  unloaded = Catalog.read(database)
-  _ = loading.load(database, Input.open("rows.csv"))
-
-  // This is what that load leaves if it's killed just before its last sync.
-  loaded = Catalog.read(database)
-  unloaded.save(database)
-  database.stage("catalog", loaded)
-  database.publish("catalog")
+  kill_before_sync(database, () => load_again(database))
 
   var disk = disk_after_kill(10, () => { _ = queries.submit(database, ["total count"], 5) })
   with Fs, Disk, FileInfo, FileControl = edit disk {
