@@ -45,6 +45,12 @@ fn output(arguments: Str, input: [u8] = []) -> Text {
   outcome.stdout
 }
 
+// Returns the number on the report's line that has this label.
+fn reported(label: Str) -> Int {
+  line = output("db report").lines().first_where(line => line.trim().starts_with(label))
+  line?.words().last()?.to_int() else panic("the report has that line")
+}
+
 fn refused(message: Str) -> CommandResult {
   CommandResult { exit_code: 1, stderr: "sharescan: {message}\n" }
 }
@@ -230,7 +236,7 @@ test "whatever stops a scan, the next one resumes it and counts each page once" 
     expect output("db answer 1") == fees_answer
     expect output("db answer 2") == open_returns_answer
 
-    expect output("db report").words().list().join(" ").contains("page reads 5 ")
+    expect reported("page reads") == 5
 
     // No read that was reported is made again, and the schedule goes on as it would have.
     schedule = "page 1 for 1, 2\npage 2 for 1, 2\npage 3 for 1, 2\npage 0 for 2\n"
@@ -248,7 +254,7 @@ test "so it does if each batch is saved while the next is read" with scenarios {
 
     expect output("db answer 1") == fees_answer
     expect output("db answer 2") == open_returns_answer
-    expect output("db report").words().list().join(" ").contains("page reads 4 ")
+    expect reported("page reads") == 4
   })
 }
 
@@ -262,9 +268,7 @@ test "such a scan lets a query join it within a few batches" with scenarios {
 
     expect output("db ask 'total sum(id)'") == "sum(id)\n140\n"
     expect scanner.wait_for_exit(1m) == 0 and output("db answer 1") == "count\n35\n"
-    reads =
-      output("db report").lines()[1].words().last()?.to_int() else panic("it's the page reads")
-    expect 20 < reads < 30
+    expect 20 < reported("page reads") < 30
   })
 }
 
@@ -405,11 +409,6 @@ test "four streams of submits don't hold up an ask" with scenarios {
       },
     )
   })
-}
-
-fn reported(label: Str) -> Int {
-  line = output("db report").lines().first_where(line => line.trim().starts_with(label))
-  line?.words().last()?.to_int() else panic("the report has that line")
 }
 
 test "however many others submit or ask, the scan keeps moving and they all get in" with scenarios {
@@ -592,7 +591,7 @@ test "a query waits for just its limit, which is 64 unless it has its own" with 
 test "a query that's asked has its own limit too" with scenarios {
   with_table(() => {
     _ = output("db ask {fees} --wait-limit 0")
-    expect output("db report").words().list().join(" ").contains("for overdue queries 4 ")
+    expect reported("for overdue queries") == 4
   })
 }
 
@@ -688,8 +687,7 @@ test "a total by groups, a list and an overdue search share a scan, and the repo
 test "a look in an index that saves nothing is reported as a cost" with scenarios {
   with_table(() => {
     _ = output("db ask 'total count where id > 2'")
-    report = output("db report").words().list().join(" ")
-    expect report.contains("index reads 1 ") and report.contains("reads saved -1 ")
+    expect reported("index reads") == 1 and reported("reads saved") == -1
   })
 }
 
@@ -706,7 +704,7 @@ test "a query never outlasts the rows that it covers" with scenarios {
   })
 }
 
-const ticket_queue = """
+const rejected_queue = """
   id,client,status,fee,due
   1,"Acme, Inc.",open,120.00,2027-03-15
   2,Birch LLC,review,80.50,2027-04-15
@@ -721,7 +719,7 @@ const ticket_queue = """
 test "a query sees the changes that came before it, and no others" with scenarios {
   with_machine(() => {
     _ = output("{create} --index status")
-    expect output("db load -", ticket_queue) == "loaded 7 rows\n"
+    expect output("db load -", rejected_queue) == "loaded 7 rows\n"
     expect output("db submit 'list *'") == "1\n"
     _ = output("db run --reads {each(0, 2, 4)}")
     expect output("db update 'status = extended, due = 2027-10-15 where status = open'")
@@ -737,7 +735,7 @@ test "a query sees the changes that came before it, and no others" with scenario
 
       """
     expect output("db run") == ""
-    expect output("db answer 1") == ticket_queue
+    expect output("db answer 1") == rejected_queue
   })
 }
 
@@ -793,8 +791,7 @@ test "queries from before and after an update share every page but the one that 
     _ = output("db submit 'total sum(fee)'")
     expect output("db run --trace").ends_with("page 9 for 1, 2\npage 4 for 1\npage 4 for 2\n")
     expect output("db answer 1") == "sum(fee)\n5\n" and output("db answer 2") == "sum(fee)\n6\n"
-    report = output("db report").words().list().join(" ")
-    expect report.contains("page reads 11 ") and report.contains("scanned alone 20 ")
+    expect reported("page reads") == 11 and reported("reads if each query scanned alone") == 20
   })
 }
 
@@ -888,8 +885,7 @@ test "whatever stops a scan of two revisions, each query has its own versions on
     _ = output("db run")
     expect output("db answer 1") == "id\n1\n2\n3\n4\n5\n6\n7\n"
     expect output("db answer 2") == "id\n1\n3\n4\n5\n6\n"
-    report = output("db report").words().list().join(" ")
-    expect report.contains("page reads {reads} ") and report.contains("scanned alone 8 ")
+    expect reported("page reads") == reads and reported("reads if each query scanned alone") == 8
   })
 }
 
@@ -979,7 +975,7 @@ test "whenever a database is replaced, a command finishes on its own or exits wi
   with_scan_under_way(() => {
     // This one has queries with the same ids, and files with the same names.
     _ = output(create.replace("db", "new"))
-    for _ in 0..2 { _ = output("new load -", ticket_queue) }
+    for _ in 0..2 { _ = output("new load -", rejected_queue) }
     _ = output("new delete 'where id = 1'")
     for _ in 0..4 { _ = output("new ask 'total max(id)'") }
 
@@ -1046,7 +1042,7 @@ test "a text column's name is refused as a value, unless it's in quotes" with sc
   })
 }
 
-const limits_queue = """
+const queue_with_limit_column = """
   id,client,status,limit
   1,"Acme, Inc.",open,100
   2,Birch LLC,filed,900
@@ -1062,7 +1058,7 @@ const limits_queue = """
 test "a list stops once it has its rows" with scenarios {
   with_machine(() => {
     _ = output("db create id:int client:text status:text limit:money --page-rows 2")
-    expect output("db load -", limits_queue) == "loaded 8 rows\n"
+    expect output("db load -", queue_with_limit_column) == "loaded 8 rows\n"
     texts: List<Text> = [
       "list id, client where status = open limit 3",
       "list id, limit where limit > 500 or client = limit limit 9",
@@ -1151,8 +1147,7 @@ test "whatever stops a scan, a list's rows count once toward its limit" with sce
 
     expect output("db answer 1") == "id\n1\n2\n3\n4\n5\n"
     expect output("db answer 2") == "id\n1\n2\n3\n"
-    report = output("db report").words().list().join(" ")
-    expect report.contains("page reads 3 ") and report.contains("by limits 3 ")
+    expect reported("page reads") == 3 and reported("by limits") == 3
   })
 }
 
@@ -1189,7 +1184,7 @@ test "a database in the first layout goes on from where it was" with scenarios {
       """
     expect output("db run --trace")
       == "page 2 for 2, 3, 4\npage 0 for 6 (query 6 was overdue)\npage 3 for 2, 3, 4\n"
-    expect output("db report").words().list().join(" ").contains("page reads 9 ")
+    expect reported("page reads") == 9
 
     _ = output("db load queue.csv")
     expect output("db describe").ends_with("14 rows in 8 pages\n")
