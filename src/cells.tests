@@ -16,7 +16,7 @@ test "cells hold the values that they were given" (seed: u32, rows_at_once: u8) 
   expect read_back(values, 1 + rows_at_once % 9).values() == values
 }
 
-test "they hold any texts" (texts: List<Text>, more: List<Text>) {
+test "cells hold any texts" (texts: List<Text>, more: List<Text>) {
   (first, second) = (texts.map(text => Value.text(text)), more.map(text => Value.text(text)))
   var cells = read_back(first, 2)
   cells.append(Cells.of(second))

@@ -114,7 +114,7 @@ test "a file is loaded or refused just as if it were read line by line" (seed: u
   }
 }
 
-test "so is any mix of quotes, commas and line breaks" (
+test "any mix of quotes, commas and line breaks is read as it would be line by line" (
   picks: List<u8>,
   padding: u8,
   is_wide: Bool,
@@ -129,12 +129,12 @@ test "so is any mix of quotes, commas and line breaks" (
   _ = expect_plain_result(text, schema, 2, each(64, 5000))
 }
 
-test "so is a row in which a stray quote is followed by one that really opens a cell" {
+test "a stray quote before one that really opens a cell is read as it would be line by line" {
   text = "a,b\n1,2\n\"1\"x\",\"2\n{"3,4\n".repeat(40)}5\"\n"
   _ = expect_plain_result(text, Schema.parse(["a:text", "b:text"]), 1, 64)
 }
 
-test "so is each way to write a number" {
+test "each way to write a number is read as it would be line by line" {
   kind = each(Kind.int, Kind.money, Kind.date)
   cell = each(
     "",

@@ -245,7 +245,8 @@ test "whatever stops a scan, the next one resumes it and counts each page once" 
   })
 }
 
-test "so it does if each batch is saved while the next is read" with scenarios {
+test "a scan that saves each batch while it reads the next also resumes, and counts each page once"
+    with scenarios {
   with_table(() => {
     _ = output("db submit {fees} {open_returns}")
     _ = simulate(() => run_command("db run --batch 1"))
@@ -258,7 +259,8 @@ test "so it does if each batch is saved while the next is read" with scenarios {
   })
 }
 
-test "such a scan lets a query join it within a few batches" with scenarios {
+test "a scan that saves each batch while it reads the next lets a query join it within a few batches"
+    with scenarios {
   with_table(() => {
     for _ in 0..4 { _ = output("db load queue.csv") }
     _ = output("db submit 'total count'")
@@ -574,7 +576,7 @@ test "a query at its waiting limit is served before popular pages, even after a 
   })
 }
 
-test "a query waits for just its limit, which is 64 unless it has its own" with scenarios {
+test "a query waits for just its waiting limit, which is 64 unless it has its own" with scenarios {
   (option, limit): (Str, Int) = each(("", 64), ("--wait-limit 70", 70))
   batch = each(30, 256)
   with_machine(() => {
@@ -588,7 +590,7 @@ test "a query waits for just its limit, which is 64 unless it has its own" with 
   })
 }
 
-test "a query that's asked has its own limit too" with scenarios {
+test "ask gives its query the waiting limit that was typed" with scenarios {
   with_table(() => {
     _ = output("db ask {fees} --wait-limit 0")
     expect reported("for overdue queries") == 4
@@ -1055,7 +1057,7 @@ const queue_with_limit_column = """
 
   """
 
-test "a list stops once it has its rows" with scenarios {
+test "a list with a limit stops once it has its rows" with scenarios {
   with_machine(() => {
     _ = output("db create id:int client:text status:text limit:money --page-rows 2")
     expect output("db load -", queue_with_limit_column) == "loaded 8 rows\n"
@@ -1108,7 +1110,8 @@ test "the report tells the pages that limits spared from those that indexes skip
   })
 }
 
-test "a list that's alone reads only its first pages, wherever the last scan ended" with scenarios {
+test "a list with a limit that's alone reads only its first pages, wherever the last scan ended"
+    with scenarios {
   with_table(() => {
     for id in 1..=3 {
       _ = output("db submit 'list id limit 3'")
@@ -1117,7 +1120,7 @@ test "a list that's alone reads only its first pages, wherever the last scan end
   })
 }
 
-test "a list that joins a scan gives up its later pages, and waits for its first like any other"
+test "a list with a limit that joins a scan gives up its later pages, and waits for its first"
     with scenarios {
   with_table(() => {
     _ = output("db load queue.csv")
@@ -1151,7 +1154,7 @@ test "whatever stops a scan, a list's rows count once toward its limit" with sce
   })
 }
 
-test "a list has the first of its matches, wherever other queries have taken the scan"
+test "a list with a limit has its first matches, wherever other queries have taken the scan"
     with scenarios {
   (limit, reads, batch) = (each(0..=4), each(0..=3), each(1, 256))
   with_table(() => {
@@ -1164,14 +1167,20 @@ test "a list has the first of its matches, wherever other queries have taken the
   })
 }
 
-// A database as the first version of this program left it, in the middle of a scan of work_queue.
 // A name such as pages.0 stands for pages/0.
-const first_layout = embed "first_layout/"
-
-test "a database in the first layout goes on from where it was" with scenarios {
+fn with_old_database(stored: [(Str, [u8])], scene: fn()) {
   with_machine(() => {
     _ = output(create)
-    for (name, contents) in first_layout { write_file("db/{name.replace(".", "/")}", contents) }
+    for (name, contents) in stored { write_file("db/{name.replace(".", "/")}", contents) }
+    scene()
+  })
+}
+
+// A database as the first version of this program left it, in the middle of a scan of work_queue.
+const legacy_layout = embed "../old_databases/legacy_layout/"
+
+test "a database in the legacy layout goes on from where it was" with scenarios {
+  with_old_database(legacy_layout, () => {
     expect output("db status") == """
       id  state     route  pages  query
       1   done      scan   4/4    total count, sum(fee) by status
@@ -1211,10 +1220,8 @@ test "a database in the first layout goes on from where it was" with scenarios {
   })
 }
 
-test "a table in the first layout can be changed under its unfinished scan" with scenarios {
-  with_machine(() => {
-    _ = output(create)
-    for (name, contents) in first_layout { write_file("db/{name.replace(".", "/")}", contents) }
+test "a table in the legacy layout can be changed under its unfinished scan" with scenarios {
+  with_old_database(legacy_layout, () => {
     expect output("db update 'id = 9, status = review where id = 6'") == "updated 1 row\n"
     expect output("db delete 'where id = 1'") == "deleted 1 row\n"
     expect output("db ask 'list client where id = 9'") == "client\nFox\n"
@@ -1229,12 +1236,11 @@ test "a table in the first layout can be changed under its unfinished scan" with
 
 // The last version without changes left this one. It has work_queue twice, and 3 of the 8 pages of
 // a `list *`.
-const second_layout = embed "second_layout/"
+const before_changes = embed "../old_databases/before_changes/"
 
-test "so can one from before there were changes" with scenarios {
-  with_machine(() => {
-    _ = output(create)
-    for (name, contents) in second_layout { write_file("db/{name.replace(".", "/")}", contents) }
+test "a table from before there were changes can be changed under its unfinished scan"
+    with scenarios {
+  with_old_database(before_changes, () => {
     expect output("db update 'id = 9 where id = 7'") == "updated 2 rows\n"
     _ = output("db submit 'list client where id = 9' 'list client where id = 7'")
     expect output("db run --trace --reads 5").ends_with("page 6 for 1\npage 7 for 1\n")
@@ -1247,12 +1253,10 @@ test "so can one from before there were changes" with scenarios {
 
 // The last version without limits left this one. It has work_queue but for row 2, and 2 of the 4
 // pages of a `list id`.
-const third_layout = embed "third_layout/"
+const before_limits = embed "../old_databases/before_limits/"
 
 test "a list with a limit joins a scan from before there were limits" with scenarios {
-  with_machine(() => {
-    _ = output(create)
-    for (name, contents) in third_layout { write_file("db/{name.replace(".", "/")}", contents) }
+  with_old_database(before_limits, () => {
     _ = output("db submit 'list id limit 2'")
     expect output("db run --trace --batch 1")
       == "page 2 for 1, 2\npage 3 for 1\npage 0 for 2\npage 1 for 2\n"
@@ -1263,12 +1267,10 @@ test "a list with a limit joins a scan from before there were limits" with scena
 
 // The last version that took a column's name for a text left this one, which has namesakes. Query 1
 // is done, and has `client = preparer`. Query 2 is halfway, and has `client != preparer`.
-const unquoted_names = embed "unquoted_names/"
+const unquoted_names = embed "../old_databases/unquoted_names/"
 
 test "a query that was once accepted keeps its meaning" with scenarios {
-  with_machine(() => {
-    _ = output(create)
-    for (name, contents) in unquoted_names { write_file("db/{name.replace(".", "/")}", contents) }
+  with_old_database(unquoted_names, () => {
     expect output("db answer 1") == "id\n3\n"
     expect output("db ask 'total count'") == "count\n4\n"
     expect output("db answer 2") == "id\n1\n2\n4\n"
@@ -1331,7 +1333,7 @@ test "whatever else goes on, a query's answer is the model's" (
 data Round { change: Edit, question: Question, wait_limit: Small, reads: Small }
 type Rounds = List<Round> where it.size <= 5
 
-test "so it is when each query has a revision of its own" (
+test "a query's answer is the model's when each query has a revision of its own" (
   first: Question,
   rounds: Rounds,
   page_rows: Small,
@@ -1351,7 +1353,7 @@ test "so it is when each query has a revision of its own" (
 data Glance { limit: Pick, test: Test, wait_limit: Small, reads: Small, batch: Small }
 type Glances = List<Glance> where it.size <= 5
 
-test "so it is when lists with limits keep arriving" (
+test "a query's answer is the model's when lists with limits keep arriving" (
   first: Question,
   glances: Glances,
   page_rows: Small,

@@ -42,7 +42,7 @@ test "a narrow search needs only the pages that the index names" {
     and (needed.list(), skipped, reads) == (pages, 20 - pages.size, index_reads)
 }
 
-test "any other search needs every page" {
+test "a search that isn't narrow needs every page" {
   (condition, index_reads) = each(
     ("id > 20", 1),
     ("fee = 9", 0),

@@ -24,25 +24,25 @@ test "rows are printed as the plain way prints them" (seed: u32, first: Kind, ot
   expect_plain_lines(kinds, kinds.map(kind => any_column(edit rng, kind, count)))
 }
 
-test "so is any number" (number: Int, digits: u8) {
+test "any number is printed as the plain way prints it" (number: Int, digits: u8) {
   for kind in [Kind.int, Kind.money] {
     expect_plain_lines([kind], [[:number(number), :number(number / 10.pow(digits % 19))]])
   }
 }
 
-test "so is any text" (text: Text) {
+test "any text is printed as the plain way prints it" (text: Text) {
   expect_plain_lines([:text], [[:text(text)]])
   expect_plain_lines([:text, :text], [[:text(text)], [:text("")]])
 }
 
-test "so are the texts that need quotes only at the start or alone" {
+test "texts that need quotes only at the start or alone are printed as the plain way prints them" {
   text: Text = each("", "\\.", "\\", "\u{feff}x", "x\u{feff}", "\u{feff}a longer one", "\0a")
   expect_plain_lines([:text], [[:text(text), :text(text + "1")]])
   expect_plain_lines([:text], [[:text(text), :text(text + "12345678")]])
   expect_plain_lines([:text, :int], [[:text(text)], [:number(1)]])
 }
 
-test "so are the first and last dates that can be loaded" {
+test "the first and last dates that can be loaded are printed as the plain way prints them" {
   dates = ["0000-01-01", "0001-01-01", "0999-12-31", "9999-12-31"].filter_map(
     date => Kind.date.parse(date)
   )

@@ -12,7 +12,7 @@ fn expect_ranked(keys: [Int]) {
 
 test "any keys are put in order" (keys: List<Int>) { expect_ranked(keys) }
 
-test "so are keys that are dense, repeated or sparse" (seed: u8, start: Int, step: Int) {
+test "keys that are dense, repeated or sparse are put in order" (seed: u8, start: Int, step: Int) {
   var rng = random.new(seed)
   expect_ranked(List.filled_by(seed, _ => start +% rng.below(20)))
   expect_ranked(List.filled_by(seed, _ => start +% (step *% rng.below(10))))

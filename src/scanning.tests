@@ -293,7 +293,7 @@ fn turn_after_wait(database: Database, goal: Goal) -> Outcome {
   outcome
 }
 
-test "but if it was kept out, it first makes that up to them" {
+test "a scan that was kept out makes that up to other queries, though its own has ended" {
   database = table_with(["list id", "list id where id = 0"])
   expect turn_after_wait(database, :answer(2)).read_count == 100
   expect answer_of(database, 1) == "id\n" + List.filled_by(200, id => "{id}\n").join("")
