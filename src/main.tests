@@ -1,20 +1,20 @@
-// These tests run the real main on a simulated machine.
+// The data and helpers with which the tests in commands/ run the real main on a simulated machine.
 import io
 import random
 import shlex
 import sim
 import tasks
 import server/scenarios {
-  becomes_true, set_disk_fault, start_command, power_loss, CommandResult, check_all_or_nothing,
-  check_concurrent, main_host, read_file_bytes, remove_file, run_command, write_file,
+  CommandResult, becomes_true, check_all_or_nothing, check_concurrent, main_host, power_loss,
+  read_file_bytes, remove_file, run_command, set_disk_fault, start_command, write_file,
 }
 import ./model { Edit, Field, Pick, Question, Row, Shape, Stored, Test }
 
-const create =
+pub const create =
   "db create id:int client:text status:text fee:money due:date --index id --page-rows 2"
 
 // This fills four pages, the last of them halfway.
-const work_queue = """
+pub const work_queue = """
   id,client,status,fee,due
   1,Adams,open,120.00,2027-04-15
   2,"Baker, Inc.",filed,900.50,2027-03-15
@@ -26,11 +26,40 @@ const work_queue = """
 
   """
 
-fn with_machine(scene: fn()) {
+pub const rejected_queue = """
+  id,client,status,fee,due
+  1,"Acme, Inc.",open,120.00,2027-03-15
+  2,Birch LLC,review,80.50,2027-04-15
+  3,Cedar Co,rejected,300.00,2027-04-15
+  4,Dune Ltd,rejected,45.25,2027-03-15
+  5,Elm Trust,open,99.00,2027-04-15
+  6,Fir Farm,filed,210.00,2027-03-15
+  7,Gate Shop,review,60.00,2027-04-15
+
+  """
+
+pub const namesakes = """
+  id,client,preparer,status,due
+  1,ana,ana,open,2027-03-15
+  2,Birch LLC,ben,due,2027-04-15
+  3,preparer,cho,open,2027-04-15
+  4,Preparer,ana,filed,2027-03-15
+
+  """
+
+pub const open_returns = "'list id, client where status = open'"
+
+pub const open_returns_answer = "id,client\n1,Adams\n3,Chen\n6,Fox\n"
+
+pub const fees = "'total count, sum(fee) by status'"
+
+pub const fees_answer = "status,count,sum(fee)\nfiled,2,945.50\nopen,3,400.25\nreview,2,460.00\n"
+
+pub fn with_machine(scene: fn()) {
   scenarios.run(main, autostart: false, files: [("queue.csv", work_queue)], scene)
 }
 
-fn with_table(scene: fn()) {
+pub fn with_table(scene: fn()) {
   with_machine(() => {
     _ = output(create)
     expect output("db load queue.csv") == "loaded 7 rows\n"
@@ -38,25 +67,53 @@ fn with_table(scene: fn()) {
   })
 }
 
+// Query 1 is done, and queries 2 and 3 are halfway. Query 1 has a file of findings to itself.
+pub fn with_scan_under_way(scene: fn()) {
+  with_table(() => {
+    for command in ["submit {fees}", "run", "submit {open_returns} {fees}", "run --reads 2"] {
+      _ = output("db {command}")
+    }
+
+    scene()
+  })
+}
+
+pub table Concurrent | arguments: Str {
+  load               | "db load queue.csv"
+  submit             | "db submit 'total count'"
+  update             | "db update 'id = 9, status = review where status = open'"
+  delete             | "db delete 'where status = review'"
+  run                | "db run"
+  answer             | "db answer 1"
+  cancel             | "db cancel 2"
+  forget             | "db forget 1"
+  status             | "db status"
+}
+
 // Runs a command that has to succeed, and returns what it printed.
-fn output(arguments: Str, input: [u8] = []) -> Text {
+pub fn output(arguments: Str, input: [u8] = []) -> Text {
   outcome = run_command(arguments, input)
   expect outcome.stderr == "" and outcome.exit_code == 0
   outcome.stdout
 }
 
 // Returns the number on the report's line that has this label.
-fn reported(label: Str) -> Int {
+pub fn reported(label: Str) -> Int {
   line = output("db report").lines().first_where(line => line.trim().starts_with(label))
   line?.words().last()?.to_int() else panic("the report has that line")
 }
 
-fn refused(message: Str) -> CommandResult {
+pub fn refused(message: Str) -> CommandResult {
   CommandResult { exit_code: 1, stderr: "sharescan: {message}\n" }
 }
 
-fn damaged(file: Str) -> CommandResult {
+pub fn damaged(file: Str) -> CommandResult {
   CommandResult { exit_code: 3, stderr: "sharescan: the database's file {file} is damaged\n" }
+}
+
+// Does something to the machine's files, as a person at a shell would.
+pub fn by_hand<R: Owned>(work: fn() -> R fails io.Error) -> R {
+  main_host().run_function(() => work() catch _ { panic("the disk works") })
 }
 
 fn flip_bit(path: Str, at: Size) {
@@ -64,135 +121,6 @@ fn flip_bit(path: Str, at: Size) {
   contents[at % contents.size] ^= 1
   write_file(path, contents)
 }
-
-test "a table is made once, and keeps its columns" with scenarios {
-  with_machine(() => {
-    expect run_command("db describe") == refused("there's no database there")
-    expect run_command("db create id:int --index due")
-      == refused("there's no column named due to index")
-    expect output("db create id:int due:date --index due --index due") == ""
-    expect run_command("db create fee:money") == refused("there's already a database there")
-    expect output("db describe") == "id   int\ndue  date  indexed\n0 rows in 0 pages\n"
-    expect run_command("other create id:int --page-rows 0").exit_code == 2
-  })
-}
-
-test "a table is made whole or not at all" with scenarios {
-  with_machine(() => check_all_or_nothing(create, reads: ["db describe"]))
-}
-
-test "only one of two people can make a table" with scenarios {
-  with_machine(() => check_concurrent(create, "db create name:text", reads: ["db describe"]))
-}
-
-test "each load adds pages, whatever the order of its columns" with scenarios {
-  with_table(() => {
-    expect output("db describe").ends_with("7 rows in 4 pages\n")
-    expect output("db load -", "") == "loaded 0 rows\n"
-    more = "due,fee,status,client,id\r\n2027-04-15,5,open,\"Two\nLines\",8"
-    expect output("db load -", more) == "loaded 1 row\n"
-    expect output("db describe").ends_with("8 rows in 5 pages\n")
-  })
-}
-
-test "a page may be allowed any number of rows" with scenarios {
-  with_machine(() => {
-    _ = output("{create.trim_suffix("2")}{Int.max_value()}")
-    expect output("db load queue.csv") == "loaded 7 rows\n"
-    expect output("db describe").ends_with("7 rows in 1 page\n")
-    expect output("db ask 'list *'") == work_queue
-  })
-}
-
-test "a file with a mistake adds no rows" with scenarios {
-  (input, message) = each(
-    (work_queue + "8,Gray,open,1.005,2027-04-15", "line 9: fee has to be an amount such as 12.50"),
-    (work_queue + "8,Gray,open,1,", "line 9: due has to be a date such as 2027-04-15"),
-    (work_queue + "8,Gray", "line 9: a row has a different number of cells than the header"),
-    (work_queue + "8,\"Gray", "line 9: a quote isn't closed"),
-    (
-      "8,Gray,open,1,2027-04-15",
-      "the header has to name these columns: id, client, status, fee, due",
-    ),
-    ("id,name\n8,Gray", "the header has to name these columns: id, client, status, fee, due"),
-  )
-  with_table(() => {
-    expect run_command("db load -", input) == refused(message)
-    expect output("db describe").ends_with("7 rows in 4 pages\n")
-  })
-}
-
-test "a load happens whole or not at all" with scenarios {
-  with_table(() => check_all_or_nothing("db load queue.csv", reads: ["db describe"]))
-}
-
-test "a load survives a power cut, whether or not the table has an index" with scenarios {
-  with_machine(() => {
-    _ = output(create.replace("--index id", each("--index id", "")))
-    _ = output("db load queue.csv")
-    power_loss()
-    expect output("db ask 'list *'") == work_queue
-  })
-}
-
-test "two loads at once both count" with scenarios {
-  with_table(() => check_concurrent("db load queue.csv", "db load queue.csv"))
-}
-
-test "queries are queued together, or refused together" with scenarios {
-  with_table(() => {
-    expect run_command("db submit 'list id' 'list name'")
-      == refused("there's no column named name, at character 6 of: list name")
-    expect output("db submit 'list id' 'total count where id = 3'") == "1\n2\n"
-    expect output("db status") == """
-      id  state    route  pages  query
-      1   waiting  scan   0/4    list id
-      2   waiting  index  0/1    total count where id = 3
-
-      """
-  })
-}
-
-test "queries are queued whole or not at all" with scenarios {
-  with_table(() => check_all_or_nothing("db submit 'list id' 'list fee'", reads: ["db status"]))
-}
-
-test "a new table doesn't replace the queries of one whose catalog was lost" with scenarios {
-  with_table(() => {
-    _ = output("db submit 'list id'")
-    remove_file("db/catalog")
-    expect run_command(create) == refused("that folder still has the queries of another database")
-  })
-}
-
-test "a table isn't made where it would take someone's file for its own" with scenarios {
-  with_machine(() => {
-    write_file("db/findings/2026", "last year's audit")
-    expect run_command(create) == refused("that folder already has a file findings/2026")
-  })
-}
-
-test "no command harms a file that was in a block folder before the table was" with scenarios {
-  path = "db/{each(files.Area.all).name}/{each("0", "4", "2026", "notes")}"
-  with_machine(() => {
-    write_file(path, "mine")
-    for command in [
-      create,
-      "db load queue.csv",
-      "db load queue.csv",
-      "db ask {fees}",
-      "db forget 1",
-    ] {
-      expect run_command(command).exit_code == if path.ends_with("notes") { 0 } else { 1 }
-      expect read_file_bytes(path) == "mine".bytes
-    }
-  })
-}
-
-const open_returns = "'list id, client where status = open'"
-const open_returns_answer = "id,client\n1,Adams\n3,Chen\n6,Fox\n"
-const fees = "'total count, sum(fee) by status'"
-const fees_answer = "status,count,sum(fee)\nfiled,2,945.50\nopen,3,400.25\nreview,2,460.00\n"
 
 test "a late query joins the scan, and collects the pages that it missed" with scenarios {
   with_table(() => {
@@ -207,20 +135,6 @@ test "a late query joins the scan, and collects the pages that it missed" with s
     expect output("db answer 1") == fees_answer
     expect output("db answer 2") == open_returns_answer
     expect output("db run --trace") == ""
-  })
-}
-
-test "a query covers the rows that were there when it was submitted" with scenarios {
-  with_machine(() => {
-    _ = output(create)
-    for _ in 0..3 {
-      _ = output("db submit 'total count'")
-      _ = output("db load queue.csv")
-    }
-
-    _ = output("db run")
-    expect [1, 2, 3].map(id => output("db answer {id}"))
-      == ["count\n0\n", "count\n7\n", "count\n14\n"]
   })
 }
 
@@ -279,77 +193,6 @@ test "a batch is saved whole or not at all" with scenarios {
     _ = output("db submit {fees} {open_returns}")
     check_all_or_nothing("db run", reads: ["db status", "db answer 1", "db answer 2"])
   })
-}
-
-test "a canceled query gets no more pages, and the others keep their answers" with scenarios {
-  with_table(() => {
-    _ = output("db submit 'list *' {fees}")
-    _ = output("db run --reads 2")
-    expect run_command("db forget 1") == refused("query 1 is still waiting, so cancel it first")
-    expect output("db cancel 1") == "" and output("db cancel 1") == ""
-    expect output("db run --trace") == "page 2 for 2\npage 3 for 2\n"
-    expect run_command("db answer 1") == refused("query 1 was canceled")
-    expect run_command("db cancel 2") == refused("query 2 has already ended")
-    expect run_command("db cancel 3") == refused("there's no query 3")
-    expect output("db answer 2") == fees_answer
-  })
-}
-
-test "findings are deleted once every query that shares them is forgotten" with scenarios {
-  with_table(() => {
-    _ = output("db submit {open_returns} {fees}")
-    _ = output("db run")
-    expect run_command("db forget 1 3") == refused("there's no query 3")
-    expect output("db answer 1") == open_returns_answer
-
-    _ = output("db forget 1")
-    expect run_command("db answer 1") == refused("there's no query 1")
-    expect output("db answer 2") == fees_answer
-
-    expect read_file_bytes("db/findings/0") is not none
-    _ = output("db forget 1 2")
-    expect read_file_bytes("db/findings/0") is none
-    expect output("db submit {fees}") == "3\n"
-  })
-}
-
-// Query 1 is done, and queries 2 and 3 are halfway. Query 1 has a file of findings to itself.
-fn with_scan_under_way(scene: fn()) {
-  with_table(() => {
-    for command in ["submit {fees}", "run", "submit {open_returns} {fees}", "run --reads 2"] {
-      _ = output("db {command}")
-    }
-
-    scene()
-  })
-}
-
-const all_state: List<Text> = [
-  "db status", "db report", "db answer 1", "db answer 2", "db answer 3",
-]
-
-test "canceling or forgetting happens whole or not at all" with scenarios {
-  command = each("db cancel 2", "db forget 1")
-  with_scan_under_way(() => check_all_or_nothing(command, reads: all_state))
-}
-
-table Concurrent | arguments: Str {
-  load           | "db load queue.csv"
-  submit         | "db submit 'total count'"
-  update         | "db update 'id = 9, status = review where status = open'"
-  delete         | "db delete 'where status = review'"
-  run            | "db run"
-  answer         | "db answer 1"
-  cancel         | "db cancel 2"
-  forget         | "db forget 1"
-  status         | "db status"
-}
-
-test "two commands at once act as if one ran after the other" (
-  first: Concurrent,
-  second: Concurrent,
-) with scenarios {
-  with_scan_under_way(() => check_concurrent(first.arguments, second.arguments, reads: all_state))
 }
 
 test "staff who ask at the same time each get their own answer" with scenarios {
@@ -693,31 +536,6 @@ test "a look in an index that saves nothing is reported as a cost" with scenario
   })
 }
 
-test "a query never outlasts the rows that it covers" with scenarios {
-  commands: List<Text> = ["db load queue.csv", "db submit 'total count'"]
-  with_table(() => {
-    _ = simulate(() => commands.map(command => run_command(command)))
-    power_loss()
-    _ = output("db run")
-    if output("db status").contains("total count") {
-      rows = output("db describe").lines().last() else panic("it ends with the size")
-      expect output("db answer 1") == "count\n{rows.cut(' ').0}\n"
-    }
-  })
-}
-
-const rejected_queue = """
-  id,client,status,fee,due
-  1,"Acme, Inc.",open,120.00,2027-03-15
-  2,Birch LLC,review,80.50,2027-04-15
-  3,Cedar Co,rejected,300.00,2027-04-15
-  4,Dune Ltd,rejected,45.25,2027-03-15
-  5,Elm Trust,open,99.00,2027-04-15
-  6,Fir Farm,filed,210.00,2027-03-15
-  7,Gate Shop,review,60.00,2027-04-15
-
-  """
-
 test "a query sees the changes that came before it, and no others" with scenarios {
   with_machine(() => {
     _ = output("{create} --index status")
@@ -915,11 +733,6 @@ test "a change that needs a damaged or missing file changes nothing" with scenar
   })
 }
 
-// Does something to the machine's files, as a person at a shell would.
-fn by_hand<R: Owned>(work: fn() -> R fails io.Error) -> R {
-  main_host().run_function(() => work() catch _ { panic("the disk works") })
-}
-
 fn move(from: Path, to: Path) { by_hand(() => io.rename(from, to)) }
 
 test "a load finishes on its own database, though another is moved into its place" with scenarios {
@@ -1006,41 +819,6 @@ test "whenever a database is replaced, a command finishes on its own or exits wi
         expect outcome == undisturbed or outcome.exit_code == 3 and outcome.stdout == ""
       }
     }
-  })
-}
-
-const namesakes = """
-  id,client,preparer,status,due
-  1,ana,ana,open,2027-03-15
-  2,Birch LLC,ben,due,2027-04-15
-  3,preparer,cho,open,2027-04-15
-  4,Preparer,ana,filed,2027-03-15
-
-  """
-
-test "a text column's name is refused as a value, unless it's in quotes" with scenarios {
-  with_machine(() => {
-    _ = output("db create id:int client:text preparer:text status:text due:date --page-rows 2")
-    expect output("db load -", namesakes) == "loaded 4 rows\n"
-    for (command, word) in [
-      ("delete 'where client != preparer'", "preparer"),
-      ("update 'status = filed, client = preparer where id = 1'", "preparer"),
-      (
-        "submit 'total count' 'list id where id > 0 and not (client contains status) limit 2'",
-        "status",
-      ),
-      ("ask 'total count where status < client'", "client"),
-    ] {
-      outcome = run_command("db {command}")
-      expect outcome.exit_code == 1 and outcome.stdout == ""
-      expect outcome.stderr.starts_with("sharescan: {word} is a column")
-        and outcome.stderr.contains("quotes")
-    }
-
-    expect output(`db submit "total count where client != 'preparer'"`) == "1\n"
-    expect output(`db ask "list id where client = 'preparer' or client = Preparer or status = due"`)
-      == "id\n2\n3\n4\n"
-    expect output("db ask 'list *'") == namesakes
   })
 }
 
@@ -1331,6 +1109,7 @@ test "whatever else goes on, a query's answer is the model's" (
 }
 
 data Round { change: Edit, question: Question, wait_limit: Small, reads: Small }
+
 type Rounds = List<Round> where it.size <= 5
 
 test "a query's answer is the model's when each query has a revision of its own" (
@@ -1351,6 +1130,7 @@ test "a query's answer is the model's when each query has a revision of its own"
 }
 
 data Glance { limit: Pick, test: Test, wait_limit: Small, reads: Small, batch: Small }
+
 type Glances = List<Glance> where it.size <= 5
 
 test "a query's answer is the model's when lists with limits keep arriving" (
