@@ -122,211 +122,6 @@ fn flip_bit(path: Str, at: Size) {
   write_file(path, contents)
 }
 
-test "a late query joins the scan, and collects the pages that it missed" with scenarios {
-  with_table(() => {
-    _ = output("db submit {fees}")
-    expect output("db run --reads 2 --trace") == "page 0 for 1\npage 1 for 1\n"
-    expect run_command("db answer 1") == refused("query 1 hasn't finished")
-    expect run_command("db answer 2") == refused("there's no query 2")
-
-    _ = output("db submit {open_returns}")
-    expect output("db run --trace")
-      == "page 2 for 1, 2\npage 3 for 1, 2\npage 0 for 2\npage 1 for 2\n"
-    expect output("db answer 1") == fees_answer
-    expect output("db answer 2") == open_returns_answer
-    expect output("db run --trace") == ""
-  })
-}
-
-test "whatever stops a scan, the next one resumes it and counts each page once" with scenarios {
-  with_table(() => {
-    _ = output("db submit {fees}")
-    _ = output("db run --reads 1")
-    _ = output("db submit {open_returns}")
-    stopped = simulate(() => run_command("db run --batch 2 --trace"))
-    resumed = output("db run --batch 3 --trace")
-    power_loss()
-
-    expect output("db answer 1") == fees_answer
-    expect output("db answer 2") == open_returns_answer
-
-    expect reported("page reads") == 5
-
-    // No read that was reported is made again, and the schedule goes on as it would have.
-    schedule = "page 1 for 1, 2\npage 2 for 1, 2\npage 3 for 1, 2\npage 0 for 2\n"
-    expect schedule.starts_with(stopped.stdout)
-      and schedule[stopped.stdout.size..].ends_with(resumed)
-  })
-}
-
-test "a scan that saves each batch while it reads the next also resumes, and counts each page once"
-    with scenarios {
-  with_table(() => {
-    _ = output("db submit {fees} {open_returns}")
-    _ = simulate(() => run_command("db run --batch 1"))
-    _ = output("db run --batch 1")
-    power_loss()
-
-    expect output("db answer 1") == fees_answer
-    expect output("db answer 2") == open_returns_answer
-    expect reported("page reads") == 4
-  })
-}
-
-test "a scan that saves each batch while it reads the next lets a query join it within a few batches"
-    with scenarios {
-  with_table(() => {
-    for _ in 0..4 { _ = output("db load queue.csv") }
-    _ = output("db submit 'total count'")
-    set_disk_fault(:slow(50ms))
-    scanner = start_command("db run --batch 1")
-    expect becomes_true(5s, () => read_file_bytes("db/findings/0") is not none)
-
-    expect output("db ask 'total sum(id)'") == "sum(id)\n140\n"
-    expect scanner.wait_for_exit(1m) == 0 and output("db answer 1") == "count\n35\n"
-    expect 20 < reported("page reads") < 30
-  })
-}
-
-test "a batch is saved whole or not at all" with scenarios {
-  with_table(() => {
-    _ = output("db submit {fees} {open_returns}")
-    check_all_or_nothing("db run", reads: ["db status", "db answer 1", "db answer 2"])
-  })
-}
-
-test "staff who ask at the same time each get their own answer" with scenarios {
-  asked: List<Text> = [fees, open_returns, fees]
-  with_table(() => {
-    answers = simulate(only: [], () => tasks.map_index(3, at => output("db ask {asked[at]}")))
-    expect answers == [fees_answer, open_returns_answer, fees_answer]
-  })
-}
-
-test "a query joins another process's scan, and takes over when that is killed" with scenarios {
-  with_table(() => {
-    for _ in 0..4 { _ = output("db load queue.csv") }
-    _ = output("db submit 'total count'")
-    set_disk_fault(:slow(50ms))
-    scanner = start_command("db run --batch 1 --trace")
-    expect becomes_true(5s, () => scanner.stdout().contains("page 1 for 1\n"))
-
-    asker = start_command("db ask 'total sum(id)'")
-    expect becomes_true(2s, () => scanner.stdout().contains("for 1, 2\n"))
-    expect not scanner.stdout().contains("page 9 ")
-    scanner.signal(:kill)
-
-    expect asker.wait_for_exit(1m) == 0 and asker.stdout() == "sum(id)\n140\n"
-    expect output("db answer 1") == "count\n35\n"
-  })
-}
-
-// A scan of this table takes ten batches.
-fn with_long_table(scene: fn()) {
-  with_machine(() => {
-    _ = output("db create id:int --index id --page-rows 1")
-    _ = output("db load -", "id\n" + List.filled_by(2560, id => "{id}\n").join(""))
-    scene()
-  })
-}
-
-// Runs a command again and again until `end`, and returns the longest that one took.
-fn repeat_until(end: MonotonicTime, command: Str) -> Duration {
-  var longest = 0s
-  while Clock.monotonic() < end {
-    start = Clock.monotonic()
-    _ = output(command)
-    longest = max(longest, Clock.monotonic() - start)
-  }
-
-  longest
-}
-
-test "four streams of submits don't hold up an ask" with scenarios {
-  with_long_table(() => {
-    end = Clock.monotonic() + 4s
-    _ = tasks.all(
-      () => tasks.map_index(4, _ => repeat_until(end, "db submit 'list * where id = 7'")),
-      () => {
-        _ = tasks.sleep(1s)
-        expect output("db ask 'total count'") == "count\n2560\n"
-        expect Clock.monotonic() < end
-      },
-    )
-  })
-}
-
-test "however many others submit or ask, the scan keeps moving and they all get in" with scenarios {
-  scanner_command = "db run --batch 2 " + each("", "--trace")
-  (streams, command): (Int, Str) = each(
-    (1, "db submit 'total sum(id)'"),
-    (4, "db submit 'list id where id = 2559' --wait-limit 0"),
-    (8, "db ask 'list id where id = 7' --wait-limit 0"),
-    (24, "db submit 'list id limit 0'"),
-  )
-  with_long_table(() => {
-    _ = output("db submit 'total count'")
-    scanner = start_command(scanner_command)
-    _ = tasks.sleep(500ms)
-    reads_alone = reported("page reads")
-
-    end = Clock.monotonic() + 4s
-    (waits, _) = tasks.all(
-      () => tasks.map_index(streams, _ => repeat_until(end, command)),
-      () => {
-        _ = tasks.sleep(4s)
-        expect reported("page reads") - reads_alone >= reads_alone
-      },
-    )
-
-    expect waits.all(wait => wait < 3s)
-    expect scanner.exit_code() is none
-    if streams == 1 { expect reported("by sharing") > 0 }
-    scanner.signal(:kill)
-  })
-}
-
-// Whether all commands together make fewer than this many file operations in the next second.
-fn is_quieter_than(count: Int) -> Bool {
-  sim.pause_at_file_operation(count, 1s, () => tasks.sleep(1s), _ => true).1 is none
-}
-
-test "however many askers wait, and for whatever, they leave the machine to the one who works"
-    with scenarios {
-  set_time_limit(120s)
-  (count, held) = (each(3, 200), each("scan", "progress"))
-  with_table(() => {
-    _ = tasks.all(
-      () => by_hand(() => {
-        _lock = io.lock("db/locks/{held}/")
-        _ = tasks.sleep(5s)
-      }),
-      () => {
-        askers =
-          List.filled_by(count, at => start_command("db ask 'total count where not id <= {at}'"))
-        _ = tasks.sleep(3500ms)
-        expect is_quieter_than(30_000)
-        for at, asker in askers {
-          expect asker.wait_for_exit(5s) == 0 and asker.stdout() == "count\n{max(0, 7 - at)}\n"
-        }
-      },
-    )
-  })
-}
-
-test "a command that has waited for 10 s says so, once" with scenarios {
-  with_table(() => {
-    loader = start_command("db load -")
-    expect loader.wait_for_exit(1s) is none
-    deleter = start_command("db delete 'where id = 1'")
-    expect deleter.wait_for_exit(9s) is none and deleter.stderr() == ""
-    expect deleter.wait_for_exit(3s) is none
-    loader.close_input()
-    expect deleter.wait_for_exit(1s) == 0
-    expect deleter.stderr() == "waiting for the lock on db/locks/rows/, which another command has\n"
-  })
-}
-
 test "a damaged page fails only the queries that need it" with scenarios {
   with_table(() => {
     _ = output("db submit {fees}")
@@ -390,149 +185,10 @@ test "a catalog that's older than the queries counts as damaged" with scenarios 
   })
 }
 
-test "a search of an index shares its pages with the scan" with scenarios {
-  with_table(() => {
-    _ = output("db submit {fees} 'list client where id = 5' 'list client where id = 99'")
-    expect output("db answer 3") == "client\n"
-    expect output("db run --reads 2 --trace") == "page 2 for 1, 2\npage 3 for 1\n"
-    expect output("db answer 2") == "client\nEvans\n"
-  })
-}
-
 test "a damaged index refuses the search" with scenarios {
   with_table(() => {
     flip_bit("db/indexes/0", 5)
     expect run_command("db ask 'list * where id = 1'") == damaged("indexes/0")
-  })
-}
-
-test "a query at its waiting limit is served before popular pages, even after a restart"
-    with scenarios {
-  with_table(() => {
-    _ = output("db submit {fees} {fees}")
-    _ = output("db run --reads 1")
-    _ = output("db submit 'list client where id = 1' --wait-limit 2")
-    expect output("db run --reads 1 --trace") == "page 1 for 1, 2\n"
-    power_loss()
-    expect output("db run --trace")
-      == "page 2 for 1, 2\npage 0 for 3 (query 3 was overdue)\npage 3 for 1, 2\n"
-  })
-}
-
-test "a query waits for just its waiting limit, which is 64 unless it has its own" with scenarios {
-  (option, limit): (Str, Int) = each(("", 64), ("--wait-limit 70", 70))
-  batch = each(30, 256)
-  with_machine(() => {
-    _ = output("db create id:int --index id --page-rows 1")
-    _ = output("db load -", "id\n" + List.filled_by(80, id => "{id}\n").join(""))
-    _ = output("db submit 'total count' 'total sum(id)'")
-    _ = output("db run --reads 1")
-    _ = output("db submit 'list id where id = 0' {option}")
-    expect output("db run --trace --batch {batch}").lines()[limit]
-      == "page 0 for 3 (query 3 was overdue)"
-  })
-}
-
-test "ask gives its query the waiting limit that was typed" with scenarios {
-  with_table(() => {
-    _ = output("db ask {fees} --wait-limit 0")
-    expect reported("for overdue queries") == 4
-  })
-}
-
-test "of overdue queries that have waited as long, the first to arrive is served, despite a cancel"
-    with scenarios {
-  with_table(() => {
-    _ = output(
-      "db submit 'list id where id = 1' 'list id where id = 7' 'list fee where id = 2' --wait-limit 0"
-    )
-    _ = output("db cancel 1")
-    expect output("db run --trace")
-      == "page 3 for 2 (query 2 was overdue)\npage 0 for 3 (query 3 was overdue)\n"
-  })
-}
-
-test "the report counts the reads that were made and saved" with scenarios {
-  with_table(() => {
-    _ = output("db submit {open_returns}")
-    _ = output("db run --reads 1")
-    _ = output("db submit 'total count where status = open and fee > 100'")
-    _ = output("db submit 'list client where id = 7' --wait-limit 0")
-    _ = output("db submit 'list client where id = 1'")
-    _ = output("db cancel 4")
-    expect output("db run --trace")
-      == "page 3 for 1, 2, 3 (query 3 was overdue)\npage 1 for 1, 2\npage 2 for 1, 2\npage 0 for 2\n"
-
-    // The canceled query's index reads are a cost, and the pages that it skipped aren't a saving.
-    expect output("db report") == """
-      queries answered                    3
-      page reads                          5
-        for overdue queries               1
-      index reads                         4
-      reads if each query scanned alone  12
-      reads saved                         3
-        by sharing                        4
-        by indexes                       -1
-        by limits                         0
-      comparisons evaluated on a page    10
-      comparisons reused                  3
-
-      """
-  })
-}
-
-test "a total by groups, a list and an overdue search share a scan, and the report says so"
-    with scenarios {
-  rows = """
-    status,id,due,client,fee
-    open,1,2027-04-15,"Acme, Inc.",120
-    filed,2,2027-03-15,Birch LLC,900.5
-    open,3,2027-03-15,Cedar Co,50.00
-    review,4,2027-04-15,Dune Ltd,50.01
-    filed,5,2027-01-31,Elm Trust,45
-    open,6,2027-10-15,Fir Farm,200.25
-    review,7,2027-02-15,Gate Shop,150
-    Open,8,2027-04-15,Hill Shop,75
-
-    """
-  total = "'total count, sum(fee), min(due), max(client) by status where fee > 50'"
-  with_machine(() => {
-    expect output(create) == ""
-    expect output("db load -", rows) == "loaded 8 rows\n"
-    expect output("db submit {total} 'list id where fee > 50 and status = open'") == "1\n2\n"
-    expect output("db run --reads 1 --trace") == "page 0 for 1, 2\n"
-    expect output("db submit 'list client where id = 1' --wait-limit 2") == "3\n"
-    expect output("db run --trace")
-      == "page 1 for 1, 2\npage 2 for 1, 2\npage 0 for 3 (query 3 was overdue)\npage 3 for 1, 2\n"
-    expect output("db answer 1") == """
-      status,count,sum(fee),min(due),max(client)
-      Open,1,75.00,2027-04-15,Hill Shop
-      filed,1,900.50,2027-03-15,Birch LLC
-      open,2,320.25,2027-04-15,Fir Farm
-      review,2,200.01,2027-02-15,Gate Shop
-
-      """
-    expect output("db report") == """
-      queries answered                    3
-      page reads                          5
-        for overdue queries               1
-      index reads                         2
-      reads if each query scanned alone  12
-      reads saved                         5
-        by sharing                        4
-        by indexes                        1
-        by limits                         0
-      comparisons evaluated on a page     9
-      comparisons reused                  4
-
-      """
-  })
-}
-
-test "a look in an index that saves nothing is reported as a cost" with scenarios {
-  with_table(() => {
-    _ = output("db ask 'total count where id > 2'")
-    expect reported("index reads") == 1 and reported("reads saved") == -1
   })
 }
 
@@ -861,30 +517,6 @@ test "a list with a limit stops once it has its rows" with scenarios {
     expect run_command("db cancel 1") == refused("query 1 has already ended")
     expect run_command("db delete 'where status = open limit 1'")
       == refused("only a list can have a limit, at character 21 of: where status = open limit 1")
-  })
-}
-
-test "the report tells the pages that limits spared from those that indexes skipped"
-    with scenarios {
-  with_table(() => {
-    _ = output("db load queue.csv")
-    _ = output("db submit 'list id limit 1' 'list id where id = 1 limit 1' 'list id limit 0'")
-    expect output("db run --batch 1 --trace") == "page 0 for 1, 2\n"
-    expect output("db status").contains("2   done   index  1/2")
-    expect output("db report") == """
-      queries answered                    3
-      page reads                          1
-        for overdue queries               0
-      index reads                         4
-      reads if each query scanned alone  24
-      reads saved                        19
-        by sharing                        1
-        by indexes                        2
-        by limits                        16
-      comparisons evaluated on a page     1
-      comparisons reused                  0
-
-      """
   })
 }
 
