@@ -40,11 +40,9 @@ pub const namesakes = """
   """
 
 pub const open_returns = "'list id, client where status = open'"
-
 pub const open_returns_answer = "id,client\n1,Adams\n3,Chen\n6,Fox\n"
 
 pub const fees = "'total count, sum(fee) by status'"
-
 pub const fees_answer = "status,count,sum(fee)\nfiled,2,945.50\nopen,3,400.25\nreview,2,460.00\n"
 
 pub fn with_machine(scene: fn()) {

@@ -4,8 +4,8 @@ import sim
 import tasks
 import server/scenarios { start_command }
 import ../main {
-  by_hand, create, fees, fees_answer, open_returns, open_returns_answer, output, reported,
-  with_machine, with_table,
+  by_hand, fees, fees_answer, open_returns, open_returns_answer, output, reported, with_machine,
+  with_table,
 }
 
 // A scan of this table takes ten batches.

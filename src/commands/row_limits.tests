@@ -1,9 +1,7 @@
 // Lists that end with `limit N`.
 import shlex
 import server/scenarios { power_loss, run_command }
-import ../main {
-  create, fees, open_returns_answer, output, refused, reported, with_machine, with_table,
-}
+import ../main { fees, open_returns_answer, output, refused, reported, with_machine, with_table }
 
 const queue_with_limit_column = """
   id,client,status,limit

@@ -1,6 +1,6 @@
 // Queries that are overdue.
 import server/scenarios { power_loss }
-import ../main { create, fees, output, reported, with_machine, with_table }
+import ../main { fees, output, reported, with_machine, with_table }
 
 test "a query at its waiting limit is served before popular pages, even after a restart"
     with scenarios {

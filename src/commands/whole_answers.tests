@@ -2,7 +2,7 @@
 import random
 import shlex
 import server/scenarios { CommandResult, power_loss, run_command }
-import ../main { create, output, refused, with_machine }
+import ../main { output, refused, with_machine }
 import ../model { Edit, Field, Pick, Question, Row, Shape, Stored, Test }
 
 const model_indexes = "--index id --index fee --index due --index office"
@@ -20,11 +20,9 @@ type Event =
 type Events = List<Event> where it.size <= 12
 
 data Round { change: Edit, question: Question, wait_limit: Small, reads: Small }
-
 type Rounds = List<Round> where it.size <= 5
 
 data Glance { limit: Pick, test: Test, wait_limit: Small, reads: Small, batch: Small }
-
 type Glances = List<Glance> where it.size <= 5
 
 fn submit_command(questions: [Question], wait_limit: Int) -> Text {
