@@ -3,7 +3,7 @@ import ./samples { any_values }
 
 test "a run is sorted, and cut into leaves" {
   run = SortedRun.of(Cells { keys: [30, 10, 30, 40, 20, 10] }, 7, 3)
-  expect run.ranges.columns.map(cells => cells.keys) == [[10, 30], [20, 40]]
+  expect run.ranges.lows.keys == [10, 30] and run.ranges.highs.keys == [20, 40]
 
   var leaf = Rows.empty(2)
   leaf.add_packed(Packed.of(run.leaves.get(0)))
@@ -41,7 +41,7 @@ test "any run has the leaves that the plain way makes" (seed: u32, size: u8) {
       leaf.count(),
       row => (leaf.columns[0].value(row), leaf.columns[1].keys[row]),
     ) == entries
-    expect run.ranges.columns.map(cells => cells.value(at))
+    expect [run.ranges.lows.value(at), run.ranges.highs.value(at)]
       == [entries[0].0, entries[entries.size - 1].0]
   }
 }

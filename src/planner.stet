@@ -8,13 +8,11 @@ import bitset { BitSet }
 import ./catalog { Catalog }
 import ./files { Blocks, Database, Extent }
 import ./first_layout
-import ./index { Directory, Index, Run }
+import ./index { Directory, Index, Ranges, Run, pages_listed }
 import ./matching
 import ./query { Comparison, Condition, is_accepted, meets }
 import ./revisions { Revision }
-import ./rows { Packed, Rows }
 import ./schema { Value }
-import ./sheet { Sheet }
 
 pub data Plan {
   pages: BitSet,
@@ -27,8 +25,8 @@ pub data Plan {
 pub type Planner {
   database: read Database,
   catalog: read Catalog,
-  directories: Map<Extent, (Directory, Rows)> = Map(),  // each run's leaves, and their ranges
-  leaf_reads: Int = 0,                                  // for the query that's being planned
+  directories: Map<Extent, (Directory, Ranges)> = Map(),  // each run's leaves, and their ranges
+  leaf_reads: Int = 0,                                    // for the query that's being planned
 }
 
 pub fn Planner.new(database: read Database, catalog: read Catalog) -> Planner {
@@ -157,7 +155,7 @@ fn Planner.leaves_of(edit self, run: Run, comparisons: [Comparison]) -> Leaves? 
 }
 
 // A run's leaves are in order, so those that may have a match are neighbors.
-fn leaves_among(run: Run, ranges: Rows, comparisons: [Comparison]) -> Leaves? {
+fn leaves_among(run: Run, ranges: Ranges, comparisons: [Comparison]) -> Leaves? {
   claim every leaf in 0..run.leaf_count {
     every value: Value {
       if all_accept(comparisons, value)
@@ -168,7 +166,7 @@ fn leaves_among(run: Run, ranges: Rows, comparisons: [Comparison]) -> Leaves? {
     }
   }
 
-  [lows, highs] = ranges.columns else panic("a range has two ends")
+  Ranges { lows, highs } = ranges
   start = first_of(run.leaf_count, at => may_all_accept(comparisons, run.low, highs.value(at)))
   end = first_of(run.leaf_count, at => not may_all_accept(comparisons, lows.value(at), run.high))
   if start < end { Leaves { directory: run.directory, start, end } } else { none }
@@ -295,13 +293,5 @@ fn Planner.pages_in(edit self, leaves: Leaves, comparisons: [Comparison]) -> Bit
     blocks.read(@database.open(near[0]), near)
   }
 
-  // A leaf's values are its first column, and its pages are the second.
-  of_values = comparisons.map(comparison => Comparison { ..comparison, column: 0 })
-  needed = List.filled_by(comparisons.size, at => Size(at))
-  var sheet = Sheet(List.filled_by(blocks.count(), at => Packed.of(blocks.get(at))))
-  var rows = BitSet.new().complement(sheet.row_count()), found = BitSet.new()
-  for accepted in matching.evaluate(edit sheet, of_values, needed) { rows.retain_all(accepted) }
-  if not rows.is_empty() { sheet.unpack(1) }
-  for row in rows.iter() { found.add(sheet.columns[1].keys[row]) }
-  found
+  pages_listed(blocks, comparisons)
 }

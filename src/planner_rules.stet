@@ -57,11 +57,11 @@ spec fn is_in_range(run: Run, leaf: Int, value: Value) -> Bool {
 }
 
 // Whether no leaf up to this one begins after the value, and none from it on ends before the value.
-spec fn allows(ranges: Rows, leaf: Int, value: Value) -> Bool {
-  ranges.columns is [lows, highs] and every at: Int {
+spec fn allows(ranges: Ranges, leaf: Int, value: Value) -> Bool {
+  every at: Int {
     every end: Value {
-      not (at <= leaf and lows.holds(at, end) and value.is_before(end))
-        and not (at >= leaf and highs.holds(at, end) and end.is_before(value))
+      not (at <= leaf and ranges.lows.holds(at, end) and value.is_before(end))
+        and not (at >= leaf and ranges.highs.holds(at, end) and end.is_before(value))
     }
   }
 }

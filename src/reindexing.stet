@@ -3,21 +3,19 @@
 // A query is planned when it's submitted, so only the newest revision needs an index. A change
 // replaces just the leaves that it touches, and their run's directory. So a search reads about as
 // many leaves as it would if the rows had been loaded that way.
-import bytes
 import cores
 import file_changes { Writer }
 import ./catalog { Catalog }
 import ./cells { Cells }
-import ./files { Blocks, Database, Extent, Shelf, changes_file }
-import ./index { Directory, Index, Run }
+import ./files { Database, Extent }
+import ./index { Entries, Index, Leaf, Run, write_edited_run }
 import ./ranking
-import ./rows { Packed, Rows }
 import ./schema { Value }
 
-// How one column of some pages has changed. As in a leaf, each row is a value and a page.
-pub data Edits { lost: Rows, gained: Rows }
+// How one column of some pages has changed.
+pub data Edits { lost: Entries, gained: Entries }
 
-pub fn Edits.new() -> Edits { Edits { lost: Rows.empty(2), gained: Rows.empty(2) } }
+pub fn Edits.new() -> Edits { Edits { lost: Entries {}, gained: Entries {} } }
 
 // A page only loses a value once none of its rows has it.
 pub fn Edits.of_page(page: Size, before: Cells, after: Cells) -> Edits {
@@ -31,12 +29,15 @@ pub fn Edits.of_page(page: Size, before: Cells, after: Cells) -> Edits {
   }
 }
 
-fn only_in(ranks: [u32], others: [u32], distinct: Cells, page: Size) -> Rows {
+fn only_in(ranks: [u32], others: [u32], distinct: Cells, page: Size) -> Entries {
   var is_only = List.filled(distinct.keys.size, false)
   for rank in ranks { is_only[rank] = true }
   for rank in others { is_only[rank] = false }
   found = List.filled_by(is_only.size, rank => rank).into_filtered(rank => is_only[rank])
-  Rows { columns: [distinct.select(found), Cells { keys: List.filled(found.size, Int(page)) }] }
+  Entries {
+    values: distinct.select(found),
+    pages: Cells { keys: List.filled(found.size, Int(page)) },
+  }
 }
 
 pub fn Edits.append(edit self, other: Edits) {
@@ -83,49 +84,18 @@ pub fn Runs.apply(
 
   // Pages in the first layout have no run at first. Their old leaves stay, and may list too much.
   if runs.find_where(run => begins_at(database, catalog, run, first_page)) is some(at) {
-    leaves = leaves_of(database, runs.remove(at))
+    leaves = runs.remove(at).leaves(database)
   }
 
   leaves = edited_leaves(database, leaves, edits, catalog.page_rows, edit writer)
-  if not leaves.is_empty() { runs.push(write_run(leaves, first_page, edit writer)) }
+  if not leaves.is_empty() { runs.push(write_edited_run(leaves, first_page, edit writer)) }
 }
 
 fn begins_at(database: Database, catalog: Catalog, run: Run, page: Size) -> Bool {
   if run.first_page is some(first) { return first == page }
 
   // If a run doesn't say, any page that it lists gives it away.
-  catalog.run_start(read_entries(database, leaves_of(database, run)[0].extent)[0].page) == page
-}
-
-data Leaf { low: Value, high: Value, extent: Extent }
-
-fn leaves_of(database: Database, run: Run) -> List<Leaf> {
-  directory = database.read_block<Directory>(run.directory)
-  ranges = directory.unpacked_ranges()
-  List.filled_by(run.leaf_count, at => Leaf {
-    low: ranges.columns[0].value(at),
-    high: ranges.columns[1].value(at),
-    extent: directory.leaf(at),
-  })
-}
-
-fn write_run(leaves: [Leaf], first_page: Size, edit writer: Writer) -> Run {
-  (lows, highs) = (leaves.map(leaf => copy leaf.low), leaves.map(leaf => copy leaf.high))
-  var ranges = List<u8>()
-  Rows { columns: [Cells.of(lows), Cells.of(highs)] }.pack(edit ranges)
-  directory = Directory {
-    leaves: Shelf.empty(:pages, changes_file, 0),
-    ranges,
-    scattered: leaves.map(leaf => leaf.extent),
-  }
-
-  Run {
-    low: lows[0],
-    high: highs[leaves.size - 1],
-    leaf_count: leaves.size,
-    directory: files.write_change(edit writer, bytes.encode(directory)),
-    first_page,
-  }
+  catalog.run_start(read_entries(database, run.leaves(database)[0].extent)[0].page) == page
 }
 
 // A leaf, and where its own rows begin and end in the sorted edits.
@@ -163,15 +133,15 @@ fn edited_leaves(
   edited
 }
 
-fn sorted_by_value(entries: Rows) -> Rows {
-  order = ranking.sorted_positions(entries.columns[0].ranked(false).ranks.map(rank => Int(rank)))
+fn sorted_by_value(entries: Entries) -> Entries {
+  order = ranking.sorted_positions(entries.values.ranked(false).ranks.map(rank => Int(rank)))
   rows = order.map(row => Int(row))
-  Rows { columns: entries.columns.map(cells => cells.select(rows)) }
+  Entries { values: entries.values.select(rows), pages: entries.pages.select(rows) }
 }
 
 // A new value goes to the first leaf that doesn't end before it, or else to the last.
 fn shares_of(leaves: [Leaf], sorted: Edits) -> List<Share> {
-  (lost, gained) = (sorted.lost.columns[0], sorted.gained.columns[0])
+  (lost, gained) = (sorted.lost.values, sorted.gained.values)
   if leaves.is_empty() {
     return [Share { leaf: none, lost: (0, 0), gained: (0, gained.keys.size) }]
   }
@@ -202,19 +172,17 @@ fn Entry.is_before(self, other: Entry) -> Bool {
   if @value == other.value { @page < other.page } else { @value.is_before(other.value) }
 }
 
-fn entries_in(rows: Rows, bounds: (Int, Int)) -> List<Entry> {
+fn entries_in(entries: Entries, bounds: (Int, Int)) -> List<Entry> {
   (start, end) = bounds
   List.filled_by(end - start, at => Entry {
-    value: rows.columns[0].value(start + at),
-    page: rows.columns[1].keys[start + at],
+    value: entries.values.value(start + at),
+    page: entries.pages.keys[start + at],
   })
 }
 
 fn read_entries(database: Database, leaf: Extent) -> List<Entry> {
-  var blocks = Blocks {}, rows = Rows.empty(2)
-  blocks.read(database.open(leaf), [leaf])
-  rows.add_packed(Packed.of(blocks.get(0)))
-  entries_in(rows, (0, rows.count()))
+  entries = Entries.read(database, leaf)
+  entries_in(entries, (0, entries.count()))
 }
 
 fn edited_entries(database: Database, share: Share, sorted: Edits) -> List<Entry> {
@@ -241,7 +209,7 @@ fn cut(entries: [Entry], page_rows: Int) -> List<NewLeaf> {
     values = Cells.of(entries[start..end].map(entry => copy entry.value))
     pages = Cells { keys: entries[start..end].map(entry => Int(entry.page)) }
     var block = List<u8>()
-    Rows { columns: [values, pages] }.pack(edit block)
+    Entries { values, pages }.pack(edit block)
     leaves.push(NewLeaf { low: entries[start].value, high: entries[end - 1].value, block })
     start = end
   }

@@ -2,6 +2,7 @@ import io
 import random
 import system { FakeDisk }
 import ./catalog as catalogs
+import ./files { changes_file }
 import ./samples { any_column, pick }
 import ./schema { Kind, Schema }
 import ./tables { load_columns, new_table }
@@ -23,7 +24,7 @@ fn reindex(database: Database, edit catalog: Catalog, page: Size, before: [Value
 fn listed(database: Database, index: Index) -> List<Entry> {
   index.runs.flat_map(run => {
     var entries = List<Entry>()
-    for leaf in leaves_of(database, run) {
+    for leaf in run.leaves(database) {
       own = read_entries(database, leaf.extent)
       expect leaf.low == own[0].value and leaf.high == own[own.size - 1].value
       entries.extend(own)
@@ -77,7 +78,7 @@ test "a change rewrites only the leaves that it touches, and splits one that has
   var catalog = Catalog.read(database), shapes = List<List<(Int, Int)>>()
   for at in 0..4 {
     reindex(database, edit catalog, 0, [ids[at]], [Value.number(100 + at)])
-    leaves = leaves_of(database, catalog.indexes[0].runs[0])
+    leaves = catalog.indexes[0].runs[0].leaves(database)
     shapes.push(
       leaves.map(leaf => (leaf.extent.file, Int(read_entries(database, leaf.extent).size)))
     )
