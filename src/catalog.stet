@@ -17,7 +17,7 @@ pub data Catalog {
   schema: Schema,
   page_rows: PageRows,
   row_count: Int = 0,
-  first_pages: List<Extent> = [],  // any that it has in the first layout
+  legacy_pages: List<Extent> = [],  // any that it has in the legacy layout
   indexes: List<Index> = [],
   shelves: List<ShelfPlace> = [],
   revision: Revision = Revision {},
@@ -26,7 +26,7 @@ pub data Catalog {
 
 pub Catalog is Bytes {
   is_saved = true
-  first_pages as "pages"
+  legacy_pages as "pages"
 }
 
 pub fn Catalog.new(take schema: Schema, indexed: [Text], page_rows: PageRows) -> Catalog {
@@ -64,7 +64,7 @@ pub fn open_database(path: Path) -> Database {
   fail Refusal { message: "there's no database there" }
 }
 
-pub fn Catalog.pages(self) -> Pages { Pages { in_first_layout: @first_pages, shelves: @shelves } }
+pub fn Catalog.pages(self) -> Pages { Pages { legacy: @legacy_pages, shelves: @shelves } }
 
 // An index is sorted in memory, so a long load writes it in runs of about this many rows. A change
 // finds a page's run by this too, so it has to stay as it is for the databases that exist.

@@ -11,7 +11,7 @@ import file_changes { Writer }
 import sorted/numbers
 import ./cells { Cells }
 import ./files { Blocks, Database, Extent, Shelf, changes_file }
-import ./first_layout { LeafRange }
+import ./legacy_layout { LeafRange }
 import ./matching
 import ./packing
 import ./query { Comparison }
@@ -21,9 +21,11 @@ import ./sheet { Sheet }
 
 pub data Index {
   column: Size,
-  leaves: List<LeafRange> = [],  // any that it has in the first layout
+  legacy_leaves: List<LeafRange> = [],  // any that it has in the legacy layout
   runs: List<Run> = [],
 }
+
+pub Index is Bytes { legacy_leaves as "leaves" }
 
 pub data Run {
   low: Value,

@@ -6,17 +6,17 @@ import bytes { Bytes }
 import file_changes { Writer }
 import io
 import ./files { Blocks, Database, Extent, Shelf }
-import ./first_layout
+import ./legacy_layout
 import ./revisions { Place }
 
 // Pages are only ever added, and a row stays on its page until it's deleted.
 pub data ShelfPlace { first_page: Size, page_count: Size, extent: Extent }
 
-// Where a table's pages were loaded. Those in the first layout come before all others.
-pub data Pages { in_first_layout: [Extent], shelves: [ShelfPlace] }
+// Where a table's pages were loaded. Those in the legacy layout come before all others.
+pub data Pages { legacy: [Extent], shelves: [ShelfPlace] }
 
 pub fn Pages.count(self) -> Size {
-  last = @shelves.last() else return @in_first_layout.size
+  last = @shelves.last() else return @legacy.size
   last.first_page + last.page_count
 }
 
@@ -42,7 +42,7 @@ pub fn Pages.read(self, database: Database, wanted: [(Size, Place)], edit blocks
   }
 }
 
-// The pages have to be on one shelf, which is left in `open`, or else all in the first layout.
+// The pages have to be on one shelf, which is left in `open`, or else all in the legacy layout.
 fn Pages.read_loaded(
   self,
   database: Database,
@@ -50,11 +50,9 @@ fn Pages.read_loaded(
   edit open: (io.File, Shelf)?,
   edit blocks: Blocks,
 ) {
-  if numbers[0] < @in_first_layout.size {
+  if numbers[0] < @legacy.size {
     for number in numbers {
-      database.read_block<first_layout.Page>(@in_first_layout[number])
-        .rows()
-        .pack(edit blocks.bytes)
+      database.read_block<legacy_layout.Page>(@legacy[number]).rows().pack(edit blocks.bytes)
       blocks.end_block()
     }
 
@@ -77,14 +75,14 @@ fn Pages.shelf_of(self, page: Size) -> ShelfPlace {
   @shelves[@shelves.partition_point(place => place.first_page <= page) - 1]
 }
 
-// Returns the first page that was loaded with this one. The first layout counts as one load.
+// Returns the first page that was loaded with this one. The legacy layout counts as one load.
 pub fn Pages.load_start(self, page: Size) -> Size {
-  if page < @in_first_layout.size { 0 } else { @shelf_of(page).extent.file }
+  if page < @legacy.size { 0 } else { @shelf_of(page).extent.file }
 }
 
 // Returns where the pages begin and end that may be fetched together with this one.
 pub fn Pages.around(self, page: Size) -> (Size, Size) {
-  if page < @in_first_layout.size { return (page, page + 1) }
+  if page < @legacy.size { return (page, page + 1) }
   place = @shelf_of(page)
   (place.first_page, place.first_page + place.page_count)
 }

@@ -7,7 +7,7 @@ part planner_rules
 import bitset { BitSet }
 import ./catalog { Catalog }
 import ./files { Blocks, Database, Extent }
-import ./first_layout
+import ./legacy_layout
 import ./index { Directory, Index, Ranges, Run, pages_listed }
 import ./matching
 import ./query { Comparison, Condition, is_accepted, meets }
@@ -108,7 +108,7 @@ fn comparison_in(condition: Condition) -> Comparison? {
 // A search of one index, for the values that all of the comparisons accept.
 data Search {
   comparisons: List<Comparison>,
-  first_leaves: List<Extent>,  // those in the first layout
+  legacy_leaves: List<Extent>,  // those in the legacy layout
   leaves: List<Leaves>,
 }
 
@@ -116,7 +116,7 @@ data Search {
 data Leaves { directory: Extent, start: Int, end: Int }
 
 fn Search.leaf_count(self) -> Int {
-  @first_leaves.size + @leaves.sum(leaves => leaves.end - leaves.start)
+  @legacy_leaves.size + @leaves.sum(leaves => leaves.end - leaves.start)
 }
 
 fn Planner.search_of(edit self, index: Index, required: [Comparison]) -> Search? {
@@ -125,12 +125,12 @@ fn Planner.search_of(edit self, index: Index, required: [Comparison]) -> Search?
   comparisons = required.filter(comparison => comparison.column == index.column)
   if comparisons.is_empty() { return none }
 
-  first_leaves = index.leaves.filter_map(leaf => {
+  legacy_leaves = index.legacy_leaves.filter_map(leaf => {
     if may_all_accept(comparisons, leaf.low, leaf.high) { some(leaf.extent) } else { none }
   })
 
   leaves = index.runs.filter_map(run => @leaves_of(run, comparisons))
-  Search { comparisons, first_leaves, leaves }
+  Search { comparisons, legacy_leaves, leaves }
 }
 
 fn Planner.leaves_of(edit self, run: Run, comparisons: [Comparison]) -> Leaves? {
@@ -244,7 +244,10 @@ fn Planner.narrow_by_indexes(edit self, take pages: BitSet, required: [Compariso
 }
 
 fn Planner.pages_found(edit self, search: Search) -> BitSet {
-  claim if succeeds { search.has_found(result, search.first_leaves, search.leaves) }
+  claim if succeeds {
+    search.has_found(result, search.legacy_leaves, search.leaves)
+  }
+
   claim if succeeds {
     every index: Index {
       every value: Value {
@@ -262,10 +265,10 @@ fn Planner.pages_found(edit self, search: Search) -> BitSet {
   @leaf_reads += search.leaf_count()
 
   var found = BitSet.new()
-  for at, extent in search.first_leaves {
-    invariant search.has_found(found, search.first_leaves[..at], [])
+  for at, extent in search.legacy_leaves {
+    invariant search.has_found(found, search.legacy_leaves[..at], [])
 
-    found.add_all(@pages_in_first_leaf(extent, search.comparisons))
+    found.add_all(@pages_in_legacy_leaf(extent, search.comparisons))
   }
 
   for leaves in search.leaves { found.add_all(@pages_in(leaves, search.comparisons)) }
@@ -273,9 +276,9 @@ fn Planner.pages_found(edit self, search: Search) -> BitSet {
   found
 }
 
-fn Planner.pages_in_first_leaf(self, extent: Extent, comparisons: [Comparison]) -> BitSet {
+fn Planner.pages_in_legacy_leaf(self, extent: Extent, comparisons: [Comparison]) -> BitSet {
   var found = BitSet.new()
-  for entry in @database.read_block<first_layout.Leaf>(extent).entries {
+  for entry in @database.read_block<legacy_layout.Leaf>(extent).entries {
     if comparisons.all(comparison => comparison.accepts(entry.value)) {
       for page in entry.pages { found.add(page) }
     }

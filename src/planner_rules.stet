@@ -44,8 +44,8 @@ spec fn is_listed(index: Index, value: Value, page: Int) -> Bool {
       is_in_range(run, leaf, value) and is_in_leaf(run.directory, leaf, value, page)
     }
   })
-    or any leaf in index.leaves {
-      is_between(value, leaf.low, leaf.high) and is_in_first_leaf(leaf.extent, value, page)
+    or any leaf in index.legacy_leaves {
+      is_between(value, leaf.low, leaf.high) and is_in_legacy_leaf(leaf.extent, value, page)
     }
 }
 
@@ -73,8 +73,8 @@ spec fn is_in_leaf(directory: Extent, leaf: Int, value: Value, page: Int) -> Boo
   }
 }
 
-spec fn is_in_first_leaf(leaf: Extent, value: Value, page: Int) -> Bool {
-  every Planner.pages_in_first_leaf(_, extent, comparisons) returned found {
+spec fn is_in_legacy_leaf(leaf: Extent, value: Value, page: Int) -> Bool {
+  every Planner.pages_in_legacy_leaf(_, extent, comparisons) returned found {
     if extent == leaf and all_accept(comparisons, value) { found.has(page) }
   }
 }
@@ -92,8 +92,8 @@ spec fn Search.covers(self, index: Index, value: Value) -> Bool {
       }
     }
   })
-    and every leaf in index.leaves {
-      if is_between(value, leaf.low, leaf.high) { @first_leaves.has(leaf.extent) }
+    and every leaf in index.legacy_leaves {
+      if is_between(value, leaf.low, leaf.high) { @legacy_leaves.has(leaf.extent) }
     }
 }
 
@@ -107,11 +107,11 @@ spec fn Search.is_of(self, index: Index, required: [Comparison]) -> Bool {
 }
 
 // Whether `found` has each page that the search's leaves list for a value that it accepts.
-spec fn Search.has_found(self, found: BitSet, first_leaves: [Extent], leaves: [Leaves]) -> Bool {
+spec fn Search.has_found(self, found: BitSet, legacy_leaves: [Extent], leaves: [Leaves]) -> Bool {
   every page: Int {
     every value: Value {
       if all_accept(@comparisons, value)
-          and ((any leaf in first_leaves { is_in_first_leaf(leaf, value, page) })
+          and ((any leaf in legacy_leaves { is_in_legacy_leaf(leaf, value, page) })
             or any stretch in leaves {
               any leaf in stretch.start..stretch.end {
                 is_in_leaf(stretch.directory, leaf, value, page)

@@ -3,7 +3,7 @@ part progress_rules, progress_saved
 
 import bytes { Bytes }
 import ./files { Damaged, Database, Extent }
-import ./first_layout { ProgressV1 }
+import ./legacy_layout { ProgressV1 }
 import ./haul { Haul }
 import ./locks
 import ./parser
@@ -29,11 +29,13 @@ pub data Ticket {
   text: Text,
   state: State,
   pages_needed: Size,
-  pages_skipped: Int,                 // how many others an index ruled out
-  last_link: Extent? = none,          // the end of the chain of its findings
-  files: List<Int> = [],              // the files that the chain is in
-  first_findings: List<Extent> = [],  // any blocks that it has in the first layout
+  pages_skipped: Int,                  // how many others an index ruled out
+  last_link: Extent? = none,           // the end of the chain of its findings
+  files: List<Int> = [],               // the files that the chain is in
+  legacy_findings: List<Extent> = [],  // any blocks that it has in the legacy layout
 }
+
+pub Ticket is Bytes { legacy_findings as "first_findings" }
 
 pub fn Ticket.query(self, schema: Schema) -> Query {
   parser.parse_saved(@text, schema) catch _ { panic("the query was parsed when it was submitted") }
@@ -100,7 +102,7 @@ pub fn Progress.admit(edit self, text: Str, plan: Plan, wait_limit: Size, limit:
   claim @tickets.get(result) is some(ticket)
     and ticket.text == text
     and ticket.last_link is none
-    and ticket.first_findings.is_empty()
+    and ticket.legacy_findings.is_empty()
     and if plan.pages.is_empty() {
       ticket.state is :done
     } else if limit == 0 {
@@ -324,7 +326,7 @@ pub fn Progress.files_in_use(self) -> Set<Int> {
     }
 
     used.extend(ticket.files)
-    used.extend(ticket.first_findings.map(extent => extent.file))
+    used.extend(ticket.legacy_findings.map(extent => extent.file))
   }
 
   used
@@ -349,7 +351,7 @@ pub fn Progress.cancel(edit self, id: Int) {
   }
 
   ticket.state = :canceled
-  (ticket.last_link, ticket.files, ticket.first_findings) = (none, [], [])
+  (ticket.last_link, ticket.files, ticket.legacy_findings) = (none, [], [])
   withdraw(edit @waiters, id)
 }
 

@@ -101,5 +101,5 @@ pub spec fn Progress.refers_to(self, file: Int) -> Bool {
 }
 
 spec fn Ticket.refers_to(self, file: Int) -> Bool {
-  @files.has(file) or any extent in @first_findings { extent.file == file }
+  @files.has(file) or any extent in @legacy_findings { extent.file == file }
 }

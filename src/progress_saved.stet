@@ -38,7 +38,7 @@ pub SavedProgress is Bytes {
         state,
         pages_needed: ticket.pages_needed,
         pages_skipped: ticket.pages_skipped,
-        first_findings: ticket.findings,
+        legacy_findings: ticket.findings,
       }
     }
 

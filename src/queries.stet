@@ -5,7 +5,7 @@ import ./answers { Answer, Findings }
 import ./asking
 import ./catalog { Catalog }
 import ./files { Database }
-import ./first_layout
+import ./legacy_layout
 import ./locks
 import ./parser
 import ./planner { Planner }
@@ -71,8 +71,8 @@ pub fn open_answer(database: Database, id: Int) -> Answer {
   schema = Catalog.read(database).schema
   query = ticket.query(schema)
   var findings = Findings.read(database, ticket.last_link)
-  for extent in ticket.first_findings {
-    findings.add(database.read_block<first_layout.Findings>(extent).part(query.selection))
+  for extent in ticket.legacy_findings {
+    findings.add(database.read_block<legacy_layout.Findings>(extent).part(query.selection))
   }
 
   Answer(findings, query.selection, query.limit, schema)

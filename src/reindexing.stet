@@ -82,7 +82,7 @@ pub fn Runs.apply(
   edit runs = @by_load.get_or_insert(catalog.pages().load_start(first_page), [])
   var leaves = List<Leaf>()
 
-  // Pages in the first layout have no run at first. Their old leaves stay, and may list too much.
+  // Pages in the legacy layout have no run at first. Their old leaves stay, and may list too much.
   if runs.find_where(run => begins_at(database, catalog, run, first_page)) is some(at) {
     leaves = runs.remove(at).leaves(database)
   }

@@ -1,4 +1,4 @@
-// What the first version of this program saved, which databases may still hold.
+// The legacy layout is what the first version of this program saved. Databases may still hold it.
 import bitset { BitSet }
 import bytes { Bytes }
 import ./cells { Cells }
