@@ -56,8 +56,8 @@ pub fn Findings.read(database: Database, last: Extent?) -> Findings {
 fn Findings.add_saved(edit self, take saved: List<SavedPart>, link: Extent) {
   var end: Int = link.offset
   while saved.pop() is some(part) {
-    SavedPart { contents, bounds, place } = take part
-    pieces: Pieces = match take place {
+    SavedPart { contents, bounds, storage } = take part
+    pieces: Pieces = match take storage {
       :inside(bytes) => :held(Blocks { bytes, bounds })
       :outside(checksums) => {
         end -= bounds[checksums.size]

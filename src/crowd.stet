@@ -3,6 +3,7 @@ part crowd_rules
 
 import bitset { BitSet }
 import ./groups
+import ./haul { RowCount }
 import ./matching {
   Comparisons, Test, has_no_repeats, is_evaluated, makes_comparison, stands_for, test_keeps_meaning,
   test_outlasts_additions,
@@ -11,7 +12,6 @@ import ./parser
 import ./parts { Part }
 import ./progress { Progress }
 import ./query { Comparison, Query, RowLimit, Selection, meets }
-import ./quota { Tally }
 import ./rows { Rows }
 import ./scheduler { Read }
 import ./schema { Schema, Value }
@@ -135,18 +135,18 @@ fn Find.size(self) -> Int {
 }
 
 pub data Served {
-  finds: List<(Size, Find)> = [],     // by the position of the task
-  tallies: List<(Size, Tally)> = [],  // for lists with limits, by the position of the waiter
+  finds: List<(Size, Find)> = [],           // by the position of the task
+  row_counts: List<(Size, RowCount)> = [],  // for lists with limits, by the position of the waiter
   bytes_found: Int = 0,
   row_bytes: Int = 0,              // those of them that grow with the number of rows in the sheet
   comparisons_made: Int = 0,       // each counts once for every page and query
   comparisons_evaluated: Int = 0,  // each counts once for every page
 }
 
-fn Served.add_tallies(edit self, waiter: Size, listed: BitSet, starts: [Int], numbers: [Size]) {
+fn Served.add_counts(edit self, waiter: Size, listed: BitSet, starts: [Int], numbers: [Size]) {
   for at, page in numbers {
     rows = listed.count_in(starts[at], starts[at + 1])
-    if rows > 0 { @tallies.push((waiter, Tally { page, rows })) }
+    if rows > 0 { @row_counts.push((waiter, RowCount { page, rows })) }
   }
 }
 
@@ -195,7 +195,7 @@ pub fn Crowd.serve(self, take sheet: Sheet, reads: [Read], max_bytes: Int) -> Se
     var matches = @matches(task, sheet, reads, pages, accepted)
     if task.query.limit is some(limit) {
       matches = first_rows(matches, limit, sheet.starts, numbers)
-      served.add_tallies(task.waiter, matches, sheet.starts, numbers)
+      served.add_counts(task.waiter, matches, sheet.starts, numbers)
     }
 
     if matches.is_empty() { continue }

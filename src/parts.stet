@@ -119,11 +119,12 @@ pub data Link { previous: Extent?, parts: List<SavedPart> }
 
 pub Link is Bytes { is_saved = true }
 
-pub data SavedPart { contents: Contents, bounds: List<Size>, place: Place }
+pub data SavedPart { contents: Contents, bounds: List<Size>, storage: Storage }
+pub SavedPart is Bytes { storage as "place" }
 
 // An answer holds all of its links in memory, so large pieces are kept out of them. Those lie in
 // order, just before the link.
-pub type Place = inside(List<u8>) | outside(checksums: List<u32>)
+pub type Storage = inside(List<u8>) | outside(checksums: List<u32>)
 
 // Returns the bytes to write, of which the last list is the link.
 pub fn link(previous: Extent?, take parts: List<Part>) -> List<List<u8>> {
@@ -134,10 +135,10 @@ pub fn link(previous: Extent?, take parts: List<Part>) -> List<List<u8>> {
     checksums = if is_large { pieces.checksums() } else { List<u32>() }
     Blocks { bytes: all, bounds } = take pieces
     if is_large {
-      saved.push(SavedPart { contents, bounds, place: :outside(checksums) })
+      saved.push(SavedPart { contents, bounds, storage: :outside(checksums) })
       written.push(all)
     } else {
-      saved.push(SavedPart { contents, bounds, place: :inside(all) })
+      saved.push(SavedPart { contents, bounds, storage: :inside(all) })
     }
   }
 

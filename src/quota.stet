@@ -6,15 +6,12 @@ part quota_rules
 
 import bitset { BitSet }
 import ./files { Damaged }
-import ./haul { Haul }
+import ./haul { Haul, RowCount }
 import ./query { RowLimit }
-
-// How many rows were listed from a page.
-pub data Tally { page: Size, rows: Size }
 
 pub data Quota {
   limit: RowLimit,
-  found: List<Tally> = [],  // each may have the rows of the pages just before its own too
+  found: List<RowCount> = [],  // each may have the rows of the pages just before its own too
   pages_spared: Size = 0,
   damage: Damaged? = none,  // what it fails with, unless it finds its rows before that page
 }
@@ -34,14 +31,14 @@ pub fn Quota.add(edit self, haul: Haul, edit pending: BitSet) {
 
   claim @limit == old @limit and @damage == damage_after(old self, haul)
 
-  var all = @found + haul.tallies
+  var all = @found + haul.row_counts
   if haul.damaged is some(damaged) {
-    all.retain(tally => tally.page < damaged.page)
+    all.retain(count => count.page < damaged.page)
     @pages_spared += remove_from(edit pending, damaged.page)
     @damage = damaged.damage
   }
 
-  all.sort_by(tally => tally.page)
+  all.sort_by(count => count.page)
   if first_spare_page(all, @limit) is some(first) {
     @pages_spared += remove_from(edit pending, first)
     @damage = none
@@ -50,21 +47,21 @@ pub fn Quota.add(edit self, haul: Haul, edit pending: BitSet) {
   @found = joined(all, pending)
 }
 
-fn first_spare_page(tallies: [Tally], limit: RowLimit) -> Size? {
-  proved require are_in_order(tallies)
-  claim (result is none) == (rows_in(tallies) < limit)
+fn first_spare_page(counts: [RowCount], limit: RowLimit) -> Size? {
+  proved require are_in_order(counts)
+  claim (result is none) == (rows_in(counts) < limit)
   claim every page: Size {
-    (result is some(first) and page >= first) == (rows_before(tallies, page) >= limit)
+    (result is some(first) and page >= first) == (rows_before(counts, page) >= limit)
   }
 
   if limit == 0 { return 0 }
 
   var rows = 0
-  for at, tally in tallies {
-    invariant rows == rows_in(tallies[..at]) and rows < limit
+  for at, count in counts {
+    invariant rows == rows_in(counts[..at]) and rows < limit
 
-    rows += tally.rows
-    if rows >= limit { return tally.page + 1 }
+    rows += count.rows
+    if rows >= limit { return count.page + 1 }
   }
 
   none
@@ -79,25 +76,25 @@ fn remove_from(edit pages: BitSet, first: Size) -> Size {
   before - pages.count()
 }
 
-// A quota is saved with each batch, so tallies with no pending page between them are kept as one.
-fn joined(tallies: [Tally], pending: BitSet) -> List<Tally> {
-  proved require are_in_order(tallies)
+// A quota is saved with each batch, so counts with no pending page between them are kept as one.
+fn joined(counts: [RowCount], pending: BitSet) -> List<RowCount> {
+  proved require are_in_order(counts)
   claim every page: Int {
-    if pending.has(page) { rows_before(result, page) == rows_before(tallies, page) }
+    if pending.has(page) { rows_before(result, page) == rows_before(counts, page) }
   }
 
-  var kept = List<Tally>()
-  for at, tally in tallies {
+  var kept = List<RowCount>()
+  for at, count in counts {
     invariant every page: Int {
-      if pending.has(page) { rows_before(kept, page) == rows_before(tallies[..at], page) }
+      if pending.has(page) { rows_before(kept, page) == rows_before(counts[..at], page) }
     }
 
-    invariant if kept.last() is some(last) { at > 0 and last.page == tallies[at - 1].page }
+    invariant if kept.last() is some(last) { at > 0 and last.page == counts[at - 1].page }
 
-    if edit kept.last() is some(last) and not has_any_in(pending, last.page, tally.page) {
-      last = Tally { page: tally.page, rows: last.rows + tally.rows }
+    if edit kept.last() is some(last) and not has_any_in(pending, last.page, count.page) {
+      last = RowCount { page: count.page, rows: last.rows + count.rows }
     } else {
-      kept.push(tally)
+      kept.push(count)
     }
   }
 

@@ -13,8 +13,8 @@ test "in any order, a list takes just the pages that it has too few rows before"
     taken = pending.list().filter(page => pages[page].batch == batch)
     had.extend(taken)
     pending.remove_all(BitSet.of(taken))
-    tallies = taken.reversed().map(page => Tally { page, rows: pages[page].rows })
-    quota.add(Haul { tallies }, edit pending)
+    counts = taken.reversed().map(page => RowCount { page, rows: pages[page].rows })
+    quota.add(Haul { row_counts: counts }, edit pending)
 
     for page in 0..pages.size {
       rows = had.filter(other => other < page).sum(other => Int(pages[other].rows))

@@ -1,15 +1,15 @@
 // The terms in which a quota's rules are claimed. None of them calls its code.
 part of quota
 
-spec fn rows_before(tallies: [Tally], page: Int) -> Int {
-  tallies.sum(tally => if tally.page < page { Int(tally.rows) } else { 0 })
+spec fn rows_before(counts: [RowCount], page: Int) -> Int {
+  counts.sum(count => if count.page < page { Int(count.rows) } else { 0 })
 }
 
-spec fn rows_in(tallies: [Tally]) -> Int { tallies.sum(tally => Int(tally.rows)) }
+spec fn rows_in(counts: [RowCount]) -> Int { counts.sum(count => Int(count.rows)) }
 
 // How many rows the list has from the pages before this one, once it has had the haul.
 spec fn rows_had_before(quota: Quota, haul: Haul, page: Int) -> Int {
-  rows_before(quota.found, page) + rows_before(haul.tallies, page)
+  rows_before(quota.found, page) + rows_before(haul.row_counts, page)
 }
 
 // Whether the list has all of its rows, or has met damage, before it comes to this page.
@@ -28,11 +28,11 @@ spec fn damage_after(quota: Quota, haul: Haul) -> Damaged? {
     }
   }
 
-  if rows_in(quota.found) + rows_in(haul.tallies) < quota.limit { quota.damage } else { none }
+  if rows_in(quota.found) + rows_in(haul.row_counts) < quota.limit { quota.damage } else { none }
 }
 
-spec fn are_in_order(tallies: [Tally]) -> Bool {
-  every j in 0..tallies.size {
-    every i in 0..j { tallies[i].page <= tallies[j].page }
+spec fn are_in_order(counts: [RowCount]) -> Bool {
+  every j in 0..counts.size {
+    every i in 0..j { counts[i].page <= counts[j].page }
   }
 }

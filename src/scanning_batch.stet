@@ -15,7 +15,7 @@ fn Batch.hauls(self, waiter_count: Size) -> List<Haul> {
 
   var hauls = List.filled(waiter_count, Haul {})
   for served in @served {
-    for (waiter, tally) in served.tallies { hauls[waiter].tallies.push(tally) }
+    for (waiter, count) in served.row_counts { hauls[waiter].row_counts.push(count) }
   }
 
   if @damage is some(damage) {
