@@ -135,7 +135,7 @@ fn Scan.reason_to_stop(
   if Clock.monotonic() < lease.end { return none }
   if goal is :trace { return :for_trace }
   if @has_any_ended() or @is_answered(goal) { return :for_answer }
-  if locks.is_anyone_queued(database) { return :for_command }
+  if locks.is_record_wanted(database) { return :for_command }
   none
 }
 
