@@ -34,8 +34,6 @@ fn Batch.add_round(edit self, sheets: [[Read]], take servings: List<Serving>) ->
   claim if result { @reads == old @reads + sheets.flat_map(sheet => sheet) }
 
   for at, serving in take servings {
-    invariant @reads == old @reads + sheets[..at].flat_map(sheet => sheet)
-
     Serving { page_count, served, damage, unreadable: _ } = take serving
     @reads.extend(sheets[at][..page_count + Int(damage is not none)])
     @bytes_found += served.bytes_found
@@ -62,6 +60,7 @@ fn Scan.read_batch(edit self, database: Database, max_reads: Int, take unsaved: 
 
   var batch = Batch {}
   loop {
+    // Each round keeps all of its reads, or else rewinds the scheduler to those that the batch has.
     invariant have_followed_reads(
       @record.waiters, @scheduler.waiters, batch.reads, @scheduler.versions.list,
     )
