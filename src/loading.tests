@@ -1,5 +1,4 @@
 import system { FakeDisk }
-import ./catalog as catalogs
 import ./tables { load_again, load_rows, new_table }
 
 with Fs, Disk, FileInfo, FileControl = FakeDisk.new()

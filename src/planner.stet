@@ -9,7 +9,6 @@ import ./catalog { Catalog }
 import ./files { Blocks, Database, Extent }
 import ./legacy_layout
 import ./index { Directory, Index, Ranges, Run, pages_listed }
-import ./matching
 import ./query { Comparison, Condition, is_accepted, meets }
 import ./revisions { Revision }
 import ./schema { Value }

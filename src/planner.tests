@@ -1,9 +1,7 @@
 import random
 import system { FakeDisk }
-import ./catalog as catalogs
 import ./parser
 import ./plain
-import ./query { Query }
 import ./samples { any_column, any_comparison, pick }
 import ./schema { Schema }
 import ./tables { load_again, load_columns, load_rows, new_table }

@@ -1,6 +1,5 @@
 // What staff can do with their queries.
 import io
-import tasks
 import ./answers { Answer, Findings }
 import ./asking
 import ./catalog { Catalog }

@@ -1,4 +1,5 @@
 import system { FakeDisk }
+import tasks
 import ./tables { new_table }
 
 with Fs, Disk, FileInfo, FileControl = FakeDisk.new()

@@ -1,10 +1,9 @@
 import io
 import random
 import system { FakeDisk }
-import ./catalog as catalogs
 import ./files { changes_file }
 import ./samples { any_column, pick }
-import ./schema { Kind, Schema }
+import ./schema { Kind }
 import ./tables { load_columns, new_table }
 
 with Fs, Disk, FileInfo, FileControl = FakeDisk.new()

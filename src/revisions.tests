@@ -1,10 +1,10 @@
 import io
 import system { FakeDisk }
-import ./catalog as catalogs { Catalog }
+import ./catalog { Catalog }
 import ./files { Blocks, Damaged }
 import ./rows { Packed, Rows }
 import ./samples { pack_pages }
-import ./schema { Schema, Value }
+import ./schema { Value }
 import ./tables { load_rows, new_table }
 
 with Fs, Disk, FileInfo, FileControl = FakeDisk.new()

@@ -11,10 +11,9 @@ import io
 import tasks
 import ./catalog { Catalog }
 import ./crowd { Crowd, Served }
-import ./files { Blocks, Damaged, Database }
+import ./files { Damaged, Database }
 import ./haul { DamagedPage, Haul }
 import ./locks
-import ./pages { Pages }
 import ./piles { Addition, Pile }
 import ./progress { Progress, state_after }
 import ./revisions { History, Need, patch_pages, patch_start }
