@@ -290,20 +290,24 @@ pub fn Progress.has_ended(self, id: Int) -> Bool {
 // How many of its planned pages a query has gone through, and how many it still needs.
 pub data Headway { had: Int, left: Int }
 
-// Returns the headway of each query that's waiting or done, by id.
-pub fn Progress.headways(self) -> Map<Int, Headway> {
-  var all = Map<Int, Headway>()
-  for id, ticket in @tickets {
-    if ticket.state is :done { all[id] = ticket.headway(0, 0) }
-    if ticket.state is :done_early(spared) { all[id] = ticket.headway(0, spared) }
-  }
-
+// Calls `visit` with each query's id, ticket and headway. One that was canceled or failed has none.
+pub fn Progress.each_query(self, visit: fn(Int, Ticket, Headway?)) {
+  var waiting = Map<Int, Headway>()
   for waiter in @waiters {
     left = waiter.pending.count()
-    for id in waiter.ids { all[id] = @tickets[id].headway(left, waiter.pages_spared()) }
+    for id in waiter.ids {
+      waiting[id] = @tickets[id].headway(left, waiter.pages_spared())
+    }
   }
 
-  all
+  for id, ticket in @tickets {
+    visit(id, ticket, match ticket.state {
+      :waiting => waiting[id]
+      :done => ticket.headway(0, 0)
+      :done_early(spared) => ticket.headway(0, spared)
+      :canceled | :failed(_) => none
+    })
+  }
 }
 
 // The query has to be waiting.

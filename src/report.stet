@@ -15,8 +15,7 @@ pub fn describe(catalog: Catalog) -> Text {
 
 pub fn status(progress: Progress) -> Text {
   var rows: List<List<Text>> = [["id", "state", "route", "pages", "query"]]
-  headways = progress.headways()
-  for id, ticket in progress.tickets {
+  progress.each_query((id, ticket, headway) => {
     state: Text = match ticket.state {
       :waiting => "waiting"
       :done | :done_early(_) => "done"
@@ -24,15 +23,10 @@ pub fn status(progress: Progress) -> Text {
       :failed(_) => "failed"
     }
 
-    pages: Text = if headways.get(id) is some(own) {
-      "{own.had}/{ticket.pages_needed}"
-    } else {
-      "-"
-    }
-
+    pages: Text = if headway is some(own) { "{own.had}/{ticket.pages_needed}" } else { "-" }
     route: Text = if ticket.pages_skipped > 0 { "index" } else { "scan" }
     rows.push(["{id}", state, route, pages, ticket.text])
-  }
+  })
 
   unicode.format_table(rows, [])
 }
