@@ -65,8 +65,7 @@
 ### Waiting for a turn
 
 - Commands that wait to change the table or the queries go in order of arrival, and one that's
-  suspended as it waits loses its place. A load, an update or a delete waits only for others of
-  those three, and a second `run` waits for the first to end.
+  suspended as it waits loses its place. A second `run` waits for the first to end.
 - `submit`, `ask`, `cancel` and `forget` get their turn between two batches of the scan, and a batch
   is 256 reads unless `run --batch` says otherwise. The scan stands aside for them for up to a
   quarter of a second, and then waits in line itself. It then goes on for as long as it was kept
@@ -113,7 +112,7 @@
 
 - A load or a change that fails gives its space back. If it was killed, or failed as it saved the
   catalog, the next one reuses the space.
-- Each query is kept until `forget`, even after `ask`, and makes later ones a little slower. Queries
+- `ask` doesn't forget its query, and each one that's kept makes later ones a little slower. Queries
   that were scanned together share files of findings, and a file's space is freed once all of its
   queries are canceled or forgotten. No space is held back for a full disk, and `forget` has to save
   the record before it frees anything, so some room has to be made by other means first.
